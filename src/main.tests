@@ -1,0 +1,35 @@
+// These tests run the real main on a simulated machine.
+import server/scenarios { CommandResult, run_command, write_file }
+
+const two_by_two = """
+  \{
+    "antennas": [\{"name": "north", "command": "a"}, \{"name": "south", "command": "b"}],
+    "bands": [
+      \{"name": "low", "channels": 1, "command": "c"},
+      \{"name": "high", "channels": 2, "command": "d"}
+    ]
+  }
+  """
+
+fn with_tool(scene: fn()) {
+  scenarios.run(main, autostart: false, files: [("plan", two_by_two)], scene)
+}
+
+test "describe shows each band's channels" with scenarios {
+  with_tool(() => {
+    expect run_command("describe plan") == CommandResult {
+      stdout: "2 antennas\nband low: channels 0 to 0\nband high: channels 1 to 2\n",
+    }
+  })
+}
+
+test "a plan that is missing or wrong exits with 2" with scenarios {
+  with_tool(() => {
+    expect run_command("describe x")
+      == CommandResult { exit_code: 2, stderr: "cornerturn: x: no such file or folder\n" }
+
+    write_file("plan", two_by_two.replace("south", "north"))
+    refused = run_command("describe plan")
+    expect refused.exit_code == 2 and refused.stderr.contains("two antennas with the same name")
+  })
+}
