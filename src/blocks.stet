@@ -1,0 +1,111 @@
+// The stream that a reader writes. It's a series of blocks, each a header and then one row of
+// samples for each tick. README.md gives the layout.
+import ./plan { Count }
+
+const magic = "ANTB"
+pub const header_bytes = 20
+pub const sample_bytes = 8  // two 32-bit floats
+
+// This leaves room to add a block's or a frame's length, and holds nanoseconds since 1970.
+pub const max_first_tick = 1 << 62
+
+pub type Tick = Int where 0 <= it <= max_first_tick + plan.max_count
+
+pub table Problem | message: LogLine {
+  bad_magic       | "sent something that isn't a block"
+  wrong_channels  | "sent a block with the wrong number of channels"
+  tick_too_large  | "sent a time stamp above 2^62"
+  cut_short       | "ended in the middle of a block"
+}
+
+pub fn put_header(edit out: List<u8>, channels: u32, first_tick: u64, ticks: u32) {
+  out.extend(magic)
+  out.put_le32(channels)
+  out.put_le64(first_tick)
+  out.put_le32(ticks)
+}
+
+// What comes next in the stream. After a `header`, `Decoder.tick` is its time stamp.
+pub type Next = header | rows(Size) | needs_input
+
+// Holds a bounded part of one stream, and hands it out in rows. So a block may be far larger than
+// the buffer.
+pub type Decoder {
+  channels: Count,
+  capacity: Size,
+  buffer: List<u8>,
+  used: Size = 0,               // how much of the buffer has been handed out
+  pub readonly tick: Tick = 0,  // the time of the next row
+  block_end: Tick = 0,
+} where used <= buffer.size <= capacity and tick <= block_end
+
+// The least that a Decoder needs, to be sure of holding `ticks` rows. Up to half of its buffer can
+// be taken by bytes that it has already handed out.
+pub fn min_capacity(channels: Count, ticks: Count) -> i128 {
+  2 * (i128(channels) * sample_bytes * ticks + header_bytes)
+}
+
+pub fn Decoder.new(channels: Count, capacity: Size) -> Decoder {
+  require capacity >= min_capacity(channels, 1)
+
+  var buffer = List<u8>()
+  buffer.reserve(capacity)
+  Decoder { channels, capacity, buffer }
+}
+
+pub fn Decoder.row_bytes(self) -> Int { @channels * sample_bytes }
+
+fn Decoder.unread(self) -> [u8] { @buffer[@used..] }
+
+// Moving the unread bytes to the front waits until it frees as many, so that its cost is bounded.
+fn Decoder.is_worth_compacting(self) -> Bool { @used >= @unread().size }
+
+// How many bytes `add` can take.
+pub fn Decoder.room(self) -> Size {
+  @capacity - if @is_worth_compacting() { @unread().size } else { @buffer.size }
+}
+
+pub fn Decoder.add(edit self, bytes: [u8]) {
+  require bytes.size <= @room()
+  claim @unread() == (old self).unread() + bytes
+
+  if @is_worth_compacting() {
+    used = replace(edit @used, 0)
+    @buffer.remove_range(0, used)
+  }
+
+  @buffer.extend(bytes)
+}
+
+// Reads a header if one is due, and otherwise says how many whole rows have arrived.
+pub fn Decoder.next(edit self) -> Next {
+  if @tick < @block_end {
+    count = min(@block_end - @tick, @unread().size / @row_bytes())
+    return if count == 0 { :needs_input } else { :rows(count) }
+  }
+
+  header = @unread()
+  if header.size < header_bytes { return :needs_input }
+  if not header.starts_with(magic) { fail Problem.bad_magic }
+  if header.load_le32(4) != @channels { fail Problem.wrong_channels }
+  if header.load_le64(8) > max_first_tick { fail Problem.tick_too_large }
+
+  first_tick = Int(header.load_le64(8))
+  (@tick, @block_end) = (first_tick, first_tick + Int(header.load_le32(16)))
+  @used += header_bytes
+  :header
+}
+
+// The first `count` of the rows that `next` reported.
+pub fn Decoder.rows(self, count: Size) -> [u8] { @unread()[..count * @row_bytes()] }
+
+pub fn Decoder.skip_rows(edit self, count: Size) {
+  claim @tick == old @tick + count
+  claim @unread() == (old self).unread()[count * @row_bytes()..]
+
+  @used += count * @row_bytes()
+  @tick += count
+}
+
+// Whether the stream could properly end here.
+pub fn Decoder.is_between_blocks(self) -> Bool { @tick == @block_end and @unread().is_empty() }
