@@ -1,0 +1,106 @@
+// The stream that a band's command reads. README.md gives the layout.
+import ./blocks { Tick, sample_bytes }
+import ./lanes { Lane }
+import ./plan { Channels, Count }
+
+pub const magic = "BAND"
+pub const header_bytes = 36
+
+// Follows the last frame, so that a band can tell a whole stream from one that was cut short.
+pub const end_mark = "DONE"
+
+// A span of time, with every antenna's samples for all channels.
+pub data Frame {
+  first_tick: Tick,
+  ticks: Count,
+  skipped_ticks: Tick,  // since the frame before, at which no antenna was present
+  lanes: List<Lane>,
+}
+
+// The size of each of a band's frames.
+pub fn frame_bytes(antennas: Count, channels: Count, ticks: Count) -> i128 {
+  header_bytes + i128(antennas) * ticks * (1 + channels * sample_bytes)
+}
+
+// Replaces `out` with one band's part of the frame.
+pub fn Frame.encode(self, band: Channels, edit out: List<u8>) {
+  require @lanes.all(lane => lane.present.size == @ticks)
+  require @lanes.all(lane => band.end * sample_bytes <= lane.row_bytes)
+
+  // The flags don't depend on the band, so all bands agree on them.
+  claim out == @header(band) + all_flags(@lanes) + all_samples(@lanes, band)
+
+  out.clear()
+  out.extend(@header(band))
+  put_flags(@lanes, edit out)
+  put_samples(@lanes, band, edit out)
+}
+
+fn Frame.header(self, band: Channels) -> List<u8> {
+  claim result.size == header_bytes and result.starts_with(magic)
+  claim result.load_le32(4) == @ticks
+  claim result.load_le64(8) == @first_tick and result.load_le64(16) == @skipped_ticks
+  claim result.load_le32(24) == @lanes.size
+  claim result.load_le32(28) == band.first and result.load_le32(32) == band.end - band.first
+
+  var header = copy magic.bytes
+  header.put_le32(u32(@ticks))
+  header.put_le64(u64(@first_tick))
+  header.put_le64(u64(@skipped_ticks))
+  header.put_le32(u32(@lanes.size))
+  header.put_le32(u32(band.first))
+  header.put_le32(u32(band.count()))
+  header
+}
+
+// A byte for each antenna and tick, which is 1 if it was present.
+spec fn all_flags(lanes: [Lane]) -> [u8] {
+  last = lanes.last() else return []
+  all_flags(lanes[..lanes.size - 1]) + last.present.map(is_present => u8(is_present))
+}
+
+fn put_flags(lanes: [Lane], edit out: List<u8>) {
+  claim out == old out + all_flags(lanes)
+
+  for index, lane in lanes {
+    invariant out == old out + all_flags(lanes[..index])
+
+    for is_present in lane.present { out.push(u8(is_present)) }
+  }
+}
+
+// The band's channels from each of a lane's first `ticks` rows.
+spec fn lane_samples(lane: Lane, band: Channels, ticks: Int) -> [u8] {
+  if ticks <= 0 { return [] }
+  row = (ticks - 1) * lane.row_bytes
+  samples = lane.rows.slice(row + band.first * sample_bytes, row + band.end * sample_bytes) else []
+  lane_samples(lane, band, ticks - 1) + samples
+}
+
+spec fn all_samples(lanes: [Lane], band: Channels) -> [u8] {
+  last = lanes.last() else return []
+  all_samples(lanes[..lanes.size - 1], band) + lane_samples(last, band, last.present.size)
+}
+
+fn put_samples(lanes: [Lane], band: Channels, edit out: List<u8>) {
+  claim out == old out + all_samples(lanes, band)
+
+  for index, lane in lanes {
+    invariant out == old out + all_samples(lanes[..index], band)
+
+    put_lane_samples(lane, band, edit out)
+  }
+}
+
+fn put_lane_samples(lane: Lane, band: Channels, edit out: List<u8>) {
+  claim out == old out + lane_samples(lane, band, lane.present.size)
+
+  from = band.first * sample_bytes
+  to = band.end * sample_bytes
+  for slot in 0..lane.present.size {
+    invariant out == old out + lane_samples(lane, band, slot)
+
+    row = slot * lane.row_bytes
+    out.extend(lane.rows[row + from..row + to])
+  }
+}

@@ -1,0 +1,55 @@
+// One antenna's share of the frame that is being filled.
+
+// Missing samples are filled with this byte. It makes both of their floats NaN, so even an analysis
+// that ignores the flags can't take them for zeros.
+pub const filler: u8 = 0xff
+
+// Has a slot for each tick of the frame. Slots are only added at the end, so a row that has been
+// stored is never overwritten.
+pub type Lane {
+  pub readonly row_bytes: Size,
+  pub readonly present: List<Bool>,
+  pub readonly rows: List<u8>,
+}
+  claim @row_bytes > 0 and @rows.size == @present.size * @row_bytes
+
+pub fn Lane.new(row_bytes: Size, ticks: Size) -> Lane {
+  require row_bytes > 0
+  claim result.row_bytes == row_bytes and result.present.is_empty()
+
+  var present = List<Bool>(), rows = List<u8>()
+  present.reserve(ticks)
+  rows.reserve(ticks * row_bytes)
+  Lane { row_bytes, present, rows }
+}
+
+// Marks the slots that are still open before `end` as missing.
+pub fn Lane.pad_to(edit self, end: Size) {
+  require end >= @present.size
+  spec gap = end - (old @present).size
+  claim @present == old @present + List.filled(gap, false)
+  claim @rows == old @rows + List.filled(gap * @row_bytes, filler)
+
+  missing = end - @present.size
+  @present.grow_by(missing, false)
+  @rows.grow_by(missing * @row_bytes, filler)
+}
+
+// Stores `count` rows in the slots from `first` on.
+pub fn Lane.store(edit self, first: Size, count: Size, rows: [u8]) {
+  require first >= @present.size, rows.size == count * @row_bytes
+  spec gap = first - (old @present).size
+  claim @present == old @present + List.filled(gap, false) + List.filled(count, true)
+  claim @rows == old @rows + List.filled(gap * @row_bytes, filler) + rows
+
+  @pad_to(first)
+  @present.grow_by(count, true)
+  @rows.extend(rows)
+}
+
+pub fn Lane.clear(edit self) {
+  claim @present.is_empty()
+
+  @present.clear()
+  @rows.clear()
+}
