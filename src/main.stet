@@ -2,14 +2,24 @@
 import cli
 import io
 import json
+import settings
 import system
-import ./plan { Plan }
+import ./budget { Budget, Shape }
+import ./frames
+import ./plan { Count, Plan }
 
 // Regroups streams from one command per antenna into streams for one command per band.
 type Action =
-  | describe(plan: cli.File)  // check a plan, and show what a run would do
+  | describe(plan: cli.File, Options)  // check a plan, and show what a run would do
 
 Action is cli.Cli
+
+data Options {
+  memory: Text = "64M",           // the most that the buffers may take
+  max_frame_ticks: Count = 1024,  // the longest frame to use, if memory allows it
+}
+
+Options is cli.Cli { memory as "--memory SIZE" }
 
 // Nothing was started, because of the plan or the options.
 data Unusable { message: Text }
@@ -19,11 +29,28 @@ fn read_plan(file: cli.File) -> Plan {
   json.decode_strict<Plan>(contents) catch e { fail Unusable { message: "{file.text()}: {e}" } }
 }
 
-fn describe(file: cli.File) -> u8 {
+fn parse_memory(text: Str) -> Size? { Size.of(try settings.SizeBase.binary.parse_size(text)) }
+
+fn choose_budget(plan: Plan, options: Options) -> Budget {
+  memory = parse_memory(options.memory)
+    else fail Unusable { message: "--memory has to be a size, such as 512K or 2G" }
+
+  budget.choose(Shape.of(plan), memory, options.max_frame_ticks) catch e {
+    fail Unusable { message: "this plan needs --memory of at least {e.needed} bytes" }
+  }
+}
+
+fn describe(file: cli.File, options: Options) -> u8 {
   plan = read_plan(file)
-  Console.print("{plan.antennas.size.with_noun("antenna", "antennas")}")
+  Budget { frame_ticks, read_ahead } = choose_budget(plan, options)
+  Console.print("antennas: {plan.antennas.size}, each with {read_ahead} bytes of read-ahead")
+  Console.print("ticks in a frame: {frame_ticks}")
   for index, channels in plan.band_channels() {
-    Console.print("band {plan.bands[index].name}: channels {channels.first} to {channels.end - 1}")
+    name = plan.bands[index].name
+    size = frames.frame_bytes(plan.antennas.size, channels.count(), frame_ticks)
+    Console.print(
+      "band {name}: channels {channels.first} to {channels.end - 1}, {size} bytes a frame"
+    )
   }
 
   0
@@ -32,7 +59,7 @@ fn describe(file: cli.File) -> u8 {
 fn main() -> u8 {
   action = cli.read<Action>("cornerturn") catch e { return cli.report(e) }
   match action {
-    :describe(file) => describe(file)
+    :describe(file, options) => describe(file, options)
   } catch e {
     io.report(2, "cornerturn: {system.unquoted_line(e.message)}")
   }

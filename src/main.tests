@@ -15,11 +15,27 @@ fn with_tool(scene: fn()) {
   scenarios.run(main, autostart: false, files: [("plan", two_by_two)], scene)
 }
 
-test "describe shows each band's channels" with scenarios {
+test "describe shows each band's channels, and the frame that fits" with scenarios {
   with_tool(() => {
-    expect run_command("describe plan") == CommandResult {
-      stdout: "2 antennas\nband low: channels 0 to 0\nband high: channels 1 to 2\n",
+    shown = run_command("describe plan --memory 80K")
+    expect shown.exit_code == 0
+      and shown.stdout.lines() == [
+        "antennas: 2, each with 3949 bytes of read-ahead",
+        "ticks in a frame: 81",
+        "band low: channels 0 to 0, 1494 bytes a frame",
+        "band high: channels 1 to 2, 2790 bytes a frame",
+      ]
+  })
+}
+
+test "memory that is too small, or isn't a size, exits with 2" with scenarios {
+  with_tool(() => {
+    expect run_command("describe plan --memory 1K") == CommandResult {
+      exit_code: 2,
+      stderr: "cornerturn: this plan needs --memory of at least 66038 bytes\n",
     }
+
+    expect run_command("describe plan --memory lots").exit_code == 2
   })
 }
 
