@@ -1,0 +1,45 @@
+// A block of one channel, whose sample at each tick is that tick's number.
+fn block(first: Tick, ticks: Size) -> List<u8> {
+  var out = List<u8>()
+  blocks.put_header(edit out, 1, u64(first), u32(ticks))
+  for tick in first..first + ticks { out.put_le64(u64(tick)) }
+  out
+}
+
+// Fills the frame for ticks 10 to 13 from a whole stream. Missing slots show as dashes.
+fn filled(stream: [u8]) -> (Text, Feed) {
+  var feed = Feed.new(1, 1000), lane = Lane.new(8, 4)
+  feed.add(stream)
+  feed.end_input()
+  feed.fill(Span { first: 10, end: 14 }, edit lane)
+  lane.pad_to(4)
+  slots = List.filled_by(4, i => if lane.present[i] { "{lane.rows.load_le64(i * 8)}" } else { "-" })
+  (slots.join(" "), feed)
+}
+
+test "a dropout leaves its own slots missing" {
+  (slots, feed) = filled(block(10, 1) + block(12, 1))
+  expect slots == "10 - 12 -" and feed.state == :ended
+}
+
+test "a block is split at both ends of the frame" {
+  (slots, feed) = filled(block(7, 20))
+  expect slots == "10 11 12 13" and feed.state == :draining
+  expect feed.tally == Tally { accepted: 4, late: 3 }
+}
+
+test "time that goes back is refused, and the rest of the block is kept" {
+  (slots, feed) = filled(block(11, 2) + block(10, 4))
+  expect slots == "- 11 12 13" and feed.tally == Tally { accepted: 3, repeated: 3 }
+}
+
+test "an empty block says that nothing earlier will come" {
+  (slots, feed) = filled(block(12, 0) + block(11, 2))
+  expect slots == "- - 12 -" and feed.tally.repeated == 1
+}
+
+test "a stream that breaks keeps its whole rows" {
+  (slots, feed) = filled(block(10, 3)[..blocks.header_bytes + 20])
+  expect slots == "10 11 - -" and feed.state == :broken(:cut_short)
+  expect filled(block(10, 1) + List.filled(20, u8(0)) + block(11, 1)).0 == "10 - - -"
+}
