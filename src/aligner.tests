@@ -1,0 +1,159 @@
+import ./plan { Channels }
+
+const antennas = 3
+const channels = 3
+const bands = [Channels { first: 0, end: 1 }, Channels { first: 1, end: 3 }]
+
+type Antenna = Int where 0 <= it < antennas
+type Small = Int where 0 <= it <= 12
+type FrameTicks = Int where 1 <= it <= 5
+data Block { antenna: Antenna, first: Small, ticks: Small, is_much_later: Bool = false }
+
+// A sample's antenna, tick and channel.
+type Key = (Int, Int, Int)
+
+fn Block.first_tick(self) -> Int {
+  @first + if @is_much_later { 1 << 40 } else { 0 }
+}
+
+// Every sample is different, even from one that repeats its tick.
+fn sample(serial: Int, row: Int, channel: Int) -> u64 { u64((serial << 16) + (row << 8) + channel) }
+
+fn Block.bytes(self, serial: Int = 0) -> List<u8> {
+  var out = List<u8>()
+  blocks.put_header(edit out, channels, u64(@first_tick()), u32(@ticks))
+  for row in 0..@ticks {
+    for channel in 0..channels { out.put_le64(sample(serial, row, channel)) }
+  }
+
+  out
+}
+
+// What the bands should get: each sample that moves its antenna's time forward.
+fn model(sent: [Block]) -> Map<Key, u64> {
+  var samples = Map<Key, u64>(), next = [0; antennas]
+  for serial, block in sent {
+    for row in 0..block.ticks {
+      tick = block.first_tick() + row
+      if tick < next[block.antenna] { continue }
+      for channel in 0..channels {
+        samples[(block.antenna, tick, channel)] = sample(serial, row, channel)
+      }
+    }
+
+    next[block.antenna] = max(next[block.antenna], block.first_tick() + block.ticks)
+  }
+
+  samples
+}
+
+// What the bands did get, read from their bytes as README.md describes them.
+type Received { samples: Map<Key, u64> = Map(), until: Int? = none }
+
+fn Received.add(edit self, frame: Frame) {
+  var all_flags = List<List<u8>>(), out = List<u8>(), end = 0
+  for band in bands {
+    frame.encode(band, edit out)
+    (ticks, first) = (Int(out.load_le32(4)), Int(out.load_le64(8)))
+    expect first % ticks == 0 and first - Int(out.load_le64(16)) == (@until else first)
+    flags = out[36..36 + antennas * ticks]
+    var at = 36 + flags.size
+    for slot, flag in flags {
+      for channel in band.first..band.end {
+        key = (slot / ticks, first + slot % ticks, channel)
+        expect not @samples.has(key)
+        if flag == 1 {
+          @samples[key] = out.load_le64(at)
+        } else {
+          expect flag == 0 and out.load_le64(at) == u64.max_value()
+        }
+
+        at += 8
+      }
+    }
+
+    expect at == out.size and flags.has(1)
+    all_flags.push(copy flags)
+    end = first + ticks
+  }
+
+  expect all_flags[0] == all_flags[1]
+  @until = end
+}
+
+fn aligner_with(frame_ticks: FrameTicks) -> Aligner {
+  read_ahead = Int(blocks.min_capacity(channels, frame_ticks))
+  Aligner.new(Shape { antennas, bands: bands.size, channels }, Budget { frame_ticks, read_ahead })
+}
+
+// The bytes of each stream that its reader hasn't passed on yet.
+fn streams_of(sent: [Block]) -> List<List<u8>> {
+  var streams = List.filled(antennas, List<u8>())
+  for serial, block in sent { streams[block.antenna].extend(block.bytes(serial)) }
+  streams
+}
+
+fn Aligner.deliver(edit self, antenna: Antenna, edit stream: List<u8>, limit: Size) {
+  size = min(min(limit, stream.size), @feeds[antenna].room())
+  if size > 0 { @add(antenna, stream[..size]) }
+  stream.remove_range(0, size)
+  if stream.is_empty() { @end_input(antenna) }
+}
+
+type Step = arrive(Antenna, u8) | send
+
+// Takes these steps, and then lets every stream run to its end.
+fn exchange(sent: [Block], steps: [Step], frame_ticks: FrameTicks) -> (Aligner, Received) {
+  var aligner = aligner_with(frame_ticks), received = Received {}, streams = streams_of(sent)
+  for step in steps {
+    match step {
+      :arrive(antenna, size) => aligner.deliver(antenna, edit streams[antenna], size)
+      :send => _ = aligner.send_frame(frame => received.add(frame))
+    }
+  }
+
+  while not aligner.is_finished() {
+    for antenna in 0..antennas { aligner.deliver(antenna, edit streams[antenna], 1000) }
+    _ = aligner.send_frame(frame => received.add(frame))
+  }
+
+  (aligner, received)
+}
+
+fn expect_true_coverage(aligner: Aligner, samples: Map<Key, u64>) {
+  for a in 0..antennas {
+    for b in 0..antennas {
+      shared = samples.count((key, _) => key.0 == a and key.2 == 0 and samples.has((b, key.1, 0)))
+      expect aligner.coverage.ticks(a, b) == shared
+    }
+  }
+}
+
+test "every sample reaches one band intact, in whatever order the streams arrive" (
+  sent: List<Block>,
+  steps: List<Step>,
+  frame_ticks: FrameTicks,
+) {
+  (aligner, received) = exchange(sent, steps, frame_ticks)
+  expect received.samples == model(sent)
+  expect_true_coverage(aligner, received.samples)
+}
+
+test "a frame waits for a reader that hasn't started" {
+  var aligner = aligner_with(4)
+  for antenna in 0..antennas {
+    expect not aligner.send_frame(_ => {})
+    aligner.add(antenna, Block { antenna, first: 8 - antenna, ticks: 4 }.bytes())
+  }
+
+  expect aligner.send_frame(frame => expect frame.first_tick == 4)
+}
+
+test "a frame at the last possible tick is sent" {
+  var aligner = aligner_with(5), stream = List<u8>()
+  blocks.put_header(edit stream, channels, blocks.max_first_tick, 1)
+  aligner.add(0, stream + List.filled(channels * sample_bytes, u8(0)))
+  for antenna in 0..antennas { aligner.end_input(antenna) }
+  expect aligner.send_frame(frame => expect frame.first_tick == (1 << 62) / 5 * 5)
+  expect aligner.is_finished()
+}
