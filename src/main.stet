@@ -5,12 +5,15 @@ import json
 import settings
 import system
 import ./budget { Budget, Shape }
+import ./demo
 import ./frames
 import ./plan { Count, Plan }
 
 // Regroups streams from one command per antenna into streams for one command per band.
 type Action =
   | describe(plan: cli.File, Options)  // check a plan, and show what a run would do
+  | emit(demo.Reader)                  // act as a reader, with made-up samples
+  | check                              // act as an analysis, and check the made-up samples
 
 Action is cli.Cli
 
@@ -56,10 +59,29 @@ fn describe(file: cli.File, options: Options) -> u8 {
   0
 }
 
+fn emit(reader: demo.Reader) -> u8 {
+  reader.emit() catch e { return io.report(1, "cornerturn emit: {e}") }
+  0
+}
+
+fn check() -> u8 {
+  demo.Summary { frames: count, present, missing, wrong } = demo.check() catch e {
+    return match e {
+      demo.BadStream(bad) => io.report(1, "cornerturn check: {bad.reason}")
+      io.Error(error) => io.report(1, "cornerturn check: {error}")
+    }
+  }
+
+  Console.print("{count} frames: {present} samples present, {missing} missing, {wrong} wrong")
+  if wrong == 0 { 0 } else { 1 }
+}
+
 fn main() -> u8 {
   action = cli.read<Action>("cornerturn") catch e { return cli.report(e) }
   match action {
     :describe(file, options) => describe(file, options)
+    :emit(reader) => emit(reader)
+    :check => check()
   } catch e {
     io.report(2, "cornerturn: {system.unquoted_line(e.message)}")
   }

@@ -1,5 +1,5 @@
 // These tests run the real main on a simulated machine.
-import server/scenarios { CommandResult, run_command, write_file }
+import server/scenarios { CommandResult, run_command, start_command, write_file }
 
 const two_by_two = """
   \{
@@ -47,5 +47,24 @@ test "a plan that is missing or wrong exits with 2" with scenarios {
     write_file("plan", two_by_two.replace("south", "north"))
     refused = run_command("describe plan")
     expect refused.exit_code == 2 and refused.stderr.contains("two antennas with the same name")
+  })
+}
+
+test "emit writes a block on each side of a dropout" with scenarios {
+  with_tool(() => {
+    reader = start_command("emit --antenna 0 --channels 2 --first 5 --ticks 4 --drop 6 1")
+    expect reader.wait_for_exit(1s) == 0
+    out = reader.stdout_bytes()
+    expect out.size == 2 * 20 + 3 * 16
+    expect (out.load_le64(8), out.load_le32(16)) == (5, 1)
+    expect (out.load_le64(36 + 8), out.load_le32(36 + 16)) == (7, 2)
+  })
+}
+
+test "check refuses a stream with no end mark" with scenarios {
+  with_tool(() => {
+    expect run_command("check", input: "DONE").exit_code == 0
+    expect run_command("check", input: "")
+      == CommandResult { exit_code: 1, stderr: "cornerturn check: the stream was cut short\n" }
   })
 }
