@@ -6,11 +6,14 @@ import settings
 import system
 import ./budget { Budget, Shape }
 import ./demo
+import ./exchange
 import ./frames
 import ./plan { Count, Plan }
+import ./processes
 
 // Regroups streams from one command per antenna into streams for one command per band.
 type Action =
+  | run(plan: cli.File, Options)       // run a plan's commands, and report the coverage
   | describe(plan: cli.File, Options)  // check a plan, and show what a run would do
   | emit(demo.Reader)                  // act as a reader, with made-up samples
   | check                              // act as an analysis, and check the made-up samples
@@ -41,6 +44,16 @@ fn choose_budget(plan: Plan, options: Options) -> Budget {
   budget.choose(Shape.of(plan), memory, options.max_frame_ticks) catch e {
     fail Unusable { message: "this plan needs --memory of at least {e.needed} bytes" }
   }
+}
+
+fn run(file: cli.File, options: Options) -> u8 {
+  plan = read_plan(file)
+  outcome = exchange.run(plan, choose_budget(plan, options)) catch processes.CannotStart(e) {
+    return io.report(1, "cornerturn: can't start the commands: {e.reason}")
+  }
+
+  Console.print("{outcome.aligner.frames_sent} frames")
+  0
 }
 
 fn describe(file: cli.File, options: Options) -> u8 {
@@ -79,6 +92,7 @@ fn check() -> u8 {
 fn main() -> u8 {
   action = cli.read<Action>("cornerturn") catch e { return cli.report(e) }
   match action {
+    :run(file, options) => run(file, options)
     :describe(file, options) => describe(file, options)
     :emit(reader) => emit(reader)
     :check => check()

@@ -1,18 +1,26 @@
 // These tests run the real main on a simulated machine.
 import server/scenarios { CommandResult, run_command, start_command, write_file }
-
-const two_by_two = """
-  \{
-    "antennas": [\{"name": "north", "command": "a"}, \{"name": "south", "command": "b"}],
-    "bands": [
-      \{"name": "low", "channels": 1, "command": "c"},
-      \{"name": "high", "channels": 2, "command": "d"}
-    ]
-  }
-  """
+import ./shell { fake_shell, plan_of }
 
 fn with_tool(scene: fn()) {
-  scenarios.run(main, autostart: false, files: [("plan", two_by_two)], scene)
+  plan = plan_of(["exit 0", "exit 0"])
+  scenarios.run(
+    main,
+    autostart: false,
+    files: [("plan", plan.bytes)],
+    other_programs: fake_shell,
+    scene,
+  )
+}
+
+fn run_plan(plan: Str, options: Str = "") -> CommandResult {
+  write_file("plan", plan)
+  run_command("run plan --max-frame-ticks 8 {options}")
+}
+
+// Whether both bands got every channel of this many rows, each with the right value.
+fn bands_got(stdout: Str, rows: Int) -> Bool {
+  [rows, 2 * rows].all(samples => stdout.contains("band got {samples} samples, 0 wrong"))
 }
 
 test "describe shows each band's channels, and the frame that fits" with scenarios {
@@ -44,7 +52,7 @@ test "a plan that is missing or wrong exits with 2" with scenarios {
     expect run_command("describe x")
       == CommandResult { exit_code: 2, stderr: "cornerturn: x: no such file or folder\n" }
 
-    write_file("plan", two_by_two.replace("south", "north"))
+    write_file("plan", plan_of(["exit 0", "exit 0"]).replace("a1", "a0"))
     refused = run_command("describe plan")
     expect refused.exit_code == 2 and refused.stderr.contains("two antennas with the same name")
   })
@@ -66,5 +74,20 @@ test "check refuses a stream with no end mark" with scenarios {
     expect run_command("check", input: "DONE").exit_code == 0
     expect run_command("check", input: "")
       == CommandResult { exit_code: 1, stderr: "cornerturn check: the stream was cut short\n" }
+  })
+}
+
+test "readers that start at different moments are lined up" with scenarios {
+  with_tool(() => {
+    result = run_plan(plan_of(["emit 0 100 30", "sleep 900; emit 1 90 20; emit 1 120 5"]))
+    expect result.exit_code == 0 and bands_got(result.stdout, 55)
+  })
+}
+
+test "a slow band holds the readers back, and loses nothing" with scenarios {
+  with_tool(() => {
+    plan = plan_of(["emit 0 0 6000", "emit 1 0 6000"], high: "sleep 20000; check")
+    result = run_plan(plan, "--memory 70K")
+    expect result.exit_code == 0 and bands_got(result.stdout, 12000)
   })
 }

@@ -1,0 +1,155 @@
+// The event loop. It moves bytes from the readers' pipes through the aligner to the bands' pipes,
+// and never blocks on any one of them.
+import exec
+import net
+import tasks
+import ./aligner { Aligner }
+import ./budget { Budget, Shape }
+import ./frames
+import ./outlets { Outlet }
+import ./plan { Plan }
+import ./processes { Process, Status }
+
+// How long the readers get to exit by themselves, once the bands have finished.
+const reader_exit_time = 5s
+
+// How often to try every pipe, if the system can't say which are ready.
+const poll_interval = 1ms
+
+pub data BandOutcome { status: Status, frames_read: Int }
+pub data Outcome { aligner: Aligner, readers: List<Status>, bands: List<BandOutcome> }
+
+// A reader's command, and its pipe until that has been closed.
+type Inlet { process: Process, pipe: net.ConnId? }
+
+// Something to wait for, with the position of its antenna or band.
+type Event = input(Size) | reader_exit(Size) | room(Size) | band_exit(Size)
+
+type Exchange {
+  plan: Plan,
+  aligner: Aligner,
+  inlets: List<Inlet>,
+  outlets: List<Outlet>,
+  chunk: List<u8>,
+}
+
+// Runs the plan until every reader has ended, and every band has finished.
+pub fn run(plan: Plan, budget: Budget) -> Outcome {
+  var exchange = Exchange.start(plan, budget)
+  exchange.pump()
+  exchange.finish()
+}
+
+fn Exchange.start(plan: Plan, chosen: Budget) -> Exchange {
+  var outlets = List<Outlet>(), inlets = List<Inlet>(), chunk = List<u8>()
+  for band, channels in plan.band_channels() {
+    size = frames.frame_bytes(plan.antennas.size, channels.count(), chosen.frame_ticks)
+    outlets.push(Outlet.start(plan.bands[band].command, channels, Int(size)))
+  }
+
+  for antenna in plan.antennas {
+    (process, pipe) = processes.start_reader(antenna.command)
+    inlets.push(Inlet { process, pipe })
+  }
+
+  chunk.reserve(budget.read_bytes)
+  Exchange { plan, aligner: Aligner.new(Shape.of(plan), chosen), inlets, outlets, chunk }
+}
+
+fn Exchange.pump(edit self) {
+  while not tasks.is_canceled() {
+    @send_frames()
+    @drop_broken_readers()
+    if @outlets.all(outlet => not outlet.process.is_running()) { return }
+    for event in @wait() { @handle(event) }
+  }
+}
+
+// A frame goes out only when every band has taken the one before. That bounds the memory, and
+// passes a slow band's pace back to the readers.
+fn Exchange.send_frames(edit self) {
+  while not @outlets.any(outlet => outlet.is_busy()) {
+    if @aligner.send_frame(frame => for edit outlet in @outlets { outlet.send(frame) }) { continue }
+    if @aligner.is_finished() {
+      for edit outlet in @outlets { outlet.end() }
+    }
+
+    return
+  }
+}
+
+// There's no finding the next block after a bad one, so such a reader is of no more use.
+fn Exchange.drop_broken_readers(edit self) {
+  for antenna, edit inlet in @inlets {
+    if @aligner.feeds[antenna].is_over() and inlet.pipe.take() is some(pipe) {
+      inlet.process.ask_to_stop()
+      Net.close(pipe)
+    }
+  }
+}
+
+// Returns the events that may have happened.
+fn Exchange.wait(self) -> List<Event> {
+  var events = List<(Event, exec.Awaited)>()
+  for antenna, inlet in @inlets {
+    if inlet.pipe is some(pipe) and @aligner.feeds[antenna].room() > 0 {
+      events.push((:input(antenna), :readable(pipe)))
+    }
+
+    if inlet.process.is_running() { events.push((:reader_exit(antenna), inlet.process.exit())) }
+  }
+
+  for band, outlet in @outlets {
+    if outlet.is_busy() { events.push((:room(band), outlet.room())) }
+    if outlet.process.is_running() { events.push((:band_exit(band), outlet.process.exit())) }
+  }
+
+  match Exec.wait_for_any(events.map(event => event.1)) {
+    :ready(positions) => positions.map(position => events[position].0)
+    :timed_out | :canceled => []
+    :unknown | :malformed => {
+      _ = tasks.sleep(poll_interval)
+      events.map(event => event.0)
+    }
+  }
+}
+
+fn Exchange.handle(edit self, event: Event) {
+  match event {
+    :input(antenna) => @read(antenna)
+    :reader_exit(antenna) => {
+      edit process = @inlets[antenna].process
+      if process.poll() and process.status is not :exited(0) | :stopped {
+        Log.line("antenna {@plan.antennas[antenna].name}: the reader {process.status}")
+      }
+    }
+    :room(band) => @outlets[band].write()
+    :band_exit(band) => _ = @outlets[band].process.poll()
+  }
+}
+
+fn Exchange.read(edit self, antenna: Size) {
+  pipe = @inlets[antenna].pipe else return
+  @chunk.clear()
+  match Net.read_some(pipe, edit @chunk, min(@aligner.feeds[antenna].room(), budget.read_bytes)) {
+    :ok(_) => @aligner.add(antenna, @chunk)
+    :closed | :broken => {
+      Net.close(pipe)
+      @inlets[antenna].pipe = none
+      @aligner.end_input(antenna)
+    }
+  }
+}
+
+fn Exchange.finish(take self) -> Outcome {
+  var bands = List<BandOutcome>()
+  tasks.limit_waits(reader_exit_time, () => for edit inlet in @inlets { inlet.process.wait() })
+  for edit inlet in @inlets { inlet.process.stop() }
+  for edit outlet in @outlets {
+    outlet.process.stop()
+    frames_read = outlet.count_frames_read()
+    bands.push(BandOutcome { status: outlet.process.status, frames_read })
+  }
+
+  Outcome { readers: @inlets.map(inlet => inlet.process.status), bands, aligner: take @aligner }
+}

@@ -1,0 +1,87 @@
+// A band's analysis command, and the frame that is on its way there.
+import exec
+import net
+import ./budget
+import ./frames { Frame }
+import ./plan { Channels }
+import ./processes { CannotStart, Process }
+
+// An outlet is `ending` while the end mark is on its way, and `closed` once that's in the pipe.
+type Stage = streaming | ending | closed
+
+pub type Outlet {
+  pub process: Process,
+  channels: Channels,
+  frame_bytes: Size,
+  write_end: net.Conn,
+  // Keeping this open shows what the command left unread. A write can't tell, since it succeeds as
+  // soon as the pipe has the bytes.
+  read_end: net.Conn,
+  stage: Stage = :streaming,
+  pending: List<u8>,
+  pending_written: Size = 0,
+  bytes_written: Int = 0,
+}
+
+pub fn Outlet.start(line: Str, channels: Channels, frame_bytes: Size) -> Outlet {
+  (read_end, write_end) = match take Exec.pipe() {
+    :ok(read_end, write_end) => (read_end, write_end)
+    :failed(cause) => fail CannotStart { reason: "{cause}" }
+  }
+
+  var pending = List<u8>()
+  pending.reserve(frame_bytes)
+  process = processes.start_analysis(line, read_end.id())
+  Outlet { process, channels, frame_bytes, write_end, read_end, pending }
+}
+
+// Whether the next frame has to wait for this band.
+pub fn Outlet.is_busy(self) -> Bool { @process.is_running() and @pending_written < @pending.size }
+
+pub fn Outlet.room(self) -> exec.Awaited { :writable(@write_end.id()) }
+
+pub fn Outlet.send(edit self, frame: Frame) {
+  require not @is_busy(), @stage is :streaming
+
+  if not @process.is_running() { return }
+
+  // allow(slow-guard): checking each lane's size costs far less than copying the lane.
+  frame.encode(@channels, edit @pending)
+  @pending_written = 0
+  @write()
+}
+
+pub fn Outlet.end(edit self) {
+  require not @is_busy()
+
+  if @stage is not :streaming or not @process.is_running() { return }
+  @stage = :ending
+  @pending = copy frames.end_mark.bytes
+  @pending_written = 0
+  @write()
+}
+
+// Writes as much as the pipe has room for.
+pub fn Outlet.write(edit self) {
+  if not @is_busy() { return }
+  :sent(count) = Net.write_some(@write_end, @pending[@pending_written..]) else {
+    panic("the pipe can't break while this program holds both ends")
+  }
+
+  @pending_written += count
+  @bytes_written += count
+  if @stage is :ending and not @is_busy() {
+    Net.close(@write_end)
+    @stage = :closed
+  }
+}
+
+// How many whole frames the command read. Call this once, after it has ended.
+pub fn Outlet.count_frames_read(edit self) -> Int {
+  Net.close(@write_end)
+
+  var unread = List<u8>()
+  while Net.read_some(@read_end, edit unread, budget.read_bytes) is :ok(count) and count > 0 {}
+
+  (@bytes_written - unread.size) / @frame_bytes
+}

@@ -1,0 +1,102 @@
+// Starts the plan's commands, and keeps track of how they end.
+import exec
+import net
+
+// How long the processes that an analysis leaves behind get to finish, as in `tee >(plot)`.
+const leftover_time = 10s
+
+// How long a command gets between SIGTERM and SIGKILL.
+const stop_time = 2s
+
+// A command is `stopped` if this program had asked it to end, whatever its exit code was then.
+pub type Status = running | exited(Int) | killed(Int) | stopped
+
+pub Status is Shown {
+  fn text(self) -> LogLine {
+    match self {
+      :running => "is still running"
+      :exited(code) => "exited with {code}"
+      :killed(signal) => "was killed by signal {signal}"
+      :stopped => "was stopped"
+    }
+  }
+}
+
+pub data CannotStart { reason: LogLine }
+
+// Dropping a Process kills the command, and everything that it started.
+pub type Process {
+  child: exec.Child,
+  is_asked_to_stop: Bool = false,
+  pub readonly status: Status = :running,
+}
+
+// Returns the command and the pipe that it writes to.
+pub fn start_reader(line: Str) -> (Process, net.ConnId) {
+  process = start(line, exec.Start { output: :pipe, error: :inherit, group: :tree(0s) })
+  pipe = Exec.stream(process.child, :output) else panic("the output is a pipe")
+  (process, pipe)
+}
+
+pub fn start_analysis(line: Str, input: net.ConnId) -> Process {
+  start(line, exec.Start {
+    input: :conn(input),
+    output: :inherit,
+    error: :inherit,
+    group: :tree(leftover_time),
+    input_permit: exec.any_input(),
+  })
+}
+
+// Each command has a process group of its own, so Ctrl-C reaches only this program.
+fn start(line: Str, options: exec.Start) -> Process {
+  match take exec.start(exec.any_program("sh", ["-c", line]), options) {
+    :started(child) => Process { child }
+    :not_runnable => fail CannotStart { reason: "sh can't be run" }
+    :failed(cause) => fail CannotStart { reason: "{cause}" }
+  }
+}
+
+pub fn Process.is_running(self) -> Bool { @status is :running }
+
+pub fn Process.exit(self) -> exec.Awaited { :child(@child.id()) }
+
+// Collects the status if the command has just ended, and returns whether it has.
+pub fn Process.poll(edit self) -> Bool {
+  if not @is_running() or not Exec.has_ended(@child) { return false }
+  @wait()
+  not @is_running()
+}
+
+// Waits until the command has ended, or the task is canceled.
+pub fn Process.wait(edit self) {
+  if @is_running() { @record(exec.wait_for_end(@child)) }
+}
+
+// Sends SIGTERM without waiting.
+pub fn Process.ask_to_stop(edit self) {
+  _ = @poll()
+  if not @is_running() or @is_asked_to_stop { return }
+  @is_asked_to_stop = true
+
+  // This fails only if there's nobody left to signal, or they can't be. `stop` has the last word.
+  _ = Exec.signal(@child, :term, true)
+}
+
+// Ends the command, by force if it has to.
+pub fn Process.stop(edit self) {
+  @ask_to_stop()
+  if not @is_running() { return }
+  _ = exec.stop(@child, :term, stop_time)
+  @status = :stopped
+}
+
+fn Process.record(edit self, ending: exec.StopResult) {
+  @status = match ending {
+    :timed_out => :running
+    :gone => panic("a command is only waited for while it's running")
+    _ if @is_asked_to_stop => :stopped
+    :exited(code) => :exited(code)
+    :killed(signal) => :killed(signal)
+  }
+}

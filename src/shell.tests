@@ -1,0 +1,53 @@
+// A stand-in for sh on the simulated machine, and a way to write plans for it.
+import io
+import json
+import tasks
+import ./demo
+import ./plan { Antenna, Band, Plan }
+
+// A plan of three channels, whose antennas are named a0, a1 and so on.
+pub fn plan_of(readers: [Str], low: Str = "check", high: Str = "check") -> Text {
+  json.encode(Plan {
+    antennas: List.filled_by(readers.size, i => Antenna { name: "a{i}", command: readers[i] }),
+    bands: [
+      Band { name: "low", channels: 1, command: low },
+      Band { name: "high", channels: 2, command: high },
+    ],
+  })
+}
+
+// Runs a line of these steps, with semicolons between them:
+//   emit ANTENNA FIRST TICKS, print WORD, sleep MILLISECONDS, check, exit CODE
+pub fn fake_shell(_program: Str) -> u8 {
+  [_, line] = Env.args() else panic("expected -c and a line")
+  for step in "{line}".split(';') {
+    ending = run_step(step.words().list()) catch _ { return 1 }
+    if ending is some(code) { return code }
+  }
+
+  0
+}
+
+fn number(word: Str) -> Int { word.to_int() else panic("expected a number") }
+
+fn run_step(words: [Str]) -> u8? {
+  match words {
+    ["emit", antenna, first, ticks] => demo.Reader {
+      antenna: u32(number(antenna)),
+      channels: 3,
+      first: number(first),
+      ticks: number(ticks),
+      drop: [],
+    }.emit()
+    ["print", word] => io.write_stdout(word)
+    ["sleep", time] => if tasks.sleep(Duration.from_ms(number(time))) is not :woke { return 1 }
+    ["check"] => {
+      summary = demo.check()
+      Console.print("band got {summary.present} samples, {summary.wrong} wrong")
+    }
+    ["exit", code] => return u8(number(code))
+    else => panic("unknown step")
+  }
+
+  none
+}
