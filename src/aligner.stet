@@ -10,7 +10,8 @@ pub type Aligner {
   pub readonly feeds: List<Feed>,
   pub readonly coverage: Coverage,
   pub readonly frames_sent: Int = 0,
-  frame: Frame,  // the one being filled
+  pub readonly observed: Span? = none,  // from the first accepted row to the last
+  frame: Frame,                         // the one being filled
   sent_until: Int? = none,
 }
 
@@ -73,7 +74,18 @@ fn Aligner.is_ahead(self, feed: Feed) -> Bool { not feed.is_over() and feed.reac
 
 fn Aligner.is_frame_complete(self) -> Bool { @feeds.all(feed => feed.is_over() or @is_ahead(feed)) }
 
+// From the frame's first accepted row to its last.
+fn Aligner.filled_span(self) -> Span {
+  first = @frame.lanes.filter_map(lane => lane.present.find(true)).min()
+  last = @frame.lanes.filter_map(lane => lane.present.find_last(true)).max()
+  (some(from), some(to)) = (first, last) else panic("an empty frame is never sent")
+  Span { first: @frame.first_tick + from, end: @frame.first_tick + to + 1 }
+}
+
 fn Aligner.seal_frame(edit self) {
+  filled = @filled_span()
+  @observed = Span { first: @observed?.first else filled.first, end: filled.end }
+
   for edit lane in @frame.lanes { lane.pad_to(@frame.ticks) }
   @frame.skipped_ticks = if @sent_until is some(end) { @frame.first_tick - end } else { 0 }
   @coverage.add(@frame)

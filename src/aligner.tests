@@ -121,6 +121,9 @@ fn exchange(sent: [Block], steps: [Step], frame_ticks: FrameTicks) -> (Aligner, 
 }
 
 fn expect_true_coverage(aligner: Aligner, samples: Map<Key, u64>) {
+  ticks = samples.map((key, _) => key.1)
+  expect aligner.observed.map(span => span.first) == ticks.min()
+  expect aligner.observed.map(span => span.end - 1) == ticks.max()
   for a in 0..antennas {
     for b in 0..antennas {
       shared = samples.count((key, _) => key.0 == a and key.2 == 0 and samples.has((b, key.1, 0)))

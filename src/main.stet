@@ -10,6 +10,7 @@ import ./exchange
 import ./frames
 import ./plan { Count, Plan }
 import ./processes
+import ./report
 
 // Regroups streams from one command per antenna into streams for one command per band.
 type Action =
@@ -23,6 +24,7 @@ Action is cli.Cli
 data Options {
   memory: Text = "64M",           // the most that the buffers may take
   max_frame_ticks: Count = 1024,  // the longest frame to use, if memory allows it
+  report: cli.File?,              // where a run saves its report, in place of printing it
 }
 
 Options is cli.Cli { memory as "--memory SIZE" }
@@ -52,8 +54,13 @@ fn run(file: cli.File, options: Options) -> u8 {
     return io.report(1, "cornerturn: can't start the commands: {e.reason}")
   }
 
-  Console.print("{outcome.aligner.frames_sent} frames")
-  0
+  io.save_or_print(options.report?.path(), add => report.write(plan, outcome, add)) catch e {
+    // An observation can't be repeated, so its report is worth a second try.
+    report.write(plan, outcome, piece => io.print_error(piece.utf8_lossy().trim_suffix("\n")))
+    return io.report(3, "cornerturn: can't write the report: {e}")
+  }
+
+  if report.is_success(outcome) { 0 } else { 1 }
 }
 
 fn describe(file: cli.File, options: Options) -> u8 {

@@ -1,5 +1,5 @@
 // These tests run the real main on a simulated machine.
-import server/scenarios { CommandResult, run_command, start_command, write_file }
+import server/scenarios { CommandResult, read_file, run_command, start_command, write_file }
 import ./shell { fake_shell, plan_of }
 
 fn with_tool(scene: fn()) {
@@ -89,5 +89,55 @@ test "a slow band holds the readers back, and loses nothing" with scenarios {
     plan = plan_of(["emit 0 0 6000", "emit 1 0 6000"], high: "sleep 20000; check")
     result = run_plan(plan, "--memory 70K")
     expect result.exit_code == 0 and bands_got(result.stdout, 12000)
+  })
+}
+
+test "the report has each antenna, band and pair" with scenarios {
+  with_tool(() => {
+    plan = plan_of(["emit 0 100 30", "emit 1 90 20; emit 1 108 7", "emit 2 1000 90"])
+    expect run_plan(plan, "--report out").exit_code == 0
+    expect read_file("out") == """
+      18 frames, with data from tick 90 to 1089
+
+      antenna  accepted  missing  late  repeated  reader
+      a0             30      970     0         0  exited with 0
+      a1             25      975     0         2  exited with 0
+      a2             90      910     0         0  exited with 0
+
+      band  channels  frames read  lost  analysis
+      low        0-0           18     0  exited with 0
+      high       1-2           18     0  exited with 0
+
+      pair  with  ticks  coverage
+      a0    a1       15      1.5%
+      a0    a2        0      0.0%
+      a1    a2        0      0.0%
+
+      """
+  })
+}
+
+test "a reader that fails is reported, and the others go on" with scenarios {
+  with_tool(() => {
+    garbage = "emit 1 0 4; print this-is-not-a-block-header; sleep 9000000"
+    result = run_plan(plan_of(["emit 0 0 30", garbage, "emit 2 0 9; exit 3", "print ANTB"]))
+    expect result.exit_code == 1 and bands_got(result.stdout, 43)
+    expect result.stdout.contains("sent something that isn't a block, and was stopped")
+    expect result.stdout.contains("ended in the middle of a block, and exited with 0")
+    expect result.stderr.contains("antenna a2: the reader exited with 3")
+  })
+}
+
+test "a run with no samples says so" with scenarios {
+  with_tool(() => {
+    result = run_command("run plan")
+    expect result.exit_code == 0 and result.stdout.contains("no samples were accepted")
+  })
+}
+
+test "a report that can't be saved goes to standard error" with scenarios {
+  with_tool(() => {
+    result = run_plan(plan_of(["emit 0 0 8", "emit 1 0 4"]), "--report no-folder/out")
+    expect result.exit_code == 3 and result.stderr.contains("a0    a1        4     50.0%\n")
   })
 }

@@ -1,0 +1,106 @@
+// What the operator is told after a run.
+import unicode
+import ./exchange { BandOutcome, Outcome }
+import ./feeds { Feed }
+import ./plan { Plan }
+import ./processes { Status }
+
+// Dropouts and refused rows are part of normal observing, so they don't count against a run.
+pub fn is_success(outcome: Outcome) -> Bool {
+  // A run never counts as a success if a band failed or missed a frame.
+  claim if result {
+    every band in outcome.bands {
+      band.status == :exited(0) and band.frames_read == outcome.aligner.frames_sent
+    }
+  }
+
+  outcome.readers.all(status => status is :exited(0) | :stopped)
+    and not outcome.aligner.feeds.any(feed => feed.state is :broken(_))
+    and outcome.bands.all(band => band.status is :exited(0) and lost_frames(outcome, band) == 0)
+}
+
+pub fn write<E>(plan: Plan, outcome: Outcome, add: fn([u8]) fails E) {
+  frames = outcome.aligner.frames_sent.with_noun("frame", "frames")
+  add(match outcome.aligner.observed {
+    some(span) => "{frames}, with data from tick {span.first} to {span.end - 1}\n"
+    none => "no samples were accepted\n"
+  })
+
+  add("\n{antenna_table(plan, outcome)}\n{band_table(plan, outcome)}\n")
+  write_pairs(plan, outcome, add)
+}
+
+fn observed_ticks(outcome: Outcome) -> Int {
+  if outcome.aligner.observed is some(span) { span.end - span.first } else { 0 }
+}
+
+fn lost_frames(outcome: Outcome, band: BandOutcome) -> Int {
+  outcome.aligner.frames_sent - band.frames_read
+}
+
+fn antenna_table(plan: Plan, outcome: Outcome) -> Text {
+  var rows: List<List<Text>> = [["antenna", "accepted", "missing", "late", "repeated", "reader"]]
+  for index, feed in outcome.aligner.feeds {
+    rows.push([
+      plan.antennas[index].name,
+      "{feed.tally.accepted}",
+      "{observed_ticks(outcome) - feed.tally.accepted}",
+      "{feed.tally.late}",
+      "{feed.tally.repeated}",
+      reader_ending(feed, outcome.readers[index]),
+    ])
+  }
+
+  unicode.format_table(rows, [:left, :right, :right, :right, :right])
+}
+
+fn reader_ending(feed: Feed, status: Status) -> Text {
+  if feed.state is :broken(problem) { "{problem.message}, and {status}" } else { "{status}" }
+}
+
+fn band_table(plan: Plan, outcome: Outcome) -> Text {
+  var rows: List<List<Text>> = [["band", "channels", "frames read", "lost", "analysis"]]
+  for index, channels in plan.band_channels() {
+    band = outcome.bands[index]
+    rows.push([
+      plan.bands[index].name,
+      "{channels.first}-{channels.end - 1}",
+      "{band.frames_read}",
+      "{lost_frames(outcome, band)}",
+      "{band.status}",
+    ])
+  }
+
+  unicode.format_table(rows, [:left, :right, :right, :right])
+}
+
+// This table grows with the square of the antennas, so it's written a line at a time.
+fn write_pairs<E>(plan: Plan, outcome: Outcome, add: fn([u8]) fails E) {
+  total = observed_ticks(outcome)
+  var widths = Widths { name: "with".size, ticks: max("{total}".size, "ticks".size) }
+  for antenna in plan.antennas { widths.name = max(widths.name, antenna.name.size) }
+
+  add(widths.line("pair", "with", "ticks", "coverage"))
+  for a, first in plan.antennas {
+    for b in a + 1..plan.antennas.size {
+      shared = outcome.aligner.coverage.ticks(a, b)
+      add(widths.line(first.name, plan.antennas[b].name, "{shared}", percent(shared, total)))
+    }
+  }
+}
+
+data Widths { name: Size, ticks: Size }
+
+fn Widths.line(self, first: Str, second: Str, ticks: Str, coverage: Str) -> Text {
+  names = "{first.pad_end(@name)}  {second.pad_end(@name)}"
+  "{names}  {ticks.pad_start(@ticks)}  {coverage.pad_start("coverage".size)}\n"
+}
+
+// Rounds down, so that 100.0% means that nothing is missing.
+fn percent(part: Int, whole: Int) -> Text {
+  if whole == 0 { return "-" }
+  tenths = Int(i128(part) * 1000 / whole)
+  "{tenths / 10}.{tenths % 10}%"
+}
+
+expect percent(99_999, 100_000) == "99.9%" and percent(1 << 62, 1 << 62) == "100.0%"
