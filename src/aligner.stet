@@ -11,16 +11,18 @@ pub type Aligner {
   pub readonly coverage: Coverage,
   pub readonly frames_sent: Int = 0,
   pub readonly observed: Span? = none,  // from the first accepted row to the last
-  frame: Frame,                         // the one being filled
+  patience: Duration,
+  frame: Frame,  // the one being filled
   sent_until: Int? = none,
 }
 
-pub fn Aligner.new(shape: Shape, budget: Budget) -> Aligner {
+pub fn Aligner.new(shape: Shape, budget: Budget, patience: Duration) -> Aligner {
   row_bytes = shape.channels * sample_bytes
   lanes = List.filled_by(shape.antennas, _ => Lane.new(row_bytes, budget.frame_ticks))
   Aligner {
     feeds: List.filled_by(shape.antennas, _ => Feed.new(shape.channels, budget.read_ahead)),
     coverage: Coverage.new(shape.antennas),
+    patience,
     // Time starts at 0. If the readers start later, the empty frames are skipped like any gap.
     frame: Frame { first_tick: 0, ticks: budget.frame_ticks, skipped_ticks: 0, lanes },
   }
@@ -40,9 +42,33 @@ pub fn Aligner.end_input(edit self, antenna: Size) {
 // Whether every accepted sample has been sent, and no more will come.
 pub fn Aligner.is_finished(self) -> Bool { @are_all_over() and @is_frame_empty() }
 
+// Whether frames go out without waiting for this feed, until it advances again.
+pub fn Aligner.is_given_up(self, feed: Feed) -> Bool { feed.silence >= @patience }
+
+// How long the caller may wait for input before it has to call `note_wait`.
+pub fn Aligner.patience_left(self) -> Duration {
+  if not @is_frame_due() { return forever }
+  left = @feeds.filter_map(feed => if @is_awaited(feed) { @patience - feed.silence } else { none })
+  left.min() else forever
+}
+
+// Charges this time to the feeds that are holding the frame up, and returns the antennas that have
+// now run out of patience.
+pub fn Aligner.note_wait(edit self, time: Duration) -> List<Int> {
+  var expired = List<Int>()
+  if not @is_frame_due() { return expired }
+  for antenna in 0..@feeds.size {
+    if not @is_awaited(@feeds[antenna]) { continue }
+    @feeds[antenna].add_silence(time)
+    if @is_given_up(@feeds[antenna]) { expired.push(antenna) }
+  }
+
+  expired
+}
+
 // Passes the next frame to `send`, or returns false if none is complete yet.
 pub fn Aligner.send_frame(edit self, send: fn(Frame)) -> Bool {
-  while @is_frame_complete() and not @is_finished() {
+  while @is_frame_complete() {
     is_sent = not @is_frame_empty()
     if is_sent {
       @seal_frame()
@@ -72,7 +98,34 @@ fn Aligner.is_frame_empty(self) -> Bool { @frame.lanes.all(lane => lane.present.
 // Whether this feed is waiting for a later frame.
 fn Aligner.is_ahead(self, feed: Feed) -> Bool { not feed.is_over() and feed.reached >= @span().end }
 
-fn Aligner.is_frame_complete(self) -> Bool { @feeds.all(feed => feed.is_over() or @is_ahead(feed)) }
+// Whether the frame is waiting for this feed.
+fn Aligner.is_awaited(self, feed: Feed) -> Bool {
+  not feed.is_over() and not @is_ahead(feed) and not @is_given_up(feed)
+}
+
+// Whether some antenna has nothing to gain from waiting. Until then nobody is being held up, so a
+// pause of all the readers costs no data, however long it is.
+fn Aligner.is_frame_due(self) -> Bool {
+  for antenna, feed in @feeds {
+    if @is_ahead(feed) { return true }
+    if feed.is_over() and not @frame.lanes[antenna].present.is_empty() { return true }
+  }
+
+  false
+}
+
+fn Aligner.is_frame_complete(self) -> Bool {
+  // A frame never leaves without a reader that can still add to it, unless patience has run out.
+  claim if result {
+    every feed in @feeds {
+      feed.is_over()
+        or feed.reached >= @frame.first_tick + @frame.ticks
+        or feed.silence >= @patience
+    }
+  }
+
+  @is_frame_due() and not @feeds.any(feed => @is_awaited(feed))
+}
 
 // From the frame's first accepted row to its last.
 fn Aligner.filled_span(self) -> Span {
@@ -99,7 +152,7 @@ fn Aligner.start_next_frame(edit self) {
   for edit lane in @frame.lanes { lane.clear() }
 
   wanted = @feeds.filter_map(feed => if @is_ahead(feed) { feed.reached } else { none })
-  earliest = wanted.min() else return
+  earliest = wanted.min() else @span().end
   @frame.first_tick = earliest - (earliest - @frame.first_tick) % @frame.ticks
   for antenna in 0..@feeds.size { @fill(antenna) }
 }

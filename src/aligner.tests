@@ -83,7 +83,8 @@ fn Received.add(edit self, frame: Frame) {
 
 fn aligner_with(frame_ticks: FrameTicks) -> Aligner {
   read_ahead = Int(blocks.min_capacity(channels, frame_ticks))
-  Aligner.new(Shape { antennas, bands: bands.size, channels }, Budget { frame_ticks, read_ahead })
+  shape = Shape { antennas, bands: bands.size, channels }
+  Aligner.new(shape, Budget { frame_ticks, read_ahead }, patience: 5s)
 }
 
 // The bytes of each stream that its reader hasn't passed on yet.
@@ -100,7 +101,7 @@ fn Aligner.deliver(edit self, antenna: Antenna, edit stream: List<u8>, limit: Si
   if stream.is_empty() { @end_input(antenna) }
 }
 
-type Step = arrive(Antenna, u8) | send
+type Step = arrive(Antenna, u8) | send | wait(Small)
 
 // Takes these steps, and then lets every stream run to its end.
 fn exchange(sent: [Block], steps: [Step], frame_ticks: FrameTicks) -> (Aligner, Received) {
@@ -108,6 +109,7 @@ fn exchange(sent: [Block], steps: [Step], frame_ticks: FrameTicks) -> (Aligner, 
   for step in steps {
     match step {
       :arrive(antenna, size) => aligner.deliver(antenna, edit streams[antenna], size)
+      :wait(seconds) => _ = aligner.note_wait(1s * seconds)
       :send => _ = aligner.send_frame(frame => received.add(frame))
     }
   }
@@ -137,7 +139,7 @@ test "every sample reaches one band intact, in whatever order the streams arrive
   steps: List<Step>,
   frame_ticks: FrameTicks,
 ) {
-  (aligner, received) = exchange(sent, steps, frame_ticks)
+  (aligner, received) = exchange(sent, steps.filter(step => step is not :wait(_)), frame_ticks)
   expect received.samples == model(sent)
   expect_true_coverage(aligner, received.samples)
 }
@@ -159,4 +161,73 @@ test "a frame at the last possible tick is sent" {
   for antenna in 0..antennas { aligner.end_input(antenna) }
   expect aligner.send_frame(frame => expect frame.first_tick == (1 << 62) / 5 * 5)
   expect aligner.is_finished()
+}
+
+test "when readers go silent, each row is delivered intact or counted as refused" (
+  sent: List<Block>,
+  steps: List<Step>,
+  frame_ticks: FrameTicks,
+) {
+  // Every arrival is followed by a chance to give up on the others.
+  impatient = steps.flat_map(step => [step, :wait(3), :send])
+  (aligner, received) = exchange(sent, impatient, frame_ticks)
+  expected = model(sent)
+  expect received.samples.all((key, value) => expected.get(key) == value)
+  for antenna, feed in aligner.feeds {
+    feeds.Tally { accepted, late, repeated } = feed.tally
+    expect received.samples.count((key, _) => key.0 == antenna) == accepted * channels
+    expect expected.count((key, _) => key.0 == antenna) == (accepted + late) * channels
+    expect sent.filter(block => block.antenna == antenna).sum(block => block.ticks)
+      == accepted + late + repeated
+  }
+
+  expect_true_coverage(aligner, received.samples)
+}
+
+fn Aligner.hear(edit self, from: [Antenna], first: Small, ticks: Small) {
+  for antenna in from { @add(antenna, Block { antenna, first, ticks }.bytes()) }
+}
+
+fn Aligner.sends(edit self) -> Bool {
+  @send_frame(_ => {})
+}
+
+test "a silent reader is waited for once, and again as soon as it's back" {
+  var aligner = aligner_with(4)
+  aligner.hear([0, 1], 0, 8)
+  expect aligner.note_wait(4s) == [] and aligner.patience_left() == 1s and not aligner.sends()
+  expect aligner.note_wait(1s) == [2] and aligner.sends() and aligner.sends()
+
+  aligner.hear([2], 6, 1)
+  aligner.hear([0, 1], 8, 4)
+  expect not aligner.sends()
+  aligner.hear([2], 7, 5)
+  expect aligner.sends() and aligner.feeds[2].tally == feeds.Tally { accepted: 4, late: 2 }
+}
+
+test "a pause of all the readers uses up no patience" {
+  var aligner = aligner_with(4)
+  aligner.hear([0, 1, 2], 0, 2)
+  expect aligner.patience_left() == forever and aligner.note_wait(1h) == []
+  aligner.hear([0], 2, 2)
+  expect aligner.patience_left() == 5s and not aligner.sends()
+}
+
+test "a reader that only repeats itself counts as silent" {
+  var aligner = aligner_with(4)
+  aligner.hear([0, 1], 0, 4)
+  for _ in 0..5 {
+    aligner.hear([2], 0, 1)
+    _ = aligner.note_wait(1s)
+  }
+
+  expect aligner.sends()
+}
+
+test "a silent reader doesn't hold back the last rows of those that ended" {
+  var aligner = aligner_with(4)
+  aligner.hear([0, 1], 0, 2)
+  for antenna in [0, 1] { aligner.end_input(antenna) }
+  expect aligner.note_wait(5s) == [2] and aligner.sends()
+  expect not aligner.sends() and not aligner.is_finished()
 }

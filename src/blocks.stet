@@ -6,10 +6,10 @@ const magic = "ANTB"
 pub const header_bytes = 20
 pub const sample_bytes = 8  // two 32-bit floats
 
-// This leaves room to add a block's or a frame's length, and holds nanoseconds since 1970.
+// This leaves room to add a block's and a frame's length, and holds nanoseconds since 1970.
 pub const max_first_tick = 1 << 62
 
-pub type Tick = Int where 0 <= it <= max_first_tick + plan.max_count
+pub type Tick = Int where 0 <= it <= max_first_tick + 2 * plan.max_count
 
 pub table Problem | message: LogLine {
   bad_magic       | "sent something that isn't a block"

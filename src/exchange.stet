@@ -20,7 +20,7 @@ pub data BandOutcome { status: Status, frames_read: Int }
 pub data Outcome { aligner: Aligner, readers: List<Status>, bands: List<BandOutcome> }
 
 // A reader's command, and its pipe until that has been closed.
-type Inlet { process: Process, pipe: net.ConnId? }
+type Inlet { process: Process, pipe: net.ConnId?, is_logged_silent: Bool = false }
 
 // Something to wait for, with the position of its antenna or band.
 type Event = input(Size) | reader_exit(Size) | room(Size) | band_exit(Size)
@@ -34,13 +34,13 @@ type Exchange {
 }
 
 // Runs the plan until every reader has ended, and every band has finished.
-pub fn run(plan: Plan, budget: Budget) -> Outcome {
-  var exchange = Exchange.start(plan, budget)
+pub fn run(plan: Plan, budget: Budget, patience: Duration) -> Outcome {
+  var exchange = Exchange.start(plan, budget, patience)
   exchange.pump()
   exchange.finish()
 }
 
-fn Exchange.start(plan: Plan, chosen: Budget) -> Exchange {
+fn Exchange.start(plan: Plan, chosen: Budget, patience: Duration) -> Exchange {
   var outlets = List<Outlet>(), inlets = List<Inlet>(), chunk = List<u8>()
   for band, channels in plan.band_channels() {
     size = frames.frame_bytes(plan.antennas.size, channels.count(), chosen.frame_ticks)
@@ -53,15 +53,35 @@ fn Exchange.start(plan: Plan, chosen: Budget) -> Exchange {
   }
 
   chunk.reserve(budget.read_bytes)
-  Exchange { plan, aligner: Aligner.new(Shape.of(plan), chosen), inlets, outlets, chunk }
+  aligner = Aligner.new(Shape.of(plan), chosen, patience)
+  Exchange { plan, aligner, inlets, outlets, chunk }
 }
 
 fn Exchange.pump(edit self) {
+  var checked = Clock.monotonic()
   while not tasks.is_canceled() {
     @send_frames()
     @drop_broken_readers()
     if @outlets.all(outlet => not outlet.process.is_running()) { return }
-    for event in @wait() { @handle(event) }
+
+    events = tasks.limit_waits(@aligner.patience_left(), () => @wait())
+    now = Clock.monotonic()
+
+    // A reader gets one last look, in case it was this program that was paused.
+    for antenna in @aligner.note_wait(now - checked) { @read(antenna) }
+    checked = now
+    for event in events { @handle(event) }
+    @log_silences()
+  }
+}
+
+fn Exchange.log_silences(edit self) {
+  for antenna, edit inlet in @inlets {
+    is_silent = @aligner.is_given_up(@aligner.feeds[antenna])
+    if replace(edit inlet.is_logged_silent, is_silent) != is_silent {
+      news: LogLine = if is_silent { "silent, so going on without it" } else { "back" }
+      Log.line("antenna {@plan.antennas[antenna].name}: {news}")
+    }
   }
 }
 

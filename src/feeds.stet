@@ -42,6 +42,7 @@ pub type Feed {
   pub readonly state: State = :open,
   pub readonly reached: Tick = 0,  // Nothing before this tick is still to come.
   pub readonly tally: Tally = Tally {},
+  pub readonly silence: Duration = 0s,  // how long it has held a frame up since it last advanced
 }
 
 pub fn Feed.new(channels: Count, read_ahead: Size) -> Feed {
@@ -61,6 +62,8 @@ pub fn Feed.end_input(edit self) {
   if @state is :open { @state = :draining }
 }
 
+pub fn Feed.add_silence(edit self, time: Duration) { @silence += time }
+
 // Takes every row that has arrived and doesn't belong to a later frame.
 pub fn Feed.fill(edit self, frame: Span, edit lane: Lane) {
   while not @is_over() {
@@ -70,7 +73,7 @@ pub fn Feed.fill(edit self, frame: Span, edit lane: Lane) {
     }
 
     match next {
-      :header => @reached = max(@reached, @decoder.tick)
+      :header => @note_progress()
       :rows(available) => if not @take_rows(available, frame, edit lane) { return }
       :needs_input => {
         if @state is :open { return }
@@ -112,6 +115,12 @@ fn Feed.take_rows(edit self, available: Size, frame: Span, edit lane: Lane) -> B
   }
 
   @decoder.skip_rows(count)
-  @reached = max(@reached, @decoder.tick)
+  @note_progress()
   true
+}
+
+// Late rows count as progress too. Otherwise a reader that came back with a little more delay than
+// the others would never be waited for, and every row of it would be late.
+fn Feed.note_progress(edit self) {
+  if @decoder.tick > @reached { (@reached, @silence) = (@decoder.tick, 0s) }
 }

@@ -24,8 +24,11 @@ Action is cli.Cli
 data Options {
   memory: Text = "64M",           // the most that the buffers may take
   max_frame_ticks: Count = 1024,  // the longest frame to use, if memory allows it
+  patience: Patience = 5s,        // how long a silent reader may hold the others up
   report: cli.File?,              // where a run saves its report, in place of printing it
 }
+
+type Patience = Duration where it > 0s
 
 Options is cli.Cli { memory as "--memory SIZE" }
 
@@ -50,7 +53,8 @@ fn choose_budget(plan: Plan, options: Options) -> Budget {
 
 fn run(file: cli.File, options: Options) -> u8 {
   plan = read_plan(file)
-  outcome = exchange.run(plan, choose_budget(plan, options)) catch processes.CannotStart(e) {
+  chosen = choose_budget(plan, options)
+  outcome = exchange.run(plan, chosen, options.patience) catch processes.CannotStart(e) {
     return io.report(1, "cornerturn: can't start the commands: {e.reason}")
   }
 

@@ -141,3 +141,13 @@ test "a report that can't be saved goes to standard error" with scenarios {
     expect result.exit_code == 3 and result.stderr.contains("a0    a1        4     50.0%\n")
   })
 }
+
+test "the others go on through a reader's silence, and its late rows are counted" with scenarios {
+  with_tool(() => {
+    steady = "emit 0 0 24; sleep 3000; emit 0 24 16"
+    result = run_plan(plan_of([steady, "emit 1 0 8; sleep 2500; emit 1 8 32"]), "--patience 2s")
+    expect result.exit_code == 0 and bands_got(result.stdout, 64)
+    expect result.stdout.contains("a1             24       16    16         0")
+    expect result.stderr == "antenna a1: silent, so going on without it\nantenna a1: back\n"
+  })
+}
