@@ -39,6 +39,14 @@ pub fn Aligner.end_input(edit self, antenna: Size) {
   @fill(antenna)
 }
 
+// Takes no more input. The rows that have already arrived are still sent.
+pub fn Aligner.cut_off(edit self) {
+  for antenna in 0..@feeds.size {
+    @feeds[antenna].cut_off()
+    @fill(antenna)
+  }
+}
+
 // Whether every accepted sample has been sent, and no more will come.
 pub fn Aligner.is_finished(self) -> Bool { @are_all_over() and @is_frame_empty() }
 

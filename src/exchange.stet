@@ -13,10 +13,21 @@ import ./processes { Process, Status }
 // How long the readers get to exit by themselves, once the bands have finished.
 const reader_exit_time = 5s
 
+// How long a command gets between SIGTERM and SIGKILL.
+const stop_time = 2s
+
 // How often to try every pipe, if the system can't say which are ready.
 const poll_interval = 1ms
 
-pub data BandOutcome { status: Status, frames_read: Int }
+pub data Timing {
+  patience: Duration,  // for a silent reader
+  grace: Duration,     // for the bands to finish, once the run has been canceled
+}
+
+// The longest that a run goes on after it's canceled, with time to spare for its report.
+pub fn Timing.shutdown_time(self) -> Duration { @grace + reader_exit_time + stop_time + 30s }
+
+pub data BandOutcome { status: Status, frames_read: Int, has_left_early: Bool }
 pub data Outcome { aligner: Aligner, readers: List<Status>, bands: List<BandOutcome> }
 
 // A reader's command, and its pipe until that has been closed.
@@ -33,11 +44,21 @@ type Exchange {
   chunk: List<u8>,
 }
 
-// Runs the plan until every reader has ended, and every band has finished.
-pub fn run(plan: Plan, budget: Budget, patience: Duration) -> Outcome {
-  var exchange = Exchange.start(plan, budget, patience)
+// Runs the plan until every reader has ended, and every band has finished. If the task is canceled,
+// the readers are stopped, and the bands still get what had been read.
+pub fn run(plan: Plan, budget: Budget, timing: Timing) -> Outcome {
+  var exchange = Exchange.start(plan, budget, timing.patience)
   exchange.pump()
-  exchange.finish()
+  if tasks.is_canceled() {
+    Log.line("stopping, once the bands have finished")
+    tasks.uncanceled(timing.grace, () => {
+      exchange.aligner.cut_off()
+      exchange.pump()
+    })
+  }
+
+  tasks.uncanceled(forever, () => exchange.end_commands())
+  exchange.into_outcome()
 }
 
 fn Exchange.start(plan: Plan, chosen: Budget, patience: Duration) -> Exchange {
@@ -61,7 +82,7 @@ fn Exchange.pump(edit self) {
   var checked = Clock.monotonic()
   while not tasks.is_canceled() {
     @send_frames()
-    @drop_broken_readers()
+    @drop_readers()
     if @outlets.all(outlet => not outlet.process.is_running()) { return }
 
     events = tasks.limit_waits(@aligner.patience_left(), () => @wait())
@@ -98,10 +119,11 @@ fn Exchange.send_frames(edit self) {
   }
 }
 
-// There's no finding the next block after a bad one, so such a reader is of no more use.
-fn Exchange.drop_broken_readers(edit self) {
+// Stops the readers whose streams are broken or no longer wanted.
+fn Exchange.drop_readers(edit self) {
   for antenna, edit inlet in @inlets {
-    if @aligner.feeds[antenna].is_over() and inlet.pipe.take() is some(pipe) {
+    if @aligner.feeds[antenna].state is not :open and inlet.pipe.take() is some(pipe) {
+      // The signal comes first, so that the reader isn't blamed for dying of the closed pipe.
       inlet.process.ask_to_stop()
       Net.close(pipe)
     }
@@ -144,7 +166,12 @@ fn Exchange.handle(edit self, event: Event) {
       }
     }
     :room(band) => @outlets[band].write()
-    :band_exit(band) => _ = @outlets[band].process.poll()
+    :band_exit(band) => if @outlets[band].process.poll() and @outlets[band].has_left_early() {
+      // Its samples would have nowhere to go.
+      status = @outlets[band].process.status
+      Log.line("band {@plan.bands[band].name}: the analysis {status}, so the run is stopping")
+      @aligner.cut_off()
+    }
   }
 }
 
@@ -161,14 +188,24 @@ fn Exchange.read(edit self, antenna: Size) {
   }
 }
 
-fn Exchange.finish(take self) -> Outcome {
-  var bands = List<BandOutcome>()
+fn Exchange.each_process(edit self, act: fn(edit Process)) {
+  for edit inlet in @inlets { act(edit inlet.process) }
+  for edit outlet in @outlets { act(edit outlet.process) }
+}
+
+fn Exchange.end_commands(edit self) {
   tasks.limit_waits(reader_exit_time, () => for edit inlet in @inlets { inlet.process.wait() })
-  for edit inlet in @inlets { inlet.process.stop() }
+  @each_process(process => process.ask_to_stop())
+  tasks.limit_waits(stop_time, () => @each_process(process => process.wait()))
+  @each_process(process => process.kill())
+}
+
+fn Exchange.into_outcome(take self) -> Outcome {
+  var bands = List<BandOutcome>()
   for edit outlet in @outlets {
-    outlet.process.stop()
     frames_read = outlet.count_frames_read()
-    bands.push(BandOutcome { status: outlet.process.status, frames_read })
+    status = outlet.process.status
+    bands.push(BandOutcome { status, frames_read, has_left_early: outlet.has_left_early() })
   }
 
   Outcome { readers: @inlets.map(inlet => inlet.process.status), bands, aligner: take @aligner }

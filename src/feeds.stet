@@ -34,8 +34,9 @@ fn judge(tick: Tick, reached: Tick, frame: Span) -> Run? {
   none
 }
 
-// A feed is `draining` once no more bytes will be added, until its buffer has been used up.
-pub type State = open | draining | ended | broken(Problem)
+// A feed is `draining` once no more bytes will be added, until its buffer has been used up. It's
+// `cut_off` instead if this program stopped reading, so that half a block isn't the reader's fault.
+pub type State = open | draining | cut_off | ended | broken(Problem)
 
 pub type Feed {
   decoder: Decoder,
@@ -62,6 +63,10 @@ pub fn Feed.end_input(edit self) {
   if @state is :open { @state = :draining }
 }
 
+pub fn Feed.cut_off(edit self) {
+  if @state is :open { @state = :cut_off }
+}
+
 pub fn Feed.add_silence(edit self, time: Duration) { @silence += time }
 
 // Takes every row that has arrived and doesn't belong to a later frame.
@@ -77,7 +82,8 @@ pub fn Feed.fill(edit self, frame: Span, edit lane: Lane) {
       :rows(available) => if not @take_rows(available, frame, edit lane) { return }
       :needs_input => {
         if @state is :open { return }
-        @state = if @decoder.is_between_blocks() { :ended } else { :broken(:cut_short) }
+        is_clean = @state is :cut_off or @decoder.is_between_blocks()
+        @state = if is_clean { :ended } else { :broken(:cut_short) }
       }
     }
   }

@@ -3,13 +3,14 @@ import cli
 import io
 import json
 import settings
+import sockets
 import system
+import tasks
 import ./budget { Budget, Shape }
 import ./demo
 import ./exchange
 import ./frames
 import ./plan { Count, Plan }
-import ./processes
 import ./report
 
 // Regroups streams from one command per antenna into streams for one command per band.
@@ -25,10 +26,12 @@ data Options {
   memory: Text = "64M",           // the most that the buffers may take
   max_frame_ticks: Count = 1024,  // the longest frame to use, if memory allows it
   patience: Patience = 5s,        // how long a silent reader may hold the others up
+  grace: Grace = 30s,             // how long the bands get to finish after a signal
   report: cli.File?,              // where a run saves its report, in place of printing it
 }
 
 type Patience = Duration where it > 0s
+type Grace = Duration where it >= 0s
 
 Options is cli.Cli { memory as "--memory SIZE" }
 
@@ -54,11 +57,22 @@ fn choose_budget(plan: Plan, options: Options) -> Budget {
 fn run(file: cli.File, options: Options) -> u8 {
   plan = read_plan(file)
   chosen = choose_budget(plan, options)
-  outcome = exchange.run(plan, chosen, options.patience) catch processes.CannotStart(e) {
-    return io.report(1, "cornerturn: can't start the commands: {e.reason}")
-  }
+  timing = exchange.Timing { patience: options.patience, grace: options.grace }
+  (exit_code, received) = sockets.until_signal([:int, :term, :hup], timing.shutdown_time(), () => {
+    outcome = exchange.run(plan, chosen, timing) catch e {
+      return io.report(1, "cornerturn: can't start the commands: {e.reason}")
+    }
 
-  io.save_or_print(options.report?.path(), add => report.write(plan, outcome, add)) catch e {
+    tasks.uncanceled(forever, () => publish(plan, outcome, options.report?.path()))
+  })
+
+  if received is some(signal) { Signals.exit_with_signal(signal) }
+  exit_code
+}
+
+// Writes the report, and returns the exit code.
+fn publish(plan: Plan, outcome: exchange.Outcome, file: Path?) -> u8 {
+  io.save_or_print(file, add => report.write(plan, outcome, add)) catch e {
     // An observation can't be repeated, so its report is worth a second try.
     report.write(plan, outcome, piece => io.print_error(piece.utf8_lossy().trim_suffix("\n")))
     return io.report(3, "cornerturn: can't write the report: {e}")
@@ -84,7 +98,12 @@ fn describe(file: cli.File, options: Options) -> u8 {
 }
 
 fn emit(reader: demo.Reader) -> u8 {
-  reader.emit() catch e { return io.report(1, "cornerturn emit: {e}") }
+  reader.emit() catch e {
+    // A closed pipe is how a run stops its readers, so end as quietly as SIGPIPE would.
+    if e is io.Error(error) and error.reason is :closed { return 141 }
+    return io.report(1, "cornerturn emit: {e}")
+  }
+
   0
 }
 

@@ -1,4 +1,5 @@
 // These tests run the real main on a simulated machine.
+import tasks
 import server/scenarios { CommandResult, read_file, run_command, start_command, write_file }
 import ./shell { fake_shell, plan_of }
 
@@ -149,5 +150,42 @@ test "the others go on through a reader's silence, and its late rows are counted
     expect result.exit_code == 0 and bands_got(result.stdout, 64)
     expect result.stdout.contains("a1             24       16    16         0")
     expect result.stderr == "antenna a1: silent, so going on without it\nantenna a1: back\n"
+  })
+}
+
+// A simulated pipe doesn't show what its reader left unread, so test/stopping.py checks how many
+// frames are reported as lost.
+test "a band that dies stops the run, and the other band's stream ends properly" with scenarios {
+  with_tool(() => {
+    code = each(0, 4)
+    result = run_plan(plan_of(["emit 0 0 20; sleep 9000000"], low: "sleep 500; exit {code}"))
+    expect result.exit_code == 1 and result.stdout.contains("band got 40 samples, 0 wrong")
+    expect result.stdout.contains("exited with {code} before its input ended")
+    expect result.stderr == "band low: the analysis exited with {code}, so the run is stopping\n"
+  })
+}
+
+// Starts a run whose readers never end, and sends it SIGTERM.
+fn interrupted_run(low: Str) -> scenarios.HostProcess {
+  write_file("plan", plan_of(["emit 0 0 50; sleep 9000000", "emit 1 0 3; sleep 9000000"], low))
+  process = start_command("run plan --max-frame-ticks 8 --grace 10s")
+  _ = tasks.sleep(2s)
+  process.signal(:term)
+  process
+}
+
+test "after a signal, the bands get all that had been read" with scenarios {
+  with_tool(() => {
+    process = interrupted_run("check")
+    expect process.wait_for_exit(2s) == 143 and bands_got(process.stdout(), 53)
+    expect process.stdout().contains("a0    a1        3      6.0%")
+  })
+}
+
+test "after a signal, a stuck band is stopped when the grace is over" with scenarios {
+  with_tool(() => {
+    process = interrupted_run("sleep 9000000")
+    expect process.wait_for_exit(9s) is none and process.wait_for_exit(5s) == 143
+    expect process.stdout().contains("was stopped\nhigh       1-2            7     0  exited")
   })
 }

@@ -38,6 +38,9 @@ pub fn Outlet.start(line: Str, channels: Channels, frame_bytes: Size) -> Outlet 
 // Whether the next frame has to wait for this band.
 pub fn Outlet.is_busy(self) -> Bool { @process.is_running() and @pending_written < @pending.size }
 
+// Whether the command ended while there could still be frames to come.
+pub fn Outlet.has_left_early(self) -> Bool { @stage is :streaming and not @process.is_running() }
+
 pub fn Outlet.room(self) -> exec.Awaited { :writable(@write_end.id()) }
 
 pub fn Outlet.send(edit self, frame: Frame) {

@@ -5,9 +5,6 @@ import net
 // How long the processes that an analysis leaves behind get to finish, as in `tee >(plot)`.
 const leftover_time = 10s
 
-// How long a command gets between SIGTERM and SIGKILL.
-const stop_time = 2s
-
 // A command is `stopped` if this program had asked it to end, whatever its exit code was then.
 pub type Status = running | exited(Int) | killed(Int) | stopped
 
@@ -79,15 +76,13 @@ pub fn Process.ask_to_stop(edit self) {
   if not @is_running() or @is_asked_to_stop { return }
   @is_asked_to_stop = true
 
-  // This fails only if there's nobody left to signal, or they can't be. `stop` has the last word.
+  // This fails only if there's nobody left to signal, or they can't be. `kill` has the last word.
   _ = Exec.signal(@child, :term, true)
 }
 
-// Ends the command, by force if it has to.
-pub fn Process.stop(edit self) {
-  @ask_to_stop()
+pub fn Process.kill(edit self) {
   if not @is_running() { return }
-  _ = exec.stop(@child, :term, stop_time)
+  _ = exec.stop(@child, :kill, 0s)
   @status = :stopped
 }
 

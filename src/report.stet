@@ -17,10 +17,12 @@ pub fn is_success(outcome: Outcome) -> Bool {
   outcome.readers.all(status => status is :exited(0) | :stopped)
     and not outcome.aligner.feeds.any(feed => feed.state is :broken(_))
     and outcome.bands.all(band => band.status is :exited(0) and lost_frames(outcome, band) == 0)
+    and not outcome.bands.any(band => band.has_left_early)
 }
 
 pub fn write<E>(plan: Plan, outcome: Outcome, add: fn([u8]) fails E) {
-  frames = outcome.aligner.frames_sent.with_noun("frame", "frames")
+  count = outcome.aligner.frames_sent
+  frames = if count == 1 { "1 frame" } else { "{count} frames" }
   add(match outcome.aligner.observed {
     some(span) => "{frames}, with data from tick {span.first} to {span.end - 1}\n"
     none => "no samples were accepted\n"
@@ -67,7 +69,7 @@ fn band_table(plan: Plan, outcome: Outcome) -> Text {
       "{channels.first}-{channels.end - 1}",
       "{band.frames_read}",
       "{lost_frames(outcome, band)}",
-      "{band.status}",
+      if band.has_left_early { "{band.status} before its input ended" } else { "{band.status}" },
     ])
   }
 

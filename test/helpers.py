@@ -1,0 +1,48 @@
+"""What the scripts share. They run in an empty folder, with the built program in PROGRAM."""
+import json
+import os
+import shlex
+import subprocess
+import time
+
+PROGRAM = os.environ["PROGRAM"]
+SELF = shlex.quote(PROGRAM)
+CHECK = f"{SELF} check"
+
+
+def emit(antenna, channels, options):
+    return f"{SELF} emit --antenna {antenna} --channels {channels} {options}"
+
+
+def start(readers, bands, options="", **plan):
+    """Starts a run of antennas a0, a1 ... and bands b0, b1 ..., each a width and a command."""
+    plan["antennas"] = [{"name": f"a{i}", "command": line} for i, line in enumerate(readers)]
+    plan["bands"] = [
+        {"name": f"b{i}", "channels": width, "command": line}
+        for i, (width, line) in enumerate(bands)
+    ]
+    with open("plan.json", "w") as file:
+        json.dump(plan, file)
+    command = [PROGRAM, "run", "plan.json", "--report", "report", *options.split()]
+    return subprocess.Popen(command, stdout=subprocess.PIPE, text=True)
+
+
+def finish(process, exit_code):
+    """Returns what the bands printed, and the report's lines with single spaces."""
+    printed, _ = process.communicate(timeout=120)
+    with open("report") as file:
+        report = [" ".join(line.split()) for line in file]
+    assert process.returncode == exit_code, (process.returncode, report)
+    return printed, report
+
+
+def expect_lines(report, *lines):
+    for line in lines:
+        assert line in report, (line, report)
+
+
+def wait_until(condition):
+    deadline = time.monotonic() + 60
+    while not condition():
+        assert time.monotonic() < deadline, "timed out"
+        time.sleep(0.02)

@@ -1,0 +1,80 @@
+#!/usr/bin/env python3
+"""How a run ends, with real pipes, signals and process groups."""
+import os
+import signal
+import sys
+
+sys.dont_write_bytecode = True
+from helpers import CHECK, emit, expect_lines, finish, start, wait_until
+
+# With 8 ticks, a frame of one antenna and one channel has 108 bytes.
+SHORT = "--max-frame-ticks 8"
+ENDLESS = "--ticks 1000000000000"
+
+
+def is_running(pid_file):
+    with open(pid_file) as file:
+        return os.path.exists(f"/proc/{int(file.read())}/exe")
+
+
+def has_bytes(path):
+    return os.path.exists(path) and os.path.getsize(path) > 0
+
+
+def frames_left_in_the_pipe_count_as_lost():
+    # The second band waits for the first to see the end, so every write to it has succeeded.
+    partial = "until [ -e ended ]; do sleep 0.1; done; dd bs=200 count=1 of=/dev/null status=none"
+    bands = [(1, f"{CHECK} && touch ended"), (1, partial)]
+    _, report = finish(start([emit(0, 2, "--ticks 20")], bands, SHORT), 1)
+    expect_lines(report, "b0 0-0 3 0 exited with 0", "b1 1-1 1 2 exited with 0")
+
+
+def a_dead_band_stops_an_endless_run():
+    bands = [(1, CHECK), (1, "dd bs=108 count=2 iflag=fullblock of=/dev/null status=none; exit 4")]
+    _, report = finish(start([emit(0, 2, ENDLESS)], bands, f"{SHORT} --memory 1M"), 1)
+    sent = int(report[0].split()[0])
+    expect_lines(
+        report,
+        f"b0 0-0 {sent} 0 exited with 0",
+        f"b1 1-1 2 {sent - 2} exited with 4 before its input ended",
+    )
+
+
+def a_signal_ends_a_busy_run_without_loss():
+    readers = [emit(antenna, 4, ENDLESS) for antenna in range(3)]
+    bands = [(3, CHECK), (1, f"tee seen | {CHECK}")]
+    process = start(readers, bands, "--memory 4M --patience 1m")
+    wait_until(lambda: has_bytes("seen"))
+    process.send_signal(signal.SIGINT)
+    printed, report = finish(process, -signal.SIGINT)
+    accepted = sum(int(line.split()[1]) for line in report[3:6])
+    assert all(line.endswith(" 0 0 was stopped") for line in report[3:6]), report
+    for width, _ in bands:
+        assert f" {accepted * width} samples present" in printed, (printed, report)
+
+
+def stubborn_commands_are_killed_after_the_grace():
+    stubborn = "trap '' TERM; sleep 300 & echo $! > {}; wait"
+    reader = f"{emit(0, 2, '--ticks 20')}; {stubborn.format('reader')}"
+    bands = [(1, f"tee first | {CHECK}"), (1, stubborn.format("band"))]
+    process = start([reader], bands, f"{SHORT} --grace 3s")
+    wait_until(lambda: all(map(has_bytes, ["reader", "band", "first"])))
+    process.terminate()
+    _, report = finish(process, -signal.SIGTERM)
+    expect_lines(report, "b0 0-0 3 0 exited with 0", "b1 1-1 0 3 was stopped")
+    assert not is_running("reader") and not is_running("band")
+
+
+def a_kill_leaves_nothing_running():
+    process = start(["sleep 300 & echo $! > left; wait"], [(1, CHECK)])
+    wait_until(lambda: has_bytes("left"))
+    process.kill()
+    process.wait()
+    wait_until(lambda: not is_running("left"))
+
+
+frames_left_in_the_pipe_count_as_lost()
+a_dead_band_stops_an_endless_run()
+a_signal_ends_a_busy_run_without_loss()
+stubborn_commands_are_killed_after_the_grace()
+a_kill_leaves_nothing_running()
