@@ -16,15 +16,15 @@ pub type Aligner {
   sent_until: Int? = none,
 }
 
-pub fn Aligner.new(shape: Shape, budget: Budget, patience: Duration) -> Aligner {
+pub fn Aligner.new(shape: Shape, budget: Budget, window: Span, patience: Duration) -> Aligner {
   row_bytes = shape.channels * sample_bytes
   lanes = List.filled_by(shape.antennas, _ => Lane.new(row_bytes, budget.frame_ticks))
   Aligner {
-    feeds: List.filled_by(shape.antennas, _ => Feed.new(shape.channels, budget.read_ahead)),
+    feeds: List.filled_by(shape.antennas, _ => Feed.new(shape.channels, budget.read_ahead, window)),
     coverage: Coverage.new(shape.antennas),
     patience,
-    // Time starts at 0. If the readers start later, the empty frames are skipped like any gap.
-    frame: Frame { first_tick: 0, ticks: budget.frame_ticks, skipped_ticks: 0, lanes },
+    // If the readers start later than this, the empty frames are skipped like any gap.
+    frame: Frame { first_tick: window.first, ticks: budget.frame_ticks, skipped_ticks: 0, lanes },
   }
 }
 
@@ -76,7 +76,7 @@ pub fn Aligner.note_wait(edit self, time: Duration) -> List<Int> {
 
 // Passes the next frame to `send`, or returns false if none is complete yet.
 pub fn Aligner.send_frame(edit self, send: fn(Frame)) -> Bool {
-  while @is_frame_complete() {
+  while @is_frame_complete() and not @is_finished() {
     is_sent = not @is_frame_empty()
     if is_sent {
       @seal_frame()
@@ -115,7 +115,7 @@ fn Aligner.is_awaited(self, feed: Feed) -> Bool {
 // pause of all the readers costs no data, however long it is.
 fn Aligner.is_frame_due(self) -> Bool {
   for antenna, feed in @feeds {
-    if @is_ahead(feed) { return true }
+    if @is_ahead(feed) or feed.state is :finished { return true }
     if feed.is_over() and not @frame.lanes[antenna].present.is_empty() { return true }
   }
 
@@ -160,6 +160,10 @@ fn Aligner.start_next_frame(edit self) {
   for edit lane in @frame.lanes { lane.clear() }
 
   wanted = @feeds.filter_map(feed => if @is_ahead(feed) { feed.reached } else { none })
+
+  // The observation's time is up, and only silent readers are left.
+  if wanted.is_empty() and @feeds.any(feed => feed.state is :finished) { return @cut_off() }
+
   earliest = wanted.min() else @span().end
   @frame.first_tick = earliest - (earliest - @frame.first_tick) % @frame.ticks
   for antenna in 0..@feeds.size { @fill(antenna) }

@@ -3,6 +3,7 @@ import ./plan { Channels }
 const antennas = 3
 const channels = 3
 const bands = [Channels { first: 0, end: 1 }, Channels { first: 1, end: 3 }]
+const all_time = Span { first: 0, end: Int.max_value() }
 
 type Antenna = Int where 0 <= it < antennas
 type Small = Int where 0 <= it <= 12
@@ -48,14 +49,14 @@ fn model(sent: [Block]) -> Map<Key, u64> {
 }
 
 // What the bands did get, read from their bytes as README.md describes them.
-type Received { samples: Map<Key, u64> = Map(), until: Int? = none }
+type Received { origin: Int, samples: Map<Key, u64> = Map(), until: Int? = none }
 
 fn Received.add(edit self, frame: Frame) {
   var all_flags = List<List<u8>>(), out = List<u8>(), end = 0
   for band in bands {
     frame.encode(band, edit out)
     (ticks, first) = (Int(out.load_le32(4)), Int(out.load_le64(8)))
-    expect first % ticks == 0 and first - Int(out.load_le64(16)) == (@until else first)
+    expect (first - @origin) % ticks == 0 and first - Int(out.load_le64(16)) == (@until else first)
     flags = out[36..36 + antennas * ticks]
     var at = 36 + flags.size
     for slot, flag in flags {
@@ -81,10 +82,10 @@ fn Received.add(edit self, frame: Frame) {
   @until = end
 }
 
-fn aligner_with(frame_ticks: FrameTicks) -> Aligner {
+fn aligner_with(frame_ticks: FrameTicks, window: Span = all_time) -> Aligner {
   read_ahead = Int(blocks.min_capacity(channels, frame_ticks))
   shape = Shape { antennas, bands: bands.size, channels }
-  Aligner.new(shape, Budget { frame_ticks, read_ahead }, patience: 5s)
+  Aligner.new(shape, Budget { frame_ticks, read_ahead }, window, patience: 5s)
 }
 
 // The bytes of each stream that its reader hasn't passed on yet.
@@ -104,8 +105,15 @@ fn Aligner.deliver(edit self, antenna: Antenna, edit stream: List<u8>, limit: Si
 type Step = arrive(Antenna, u8) | send | wait(Small)
 
 // Takes these steps, and then lets every stream run to its end.
-fn exchange(sent: [Block], steps: [Step], frame_ticks: FrameTicks) -> (Aligner, Received) {
-  var aligner = aligner_with(frame_ticks), received = Received {}, streams = streams_of(sent)
+fn exchange(
+  sent: [Block],
+  steps: [Step],
+  frame_ticks: FrameTicks,
+  window: Span = all_time,
+) -> (Aligner, Received) {
+  var aligner = aligner_with(frame_ticks, window)
+  var received = Received { origin: window.first }
+  var streams = streams_of(sent)
   for step in steps {
     match step {
       :arrive(antenna, size) => aligner.deliver(antenna, edit streams[antenna], size)
@@ -156,7 +164,7 @@ test "a frame waits for a reader that hasn't started" {
 
 test "a frame at the last possible tick is sent" {
   var aligner = aligner_with(5), stream = List<u8>()
-  blocks.put_header(edit stream, channels, blocks.max_first_tick, 1)
+  blocks.put_header(edit stream, channels, plan.max_stamp, 1)
   aligner.add(0, stream + List.filled(channels * sample_bytes, u8(0)))
   for antenna in 0..antennas { aligner.end_input(antenna) }
   expect aligner.send_frame(frame => expect frame.first_tick == (1 << 62) / 5 * 5)
@@ -174,11 +182,11 @@ test "when readers go silent, each row is delivered intact or counted as refused
   expected = model(sent)
   expect received.samples.all((key, value) => expected.get(key) == value)
   for antenna, feed in aligner.feeds {
-    feeds.Tally { accepted, late, repeated } = feed.tally
+    feeds.Tally { accepted, late, repeated, early } = feed.tally
     expect received.samples.count((key, _) => key.0 == antenna) == accepted * channels
     expect expected.count((key, _) => key.0 == antenna) == (accepted + late) * channels
     expect sent.filter(block => block.antenna == antenna).sum(block => block.ticks)
-      == accepted + late + repeated
+      == accepted + late + repeated + early
   }
 
   expect_true_coverage(aligner, received.samples)
@@ -230,4 +238,27 @@ test "a silent reader doesn't hold back the last rows of those that ended" {
   for antenna in [0, 1] { aligner.end_input(antenna) }
   expect aligner.note_wait(5s) == [2] and aligner.sends()
   expect not aligner.sends() and not aligner.is_finished()
+}
+
+test "a window keeps just the samples inside it" (
+  sent: List<Block>,
+  frame_ticks: FrameTicks,
+  first: Small,
+  length: Small,
+) {
+  window = Span { first, end: first + length + 1 }
+  (aligner, received) = exchange(sent, [], frame_ticks, window)
+  expect received.samples == model(sent).filter((key, _) => window.first <= key.1 < window.end)
+  expect_true_coverage(aligner, received.samples)
+}
+
+test "a reader whose clock is before the window can't hold the others up" {
+  var aligner = aligner_with(4, Span { first: 8, end: 99 })
+  aligner.hear([0, 1], 8, 4)
+  for tick in 0..5 {
+    aligner.hear([2], tick, 1)
+    _ = aligner.note_wait(1s)
+  }
+
+  expect aligner.sends() and aligner.feeds[2].tally == feeds.Tally { early: 5 }
 }

@@ -6,10 +6,8 @@ const magic = "ANTB"
 pub const header_bytes = 20
 pub const sample_bytes = 8  // two 32-bit floats
 
-// This leaves room to add a block's and a frame's length, and holds nanoseconds since 1970.
-pub const max_first_tick = 1 << 62
-
-pub type Tick = Int where 0 <= it <= max_first_tick + 2 * plan.max_count
+// A time stamp, plus at most the length of a block and of a frame.
+pub type Tick = Int where 0 <= it <= plan.max_stamp + 2 * plan.max_count
 
 pub table Problem | message: LogLine {
   bad_magic       | "sent something that isn't a block"
@@ -88,7 +86,7 @@ pub fn Decoder.next(edit self) -> Next {
   if header.size < header_bytes { return :needs_input }
   if not header.starts_with(magic) { fail Problem.bad_magic }
   if header.load_le32(4) != @channels { fail Problem.wrong_channels }
-  if header.load_le64(8) > max_first_tick { fail Problem.tick_too_large }
+  if header.load_le64(8) > plan.max_stamp { fail Problem.tick_too_large }
 
   first_tick = Int(header.load_le64(8))
   (@tick, @block_end) = (first_tick, first_tick + Int(header.load_le32(16)))

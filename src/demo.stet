@@ -6,19 +6,17 @@ import tasks
 import ./blocks { sample_bytes }
 import ./frames
 import ./lanes
-import ./plan { Count }
-
-type FirstTick = Int where 0 <= it <= blocks.max_first_tick
+import ./plan { Count, Stamp }
 
 pub data Reader {
-  antenna: u32,                   // its position in the plan, from 0
-  channels: Count,                // how many channels all the bands have
-  first: FirstTick = 0,           // the tick to start at
-  ticks: Size,                    // how long to run, including dropouts
-  block_ticks: Count = 100,       // the most ticks in a block
-  drop: List<(FirstTick, Size)>,  // leave out LENGTH ticks from TICK on
-  pause: Duration = 0s,           // how long to sleep after each block
-} where first + ticks <= blocks.max_first_tick, "--first and --ticks reach past 2^62"
+  antenna: u32,               // its position in the plan, from 0
+  channels: Count,            // how many channels all the bands have
+  first: Stamp = 0,           // the tick to start at
+  ticks: Size,                // how long to run, including dropouts
+  block_ticks: Count = 100,   // the most ticks in a block
+  drop: List<(Stamp, Size)>,  // leave out LENGTH ticks from TICK on
+  pause: Duration = 0s,       // how long to sleep after each block
+} where first + ticks <= plan.max_stamp, "--first and --ticks reach past 2^62"
 
 pub Reader is cli.Cli { drop as "--drop TICK LENGTH" }
 

@@ -5,6 +5,7 @@ import net
 import tasks
 import ./aligner { Aligner }
 import ./budget { Budget, Shape }
+import ./feeds
 import ./frames
 import ./outlets { Outlet }
 import ./plan { Plan }
@@ -74,7 +75,7 @@ fn Exchange.start(plan: Plan, chosen: Budget, patience: Duration) -> Exchange {
   }
 
   chunk.reserve(budget.read_bytes)
-  aligner = Aligner.new(Shape.of(plan), chosen, patience)
+  aligner = Aligner.new(Shape.of(plan), chosen, feeds.window_of(plan), patience)
   Exchange { plan, aligner, inlets, outlets, chunk }
 }
 

@@ -1,56 +1,71 @@
 // Moves one antenna's rows from its stream to its lane, and counts those that can't go there.
 import ./blocks { Decoder, Problem, Tick }
 import ./lanes { Lane }
-import ./plan { Count }
+import ./plan { Count, Plan }
 
 // The ticks from `first` up to, but not including, `end`.
 pub data Span { first: Tick, end: Int } where first < end
 
-// A row is `repeated` if its antenna's stream had already passed its time, and `late` if its frame
-// has been sent.
-pub type Verdict = accepted | repeated | late
+// The ticks that a plan asks for.
+pub fn window_of(plan: Plan) -> Span {
+  Span { first: plan.from, end: plan.until else Int.max_value() }
+}
+
+spec fn Span.has(self, tick: Int) -> Bool { @first <= tick < @end }
+
+// A row is `repeated` if its antenna's stream had already passed its time, `early` if it's from
+// before the observation, and `late` if its frame has been sent.
+pub type Verdict = accepted | repeated | early | late
 
 // How many rows got each verdict.
-pub data Tally { accepted: Int = 0, repeated: Int = 0, late: Int = 0 }
+pub data Tally { accepted: Int = 0, repeated: Int = 0, early: Int = 0, late: Int = 0 }
 
-spec fn Tally.total(self) -> Int { @accepted + @repeated + @late }
+spec fn Tally.total(self) -> Int { @accepted + @repeated + @early + @late }
 
 // Rows that get the same verdict, up to the tick `end`.
 data Run { verdict: Verdict, end: Int }
 
 // Judges the rows from `tick` on. Returns none if they have to wait for a later frame.
-fn judge(tick: Tick, reached: Tick, frame: Span) -> Run? {
+fn judge(tick: Tick, reached: Tick, window: Span, frame: Span) -> Run? {
+  require tick < window.end, frame.first >= window.first
   claim (result is none) == (tick >= reached and tick >= frame.end)
   claim if result is some(run) {
-    // A row is accepted just when it's new and in the frame, so none is refused that had a place.
+    // A row is accepted just when it's new, wanted and in the frame, so none is refused that had a
+    // place.
     run.end > tick and every row in tick..run.end {
-      (run.verdict == :accepted) == (row >= reached and frame.first <= row < frame.end)
+      (run.verdict == :accepted) == (row >= reached and window.has(row) and frame.has(row))
     }
   }
 
   if tick < reached { return Run { verdict: :repeated, end: reached } }
+  if tick < window.first { return Run { verdict: :early, end: window.first } }
   if tick < frame.first { return Run { verdict: :late, end: frame.first } }
-  if tick < frame.end { return Run { verdict: :accepted, end: frame.end } }
+  if tick < frame.end {
+    return Run { verdict: :accepted, end: min(frame.end, window.end) }
+  }
+
   none
 }
 
 // A feed is `draining` once no more bytes will be added, until its buffer has been used up. It's
 // `cut_off` instead if this program stopped reading, so that half a block isn't the reader's fault.
-pub type State = open | draining | cut_off | ended | broken(Problem)
+// It's `finished` if its time reached the end of the observation.
+pub type State = open | draining | cut_off | ended | finished | broken(Problem)
 
 pub type Feed {
   decoder: Decoder,
+  window: Span,
   pub readonly state: State = :open,
   pub readonly reached: Tick = 0,  // Nothing before this tick is still to come.
   pub readonly tally: Tally = Tally {},
   pub readonly silence: Duration = 0s,  // how long it has held a frame up since it last advanced
 }
 
-pub fn Feed.new(channels: Count, read_ahead: Size) -> Feed {
-  Feed { decoder: Decoder.new(channels, read_ahead) }
+pub fn Feed.new(channels: Count, read_ahead: Size, window: Span) -> Feed {
+  Feed { decoder: Decoder.new(channels, read_ahead), window }
 }
 
-pub fn Feed.is_over(self) -> Bool { @state is :ended | :broken(_) }
+pub fn Feed.is_over(self) -> Bool { @state is :ended | :finished | :broken(_) }
 
 // How many bytes `add` can take.
 pub fn Feed.room(self) -> Size {
@@ -109,7 +124,7 @@ fn Feed.take_rows(edit self, available: Size, frame: Span, edit lane: Lane) -> B
   }
 
   tick = @decoder.tick
-  run = judge(tick, @reached, frame) else return false
+  run = judge(tick, @reached, @window, frame) else return false
   count = min(available, run.end - tick)
   match run.verdict {
     :accepted => {
@@ -117,6 +132,7 @@ fn Feed.take_rows(edit self, available: Size, frame: Span, edit lane: Lane) -> B
       @tally.accepted += count
     }
     :repeated => @tally.repeated += count
+    :early => @tally.early += count
     :late => @tally.late += count
   }
 
@@ -126,7 +142,11 @@ fn Feed.take_rows(edit self, available: Size, frame: Span, edit lane: Lane) -> B
 }
 
 // Late rows count as progress too. Otherwise a reader that came back with a little more delay than
-// the others would never be waited for, and every row of it would be late.
+// the others would never be waited for, and every row of it would be late. Early rows don't, so a
+// reader whose clock is far behind can't hold the others up.
 fn Feed.note_progress(edit self) {
-  if @decoder.tick > @reached { (@reached, @silence) = (@decoder.tick, 0s) }
+  if @decoder.tick <= @reached { return }
+  @reached = @decoder.tick
+  if @reached > @window.first { @silence = 0s }
+  if @reached >= @window.end { @state = :finished }
 }

@@ -7,8 +7,8 @@ fn block(first: Tick, ticks: Size) -> List<u8> {
 }
 
 // Fills the frame for ticks 10 to 13 from a whole stream. Missing slots show as dashes.
-fn filled(stream: [u8]) -> (Text, Feed) {
-  var feed = Feed.new(1, 1000), lane = Lane.new(8, 4)
+fn filled(stream: [u8], window: Span = Span { first: 0, end: 99 }) -> (Text, Feed) {
+  var feed = Feed.new(1, 1000, window), lane = Lane.new(8, 4)
   feed.add(stream)
   feed.end_input()
   feed.fill(Span { first: 10, end: 14 }, edit lane)
@@ -42,4 +42,10 @@ test "a stream that breaks keeps its whole rows" {
   (slots, feed) = filled(block(10, 3)[..blocks.header_bytes + 20])
   expect slots == "10 11 - -" and feed.state == :broken(:cut_short)
   expect filled(block(10, 1) + List.filled(20, u8(0)) + block(11, 1)).0 == "10 - - -"
+}
+
+test "only the observation's ticks are taken" {
+  (slots, feed) = filled(block(2, 20), window: Span { first: 8, end: 13 })
+  expect slots == "10 11 12 -" and feed.state == :finished
+  expect feed.tally == Tally { accepted: 3, early: 6, late: 2 }
 }

@@ -100,10 +100,10 @@ test "the report has each antenna, band and pair" with scenarios {
     expect read_file("out") == """
       18 frames, with data from tick 90 to 1089
 
-      antenna  accepted  missing  late  repeated  reader
-      a0             30      970     0         0  exited with 0
-      a1             25      975     0         2  exited with 0
-      a2             90      910     0         0  exited with 0
+      antenna  accepted  missing  early  late  repeated  reader
+      a0             30      970      0     0         0  exited with 0
+      a1             25      975      0     0         2  exited with 0
+      a2             90      910      0     0         0  exited with 0
 
       band  channels  frames read  lost  analysis
       low        0-0           18     0  exited with 0
@@ -148,7 +148,7 @@ test "the others go on through a reader's silence, and its late rows are counted
     steady = "emit 0 0 24; sleep 3000; emit 0 24 16"
     result = run_plan(plan_of([steady, "emit 1 0 8; sleep 2500; emit 1 8 32"]), "--patience 2s")
     expect result.exit_code == 0 and bands_got(result.stdout, 64)
-    expect result.stdout.contains("a1             24       16    16         0")
+    expect result.stdout.contains("a1             24       16      0    16         0")
     expect result.stderr == "antenna a1: silent, so going on without it\nantenna a1: back\n"
   })
 }
@@ -187,5 +187,21 @@ test "after a signal, a stuck band is stopped when the grace is over" with scena
     process = interrupted_run("sleep 9000000")
     expect process.wait_for_exit(9s) is none and process.wait_for_exit(5s) == 143
     expect process.stdout().contains("was stopped\nhigh       1-2            7     0  exited")
+  })
+}
+
+test "a run with `until` ends by itself, even if a reader is silent" with scenarios {
+  with_tool(() => {
+    readers: List<Str> = ["emit 0 0 900; sleep 9000000", "emit 1 25 10; sleep 9000000"]
+    result = run_plan(plan_of(readers, from: 30, until: 61))
+    expect result.exit_code == 0 and bands_got(result.stdout, 31 + 5)
+    expect result.stdout.contains("4 frames, with data from tick 30 to 60")
+  })
+}
+
+test "an observation has to have some length" with scenarios {
+  with_tool(() => {
+    result = run_plan(plan_of(["exit 0"], from: 30, until: 61).replace("61", "30"))
+    expect result.exit_code == 2 and result.stderr.contains("`from` to be before `until`")
   })
 }

@@ -41,23 +41,30 @@ fn lost_frames(outcome: Outcome, band: BandOutcome) -> Int {
 }
 
 fn antenna_table(plan: Plan, outcome: Outcome) -> Text {
-  var rows: List<List<Text>> = [["antenna", "accepted", "missing", "late", "repeated", "reader"]]
+  var rows: List<List<Text>> = [
+    ["antenna", "accepted", "missing", "early", "late", "repeated", "reader"],
+  ]
   for index, feed in outcome.aligner.feeds {
     rows.push([
       plan.antennas[index].name,
       "{feed.tally.accepted}",
       "{observed_ticks(outcome) - feed.tally.accepted}",
+      "{feed.tally.early}",
       "{feed.tally.late}",
       "{feed.tally.repeated}",
       reader_ending(feed, outcome.readers[index]),
     ])
   }
 
-  unicode.format_table(rows, [:left, :right, :right, :right, :right])
+  unicode.format_table(rows, [:left, :right, :right, :right, :right, :right])
 }
 
 fn reader_ending(feed: Feed, status: Status) -> Text {
-  if feed.state is :broken(problem) { "{problem.message}, and {status}" } else { "{status}" }
+  match feed.state {
+    :broken(problem) => "{problem.message}, and {status}"
+    :finished => "reached the end, and {status}"
+    :open | :draining | :cut_off | :ended => "{status}"
+  }
 }
 
 fn band_table(plan: Plan, outcome: Outcome) -> Text {

@@ -3,16 +3,24 @@ import io
 import json
 import tasks
 import ./demo
-import ./plan { Antenna, Band, Plan }
+import ./plan { Antenna, Band, Plan, Stamp }
 
 // A plan of three channels, whose antennas are named a0, a1 and so on.
-pub fn plan_of(readers: [Str], low: Str = "check", high: Str = "check") -> Text {
+pub fn plan_of(
+  readers: [Str],
+  low: Str = "check",
+  high: Str = "check",
+  from: Stamp = 0,
+  until: Stamp? = none,
+) -> Text {
   json.encode(Plan {
     antennas: List.filled_by(readers.size, i => Antenna { name: "a{i}", command: readers[i] }),
     bands: [
       Band { name: "low", channels: 1, command: low },
       Band { name: "high", channels: 2, command: high },
     ],
+    from,
+    until,
   })
 }
 

@@ -48,7 +48,7 @@ def a_signal_ends_a_busy_run_without_loss():
     process.send_signal(signal.SIGINT)
     printed, report = finish(process, -signal.SIGINT)
     accepted = sum(int(line.split()[1]) for line in report[3:6])
-    assert all(line.endswith(" 0 0 was stopped") for line in report[3:6]), report
+    assert all(line.endswith(" 0 0 0 was stopped") for line in report[3:6]), report
     for width, _ in bands:
         assert f" {accepted * width} samples present" in printed, (printed, report)
 
