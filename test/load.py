@@ -1,0 +1,54 @@
+#!/usr/bin/env python3
+"""Large runs, in which the program has to stay within its memory."""
+import struct
+import sys
+import time
+
+sys.dont_write_bytecode = True
+from helpers import CHECK, emit, expect_lines, finish, start
+
+MEGABYTE = 1 << 20
+
+# What README.md allows for the program itself, on top of --memory.
+OVERHEAD = 8 * MEGABYTE
+
+
+def run(readers, bands, megabytes):
+    process = start(readers, bands, f"--memory {megabytes}M --patience 2m")
+    started, peak = time.monotonic(), 0
+    while process.poll() is None:
+        with open(f"/proc/{process.pid}/status") as status:
+            sizes = [int(line.split()[1]) for line in status if line.startswith("VmHWM")]
+        peak = max([peak] + [size << 10 for size in sizes])
+        time.sleep(0.01)
+    print(f"{time.monotonic() - started:.1f} s, peak {peak / MEGABYTE:.1f}M of {megabytes}M")
+    assert peak <= megabytes * MEGABYTE + OVERHEAD
+    return finish(process, 0)
+
+
+def a_slow_band_and_a_late_reader():
+    """A gigabyte passes through 32M, while everything that could pile up is given time to."""
+    readers = [emit(i, 512, "--ticks 16000") for i in range(16)]
+    readers[0] = f"sleep 1; {readers[0]}"
+    printed, _ = run(readers, [(64, CHECK)] * 7 + [(64, f"sleep 2; {CHECK}")], 32)
+    assert printed.count(f" {16 * 16000 * 64} samples present") == 8, printed
+
+
+def many_pipes():
+    readers = [emit(i, 128, f"--first {i} --ticks 1000") for i in range(256)]
+    printed, report = run(readers, [(2, CHECK)] * 64, 64)
+    assert printed.count(f" {256 * 1000 * 2} samples present") == 64, printed
+    expect_lines(report, "a0 a255 745 59.3%")
+
+
+def a_block_far_larger_than_memory():
+    with open("header", "wb") as file:
+        file.write(struct.pack("<4sIQI", b"ANTB", 128, 0, 500_000))
+    reader = f"cat header; head -c {500_000 * 128 * 8} /dev/zero"
+    _, report = run([reader], [(128, "cat > /dev/null")], 1)
+    expect_lines(report, "a0 500000 0 0 0 0 exited with 0")
+
+
+a_slow_band_and_a_late_reader()
+many_pipes()
+a_block_far_larger_than_memory()
