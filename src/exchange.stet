@@ -26,7 +26,7 @@ pub data Timing {
 }
 
 // The longest that a run goes on after it's canceled, with time to spare for its report.
-pub fn Timing.shutdown_time(self) -> Duration { @grace + reader_exit_time + stop_time + 30s }
+pub fn Timing.shutdown_time(self) -> Duration { (@grace + stop_time) * 2 + reader_exit_time + 30s }
 
 pub data BandOutcome { status: Status, frames_read: Int, has_left_early: Bool }
 pub data Outcome { aligner: Aligner, readers: List<Status>, bands: List<BandOutcome> }
@@ -50,15 +50,12 @@ type Exchange {
 pub fn run(plan: Plan, budget: Budget, timing: Timing) -> Outcome {
   var exchange = Exchange.start(plan, budget, timing.patience)
   exchange.pump()
-  if tasks.is_canceled() {
-    Log.line("stopping, once the bands have finished")
-    tasks.uncanceled(timing.grace, () => {
-      exchange.aligner.cut_off()
-      exchange.pump()
-    })
-  }
+  is_canceled = tasks.is_canceled()
+  tasks.uncanceled(forever, () => {
+    if is_canceled { exchange.wind_down(timing.grace) }
+    exchange.end_commands()
+  })
 
-  tasks.uncanceled(forever, () => exchange.end_commands())
   exchange.into_outcome()
 }
 
@@ -189,19 +186,46 @@ fn Exchange.read(edit self, antenna: Size) {
   }
 }
 
-fn Exchange.each_process(edit self, act: fn(edit Process)) {
-  for edit inlet in @inlets { act(edit inlet.process) }
-  for edit outlet in @outlets { act(edit outlet.process) }
+fn Exchange.wind_down(edit self, grace: Duration) {
+  Log.line("stopping, once the bands have finished")
+  @aligner.cut_off()
+  @drop_readers()
+  tasks.limit_waits(grace, () => @pump())
+
+  // A stuck band has kept the rest from their last frames, so they get a turn without it.
+  if @outlets.any(outlet => outlet.is_busy()) {
+    @stop(:busy_bands)
+    tasks.limit_waits(grace, () => @pump())
+  }
 }
 
 fn Exchange.end_commands(edit self) {
   tasks.limit_waits(reader_exit_time, () => for edit inlet in @inlets { inlet.process.wait() })
-  @each_process(process => process.ask_to_stop())
-  tasks.limit_waits(stop_time, () => @each_process(process => process.wait()))
-  @each_process(process => process.kill())
+  @stop(:all)
+}
+
+type Selection = all | busy_bands
+
+fn Exchange.stop(edit self, selection: Selection) {
+  @each_process(selection, process => process.ask_to_stop())
+  tasks.limit_waits(stop_time, () => @each_process(selection, process => process.wait()))
+  @each_process(selection, process => process.kill())
+}
+
+fn Exchange.each_process(edit self, selection: Selection, act: fn(edit Process)) {
+  if selection is :all {
+    for edit inlet in @inlets { act(edit inlet.process) }
+  }
+
+  for edit outlet in @outlets {
+    if selection is :all or outlet.is_busy() { act(edit outlet.process) }
+  }
 }
 
 fn Exchange.into_outcome(take self) -> Outcome {
+  // Rows that no band stayed for still make frames, so that the report counts those as lost.
+  while @aligner.send_frame(_ => {}) {}
+
   var bands = List<BandOutcome>()
   for edit outlet in @outlets {
     frames_read = outlet.count_frames_read()

@@ -166,9 +166,9 @@ test "a band that dies stops the run, and the other band's stream ends properly"
 }
 
 // Starts a run whose readers never end, and sends it SIGTERM.
-fn interrupted_run(low: Str) -> scenarios.HostProcess {
+fn interrupted_run(low: Str, grace: Duration = 10s) -> scenarios.HostProcess {
   write_file("plan", plan_of(["emit 0 0 50; sleep 9000000", "emit 1 0 3; sleep 9000000"], low))
-  process = start_command("run plan --max-frame-ticks 8 --grace 10s")
+  process = start_command("run plan --max-frame-ticks 8 --grace {grace}")
   _ = tasks.sleep(2s)
   process.signal(:term)
   process
@@ -203,5 +203,14 @@ test "an observation has to have some length" with scenarios {
   with_tool(() => {
     result = run_plan(plan_of(["exit 0"], from: 30, until: 61).replace("61", "30"))
     expect result.exit_code == 2 and result.stderr.contains("`from` to be before `until`")
+  })
+}
+
+test "with no grace, rows that were never sent count as lost frames" with scenarios {
+  with_tool(() => {
+    process = interrupted_run("check", grace: 0s)
+    expect process.wait_for_exit(5s) == 143
+    expect process.stdout().contains("7 frames, with data from tick 0 to 49")
+    expect process.stdout().contains("low        0-0            0     7  was stopped")
   })
 }

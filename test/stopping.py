@@ -65,6 +65,22 @@ def stubborn_commands_are_killed_after_the_grace():
     assert not is_running("reader") and not is_running("band")
 
 
+def a_stuck_band_does_not_cost_the_other_its_end():
+    # The first frame is more than a pipe holds, so the stuck band keeps back all the rest.
+    bands = [(16, f"tee healthy | {CHECK}"), (16, "sleep 300")]
+    process = start([emit(0, 32, ENDLESS)], bands, "--memory 4M --grace 3s")
+    wait_until(lambda: has_bytes("healthy"))
+    process.terminate()
+    printed, report = finish(process, -signal.SIGTERM)
+    sent, accepted = int(report[0].split()[0]), int(report[3].split()[1])
+    assert f" {accepted * 16} samples present" in printed, (printed, report)
+    expect_lines(
+        report,
+        f"b0 0-15 {sent} 0 exited with 0",
+        f"b1 16-31 0 {sent} was stopped before its input ended",
+    )
+
+
 def a_kill_leaves_nothing_running():
     process = start(["sleep 300 & echo $! > left; wait"], [(1, CHECK)])
     wait_until(lambda: has_bytes("left"))
@@ -77,4 +93,5 @@ frames_left_in_the_pipe_count_as_lost()
 a_dead_band_stops_an_endless_run()
 a_signal_ends_a_busy_run_without_loss()
 stubborn_commands_are_killed_after_the_grace()
+a_stuck_band_does_not_cost_the_other_its_end()
 a_kill_leaves_nothing_running()
