@@ -60,6 +60,9 @@ pub fn run(plan: Plan, budget: Budget, timing: Timing) -> Outcome {
 }
 
 fn Exchange.start(plan: Plan, chosen: Budget, patience: Duration) -> Exchange {
+  // This takes most of the memory, so a machine that lacks it finds out before any command runs.
+  aligner = Aligner.new(Shape.of(plan), chosen, feeds.window_of(plan), patience)
+
   var outlets = List<Outlet>(), inlets = List<Inlet>(), chunk = List<u8>()
   for band, channels in plan.band_channels() {
     size = frames.frame_bytes(plan.antennas.size, channels.count(), chosen.frame_ticks)
@@ -72,7 +75,6 @@ fn Exchange.start(plan: Plan, chosen: Budget, patience: Duration) -> Exchange {
   }
 
   chunk.reserve(budget.read_bytes)
-  aligner = Aligner.new(Shape.of(plan), chosen, feeds.window_of(plan), patience)
   Exchange { plan, aligner, inlets, outlets, chunk }
 }
 

@@ -54,9 +54,17 @@ fn choose_budget(plan: Plan, options: Options) -> Budget {
   }
 }
 
+fn is_same_file(a: cli.File, b: cli.File) -> Bool {
+  io.is_same_file(a.path(), b.path()) catch e { fail Unusable { message: "{e.unquoted()}" } }
+}
+
 fn run(file: cli.File, options: Options) -> u8 {
   plan = read_plan(file)
   chosen = choose_budget(plan, options)
+  if options.report is some(saved) and is_same_file(saved, file) {
+    fail Unusable { message: "--report would overwrite the plan" }
+  }
+
   timing = exchange.Timing { patience: options.patience, grace: options.grace }
   (exit_code, received) = sockets.until_signal([:int, :term, :hup], timing.shutdown_time(), () => {
     outcome = exchange.run(plan, chosen, timing) catch e {

@@ -214,3 +214,10 @@ test "with no grace, rows that were never sent count as lost frames" with scenar
     expect process.stdout().contains("low        0-0            0     7  was stopped")
   })
 }
+
+test "the report can't overwrite the plan" with scenarios {
+  with_tool(() => {
+    expect run_command("run plan --report ./plan")
+      == CommandResult { exit_code: 2, stderr: "cornerturn: --report would overwrite the plan\n" }
+  })
+}
