@@ -6,7 +6,11 @@
 - **What happens when an analysis command dies?** Its samples would have nowhere to go, so the run
   stops. An observatory might prefer to keep the other bands going.
 - **May a slow command cost data?** No. A slow reader or band slows the whole exchange, and only a
-  reader that has gone silent is left behind.
+  reader that has gone silent is left behind. So an analysis that hangs holds the run until the
+  operator sends a signal.
+- **How is a wrong clock told from a dropout?** Time stamps are trusted, since a tick has no fixed
+  length. A reader whose clock is far behind holds the others up, and one that jumps far ahead loses
+  its later rows. A plan's `from` and `until` keep such a reader from harming the rest.
 
 ## Rules that must always hold
 1. Every accepted sample goes to exactly one band, under its own antenna, time and channel.
@@ -16,3 +20,19 @@
 5. The buffers fit the memory that I allowed, whatever the commands do.
 6. One dead or silent antenna doesn't stop the others.
 7. The coverage table counts just the ticks at which both antennas of a pair were present.
+
+## Other rules
+- Frames start at `from` plus a multiple of the frame's length, and the last one is padded.
+- Patience is only used up while another antenna is waiting, so a pause of all the readers loses
+  nothing. Time spent waiting for a slow band is never held against a reader that has data ready.
+- Late rows and empty blocks show that a reader is alive. Repeated and early rows don't.
+- A reader that sends a bad header is stopped, and isn't restarted. The whole rows of a block that
+  was cut short are kept.
+- Without `until`, a run lasts as long as any reader's output is open, even a silent one's.
+- With `until`, a reader is stopped when its time gets there. Its later rows aren't counted.
+- A reader that this program stopped doesn't fail the run, unless its stream was broken.
+- When a reader's shell exits, whatever it left running is killed. An analysis's leftovers get 10 s.
+- A reader that outlasts the bands gets 5 s to exit. SIGKILL always follows SIGTERM by 2 s.
+- When the grace runs out, the bands that are holding up a frame are stopped, and the rest get the
+  grace again. A second Ctrl-C ends the program at once, with no report.
+- Coverage is rounded down, so 100.0% means that nothing is missing.

@@ -10,7 +10,8 @@ from helpers import CHECK, emit, expect_lines, finish, start
 MEGABYTE = 1 << 20
 
 # What README.md allows for the program itself, on top of --memory.
-OVERHEAD = 8 * MEGABYTE
+OVERHEAD = 5 * MEGABYTE
+OVERHEAD_PER_COMMAND = 12 << 10
 
 
 def run(readers, bands, megabytes):
@@ -22,7 +23,8 @@ def run(readers, bands, megabytes):
         peak = max([peak] + [size << 10 for size in sizes])
         time.sleep(0.01)
     print(f"{time.monotonic() - started:.1f} s, peak {peak / MEGABYTE:.1f}M of {megabytes}M")
-    assert peak <= megabytes * MEGABYTE + OVERHEAD
+    overhead = OVERHEAD + (len(readers) + len(bands)) * OVERHEAD_PER_COMMAND
+    assert peak <= megabytes * MEGABYTE + overhead
     return finish(process, 0)
 
 
