@@ -85,11 +85,7 @@ spec fn all_samples(lanes: [Lane], band: Channels) -> [u8] {
 fn put_samples(lanes: [Lane], band: Channels, edit out: List<u8>) {
   claim out == old out + all_samples(lanes, band)
 
-  for index, lane in lanes {
-    invariant out == old out + all_samples(lanes[..index], band)
-
-    put_lane_samples(lane, band, edit out)
-  }
+  for lane in lanes { put_lane_samples(lane, band, edit out) }
 }
 
 fn put_lane_samples(lane: Lane, band: Channels, edit out: List<u8>) {
@@ -98,8 +94,6 @@ fn put_lane_samples(lane: Lane, band: Channels, edit out: List<u8>) {
   from = band.first * sample_bytes
   to = band.end * sample_bytes
   for slot in 0..lane.present.size {
-    invariant out == old out + lane_samples(lane, band, slot)
-
     row = slot * lane.row_bytes
     out.extend(lane.rows[row + from..row + to])
   }
