@@ -10,7 +10,7 @@
   operator sends a signal.
 - **How is a wrong clock told from a dropout?** Time stamps are trusted, since a tick has no fixed
   length. A reader whose clock is far behind holds the others up, and one that jumps far ahead loses
-  its later rows. A plan's `from` and `until` keep such a reader from harming the rest.
+  its later rows. A plan's `from` and `until` limit the harm to the other antennas.
 
 ## Rules that must always hold
 1. Every accepted sample goes to exactly one band, under its own antenna, time and channel.
@@ -23,8 +23,8 @@
 
 ## Other rules
 - Frames start at `from` plus a multiple of the frame's length, and the last one is padded.
-- Patience is only used up while another antenna is waiting, so a pause of all the readers loses
-  nothing. Time spent waiting for a slow band is never held against a reader that has data ready.
+- Patience is only used up while another antenna has passed the frame, ended in it or reached
+  `until`. Time spent waiting for a slow band is never held against a reader that has data ready.
 - Late rows and empty blocks show that a reader is alive. Repeated and early rows don't.
 - A reader that sends a bad header is stopped, and isn't restarted. The whole rows of a block that
   was cut short are kept.

@@ -100,8 +100,9 @@ Proved, for calls that don't panic:
 - A run isn't judged a success if a band failed, or was counted as reading too few frames.
 
 Only tested: parsing the blocks, moving from frame to frame, timing the silences, the report's text,
-and everything to do with pipes, processes and signals. The aligner is compared with a simple model
-on generated streams. The scripts in test/ check the formats with a separate implementation, the
-count of unread frames, and the real peak memory with up to 256 antennas and 64 bands.
+that each band's frames go to its own command, and everything to do with pipes, processes and
+signals. The aligner is compared with a simple model on generated streams. The scripts in test/
+check the formats with a separate implementation, the count of unread frames, and the real peak
+memory with up to 256 antennas and 64 bands.
 
 Checked at run time: a stored row is never overwritten, and no reader's buffer outgrows its share.
