@@ -1,6 +1,7 @@
 // These tests run the real main on a simulated machine.
 import tasks
 import server/scenarios { CommandResult, read_file, run_command, start_command, write_file }
+import ./plan { Stamp }
 import ./shell { fake_shell, plan_of }
 
 fn with_tool(scene: fn()) {
@@ -219,5 +220,118 @@ test "the report can't overwrite the plan" with scenarios {
   with_tool(() => {
     expect run_command("run plan --report ./plan")
       == CommandResult { exit_code: 2, stderr: "cornerturn: --report would overwrite the plan\n" }
+  })
+}
+
+// Runs these readers in frames of 10 ticks. Returns the report's first line and then a line for
+// each antenna, with single spaces: its accepted, missing, early, late and repeated rows.
+fn observe(
+  readers: [Str],
+  patience: Duration,
+  from: Stamp = 0,
+  until: Stamp? = none,
+) -> List<Text> {
+  write_file("plan", plan_of(readers, from: from, until: until))
+  result = run_command("run plan --max-frame-ticks 10 --patience {patience} --report out")
+  expect result.exit_code == 0
+  report = read_file("out") else panic("the report was saved")
+  lines = report.lines().map(line => line.words().list().join(" "))
+  lines[..1] + lines[3..3 + readers.size]
+}
+
+// A healthy reader for ticks 100 to 119, which was started a little before them.
+fn early_starter(antenna: Int) -> Text {
+  "emit {antenna} 0 10; sleep 3000; emit {antenna} 100 20; sleep 60000"
+}
+
+test "a reader whose clock is past `until` doesn't end the run for the others" with scenarios {
+  with_tool(() => {
+    readers: List<Str> = [early_starter(0), early_starter(1), "emit 2 5000 10; sleep 60000"]
+    expect observe(readers, 2s, from: 100, until: 120) == [
+      "2 frames, with data from tick 100 to 119",
+      "a0 20 0 10 0 0 reached the end, and was stopped",
+      "a1 20 0 10 0 0 reached the end, and was stopped",
+      "a2 0 20 0 0 0 reached the end, and was stopped",
+    ]
+  })
+}
+
+test "a reader that is out for the whole observation doesn't end it" with scenarios {
+  with_tool(() => {
+    readers: List<Str> = [early_starter(0), "emit 1 0 5; empty 120; sleep 60000"]
+    expect observe(readers, 1s, from: 100, until: 120) == [
+      "2 frames, with data from tick 100 to 119",
+      "a0 20 0 10 0 0 reached the end, and was stopped",
+      "a1 0 20 5 0 0 reached the end, and was stopped",
+    ]
+  })
+}
+
+test "announcing a late start costs a slower reader nothing" with scenarios {
+  with_tool(() => {
+    expect observe(["sleep 3000; emit 0 0 30", "empty 20; sleep 3000; emit 1 20 10"], 2s) == [
+      "3 frames, with data from tick 0 to 29",
+      "a0 30 0 0 0 0 exited with 0",
+      "a1 10 20 0 0 0 exited with 0",
+    ]
+  })
+}
+
+test "rows that wait for a later frame leave a silent reader behind" with scenarios {
+  with_tool(() => {
+    expect observe(["sleep 3000; emit 0 0 40", "emit 1 20 10"], 1s) == [
+      "2 frames, with data from tick 20 to 39",
+      "a0 10 10 0 30 0 exited with 0",
+      "a1 10 10 0 0 0 exited with 0",
+    ]
+  })
+}
+
+test "a silent reader is stopped only after one with rows has reached `until`" with scenarios {
+  with_tool(() => {
+    readers: List<Str> = [early_starter(0), "sleep 60000", "empty 120; sleep 60000"]
+    expect observe(readers, 1s, from: 100, until: 120) == [
+      "2 frames, with data from tick 100 to 119",
+      "a0 20 0 10 0 0 reached the end, and was stopped",
+      "a1 0 20 0 0 0 was stopped",
+      "a2 0 20 0 0 0 reached the end, and was stopped",
+    ]
+  })
+}
+
+test "the run ends at once if every reader reaches `until` with no row" with scenarios {
+  with_tool(() => {
+    started = Clock.monotonic()
+    readers: List<Str> = ["emit 0 500 10; sleep 60000", "empty 120; sleep 60000"]
+    expect observe(readers, 1m, from: 100, until: 120) == [
+      "no samples were accepted",
+      "a0 0 0 0 0 0 reached the end, and was stopped",
+      "a1 0 0 0 0 0 reached the end, and was stopped",
+    ]
+
+    expect Clock.monotonic() - started < 5s
+  })
+}
+
+test "a reader with rows may reach `until` by an empty block, and end the run" with scenarios {
+  with_tool(() => {
+    readers: List<Str> = ["sleep 60000", "emit 1 100 5; empty 120; sleep 60000"]
+    expect observe(readers, 1s, from: 100, until: 120) == [
+      "1 frame, with data from tick 100 to 104",
+      "a0 0 5 0 0 0 was stopped",
+      "a1 5 0 0 0 0 reached the end, and was stopped",
+    ]
+  })
+}
+
+test "an empty block doesn't take the frames past a reader that was left behind" with scenarios {
+  with_tool(() => {
+    readers: List<Str> = ["sleep 3000; emit 0 0 30", "emit 1 0 10", "empty 1000; sleep 9000"]
+    expect observe(readers, 1s) == [
+      "3 frames, with data from tick 0 to 29",
+      "a0 20 10 0 10 0 exited with 0",
+      "a1 10 20 0 0 0 exited with 0",
+      "a2 0 30 0 0 0 exited with 0",
+    ]
   })
 }

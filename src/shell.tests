@@ -2,6 +2,7 @@
 import io
 import json
 import tasks
+import ./blocks
 import ./demo
 import ./plan { Antenna, Band, Plan, Stamp }
 
@@ -25,7 +26,7 @@ pub fn plan_of(
 }
 
 // Runs a line of these steps, with semicolons between them:
-//   emit ANTENNA FIRST TICKS, print WORD, sleep MILLISECONDS, check, exit CODE
+//   emit ANTENNA FIRST TICKS, empty TICK, print WORD, sleep MILLISECONDS, check, exit CODE
 pub fn fake_shell(_program: Str) -> u8 {
   [_, line] = Env.args() else panic("expected -c and a line")
   for step in "{line}".split(';') {
@@ -47,6 +48,11 @@ fn run_step(words: [Str]) -> u8? {
       ticks: number(ticks),
       drop: [],
     }.emit()
+    ["empty", tick] => {
+      var block = List<u8>()
+      blocks.put_header(edit block, 3, u64(number(tick)), 0)
+      io.write_stdout(block)
+    }
     ["print", word] => io.write_stdout(word)
     ["sleep", time] => if tasks.sleep(Duration.from_ms(number(time))) is not :woke { return 1 }
     ["check"] => {
