@@ -82,8 +82,8 @@ fn Received.add(edit self, frame: Frame) {
   @until = end
 }
 
-fn aligner_with(frame_ticks: FrameTicks, window: Span = all_time) -> Aligner {
-  read_ahead = Int(blocks.min_capacity(channels, frame_ticks))
+fn aligner_with(frame_ticks: FrameTicks, window: Span = all_time, spare: Size = 0) -> Aligner {
+  read_ahead = Int(blocks.min_capacity(channels, frame_ticks)) + spare
   shape = Shape { antennas, bands: bands.size, channels }
   Aligner.new(shape, Budget { frame_ticks, read_ahead }, window, patience: 5s)
 }
@@ -261,4 +261,127 @@ test "a reader whose clock is before the window can't hold the others up" {
   }
 
   expect aligner.sends() and aligner.feeds[2].tally == feeds.Tally { early: 5 }
+}
+
+// What can happen while the readers stay open. One that hangs in a block stops in its first row.
+type Move = say(Block) | hang_in(Block) | exit(Antenna) | pause | give_up
+
+// An aligner, with what its readers and its bands have seen of it.
+type Scene {
+  aligner: Aligner,
+  window: Span,
+  received: Received,
+  said: List<Block> = [],
+  is_hung: [Bool; antennas] = [false; antennas],
+  has_exited: [Bool; antennas] = [false; antennas],
+}
+
+fn Scene.new(frame_ticks: FrameTicks, first: Small, length: Small?) -> Scene {
+  window = Span { first, end: length.map(ticks => first + ticks + 1) else all_time.end }
+  aligner = aligner_with(frame_ticks, window, spare: 64 << 10)
+  Scene { aligner, window, received: Received { origin: first } }
+}
+
+fn Scene.play(edit self, move: Move) {
+  match move {
+    :say(block) => @say(block, block.bytes(@said.size))
+    :hang_in(block) => {
+      start = block.bytes().first_items(blocks.header_bytes + sample_bytes).map(byte => byte)
+      @say(Block { ..block, ticks: 0 }, start)
+      @is_hung[block.antenna] = true
+    }
+    :exit(antenna) => {
+      @aligner.end_input(antenna)
+      @has_exited[antenna] = true
+    }
+    :pause => _ = @aligner.note_wait(3s)
+    :give_up => _ = @aligner.note_wait(1h)
+  }
+
+  while @aligner.send_frame(frame => @received.add(frame)) {}
+}
+
+fn Scene.say(edit self, block: Block, bytes: [u8]) {
+  if @is_hung[block.antenna] or @aligner.feeds[block.antenna].state is not :open { return }
+  @aligner.add(block.antenna, bytes)
+  @said.push(block)
+}
+
+// The antenna and tick of each new row within the window that the bands haven't had.
+fn Scene.undelivered(self) -> List<(Int, Int)> {
+  model(@said).filter_map((key, _) => {
+    is_wanted = key.2 == 0 and @window.first <= key.1 < @window.end
+    if is_wanted and not @received.samples.has(key) { (key.0, key.1) } else { none }
+  })
+}
+
+// Whether a reader has got to the end of the window, and the bands have had a row of it.
+fn Scene.is_observed_to_the_end(self) -> Bool {
+  @said.any(block => {
+    block.first_tick() + block.ticks >= @window.end
+      and @received.samples.any((key, _) => key.0 == block.antenna)
+  })
+}
+
+test "only an antenna with rows can get another's rows refused, or its reader stopped" (
+  moves: List<Move>,
+  frame_ticks: FrameTicks,
+  first: Small,
+  length: Small?,
+) {
+  var scene = Scene.new(frame_ticks, first, length)
+  for move in moves {
+    scene.play(move)
+    for antenna, feed in scene.aligner.feeds {
+      is_stopped = feed.state is not :open | :finished and not scene.has_exited[antenna]
+      expect not is_stopped or scene.is_observed_to_the_end()
+    }
+  }
+
+  // A row may be lost only to another antenna's row of that frame or a later one, or to the end.
+  for antenna in 0..antennas { scene.play(:exit(antenna)) }
+  for (antenna, tick) in scene.undelivered() {
+    frame_start = tick - (tick - first) % frame_ticks
+    expect scene.is_observed_to_the_end()
+      or scene.received.samples.any((key, _) => key.0 != antenna and key.1 >= frame_start)
+  }
+}
+
+test "patience runs only while a row is waiting, or an antenna with rows has got to the end" (
+  moves: List<Move>,
+  frame_ticks: FrameTicks,
+  first: Small,
+  length: Small?,
+) {
+  var scene = Scene.new(frame_ticks, first, length)
+  for move in moves {
+    scene.play(move)
+    late = scene.aligner.feeds.sum(feed => feed.tally.late)
+    if scene.undelivered().size <= late and not scene.is_observed_to_the_end() {
+      expect scene.aligner.patience_left() == forever and scene.aligner.note_wait(1h) == []
+    }
+  }
+}
+
+test "silent readers never keep back a row whose reader is past its frame, or the end" (
+  moves: List<Move>,
+  frame_ticks: FrameTicks,
+  first: Small,
+  length: Small?,
+) {
+  var scene = Scene.new(frame_ticks, first, length)
+  for move in moves { scene.play(move) }
+
+  // Each reader may have to be given up on in a different frame.
+  for _ in 0..antennas { scene.play(:give_up) }
+  expect scene.aligner.is_finished() or not scene.is_observed_to_the_end()
+  undelivered = scene.undelivered()
+  for antenna, feed in scene.aligner.feeds {
+    ends = scene.said.filter(b => b.antenna == antenna).map(b => b.first_tick() + b.ticks)
+    reached = ends.max() else 0
+    is_done = scene.has_exited[antenna] or reached >= scene.window.end
+    frame_start = reached - (reached - first).floor_mod(frame_ticks)
+    overdue = undelivered.count(row => row.0 == antenna and (is_done or row.1 < frame_start))
+    expect overdue <= feed.tally.late
+  }
 }
