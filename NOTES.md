@@ -1,16 +1,7 @@
 # Notes
 
 ## Open questions about the spec
-- **What does "present in a frame" mean for an antenna that has only part of it?** Each frame flags
-  every antenna at every tick, so a partial frame loses nothing.
-- **What happens when an analysis command dies?** Its samples would have nowhere to go, so the run
-  stops. An observatory might prefer to keep the other bands going.
-- **May a slow command cost data?** No. A slow reader or band slows the whole exchange, and only a
-  reader that has gone silent is left behind. So an analysis that hangs holds the run until the
-  operator sends a signal.
-- **How is a wrong clock told from a dropout?** Time stamps are trusted, since a tick has no fixed
-  length. A reader whose clock is far behind holds the others up, and one that jumps far ahead loses
-  its later rows. A plan's `from` and `until` limit the harm to the other antennas.
+None.
 
 ## Rules that must always hold
 1. Every accepted sample goes to exactly one band, under its own antenna, time and channel.
@@ -20,11 +11,23 @@
 5. The buffers fit the memory that I allowed, whatever the commands do.
 6. One dead or silent antenna doesn't stop the others.
 7. The coverage table counts just the ticks at which both antennas of a pair were present.
+8. An antenna that never has a row accepted never gets another's rows refused, or another's reader
+   stopped, whatever it sends.
 
 ## Other rules
 - Frames start at `from` plus a multiple of the frame's length, and the last one is padded.
-- Patience is only used up while another antenna has passed the frame, ended in it or reached
-  `until`. Time spent waiting for a slow band is never held against a reader that has data ready.
+- Each frame flags every antenna at every tick, so a partial frame loses nothing.
+- When an analysis dies, its samples would have nowhere to go, so the run stops.
+- A slow command never costs data. It slows the whole exchange, and only a reader that has gone
+  silent is left behind. So an analysis that hangs holds the run until the operator sends a signal.
+- Time stamps are trusted, since a tick has no fixed length. A reader whose clock is far behind
+  holds the others up, and one that jumps far ahead loses its later rows. A plan's `from` and
+  `until` limit the harm to the other antennas.
+- An antenna with a row waiting uses up the others' patience only once it has passed the frame, or
+  ended. A header or part of a row isn't a row.
+- Frames skip a gap only while a row is waiting beyond it, or an antenna with an accepted row has
+  reached `until`.
+- Time spent waiting for a slow band is never held against a reader that has data ready.
 - Late rows and empty blocks show that a reader is alive. Repeated and early rows don't.
 - A reader that sends a bad header is stopped, and isn't restarted. The whole rows of a block that
   was cut short are kept.

@@ -61,13 +61,26 @@ stream was broken or a band left frames unread, 2 for a bad plan or option, 3 if
 couldn't be written, and 102 if the machine doesn't have `--memory`. After a signal, the program
 reports and then ends by that signal.
 
+## Silent readers and wrong clocks
+
+An antenna makes the others use up patience only if it has a row of its own waiting to go out, or
+has reached `until` with at least one row accepted. In the second case the run ends, even if some
+readers are silent. A reader that reaches `until` with no row accepted is stopped, and counts as one
+that has ended. Once every reader has ended or reached `until`, the run ends at once.
+
+The stamps can't always tell whose clock is right, so this rule has limits:
+- A wrong clock that lands inside the observation is believed. Its rows are accepted, and can get
+  the others' rows refused as late, or their readers stopped.
+- If nobody with an accepted row reaches `until`, a silent reader keeps the run open.
+
 ## The streams
 
 Numbers are little-endian, with no padding. A sample is 8 bytes: two 32-bit floats, real and
 imaginary.
 
 **A reader writes blocks** of any length to its standard output. A gap between blocks is a dropout.
-A block of 0 ticks says that nothing earlier will come, so the others needn't wait.
+A block of 0 ticks says that nothing earlier will come, so the others needn't wait. It has no row, so
+by itself it never starts anybody's patience.
 
     "ANTB"  u32 channels  u64 first tick (at most 2^62)  u32 ticks
     samples[ticks][channels]

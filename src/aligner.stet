@@ -111,12 +111,13 @@ fn Aligner.is_awaited(self, feed: Feed) -> Bool {
   not feed.is_over() and not @is_ahead(feed) and not @is_given_up(feed)
 }
 
-// Whether some antenna has nothing to gain from waiting. Until then nobody is being held up, so a
-// pause of all the readers costs no data, however long it is.
+// Whether some antenna has nothing more for this frame, and has a row waiting to go out or has
+// observed to the end. Until then nobody is being held up, so a pause costs no data, however long.
 fn Aligner.is_frame_due(self) -> Bool {
   for antenna, feed in @feeds {
-    if @is_ahead(feed) or feed.state is :finished { return true }
-    if feed.is_over() and not @frame.lanes[antenna].present.is_empty() { return true }
+    if feed.has_observed_to_end() { return true }
+    has_row = feed.has_row_for_later() or not @frame.lanes[antenna].present.is_empty()
+    if has_row and (@is_ahead(feed) or feed.is_over()) { return true }
   }
 
   false
@@ -162,9 +163,10 @@ fn Aligner.start_next_frame(edit self) {
   wanted = @feeds.filter_map(feed => if @is_ahead(feed) { feed.reached } else { none })
 
   // The observation's time is up, and only silent readers are left.
-  if wanted.is_empty() and @feeds.any(feed => feed.state is :finished) { return @cut_off() }
+  if wanted.is_empty() and @feeds.any(feed => feed.has_observed_to_end()) { return @cut_off() }
 
-  earliest = wanted.min() else @span().end
+  // Time stamps alone don't skip a gap, since a silent reader may yet come back with rows for it.
+  earliest = if @is_frame_due() and wanted.min() is some(tick) { tick } else { @span().end }
   @frame.first_tick = earliest - (earliest - @frame.first_tick) % @frame.ticks
   for antenna in 0..@feeds.size { @fill(antenna) }
 }

@@ -75,10 +75,13 @@ pub fn Decoder.add(edit self, bytes: [u8]) {
   @buffer.extend(bytes)
 }
 
+// How many whole rows of the current block have arrived, and haven't been handed out.
+pub fn Decoder.rows_ready(self) -> Size { min(@block_end - @tick, @unread().size / @row_bytes()) }
+
 // Reads a header if one is due, and otherwise says how many whole rows have arrived.
 pub fn Decoder.next(edit self) -> Next {
   if @tick < @block_end {
-    count = min(@block_end - @tick, @unread().size / @row_bytes())
+    count = @rows_ready()
     return if count == 0 { :needs_input } else { :rows(count) }
   }
 

@@ -67,6 +67,14 @@ pub fn Feed.new(channels: Count, read_ahead: Size, window: Span) -> Feed {
 
 pub fn Feed.is_over(self) -> Bool { @state is :ended | :finished | :broken(_) }
 
+// Whether `fill` has left a whole row for a later frame. A header alone may never be followed by
+// one.
+pub fn Feed.has_row_for_later(self) -> Bool { not @is_over() and @decoder.rows_ready() > 0 }
+
+// Whether its time shows that the observation is over. With no row accepted, its clock may be
+// wrong.
+pub fn Feed.has_observed_to_end(self) -> Bool { @state is :finished and @tally.accepted > 0 }
+
 // How many bytes `add` can take.
 pub fn Feed.room(self) -> Size {
   if @state is :open { @decoder.room() } else { 0 }
