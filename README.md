@@ -107,15 +107,18 @@ Proved, for calls that don't panic:
 - A band's frame is its header, the flags, and that band's channels of each stored row. The flags
   are the same for every band.
 - A frame counts as complete only when each reader has passed it, ended or used up its patience.
+- While no antenna has a row waiting, and none has reached `until` with a row accepted, waiting uses
+  up nobody's patience, and the aligner neither moves the frame on nor cuts a reader off.
 - Each frame adds to a pair's coverage just the ticks at which both antennas are flagged present.
 - By the program's own count of its buffers, the frame fits `--memory`, and is the longest that does
   up to `--max-frame-ticks`.
 - A run isn't judged a success if a band failed, or was counted as reading too few frames.
 
-Only tested: parsing the blocks, moving from frame to frame, timing the silences, the report's text,
-that each band's frames go to its own command, and everything to do with pipes, processes and
-signals. The aligner is compared with a simple model on generated streams. The scripts in test/
-check the formats with a separate implementation, the count of unread frames, and the real peak
-memory with up to 256 antennas and 64 bands.
+Only tested: parsing the blocks, telling whether a whole row is waiting, moving from frame to frame,
+timing the silences, the report's text, that each band's frames go to its own command, and
+everything to do with pipes, processes and signals. The aligner is compared with a simple model on
+generated streams, which also check that only an antenna with rows can cost another its rows or its
+reader. The scripts in test/ check the formats with a separate implementation, the count of unread
+frames, and the real peak memory with up to 256 antennas and 64 bands.
 
 Checked at run time: a stored row is never overwritten, and no reader's buffer outgrows its share.

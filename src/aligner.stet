@@ -60,9 +60,19 @@ pub fn Aligner.patience_left(self) -> Duration {
   left.min() else forever
 }
 
+// Whether no antenna has a row waiting to go out, or has reached the end with a row accepted.
+spec fn Aligner.has_only_stamps(self) -> Bool {
+  @frame.lanes.all(lane => lane.present.is_empty())
+    and not @feeds.any(feed => feed.has_row_for_later())
+    and not @feeds.any(feed => feed.state is :finished and feed.tally.accepted > 0)
+}
+
 // Charges this time to the feeds that are holding the frame up, and returns the antennas that have
 // now run out of patience.
 pub fn Aligner.note_wait(edit self, time: Duration) -> List<Int> {
+  // Time stamps alone use up nobody's patience.
+  claim if (old self).has_only_stamps() { result.is_empty() and identical(self, old self) }
+
   var expired = List<Int>()
   if not @is_frame_due() { return expired }
   for antenna in 0..@feeds.size {
@@ -76,6 +86,9 @@ pub fn Aligner.note_wait(edit self, time: Duration) -> List<Int> {
 
 // Passes the next frame to `send`, or returns false if none is complete yet.
 pub fn Aligner.send_frame(edit self, send: fn(Frame)) -> Bool {
+  // Time stamps alone don't move the frame on, or cut a reader off.
+  claim if (old self).has_only_stamps() { not result and identical(self, old self) }
+
   while @is_frame_complete() and not @is_finished() {
     is_sent = not @is_frame_empty()
     if is_sent {
