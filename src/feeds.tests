@@ -49,3 +49,8 @@ test "only the observation's ticks are taken" {
   expect slots == "10 11 12 -" and feed.state == :finished
   expect feed.tally == Tally { accepted: 3, early: 6, late: 2 }
 }
+
+test "rows from `until` on aren't counted, even if the frames have gone past it" {
+  (_, feed) = filled(block(2, 20), window: Span { first: 0, end: 8 })
+  expect feed.state == :finished and feed.tally == Tally { late: 6 }
+}
