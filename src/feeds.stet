@@ -27,7 +27,7 @@ data Run { verdict: Verdict, end: Int }
 
 // Judges the rows from `tick` on. Returns none if they have to wait for a later frame.
 fn judge(tick: Tick, reached: Tick, window: Span, frame: Span) -> Run? {
-  require tick < window.end, frame.first >= window.first
+  require tick < window.end, reached < window.end, frame.first >= window.first
   claim (result is none) == (tick >= reached and tick >= frame.end)
   claim if result is some(run) {
     // A row is accepted just when it's new, wanted and in the frame, so none is refused that had a
@@ -36,6 +36,9 @@ fn judge(tick: Tick, reached: Tick, window: Span, frame: Span) -> Run? {
       (run.verdict == :accepted) == (row >= reached and window.has(row) and frame.has(row))
     }
   }
+
+  // No row is judged, and so none is counted, from the end of the observation on.
+  claim if result is some(run) { run.end <= window.end }
 
   if tick < reached { return Run { verdict: :repeated, end: reached } }
   if tick < window.first { return Run { verdict: :early, end: window.first } }
