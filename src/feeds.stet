@@ -42,7 +42,10 @@ fn judge(tick: Tick, reached: Tick, window: Span, frame: Span) -> Run? {
 
   if tick < reached { return Run { verdict: :repeated, end: reached } }
   if tick < window.first { return Run { verdict: :early, end: window.first } }
-  if tick < frame.first { return Run { verdict: :late, end: frame.first } }
+  if tick < frame.first {
+    return Run { verdict: :late, end: min(frame.first, window.end) }
+  }
+
   if tick < frame.end {
     return Run { verdict: :accepted, end: min(frame.end, window.end) }
   }
