@@ -51,6 +51,14 @@ def a_block_far_larger_than_memory():
     expect_lines(report, "a0 500000 0 0 0 0 exited with 0")
 
 
+def gigabytes_of_buffers():
+    for antennas, ticks, megabytes in [(64, 8000, 512), (64, 8000, 1024), (256, 3000, 2048)]:
+        readers = [emit(i, 1024, f"--ticks {ticks}") for i in range(antennas)]
+        _, report = run(readers, [(64, "cat > /dev/null")] * 16, megabytes)
+        expect_lines(report, f"a0 a{antennas - 1} {ticks} 100.0%")
+
+
 a_slow_band_and_a_late_reader()
 many_pipes()
 a_block_far_larger_than_memory()
+gigabytes_of_buffers()
