@@ -8,6 +8,7 @@ import time
 PROGRAM = os.environ["PROGRAM"]
 SELF = shlex.quote(PROGRAM)
 CHECK = f"{SELF} check"
+MEGABYTE = 1 << 20
 
 
 def emit(antenna, channels, options):
@@ -46,3 +47,14 @@ def wait_until(condition):
     while not condition():
         assert time.monotonic() < deadline, "timed out"
         time.sleep(0.02)
+
+
+def promised_memory(megabytes, commands):
+    """The bound that README.md gives for this --memory."""
+    return (megabytes + 5) * MEGABYTE + commands * (12 << 10)
+
+
+def peak_memory(process):
+    """The most that the program has had resident so far, or 0 once it has exited."""
+    with open(f"/proc/{process.pid}/status") as status:
+        return sum(int(line.split()[1]) << 10 for line in status if line.startswith("VmHWM"))

@@ -5,26 +5,17 @@ import sys
 import time
 
 sys.dont_write_bytecode = True
-from helpers import CHECK, emit, expect_lines, finish, start
-
-MEGABYTE = 1 << 20
-
-# What README.md allows for the program itself, on top of --memory.
-OVERHEAD = 5 * MEGABYTE
-OVERHEAD_PER_COMMAND = 12 << 10
+from helpers import CHECK, MEGABYTE, emit, expect_lines, finish, peak_memory, promised_memory, start
 
 
 def run(readers, bands, megabytes):
     process = start(readers, bands, f"--memory {megabytes}M --patience 2m")
     started, peak = time.monotonic(), 0
     while process.poll() is None:
-        with open(f"/proc/{process.pid}/status") as status:
-            sizes = [int(line.split()[1]) for line in status if line.startswith("VmHWM")]
-        peak = max([peak] + [size << 10 for size in sizes])
+        peak = max(peak, peak_memory(process))
         time.sleep(0.01)
     print(f"{time.monotonic() - started:.1f} s, peak {peak / MEGABYTE:.1f}M of {megabytes}M")
-    overhead = OVERHEAD + (len(readers) + len(bands)) * OVERHEAD_PER_COMMAND
-    assert peak <= megabytes * MEGABYTE + overhead
+    assert peak <= promised_memory(megabytes, len(readers) + len(bands))
     return finish(process, 0)
 
 
