@@ -8,7 +8,8 @@ None.
 2. Missing data is always flagged, and never looks like a measured zero.
 3. All bands agree on which antennas were present in a frame.
 4. A sample that is refused is counted, and a band that lost frames is reported.
-5. The buffers fit the memory that I allowed, whatever the commands do.
+5. The program's peak memory stays within the bound that README.md gives, at every `--memory` and
+   whatever the commands do.
 6. One dead or silent antenna doesn't stop the others.
 7. The coverage table counts just the ticks at which both antennas of a pair were present.
 8. An antenna that never has a row accepted never gets another's rows refused, or another's reader

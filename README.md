@@ -49,7 +49,7 @@ all. `from` and `until` are optional, and limit the run to those ticks, not incl
 
 | Option | Default | Meaning |
 |-|-|-|
-| `--memory` | 64M | The most that the buffers take. The program adds up to 5M, and 12K for each command. The commands' own memory and the kernel's pipes aren't counted. |
+| `--memory` | 64M | The most that the buffers take, with their rounding to whole pages. The program adds up to 5M, and 12K for each command. The commands' own memory and the kernel's pipes aren't counted. |
 | `--max-frame-ticks` | 1024 | Frames are this long, or as long as fits. Spare memory lets the readers write ahead. |
 | `--patience` | 5s | How long a silent reader may hold the others up. Frames then go without it until it's back. Keep it above the time between a reader's blocks, and make it long to replay files. |
 | `--grace` | 30s | After SIGINT, SIGTERM or SIGHUP the readers are stopped, and the bands get this long to finish what had been read. |
@@ -111,7 +111,8 @@ Proved, for calls that don't panic:
   up nobody's patience, and the aligner neither moves the frame on nor cuts a reader off.
 - Each frame adds to a pair's coverage just the ticks at which both antennas are flagged present.
 - By the program's own count of its buffers, the frame fits `--memory`, and is the longest that does
-  up to `--max-frame-ticks`.
+  up to `--max-frame-ticks`. What the allocator adds to a buffer is a measured figure, so the real
+  peak is only tested.
 - A run isn't judged a success if a band failed, or was counted as reading too few frames.
 
 Only tested: parsing the blocks, telling whether a whole row is waiting, moving from frame to frame,
@@ -119,6 +120,6 @@ timing the silences, the report's text, that each band's frames go to its own co
 everything to do with pipes, processes and signals. The aligner is compared with a simple model on
 generated streams, which also check that only an antenna with rows can cost another its rows or its
 reader. The scripts in test/ check the formats with a separate implementation, the count of unread
-frames, and the real peak memory with up to 256 antennas and 64 bands.
+frames, and the real peak memory from 1M to 2G, with up to 900 antennas or 400 bands.
 
 Checked at run time: a stored row is never overwritten, and no reader's buffer outgrows its share.

@@ -84,7 +84,7 @@ fn Received.add(edit self, frame: Frame) {
 
 fn aligner_with(frame_ticks: FrameTicks, window: Span = all_time, spare: Size = 0) -> Aligner {
   read_ahead = Int(blocks.min_capacity(channels, frame_ticks)) + spare
-  shape = Shape { antennas, bands: bands.size, channels }
+  shape = Shape { antennas, channels, band_widths: bands.map(band => band.count()) }
   Aligner.new(shape, Budget { frame_ticks, read_ahead }, window, patience: 5s)
 }
 

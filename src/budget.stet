@@ -7,10 +7,21 @@ import ./plan { Count, Plan }
 // How much is read from a pipe at a time. It's what Linux lets a pipe hold by default.
 pub const read_bytes = 64 << 10
 
-pub data Shape { antennas: Count, bands: Count, channels: Count }
+const small_buffer = 8 << 10
+const huge_page = 2 << 20
+
+// What the allocator adds to a buffer, and to one that's in huge pages.
+const buffer_slack = 6 << 10
+const huge_buffer_slack = buffer_slack + (64 << 10)
+
+pub data Shape { antennas: Count, channels: Count, band_widths: List<Count> }
 
 pub fn Shape.of(plan: Plan) -> Shape {
-  Shape { antennas: plan.antennas.size, bands: plan.bands.size, channels: plan.channels() }
+  Shape {
+    antennas: plan.antennas.size,
+    channels: plan.channels(),
+    band_widths: plan.bands.map(band => band.channels),
+  }
 }
 
 pub data Budget {
@@ -20,18 +31,68 @@ pub data Budget {
 
 pub data TooLittleMemory { needed: i128 }
 
+// The most resident memory that a full buffer of this size takes. These figures were measured from
+// Stet's allocator, and test/memory.py checks them.
+fn footprint(size: i128) -> i128 {
+  claim result >= size
+
+  // What a small one wastes is part of README.md's allowance for each command.
+  if size <= small_buffer { return size }
+  if size < huge_page { return size + buffer_slack }
+
+  // A large one is in huge pages, and gets the whole of the last one if it needs half of it.
+  nearest_pages = (size + huge_page / 2) / huge_page
+  max(size, nearest_pages * huge_page) + huge_buffer_slack
+}
+
+// A lane's rows and flags.
+fn Shape.lane_bytes(self, ticks: Count) -> i128 {
+  footprint(i128(ticks) * @channels * sample_bytes) + footprint(ticks)
+}
+
 // Everything but the read-ahead: the frame being filled, the one being sent, and the coverage.
 fn Shape.working_bytes(self, ticks: Count) -> i128 {
-  slots = i128(@antennas) * ticks
-  samples = slots * @channels * sample_bytes
-  filling = samples + slots
-  sending = samples + @bands * (slots + frames.header_bytes)
+  filling = @antennas * @lane_bytes(ticks)
+  sending = @band_widths.sum(width => footprint(frames.frame_bytes(@antennas, width, ticks)))
   filling + sending + coverage.memory_needed(@antennas) + read_bytes
 }
 
 // The least memory in which frames can have this many ticks, with a frame of read-ahead.
 pub fn Shape.memory_needed(self, ticks: Count) -> i128 {
-  @working_bytes(ticks) + @antennas * blocks.min_capacity(@channels, ticks)
+  @working_bytes(ticks) + @antennas * footprint(blocks.min_capacity(@channels, ticks))
+}
+
+proof fn footprint_grows(size: i128, larger: i128) {
+  require 0 <= size <= larger
+  claim footprint(size) <= footprint(larger)
+}
+
+// So if a frame doesn't fit, no longer one does.
+pub proof fn longer_frames_need_more(shape: Shape, ticks: Count, more_ticks: Count) {
+  require ticks <= more_ticks
+  claim shape.memory_needed(ticks) <= shape.memory_needed(more_ticks)
+
+  footprint_grows(ticks, more_ticks)
+  footprint_grows(
+    i128(ticks) * shape.channels * sample_bytes,
+    i128(more_ticks) * shape.channels * sample_bytes,
+  )
+  footprint_grows(
+    blocks.min_capacity(shape.channels, ticks),
+    blocks.min_capacity(shape.channels, more_ticks),
+  )
+  prove every width in shape.band_widths {
+    footprint(frames.frame_bytes(shape.antennas, width, ticks))
+      <= footprint(frames.frame_bytes(shape.antennas, width, more_ticks))
+  } by {
+    footprint_grows(
+      frames.frame_bytes(shape.antennas, width, ticks),
+      frames.frame_bytes(shape.antennas, width, more_ticks),
+    )
+  }
+
+  prove shape.lane_bytes(ticks) <= shape.lane_bytes(more_ticks)
+  prove shape.working_bytes(ticks) <= shape.working_bytes(more_ticks)
 }
 
 // Takes the longest frame that fits. What's left over goes to read-ahead, which lets live readers
@@ -41,7 +102,8 @@ pub fn choose(shape: Shape, memory: Size, max_ticks: Count) -> Budget {
   claim if succeeds {
     result.frame_ticks <= max_ticks
       and result.read_ahead >= blocks.min_capacity(shape.channels, result.frame_ticks)
-      and shape.working_bytes(result.frame_ticks) + shape.antennas * result.read_ahead <= memory
+      and shape.working_bytes(result.frame_ticks) + shape.antennas * footprint(result.read_ahead)
+        <= memory
   }
 
   claim if succeeds and result.frame_ticks < max_ticks {
@@ -51,9 +113,9 @@ pub fn choose(shape: Shape, memory: Size, max_ticks: Count) -> Budget {
   needed = shape.memory_needed(1)
   if needed > memory { fail TooLittleMemory { needed } }
 
-  // Each further tick costs the same.
-  per_tick = shape.memory_needed(2) - needed
-  frame_ticks = Int(min(1 + (memory - needed) / per_tick, i128(max_ticks)))
-  read_ahead = Int((memory - shape.working_bytes(frame_ticks)) / shape.antennas)
-  Budget { frame_ticks, read_ahead }
+  frame_ticks = max_ticks.partition_point(ticks => shape.memory_needed(ticks + 1) <= memory)
+  least = Int(blocks.min_capacity(shape.channels, frame_ticks))
+  share = Int((memory - shape.working_bytes(frame_ticks)) / shape.antennas)
+  spare = (share - least).partition_point(more => footprint(least + more + 1) <= share)
+  Budget { frame_ticks, read_ahead: least + spare }
 }

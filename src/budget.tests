@@ -1,4 +1,4 @@
-const array = Shape { antennas: 64, bands: 16, channels: 1024 }
+const array = Shape { antennas: 64, channels: 1024, band_widths: List.filled(16, 64) }
 
 test "less memory gives shorter frames" {
   expect choose(array, 64 << 20, 1024).frame_ticks == 31
@@ -12,8 +12,8 @@ test "the memory that a refusal asks for is just enough" {
 }
 
 test "the buffers that are really made fit" (antennas: Count, low: u16, high: u16, memory: Size) {
-  widths = [Int(low) + 1, Int(high) + 1]
-  shape = Shape { antennas, bands: 2, channels: widths.sum() }
+  widths: List<Count> = [Int(low) + 1, Int(high) + 1]
+  shape = Shape { antennas, channels: widths.sum(), band_widths: widths }
   chosen = choose(shape, memory, plan.max_count) catch _ { return }
   lanes = i128(antennas) * chosen.frame_ticks * (shape.channels * sample_bytes + 1)
   outgoing = widths.sum(width => frames.frame_bytes(antennas, width, chosen.frame_ticks))
@@ -21,6 +21,8 @@ test "the buffers that are really made fit" (antennas: Count, low: u16, high: u1
 }
 
 test "the largest plan is refused without overflow" {
-  largest = Shape { antennas: plan.max_count, bands: plan.max_count, channels: plan.max_count }
+  bands = each(1, 65_537)
+  band_widths = List<Count>.filled(bands, plan.max_count / bands)
+  largest = Shape { antennas: plan.max_count, channels: plan.max_count, band_widths }
   expect choose(largest, 1 << 56, plan.max_count) fails TooLittleMemory { .. }
 }
