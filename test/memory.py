@@ -17,17 +17,17 @@ def has_stopped_growing(process):
     return peak_memory(process) == before
 
 
-def fill(antennas, widths, megabytes):
+def fill(antennas, widths, megabytes, comment_bytes=0):
     """The first band reads nothing until the buffers are full, and --memory alone limits them."""
     channels = sum(widths)
     ticks = 2 * megabytes * MEGABYTE // (antennas * channels * 8)
     with open("header", "wb") as file:
         file.write(struct.pack("<4sIQI", b"ANTB", channels, 0, ticks))
-    readers = [f"cat header; exec head -c {ticks * channels * 8} /dev/zero"] * antennas
+    reader = f"cat header; exec head -c {ticks * channels * 8} /dev/zero #{'x' * comment_bytes}"
     bands = [(width, "exec cat > /dev/null") for width in widths]
     bands[0] = (widths[0], "until [ -e full ]; do sleep 0.05; done; exec cat > /dev/null")
     options = f"--memory {megabytes}M --max-frame-ticks {2**32 - 1} --patience 2m"
-    process = start(readers, bands, options)
+    process = start([reader] * antennas, bands, options)
 
     # Most of the memory has to be used, so the promise can't be kept by giving up the buffers.
     wait_until(lambda: peak_memory(process) > 0.9 * megabytes * MEGABYTE)
@@ -54,5 +54,9 @@ for megabytes in [24, 48, 400]:
     fill(900, [1], megabytes)
 fill(1, [1] * 400, 64)
 fill(4, [16] * 24, 500)
+
+# The plan is in memory too, and a command can be far longer than its allowance.
+for comment_bytes in [400, 9_000, 100_000]:
+    fill(100, [4], 128, comment_bytes)
 
 assert not broken, "\n".join(broken)
