@@ -39,4 +39,5 @@ None.
 - A reader that outlasts the bands gets 5 s to exit. SIGKILL always follows SIGTERM by 2 s.
 - When the grace runs out, the bands that are holding up a frame are stopped, and the rest get the
   grace again. A second Ctrl-C ends the program at once, with no report.
+- Beyond 512 bytes, a name and its command count three times against `--memory`.
 - Coverage is rounded down, so 100.0% means that nothing is missing.

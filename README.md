@@ -49,7 +49,7 @@ all. `from` and `until` are optional, and limit the run to those ticks, not incl
 
 | Option | Default | Meaning |
 |-|-|-|
-| `--memory` | 64M | The most that the buffers take, with their rounding to whole pages. The program adds up to 5M, and 12K for each command. The commands' own memory and the kernel's pipes aren't counted. |
+| `--memory` | 64M | The most that the buffers take, with their rounding to whole pages, and the text of any very long commands. The program adds up to 5M, and 12K for each command. The commands' own memory and the kernel's pipes aren't counted. |
 | `--max-frame-ticks` | 1024 | Frames are this long, or as long as fits. Spare memory lets the readers write ahead. |
 | `--patience` | 5s | How long a silent reader may hold the others up. Frames then go without it until it's back. Keep it above the time between a reader's blocks, and make it long to replay files. |
 | `--grace` | 30s | After SIGINT, SIGTERM or SIGHUP the readers are stopped, and the bands get this long to finish what had been read. |

@@ -14,13 +14,28 @@ const huge_page = 2 << 20
 const buffer_slack = 6 << 10
 const huge_buffer_slack = buffer_slack + (64 << 10)
 
-pub data Shape { antennas: Count, channels: Count, band_widths: List<Count> }
+// How much of a name and its command is part of README.md's allowance for each command.
+const free_text_bytes = 512
+
+// The plan's file, the plan that's read from it, and the exchange's own.
+const plan_copies = 3
+
+pub data Shape {
+  antennas: Count,
+  channels: Count,
+  band_widths: List<Count>,
+  extra_text_bytes: Size = 0,  // of the plan, beyond what's free
+}
 
 pub fn Shape.of(plan: Plan) -> Shape {
+  text_sizes = plan.antennas.map(antenna => antenna.name.size + antenna.command.size)
+    + plan.bands.map(band => band.name.size + band.command.size)
+
   Shape {
     antennas: plan.antennas.size,
     channels: plan.channels(),
     band_widths: plan.bands.map(band => band.channels),
+    extra_text_bytes: text_sizes.sum(size => max(size - free_text_bytes, 0)),
   }
 }
 
@@ -50,11 +65,16 @@ fn Shape.lane_bytes(self, ticks: Count) -> i128 {
   footprint(i128(ticks) * @channels * sample_bytes) + footprint(ticks)
 }
 
-// Everything but the read-ahead: the frame being filled, the one being sent, and the coverage.
+// Everything but the read-ahead: the frame being filled, the one being sent, the coverage and the
+// plan.
 fn Shape.working_bytes(self, ticks: Count) -> i128 {
   filling = @antennas * @lane_bytes(ticks)
   sending = @band_widths.sum(width => footprint(frames.frame_bytes(@antennas, width, ticks)))
-  filling + sending + coverage.memory_needed(@antennas) + read_bytes
+  filling
+    + sending
+    + coverage.memory_needed(@antennas)
+    + read_bytes
+    + plan_copies * @extra_text_bytes
 }
 
 // The least memory in which frames can have this many ticks, with a frame of read-ahead.
