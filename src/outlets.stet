@@ -83,8 +83,12 @@ pub fn Outlet.write(edit self) {
 pub fn Outlet.count_frames_read(edit self) -> Int {
   Net.close(@write_end)
 
-  var unread = List<u8>()
-  while Net.read_some(@read_end, edit unread, budget.read_bytes) is :ok(count) and count > 0 {}
+  // The command may have made its pipe larger, so only a piece is held at a time.
+  var piece = List<u8>(), unread = 0
+  while Net.read_some(@read_end, edit piece, budget.read_bytes) is :ok(count) and count > 0 {
+    unread += count
+    piece.clear()
+  }
 
-  (@bytes_written - unread.size) / @frame_bytes
+  (@bytes_written - unread) / @frame_bytes
 }
