@@ -20,7 +20,7 @@ def has_stopped_growing(process):
 def fill(antennas, widths, megabytes, comment_bytes=0):
     """The first band reads nothing until the buffers are full, and --memory alone limits them."""
     channels = sum(widths)
-    ticks = 2 * megabytes * MEGABYTE // (antennas * channels * 8)
+    ticks = int(1.1 * megabytes * MEGABYTE) // (antennas * channels * 8)
     with open("header", "wb") as file:
         file.write(struct.pack("<4sIQI", b"ANTB", channels, 0, ticks))
     reader = f"cat header; exec head -c {ticks * channels * 8} /dev/zero #{'x' * comment_bytes}"
