@@ -1,4 +1,5 @@
 import ./plan { Channels }
+import ./reference { Item, Reference }
 
 const antennas = 3
 const channels = 3
@@ -383,5 +384,125 @@ test "silent readers never keep back a row whose reader is past its frame, or th
     frame_start = reached - (reached - first).floor_mod(frame_ticks)
     overdue = undelivered.count(row => row.0 == antenna and (is_done or row.1 < frame_start))
     expect overdue <= feed.tally.late
+  }
+}
+
+// A block's header and rows, each with the number of bytes that it takes.
+fn Block.items(self, serial: Int) -> List<(Int, Item)> {
+  var items: List<(Int, Item)> = [(blocks.header_bytes, :stamp(@first_tick()))]
+  for row in 0..@ticks {
+    samples = List.filled_by(channels, channel => sample(serial, row, channel))
+    items.push((channels * sample_bytes, :row(@first_tick() + row, samples)))
+  }
+
+  items
+}
+
+// What a reader has written that hasn't arrived yet. Some bytes of the first item may have.
+data Pipe { bytes: List<u8> = [], items: List<(Int, Item)> = [] }
+
+// The aligner and the reference, which are given the same input.
+type Pair { aligner: Aligner, reference: Reference, received: Received, pipes: List<Pipe> }
+
+fn Pair.new(frame_ticks: FrameTicks, window: Span) -> Pair {
+  Pair {
+    aligner: aligner_with(frame_ticks, window),
+    reference: Reference.new(antennas, window, frame_ticks, patience: 5s),
+    received: Received { origin: window.first },
+    pipes: List.filled(antennas, Pipe {}),
+  }
+}
+
+// Passes on as much as the aligner has room for, apart from the last `held_back` bytes.
+fn Pair.read(edit self, antenna: Antenna, held_back: Size = 0) {
+  edit pipe = @pipes[antenna]
+  loop {
+    size = min(pipe.bytes.size - held_back, @aligner.feeds[antenna].room())
+    if size <= 0 { break }
+    @aligner.add(antenna, pipe.bytes[..size])
+    pipe.bytes.remove_range(0, size)
+  }
+
+  while not pipe.items.is_empty() and pipe.items[1..].sum(item => item.0) >= pipe.bytes.size {
+    @reference.hear(antenna, pipe.items.remove(0).1)
+  }
+}
+
+fn Pair.close(edit self, antenna: Antenna) {
+  @aligner.end_input(antenna)
+  @reference.close(antenna)
+}
+
+fn Pair.send(edit self) {
+  expect @aligner.send_frame(frame => @received.add(frame)) == @reference.send()
+  expect @received.samples == @reference.samples
+}
+
+fn Pair.compare(self) {
+  expect @aligner.frames_sent == @reference.frames_sent
+  expect @aligner.patience_left() == @reference.patience_left()
+  expect @aligner.is_finished() == @reference.is_finished()
+  for antenna, feed in @aligner.feeds {
+    reader = @reference.readers[antenna]
+    expect feed.tally == reader.tally and feed.silence == reader.silence
+    expect feed.is_over() == @reference.has_ended(reader)
+  }
+}
+
+// A reader writes a block, time passes, and the bands have room for some frames.
+data Turn { block: Block, held_back: Small?, exits: Rarely, seconds: Small, sends: Few }
+type Few = Int where 0 <= it <= 3
+type Rarely = (Bool, Bool, Bool)  // It happens if all three are true.
+
+fn Pair.play(edit self, serial: Int, turn: Turn) {
+  antenna = turn.block.antenna
+  @pipes[antenna].bytes.extend(turn.block.bytes(serial))
+  @pipes[antenna].items.append(turn.block.items(serial))
+  @read(antenna, turn.held_back else 0)
+  if turn.exits == (true, true, true) { @close(antenna) }
+  @compare()
+
+  expect @aligner.note_wait(1s * turn.seconds) == @reference.wait(1s * turn.seconds)
+  for _ in 0..turn.sends { @send() }
+  @compare()
+}
+
+// Lets every stream run to its end.
+fn Pair.finish(edit self) {
+  for _ in 0..10_000 {
+    if @aligner.is_finished() { break }
+    for antenna in 0..antennas {
+      @read(antenna)
+      if @pipes[antenna].bytes.is_empty() { @close(antenna) }
+    }
+
+    @send()
+    @compare()
+  }
+
+  expect @aligner.is_finished()
+}
+
+test "with silences and a window, every sample, count and wait is the reference's" (
+  turns: List<Turn>,
+  frame_ticks: FrameTicks,
+  first: Small,
+  length: Small?,
+  is_interrupted: Bool,
+) {
+  window = Span { first, end: length.map(ticks => first + ticks + 1) else all_time.end }
+  var pair = Pair.new(frame_ticks, window)
+  for serial, turn in turns { pair.play(serial, turn) }
+  if is_interrupted {
+    pair.aligner.cut_off()
+    pair.reference.close_all()
+  }
+
+  pair.finish()
+  pair.compare()
+  samples = pair.received.samples
+  expect_true_coverage(pair.aligner, samples)
+  for antenna, feed in pair.aligner.feeds {
+    expect samples.count((key, _) => key.0 == antenna) == feed.tally.accepted * channels
   }
 }
