@@ -80,6 +80,10 @@ fn run(file: cli.File, options: Options) -> u8 {
 
 // Writes the report, and returns the exit code.
 fn publish(plan: Plan, outcome: exchange.Outcome, file: Path?) -> u8 {
+  claim io.save_or_print called
+  claim result
+    == if io.save_or_print failed _ { 3 } else if report.is_success(outcome) { 0 } else { 1 }
+
   io.save_or_print(file, add => report.write(plan, outcome, add)) catch e {
     // An observation can't be repeated, so its report is worth a second try.
     report.write(plan, outcome, piece => io.print_error(piece.utf8_lossy().trim_suffix("\n")))

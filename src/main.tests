@@ -130,6 +130,24 @@ test "a reader that fails is reported, and the others go on" with scenarios {
   })
 }
 
+test "one failed reader or one broken stream is enough to fail a run" with scenarios {
+  with_tool(() => {
+    ending = each("exit 3", "print ANTB", "print this-is-not-a-block-header; sleep 9000000")
+    result = run_plan(plan_of(["emit 0 0 30", "emit 1 0 4; {ending}"]))
+    expect result.exit_code == 1 and bands_got(result.stdout, 34)
+  })
+}
+
+test "a band that fails after its last frame, or leaves before any, fails the run" with scenarios {
+  with_tool(() => {
+    failed = run_plan(plan_of(["emit 0 0 30"], high: "check; exit 4"))
+    expect failed.exit_code == 1 and bands_got(failed.stdout, 30)
+
+    left = run_plan(plan_of(["sleep 9000000"], low: "exit 0"))
+    expect left.exit_code == 1 and left.stdout.contains("0     0  exited with 0 before its input")
+  })
+}
+
 test "a run with no samples says so" with scenarios {
   with_tool(() => {
     result = run_command("run plan")

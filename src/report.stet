@@ -7,12 +7,20 @@ import ./processes { Status }
 
 // Dropouts and refused rows are part of normal observing, so they don't count against a run.
 pub fn is_success(outcome: Outcome) -> Bool {
-  // A run never counts as a success if a band failed or missed a frame.
-  claim if result {
-    every band in outcome.bands {
-      band.status == :exited(0) and band.frames_read == outcome.aligner.frames_sent
-    }
+  // A run is a success just when no reader failed, no stream was broken, and every band stayed to
+  // the end, read every frame and exited with 0.
+  spec has_failed_reader = any status in outcome.readers {
+    status != :exited(0) and status != :stopped
   }
+
+  spec has_broken_stream = any feed in outcome.aligner.feeds { feed.state is :broken(_) }
+  spec has_failed_band = any band in outcome.bands {
+    band.status != :exited(0)
+      or band.frames_read != outcome.aligner.frames_sent
+      or band.has_left_early
+  }
+
+  claim result == not (has_failed_reader or has_broken_stream or has_failed_band)
 
   outcome.readers.all(status => status is :exited(0) | :stopped)
     and not outcome.aligner.feeds.any(feed => feed.state is :broken(_))
