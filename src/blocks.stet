@@ -1,6 +1,9 @@
 // The stream that a reader writes. It's a series of blocks, each a header and then one row of
 // samples for each tick. README.md gives the layout.
 import ./plan { Count }
+import ./rows { Row, cut_rows, read_rows, stream_rows }
+
+part proofs/blocks
 
 const magic = "ANTB"
 pub const header_bytes = 20
@@ -35,7 +38,21 @@ pub type Decoder {
   used: Size = 0,               // how much of the buffer has been handed out
   pub readonly tick: Tick = 0,  // the time of the next row
   block_end: Tick = 0,
+  pub readonly stream: ProofOnly<List<u8>> = proof_only([]),  // all that has been added
+  pub readonly taken: ProofOnly<List<Row>> = proof_only([]),  // all that `skip_rows` has passed
 } where used <= buffer.size <= capacity and tick <= block_end
+  claim @capacity >= min_capacity(@channels, 1)
+  claim @position().is_in_step()
+
+// However a stream is cut up, the rows taken are its first rows, each at the tick that its block's
+// header gives it. A decoder only asks for more once they're all of its rows.
+pub proof fn takes_the_streams_rows(decoder: Decoder) {
+  spec all = stream_rows(decoder.stream, decoder.row_bytes())
+  claim decoder.taken.is_prefix_of(all)
+  claim if decoder.is_used_up() { decoder.taken == all }
+
+  in_step_with(decoder.position(), [])
+}
 
 // The least that a Decoder needs, to be sure of holding `ticks` rows. Up to half of its buffer can
 // be taken by bytes that it has already handed out.
@@ -58,21 +75,32 @@ fn Decoder.unread(self) -> [u8] { @buffer[@used..] }
 // Moving the unread bytes to the front waits until it frees as many, so that its cost is bounded.
 fn Decoder.is_worth_compacting(self) -> Bool { @used >= @unread().size }
 
+// Whether what's left is less than the row or the header that comes next.
+pub spec fn Decoder.is_used_up(self) -> Bool {
+  @unread().size < if @tick < @block_end { @row_bytes() } else { header_bytes }
+}
+
 // How many bytes `add` can take.
 pub fn Decoder.room(self) -> Size {
+  // It never needs bytes that it has no room for.
+  claim if @is_used_up() { result > 0 }
+
   @capacity - if @is_worth_compacting() { @unread().size } else { @buffer.size }
 }
 
 pub fn Decoder.add(edit self, bytes: [u8]) {
   require bytes.size <= @room()
   claim @unread() == (old self).unread() + bytes
+  claim @stream == old @stream + bytes and @taken == old @taken
 
+  proof in_step_after_input(@position(), bytes)
   if @is_worth_compacting() {
     used = replace(edit @used, 0)
     @buffer.remove_range(0, used)
   }
 
   @buffer.extend(bytes)
+  @stream = proof_only(@stream + bytes)
 }
 
 // How many whole rows of the current block have arrived, and haven't been handed out.
@@ -80,6 +108,19 @@ pub fn Decoder.rows_ready(self) -> Size { min(@block_end - @tick, @unread().size
 
 // Reads a header if one is due, and otherwise says how many whole rows have arrived.
 pub fn Decoder.next(edit self) -> Next {
+  spec before = old self
+  spec bytes = before.unread()
+  claim @stream == before.stream and @taken == before.taken
+  claim if succeeds { (result is :needs_input) == before.is_used_up() }
+
+  // Only a bad header is refused, and every bad one is.
+  claim fails
+    == (before.tick == before.block_end
+      and bytes.size >= 20
+      and (not bytes.starts_with("ANTB")
+        or little_endian(bytes[4..8]) != @channels
+        or little_endian(bytes[8..16]) > 1 << 62))
+
   if @tick < @block_end {
     count = @rows_ready()
     return if count == 0 { :needs_input } else { :rows(count) }
@@ -91,6 +132,7 @@ pub fn Decoder.next(edit self) -> Next {
   if header.load_le32(4) != @channels { fail Problem.wrong_channels }
   if header.load_le64(8) > plan.max_stamp { fail Problem.tick_too_large }
 
+  proof in_step_after_header(@position())
   first_tick = Int(header.load_le64(8))
   (@tick, @block_end) = (first_tick, first_tick + Int(header.load_le32(16)))
   @used += header_bytes
@@ -101,11 +143,16 @@ pub fn Decoder.next(edit self) -> Next {
 pub fn Decoder.rows(self, count: Size) -> [u8] { @unread()[..count * @row_bytes()] }
 
 pub fn Decoder.skip_rows(edit self, count: Size) {
+  proved require count <= @rows_ready()
+  spec passed = cut_rows((old self).rows(count), (old self).row_bytes(), old @tick, count)
   claim @tick == old @tick + count
   claim @unread() == (old self).unread()[count * @row_bytes()..]
+  claim @taken == old @taken + passed and @stream == old @stream
 
+  proof in_step_after_rows(@position(), count)
   @used += count * @row_bytes()
   @tick += count
+  @taken = proof_only(@taken + passed)
 }
 
 // Whether the stream could properly end here.

@@ -1,5 +1,5 @@
 type Block { first_tick: u16, rows: List<[u8; 16]> }
-type Row = (Int, List<u8>)
+type TimedRow = (Int, List<u8>)
 
 fn header(channels: u32, first_tick: u64, ticks: u32) -> List<u8> {
   var out = List<u8>()
@@ -8,8 +8,8 @@ fn header(channels: u32, first_tick: u64, ticks: u32) -> List<u8> {
 }
 
 // Passes a stream of two channels through the smallest decoder, `piece` bytes at a time.
-fn decode(stream: [u8], piece: Int = 100) -> List<Row> {
-  var decoder = Decoder.new(2, Int(min_capacity(2, 1))), rows = List<Row>(), at = 0
+fn decode(stream: [u8], piece: Int = 100) -> List<TimedRow> {
+  var decoder = Decoder.new(2, Int(min_capacity(2, 1))), rows = List<TimedRow>(), at = 0
   loop {
     match decoder.next() {
       :header => {}
@@ -35,7 +35,7 @@ test "rows keep their times and bytes, however the stream is cut up" (
   blocks: List<Block>,
   piece: u8,
 ) {
-  var stream = List<u8>(), expected = List<Row>()
+  var stream = List<u8>(), expected = List<TimedRow>()
   for block in blocks {
     put_header(edit stream, 2, block.first_tick, u32(block.rows.size))
     for index, row in block.rows {

@@ -120,7 +120,7 @@ pub fn Feed.fill(edit self, frame: Span, edit lane: Lane) {
 
 // Takes the next run of rows, or returns false if they have to wait.
 fn Feed.take_rows(edit self, available: Size, frame: Span, edit lane: Lane) -> Bool {
-  proved require available > 0
+  proved require 0 < available <= @decoder.rows_ready()
   spec before = old self
 
   // Every row that leaves the stream is counted.

@@ -1,0 +1,35 @@
+// The words that claims use to follow a row from a reader's stream to a frame. None of this runs.
+
+// An antenna's samples for one tick.
+pub spec data Row { tick: Int, samples: List<u8> }
+
+// The first `count` whole rows in these bytes, at consecutive ticks.
+pub spec fn cut_rows(bytes: [u8], row_bytes: Int, tick: Int, count: Int) -> [Row] {
+  decreases count
+  claim if 0 <= count and 0 < row_bytes and count * row_bytes <= bytes.size { result.size == count }
+  claim every i, row in result { row.tick == tick + i }
+
+  if count <= 0 or not 0 < row_bytes <= bytes.size { return [] }
+  [Row { tick, samples: bytes[..row_bytes] }]
+    + cut_rows(bytes[row_bytes..], row_bytes, tick + 1, count - 1)
+}
+
+// The whole rows in a reader's stream, as README.md lays it out.
+pub spec fn stream_rows(stream: [u8], row_bytes: Int) -> [Row] {
+  read_rows(stream, row_bytes, 0, 0)
+}
+
+// The same for the rest of a stream, in a block that has `left` more rows from `tick` on.
+pub spec fn read_rows(bytes: [u8], row_bytes: Int, tick: Int, left: Int) -> [Row] {
+  decreases bytes.size
+
+  if left <= 0 {
+    if bytes.size < 20 { return [] }
+    (first_tick, ticks) = (little_endian(bytes[8..16]), little_endian(bytes[16..20]))
+    return read_rows(bytes[20..], row_bytes, first_tick, ticks)
+  }
+
+  if not 0 < row_bytes <= bytes.size { return [] }
+  [Row { tick, samples: bytes[..row_bytes] }]
+    + read_rows(bytes[row_bytes..], row_bytes, tick + 1, left - 1)
+}
