@@ -1,4 +1,7 @@
 // One antenna's share of the frame that is being filled.
+import ./rows { Row, cut_rows }
+
+part proofs/lanes
 
 // Missing samples are filled with this byte. It makes both of their floats NaN, so even an analysis
 // that ignores the flags can't take them for zeros.
@@ -12,6 +15,26 @@ pub type Lane {
   pub readonly rows: List<u8>,
 }
   claim @row_bytes > 0 and @rows.size == @present.size * @row_bytes
+
+  // Every byte of a slot that's flagged as missing is 0xff.
+  claim every at, byte in @rows { @present.get(at / @row_bytes) == true or byte == 0xff }
+
+// The rows in the slots that are flagged as present, in a frame that starts at this tick.
+pub spec fn Lane.stored(self, first_tick: Int) -> [Row] { @rows_before(@present.size, first_tick) }
+
+spec fn Lane.rows_before(self, end: Int, first_tick: Int) -> [Row] {
+  decreases end
+  claim every row in result { first_tick <= row.tick < first_tick + end }
+
+  if end <= 0 { return [] }
+  slot = end - 1
+  row = Row { tick: first_tick + slot, samples: @samples_in(slot) }
+  @rows_before(slot, first_tick) + if @present.get(slot) == true { [row] } else { [] }
+}
+
+spec fn Lane.samples_in(self, slot: Int) -> [u8] {
+  @rows.slice(slot * @row_bytes, (slot + 1) * @row_bytes) else []
+}
 
 pub fn Lane.new(row_bytes: Size, ticks: Size) -> Lane {
   require row_bytes > 0
@@ -29,6 +52,10 @@ pub fn Lane.pad_to(edit self, end: Size) {
   spec gap = end - (old @present).size
   claim @present == old @present + List.filled(gap, false)
   claim @rows == old @rows + List.filled(gap * @row_bytes, filler)
+  claim every tick: Int { @stored(tick) == (old self).stored(tick) } by {
+    earlier_slots_stay(old self, self, tick, (old @present).size)
+    a_gap_adds_no_rows(self, tick, (old @present).size, end)
+  }
 
   missing = end - @present.size
   @present.grow_by(missing, false)
@@ -41,6 +68,14 @@ pub fn Lane.store(edit self, first: Size, count: Size, rows: [u8]) {
   spec gap = first - (old @present).size
   claim @present == old @present + List.filled(gap, false) + List.filled(count, true)
   claim @rows == old @rows + List.filled(gap * @row_bytes, filler) + rows
+  claim every tick: Int {
+    @stored(tick) == (old self).stored(tick) + cut_rows(rows, @row_bytes, tick + first, count)
+  } by {
+    earlier_slots_stay(old self, self, tick, (old @present).size)
+    a_gap_adds_no_rows(self, tick, (old @present).size, first)
+    a_run_adds_its_rows(self, tick, first)
+    prove @rows[first * @row_bytes..] == rows
+  }
 
   @pad_to(first)
   @present.grow_by(count, true)
