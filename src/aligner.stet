@@ -1,19 +1,16 @@
 // Lines up every antenna's stream in time, one frame after another. It uses no ports.
 import ./blocks { Tick, sample_bytes }
 import ./budget { Budget, Shape }
-import ./coverage { Coverage }
 import ./feeds { Feed, Span }
 import ./frames { Frame }
 import ./lanes { Lane }
+import ./ledger { Ledger }
 
 pub type Aligner {
   pub readonly feeds: List<Feed>,
-  pub readonly coverage: Coverage,
-  pub readonly frames_sent: Int = 0,
-  pub readonly observed: Span? = none,  // from the first accepted row to the last
+  pub readonly ledger: Ledger,
   patience: Duration,
   frame: Frame,  // the one being filled
-  sent_until: Int? = none,
 }
 
 pub fn Aligner.new(shape: Shape, budget: Budget, window: Span, patience: Duration) -> Aligner {
@@ -21,7 +18,7 @@ pub fn Aligner.new(shape: Shape, budget: Budget, window: Span, patience: Duratio
   lanes = List.filled_by(shape.antennas, _ => Lane.new(row_bytes, budget.frame_ticks))
   Aligner {
     feeds: List.filled_by(shape.antennas, _ => Feed.new(shape.channels, budget.read_ahead, window)),
-    coverage: Coverage.new(shape.antennas),
+    ledger: Ledger.new(shape.antennas),
     patience,
     // If the readers start later than this, the empty frames are skipped like any gap.
     frame: Frame { first_tick: window.first, ticks: budget.frame_ticks, skipped_ticks: 0, lanes },
@@ -31,19 +28,19 @@ pub fn Aligner.new(shape: Shape, budget: Budget, window: Span, patience: Duratio
 // Takes more of an antenna's stream, up to its feed's `room`.
 pub fn Aligner.add(edit self, antenna: Size, bytes: [u8]) {
   @feeds[antenna].add(bytes)
-  @fill(antenna)
+  @feeds[antenna].fill(@frame.span(), edit @frame.lanes[antenna])
 }
 
 pub fn Aligner.end_input(edit self, antenna: Size) {
   @feeds[antenna].end_input()
-  @fill(antenna)
+  @feeds[antenna].fill(@frame.span(), edit @frame.lanes[antenna])
 }
 
 // Takes no more input. The rows that have already arrived are still sent.
 pub fn Aligner.cut_off(edit self) {
   for antenna in 0..@feeds.size {
     @feeds[antenna].cut_off()
-    @fill(antenna)
+    @feeds[antenna].fill(@frame.span(), edit @frame.lanes[antenna])
   }
 }
 
@@ -90,26 +87,10 @@ pub fn Aligner.send_frame(edit self, send: fn(Frame)) -> Bool {
   claim if (old self).has_only_stamps() { not result and identical(self, old self) }
 
   while @is_frame_complete() and not @is_finished() {
-    is_sent = not @is_frame_empty()
-    if is_sent {
-      @seal_frame()
-      send(@frame)
-    }
-
-    @start_next_frame()
-    if is_sent { return true }
+    if @move_on(send) { return true }
   }
 
   false
-}
-
-fn Aligner.span(self) -> Span {
-  Span { first: @frame.first_tick, end: @frame.first_tick + @frame.ticks }
-}
-
-fn Aligner.fill(edit self, antenna: Size) {
-  span = @span()
-  @feeds[antenna].fill(span, edit @frame.lanes[antenna])
 }
 
 fn Aligner.are_all_over(self) -> Bool { @feeds.all(feed => feed.is_over()) }
@@ -117,7 +98,9 @@ fn Aligner.are_all_over(self) -> Bool { @feeds.all(feed => feed.is_over()) }
 fn Aligner.is_frame_empty(self) -> Bool { @frame.lanes.all(lane => lane.present.is_empty()) }
 
 // Whether this feed is waiting for a later frame.
-fn Aligner.is_ahead(self, feed: Feed) -> Bool { not feed.is_over() and feed.reached >= @span().end }
+fn Aligner.is_ahead(self, feed: Feed) -> Bool {
+  not feed.is_over() and feed.reached >= @frame.span().end
+}
 
 // Whether the frame is waiting for this feed.
 fn Aligner.is_awaited(self, feed: Feed) -> Bool {
@@ -149,37 +132,36 @@ fn Aligner.is_frame_complete(self) -> Bool {
   @is_frame_due() and not @feeds.any(feed => @is_awaited(feed))
 }
 
-// From the frame's first accepted row to its last.
-fn Aligner.filled_span(self) -> Span {
-  first = @frame.lanes.filter_map(lane => lane.present.find(true)).min()
-  last = @frame.lanes.filter_map(lane => lane.present.find_last(true)).max()
-  (some(from), some(to)) = (first, last) else panic("an empty frame is never sent")
-  Span { first: @frame.first_tick + from, end: @frame.first_tick + to + 1 }
-}
-
-fn Aligner.seal_frame(edit self) {
-  filled = @filled_span()
-  @observed = Span { first: @observed?.first else filled.first, end: filled.end }
-
-  for edit lane in @frame.lanes { lane.pad_to(@frame.ticks) }
-  @frame.skipped_ticks = if @sent_until is some(end) { @frame.first_tick - end } else { 0 }
-  @coverage.add(@frame)
-  @frames_sent += 1
-  @sent_until = @span().end
+// Whether the observation's time is up, and only silent readers are left.
+fn Aligner.is_time_up(self) -> Bool {
+  @feeds.any(feed => feed.has_observed_to_end()) and not @feeds.any(feed => @is_ahead(feed))
 }
 
 // Goes straight to the earliest frame that a feed is waiting for, so a gap costs nothing however
 // long it is.
-fn Aligner.start_next_frame(edit self) {
-  for edit lane in @frame.lanes { lane.clear() }
-
-  wanted = @feeds.filter_map(feed => if @is_ahead(feed) { feed.reached } else { none })
-
-  // The observation's time is up, and only silent readers are left.
-  if wanted.is_empty() and @feeds.any(feed => feed.has_observed_to_end()) { return @cut_off() }
-
+fn Aligner.next_first_tick(self) -> Tick {
   // Time stamps alone don't skip a gap, since a silent reader may yet come back with rows for it.
-  earliest = if @is_frame_due() and wanted.min() is some(tick) { tick } else { @span().end }
-  @frame.first_tick = earliest - (earliest - @frame.first_tick) % @frame.ticks
-  for antenna in 0..@feeds.size { @fill(antenna) }
+  may_skip = @feeds.any(feed => feed.has_row_for_later() or feed.has_observed_to_end())
+  wanted = @feeds.filter_map(feed => if @is_ahead(feed) { feed.reached } else { none })
+  earliest = if may_skip and wanted.min() is some(tick) { tick } else { @frame.span().end }
+  earliest - (earliest - @frame.first_tick) % @frame.ticks
+}
+
+// Sends the frame unless it's empty, and starts the next. Returns whether it was sent.
+fn Aligner.move_on(edit self, send: fn(Frame)) -> Bool {
+  (is_sent, is_last, next_tick) = (not @is_frame_empty(), @is_time_up(), @next_first_tick())
+  if is_sent {
+    @ledger.seal(edit @frame)
+    send(@frame)
+  }
+
+  for edit lane in @frame.lanes { lane.clear() }
+  @frame.first_tick = next_tick
+  fill_all(edit @feeds, edit @frame)
+  if is_last { @cut_off() }
+  is_sent
+}
+
+fn fill_all(edit feeds: [Feed], edit frame: Frame) {
+  for antenna, edit feed in feeds { feed.fill(frame.span(), edit frame.lanes[antenna]) }
 }

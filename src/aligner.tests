@@ -133,12 +133,12 @@ fn exchange(
 
 fn expect_true_coverage(aligner: Aligner, samples: Map<Key, u64>) {
   ticks = samples.map((key, _) => key.1)
-  expect aligner.observed.map(span => span.first) == ticks.min()
-  expect aligner.observed.map(span => span.end - 1) == ticks.max()
+  expect aligner.ledger.observed.map(span => span.first) == ticks.min()
+  expect aligner.ledger.observed.map(span => span.end - 1) == ticks.max()
   for a in 0..antennas {
     for b in 0..antennas {
       shared = samples.count((key, _) => key.0 == a and key.2 == 0 and samples.has((b, key.1, 0)))
-      expect aligner.coverage.ticks(a, b) == shared
+      expect aligner.ledger.coverage.ticks(a, b) == shared
     }
   }
 }
@@ -439,7 +439,7 @@ fn Pair.send(edit self) {
 }
 
 fn Pair.compare(self) {
-  expect @aligner.frames_sent == @reference.frames_sent
+  expect @aligner.ledger.frames_sent == @reference.frames_sent
   expect @aligner.patience_left() == @reference.patience_left()
   expect @aligner.is_finished() == @reference.is_finished()
   for antenna, feed in @aligner.feeds {

@@ -1,5 +1,6 @@
 // The stream that a band's command reads. README.md gives the layout.
 import ./blocks { Tick, sample_bytes }
+import ./feeds { Span }
 import ./lanes { Lane }
 import ./plan { Channels, Count }
 
@@ -16,6 +17,8 @@ pub data Frame {
   skipped_ticks: Tick,  // since the frame before, at which no antenna was present
   lanes: List<Lane>,
 }
+
+pub fn Frame.span(self) -> Span { Span { first: @first_tick, end: @first_tick + @ticks } }
 
 // The size of each of a band's frames.
 pub fn frame_bytes(antennas: Count, channels: Count, ticks: Count) -> i128 {

@@ -16,7 +16,7 @@ pub fn is_success(outcome: Outcome) -> Bool {
   spec has_broken_stream = any feed in outcome.aligner.feeds { feed.state is :broken(_) }
   spec has_failed_band = any band in outcome.bands {
     band.status != :exited(0)
-      or band.frames_read != outcome.aligner.frames_sent
+      or band.frames_read != outcome.aligner.ledger.frames_sent
       or band.has_left_early
   }
 
@@ -29,9 +29,9 @@ pub fn is_success(outcome: Outcome) -> Bool {
 }
 
 pub fn write<E>(plan: Plan, outcome: Outcome, add: fn([u8]) fails E) {
-  count = outcome.aligner.frames_sent
+  count = outcome.aligner.ledger.frames_sent
   frames = if count == 1 { "1 frame" } else { "{count} frames" }
-  add(match outcome.aligner.observed {
+  add(match outcome.aligner.ledger.observed {
     some(span) => "{frames}, with data from tick {span.first} to {span.end - 1}\n"
     none => "no samples were accepted\n"
   })
@@ -41,11 +41,11 @@ pub fn write<E>(plan: Plan, outcome: Outcome, add: fn([u8]) fails E) {
 }
 
 fn observed_ticks(outcome: Outcome) -> Int {
-  if outcome.aligner.observed is some(span) { span.end - span.first } else { 0 }
+  if outcome.aligner.ledger.observed is some(span) { span.end - span.first } else { 0 }
 }
 
 fn lost_frames(outcome: Outcome, band: BandOutcome) -> Int {
-  outcome.aligner.frames_sent - band.frames_read
+  outcome.aligner.ledger.frames_sent - band.frames_read
 }
 
 fn antenna_table(plan: Plan, outcome: Outcome) -> Text {
@@ -100,7 +100,7 @@ fn write_pairs<E>(plan: Plan, outcome: Outcome, add: fn([u8]) fails E) {
   add(widths.line("pair", "with", "ticks", "coverage"))
   for a, first in plan.antennas {
     for b in a + 1..plan.antennas.size {
-      shared = outcome.aligner.coverage.ticks(a, b)
+      shared = outcome.aligner.ledger.coverage.ticks(a, b)
       add(widths.line(first.name, plan.antennas[b].name, "{shared}", percent(shared, total)))
     }
   }
