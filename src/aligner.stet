@@ -12,6 +12,12 @@ pub type Aligner {
   patience: Duration,
   frame: Frame,  // the one being filled
 }
+  claim @frame.lanes.size == @feeds.size
+
+  // Every row that has arrived has been judged, unless it's for a later frame.
+  claim every antenna, feed in @feeds {
+    feed.can_fill(@frame.span(), @frame.lanes[antenna]) and feed.is_settled(@frame.span().end)
+  }
 
 pub fn Aligner.new(shape: Shape, budget: Budget, window: Span, patience: Duration) -> Aligner {
   row_bytes = shape.channels * sample_bytes
@@ -27,6 +33,9 @@ pub fn Aligner.new(shape: Shape, budget: Budget, window: Span, patience: Duratio
 
 // Takes more of an antenna's stream, up to its feed's `room`.
 pub fn Aligner.add(edit self, antenna: Size, bytes: [u8]) {
+  proved require antenna < @feeds.size, bytes.size <= @feeds[antenna].room()
+  claim @feeds[antenna].stream() == (old @feeds)[antenna].stream() + bytes
+
   @feeds[antenna].add(bytes)
   @feeds[antenna].fill(@frame.span(), edit @frame.lanes[antenna])
 }
@@ -155,13 +164,22 @@ fn Aligner.move_on(edit self, send: fn(Frame)) -> Bool {
     send(@frame)
   }
 
-  for edit lane in @frame.lanes { lane.clear() }
-  @frame.first_tick = next_tick
+  @frame.restart(next_tick)
   fill_all(edit @feeds, edit @frame)
   if is_last { @cut_off() }
   is_sent
 }
 
 fn fill_all(edit feeds: [Feed], edit frame: Frame) {
+  proved require feeds.size == frame.lanes.size
+  proved require every antenna, feed in feeds { feed.can_fill(frame.span(), frame.lanes[antenna]) }
+  claim frame.lanes.size == feeds.size
+  claim every antenna, feed in feeds {
+    lane = frame.lanes[antenna]
+    feed.can_fill(frame.span(), lane)
+      and feed.is_settled(frame.span().end)
+      and feed.has_filled((old feeds)[antenna], frame.first_tick, lane, (old frame).lanes[antenna])
+  }
+
   for antenna, edit feed in feeds { feed.fill(frame.span(), edit frame.lanes[antenna]) }
 }

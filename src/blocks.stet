@@ -111,6 +111,7 @@ pub fn Decoder.next(edit self) -> Next {
   spec before = old self
   spec bytes = before.unread()
   claim @stream == before.stream and @taken == before.taken
+  claim never fails :cut_short
   claim if succeeds { (result is :needs_input) == before.is_used_up() }
 
   // Only a bad header is refused, and every bad one is.

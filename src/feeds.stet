@@ -2,6 +2,7 @@
 import ./blocks { Decoder, Problem, Tick }
 import ./lanes { Lane }
 import ./plan { Count, Plan }
+import ./rows { Row, cut_rows, stream_rows }
 
 // The ticks from `first` up to, but not including, `end`.
 pub data Span { first: Tick, end: Int } where first < end
@@ -37,6 +38,14 @@ fn judge(tick: Tick, reached: Tick, window: Span, frame: Span) -> Run? {
     }
   }
 
+  // A refused row is counted under the reason that README.md gives for it.
+  claim if result is some(run) {
+    every row in tick..run.end {
+      (run.verdict == :repeated) == (row < reached)
+        and (run.verdict == :early) == (reached <= row < window.first)
+    }
+  }
+
   // No row is judged, and so none is counted, from the end of the observation on.
   claim if result is some(run) { run.end <= window.end }
 
@@ -60,11 +69,33 @@ pub type State = open | draining | cut_off | ended | finished | broken(Problem)
 
 pub type Feed {
   decoder: Decoder,
-  window: Span,
+  pub readonly window: Span,
   pub readonly state: State = :open,
   pub readonly reached: Tick = 0,  // Nothing before this tick is still to come.
   pub readonly tally: Tally = Tally {},
   pub readonly silence: Duration = 0s,  // how long it has held a frame up since it last advanced
+  pub readonly accepted_rows: ProofOnly<List<Row>> = proof_only([]),
+}
+  claim @tally.total() == @decoder.taken.size and @tally.accepted == @accepted_rows.size
+  claim every row in @accepted_rows { @decoder.taken.has(row) and @window.has(row.tick) }
+  claim if @state is :ended | :broken(:cut_short) { @decoder.is_used_up() }
+
+// All the bytes that its reader has sent.
+pub spec fn Feed.stream(self) -> [u8] { @decoder.stream }
+
+pub spec fn Feed.row_bytes(self) -> Int { @decoder.row_bytes() }
+
+pub proof fn accounts_for_its_stream(feed: Feed) {
+  spec sent = stream_rows(feed.stream(), feed.row_bytes())
+
+  // Each accepted row is one that the reader sent, with that tick and those samples.
+  claim every row in feed.accepted_rows { sent.has(row) }
+
+  // No row is counted twice. If the stream was read to its end, every whole row is counted.
+  claim feed.tally.total() <= sent.size
+  claim if feed.state is :ended | :broken(:cut_short) { feed.tally.total() == sent.size }
+
+  blocks.takes_the_streams_rows(feed.decoder)
 }
 
 pub fn Feed.new(channels: Count, read_ahead: Size, window: Span) -> Feed {
@@ -77,16 +108,25 @@ pub fn Feed.is_over(self) -> Bool { @state is :ended | :finished | :broken(_) }
 // one.
 pub fn Feed.has_row_for_later(self) -> Bool { not @is_over() and @decoder.rows_ready() > 0 }
 
+pub spec fn Feed.needs_input(self) -> Bool { @decoder.is_used_up() }
+
 // Whether its time shows that the observation is over. With no row accepted, its clock may be
 // wrong.
 pub fn Feed.has_observed_to_end(self) -> Bool { @state is :finished and @tally.accepted > 0 }
 
 // How many bytes `add` can take.
 pub fn Feed.room(self) -> Size {
+  claim if @state is :open and @needs_input() { result > 0 }
+
   if @state is :open { @decoder.room() } else { 0 }
 }
 
-pub fn Feed.add(edit self, bytes: [u8]) { @decoder.add(bytes) }
+pub fn Feed.add(edit self, bytes: [u8]) {
+  proved require bytes.size <= @room()
+  claim @stream() == (old self).stream() + bytes
+
+  @decoder.add(bytes)
+}
 
 pub fn Feed.end_input(edit self) {
   if @state is :open { @state = :draining }
@@ -98,9 +138,53 @@ pub fn Feed.cut_off(edit self) {
 
 pub fn Feed.add_silence(edit self, time: Duration) { @silence += time }
 
+// Whether this feed's next rows can go in the lane.
+pub spec fn Feed.can_fill(self, frame: Span, lane: Lane) -> Bool {
+  @decoder.tick <= @reached
+    and @window.first <= frame.first
+    and lane.row_bytes == @row_bytes()
+    and frame.first + lane.present.size <= frame.end
+    and lane.present.last() != false
+}
+
+// Whether it has nothing more for a frame that ends here, or else is waiting for input.
+pub spec fn Feed.is_settled(self, frame_end: Int) -> Bool {
+  if @is_over() { return true }
+  if @has_row_for_later() { @reached >= frame_end } else { @state is :open and @needs_input() }
+}
+
+// Whether all that has happened since `before` is that rows were taken, and the accepted ones were
+// added to the lane.
+pub spec fn Feed.has_filled(
+  self,
+  before: Feed,
+  first_tick: Int,
+  lane: Lane,
+  lane_before: Lane,
+) -> Bool {
+  before.accepted_rows.is_prefix_of(@accepted_rows)
+    and lane.stored(first_tick)
+      == lane_before.stored(first_tick) + @accepted_rows[before.accepted_rows.size..]
+    and @stream() == before.stream()
+    and @window == before.window
+    and @reached >= before.reached
+    and (@silence == before.silence or @silence == 0s)
+    and (@state == before.state or @is_over())
+}
+
 // Takes every row that has arrived and doesn't belong to a later frame.
 pub fn Feed.fill(edit self, frame: Span, edit lane: Lane) {
+  proved require @can_fill(frame, lane)
+  claim @can_fill(frame, lane) and @is_settled(frame.end)
+  claim @has_filled(old self, frame.first, lane, old lane)
+  claim if (old self).is_over() { identical(self, old self) and lane == old lane }
+  claim if (old self).needs_input() and old @state is not :open { @is_over() and lane == old lane }
+
   while not @is_over() {
+    invariant @can_fill(frame, lane) and @has_filled(old self, frame.first, lane, old lane)
+    invariant if (old self).is_over() { identical(self, old self) and lane == old lane }
+    invariant if (old self).needs_input() { @needs_input() and lane == old lane }
+
     next = @decoder.next() catch problem {
       @state = :broken(problem)
       return
@@ -121,7 +205,10 @@ pub fn Feed.fill(edit self, frame: Span, edit lane: Lane) {
 // Takes the next run of rows, or returns false if they have to wait.
 fn Feed.take_rows(edit self, available: Size, frame: Span, edit lane: Lane) -> Bool {
   proved require 0 < available <= @decoder.rows_ready()
+  proved require not @is_over(), @can_fill(frame, lane)
   spec before = old self
+  claim @can_fill(frame, lane) and @has_filled(before, frame.first, lane, old lane)
+  claim if not result { identical(self, before) and @reached >= frame.end }
 
   // Every row that leaves the stream is counted.
   claim @tally.total() - before.tally.total() == @decoder.tick - before.decoder.tick
@@ -144,6 +231,8 @@ fn Feed.take_rows(edit self, available: Size, frame: Span, edit lane: Lane) -> B
     :accepted => {
       lane.store(tick - frame.first, count, @decoder.rows(count))
       @tally.accepted += count
+      spec added = cut_rows(@decoder.rows(count), lane.row_bytes, tick, count)
+      @accepted_rows = proof_only(@accepted_rows + added)
     }
     :repeated => @tally.repeated += count
     :early => @tally.early += count

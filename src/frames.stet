@@ -20,6 +20,28 @@ pub data Frame {
 
 pub fn Frame.span(self) -> Span { Span { first: @first_tick, end: @first_tick + @ticks } }
 
+pub spec fn Frame.has_shape_of(self, other: Frame) -> Bool {
+  @ticks == other.ticks
+    and @lanes.size == other.lanes.size
+    and every antenna, lane in @lanes { lane.row_bytes == other.lanes[antenna].row_bytes }
+}
+
+// Marks the slots that are still open as missing.
+pub fn Frame.pad(edit self) {
+  claim @has_shape_of(old self)
+
+  for edit lane in @lanes { lane.pad_to(@ticks) }
+}
+
+// Empties the frame, to use its memory for another time.
+pub fn Frame.restart(edit self, first_tick: Tick) {
+  claim @has_shape_of(old self) and @first_tick == first_tick
+  claim every lane in @lanes { lane.present.is_empty() }
+
+  for edit lane in @lanes { lane.clear() }
+  @first_tick = first_tick
+}
+
 // The size of each of a band's frames.
 pub fn frame_bytes(antennas: Count, channels: Count, ticks: Count) -> i128 {
   header_bytes + i128(antennas) * ticks * (1 + channels * sample_bytes)

@@ -14,7 +14,7 @@ pub fn Ledger.new(antennas: Size) -> Ledger { Ledger { coverage: Coverage.new(an
 
 // Makes the frame ready to send, and records it.
 pub fn Ledger.seal(edit self, edit frame: Frame) {
-  for edit lane in frame.lanes { lane.pad_to(frame.ticks) }
+  frame.pad()
   frame.skipped_ticks = if @sent_until is some(end) { frame.first_tick - end } else { 0 }
   @record(frame)
 }
