@@ -19,6 +19,21 @@ pub type Aligner {
     feed.can_fill(@frame.span(), @frame.lanes[antenna]) and feed.is_settled(@frame.span().end)
   }
 
+  // An antenna's accepted rows are just those in the frames that were sent, and then those in the
+  // one being filled. So none is dropped, sent twice, changed or made up.
+  claim every antenna, feed in @feeds {
+    feed.accepted_rows == @ledger.rows_of(antenna) + @frame.rows_of(antenna)
+  }
+
+  claim if @ledger.sent_until is some(end) { end <= @frame.first_tick }
+
+  // All frames have one shape, flag every tick, and start at `from` plus a multiple of their
+  // length.
+  claim every feed in @feeds { @frame.is_in_line_with(feed.window.first) }
+  claim every sent in @ledger.frames {
+    sent.has_shape_of(@frame) and sent.is_padded() and @frame.is_in_line_with(sent.first_tick)
+  }
+
 pub fn Aligner.new(shape: Shape, budget: Budget, window: Span, patience: Duration) -> Aligner {
   row_bytes = shape.channels * sample_bytes
   lanes = List.filled_by(shape.antennas, _ => Lane.new(row_bytes, budget.frame_ticks))
@@ -54,7 +69,13 @@ pub fn Aligner.cut_off(edit self) {
 }
 
 // Whether every accepted sample has been sent, and no more will come.
-pub fn Aligner.is_finished(self) -> Bool { @are_all_over() and @is_frame_empty() }
+pub fn Aligner.is_finished(self) -> Bool {
+  claim if result {
+    every antenna, feed in @feeds { feed.accepted_rows == @ledger.rows_of(antenna) }
+  }
+
+  @are_all_over() and @is_frame_empty()
+}
 
 // Whether frames go out without waiting for this feed, until it advances again.
 pub fn Aligner.is_given_up(self, feed: Feed) -> Bool { feed.silence >= @patience }
@@ -149,6 +170,13 @@ fn Aligner.is_time_up(self) -> Bool {
 // Goes straight to the earliest frame that a feed is waiting for, so a gap costs nothing however
 // long it is.
 fn Aligner.next_first_tick(self) -> Tick {
+  claim result >= @frame.span().end and @frame.is_in_line_with(result)
+
+  // No reader that is ahead is passed over, which would make its rows late.
+  claim every feed in @feeds {
+    if @is_ahead(feed) { result <= feed.reached }
+  }
+
   // Time stamps alone don't skip a gap, since a silent reader may yet come back with rows for it.
   may_skip = @feeds.any(feed => feed.has_row_for_later() or feed.has_observed_to_end())
   wanted = @feeds.filter_map(feed => if @is_ahead(feed) { feed.reached } else { none })

@@ -3,6 +3,7 @@ import ./blocks { Tick, sample_bytes }
 import ./feeds { Span }
 import ./lanes { Lane }
 import ./plan { Channels, Count }
+import ./rows { Row }
 
 pub const magic = "BAND"
 pub const header_bytes = 36
@@ -26,9 +27,25 @@ pub spec fn Frame.has_shape_of(self, other: Frame) -> Bool {
     and every antenna, lane in @lanes { lane.row_bytes == other.lanes[antenna].row_bytes }
 }
 
+// The antenna's rows that are flagged as present.
+pub spec fn Frame.rows_of(self, antenna: Int) -> [Row] {
+  claim every row in result { row.tick >= @first_tick }
+
+  if @lanes.get(antenna) is some(lane) { lane.stored(@first_tick) } else { [] }
+}
+
+// Whether it flags every antenna at every tick.
+pub spec fn Frame.is_padded(self) -> Bool {
+  every lane in @lanes { lane.present.size == @ticks }
+}
+
+// Whether this tick is a whole number of frames from the frame's start.
+pub spec fn Frame.is_in_line_with(self, tick: Int) -> Bool { tick % @ticks == @first_tick % @ticks }
+
 // Marks the slots that are still open as missing.
 pub fn Frame.pad(edit self) {
-  claim @has_shape_of(old self)
+  claim @has_shape_of(old self) and @is_padded()
+  claim every antenna in 0..@lanes.size { @rows_of(antenna) == (old self).rows_of(antenna) }
 
   for edit lane in @lanes { lane.pad_to(@ticks) }
 }
