@@ -50,6 +50,8 @@ pub fn Aligner.new(shape: Shape, budget: Budget, window: Span, patience: Duratio
 pub fn Aligner.add(edit self, antenna: Size, bytes: [u8]) {
   proved require antenna < @feeds.size, bytes.size <= @feeds[antenna].room()
   claim @feeds[antenna].stream() == (old @feeds)[antenna].stream() + bytes
+  claim identical(@feeds, (old @feeds).with_item_at(antenna, @feeds[antenna]))
+  claim @feeds[antenna].has_silence_from((old @feeds)[antenna])
 
   @feeds[antenna].add(bytes)
   @feeds[antenna].fill(@frame.span(), edit @frame.lanes[antenna])
@@ -62,6 +64,14 @@ pub fn Aligner.end_input(edit self, antenna: Size) {
 
 // Takes no more input. The rows that have already arrived are still sent.
 pub fn Aligner.cut_off(edit self) {
+  claim @feeds.size == (old @feeds).size
+  claim every antenna, feed in @feeds {
+    earlier = (old @feeds)[antenna]
+    feed.state is not :open
+      and feed.tally.late == earlier.tally.late
+      and (identical(feed, earlier) or not earlier.is_over())
+  }
+
   for antenna in 0..@feeds.size {
     @feeds[antenna].cut_off()
     @feeds[antenna].fill(@frame.span(), edit @frame.lanes[antenna])
@@ -80,8 +90,44 @@ pub fn Aligner.is_finished(self) -> Bool {
 // Whether frames go out without waiting for this feed, until it advances again.
 pub fn Aligner.is_given_up(self, feed: Feed) -> Bool { feed.silence >= @patience }
 
+// Whether this antenna needs the frames to move on: it has a row to go out and nothing more for
+// this frame, or has reached the end with a row accepted.
+spec fn Aligner.is_waiting(self, antenna: Int) -> Bool {
+  (some(feed), some(lane)) = (@feeds.get(antenna), @frame.lanes.get(antenna)) else return false
+  feed.has_row_for_later()
+    or (lane.present.has(true) and (feed.is_over() or feed.reached >= @frame.span().end))
+    or (feed.state is :finished and feed.tally.accepted > 0)
+}
+
+spec fn Aligner.is_anyone_waiting(self) -> Bool {
+  any antenna in 0..@feeds.size { @is_waiting(antenna) }
+}
+
+// Whether another antenna is waiting for this one, which has no row ready and still has patience.
+spec fn Aligner.holds_up_another(self, antenna: Int) -> Bool {
+  feed = @feeds.get(antenna) else return false
+  feed.state is :open
+    and feed.needs_input()
+    and feed.reached < @frame.span().end
+    and feed.silence < @patience
+    and any other in 0..@feeds.size { other != antenna and @is_waiting(other) }
+}
+
+spec fn Aligner.is_held_up(self) -> Bool {
+  any antenna in 0..@feeds.size { @holds_up_another(antenna) }
+}
+
 // How long the caller may wait for input before it has to call `note_wait`.
 pub fn Aligner.patience_left(self) -> Duration {
+  // It's just until the first of those who hold another up runs out of patience.
+  claim every antenna, feed in @feeds {
+    if @holds_up_another(antenna) { result <= @patience - feed.silence }
+  }
+
+  claim result == forever or any antenna, feed in @feeds {
+    @holds_up_another(antenna) and result == @patience - feed.silence
+  }
+
   if not @is_frame_due() { return forever }
   left = @feeds.filter_map(feed => if @is_awaited(feed) { @patience - feed.silence } else { none })
   left.min() else forever
@@ -100,9 +146,34 @@ pub fn Aligner.note_wait(edit self, time: Duration) -> List<Int> {
   // Time stamps alone use up nobody's patience.
   claim if (old self).has_only_stamps() { result.is_empty() and identical(self, old self) }
 
+  // All of the wait is charged to each reader that held another up, and none to any other.
+  claim @feeds.size == (old @feeds).size
+  claim every antenna, feed in old @feeds {
+    if (old self).holds_up_another(antenna) {
+      @feeds[antenna].silence == feed.silence + time
+        and result.has(antenna) == (@feeds[antenna].silence >= @patience)
+    } else {
+      identical(@feeds[antenna], feed) and not result.has(antenna)
+    }
+  }
+
+  // Whoever was waiting still is.
+  claim every antenna in 0..@feeds.size { @is_waiting(antenna) == (old self).is_waiting(antenna) }
+
   var expired = List<Int>()
   if not @is_frame_due() { return expired }
+  prove every antenna, feed in @feeds { @holds_up_another(antenna) == @is_awaited(feed) }
   for antenna in 0..@feeds.size {
+    invariant @feeds.size == (old @feeds).size
+    invariant every index, feed in old @feeds {
+      if index < antenna and (old self).is_awaited(feed) {
+        @feeds[index].silence == feed.silence + time
+          and expired.has(index) == (@feeds[index].silence >= @patience)
+      } else {
+        identical(@feeds[index], feed) and not expired.has(index)
+      }
+    }
+
     if not @is_awaited(@feeds[antenna]) { continue }
     @feeds[antenna].add_silence(time)
     if @is_given_up(@feeds[antenna]) { expired.push(antenna) }
@@ -111,12 +182,45 @@ pub fn Aligner.note_wait(edit self, time: Duration) -> List<Int> {
   expired
 }
 
+// Whether no row that had already arrived has become late, and no reader has been cut off unless
+// one with rows has reached the end.
+spec fn Aligner.has_cost_nobody(self, before: Aligner) -> Bool {
+  is_at_end = @feeds.any(feed => feed.state is :finished and feed.tally.accepted > 0)
+  @feeds.size == before.feeds.size and every antenna, feed in @feeds {
+    earlier = before.feeds[antenna]
+    feed.tally.late == earlier.tally.late
+      and (identical(feed, earlier) or not earlier.is_over())
+      and feed.has_silence_from(earlier)
+      and (is_at_end or earlier.state is not :open or feed.state is :open | :finished | :broken(_))
+  }
+}
+
 // Passes the next frame to `send`, or returns false if none is complete yet.
 pub fn Aligner.send_frame(edit self, send: fn(Frame)) -> Bool {
   // Time stamps alone don't move the frame on, or cut a reader off.
   claim if (old self).has_only_stamps() { not result and identical(self, old self) }
 
+  // Nor does anything happen while a reader that is needed has patience left.
+  claim if (old self).is_held_up() or not (old self).is_anyone_waiting() {
+    not result and identical(self, old self)
+  }
+
+  // But nothing else keeps an antenna waiting, so a dead or silent one doesn't stop the others.
+  claim if (old self).is_anyone_waiting() and not (old self).is_held_up() {
+    result or (old self).is_frame_empty()
+  }
+
+  claim if not result and @is_anyone_waiting() { @is_held_up() or @is_finished() }
+  claim if not result and not @feeds.any(feed => feed.state is :open) { @is_finished() }
+  claim @ledger.frames_sent == old @ledger.frames_sent + Int(result)
+
+  claim @has_cost_nobody(old self)
+
   while @is_frame_complete() and not @is_finished() {
+    invariant @has_cost_nobody(old self)
+    invariant @ledger.frames == old @ledger.frames
+    invariant identical(self, old self) or (old self).is_frame_empty()
+
     if @move_on(send) { return true }
   }
 
@@ -140,6 +244,8 @@ fn Aligner.is_awaited(self, feed: Feed) -> Bool {
 // Whether some antenna has nothing more for this frame, and has a row waiting to go out or has
 // observed to the end. Until then nobody is being held up, so a pause costs no data, however long.
 fn Aligner.is_frame_due(self) -> Bool {
+  claim result == @is_anyone_waiting()
+
   for antenna, feed in @feeds {
     if feed.has_observed_to_end() { return true }
     has_row = feed.has_row_for_later() or not @frame.lanes[antenna].present.is_empty()
@@ -158,6 +264,8 @@ fn Aligner.is_frame_complete(self) -> Bool {
         or feed.silence >= @patience
     }
   }
+
+  claim result == (@is_anyone_waiting() and not @is_held_up())
 
   @is_frame_due() and not @feeds.any(feed => @is_awaited(feed))
 }
@@ -186,6 +294,11 @@ fn Aligner.next_first_tick(self) -> Tick {
 
 // Sends the frame unless it's empty, and starts the next. Returns whether it was sent.
 fn Aligner.move_on(edit self, send: fn(Frame)) -> Bool {
+  claim @has_cost_nobody(old self)
+  claim result == not (old self).is_frame_empty()
+  claim @ledger.frames_sent == old @ledger.frames_sent + Int(result)
+  claim result or @ledger.frames == old @ledger.frames
+
   (is_sent, is_last, next_tick) = (not @is_frame_empty(), @is_time_up(), @next_first_tick())
   if is_sent {
     @ledger.seal(edit @frame)
@@ -194,7 +307,12 @@ fn Aligner.move_on(edit self, send: fn(Frame)) -> Bool {
 
   @frame.restart(next_tick)
   fill_all(edit @feeds, edit @frame)
-  if is_last { @cut_off() }
+  if is_last {
+    prove @feeds.any(feed => feed.has_observed_to_end())
+    @cut_off()
+    prove @feeds.any(feed => feed.has_observed_to_end())
+  }
+
   is_sent
 }
 

@@ -153,6 +153,15 @@ pub spec fn Feed.is_settled(self, frame_end: Int) -> Bool {
   if @has_row_for_later() { @reached >= frame_end } else { @state is :open and @needs_input() }
 }
 
+// A reader gets all its patience back just when its time moves on, to beyond the observation's
+// start.
+pub spec fn Feed.has_silence_from(self, before: Feed) -> Bool {
+  has_advanced = @reached > max(before.reached, @window.first)
+  @window == before.window
+    and @reached >= before.reached
+    and @silence == if has_advanced { 0s } else { before.silence }
+}
+
 // Whether all that has happened since `before` is that rows were taken, and the accepted ones were
 // added to the lane.
 pub spec fn Feed.has_filled(
@@ -166,10 +175,12 @@ pub spec fn Feed.has_filled(
     and lane.stored(first_tick)
       == lane_before.stored(first_tick) + @accepted_rows[before.accepted_rows.size..]
     and @stream() == before.stream()
-    and @window == before.window
-    and @reached >= before.reached
-    and (@silence == before.silence or @silence == 0s)
+    and @has_silence_from(before)
     and (@state == before.state or @is_over())
+    and (identical(self, before) or not before.is_over())
+    and (before.state is not :open or @state is not :ended)
+    and (@tally.late == before.tally.late
+      or (before.reached < first_tick and not before.needs_input()))
 }
 
 // Takes every row that has arrived and doesn't belong to a later frame.
