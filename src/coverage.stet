@@ -40,7 +40,7 @@ pub fn Coverage.add(edit self, frame: Frame) {
   }
 }
 
-spec fn both_present(first: [Bool], second: [Bool]) -> Int {
+pub spec fn both_present(first: [Bool], second: [Bool]) -> Int {
   range_list(0, min(first.size, second.size)).count(slot => first[slot] and second[slot])
 }
 

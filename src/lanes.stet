@@ -1,5 +1,5 @@
 // One antenna's share of the frame that is being filled.
-import ./rows { Row, cut_rows }
+import ./rows { Row, are_in_order, cut_rows, has_tick }
 
 part proofs/lanes
 
@@ -24,12 +24,15 @@ pub spec fn Lane.stored(self, first_tick: Int) -> [Row] { @rows_before(@present.
 
 spec fn Lane.rows_before(self, end: Int, first_tick: Int) -> [Row] {
   decreases end
-  claim every row in result { first_tick <= row.tick < first_tick + end }
+  claim are_in_order(result, first_tick, first_tick + end)
+  claim every slot in 0..end {
+    has_tick(result, first_tick + slot) == (@present.get(slot) == true)
+  }
 
   if end <= 0 { return [] }
-  slot = end - 1
-  row = Row { tick: first_tick + slot, samples: @samples_in(slot) }
-  @rows_before(slot, first_tick) + if @present.get(slot) == true { [row] } else { [] }
+  last = end - 1
+  row = Row { tick: first_tick + last, samples: @samples_in(last) }
+  @rows_before(last, first_tick) + if @present.get(last) == true { [row] } else { [] }
 }
 
 spec fn Lane.samples_in(self, slot: Int) -> [u8] {

@@ -2,7 +2,9 @@
 import ./coverage { Coverage }
 import ./feeds { Span }
 import ./frames { Frame }
-import ./rows { Row }
+import ./rows { Row, are_in_order, has_tick, shared_ticks }
+
+part proofs/ledger
 
 pub type Ledger {
   pub readonly coverage: Coverage,
@@ -29,6 +31,25 @@ pub type Ledger {
       == if index == 0 { 0 } else { frame.first_tick - @frames[index - 1].span().end }
   }
 
+  // Each antenna's rows go out in order, and `observed` is just from the first of all to the last.
+  claim if @observed is some(span) {
+    span.end <= (@sent_until else 0)
+      and (every antenna in 0..@coverage.antennas() {
+        are_in_order(@rows_of(antenna), span.first, span.end)
+      })
+      and (any antenna in 0..@coverage.antennas() { has_tick(@rows_of(antenna), span.first) })
+      and (any antenna in 0..@coverage.antennas() { has_tick(@rows_of(antenna), span.end - 1) })
+  } else {
+    @frames.is_empty()
+  }
+
+  // A pair's coverage is the number of ticks at which a row of each has gone out.
+  claim every a in 0..@coverage.antennas() {
+    every b in 0..=a {
+      @coverage.ticks(a, b) == shared_ticks(@rows_of(a), @rows_of(b), @sent_until else 0)
+    }
+  }
+
 // All of the antenna's rows that have gone out, in order.
 pub spec fn Ledger.rows_of(self, antenna: Int) -> [Row] {
   @frames.flat_map(frame => frame.rows_of(antenna))
@@ -53,7 +74,30 @@ pub fn Ledger.seal(edit self, edit frame: Frame) {
 
 fn Ledger.record(edit self, frame: Frame) {
   proved require frame.skipped_ticks == frame.first_tick - (@sent_until else frame.first_tick)
+  require frame.lanes.size == @coverage.antennas()
+  proved require frame.is_padded()
   claim @frames == old @frames + [frame]
+
+  spec before = self
+  prove every a in 0..frame.lanes.size {
+    before.extension(frame, a).follows(@sent_until else 0, frame.first_tick)
+  }
+
+  prove every a in 0..frame.lanes.size {
+    every b in 0..=a {
+      shared_ticks(@rows_of(a) + frame.rows_of(a), @rows_of(b) + frame.rows_of(b), frame.span().end)
+        == shared_ticks(@rows_of(a), @rows_of(b), @sent_until else 0)
+          + coverage.both_present(frame.lanes[a].present, frame.lanes[b].present)
+    }
+  } by {
+    a_frame_adds_its_shared_ticks(
+      @extension(frame, a),
+      @extension(frame, b),
+      @sent_until else 0,
+      frame.first_tick,
+      frame.span().end,
+    )
+  }
 
   filled = filled_span(frame)
   @observed = Span { first: @observed?.first else filled.first, end: filled.end }
@@ -61,10 +105,17 @@ fn Ledger.record(edit self, frame: Frame) {
   @frames_sent += 1
   @sent_until = frame.span().end
   @frames = proof_only(@frames + [frame])
+  prove every a in 0..frame.lanes.size { @rows_of(a) == before.rows_of(a) + frame.rows_of(a) }
 }
 
 // From the frame's first accepted row to its last.
 fn filled_span(frame: Frame) -> Span {
+  proved require frame.is_padded()
+  claim frame.first_tick <= result.first and result.end <= frame.span().end
+  claim every a in 0..frame.lanes.size { are_in_order(frame.rows_of(a), result.first, result.end) }
+  claim any a in 0..frame.lanes.size { has_tick(frame.rows_of(a), result.first) }
+  claim any a in 0..frame.lanes.size { has_tick(frame.rows_of(a), result.end - 1) }
+
   first = frame.lanes.filter_map(lane => lane.present.find(true)).min()
   last = frame.lanes.filter_map(lane => lane.present.find_last(true)).max()
   (some(from), some(to)) = (first, last) else panic("an empty frame is never sent")

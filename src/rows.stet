@@ -33,3 +33,24 @@ pub spec fn read_rows(bytes: [u8], row_bytes: Int, tick: Int, left: Int) -> [Row
   [Row { tick, samples: bytes[..row_bytes] }]
     + read_rows(bytes[row_bytes..], row_bytes, tick + 1, left - 1)
 }
+
+pub spec fn has_tick(rows: [Row], tick: Int) -> Bool {
+  any row in rows { row.tick == tick }
+}
+
+// At how many of the ticks before `end` both antennas have a row.
+pub spec fn shared_ticks(first: [Row], second: [Row], end: Int) -> Int {
+  range_list(0, end).count(tick => has_tick(first, tick) and has_tick(second, tick))
+}
+
+// At how many of the ticks from `from` up to `end` an antenna has no row.
+pub spec fn absent_ticks(rows: [Row], from: Int, end: Int) -> Int {
+  range_list(from, end).count(tick => not has_tick(rows, tick))
+}
+
+// Whether each row is later than the one before, and all are from `from` up to `end`.
+pub spec fn are_in_order(rows: [Row], from: Int, end: Int) -> Bool {
+  every index, row in rows {
+    from <= row.tick < end and every earlier in 0..index { rows[earlier].tick < row.tick }
+  }
+}
