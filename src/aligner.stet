@@ -12,7 +12,7 @@ pub type Aligner {
   patience: Duration,
   frame: Frame,  // the one being filled
 }
-  claim @frame.lanes.size == @feeds.size
+  claim @frame.lanes.size == @feeds.size and @ledger.coverage.antennas() == @feeds.size
 
   // Every row that has arrived has been judged, unless it's for a later frame.
   claim every antenna, feed in @feeds {
@@ -66,10 +66,7 @@ pub fn Aligner.end_input(edit self, antenna: Size) {
 pub fn Aligner.cut_off(edit self) {
   claim @feeds.size == (old @feeds).size
   claim every antenna, feed in @feeds {
-    earlier = (old @feeds)[antenna]
-    feed.state is not :open
-      and feed.tally.late == earlier.tally.late
-      and (identical(feed, earlier) or not earlier.is_over())
+    feed.state is not :open and feed.has_only_caught_up((old @feeds)[antenna])
   }
 
   for antenna in 0..@feeds.size {
@@ -188,9 +185,7 @@ spec fn Aligner.has_cost_nobody(self, before: Aligner) -> Bool {
   is_at_end = @feeds.any(feed => feed.state is :finished and feed.tally.accepted > 0)
   @feeds.size == before.feeds.size and every antenna, feed in @feeds {
     earlier = before.feeds[antenna]
-    feed.tally.late == earlier.tally.late
-      and (identical(feed, earlier) or not earlier.is_over())
-      and feed.has_silence_from(earlier)
+    feed.has_only_caught_up(earlier)
       and (is_at_end or earlier.state is not :open or feed.state is :open | :finished | :broken(_))
   }
 }
@@ -225,6 +220,16 @@ pub fn Aligner.send_frame(edit self, send: fn(Frame)) -> Bool {
   }
 
   false
+}
+
+// Takes no more input, and puts the rows that are left in frames that nobody gets.
+pub fn Aligner.finish(edit self) {
+  claim @is_finished()
+
+  @cut_off()
+  while @send_frame(_ => {}) {
+    invariant not @feeds.any(feed => feed.state is :open)
+  }
 }
 
 fn Aligner.are_all_over(self) -> Bool { @feeds.all(feed => feed.is_over()) }
@@ -307,6 +312,12 @@ fn Aligner.move_on(edit self, send: fn(Frame)) -> Bool {
 
   @frame.restart(next_tick)
   fill_all(edit @feeds, edit @frame)
+  prove every antenna, feed in @feeds {
+    earlier = (old @feeds)[antenna]
+    feed.has_only_caught_up(earlier)
+      and (earlier.state is not :open or feed.state is :open | :finished | :broken(_))
+  }
+
   if is_last {
     prove @feeds.any(feed => feed.has_observed_to_end())
     @cut_off()

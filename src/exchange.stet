@@ -29,7 +29,14 @@ pub data Timing {
 pub fn Timing.shutdown_time(self) -> Duration { (@grace + stop_time) * 2 + reader_exit_time + 30s }
 
 pub data BandOutcome { status: Status, frames_read: Int, has_left_early: Bool }
-pub data Outcome { aligner: Aligner, readers: List<Status>, bands: List<BandOutcome> }
+
+pub type Outcome {
+  pub readonly aligner: Aligner,
+  pub readonly readers: List<Status>,
+  pub readonly bands: List<BandOutcome>,
+}
+  // However a run ends, its report counts every accepted row in a frame.
+  claim @aligner.is_finished()
 
 // A reader's command, and its pipe until that has been closed.
 type Inlet { process: Process, pipe: net.ConnId?, is_logged_silent: Bool = false }
@@ -226,7 +233,7 @@ fn Exchange.each_process(edit self, selection: Selection, act: fn(edit Process))
 
 fn Exchange.into_outcome(take self) -> Outcome {
   // Rows that no band stayed for still make frames, so that the report counts those as lost.
-  while @aligner.send_frame(_ => {}) {}
+  @aligner.finish()
 
   var bands = List<BandOutcome>()
   for edit outlet in @outlets {

@@ -162,6 +162,15 @@ pub spec fn Feed.has_silence_from(self, before: Feed) -> Bool {
     and @silence == if has_advanced { 0s } else { before.silence }
 }
 
+// Whether no row has become late since `before`, and an input that had ended is still over.
+pub spec fn Feed.has_only_caught_up(self, before: Feed) -> Bool {
+  @tally.late == before.tally.late
+    and @stream() == before.stream()
+    and @has_silence_from(before)
+    and (identical(self, before) or not before.is_over())
+    and (before.state is :open or @state is not :open)
+}
+
 // Whether all that has happened since `before` is that rows were taken, and the accepted ones were
 // added to the lane.
 pub spec fn Feed.has_filled(

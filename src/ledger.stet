@@ -2,7 +2,7 @@
 import ./coverage { Coverage }
 import ./feeds { Span }
 import ./frames { Frame }
-import ./rows { Row, are_in_order, has_tick, shared_ticks }
+import ./rows { Row, absent_ticks, are_in_order, has_tick, shared_ticks }
 
 part proofs/ledger
 
@@ -45,9 +45,7 @@ pub type Ledger {
 
   // A pair's coverage is the number of ticks at which a row of each has gone out.
   claim every a in 0..@coverage.antennas() {
-    every b in 0..=a {
-      @coverage.ticks(a, b) == shared_ticks(@rows_of(a), @rows_of(b), @sent_until else 0)
-    }
+    every b in 0..=a { @coverage.ticks(a, b) == @shared(a, b) }
   }
 
 // All of the antenna's rows that have gone out, in order.
@@ -55,7 +53,49 @@ pub spec fn Ledger.rows_of(self, antenna: Int) -> [Row] {
   @frames.flat_map(frame => frame.rows_of(antenna))
 }
 
+// At how many ticks a row of each of these antennas has gone out.
+pub spec fn Ledger.shared(self, a: Int, b: Int) -> Int {
+  shared_ticks(@rows_of(a), @rows_of(b), @sent_until else 0)
+}
+
 pub fn Ledger.new(antennas: Size) -> Ledger { Ledger { coverage: Coverage.new(antennas) } }
+
+pub fn Ledger.observed_ticks(self) -> Int {
+  if @observed is some(span) { span.end - span.first } else { 0 }
+}
+
+// At how many of the observed ticks no row of this antenna has gone out.
+pub spec fn Ledger.missing(self, antenna: Int) -> Int {
+  if @observed is some(span) { absent_ticks(@rows_of(antenna), span.first, span.end) } else { 0 }
+}
+
+pub proof fn rows_and_missing_add_up(ledger: Ledger, antenna: Int) {
+  require 0 <= antenna < ledger.coverage.antennas()
+  claim ledger.rows_of(antenna).size + ledger.missing(antenna) == ledger.observed_ticks()
+
+  if ledger.observed is some(span) {
+    rows.absent_ticks_are_the_rest(ledger.rows_of(antenna), span.first, span.end)
+  }
+}
+
+pub proof fn full_coverage_misses_nothing(ledger: Ledger, a: Size, b: Size) {
+  require a < ledger.coverage.antennas(), b < ledger.coverage.antennas()
+
+  spec shared = ledger.shared(a, b)
+  claim ledger.coverage.ticks(a, b) == shared and 0 <= shared <= ledger.observed_ticks()
+  claim (shared == ledger.observed_ticks()) == (ledger.missing(a) == 0 and ledger.missing(b) == 0)
+
+  prove ledger.shared(a, b) == ledger.shared(b, a)
+  if ledger.observed is some(span) {
+    rows.shared_ticks_fit(
+      ledger.rows_of(a),
+      ledger.rows_of(b),
+      span.first,
+      span.end,
+      ledger.sent_until else 0,
+    )
+  }
+}
 
 // Makes the frame ready to send, and records it.
 pub fn Ledger.seal(edit self, edit frame: Frame) {

@@ -1,7 +1,8 @@
 // What the operator is told after a run.
 import unicode
 import ./exchange { BandOutcome, Outcome }
-import ./feeds { Feed }
+import ./feeds { Feed, Tally }
+import ./ledger { Ledger }
 import ./plan { Plan }
 import ./processes { Status }
 
@@ -40,10 +41,6 @@ pub fn write<E>(plan: Plan, outcome: Outcome, add: fn([u8]) fails E) {
   write_pairs(plan, outcome, add)
 }
 
-fn observed_ticks(outcome: Outcome) -> Int {
-  if outcome.aligner.ledger.observed is some(span) { span.end - span.first } else { 0 }
-}
-
 fn lost_frames(outcome: Outcome, band: BandOutcome) -> Int {
   outcome.aligner.ledger.frames_sent - band.frames_read
 }
@@ -53,18 +50,24 @@ fn antenna_table(plan: Plan, outcome: Outcome) -> Text {
     ["antenna", "accepted", "missing", "early", "late", "repeated", "reader"],
   ]
   for index, feed in outcome.aligner.feeds {
-    rows.push([
-      plan.antennas[index].name,
-      "{feed.tally.accepted}",
-      "{observed_ticks(outcome) - feed.tally.accepted}",
-      "{feed.tally.early}",
-      "{feed.tally.late}",
-      "{feed.tally.repeated}",
-      reader_ending(feed, outcome.readers[index]),
-    ])
+    ending = reader_ending(feed, outcome.readers[index])
+    rows.push([plan.antennas[index].name] + antenna_counts(outcome, index) + [ending])
   }
 
   unicode.format_table(rows, [:left, :right, :right, :right, :right, :right])
+}
+
+fn antenna_counts(outcome: Outcome, antenna: Size) -> List<Text> {
+  require antenna < outcome.aligner.feeds.size
+
+  // `accepted` is the rows that are in the frames, and `missing` the observed ticks that have none.
+  spec sent = outcome.aligner.ledger
+  claim result[0] == "{sent.rows_of(antenna).size}" and result[1] == "{sent.missing(antenna)}"
+
+  Tally { accepted, early, late, repeated } = outcome.aligner.feeds[antenna].tally
+  missing = outcome.aligner.ledger.observed_ticks() - accepted
+  proof ledger.rows_and_missing_add_up(outcome.aligner.ledger, antenna)
+  ["{accepted}", "{missing}", "{early}", "{late}", "{repeated}"]
 }
 
 fn reader_ending(feed: Feed, status: Status) -> Text {
@@ -93,17 +96,30 @@ fn band_table(plan: Plan, outcome: Outcome) -> Text {
 
 // This table grows with the square of the antennas, so it's written a line at a time.
 fn write_pairs<E>(plan: Plan, outcome: Outcome, add: fn([u8]) fails E) {
-  total = observed_ticks(outcome)
+  total = outcome.aligner.ledger.observed_ticks()
   var widths = Widths { name: "with".size, ticks: max("{total}".size, "ticks".size) }
   for antenna in plan.antennas { widths.name = max(widths.name, antenna.name.size) }
 
   add(widths.line("pair", "with", "ticks", "coverage"))
   for a, first in plan.antennas {
     for b in a + 1..plan.antennas.size {
-      shared = outcome.aligner.ledger.coverage.ticks(a, b)
-      add(widths.line(first.name, plan.antennas[b].name, "{shared}", percent(shared, total)))
+      (ticks, coverage) = pair_counts(outcome.aligner.ledger, a, b)
+      add(widths.line(first.name, plan.antennas[b].name, ticks, coverage))
     }
   }
+}
+
+fn pair_counts(sent: Ledger, a: Size, b: Size) -> (Text, Text) {
+  require a < sent.coverage.antennas(), b < sent.coverage.antennas()
+  claim result.0 == "{sent.shared(a, b)}"
+  claim if sent.observed is not none {
+    is_percent(result.1, sent.shared(a, b), sent.observed_ticks())
+      and (result.1 == "100.0%") == (sent.missing(a) == 0 and sent.missing(b) == 0)
+  }
+
+  proof ledger.full_coverage_misses_nothing(sent, a, b)
+  shared = sent.coverage.ticks(a, b)
+  ("{shared}", percent(shared, sent.observed_ticks()))
 }
 
 data Widths { name: Size, ticks: Size }
@@ -113,8 +129,19 @@ fn Widths.line(self, first: Str, second: Str, ticks: Str, coverage: Str) -> Text
   "{names}  {ticks.pad_start(@ticks)}  {coverage.pad_start("coverage".size)}\n"
 }
 
+// Whether the text shows the most tenths of a percent that don't overstate the part.
+spec fn is_percent(text: Str, part: Int, whole: Int) -> Bool {
+  any tenths in 0..=1000 {
+    tenths * whole <= 1000 * part < (tenths + 1) * whole and text == "{tenths / 10}.{tenths % 10}%"
+  }
+}
+
 // Rounds down, so that 100.0% means that nothing is missing.
 fn percent(part: Int, whole: Int) -> Text {
+  proved require 0 <= part <= whole
+  claim if whole > 0 { is_percent(result, part, whole) }
+  claim if whole > 0 { (result == "100.0%") == (part == whole) }
+
   if whole == 0 { return "-" }
   tenths = Int(i128(part) * 1000 / whole)
   "{tenths / 10}.{tenths % 10}%"

@@ -54,3 +54,38 @@ pub spec fn are_in_order(rows: [Row], from: Int, end: Int) -> Bool {
     from <= row.tick < end and every earlier in 0..index { rows[earlier].tick < row.tick }
   }
 }
+
+pub proof fn absent_ticks_are_the_rest(rows: [Row], from: Int, end: Int) {
+  require from <= end, are_in_order(rows, from, end)
+  decreases end - from
+  claim absent_ticks(rows, from, end) == end - from - rows.size
+
+  if from == end {
+    prove rows.first() is none
+    return
+  }
+
+  earlier = if rows.last() is some(row) and row.tick == end - 1 {
+    rows[..rows.size - 1]
+  } else {
+    rows
+  }
+
+  absent_ticks_are_the_rest(earlier, from, end - 1)
+  prove every tick in from..end - 1 { has_tick(rows, tick) == has_tick(earlier, tick) }
+  prove absent_ticks(rows, from, end - 1) == absent_ticks(earlier, from, end - 1)
+}
+
+// Two antennas share every tick just when neither is ever absent.
+pub proof fn shared_ticks_fit(first: [Row], second: [Row], from: Int, end: Int, counted_to: Int) {
+  require 0 <= from <= end, 0 <= counted_to, every row in first { from <= row.tick < end }
+  decreases counted_to
+
+  spec to = max(from, min(end, counted_to))
+  spec shared = shared_ticks(first, second, counted_to)
+  claim 0 <= shared <= to - from
+  claim (shared == to - from)
+    == (absent_ticks(first, from, to) == 0 and absent_ticks(second, from, to) == 0)
+
+  if counted_to > 0 { shared_ticks_fit(first, second, from, end, counted_to - 1) }
+}
