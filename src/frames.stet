@@ -64,13 +64,28 @@ pub fn frame_bytes(antennas: Count, channels: Count, ticks: Count) -> i128 {
   header_bytes + i128(antennas) * ticks * (1 + channels * sample_bytes)
 }
 
+// One band's part of the frame. The flags don't depend on the band, so all bands agree on them.
+pub spec fn Frame.bytes_for(self, band: Channels) -> [u8] {
+  opaque
+  @header_for(band) + all_flags(@lanes) + all_samples(@lanes, band)
+}
+
+spec fn Frame.header_for(self, band: Channels) -> [u8] {
+  times = le32(@ticks) + le64(@first_tick) + le64(@skipped_ticks)
+  "BAND".bytes + times + le32(@lanes.size) + le32(band.first) + le32(band.end - band.first)
+}
+
+spec fn le32(n: Int) -> [u8] {
+  [u8.wrap(n), u8.wrap(n >> 8), u8.wrap(n >> 16), u8.wrap(n >> 24)]
+}
+
+spec fn le64(n: Int) -> [u8] { le32(n) + le32(n >> 32) }
+
 // Replaces `out` with one band's part of the frame.
 pub fn Frame.encode(self, band: Channels, edit out: List<u8>) {
   require @lanes.all(lane => lane.present.size == @ticks)
   require @lanes.all(lane => band.end * sample_bytes <= lane.row_bytes)
-
-  // The flags don't depend on the band, so all bands agree on them.
-  claim out == @header(band) + all_flags(@lanes) + all_samples(@lanes, band)
+  claim out == @bytes_for(band)
 
   out.clear()
   out.extend(@header(band))
@@ -79,6 +94,7 @@ pub fn Frame.encode(self, band: Channels, edit out: List<u8>) {
 }
 
 fn Frame.header(self, band: Channels) -> List<u8> {
+  claim result == @header_for(band)
   claim result.size == header_bytes and result.starts_with(magic)
   claim result.load_le32(4) == @ticks
   claim result.load_le64(8) == @first_tick and result.load_le64(16) == @skipped_ticks

@@ -11,7 +11,7 @@ type Stage = streaming | ending | closed
 
 pub type Outlet {
   pub process: Process,
-  channels: Channels,
+  pub readonly channels: Channels,
   frame_bytes: Size,
   write_end: net.Conn,
   // Keeping this open shows what the command left unread. A write can't tell, since it succeeds as
@@ -21,7 +21,20 @@ pub type Outlet {
   pending: List<u8>,
   pending_written: Size = 0,
   bytes_written: Int = 0,
+  pub readonly given: ProofOnly<List<Frame>> = proof_only([]),
+  written: ProofOnly<List<u8>> = proof_only([]),  // all that the pipe has taken
 }
+  claim @pending_written <= @pending.size and @bytes_written == @written.size
+
+  // The pipe gets this band's part of each frame that was given, then the end mark, and no more.
+  claim @written + @pending[@pending_written..]
+    == @given.flat_map(frame => frame.bytes_for(@channels))
+      + if @stage is :streaming { [] } else { "DONE".bytes }
+
+  claim if @stage is :closed { @pending_written == @pending.size }
+
+// Whether the end mark is in the pipe, or on its way there.
+pub spec fn Outlet.is_ended(self) -> Bool { @stage is not :streaming }
 
 pub fn Outlet.start(line: Str, channels: Channels, frame_bytes: Size) -> Outlet {
   (read_end, write_end) = match take Exec.pipe() {
@@ -45,11 +58,14 @@ pub fn Outlet.room(self) -> exec.Awaited { :writable(@write_end.id()) }
 
 pub fn Outlet.send(edit self, frame: Frame) {
   require not @is_busy(), @stage is :streaming
+  claim @given == if @process.is_running() { old @given + [frame] } else { old @given }
+  claim not @is_ended()
 
   if not @process.is_running() { return }
 
   // allow(slow-guard): checking each lane's size costs far less than copying the lane.
   frame.encode(@channels, edit @pending)
+  @given = proof_only(@given + [frame])
   @pending_written = 0
   @write()
 }
@@ -66,11 +82,19 @@ pub fn Outlet.end(edit self) {
 
 // Writes as much as the pipe has room for.
 pub fn Outlet.write(edit self) {
+  claim Net.write_some.calls.size <= 1
+  claim Net.write_some called or @written == old @written
+  claim every Net.write_some(_, bytes) returned answer {
+    answer is not :sent(count)
+      or (0 <= count <= bytes.size and @written == old @written + bytes[..count])
+  }
+
   if not @is_busy() { return }
   :sent(count) = Net.write_some(@write_end, @pending[@pending_written..]) else {
     panic("the pipe can't break while this program holds both ends")
   }
 
+  @written = proof_only(@written + @pending[@pending_written..][..count])
   @pending_written += count
   @bytes_written += count
   if @stage is :ending and not @is_busy() {
