@@ -34,6 +34,11 @@ pub type Aligner {
     sent.has_shape_of(@frame) and sent.is_padded() and @frame.is_in_line_with(sent.first_tick)
   }
 
+  // Once it has finished, no frame follows.
+  claim every pub method {
+    if (old self).is_finished() { @is_finished() and @ledger.frames == old @ledger.frames }
+  }
+
 pub fn Aligner.new(shape: Shape, budget: Budget, window: Span, patience: Duration) -> Aligner {
   row_bytes = shape.channels * sample_bytes
   lanes = List.filled_by(shape.antennas, _ => Lane.new(row_bytes, budget.frame_ticks))

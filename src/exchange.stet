@@ -6,7 +6,7 @@ import tasks
 import ./aligner { Aligner }
 import ./budget { Budget, Shape }
 import ./feeds
-import ./frames
+import ./frames { Frame }
 import ./outlets { Outlet }
 import ./plan { Plan }
 import ./processes { Process, Status }
@@ -28,7 +28,12 @@ pub data Timing {
 // The longest that a run goes on after it's canceled, with time to spare for its report.
 pub fn Timing.shutdown_time(self) -> Duration { (@grace + stop_time) * 2 + reader_exit_time + 30s }
 
-pub data BandOutcome { status: Status, frames_read: Int, has_left_early: Bool }
+pub data BandOutcome {
+  status: Status,
+  frames_read: Int,
+  has_left_early: Bool,
+  given: ProofOnly<List<Frame>>,
+}
 
 pub type Outcome {
   pub readonly aligner: Aligner,
@@ -37,6 +42,11 @@ pub type Outcome {
 }
   // However a run ends, its report counts every accepted row in a frame.
   claim @aligner.is_finished()
+
+  // A band that has ended without being given every frame is marked as having left early.
+  claim every band in @bands {
+    band.given == @aligner.ledger.frames or band.has_left_early or band.status is :running
+  }
 
 // A reader's command, and its pipe until that has been closed.
 type Inlet { process: Process, pipe: net.ConnId?, is_logged_silent: Bool = false }
@@ -50,6 +60,16 @@ type Exchange {
   inlets: List<Inlet>,
   outlets: List<Outlet>,
   chunk: List<u8>,
+}
+  // Every band is given the very frames that the report counts, for as long as it's running. It's
+  // told of the end only once it has been given every accepted row.
+  claim every outlet in @outlets { is_up_to_date(outlet, @aligner) }
+  claim @outlets.map(outlet => outlet.channels) == @plan.band_channels()
+
+spec fn is_up_to_date(outlet: Outlet, aligner: Aligner) -> Bool {
+  outlet.given.is_prefix_of(aligner.ledger.frames)
+    and (outlet.given == aligner.ledger.frames or not outlet.process.is_running())
+    and (not outlet.is_ended() or (outlet.given == aligner.ledger.frames and aligner.is_finished()))
 }
 
 // Runs the plan until every reader has ended, and every band has finished. If the task is canceled,
@@ -72,6 +92,8 @@ fn Exchange.start(plan: Plan, chosen: Budget, patience: Duration) -> Exchange {
 
   var outlets = List<Outlet>(), inlets = List<Inlet>(), chunk = List<u8>()
   for band, channels in plan.band_channels() {
+    invariant every outlet in outlets { outlet.given == [] and not outlet.is_ended() }
+
     size = frames.frame_bytes(plan.antennas.size, channels.count(), chosen.frame_ticks)
     outlets.push(Outlet.start(plan.bands[band].command, channels, Int(size)))
   }
@@ -117,13 +139,34 @@ fn Exchange.log_silences(edit self) {
 // passes a slow band's pace back to the readers.
 fn Exchange.send_frames(edit self) {
   while not @outlets.any(outlet => outlet.is_busy()) {
-    if @aligner.send_frame(frame => for edit outlet in @outlets { outlet.send(frame) }) { continue }
+    if pass_frame(edit @aligner, edit @outlets) { continue }
     if @aligner.is_finished() {
       for edit outlet in @outlets { outlet.end() }
     }
 
     return
   }
+}
+
+fn pass_frame(edit aligner: Aligner, edit outlets: [Outlet]) -> Bool {
+  proved require every outlet in outlets { is_up_to_date(outlet, aligner) }
+  claim every outlet in outlets { is_up_to_date(outlet, aligner) }
+  claim every band, outlet in outlets { outlet.channels == (old outlets)[band].channels }
+
+  aligner.send_frame(frame => send_to_all(edit outlets, frame))
+}
+
+fn send_to_all(edit outlets: [Outlet], frame: Frame) {
+  claim every band, outlet in outlets {
+    before = (old outlets)[band]
+    outlet.channels == before.channels
+      and outlet.process.status == before.process.status
+      and not outlet.is_ended()
+      and outlet.given
+        == if outlet.process.is_running() { before.given + [frame] } else { before.given }
+  }
+
+  for edit outlet in outlets { outlet.send(frame) }
 }
 
 // Stops the readers whose streams are broken or no longer wanted.
@@ -238,8 +281,8 @@ fn Exchange.into_outcome(take self) -> Outcome {
   var bands = List<BandOutcome>()
   for edit outlet in @outlets {
     frames_read = outlet.count_frames_read()
-    status = outlet.process.status
-    bands.push(BandOutcome { status, frames_read, has_left_early: outlet.has_left_early() })
+    (status, has_left_early) = (outlet.process.status, outlet.has_left_early())
+    bands.push(BandOutcome { status, frames_read, has_left_early, given: outlet.given })
   }
 
   Outcome { readers: @inlets.map(inlet => inlet.process.status), bands, aligner: take @aligner }

@@ -37,6 +37,10 @@ pub type Outlet {
 pub spec fn Outlet.is_ended(self) -> Bool { @stage is not :streaming }
 
 pub fn Outlet.start(line: Str, channels: Channels, frame_bytes: Size) -> Outlet {
+  claim if succeeds {
+    result.channels == channels and result.given == [] and not result.is_ended()
+  }
+
   (read_end, write_end) = match take Exec.pipe() {
     :ok(read_end, write_end) => (read_end, write_end)
     :failed(cause) => fail CannotStart { reason: "{cause}" }
@@ -82,6 +86,7 @@ pub fn Outlet.end(edit self) {
 
 // Writes as much as the pipe has room for.
 pub fn Outlet.write(edit self) {
+  claim @is_ended() == (old self).is_ended()
   claim Net.write_some.calls.size <= 1
   claim Net.write_some called or @written == old @written
   claim every Net.write_some(_, bytes) returned answer {

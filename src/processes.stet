@@ -27,6 +27,7 @@ pub type Process {
   is_asked_to_stop: Bool = false,
   pub readonly status: Status = :running,
 }
+  claim every pub method { @status == old @status or old @status is :running }
 
 // Returns the command and the pipe that it writes to.
 pub fn start_reader(line: Str) -> (Process, net.ConnId) {

@@ -23,6 +23,15 @@ pub fn is_success(outcome: Outcome) -> Bool {
 
   claim result == not (has_failed_reader or has_broken_stream or has_failed_band)
 
+  // So a run in which an accepted row wasn't given to some band is never a success.
+  claim if result {
+    every band in outcome.bands {
+      every antenna, feed in outcome.aligner.feeds {
+        band.given.flat_map(frame => frame.rows_of(antenna)) == feed.accepted_rows
+      }
+    }
+  }
+
   outcome.readers.all(status => status is :exited(0) | :stopped)
     and not outcome.aligner.feeds.any(feed => feed.state is :broken(_))
     and outcome.bands.all(band => band.status is :exited(0) and lost_frames(outcome, band) == 0)
