@@ -3,7 +3,9 @@ import ./blocks { Tick, sample_bytes }
 import ./feeds { Span }
 import ./lanes { Lane }
 import ./plan { Channels, Count }
-import ./rows { Row }
+import ./rows { Row, has_tick }
+
+part proofs/frames
 
 pub const magic = "BAND"
 pub const header_bytes = 36
@@ -68,6 +70,39 @@ pub fn frame_bytes(antennas: Count, channels: Count, ticks: Count) -> i128 {
 pub spec fn Frame.bytes_for(self, band: Channels) -> [u8] {
   opaque
   @header_for(band) + all_flags(@lanes) + all_samples(@lanes, band)
+}
+
+// What an analysis finds for one antenna and tick, at the places that README.md gives.
+pub proof fn a_band_finds_each_row(frame: Frame, band: Channels, antenna: Size, slot: Size) {
+  require frame.is_padded(), every lane in frame.lanes { band.end * 8 <= lane.row_bytes }
+  require antenna < frame.lanes.size, slot < frame.ticks
+
+  spec bytes = frame.bytes_for(band)
+  spec width = band.count() * 8
+  spec index = antenna * frame.ticks + slot
+  spec at = 36 + frame.lanes.size * frame.ticks + index * width
+  spec tick = frame.first_tick + slot
+  claim bytes.size == 36 + frame.lanes.size * frame.ticks * (1 + width)
+
+  // A row is flagged as present, and has just this band's channels.
+  claim every row in frame.rows_of(antenna) {
+    if row.tick == tick {
+      bytes[36 + index] == 1 and bytes[at..at + width] == row.samples[band.first * 8..band.end * 8]
+    }
+  }
+
+  // A tick with no row is flagged as missing, and its samples can't be taken for zeros.
+  claim if not has_tick(frame.rows_of(antenna), tick) {
+    bytes[36 + index] == 0 and every byte in bytes[at..at + width] { byte == 0xff }
+  }
+
+  unfold frame.bytes_for(band)
+  sizes_of_parts(frame.lanes, frame.ticks, band)
+  place_in_frame(frame.lanes, frame.ticks, band, antenna, slot)
+  lanes.a_slot_has_its_row_or_filler(frame.lanes[antenna], frame.first_tick, slot)
+  prove frame.header_for(band).size == 36
+  prove bytes.get(36 + index) == u8(frame.lanes[antenna].present[slot])
+  prove bytes.slice(at, at + width) == band_part(frame.lanes[antenna], band, slot)
 }
 
 spec fn Frame.header_for(self, band: Channels) -> [u8] {

@@ -25,6 +25,7 @@ pub spec fn Lane.stored(self, first_tick: Int) -> [Row] { @rows_before(@present.
 spec fn Lane.rows_before(self, end: Int, first_tick: Int) -> [Row] {
   decreases end
   claim are_in_order(result, first_tick, first_tick + end)
+  claim every row in result { row.samples == @samples_in(row.tick - first_tick) }
   claim every slot in 0..end {
     has_tick(result, first_tick + slot) == (@present.get(slot) == true)
   }
@@ -35,8 +36,23 @@ spec fn Lane.rows_before(self, end: Int, first_tick: Int) -> [Row] {
   @rows_before(last, first_tick) + if @present.get(last) == true { [row] } else { [] }
 }
 
-spec fn Lane.samples_in(self, slot: Int) -> [u8] {
+pub spec fn Lane.samples_in(self, slot: Int) -> [u8] {
   @rows.slice(slot * @row_bytes, (slot + 1) * @row_bytes) else []
+}
+
+pub proof fn a_slot_has_its_row_or_filler(lane: Lane, first_tick: Int, slot: Int) {
+  require 0 <= slot < lane.present.size
+  claim lane.samples_in(slot).size == lane.row_bytes
+  claim every row in lane.stored(first_tick) {
+    if row.tick == first_tick + slot { row.samples == lane.samples_in(slot) }
+  }
+
+  claim lane.present[slot] or every byte in lane.samples_in(slot) { byte == 0xff }
+
+  prove (slot + 1) * lane.row_bytes <= lane.rows.size
+  prove every at in slot * lane.row_bytes..(slot + 1) * lane.row_bytes {
+    at / lane.row_bytes == slot
+  }
 }
 
 pub fn Lane.new(row_bytes: Size, ticks: Size) -> Lane {
