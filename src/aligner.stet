@@ -40,6 +40,12 @@ pub type Aligner {
   }
 
 pub fn Aligner.new(shape: Shape, budget: Budget, window: Span, patience: Duration) -> Aligner {
+  claim result.feeds.size == shape.antennas and result.patience == patience
+  claim result.ledger.frames == [] and result.frame.first_tick == window.first
+  claim every feed in result.feeds {
+    feed.window == window and feed.row_bytes() == shape.channels * 8 and feed.stream() == []
+  }
+
   row_bytes = shape.channels * sample_bytes
   lanes = List.filled_by(shape.antennas, _ => Lane.new(row_bytes, budget.frame_ticks))
   Aligner {

@@ -75,6 +75,8 @@ spec fn is_up_to_date(outlet: Outlet, aligner: Aligner) -> Bool {
 // Runs the plan until every reader has ended, and every band has finished. If the task is canceled,
 // the readers are stopped, and the bands still get what had been read.
 pub fn run(plan: Plan, budget: Budget, timing: Timing) -> Outcome {
+  claim never uses Net.write except [Outlet.write]
+
   var exchange = Exchange.start(plan, budget, timing.patience)
   exchange.pump()
   is_canceled = tasks.is_canceled()

@@ -9,6 +9,10 @@ pub data Span { first: Tick, end: Int } where first < end
 
 // The ticks that a plan asks for.
 pub fn window_of(plan: Plan) -> Span {
+  claim every tick: Tick {
+    result.has(tick) == (tick >= plan.from and (plan.until is not some(until) or tick < until))
+  }
+
   Span { first: plan.from, end: plan.until else Int.max_value() }
 }
 
@@ -141,6 +145,7 @@ pub fn Feed.add_silence(edit self, time: Duration) { @silence += time }
 // Whether this feed's next rows can go in the lane.
 pub spec fn Feed.can_fill(self, frame: Span, lane: Lane) -> Bool {
   @decoder.tick <= @reached
+    and (@state is :finished) == (@reached >= @window.end)
     and @window.first <= frame.first
     and lane.row_bytes == @row_bytes()
     and frame.first + lane.present.size <= frame.end
@@ -232,6 +237,17 @@ fn Feed.take_rows(edit self, available: Size, frame: Span, edit lane: Lane) -> B
 
   // Every row that leaves the stream is counted.
   claim @tally.total() - before.tally.total() == @decoder.tick - before.decoder.tick
+
+  // Each is counted for what it is, so no row is refused that has a place in this frame.
+  claim result == (@decoder.tick > before.decoder.tick)
+  claim @reached == max(before.reached, @decoder.tick)
+  claim every row in before.decoder.tick..@decoder.tick {
+    is_new = row >= before.reached
+    (@tally.accepted > before.tally.accepted) == (is_new and @window.has(row) and frame.has(row))
+      and (@tally.late > before.tally.late) == (is_new and @window.has(row) and row < frame.first)
+      and (@tally.early > before.tally.early) == (is_new and row < @window.first)
+      and (@tally.repeated > before.tally.repeated) == not is_new
+  }
 
   // Rows that count as accepted are in the slots for their own ticks, unchanged.
   claim if @tally.accepted == before.tally.accepted {
