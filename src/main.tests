@@ -241,6 +241,12 @@ test "the report can't overwrite the plan" with scenarios {
   })
 }
 
+// The lines of the report that was saved as `out`, with single spaces.
+fn report_lines() -> List<Text> {
+  saved = read_file("out") else panic("the report was saved")
+  saved.lines().map(line => line.words().list().join(" "))
+}
+
 // Runs these readers in frames of 10 ticks. Returns the report's first line and then a line for
 // each antenna, with single spaces: its accepted, missing, early, late and repeated rows.
 fn observe(
@@ -252,8 +258,7 @@ fn observe(
   write_file("plan", plan_of(readers, from: from, until: until))
   result = run_command("run plan --max-frame-ticks 10 --patience {patience} --report out")
   expect result.exit_code == 0
-  report = read_file("out") else panic("the report was saved")
-  lines = report.lines().map(line => line.words().list().join(" "))
+  lines = report_lines()
   lines[..1] + lines[3..3 + readers.size]
 }
 
@@ -351,5 +356,77 @@ test "an empty block doesn't take the frames past a reader that was left behind"
       "a1 10 20 0 0 0 exited with 0",
       "a2 0 30 0 0 0 exited with 0",
     ]
+  })
+}
+
+type Small = Int where 0 <= it <= 40
+data Burst { first: Small, ticks: Small, delay_ms: Small }
+type Bursts = List<Burst> where it.size <= 3
+
+// The ticks that are accepted from a reader, and how many of its rows are refused.
+data Expected { ticks: Set<Int> = Set(), early: Int = 0, repeated: Int = 0 }
+
+fn expected_of(bursts: Bursts, from: Int, until: Int) -> Expected {
+  var expected = Expected {}, time = 0
+  for burst in bursts {
+    if time >= until or burst.ticks == 0 { continue }
+    for tick in burst.first..min(burst.first + burst.ticks, until) {
+      if tick < time {
+        expected.repeated += 1
+      } else if tick < from {
+        expected.early += 1
+      } else {
+        expected.ticks.add(tick)
+      }
+    }
+
+    time = max(time, burst.first + burst.ticks)
+  }
+
+  expected
+}
+
+fn command_for(antenna: Int, bursts: Bursts) -> Text {
+  steps = bursts.map(b => "sleep {b.delay_ms}; emit {antenna} {b.first} {b.ticks}; ")
+  "{steps.join("")}exit 0"
+}
+
+test "every figure in the report follows from what the readers sent" (
+  readers: [Bursts; 3],
+  from: Small,
+  length: Small,
+) with scenarios {
+  until = from + 1 + 2 * length
+  commands = List.filled_by(3, antenna => command_for(antenna, readers[antenna]))
+  expected = readers.map(bursts => expected_of(bursts, from, until))
+  ticks = expected.flat_map(antenna => antenna.ticks.keys())
+  (first, last) = (ticks.min() else 0, ticks.max() else -1)
+  observed = last + 1 - first
+  frame_count = Set.of(ticks.map(tick => (tick - from) / 8)).size
+  with_tool(() => {
+    plan = plan_of(commands.map(command => command[..]), from: from, until: until)
+    result = run_plan(plan, "--report out")
+    expect result.exit_code == 0 and bands_got(result.stdout, ticks.size)
+
+    lines = report_lines()
+    expect lines[0]
+      == if ticks.is_empty() {
+        "no samples were accepted"
+      } else {
+        "{frame_count.with_noun("frame", "frames")}, with data from tick {first} to {last}"
+      }
+
+    for a, rows in expected {
+      counts = "{rows.ticks.size} {observed - rows.ticks.size} {rows.early} 0 {rows.repeated}"
+      expect lines[3 + a].starts_with("a{a} {counts} ")
+    }
+
+    expect lines[8..10]
+      == ["low 0-0 {frame_count} 0 exited with 0", "high 1-2 {frame_count} 0 exited with 0"]
+    expect lines[12..] == [(0, 1), (0, 2), (1, 2)].map(((a, b)) => {
+      shared = expected[a].ticks.count(tick => expected[b].ticks.has(tick))
+      if observed == 0 { return "a{a} a{b} 0 -" }
+      "a{a} a{b} {shared} {(F64(shared * 1000 / observed) / 10.0).to_fixed(1)}%"
+    })
   })
 }
