@@ -359,6 +359,31 @@ test "an empty block doesn't take the frames past a reader that was left behind"
   })
 }
 
+// A reader that sends ten rows at a time, with a pause after each block.
+fn steady_reader(antenna: Int, first: Int, blocks: Size, pause_ms: Int) -> Text {
+  List.filled_by(blocks, i => "emit {antenna} {first + i * 10} 10; sleep {pause_ms}").join("; ")
+}
+
+test "a silence is timed from its start, however often the others write" with scenarios {
+  with_tool(() => {
+    steady = each(steady_reader(0, 0, 10, 300), "emit 0 0 70; sleep 2800; emit 0 70 30")
+    expect observe([steady, "sleep 1980; emit 1 0 100"], 2s)[1..]
+      == ["a0 100 0 0 0 0 exited with 0", "a1 100 0 0 0 0 exited with 0"]
+
+    expect observe([steady, "sleep 2020; emit 1 0 100"], 2s)[1..]
+      == ["a0 100 0 0 0 0 exited with 0", "a1 30 70 0 70 0 exited with 0"]
+  })
+}
+
+test "a band that stalls for longer than the patience costs no reader a row" with scenarios {
+  with_tool(() => {
+    readers: List<Str> = ["emit 0 0 3100", "emit 1 0 3000; {steady_reader(1, 3000, 10, 900)}"]
+    plan = plan_of(readers, high: "sleep {each(5000, 20_000)}; check")
+    result = run_plan(plan, "--patience 1s --memory {each("70K", "1M")}")
+    expect result.exit_code == 0 and bands_got(result.stdout, 6200) and result.stderr == ""
+  })
+}
+
 type Small = Int where 0 <= it <= 40
 data Burst { first: Small, ticks: Small, delay_ms: Small }
 type Bursts = List<Burst> where it.size <= 3
