@@ -44,6 +44,13 @@ test "a stream that breaks keeps its whole rows" {
   expect filled(block(10, 1) + List.filled(20, u8(0)) + block(11, 1)).0 == "10 - - -"
 }
 
+test "a bad header is reported for what it is" {
+  var wide = List<u8>()
+  blocks.put_header(edit wide, 2, 10, 0)
+  expect filled(wide).1.state == :broken(:wrong_channels)
+  expect filled(block((1 << 62) + 1, 0)).1.state == :broken(:tick_too_large)
+}
+
 test "only the observation's ticks are taken" {
   (slots, feed) = filled(block(2, 20), window: Span { first: 8, end: 13 })
   expect slots == "10 11 12 -" and feed.state == :finished

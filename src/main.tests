@@ -148,6 +148,14 @@ test "a band that fails after its last frame, or leaves before any, fails the ru
   })
 }
 
+test "half a block isn't held against a reader that this program cut off" with scenarios {
+  with_tool(() => {
+    readers: List<Str> = ["emit 0 0 30", "emit 1 0 4; print ANTB; sleep 9000000"]
+    result = run_plan(plan_of(readers, until: 20))
+    expect result.exit_code == 0 and bands_got(result.stdout, 24)
+  })
+}
+
 test "a run with no samples says so" with scenarios {
   with_tool(() => {
     result = run_command("run plan")

@@ -29,6 +29,30 @@ def frames_left_in_the_pipe_count_as_lost():
     expect_lines(report, "b0 0-0 3 0 exited with 0", "b1 1-1 1 2 exited with 0")
 
 
+def a_frame_that_lacks_one_byte_is_lost():
+    for size, exit_code, counts in [(3 * 108 - 1, 1, "2 1"), (3 * 108, 0, "3 0")]:
+        read = f"dd bs={size} count=1 of=/dev/null status=none"
+        partial = f"until [ -e ended{size} ]; do sleep 0.1; done; {read}"
+        bands = [(1, partial), (1, f"{CHECK} && touch ended{size}")]
+        _, report = finish(start([emit(0, 2, "--ticks 20")], bands, SHORT), exit_code)
+        expect_lines(report, f"b0 0-0 {counts} exited with 0")
+
+
+def a_reader_that_ends_badly_fails_the_run():
+    for ending, status in [
+        ("kill -KILL $$", "was killed by signal 9"),
+        ("exec >&-; sleep 0.5; exit 3", "exited with 3"),
+    ]:
+        _, report = finish(start([f"{emit(0, 1, '--ticks 20')}; {ending}"], [(1, CHECK)]), 1)
+        expect_lines(report, f"a0 20 0 0 0 0 {status}")
+
+
+def what_an_analysis_leaves_running_gets_to_finish():
+    band = f"{CHECK}; (sleep 0.5; touch plotted) &"
+    finish(start([emit(0, 1, "--ticks 20")], [(1, band)]), 0)
+    assert os.path.exists("plotted")
+
+
 def a_dead_band_stops_an_endless_run():
     bands = [(1, CHECK), (1, "dd bs=108 count=2 iflag=fullblock of=/dev/null status=none; exit 4")]
     _, report = finish(start([emit(0, 2, ENDLESS)], bands, f"{SHORT} --memory 1M"), 1)
@@ -90,6 +114,9 @@ def a_kill_leaves_nothing_running():
 
 
 frames_left_in_the_pipe_count_as_lost()
+a_frame_that_lacks_one_byte_is_lost()
+a_reader_that_ends_badly_fails_the_run()
+what_an_analysis_leaves_running_gets_to_finish()
 a_dead_band_stops_an_endless_run()
 a_signal_ends_a_busy_run_without_loss()
 stubborn_commands_are_killed_after_the_grace()
