@@ -118,13 +118,20 @@ fn Exchange.pump(edit self) {
 
     events = tasks.limit_waits(@aligner.patience_left(), () => @wait())
     now = Clock.monotonic()
-
-    // A reader gets one last look, in case it was this program that was paused.
-    for antenna in @aligner.note_wait(now - checked) { @read(antenna) }
+    @note_wait(now - checked)
     checked = now
     for event in events { @handle(event) }
     @log_silences()
   }
+}
+
+fn Exchange.note_wait(edit self, time: Duration) {
+  // A reader gets one last look, in case it was this program that was paused.
+  claim after Aligner.note_wait returned expired {
+    every silent in expired { Exchange.read(antenna: silent) called }
+  }
+
+  for antenna in @aligner.note_wait(time) { @read(antenna) }
 }
 
 fn Exchange.log_silences(edit self) {
