@@ -172,7 +172,6 @@ pub fn Aligner.note_wait(edit self, time: Duration) -> List<Int> {
   if not @is_frame_due() { return expired }
   prove every antenna, feed in @feeds { @holds_up_another(antenna) == @is_awaited(feed) }
   for antenna in 0..@feeds.size {
-    invariant @feeds.size == (old @feeds).size
     invariant every index, feed in old @feeds {
       if index < antenna and (old self).is_awaited(feed) {
         @feeds[index].silence == feed.silence + time
@@ -223,8 +222,6 @@ pub fn Aligner.send_frame(edit self, send: fn(Frame)) -> Bool {
   claim @has_cost_nobody(old self)
 
   while @is_frame_complete() and not @is_finished() {
-    invariant @has_cost_nobody(old self)
-    invariant @ledger.frames == old @ledger.frames
     invariant identical(self, old self) or (old self).is_frame_empty()
 
     if @move_on(send) { return true }

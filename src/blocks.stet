@@ -51,6 +51,7 @@ pub proof fn takes_the_streams_rows(decoder: Decoder) {
   claim decoder.taken.is_prefix_of(all)
   claim if decoder.is_used_up() { decoder.taken == all }
 
+  // This is the type's claim, for a stream that stops here.
   in_step_with(decoder.position(), [])
 }
 
@@ -133,7 +134,6 @@ pub fn Decoder.next(edit self) -> Next {
   if header.load_le32(4) != @channels { fail Problem.wrong_channels }
   if header.load_le64(8) > plan.max_stamp { fail Problem.tick_too_large }
 
-  proof in_step_after_header(@position())
   first_tick = Int(header.load_le64(8))
   (@tick, @block_end) = (first_tick, first_tick + Int(header.load_le32(16)))
   @used += header_bytes

@@ -99,6 +99,7 @@ pub proof fn accounts_for_its_stream(feed: Feed) {
   claim feed.tally.total() <= sent.size
   claim if feed.state is :ended | :broken(:cut_short) { feed.tally.total() == sent.size }
 
+  // The feed's own claims are about the rows that its decoder has taken.
   blocks.takes_the_streams_rows(feed.decoder)
 }
 
@@ -207,7 +208,6 @@ pub fn Feed.fill(edit self, frame: Span, edit lane: Lane) {
 
   while not @is_over() {
     invariant @can_fill(frame, lane) and @has_filled(old self, frame.first, lane, old lane)
-    invariant if (old self).is_over() { identical(self, old self) and lane == old lane }
     invariant if (old self).needs_input() { @needs_input() and lane == old lane }
 
     next = @decoder.next() catch problem {

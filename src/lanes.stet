@@ -48,11 +48,6 @@ pub proof fn a_slot_has_its_row_or_filler(lane: Lane, first_tick: Int, slot: Int
   }
 
   claim lane.present[slot] or every byte in lane.samples_in(slot) { byte == 0xff }
-
-  prove (slot + 1) * lane.row_bytes <= lane.rows.size
-  prove every at in slot * lane.row_bytes..(slot + 1) * lane.row_bytes {
-    at / lane.row_bytes == slot
-  }
 }
 
 pub fn Lane.new(row_bytes: Size, ticks: Size) -> Lane {
@@ -93,7 +88,6 @@ pub fn Lane.store(edit self, first: Size, count: Size, rows: [u8]) {
     earlier_slots_stay(old self, self, tick, (old @present).size)
     a_gap_adds_no_rows(self, tick, (old @present).size, first)
     a_run_adds_its_rows(self, tick, first)
-    prove @rows[first * @row_bytes..] == rows
   }
 
   @pad_to(first)

@@ -60,10 +60,7 @@ pub proof fn absent_ticks_are_the_rest(rows: [Row], from: Int, end: Int) {
   decreases end - from
   claim absent_ticks(rows, from, end) == end - from - rows.size
 
-  if from == end {
-    prove rows.first() is none
-    return
-  }
+  if from == end { return }
 
   earlier = if rows.last() is some(row) and row.tick == end - 1 {
     rows[..rows.size - 1]
@@ -73,7 +70,6 @@ pub proof fn absent_ticks_are_the_rest(rows: [Row], from: Int, end: Int) {
 
   absent_ticks_are_the_rest(earlier, from, end - 1)
   prove every tick in from..end - 1 { has_tick(rows, tick) == has_tick(earlier, tick) }
-  prove absent_ticks(rows, from, end - 1) == absent_ticks(earlier, from, end - 1)
 }
 
 // Two antennas share every tick just when neither is ever absent.

@@ -48,26 +48,6 @@ proof fn in_step_after_input(at: Position, input: [u8]) {
   prove every future: Future { next.fits(future) } by { in_step_with(at, input + future.bytes) }
 }
 
-proof fn in_step_after_header(at: Position) {
-  require at.is_in_step(), at.left == 0, at.unread.size >= 20
-
-  spec next = Position {
-    ..at,
-    unread: at.unread[20..],
-    tick: little_endian(at.unread[8..16]),
-    left: little_endian(at.unread[16..20]),
-  }
-
-  claim next.is_in_step()
-
-  prove every future: Future { next.fits(future) } by {
-    in_step_with(at, future.bytes)
-    rest = at.unread + future.bytes
-    prove rest[8..16] == at.unread[8..16] and rest[16..20] == at.unread[16..20]
-    prove rest[20..] == next.unread + future.bytes
-  }
-}
-
 proof fn in_step_after_rows(at: Position, count: Int) {
   require at.is_in_step(), 0 <= count <= at.left
   require at.row_bytes > 0, count * at.row_bytes <= at.unread.size
@@ -84,10 +64,8 @@ proof fn in_step_after_rows(at: Position, count: Int) {
   claim next.is_in_step()
 
   prove every future: Future { next.fits(future) } by {
-    in_step_with(at, future.bytes)
     rest = at.unread + future.bytes
     reads_a_run(rest, at.row_bytes, at.tick, at.left, count)
-    prove rest[..size] == at.unread[..size] and rest[size..] == next.unread + future.bytes
   }
 }
 
@@ -100,7 +78,5 @@ proof fn reads_a_run(bytes: [u8], row_bytes: Int, tick: Int, left: Int, count: I
 
   if count > 0 {
     reads_a_run(bytes[row_bytes..], row_bytes, tick + 1, left - 1, count - 1)
-    prove bytes[..count * row_bytes][row_bytes..] == bytes[row_bytes..][..(count - 1) * row_bytes]
-    prove bytes[count * row_bytes..] == bytes[row_bytes..][(count - 1) * row_bytes..]
   }
 }

@@ -13,10 +13,7 @@ proof fn size_of_lane_samples(lane: Lane, band: Channels, ticks: Int) {
   require 0 <= ticks <= lane.present.size, band.end * 8 <= lane.row_bytes
   claim lane_samples(lane, band, ticks).size == ticks * width_of(band)
 
-  if ticks > 0 {
-    size_of_lane_samples(lane, band, ticks - 1)
-    prove ticks * lane.row_bytes <= lane.rows.size
-  }
+  if ticks > 0 { size_of_lane_samples(lane, band, ticks - 1) }
 }
 
 proof fn sizes_of_parts(lanes: [Lane], ticks: Int, band: Channels) {
@@ -43,7 +40,6 @@ proof fn place_in_lane(lane: Lane, band: Channels, ticks: Int, slot: Int) {
     == band_part(lane, band, slot)
 
   size_of_lane_samples(lane, band, ticks - 1)
-  prove ticks * lane.row_bytes <= lane.rows.size
   if slot < ticks - 1 { place_in_lane(lane, band, ticks - 1, slot) }
 }
 

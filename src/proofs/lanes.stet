@@ -12,11 +12,7 @@ proof fn earlier_slots_stay(lane: Lane, longer: Lane, first_tick: Int, slots: In
   decreases slots
   claim longer.rows_before(slots, first_tick) == lane.rows_before(slots, first_tick)
 
-  if slots > 0 {
-    earlier_slots_stay(lane, longer, first_tick, slots - 1)
-    prove slots * lane.row_bytes <= lane.rows.size
-    prove longer.samples_in(slots - 1) == lane.samples_in(slots - 1)
-  }
+  if slots > 0 { earlier_slots_stay(lane, longer, first_tick, slots - 1) }
 }
 
 proof fn a_gap_adds_no_rows(lane: Lane, first_tick: Int, from: Int, to: Int) {
@@ -38,11 +34,5 @@ proof fn a_run_adds_its_rows(lane: Lane, first_tick: Int, from: Int) {
     == lane.rows_before(from, first_tick)
       + cut_rows(lane.rows[from * lane.row_bytes..], lane.row_bytes, first_tick + from, count)
 
-  if count > 0 {
-    a_run_adds_its_rows(lane, first_tick, from + 1)
-    bytes = lane.rows[from * lane.row_bytes..]
-    prove bytes.size >= lane.row_bytes
-    prove bytes[..lane.row_bytes] == lane.samples_in(from)
-    prove bytes[lane.row_bytes..] == lane.rows[(from + 1) * lane.row_bytes..]
-  }
+  if count > 0 { a_run_adds_its_rows(lane, first_tick, from + 1) }
 }
