@@ -88,6 +88,10 @@ pub fn Aligner.cut_off(edit self) {
 
 // Whether every accepted sample has been sent, and no more will come.
 pub fn Aligner.is_finished(self) -> Bool {
+  claim result == every antenna, feed in @feeds {
+    feed.is_over() and not @frame.lanes[antenna].present.has(true)
+  }
+
   claim if result {
     every antenna, feed in @feeds { feed.accepted_rows == @ledger.rows_of(antenna) }
   }

@@ -126,6 +126,8 @@ fn Exchange.pump(edit self) {
 }
 
 fn Exchange.note_wait(edit self, time: Duration) {
+  claim Aligner.note_wait(time: time) called and Aligner.note_wait.calls.size <= 1
+
   // A reader gets one last look, in case it was this program that was paused.
   claim after Aligner.note_wait returned expired {
     every silent in expired { Exchange.read(antenna: silent) called }

@@ -284,6 +284,8 @@ fn Feed.take_rows(edit self, available: Size, frame: Span, edit lane: Lane) -> B
 // the others would never be waited for, and every row of it would be late. Early rows don't, so a
 // reader whose clock is far behind can't hold the others up.
 fn Feed.note_progress(edit self) {
+  claim @reached == max(old @reached, @decoder.tick)
+
   if @decoder.tick <= @reached { return }
   @reached = @decoder.tick
   if @reached > @window.first { @silence = 0s }

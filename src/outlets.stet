@@ -87,7 +87,7 @@ pub fn Outlet.end(edit self) {
 // Writes as much as the pipe has room for.
 pub fn Outlet.write(edit self) {
   claim @is_ended() == (old self).is_ended()
-  claim Net.write_some.calls.size <= 1
+  claim Net.write_some.calls.size == Int((old self).is_busy())
   claim Net.write_some called or @written == old @written
   claim every Net.write_some(_, bytes) returned answer {
     answer is not :sent(count)

@@ -48,6 +48,7 @@ pub fn Plan.channels(self) -> Count { Int(total_channels(@bands)) }
 
 // The channels of each band, in the plan's order.
 pub fn Plan.band_channels(self) -> List<Channels> {
+  claim never panics
   claim result.size == @bands.size
   claim every i in 0..result.size { result[i].count() == @bands[i].channels }
 
