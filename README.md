@@ -99,27 +99,69 @@ skipped.
 
 ## What's proved, and what's tested
 
-Proved, for calls that don't panic:
+The proofs follow a row from the bytes that the aligner is given to the bytes that are written to a
+band's pipe. They're about calls that return, so they don't rule out a panic or a hang.
+
+**Proved of the rows:**
+- However a stream is cut up, each row gets the tick that its block's header gives it. A header is
+  refused just when its magic, its channels or its time stamp is wrong.
+- A row is accepted just when it's new, within `from` and `until`, and in the frame being filled. A
+  refused one is counted as early, late or repeated, whichever it is. If a stream is read to its
+  end, its counts add up to its whole rows.
+- An antenna's accepted rows are just those in the frames sent, and then those in the frame being
+  filled: each once, unchanged and at its own tick. When the report is written, all are in frames
+  that it counts.
+
+**Proved of the frames:**
+- They go out in order with no overlap, all of one size, at `from` plus a multiple of their length.
+  Each one's `skipped` is the ticks since the one before.
 - The bands' channels cover all the channels, with no gap or overlap.
-- A row is accepted just when it's new, within `from` and `until`, and in the frame being filled. It
-  is then stored unchanged at its own tick. Every row that's taken from a stream is counted.
-- A tick that's passed over is flagged as missing, and filled with 0xff.
-- A band's frame is its header, the flags, and that band's channels of each stored row. The flags
-  are the same for every band.
-- A frame counts as complete only when each reader has passed it, ended or used up its patience.
-- While no antenna has a row waiting, and none has reached `until` with a row accepted, waiting uses
-  up nobody's patience, and the aligner neither moves the frame on nor cuts a reader off.
-- Each frame adds to a pair's coverage just the ticks at which both antennas are flagged present.
-- By the program's own count of its buffers, the frame fits `--memory`, and is the longest that does
-  up to `--max-frame-ticks`. What the allocator adds to a buffer is a measured figure, so the real
-  peak is only tested.
-- A run isn't judged a success if a band failed, or was counted as reading too few frames.
+- At the places that "The streams" gives, a band's frame has a 1 and that band's channels for each
+  row, and a 0 and bytes of 0xff for each tick with no row. So all bands get the same flags.
+- Every band is given every frame for as long as it's running. What's written to its pipe is its
+  part of those frames, in order, and `DONE` comes only after every accepted row.
 
-Only tested: parsing the blocks, telling whether a whole row is waiting, moving from frame to frame,
-timing the silences, the report's text, that each band's frames go to its own command, and
-everything to do with pipes, processes and signals. The aligner is compared with a simple model on
-generated streams, which also check that only an antenna with rows can cost another its rows or its
-reader. The scripts in test/ check the formats with a separate implementation, the count of unread
-frames, and the real peak memory from 1M to 2G, with up to 900 antennas or 400 bands.
+**Proved of silent readers.** An antenna is *waiting* if it has a row to go out and nothing more for
+this frame, or has reached `until` with a row accepted.
+- A wait is charged, in full, to just those readers that another antenna is waiting for: they're
+  open, haven't passed the frame, have no whole row ready and have patience left. Such a reader has
+  room for more input, and gets one last look when its patience runs out.
+- A reader gets all its patience back when its time moves on to beyond `from`.
+- Asked for a frame, the aligner does nothing if nobody is waiting, or if there's such a reader.
+  Otherwise it sends the frame if that has a row. It never leaves an antenna waiting for any other
+  reason, so a reader that has ended or run out of patience holds nobody up.
+- Moving to the next frame never makes a row late that had already arrived. It cuts readers off
+  only once an antenna with an accepted row has reached `until`.
 
-Checked at run time: a stored row is never overwritten, and no reader's buffer outgrows its share.
+**Proved of the report and the exit code:**
+- The observed ticks run from the first accepted row to the last. `accepted` is an antenna's rows in
+  the frames, and `missing` is the observed ticks at which it has none.
+- A pair's `ticks` are those at which both have a row. Its percentage is rounded down, and reads
+  100.0% just when neither antenna misses a tick.
+- A run is judged a success just when, by what was recorded, no reader failed, no stream was broken,
+  and every band stayed to the end, read every frame and exited with 0. Every band was then given
+  every accepted row. The exit code for a report is 0 or 1 by that, or 3 if it can't be written.
+
+**Proved of memory:** by the program's own count of its buffers, the frame fits `--memory`, and is
+the longest that does up to `--max-frame-ticks`.
+
+**Only tested:**
+- The event loop: that it reads each pipe and passes the bytes on under the right antenna, times the
+  waits, keeps asking for frames and writing them, and ends. So it's only tested that a real run
+  goes on `--patience` after a reader falls silent, and that a slow band costs no rows.
+- That over a whole run, an antenna with no accepted row costs the others nothing. The proofs above
+  are about each step.
+- That each band's pipe leads to its own command, how many frames a band read, how each command
+  ended, and everything else to do with processes and signals.
+- The report's layout: its first line, the bands' table, the columns of refused rows, and that each
+  figure is beside the right name.
+- The real peak memory, since what the allocator adds to a buffer is a measured figure.
+
+On drawn streams with silences, windows and interruptions, the aligner is compared step by step with
+a plain one, src/reference.tests: every sample, count and wait has to be the same. The whole report
+is checked on drawn readers too. The scripts in test/ check the formats with a separate
+implementation, the ways that a run can end, and the real peak memory from 1M to 2G, with up to 900
+antennas or 400 bands.
+
+**Checked at run time:** a stored row is never overwritten, no frame is sent with no row in it, a
+band's channels lie within a row, and no reader's buffer outgrows its share.
