@@ -164,7 +164,17 @@ fn pass_frame(edit aligner: Aligner, edit outlets: [Outlet]) -> Bool {
   claim every outlet in outlets { is_up_to_date(outlet, aligner) }
   claim every band, outlet in outlets { outlet.channels == (old outlets)[band].channels }
 
-  aligner.send_frame(frame => send_to_all(edit outlets, frame))
+  spec var passed = List<Frame>()
+  is_sent = aligner.send_frame(frame => {
+    send_to_all(edit outlets, frame)
+    spec passed = passed + [frame]
+  })
+
+  // The ledger records just the frame that the bands were given.
+  prove passed.size == Int(is_sent)
+    and aligner.ledger.frames == (old aligner).ledger.frames + passed
+  prove is_sent or identical(outlets, old outlets)
+  is_sent
 }
 
 fn send_to_all(edit outlets: [Outlet], frame: Frame) {
