@@ -277,9 +277,11 @@ type Scene {
   has_exited: [Bool; antennas] = [false; antennas],
 }
 
-fn Scene.new(frame_ticks: FrameTicks, first: Small, length: Small?) -> Scene {
+// A scene has no pipes, so each reader's read-ahead has to hold all that the moves could say.
+fn Scene.new(moves: [Move], frame_ticks: FrameTicks, first: Small, length: Small?) -> Scene {
   window = Span { first, end: length.map(ticks => first + ticks + 1) else all_time.end }
-  aligner = aligner_with(frame_ticks, window, spare: 64 << 10)
+  longest = Block { antenna: 0, first: 0, ticks: 12 }
+  aligner = aligner_with(frame_ticks, window, spare: moves.size * longest.bytes().size)
   Scene { aligner, window, received: Received { origin: first } }
 }
 
@@ -330,7 +332,7 @@ test "only an antenna with rows can get another's rows refused, or its reader st
   first: Small,
   length: Small?,
 ) {
-  var scene = Scene.new(frame_ticks, first, length)
+  var scene = Scene.new(moves, frame_ticks, first, length)
   for move in moves {
     scene.play(move)
     for antenna, feed in scene.aligner.feeds {
@@ -354,7 +356,7 @@ test "patience runs only while a row is waiting, or an antenna with rows has got
   first: Small,
   length: Small?,
 ) {
-  var scene = Scene.new(frame_ticks, first, length)
+  var scene = Scene.new(moves, frame_ticks, first, length)
   for move in moves {
     scene.play(move)
     late = scene.aligner.feeds.sum(feed => feed.tally.late)
@@ -370,7 +372,7 @@ test "silent readers never keep back a row whose reader is past its frame, or th
   first: Small,
   length: Small?,
 ) {
-  var scene = Scene.new(frame_ticks, first, length)
+  var scene = Scene.new(moves, frame_ticks, first, length)
   for move in moves { scene.play(move) }
 
   // Each reader may have to be given up on in a different frame.
@@ -385,6 +387,15 @@ test "silent readers never keep back a row whose reader is past its frame, or th
     overdue = undelivered.count(row => row.0 == antenna and (is_done or row.1 < frame_start))
     expect overdue <= feed.tally.late
   }
+}
+
+test "a long run of repeats can wait behind a silent reader" {
+  moves = List.filled(232, Move.say(Block { antenna: 2, first: 0, ticks: 11 }))
+  var scene = Scene.new(moves, frame_ticks: 1, first: 0, length: none)
+  for move in moves { scene.play(move) }
+  scene.play(:give_up)
+  expect scene.undelivered() == []
+  expect scene.aligner.feeds[2].tally == feeds.Tally { accepted: 11, repeated: 231 * 11 }
 }
 
 // A block's header and rows, each with the number of bytes that it takes.
