@@ -80,21 +80,24 @@ def a_hung_reader_is_left_behind():
     expect_lines(report, "a1 20 80 0 80 0 exited with 0", "a0 a1 0 0.0%")
 
 
-def a_pause_of_the_program_costs_no_rows():
+def a_pause_of_the_program_costs_no_rows(channels):
     # The second reader stops the program while it's being waited for, and writes in the meantime.
     wake = "until [ -e pid ]; do sleep 0.05; done"
-    paused = f"kill -STOP $(cat pid); {emit(1, 1, '--ticks 80')}; sleep 6; kill -CONT $(cat pid)"
-    readers = [f"{wake}; {emit(0, 1, '--ticks 80')}", f"{wake}; sleep 0.3; {paused}"]
-    process = start(readers, [(1, CHECK)], "--max-frame-ticks 8 --patience 5s")
+    first, second = (emit(antenna, channels, "--ticks 80") for antenna in range(2))
+    paused = f"kill -STOP $(cat pid); {second} & sleep 6; kill -CONT $(cat pid); wait"
+    readers = [f"{wake}; {first}", f"{wake}; sleep 0.3; {paused}"]
+    process = start(readers, [(channels, CHECK)], "--max-frame-ticks 8 --patience 5s")
     with open("new-pid", "w") as file:
         file.write(str(process.pid))
     os.rename("new-pid", "pid")
     printed, _ = finish(process, 0)
-    assert printed == "10 frames: 160 samples present, 0 missing, 0 wrong\n", printed
+    os.remove("pid")
+    assert printed == f"10 frames: {160 * channels} samples present, 0 missing, 0 wrong\n", printed
 
 
 streams = [write_stream(f"in{i}") for i in range(ANTENNAS)]
 every_sample_arrives(streams, "72K")
 every_sample_arrives(streams, "64M")
 a_hung_reader_is_left_behind()
-a_pause_of_the_program_costs_no_rows()
+a_pause_of_the_program_costs_no_rows(channels=1)
+a_pause_of_the_program_costs_no_rows(channels=32768)  # A row is four times what a pipe holds.
