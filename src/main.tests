@@ -463,3 +463,37 @@ test "every figure in the report follows from what the readers sent" (
     })
   })
 }
+
+// What a reader sends before the rows that are wanted. It may be more than its pipe holds.
+type Backlog = nothing | early(Small) | repeated(Small)
+
+fn Backlog.command(self) -> Text {
+  match self {
+    :nothing => "sleep 0"
+    :early(size) => "emit 1 0 {size * 250}"
+    :repeated(size) => "empty 10000; emit 1 0 {size * 250}"
+  }
+}
+
+test "a pause of this program changes nothing in the report" (
+  backlog: Backlog,
+  reader_delay: Small,
+  pause_start: Small,
+  pause_length: Small,
+) with scenarios {
+  slower = "sleep {reader_delay * 45}; {backlog.command()}; emit 1 10000 40"
+  command = "run plan --max-frame-ticks 8 --patience 2s --report out"
+  with_tool(() => {
+    write_file("plan", plan_of(["emit 0 10000 40", slower], from: 10_000))
+    expect run_command(command).exit_code == 0
+    undisturbed = report_lines()
+
+    process = start_command(command)
+    _ = tasks.sleep(45ms * pause_start)
+    process.signal(:stop)
+    _ = tasks.sleep(100ms * pause_length)
+    process.signal(:cont)
+    expect process.wait_for_exit(5s) == 0 and bands_got(process.stdout(), 80)
+    expect report_lines() == undisturbed
+  })
+}
