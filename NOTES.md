@@ -29,6 +29,8 @@ None.
 - Frames skip a gap only while a row is waiting beyond it, or an antenna with an accepted row has
   reached `until`.
 - Time spent waiting for a slow band is never held against a reader that has data ready.
+- A pause of this program, as by Ctrl-Z, costs a reader at most half of the patience that it had
+  left, or its last 10 ms.
 - Late rows and empty blocks show that a reader is alive. Repeated and early rows don't.
 - A reader that sends a bad header is stopped, and isn't restarted. The whole rows of a block that
   was cut short are kept.

@@ -20,6 +20,9 @@ const stop_time = 2s
 // How often to try every pipe, if the system can't say which are ready.
 const poll_interval = 1ms
 
+// The last of a reader's patience is waited out in steps of this length.
+const last_step = 5ms
+
 pub data Timing {
   patience: Duration,  // for a silent reader
   grace: Duration,     // for the bands to finish, once the run has been canceled
@@ -110,15 +113,24 @@ fn Exchange.start(plan: Plan, chosen: Budget, patience: Duration) -> Exchange {
 }
 
 fn Exchange.pump(edit self) {
+  // However long this program is held up, a reader keeps half of the patience that it had left.
+  claim before Exchange.note_wait(_, time) {
+    last Aligner.patience_left returned left and time <= max(left / 2, 10ms)
+  }
+
   var checked = Clock.monotonic()
   while not tasks.is_canceled() {
     @send_frames()
     @drop_readers()
     if @outlets.all(outlet => not outlet.process.is_running()) { return }
 
-    events = tasks.limit_waits(@aligner.patience_left(), () => @wait())
+    // Patience is waited out in steps. One that takes far too long means that this program was
+    // paused or busy, and a reader may have spent that time blocked on a full pipe.
+    patience = @aligner.patience_left()
+    step = max(patience / 4, last_step)
+    events = tasks.limit_waits(min(step, patience), () => @wait())
     now = Clock.monotonic()
-    @note_wait(now - checked)
+    @note_wait(min(now - checked, step * 2))
     checked = now
     for event in events { @handle(event) }
     @log_silences()
