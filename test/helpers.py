@@ -58,3 +58,9 @@ def peak_memory(process):
     """The most that the program has had resident so far, or 0 once it has exited."""
     with open(f"/proc/{process.pid}/status") as status:
         return sum(int(line.split()[1]) << 10 for line in status if line.startswith("VmHWM"))
+
+
+def cpu_seconds(process):
+    with open(f"/proc/{process.pid}/stat") as stat:
+        fields = stat.read().rpartition(")")[2].split()
+    return (int(fields[11]) + int(fields[12])) / os.sysconf("SC_CLK_TCK")

@@ -1,0 +1,32 @@
+#!/usr/bin/env python3
+"""While there's nothing to move, the program leaves the processor to the analyses."""
+import os
+import sys
+import time
+
+sys.dont_write_bytecode = True
+from helpers import cpu_seconds, emit, start, wait_until
+
+SINK = "cat > /dev/null"
+busy = []
+
+
+def expect_idle(reader="sleep 300", band=SINK):
+    """Runs this reader and this band beside a healthy one of each."""
+    readers = [emit(0, 2, "--ticks 100000"), f"touch started; {reader}"]
+    process = start(readers, [(1, SINK), (1, band)], "--memory 1M --patience 500ms")
+    wait_until(lambda: os.path.exists("started"))
+    before = cpu_seconds(process)
+    time.sleep(1.5)
+    used = cpu_seconds(process) - before
+    assert process.poll() is None
+    process.kill()
+    process.wait()
+    os.remove("started")
+    if used > 0.25:
+        busy.append(f"{used:.2f} s with the reader `{reader}` and the band `{band}`")
+
+
+expect_idle(reader="kill -STOP $$")
+
+assert not busy, "\n".join(busy)
