@@ -27,6 +27,10 @@ def expect_idle(reader="sleep 300", band=SINK):
         busy.append(f"{used:.2f} s with the reader `{reader}` and the band `{band}`")
 
 
-expect_idle(reader="kill -STOP $$")
+# The ways that a command can do nothing, with its pipe open or closed.
+for stall in ["sleep 300", "kill -STOP $$", "kill -TTIN 0", "sleep 300 &"]:
+    for command in [stall, f"exec <&- >&-; {stall}"]:
+        expect_idle(reader=command, band="sleep 300")
+        expect_idle(band=command)
 
 assert not busy, "\n".join(busy)
