@@ -234,6 +234,7 @@ fn Exchange.wait(self) -> List<Event> {
     :timed_out | :canceled => []
     :unknown | :malformed => {
       _ = tasks.sleep(poll_interval)
+      events.retain(event => event.1 is not :child(child) or Exec.has_ended(child))
       events.map(event => event.0)
     }
   }

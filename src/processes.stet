@@ -1,6 +1,7 @@
 // Starts the plan's commands, and keeps track of how they end.
 import exec
 import net
+import tasks
 
 // How long the processes that an analysis leaves behind get to finish, as in `tee >(plot)`.
 const leftover_time = 10s
@@ -57,12 +58,16 @@ fn start(line: Str, options: exec.Start) -> Process {
 
 pub fn Process.is_running(self) -> Bool { @status is :running }
 
+// This is also ready when the command has been paused.
 pub fn Process.exit(self) -> exec.Awaited { :child(@child.id()) }
 
-// Collects the status if the command has just ended, and returns whether it has.
+// Call this when `exit` is ready, which it stays until then. Returns whether the command has just
+// ended.
 pub fn Process.poll(edit self) -> Bool {
-  if not @is_running() or not Exec.has_ended(@child) { return false }
-  @wait()
+  if not @is_running() { return false }
+
+  // Only a wait clears a pause, and a wait with no time at all does nothing.
+  tasks.limit_waits(if Exec.has_ended(@child) { forever } else { 1ms }, () => @wait())
   not @is_running()
 }
 
@@ -73,7 +78,7 @@ pub fn Process.wait(edit self) {
 
 // Sends SIGTERM without waiting.
 pub fn Process.ask_to_stop(edit self) {
-  _ = @poll()
+  if Exec.has_ended(@child) { @wait() }
   if not @is_running() or @is_asked_to_stop { return }
   @is_asked_to_stop = true
 
