@@ -89,6 +89,17 @@ def stubborn_commands_are_killed_after_the_grace():
     assert not is_running("reader") and not is_running("band")
 
 
+def a_stubborn_reader_is_killed_while_the_run_goes_on():
+    broken = "trap '' TERM; echo $$ > broken; echo this-is-not-a-block-header; exec sleep 300"
+    process = start(["until [ -e killed ]; do sleep 0.1; done", broken], [(1, CHECK)])
+    try:
+        wait_until(lambda: has_bytes("broken") and not is_running("broken"))
+    finally:
+        open("killed", "w").close()
+    _, report = finish(process, 1)
+    expect_lines(report, "a1 0 0 0 0 0 sent something that isn't a block, and was stopped")
+
+
 def a_stuck_band_does_not_cost_the_other_its_end():
     # The first frame is more than a pipe holds, so the stuck band keeps back all the rest.
     bands = [(16, f"tee healthy | {CHECK}"), (16, "sleep 300")]
@@ -120,5 +131,6 @@ what_an_analysis_leaves_running_gets_to_finish()
 a_dead_band_stops_an_endless_run()
 a_signal_ends_a_busy_run_without_loss()
 stubborn_commands_are_killed_after_the_grace()
+a_stubborn_reader_is_killed_while_the_run_goes_on()
 a_stuck_band_does_not_cost_the_other_its_end()
 a_kill_leaves_nothing_running()
