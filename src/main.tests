@@ -497,3 +497,36 @@ test "a pause of this program changes nothing in the report" (
     expect report_lines() == undisturbed
   })
 }
+
+type StopReason = bad_header | reached_until | run_ended
+data Stubborn { reason: StopReason, delay: Small }
+
+test "for whatever reason a reader is stopped, SIGKILL follows SIGTERM by 2 s" (
+  readers: [Stubborn; 3],
+  run_length: Small,
+  is_signaled: Bool,
+) with scenarios {
+  commands = List.filled_by(3, antenna => {
+    step = match readers[antenna].reason {
+      :bad_header => "print this-is-not-a-block-header"
+      :reached_until => "empty 100"
+      :run_ended => "sleep 0"
+    }
+
+    "a{antenna}: sleep {readers[antenna].delay * 50}; {step}"
+  })
+
+  end_ms = 2100 + run_length * 100
+  band = if is_signaled { "check" } else { "sleep {end_ms}" }
+  with_tool(() => {
+    write_file("plan", plan_of(commands.map(command => command[..]), band, until: 100))
+    process = start_command("run plan")
+    _ = tasks.sleep(Duration.from_ms(end_ms))
+    if is_signaled { process.signal(:term) }
+    expect process.wait_for_exit(1m) is not none
+    for antenna in 0..3 {
+      expect process.stderr().contains("a{antenna} lasted 1.9s")
+        and not process.stderr().contains("a{antenna} lasted 2.1s")
+    }
+  })
+}

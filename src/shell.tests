@@ -1,6 +1,7 @@
 // A stand-in for sh on the simulated machine, and a way to write plans for it.
 import io
 import json
+import sockets
 import tasks
 import ./blocks
 import ./demo
@@ -27,9 +28,29 @@ pub fn plan_of(
 
 // Runs a line of these steps, with semicolons between them:
 //   emit ANTENNA FIRST TICKS, empty TICK, print WORD, sleep MILLISECONDS, check, exit CODE
+// If the line begins with a name and a colon, the command then stays until it's killed.
 pub fn fake_shell(_program: Str) -> u8 {
   [_, line] = Env.args() else panic("expected -c and a line")
-  for step in "{line}".split(';') {
+  (first, rest) = "{line}".cut(':')
+  if rest is some(steps) { run_stubbornly(first, steps) } else { run_steps(first) }
+}
+
+// Logs how long it outlives SIGTERM.
+fn run_stubbornly(name: Str, steps: Str) -> u8 {
+  sockets.receive_signals([:term], signals => {
+    _ = run_steps(steps)
+    _ = signals.next()
+    for tenths in 1..600 {
+      if tasks.sleep(100ms) is not :woke { break }
+      io.print_error("{name} lasted {100ms * tenths}")
+    }
+  })
+
+  1
+}
+
+fn run_steps(steps: Str) -> u8 {
+  for step in steps.split(';') {
     ending = run_step(step.words().list()) catch _ { return 1 }
     if ending is some(code) { return code }
   }
