@@ -9,13 +9,10 @@ import ./feeds
 import ./frames { Frame }
 import ./outlets { Outlet }
 import ./plan { Plan }
-import ./processes { Process, Status }
+import ./processes { Process, Status, stop_time }
 
 // How long the readers get to exit by themselves, once the bands have finished.
 const reader_exit_time = 5s
-
-// How long a command gets between SIGTERM and SIGKILL.
-const stop_time = 2s
 
 // How often to try every pipe, if the system can't say which are ready.
 const poll_interval = 1ms
@@ -122,13 +119,15 @@ fn Exchange.pump(edit self) {
   while not tasks.is_canceled() {
     @send_frames()
     @drop_readers()
+    @kill_overdue()
     if @outlets.all(outlet => not outlet.process.is_running()) { return }
 
     // Patience is waited out in steps. One that takes far too long means that this program was
     // paused or busy, and a reader may have spent that time blocked on a full pipe.
     patience = @aligner.patience_left()
     step = max(patience / 4, last_step)
-    events = tasks.limit_waits(min(step, patience), () => @wait())
+    limit = min(min(step, patience), @time_to_next_kill() else forever)
+    events = tasks.limit_waits(limit, () => @wait())
     now = Clock.monotonic()
     @note_wait(min(now - checked, step * 2))
     checked = now
@@ -280,32 +279,48 @@ fn Exchange.wind_down(edit self, grace: Duration) {
 
   // A stuck band has kept the rest from their last frames, so they get a turn without it.
   if @outlets.any(outlet => outlet.is_busy()) {
-    @stop(:busy_bands)
+    for edit outlet in @outlets {
+      if outlet.is_busy() { outlet.process.ask_to_stop() }
+    }
+
+    @finish_stopping()
     tasks.limit_waits(grace, () => @pump())
   }
 }
 
 fn Exchange.end_commands(edit self) {
-  tasks.limit_waits(reader_exit_time, () => for edit inlet in @inlets { inlet.process.wait() })
-  @stop(:all)
+  tasks.limit_waits(reader_exit_time, () => {
+    @finish_stopping()
+    for edit inlet in @inlets { inlet.process.wait() }
+  })
+
+  @each_process(process => process.ask_to_stop())
+  @finish_stopping()
 }
 
-type Selection = all | busy_bands
+// Waits until every command that was asked to stop has ended, or has been killed.
+fn Exchange.finish_stopping(edit self) {
+  while @time_to_next_kill() is some(time) {
+    tasks.limit_waits(time, () => @each_process(process => {
+      if process.deadline() is not none { process.wait() }
+    }))
 
-fn Exchange.stop(edit self, selection: Selection) {
-  @each_process(selection, process => process.ask_to_stop())
-  tasks.limit_waits(stop_time, () => @each_process(selection, process => process.wait()))
-  @each_process(selection, process => process.kill())
+    @kill_overdue()
+  }
 }
 
-fn Exchange.each_process(edit self, selection: Selection, act: fn(edit Process)) {
-  if selection is :all {
-    for edit inlet in @inlets { act(edit inlet.process) }
-  }
+fn Exchange.kill_overdue(edit self) { @each_process(process => process.kill_if_overdue()) }
 
-  for edit outlet in @outlets {
-    if selection is :all or outlet.is_busy() { act(edit outlet.process) }
-  }
+fn Exchange.time_to_next_kill(self) -> Duration? {
+  deadlines = @inlets.filter_map(inlet => inlet.process.deadline())
+    + @outlets.filter_map(outlet => outlet.process.deadline())
+
+  deadlines.min().map(deadline => max(deadline - Clock.monotonic(), 0s))
+}
+
+fn Exchange.each_process(edit self, act: fn(edit Process)) {
+  for edit inlet in @inlets { act(edit inlet.process) }
+  for edit outlet in @outlets { act(edit outlet.process) }
 }
 
 fn Exchange.into_outcome(take self) -> Outcome {

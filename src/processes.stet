@@ -6,6 +6,9 @@ import tasks
 // How long the processes that an analysis leaves behind get to finish, as in `tee >(plot)`.
 const leftover_time = 10s
 
+// How long a command gets between SIGTERM and SIGKILL.
+pub const stop_time = 2s
+
 // A command is `stopped` if this program had asked it to end, whatever its exit code was then.
 pub type Status = running | exited(Int) | killed(Int) | stopped
 
@@ -25,7 +28,7 @@ pub data CannotStart { reason: LogLine }
 // Dropping a Process kills the command, and everything that it started.
 pub type Process {
   child: exec.Child,
-  is_asked_to_stop: Bool = false,
+  kill_at: MonotonicTime? = none,  // set once it has been asked to stop
   pub readonly status: Status = :running,
 }
   claim every pub method { @status == old @status or old @status is :running }
@@ -76,18 +79,24 @@ pub fn Process.wait(edit self) {
   if @is_running() { @record(exec.wait_for_end(@child)) }
 }
 
-// Sends SIGTERM without waiting.
+// Sends SIGTERM without waiting. Call `kill_if_overdue` at its `deadline`.
 pub fn Process.ask_to_stop(edit self) {
   if Exec.has_ended(@child) { @wait() }
-  if not @is_running() or @is_asked_to_stop { return }
-  @is_asked_to_stop = true
+  if not @is_running() or @kill_at is not none { return }
+  @kill_at = Clock.monotonic() + stop_time
 
-  // This fails only if there's nobody left to signal, or they can't be. `kill` has the last word.
+  // This fails only if there's nobody left to signal, or they can't be. SIGKILL has the last word.
   _ = Exec.signal(@child, :term, true)
 }
 
-pub fn Process.kill(edit self) {
-  if not @is_running() { return }
+// When it has to be killed, if it has been asked to stop and is still running.
+pub fn Process.deadline(self) -> MonotonicTime? {
+  if @is_running() { @kill_at } else { none }
+}
+
+pub fn Process.kill_if_overdue(edit self) {
+  deadline = @deadline() else return
+  if Clock.monotonic() < deadline { return }
   _ = exec.stop(@child, :kill, 0s)
   @status = :stopped
 }
@@ -96,7 +105,7 @@ fn Process.record(edit self, ending: exec.StopResult) {
   @status = match ending {
     :timed_out => :running
     :gone => panic("a command is only waited for while it's running")
-    _ if @is_asked_to_stop => :stopped
+    _ if @kill_at is not none => :stopped
     :exited(code) => :exited(code)
     :killed(signal) => :killed(signal)
   }
