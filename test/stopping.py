@@ -116,6 +116,17 @@ def a_stuck_band_does_not_cost_the_other_its_end():
     )
 
 
+def a_second_stuck_band_does_not_either():
+    # The narrow band's pipe fills only after the wide one has been stopped.
+    bands = [(16, f"tee good | {CHECK}"), (16, "sleep 300"), (1, "sleep 300")]
+    reader = f"{emit(0, 33, '--ticks 20000')}; touch sent; sleep 300"
+    process = start([reader], bands, "--grace 3s")
+    wait_until(lambda: has_bytes("good") and os.path.exists("sent"))
+    process.terminate()
+    _, report = finish(process, -signal.SIGTERM)
+    expect_lines(report, "b0 0-15 20 0 exited with 0")
+
+
 def a_kill_leaves_nothing_running():
     process = start(["sleep 300 & echo $! > left; wait"], [(1, CHECK)])
     wait_until(lambda: has_bytes("left"))
@@ -133,4 +144,5 @@ a_signal_ends_a_busy_run_without_loss()
 stubborn_commands_are_killed_after_the_grace()
 a_stubborn_reader_is_killed_while_the_run_goes_on()
 a_stuck_band_does_not_cost_the_other_its_end()
+a_second_stuck_band_does_not_either()
 a_kill_leaves_nothing_running()
