@@ -1,7 +1,7 @@
 // These tests run the real main on a simulated machine.
 import tasks
 import server/scenarios { CommandResult, read_file, run_command, start_command, write_file }
-import ./plan { Stamp }
+import ./plan { Antenna, Band, Stamp }
 import ./shell { fake_shell, plan_of }
 
 fn with_tool(scene: fn()) {
@@ -528,5 +528,25 @@ test "for whatever reason a reader is stopped, SIGKILL follows SIGTERM by 2 s" (
       expect process.stderr().contains("a{antenna} lasted 1.9s")
         and not process.stderr().contains("a{antenna} lasted 2.1s")
     }
+  })
+}
+
+test "after a signal, a healthy band gets every row, wherever the others get stuck" with scenarios {
+  var bands = List<Band>()
+  for band in 0..3 {
+    command = each("check", "sleep 9000000", "read 100000; sleep 9000000")
+    bands.push(Band { name: "b{band}", channels: 1, command })
+  }
+
+  antenna = Antenna { name: "a0", command: "emit 0 0 30000; sleep 9000000" }
+  with_tool(() => {
+    write_file("plan", json.encode(Plan { antennas: [antenna], bands }))
+    process = start_command("run plan --memory 4M --grace 1m")
+    _ = tasks.sleep(5s)
+    process.signal(:term)
+    expect process.wait_for_exit(4m) == 143
+    expect process.stdout().contains("30 frames, with data from tick 0 to 29999")
+    expect process.stdout().count("band got 30000 samples, 0 wrong")
+      == bands.count(band => band.command == "check")
   })
 }

@@ -27,7 +27,8 @@ pub fn plan_of(
 }
 
 // Runs a line of these steps, with semicolons between them:
-//   emit ANTENNA FIRST TICKS, empty TICK, print WORD, sleep MILLISECONDS, check, exit CODE
+//   emit ANTENNA FIRST TICKS, empty TICK, print WORD, sleep MILLISECONDS, read BYTES, check,
+//   exit CODE
 // If the line begins with a name and a colon, the command then stays until it's killed.
 pub fn fake_shell(_program: Str) -> u8 {
   [_, line] = Env.args() else panic("expected -c and a line")
@@ -76,6 +77,10 @@ fn run_step(words: [Str]) -> u8? {
     }
     ["print", word] => io.write_stdout(word)
     ["sleep", time] => if tasks.sleep(Duration.from_ms(number(time))) is not :woke { return 1 }
+    ["read", size] => {
+      var input = io.stdin()
+      _ = input.fill(number(size))
+    }
     ["check"] => {
       summary = demo.check()
       Console.print("band got {summary.present} samples, {summary.wrong} wrong")
