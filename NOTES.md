@@ -39,7 +39,7 @@ None.
 - A reader that this program stopped doesn't fail the run, unless its stream was broken.
 - When a reader's shell exits, whatever it left running is killed. An analysis's leftovers get 10 s.
 - A reader that outlasts the bands gets 5 s to exit. SIGKILL always follows SIGTERM by 2 s.
-- When the grace runs out, the bands that are holding up a frame are stopped, and the rest get the
-  grace again. A second Ctrl-C ends the program at once, with no report.
+- Each time the grace runs out, the bands that are holding up a frame are stopped, and the rest get
+  the grace again. A second Ctrl-C ends the program at once, with no report.
 - Beyond 512 bytes, a name and its command count three times against `--memory`.
 - Coverage is rounded down, so 100.0% means that nothing is missing.

@@ -26,7 +26,9 @@ pub data Timing {
 }
 
 // The longest that a run goes on after it's canceled, with time to spare for its report.
-pub fn Timing.shutdown_time(self) -> Duration { (@grace + stop_time) * 2 + reader_exit_time + 30s }
+pub fn Timing.shutdown_time(self, plan: Plan) -> Duration {
+  (@grace + stop_time) * (plan.bands.size + 1) + reader_exit_time + 30s
+}
 
 pub data BandOutcome {
   status: Status,
@@ -277,8 +279,9 @@ fn Exchange.wind_down(edit self, grace: Duration) {
   @drop_readers()
   tasks.limit_waits(grace, () => @pump())
 
-  // A stuck band has kept the rest from their last frames, so they get a turn without it.
-  if @outlets.any(outlet => outlet.is_busy()) {
+  // A stuck band has kept the rest from their last frames, so they get a turn without it. Another
+  // may turn out to be stuck only then, when its pipe fills.
+  while @outlets.any(outlet => outlet.is_busy()) {
     for edit outlet in @outlets {
       if outlet.is_busy() { outlet.process.ask_to_stop() }
     }

@@ -66,7 +66,8 @@ fn run(file: cli.File, options: Options) -> u8 {
   }
 
   timing = exchange.Timing { patience: options.patience, grace: options.grace }
-  (exit_code, received) = sockets.until_signal([:int, :term, :hup], timing.shutdown_time(), () => {
+  shutdown_time = timing.shutdown_time(plan)
+  (exit_code, received) = sockets.until_signal([:int, :term, :hup], shutdown_time, () => {
     outcome = exchange.run(plan, chosen, timing) catch e {
       return io.report(1, "cornerturn: can't start the commands: {e.reason}")
     }
