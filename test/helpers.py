@@ -24,6 +24,8 @@ def start(readers, bands, options="", **plan):
     ]
     with open("plan.json", "w") as file:
         json.dump(plan, file)
+    if os.path.exists("report"):
+        os.remove("report")
     command = [PROGRAM, "run", "plan.json", "--report", "report", *options.split()]
     return subprocess.Popen(command, stdout=subprocess.PIPE, text=True)
 

@@ -77,6 +77,15 @@ def a_signal_ends_a_busy_run_without_loss():
         assert f" {accepted * width} samples present" in printed, (printed, report)
 
 
+def a_signal_during_the_start_still_gets_a_report():
+    process = start(["sleep 300"] * 200, [(1, f"touch starting; {CHECK}")])
+    wait_until(lambda: os.path.exists("starting"))
+    process.terminate()
+    printed, report = finish(process, -signal.SIGTERM)
+    assert printed == "0 frames: 0 samples present, 0 missing, 0 wrong\n", printed
+    expect_lines(report, "no samples were accepted", "b0 0-0 0 0 exited with 0")
+
+
 def stubborn_commands_are_killed_after_the_grace():
     stubborn = "trap '' TERM; sleep 300 & echo $! > {}; wait"
     reader = f"{emit(0, 2, '--ticks 20')}; {stubborn.format('reader')}"
@@ -141,6 +150,7 @@ a_reader_that_ends_badly_fails_the_run()
 what_an_analysis_leaves_running_gets_to_finish()
 a_dead_band_stops_an_endless_run()
 a_signal_ends_a_busy_run_without_loss()
+a_signal_during_the_start_still_gets_a_report()
 stubborn_commands_are_killed_after_the_grace()
 a_stubborn_reader_is_killed_while_the_run_goes_on()
 a_stuck_band_does_not_cost_the_other_its_end()
