@@ -550,3 +550,18 @@ test "after a signal, a healthy band gets every row, wherever the others get stu
       == bands.count(band => band.command == "check")
   })
 }
+
+test "a signal at any moment after a band's start gives it an end, and a report" with scenarios {
+  with_tool(() => {
+    readers: List<Str> = ["emit 0 0 20", "sleep 10; emit 1 0 20", "emit 2 5 20"]
+    write_file("plan", plan_of(readers, low: "print started; check"))
+    process = start_command("run plan --max-frame-ticks 8")
+    _ = tasks.sleep(1ms * each(0..60))
+    has_started = process.stdout().contains("started")
+    process.signal(:term)
+    expect process.wait_for_exit(1s) is not none
+    if has_started {
+      expect process.stdout().count(" 0 wrong") == 2 and process.stdout().contains("\na1    a2 ")
+    }
+  })
+}
