@@ -79,7 +79,8 @@ spec fn is_up_to_date(outlet: Outlet, aligner: Aligner) -> Bool {
 pub fn run(plan: Plan, budget: Budget, timing: Timing) -> Outcome {
   claim never uses Net.write except [Outlet.write]
 
-  var exchange = Exchange.start(plan, budget, timing.patience)
+  // A start that was canceled halfway would kill the bands, and leave nothing to report.
+  var exchange = tasks.uncanceled(forever, () => Exchange.start(plan, budget, timing.patience))
   exchange.pump()
   is_canceled = tasks.is_canceled()
   tasks.uncanceled(forever, () => {
