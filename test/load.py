@@ -1,5 +1,6 @@
 #!/usr/bin/env python3
 """Large runs, in which the program has to stay within its memory."""
+import os
 import struct
 import sys
 import time
@@ -49,6 +50,14 @@ def gigabytes_of_buffers():
         expect_lines(report, f"a0 a{antennas - 1} {ticks} 100.0%")
 
 
+def more_memory_than_the_machine_has():
+    """Each buffer would fit by itself, so the kernel grants them all."""
+    total = os.sysconf("SC_PHYS_PAGES") * os.sysconf("SC_PAGE_SIZE")
+    process = start(["touch started"] * 16, [(1, CHECK)], f"--memory {total + MEGABYTE}")
+    assert process.wait(timeout=60) == 102 and not os.path.exists("started")
+
+
+more_memory_than_the_machine_has()
 a_slow_band_and_a_late_reader()
 many_pipes()
 a_block_far_larger_than_memory()
