@@ -6,6 +6,7 @@ import settings
 import sockets
 import system
 import tasks
+import unix
 import ./budget { Budget, Shape }
 import ./demo
 import ./exchange
@@ -59,6 +60,13 @@ fn is_same_file(a: cli.File, b: cli.File) -> Bool {
 }
 
 fn run(file: cli.File, options: Options) -> u8 {
+  // No command is started on a machine that says it has less than --memory.
+  claim before exchange.run {
+    last Machine.memory returned answer
+      and (answer is not :ok(machine)
+        or (parse_memory(options.memory) is some(memory) and memory <= machine.total))
+  }
+
   plan = read_plan(file)
   chosen = choose_budget(plan, options)
   if options.report is some(saved) and is_same_file(saved, file) {
