@@ -41,5 +41,7 @@ None.
 - A reader that outlasts the bands gets 5 s to exit. SIGKILL always follows SIGTERM by 2 s.
 - Each time the grace runs out, the bands that are holding up a frame are stopped, and the rest get
   the grace again. A second Ctrl-C ends the program at once, with no report.
+- A run compares `--memory` with all of the machine's memory, or its container's limit, and not with
+  what's free. Swap doesn't count, and `describe` doesn't compare.
 - Beyond 512 bytes, a name and its command count three times against `--memory`.
 - Coverage is rounded down, so 100.0% means that nothing is missing.

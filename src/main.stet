@@ -46,10 +46,13 @@ fn read_plan(file: cli.File) -> Plan {
 
 fn parse_memory(text: Str) -> Size? { Size.of(try settings.SizeBase.binary.parse_size(text)) }
 
-fn choose_budget(plan: Plan, options: Options) -> Budget {
-  memory = parse_memory(options.memory)
+fn allowed_memory(options: Options) -> Size {
+  parse_memory(options.memory)
     else fail Unusable { message: "--memory has to be a size, such as 512K or 2G" }
+}
 
+fn choose_budget(plan: Plan, options: Options) -> Budget {
+  memory = allowed_memory(options)
   budget.choose(Shape.of(plan), memory, options.max_frame_ticks) catch e {
     fail Unusable { message: "this plan needs --memory of at least {e.needed} bytes" }
   }
@@ -71,6 +74,11 @@ fn run(file: cli.File, options: Options) -> u8 {
   chosen = choose_budget(plan, options)
   if options.report is some(saved) and is_same_file(saved, file) {
     fail Unusable { message: "--report would overwrite the plan" }
+  }
+
+  // Linux grants buffers that it can't fill, so a shortage would only show in mid-observation.
+  if Machine.memory() is :ok(machine) and machine.total < allowed_memory(options) {
+    return io.report(102, "cornerturn: --memory is more than this machine's {machine.total} bytes")
   }
 
   timing = exchange.Timing { patience: options.patience, grace: options.grace }

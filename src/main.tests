@@ -49,6 +49,16 @@ test "memory that is too small, or isn't a size, exits with 2" with scenarios {
   })
 }
 
+test "a plan for a larger machine can be described, but not run" with scenarios {
+  with_tool(() => {
+    expect run_command("describe plan --memory 17G").exit_code == 0
+    expect run_command("run plan --memory 17G") == CommandResult {
+      exit_code: 102,
+      stderr: "cornerturn: --memory is more than this machine's {16 << 30} bytes\n",
+    }
+  })
+}
+
 test "a plan that is missing or wrong exits with 2" with scenarios {
   with_tool(() => {
     expect run_command("describe x")
