@@ -1,0 +1,50 @@
+#!/usr/bin/env python3
+"""However much text a plan has, a run with the least --memory that it allows keeps the promise."""
+import json
+import re
+import subprocess
+import sys
+import time
+
+sys.dont_write_bytecode = True
+from helpers import MEGABYTE, PROGRAM, peak_memory, promised_memory
+
+broken = []
+
+
+def least_memory():
+    command = [PROGRAM, "describe", "plan.json", "--memory", "1"]
+    refusal = subprocess.run(command, capture_output=True, text=True).stderr
+    return int(re.search(r"at least (\d+) bytes", refusal)[1])
+
+
+def run(case, antennas, bands):
+    plan = {
+        "antennas": [{"name": name, "command": "true"} for name in antennas],
+        "bands": [{"name": name, "channels": 1, "command": "cat"} for name in bands],
+    }
+    with open("plan.json", "w") as file:
+        json.dump(plan, file)
+    memory = least_memory()
+    promised = promised_memory(memory / MEGABYTE, len(antennas) + len(bands))
+
+    # The report is printed, is saved, or can't be saved.
+    for options, exit_code in [([], 0), (["--report", "report"], 0), (["--report", "no/file"], 3)]:
+        command = [PROGRAM, "run", "plan.json", "--memory", str(memory), *options]
+        process = subprocess.Popen(command, stdout=subprocess.DEVNULL, stderr=subprocess.DEVNULL)
+        peak = 0
+        while process.poll() is None:
+            peak = max(peak, peak_memory(process))
+            time.sleep(0.001)
+        assert process.returncode == exit_code, (case, options, process.returncode)
+        if peak > promised:
+            broken.append(f"{case} {options}: {(peak - promised) / MEGABYTE:.1f}M too much")
+
+
+def names(count, size=1):
+    return [str(i).ljust(size, "x") for i in range(count)]
+
+
+run("one long antenna name", names(20) + names(1, 300_000), names(1))
+
+assert not broken, "\n".join(broken)
