@@ -18,13 +18,13 @@ def least_memory():
     return int(re.search(r"at least (\d+) bytes", refusal)[1])
 
 
-def run(case, antennas, bands):
+def run(case, antennas, bands, comment="", indent=None):
     plan = {
-        "antennas": [{"name": name, "command": "true"} for name in antennas],
+        "antennas": [{"name": name, "command": f"true #{comment}"} for name in antennas],
         "bands": [{"name": name, "channels": 1, "command": "cat"} for name in bands],
     }
     with open("plan.json", "w") as file:
-        json.dump(plan, file)
+        json.dump(plan, file, indent=indent)
     memory = least_memory()
     promised = promised_memory(memory / MEGABYTE, len(antennas) + len(bands))
 
@@ -46,5 +46,11 @@ def names(count, size=1):
 
 
 run("one long antenna name", names(20) + names(1, 300_000), names(1))
+run("one long band name", names(1), names(100) + names(1, 100_000))
+run("two huge antenna names", names(2, 5_000_000), names(1))
+run("a huge band name", names(1), names(1, 5_000_000))
+run("many long names", names(1), names(100, 100_000))
+run("escapes", names(100), names(1), comment="\1" * 100_000)
+run("white space", names(2), names(1), indent=500_000)
 
 assert not broken, "\n".join(broken)
