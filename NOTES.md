@@ -43,5 +43,7 @@ None.
   the grace again. A second Ctrl-C ends the program at once, with no report.
 - A run compares `--memory` with all of the machine's memory, or its container's limit, and not with
   what's free. Swap doesn't count, and `describe` doesn't compare.
-- Beyond 512 bytes, a name and its command count three times against `--memory`.
+- Beyond 512 bytes, a name and its command count three times against `--memory`, and the longest
+  name eight times for each command. A plan's white space and escapes count once, beyond 512 bytes
+  for each command.
 - Coverage is rounded down, so 100.0% means that nothing is missing.

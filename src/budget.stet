@@ -20,23 +20,41 @@ const free_text_bytes = 512
 // The plan's file, the plan that's read from it, and the exchange's own.
 const plan_copies = 3
 
+// The report's cells, its table as that grows, and what's made of it on the way out. This was
+// measured, and test/plan_text.py checks it.
+const report_copies = 8
+
 pub data Shape {
   antennas: Count,
   channels: Count,
   band_widths: List<Count>,
-  extra_text_bytes: Size = 0,  // of the plan, beyond what's free
+  text_memory: TextMemory = 0,
 }
 
-pub fn Shape.of(plan: Plan) -> Shape {
-  text_sizes = plan.antennas.map(antenna => antenna.name.size + antenna.command.size)
-    + plan.bands.map(band => band.name.size + band.command.size)
+type TextMemory = i128 where it >= 0
 
+pub fn Shape.of(plan: Plan, file_bytes: Size = 0) -> Shape {
   Shape {
     antennas: plan.antennas.size,
     channels: plan.channels(),
     band_widths: plan.bands.map(band => band.channels),
-    extra_text_bytes: text_sizes.sum(size => max(size - free_text_bytes, 0)),
+    text_memory: text_memory(plan, file_bytes),
   }
+}
+
+// What the plan's text takes, beyond what's free.
+fn text_memory(plan: Plan, file_bytes: Size) -> TextMemory {
+  names = plan.antennas.map(antenna => antenna.name.size) + plan.bands.map(band => band.name.size)
+  texts = plan.antennas.map(antenna => antenna.name.size + antenna.command.size)
+    + plan.bands.map(band => band.name.size + band.command.size)
+
+  long_text = texts.sum(size => max(size - free_text_bytes, 0))
+  spaces_and_escapes = max(file_bytes - texts.sum(size => size + free_text_bytes), 0)
+
+  // The report pads every name to the longest.
+  widest = names.max() else panic("a plan has an antenna")
+  report = i128(names.size) * max(widest - free_text_bytes, 0)
+  report_copies * report + plan_copies * long_text + spaces_and_escapes
 }
 
 pub data Budget {
@@ -70,11 +88,7 @@ fn Shape.lane_bytes(self, ticks: Count) -> i128 {
 fn Shape.working_bytes(self, ticks: Count) -> i128 {
   filling = @antennas * @lane_bytes(ticks)
   sending = @band_widths.sum(width => footprint(frames.frame_bytes(@antennas, width, ticks)))
-  filling
-    + sending
-    + coverage.memory_needed(@antennas)
-    + read_bytes
-    + plan_copies * @extra_text_bytes
+  filling + sending + coverage.memory_needed(@antennas) + read_bytes + @text_memory
 }
 
 // The least memory in which frames can have this many ticks, with a frame of read-ahead.

@@ -39,9 +39,14 @@ Options is cli.Cli { memory as "--memory SIZE" }
 // Nothing was started, because of the plan or the options.
 data Unusable { message: Text }
 
-fn read_plan(file: cli.File) -> Plan {
+fn read_plan(file: cli.File, options: Options) -> (Plan, Budget) {
   contents = io.read(file.path()) catch e { fail Unusable { message: "{e.unquoted()}" } }
-  json.decode_strict<Plan>(contents) catch e { fail Unusable { message: "{file.text()}: {e}" } }
+  plan = json.decode_strict<Plan>(contents) catch e {
+    fail Unusable { message: "{file.text()}: {e}" }
+  }
+
+  chosen = choose_budget(Shape.of(plan, contents.size), options)
+  (plan, chosen)
 }
 
 fn parse_memory(text: Str) -> Size? { Size.of(try settings.SizeBase.binary.parse_size(text)) }
@@ -51,9 +56,9 @@ fn allowed_memory(options: Options) -> Size {
     else fail Unusable { message: "--memory has to be a size, such as 512K or 2G" }
 }
 
-fn choose_budget(plan: Plan, options: Options) -> Budget {
+fn choose_budget(shape: Shape, options: Options) -> Budget {
   memory = allowed_memory(options)
-  budget.choose(Shape.of(plan), memory, options.max_frame_ticks) catch e {
+  budget.choose(shape, memory, options.max_frame_ticks) catch e {
     fail Unusable { message: "this plan needs --memory of at least {e.needed} bytes" }
   }
 }
@@ -70,8 +75,7 @@ fn run(file: cli.File, options: Options) -> u8 {
         or (parse_memory(options.memory) is some(memory) and memory <= machine.total))
   }
 
-  plan = read_plan(file)
-  chosen = choose_budget(plan, options)
+  (plan, chosen) = read_plan(file, options)
   if options.report is some(saved) and is_same_file(saved, file) {
     fail Unusable { message: "--report would overwrite the plan" }
   }
@@ -111,8 +115,7 @@ fn publish(plan: Plan, outcome: exchange.Outcome, file: Path?) -> u8 {
 }
 
 fn describe(file: cli.File, options: Options) -> u8 {
-  plan = read_plan(file)
-  Budget { frame_ticks, read_ahead } = choose_budget(plan, options)
+  (plan, Budget { frame_ticks, read_ahead }) = read_plan(file, options)
   Console.print("antennas: {plan.antennas.size}, each with {read_ahead} bytes of read-ahead")
   Console.print("ticks in a frame: {frame_ticks}")
   for index, channels in plan.band_channels() {
