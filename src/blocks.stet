@@ -107,21 +107,25 @@ pub fn Decoder.add(edit self, bytes: [u8]) {
 // How many whole rows of the current block have arrived, and haven't been handed out.
 pub fn Decoder.rows_ready(self) -> Size { min(@block_end - @tick, @unread().size / @row_bytes()) }
 
+pub spec fn Decoder.is_at_bad_header(self) -> Bool {
+  bytes = @unread()
+  @tick == @block_end
+    and bytes.size >= 20
+    and (not bytes.starts_with("ANTB")
+      or little_endian(bytes[4..8]) != @channels
+      or little_endian(bytes[8..16]) > 1 << 62)
+}
+
 // Reads a header if one is due, and otherwise says how many whole rows have arrived.
 pub fn Decoder.next(edit self) -> Next {
   spec before = old self
-  spec bytes = before.unread()
   claim @stream == before.stream and @taken == before.taken
   claim never fails :cut_short
   claim if succeeds { (result is :needs_input) == before.is_used_up() }
 
   // Only a bad header is refused, and every bad one is.
-  claim fails
-    == (before.tick == before.block_end
-      and bytes.size >= 20
-      and (not bytes.starts_with("ANTB")
-        or little_endian(bytes[4..8]) != @channels
-        or little_endian(bytes[8..16]) > 1 << 62))
+  claim fails == before.is_at_bad_header()
+  claim if fails { @is_at_bad_header() }
 
   if @tick < @block_end {
     count = @rows_ready()

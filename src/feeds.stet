@@ -84,6 +84,15 @@ pub type Feed {
   claim every row in @accepted_rows { @decoder.taken.has(row) and @window.has(row.tick) }
   claim if @state is :ended | :broken(:cut_short) { @decoder.is_used_up() }
 
+  // A good stream is never called broken.
+  claim if @state is :broken(problem) {
+    if problem is :cut_short {
+      not @decoder.is_between_blocks()
+    } else {
+      @decoder.is_at_bad_header()
+    }
+  }
+
 // All the bytes that its reader has sent.
 pub spec fn Feed.stream(self) -> [u8] { @decoder.stream }
 
@@ -198,6 +207,15 @@ pub spec fn Feed.has_filled(
       or (before.reached < first_tick and not before.needs_input()))
 }
 
+// Half a block counts against a reader just when it was the reader that ended the stream.
+spec fn Feed.has_true_ending(self, before: State) -> Bool {
+  match @state {
+    :broken(:cut_short) => before is :draining | :broken(:cut_short)
+    :ended => before is not :draining or @decoder.is_between_blocks()
+    else => true
+  }
+}
+
 // Takes every row that has arrived and doesn't belong to a later frame.
 pub fn Feed.fill(edit self, frame: Span, edit lane: Lane) {
   proved require @can_fill(frame, lane)
@@ -205,6 +223,7 @@ pub fn Feed.fill(edit self, frame: Span, edit lane: Lane) {
   claim @has_filled(old self, frame.first, lane, old lane)
   claim if (old self).is_over() { identical(self, old self) and lane == old lane }
   claim if (old self).needs_input() and old @state is not :open { @is_over() and lane == old lane }
+  claim @has_true_ending(old @state)
 
   while not @is_over() {
     invariant @can_fill(frame, lane) and @has_filled(old self, frame.first, lane, old lane)
