@@ -7,6 +7,7 @@ import time
 
 sys.dont_write_bytecode = True
 from helpers import CHECK, MEGABYTE, emit, expect_lines, finish, peak_memory, promised_memory, start
+from helpers import wait_until
 
 
 def run(readers, bands, megabytes):
@@ -26,6 +27,20 @@ def a_slow_band_and_a_late_reader():
     readers[0] = f"sleep 1; {readers[0]}"
     printed, _ = run(readers, [(64, CHECK)] * 7 + [(64, f"sleep 2; {CHECK}")], 32)
     assert printed.count(f" {16 * 16000 * 64} samples present") == 8, printed
+
+
+def a_reader_writes_ahead_of_a_stalled_band():
+    """It gets 4M ahead, which fits in its memory, but not the 20M that doesn't."""
+    first, rest = emit(0, 1, "--ticks 500000"), emit(0, 1, "--first 500000 --ticks 2000000")
+    band = f"until [ -e resumed ]; do sleep 0.05; done; {CHECK}"
+    process = start([f"{first}; touch ahead; {rest}; touch ended"], [(1, band)], "--memory 8M")
+    try:
+        wait_until(lambda: os.path.exists("ahead"))
+        time.sleep(1)
+        assert not os.path.exists("ended")
+    finally:
+        open("resumed", "w").close()
+    assert " 2500000 samples present" in finish(process, 0)[0]
 
 
 def many_pipes():
@@ -59,6 +74,7 @@ def more_memory_than_the_machine_has():
 
 more_memory_than_the_machine_has()
 a_slow_band_and_a_late_reader()
+a_reader_writes_ahead_of_a_stalled_band()
 many_pipes()
 a_block_far_larger_than_memory()
 gigabytes_of_buffers()
