@@ -1,7 +1,22 @@
 # Notes
 
 ## Open questions about the spec
-None.
+- **Does rule 8 cover a frame that's only delayed?** An antenna with no rows can hold a frame back,
+  by empty blocks that creep forward. A reader that is silent for `--patience` twice during that
+  frame then loses the frames that have queued up behind it, which it might otherwise have made.
+  Another antenna's rows are waiting all that time, so this keeps README.md's rule. The alternative
+  is that empty blocks don't restore patience, which would leave behind a reader in a dropout that
+  lags the others by more than `--patience`.
+- **Should `--memory` count the processes that track the commands?** Each command has one, of about
+  250K, so that nothing it starts is left running. They're outside README.md's bound, but a limit on
+  the whole machine sees them: 70M for 256 antennas and 16 bands. Counting them would put such a
+  plan over the default `--memory`.
+- **Should a run fail if an analysis's leftovers are killed?** With `tee >(plot)`, a plot that needs
+  over 10 s more is cut short. A line on standard error says so, without naming the band, but the
+  report says "exited with 0" and the exit code is 0.
+- **Has an analysis died if it closes its input but keeps running?** It counts as one that hangs,
+  and holds the run until it exits or a signal comes. The alternative is to stop the run. That means
+  giving up the program's own end of the pipe, which is how it counts unread frames.
 
 ## Rules that must always hold
 1. Every accepted sample goes to exactly one band, under its own antenna, time and channel.

@@ -49,7 +49,7 @@ all. `from` and `until` are optional, and limit the run to those ticks, not incl
 
 | Option | Default | Meaning |
 |-|-|-|
-| `--memory` | 64M | The most that the buffers take, with their rounding to whole pages, and the text of any very long commands. The program adds up to 5M, and 12K for each command. The commands' own memory and the kernel's pipes aren't counted. |
+| `--memory` | 64M | The most that the buffers take, with their rounding to whole pages, and any very long text in the plan. The program's process adds up to 5M, and 12K for each command. The commands' own memory and the kernel's pipes aren't counted. Nor is the process that tracks each command, which takes about 250K. |
 | `--max-frame-ticks` | 1024 | Frames are this long, or as long as fits. Spare memory lets the readers write ahead. |
 | `--patience` | 5s | How long a silent reader may hold the others up. Frames then go without it until it's back. Keep it above the time between a reader's blocks, and make it long to replay files. |
 | `--grace` | 30s | After SIGINT, SIGTERM or SIGHUP the readers are stopped, and the bands get this long to finish what had been read. |
@@ -95,7 +95,7 @@ by itself it never starts anybody's patience.
 
 Antennas are in the plan's order. Where `present` is 0 and not 1, the samples' bytes are all 0xff,
 which is NaN. A frame with no antenna at all isn't sent, and the next one counts its ticks as
-skipped.
+skipped. The first frame's `skipped` is 0, however long after `from` it starts.
 
 ## What's proved, and what's tested
 
@@ -104,7 +104,8 @@ band's pipe. They're about calls that return, so they don't rule out a panic or 
 
 **Proved of the rows:**
 - However a stream is cut up, each row gets the tick that its block's header gives it. A header is
-  refused just when its magic, its channels or its time stamp is wrong.
+  refused just when its magic, its channels or its time stamp is wrong. Otherwise a stream is broken
+  just when its reader ends it in the middle of a block.
 - A row is accepted just when it's new, within `from` and `until`, and in the frame being filled. A
   refused one is counted as early, late or repeated, whichever it is. If a stream is read to its
   end, its counts add up to its whole rows.
@@ -126,6 +127,8 @@ this frame, or has reached `until` with a row accepted.
 - A wait is charged, in full, to just those readers that another antenna is waiting for: they're
   open, haven't passed the frame, have no whole row ready and have patience left. Such a reader has
   room for more input, and gets one last look when its patience runs out.
+- One turn of the event loop charges at most half of the patience that's left, or 10 ms, however
+  long the program was paused.
 - A reader gets all its patience back when its time moves on to beyond `from`.
 - Asked for a frame, the aligner does nothing if nobody is waiting, or if there's such a reader.
   Otherwise it sends the frame if that has a row. It never leaves an antenna waiting for any other
@@ -143,14 +146,16 @@ this frame, or has reached `until` with a row accepted.
   every accepted row. The exit code for a report is 0 or 1 by that, or 3 if it can't be written.
 
 **Proved of memory:** by the program's own count of its buffers, the frame fits `--memory`, and is
-the longest that does up to `--max-frame-ticks`.
+the longest that does up to `--max-frame-ticks`. No run starts on a machine that says it has less
+than `--memory`.
 
 **Only tested:**
 - The event loop: that it reads each pipe and passes the bytes on under the right antenna, times the
   waits, keeps asking for frames and writing them, and ends. So it's only tested that a real run
-  goes on `--patience` after a reader falls silent, and that a slow band costs no rows.
-- That over a whole run, an antenna with no accepted row costs the others nothing. The proofs above
-  are about each step.
+  goes on `--patience` after a reader falls silent, that a slow band or a pause of the program costs
+  a healthy reader no rows, and that the program is idle while nothing moves.
+- That over a whole run, a row is only lost to an antenna that has rows. The proofs above are about
+  each step, and NOTES.md has an open question on this.
 - That each band's pipe leads to its own command, how many frames a band read, how each command
   ended, and everything else to do with processes and signals.
 - The report's layout: its first line, the bands' table, the columns of refused rows, and that each
