@@ -1,22 +1,7 @@
 # Notes
 
 ## Open questions about the spec
-- **Does rule 8 cover a frame that's only delayed?** An antenna with no rows can hold a frame back,
-  by empty blocks that creep forward. A reader that is silent for `--patience` twice during that
-  frame then loses the frames that have queued up behind it, which it might otherwise have made.
-  Another antenna's rows are waiting all that time, so this keeps README.md's rule. The alternative
-  is that empty blocks don't restore patience, which would leave behind a reader in a dropout that
-  lags the others by more than `--patience`.
-- **Should `--memory` count the processes that track the commands?** Each command has one, of about
-  250K, so that nothing it starts is left running. They're outside README.md's bound, but a limit on
-  the whole machine sees them: 70M for 256 antennas and 16 bands. Counting them would put such a
-  plan over the default `--memory`.
-- **Should a run fail if an analysis's leftovers are killed?** With `tee >(plot)`, a plot that needs
-  over 10 s more is cut short. A line on standard error says so, without naming the band, but the
-  report says "exited with 0" and the exit code is 0.
-- **Has an analysis died if it closes its input but keeps running?** It counts as one that hangs,
-  and holds the run until it exits or a signal comes. The alternative is to stop the run. That means
-  giving up the program's own end of the pipe, which is how it counts unread frames.
+None.
 
 ## Rules that must always hold
 1. Every accepted sample goes to exactly one band, under its own antenna, time and channel.
@@ -28,7 +13,11 @@
 6. One dead or silent antenna doesn't stop the others.
 7. The coverage table counts just the ticks at which both antennas of a pair were present.
 8. An antenna that never has a row accepted never gets another's rows refused, or another's reader
-   stopped, whatever it sends.
+   stopped, whatever it sends. This doesn't cover a frame that it only delays while another
+   antenna's rows are waiting.
+9. A run in which this program killed any part of an analysis is never a success, and its report
+   shows which band.
+10. Nothing that a command started is still running when the program has ended.
 
 ## Other rules
 - Frames start at `from` plus a multiple of the frame's length, and the last one is padded.
@@ -36,6 +25,8 @@
 - When an analysis dies, its samples would have nowhere to go, so the run stops.
 - A slow command never costs data. It slows the whole exchange, and only a reader that has gone
   silent is left behind. So an analysis that hangs holds the run until the operator sends a signal.
+- An analysis that closes its input but keeps running counts as one that hangs. Its unread frames
+  are lost, and fail the run.
 - Time stamps are trusted, since a tick has no fixed length. A reader whose clock is far behind
   holds the others up, and one that jumps far ahead loses its later rows. A plan's `from` and
   `until` limit the harm to the other antennas.
@@ -46,7 +37,8 @@
 - Time spent waiting for a slow band is never held against a reader that has data ready.
 - A pause of this program, as by Ctrl-Z, costs a reader at most half of the patience that it had
   left, or its last 10 ms.
-- Late rows and empty blocks show that a reader is alive. Repeated and early rows don't.
+- Late rows and empty blocks show that a reader is alive, and restore its patience. Repeated and
+  early rows don't.
 - A reader that sends a bad header is stopped, and isn't restarted. The whole rows of a block that
   was cut short are kept.
 - Without `until`, a run lasts as long as any reader's output is open, even a silent one's.
@@ -56,6 +48,7 @@
 - A reader that outlasts the bands gets 5 s to exit. SIGKILL always follows SIGTERM by 2 s.
 - Each time the grace runs out, the bands that are holding up a frame are stopped, and the rest get
   the grace again. A second Ctrl-C ends the program at once, with no report.
+- `--memory` doesn't count the processes that track the commands.
 - A run compares `--memory` with all of the machine's memory, or its container's limit, and not with
   what's free. Swap doesn't count, and `describe` doesn't compare.
 - Beyond 512 bytes, a name and its command count three times against `--memory`, and the longest

@@ -49,7 +49,7 @@ all. `from` and `until` are optional, and limit the run to those ticks, not incl
 
 | Option | Default | Meaning |
 |-|-|-|
-| `--memory` | 64M | The most that the buffers take, with their rounding to whole pages, and any very long text in the plan. The program's process adds up to 5M, and 12K for each command. The commands' own memory and the kernel's pipes aren't counted. Nor is the process that tracks each command, which takes about 250K. |
+| `--memory` | 64M | The most that the buffers take, with their rounding to whole pages, and any very long text in the plan. The program's process adds up to 5M, and 12K for each command. For what isn't counted, see "A limit on the whole machine". |
 | `--max-frame-ticks` | 1024 | Frames are this long, or as long as fits. Spare memory lets the readers write ahead. |
 | `--patience` | 5s | How long a silent reader may hold the others up. Frames then go without it until it's back. Keep it above the time between a reader's blocks, and make it long to replay files. |
 | `--grace` | 30s | After SIGINT, SIGTERM or SIGHUP the readers are stopped, and the bands get this long to finish what had been read. |
@@ -60,6 +60,23 @@ get a proper end. The exit code is 0 for a good run, even with dropouts, 1 if a 
 stream was broken or a band left frames unread, 2 for a bad plan or option, 3 if the report
 couldn't be written, and 102 if the machine doesn't have `--memory`. After a signal, the program
 reports and then ends by that signal.
+
+## A limit on the whole machine
+
+`--memory` doesn't count the commands, the processes that track them, or the kernel's pipes. For a
+limit on the whole machine or a container, add up:
+
+| Part | Takes | For 256 antennas and 16 bands |
+|-|-|-|
+| The buffers | `--memory` | 64M by default |
+| The rest of the program's process | 5M, and 12K for each command | 9M |
+| The processes that track the commands | about 250K for each command | 67M |
+| The pipes | 64K for each command, unless it enlarges its own | 17M |
+| The commands themselves | whatever they need | |
+
+The bound and these figures were measured on x86-64, with 4K pages and 2M transparent huge pages set
+to `madvise`. They may not hold with other settings, so run test/memory.py there, by
+`stet test --scripts --only memory`.
 
 ## Silent readers and wrong clocks
 
@@ -72,6 +89,9 @@ The stamps can't always tell whose clock is right, so this rule has limits:
 - A wrong clock that lands inside the observation is believed. Its rows are accepted, and can get
   the others' rows refused as late, or their readers stopped.
 - If nobody with an accepted row reaches `until`, a silent reader keeps the run open.
+- Empty blocks that move forward restore patience, so an antenna with no rows can delay a frame
+  while another antenna's rows are waiting. A reader that is silent for `--patience` during that
+  delay can lose the frames that queued up behind it, which it might otherwise have made.
 
 ## The streams
 
@@ -155,7 +175,7 @@ than `--memory`.
   goes on `--patience` after a reader falls silent, that a slow band or a pause of the program costs
   a healthy reader no rows, and that the program is idle while nothing moves.
 - That over a whole run, a row is only lost to an antenna that has rows. The proofs above are about
-  each step, and NOTES.md has an open question on this.
+  each step, and an antenna with no rows can still delay a frame.
 - That each band's pipe leads to its own command, how many frames a band read, how each command
   ended, and everything else to do with processes and signals.
 - The report's layout: its first line, the bands' table, the columns of refused rows, and that each

@@ -38,6 +38,12 @@ def a_frame_that_lacks_one_byte_is_lost():
         expect_lines(report, f"b0 0-0 {counts} exited with 0")
 
 
+def a_band_that_closes_its_input_counts_as_one_that_hangs():
+    bands = [(1, CHECK), (1, "exec <&-; sleep 2")]
+    _, report = finish(start([emit(0, 2, "--ticks 20")], bands, "--max-frame-ticks 10"), 1)
+    expect_lines(report, "b0 0-0 2 0 exited with 0", "b1 1-1 0 2 exited with 0")
+
+
 def a_reader_that_ends_badly_fails_the_run():
     for ending, status in [
         ("kill -KILL $$", "was killed by signal 9"),
@@ -146,6 +152,7 @@ def a_kill_leaves_nothing_running():
 
 frames_left_in_the_pipe_count_as_lost()
 a_frame_that_lacks_one_byte_is_lost()
+a_band_that_closes_its_input_counts_as_one_that_hangs()
 a_reader_that_ends_badly_fails_the_run()
 what_an_analysis_leaves_running_gets_to_finish()
 a_dead_band_stops_an_endless_run()
