@@ -44,7 +44,9 @@ None.
 - Without `until`, a run lasts as long as any reader's output is open, even a silent one's.
 - With `until`, a reader is stopped when its time gets there. Its later rows aren't counted.
 - A reader that this program stopped doesn't fail the run, unless its stream was broken.
-- When a reader's shell exits, whatever it left running is killed. An analysis's leftovers get 10 s.
+- When a reader's shell exits, whatever it left running is killed.
+- An analysis counts as running until its leftovers have gone. So if its shell dies in mid-run and
+  leaves some, they can hold the run for up to `--linger` before it stops.
 - A reader that outlasts the bands gets 5 s to exit. SIGKILL always follows SIGTERM by 2 s.
 - Each time the grace runs out, the bands that are holding up a frame are stopped, and the rest get
   the grace again. A second Ctrl-C ends the program at once, with no report.

@@ -53,6 +53,7 @@ all. `from` and `until` are optional, and limit the run to those ticks, not incl
 | `--max-frame-ticks` | 1024 | Frames are this long, or as long as fits. Spare memory lets the readers write ahead. |
 | `--patience` | 5s | How long a silent reader may hold the others up. Frames then go without it until it's back. Keep it above the time between a reader's blocks, and make it long to replay files. |
 | `--grace` | 30s | After SIGINT, SIGTERM or SIGHUP the readers are stopped, and the bands get this long to finish what had been read. |
+| `--linger` | 10s | How long an analysis's *leftovers* get to finish. They're the processes still running when its shell ends, such as the plot in `tee >(plot)`. The run goes on as soon as they've gone. After a signal, `--grace` limits this wait too. |
 | `--report` | | Saves the report in this file, in place of printing it. |
 
 A slow band slows the readers, and loses nothing. If a band dies, the run stops, and the other bands

@@ -23,6 +23,7 @@ const last_step = 5ms
 pub data Timing {
   patience: Duration,  // for a silent reader
   grace: Duration,     // for the bands to finish, once the run has been canceled
+  linger: Duration,    // for what an analysis's shell leaves running
 }
 
 // The longest that a run goes on after it's canceled, with time to spare for its report.
@@ -80,7 +81,7 @@ pub fn run(plan: Plan, budget: Budget, timing: Timing) -> Outcome {
   claim never uses Net.write except [Outlet.write]
 
   // A start that was canceled halfway would kill the bands, and leave nothing to report.
-  var exchange = tasks.uncanceled(forever, () => Exchange.start(plan, budget, timing.patience))
+  var exchange = tasks.uncanceled(forever, () => Exchange.start(plan, budget, timing))
   exchange.pump()
   is_canceled = tasks.is_canceled()
   tasks.uncanceled(forever, () => {
@@ -91,16 +92,16 @@ pub fn run(plan: Plan, budget: Budget, timing: Timing) -> Outcome {
   exchange.into_outcome()
 }
 
-fn Exchange.start(plan: Plan, chosen: Budget, patience: Duration) -> Exchange {
+fn Exchange.start(plan: Plan, chosen: Budget, timing: Timing) -> Exchange {
   // This takes most of the memory, so a machine that lacks it finds out before any command runs.
-  aligner = Aligner.new(Shape.of(plan), chosen, feeds.window_of(plan), patience)
+  aligner = Aligner.new(Shape.of(plan), chosen, feeds.window_of(plan), timing.patience)
 
   var outlets = List<Outlet>(), inlets = List<Inlet>(), chunk = List<u8>()
   for band, channels in plan.band_channels() {
     invariant every outlet in outlets { outlet.given == [] and not outlet.is_ended() }
 
     size = frames.frame_bytes(plan.antennas.size, channels.count(), chosen.frame_ticks)
-    outlets.push(Outlet.start(plan.bands[band].command, channels, Int(size)))
+    outlets.push(Outlet.start(plan.bands[band].command, channels, Int(size), timing.linger))
   }
 
   for antenna in plan.antennas {

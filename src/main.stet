@@ -28,11 +28,13 @@ data Options {
   max_frame_ticks: Count = 1024,  // the longest frame to use, if memory allows it
   patience: Patience = 5s,        // how long a silent reader may hold the others up
   grace: Grace = 30s,             // how long the bands get to finish after a signal
+  linger: Linger = 10s,           // how long what an analysis leaves running gets to finish
   report: cli.File?,              // where a run saves its report, in place of printing it
 }
 
 type Patience = Duration where it > 0s
 type Grace = Duration where it >= 0s
+type Linger = Duration where it >= 0s
 
 Options is cli.Cli { memory as "--memory SIZE" }
 
@@ -85,7 +87,12 @@ fn run(file: cli.File, options: Options) -> u8 {
     return io.report(102, "cornerturn: --memory is more than this machine's {machine.total} bytes")
   }
 
-  timing = exchange.Timing { patience: options.patience, grace: options.grace }
+  timing = exchange.Timing {
+    patience: options.patience,
+    grace: options.grace,
+    linger: options.linger,
+  }
+
   shutdown_time = timing.shutdown_time(plan)
   (exit_code, received) = sockets.until_signal([:int, :term, :hup], shutdown_time, () => {
     outcome = exchange.run(plan, chosen, timing) catch e {

@@ -49,6 +49,20 @@ test "memory that is too small, or isn't a size, exits with 2" with scenarios {
   })
 }
 
+test "--linger is a time of at least 0s, for both run and describe" with scenarios {
+  with_tool(() => {
+    action = each("run", "describe")
+    for time in ["0s", "1m"] {
+      expect run_command("{action} plan --linger {time}").exit_code == 0
+    }
+
+    for time in ["soon", "-1s"] {
+      refused = run_command("{action} plan --linger {time}")
+      expect refused.exit_code == 2 and refused.stdout == "" and refused.stderr.contains("--linger")
+    }
+  })
+}
+
 test "a plan for a larger machine can be described, but not run" with scenarios {
   with_tool(() => {
     expect run_command("describe plan --memory 17G").exit_code == 0

@@ -36,7 +36,7 @@ pub type Outlet {
 // Whether the end mark is in the pipe, or on its way there.
 pub spec fn Outlet.is_ended(self) -> Bool { @stage is not :streaming }
 
-pub fn Outlet.start(line: Str, channels: Channels, frame_bytes: Size) -> Outlet {
+pub fn Outlet.start(line: Str, channels: Channels, frame_bytes: Size, linger: Duration) -> Outlet {
   claim if succeeds {
     result.channels == channels and result.given == [] and not result.is_ended()
   }
@@ -48,7 +48,7 @@ pub fn Outlet.start(line: Str, channels: Channels, frame_bytes: Size) -> Outlet 
 
   var pending = List<u8>()
   pending.reserve(frame_bytes)
-  process = processes.start_analysis(line, read_end.id())
+  process = processes.start_analysis(line, read_end.id(), linger)
   Outlet { process, channels, frame_bytes, write_end, read_end, pending }
 }
 

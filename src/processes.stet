@@ -3,9 +3,6 @@ import exec
 import net
 import tasks
 
-// How long the processes that an analysis leaves behind get to finish, as in `tee >(plot)`.
-const leftover_time = 10s
-
 // How long a command gets between SIGTERM and SIGKILL.
 pub const stop_time = 2s
 
@@ -40,12 +37,14 @@ pub fn start_reader(line: Str) -> (Process, net.ConnId) {
   (process, pipe)
 }
 
-pub fn start_analysis(line: Str, input: net.ConnId) -> Process {
+// What its shell leaves running, as in `tee >(plot)`, gets `linger` to finish. The command counts
+// as running until that has gone too.
+pub fn start_analysis(line: Str, input: net.ConnId, linger: Duration) -> Process {
   start(line, exec.Start {
     input: :conn(input),
     output: :inherit,
     error: :inherit,
-    group: :tree(leftover_time),
+    group: :tree(linger),
     input_permit: exec.any_input(),
   })
 }

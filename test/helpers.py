@@ -15,7 +15,7 @@ def emit(antenna, channels, options):
     return f"{SELF} emit --antenna {antenna} --channels {channels} {options}"
 
 
-def start(readers, bands, options="", **plan):
+def start(readers, bands, options="", stderr=None, **plan):
     """Starts a run of antennas a0, a1 ... and bands b0, b1 ..., each a width and a command."""
     plan["antennas"] = [{"name": f"a{i}", "command": line} for i, line in enumerate(readers)]
     plan["bands"] = [
@@ -27,7 +27,7 @@ def start(readers, bands, options="", **plan):
     if os.path.exists("report"):
         os.remove("report")
     command = [PROGRAM, "run", "plan.json", "--report", "report", *options.split()]
-    return subprocess.Popen(command, stdout=subprocess.PIPE, text=True)
+    return subprocess.Popen(command, stdout=subprocess.PIPE, stderr=stderr, text=True)
 
 
 def finish(process, exit_code):
@@ -49,6 +49,15 @@ def wait_until(condition):
     while not condition():
         assert time.monotonic() < deadline, "timed out"
         time.sleep(0.02)
+
+
+def is_running(pid_file):
+    with open(pid_file) as file:
+        return os.path.exists(f"/proc/{int(file.read())}/exe")
+
+
+def has_bytes(path):
+    return os.path.exists(path) and os.path.getsize(path) > 0
 
 
 def promised_memory(megabytes, commands):

@@ -5,20 +5,11 @@ import signal
 import sys
 
 sys.dont_write_bytecode = True
-from helpers import CHECK, emit, expect_lines, finish, start, wait_until
+from helpers import CHECK, emit, expect_lines, finish, has_bytes, is_running, start, wait_until
 
 # With 8 ticks, a frame of one antenna and one channel has 108 bytes.
 SHORT = "--max-frame-ticks 8"
 ENDLESS = "--ticks 1000000000000"
-
-
-def is_running(pid_file):
-    with open(pid_file) as file:
-        return os.path.exists(f"/proc/{int(file.read())}/exe")
-
-
-def has_bytes(path):
-    return os.path.exists(path) and os.path.getsize(path) > 0
 
 
 def frames_left_in_the_pipe_count_as_lost():

@@ -1,0 +1,77 @@
+#!/usr/bin/env python3
+"""What becomes of the processes that a command leaves running. The simulator has none of those."""
+import multiprocessing
+import os
+import signal
+import sys
+import tempfile
+import time
+
+sys.dont_write_bytecode = True
+from helpers import emit, expect_lines, finish, has_bytes, is_running, start, wait_until
+
+READER = emit(0, 2, "--ticks 20")
+SINK = "cat > /dev/null"
+
+
+def begin(commands, options="", reader=READER):
+    """Starts a run in frames of 10 ticks, with one channel for each band."""
+    bands = [(1, command) for command in commands]
+    with open("log", "w") as log:
+        return start([reader], bands, f"--max-frame-ticks 10 {options}", log)
+
+
+def logged():
+    with open("log") as log:
+        return log.read().splitlines()
+
+
+def the_run_goes_on_as_soon_as_they_have_gone(seconds):
+    started = time.monotonic()
+    process = begin([SINK, f"{SINK}; (sleep {seconds}; echo plotted) &"], "--linger 1m")
+    printed, report = finish(process, 0)
+    assert printed == "plotted\n" and logged() == [] and time.monotonic() - started < 40
+    expect_lines(report, "b0 0-0 2 0 exited with 0", "b1 1-1 2 0 exited with 0")
+
+
+def a_band_with_none_is_never_blamed(band):
+    for _ in range(20):
+        _, report = finish(begin([SINK, band], "--linger 0s"), 0)
+        expect_lines(report, "b0 0-0 2 0 exited with 0", "b1 1-1 2 0 exited with 0")
+        assert logged() == [], logged()
+
+
+def the_grace_limits_the_wait(leftover):
+    process = begin([SINK, f"{SINK}; {leftover} & echo $! > left"], "--linger 1h --grace 3s")
+    wait_until(lambda: has_bytes("left"))
+    signaled = time.monotonic()
+    process.terminate()
+    _, report = finish(process, -signal.SIGTERM)
+    assert 3 <= time.monotonic() - signaled < 30 and not is_running("left")
+    expect_lines(report, "b0 0-0 2 0 exited with 0", "b1 1-1 2 0 was stopped")
+    assert logged() == ["stopping, once the bands have finished"], logged()
+
+
+CASES = [
+    (the_run_goes_on_as_soon_as_they_have_gone, 2),
+    (the_run_goes_on_as_soon_as_they_have_gone, 13),
+    (a_band_with_none_is_never_blamed, SINK),
+    (a_band_with_none_is_never_blamed, f"true & cat | {SINK}; wait"),
+    (the_grace_limits_the_wait, "sleep 300"),
+    (the_grace_limits_the_wait, "trap '' TERM; setsid sleep 300"),
+]
+
+
+def run_case(index):
+    test, *arguments = CASES[index]
+    os.chdir(tempfile.mkdtemp(dir=TOP))
+    try:
+        test(*arguments)
+    except AssertionError as error:
+        raise AssertionError(test.__name__, arguments, *error.args) from error
+
+
+# The cases mostly wait, so they run side by side, each in a folder of its own.
+TOP = os.getcwd()
+with multiprocessing.get_context("fork").Pool(len(CASES)) as pool:
+    pool.map(run_case, range(len(CASES)), chunksize=1)
