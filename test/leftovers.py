@@ -12,6 +12,7 @@ from helpers import emit, expect_lines, finish, has_bytes, is_running, start, wa
 
 READER = emit(0, 2, "--ticks 20")
 SINK = "cat > /dev/null"
+KILLED = ", and its leftovers were killed"
 
 
 def begin(commands, options="", reader=READER):
@@ -21,16 +22,25 @@ def begin(commands, options="", reader=READER):
         return start([reader], bands, f"--max-frame-ticks 10 {options}", log)
 
 
-def logged():
-    with open("log") as log:
-        return log.read().splitlines()
+def read(path):
+    with open(path) as file:
+        return file.read().splitlines()
+
+
+def a_plot_that_is_cut_short_fails_the_run():
+    plot = "cat > /dev/null; echo half > plot; sleep 13; echo whole > plot"
+    started = time.monotonic()
+    _, report = finish(begin([SINK, f"bash -c 'tee >({plot}) > raw.out'"]), 1)
+    assert time.monotonic() - started >= 10 and read("plot") == ["half"]
+    expect_lines(report, "b0 0-0 2 0 exited with 0", f"b1 1-1 2 0 exited with 0{KILLED}")
+    assert read("log") == ["band b1: its leftovers were killed"], read("log")
 
 
 def the_run_goes_on_as_soon_as_they_have_gone(seconds):
     started = time.monotonic()
     process = begin([SINK, f"{SINK}; (sleep {seconds}; echo plotted) &"], "--linger 1m")
     printed, report = finish(process, 0)
-    assert printed == "plotted\n" and logged() == [] and time.monotonic() - started < 40
+    assert printed == "plotted\n" and read("log") == [] and time.monotonic() - started < 40
     expect_lines(report, "b0 0-0 2 0 exited with 0", "b1 1-1 2 0 exited with 0")
 
 
@@ -38,7 +48,7 @@ def a_band_with_none_is_never_blamed(band):
     for _ in range(20):
         _, report = finish(begin([SINK, band], "--linger 0s"), 0)
         expect_lines(report, "b0 0-0 2 0 exited with 0", "b1 1-1 2 0 exited with 0")
-        assert logged() == [], logged()
+        assert read("log") == [], read("log")
 
 
 def the_grace_limits_the_wait(leftover):
@@ -49,10 +59,11 @@ def the_grace_limits_the_wait(leftover):
     _, report = finish(process, -signal.SIGTERM)
     assert 3 <= time.monotonic() - signaled < 30 and not is_running("left")
     expect_lines(report, "b0 0-0 2 0 exited with 0", "b1 1-1 2 0 was stopped")
-    assert logged() == ["stopping, once the bands have finished"], logged()
+    assert read("log") == ["stopping, once the bands have finished"], read("log")
 
 
 CASES = [
+    (a_plot_that_is_cut_short_fails_the_run,),
     (the_run_goes_on_as_soon_as_they_have_gone, 2),
     (the_run_goes_on_as_soon_as_they_have_gone, 13),
     (a_band_with_none_is_never_blamed, SINK),
