@@ -35,6 +35,7 @@ pub data BandOutcome {
   status: Status,
   frames_read: Int,
   has_left_early: Bool,
+  were_leftovers_killed: Bool,
   given: ProofOnly<List<Frame>>,
 }
 
@@ -329,14 +330,26 @@ fn Exchange.each_process(edit self, act: fn(edit Process)) {
 }
 
 fn Exchange.into_outcome(take self) -> Outcome {
+  // Each band is judged by how its own analysis ended.
+  claim result.bands.size == (old self).outlets.size
+  claim every index, band in result.bands {
+    band.status == (old self).outlets[index].process.status
+      and band.were_leftovers_killed == (old self).outlets[index].process.were_leftovers_killed
+  }
+
   // Rows that no band stayed for still make frames, so that the report counts those as lost.
   @aligner.finish()
 
   var bands = List<BandOutcome>()
   for edit outlet in @outlets {
     frames_read = outlet.count_frames_read()
-    (status, has_left_early) = (outlet.process.status, outlet.has_left_early())
-    bands.push(BandOutcome { status, frames_read, has_left_early, given: outlet.given })
+    bands.push(BandOutcome {
+      status: outlet.process.status,
+      frames_read,
+      has_left_early: outlet.has_left_early(),
+      were_leftovers_killed: outlet.process.were_leftovers_killed,
+      given: outlet.given,
+    })
   }
 
   Outcome { readers: @inlets.map(inlet => inlet.process.status), bands, aligner: take @aligner }

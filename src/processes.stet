@@ -25,34 +25,48 @@ pub data CannotStart { reason: LogLine }
 // Dropping a Process kills the command, and everything that it started.
 pub type Process {
   child: exec.Child,
+  is_analysis: Bool,
   kill_at: MonotonicTime? = none,  // set once it has been asked to stop
   pub readonly status: Status = :running,
+  pub readonly were_leftovers_killed: Bool = false,  // of an analysis that wasn't `stopped`
 }
   claim every pub method { @status == old @status or old @status is :running }
 
+  // An analysis that ends by itself is blamed just when the system says that a part of it was
+  // killed. No other command is, and the answer never changes.
+  claim every pub method {
+    if @is_analysis and old @status is :running and @status is :exited(_) | :killed(_) {
+      last Exec.killed_leftovers returned answer and @were_leftovers_killed == answer
+    } else {
+      @were_leftovers_killed == old @were_leftovers_killed
+    }
+  }
+
 // Returns the command and the pipe that it writes to.
 pub fn start_reader(line: Str) -> (Process, net.ConnId) {
-  process = start(line, exec.Start { output: :pipe, error: :inherit, group: :tree(0s) })
-  pipe = Exec.stream(process.child, :output) else panic("the output is a pipe")
-  (process, pipe)
+  child = start(line, exec.Start { output: :pipe, error: :inherit, group: :tree(0s) })
+  pipe = Exec.stream(child, :output) else panic("the output is a pipe")
+  (Process { child, is_analysis: false }, pipe)
 }
 
 // What its shell leaves running, as in `tee >(plot)`, gets `linger` to finish. The command counts
 // as running until that has gone too.
 pub fn start_analysis(line: Str, input: net.ConnId, linger: Duration) -> Process {
-  start(line, exec.Start {
+  child = start(line, exec.Start {
     input: :conn(input),
     output: :inherit,
     error: :inherit,
     group: :tree(linger),
     input_permit: exec.any_input(),
   })
+
+  Process { child, is_analysis: true }
 }
 
 // Each command has a process group of its own, so Ctrl-C reaches only this program.
-fn start(line: Str, options: exec.Start) -> Process {
+fn start(line: Str, options: exec.Start) -> exec.Child {
   match take exec.start(exec.any_program("sh", ["-c", line]), options) {
-    :started(child) => Process { child }
+    :started(child) => child
     :not_runnable => fail CannotStart { reason: "sh can't be run" }
     :failed(cause) => fail CannotStart { reason: "{cause}" }
   }

@@ -9,7 +9,7 @@ import ./processes { Status }
 // Dropouts and refused rows are part of normal observing, so they don't count against a run.
 pub fn is_success(outcome: Outcome) -> Bool {
   // A run is a success just when no reader failed, no stream was broken, and every band stayed to
-  // the end, read every frame and exited with 0.
+  // the end, read every frame, exited with 0 and had no leftovers killed.
   spec has_failed_reader = any status in outcome.readers {
     status != :exited(0) and status != :stopped
   }
@@ -19,6 +19,7 @@ pub fn is_success(outcome: Outcome) -> Bool {
     band.status != :exited(0)
       or band.frames_read != outcome.aligner.ledger.frames_sent
       or band.has_left_early
+      or band.were_leftovers_killed
   }
 
   claim result == not (has_failed_reader or has_broken_stream or has_failed_band)

@@ -1,5 +1,6 @@
 #!/usr/bin/env python3
 """What becomes of the processes that a command leaves running. The simulator has none of those."""
+import itertools
 import multiprocessing
 import os
 import signal
@@ -36,6 +37,50 @@ def a_plot_that_is_cut_short_fails_the_run():
     assert read("log") == ["band b1: its leftovers were killed"], read("log")
 
 
+def each_band_is_named_once_after_how_its_shell_ended():
+    bands = [f"{SINK}; sleep 60 &", "sleep 60 & exit 4"]
+    _, report = finish(begin(bands, "--linger 1s", reader="exec sleep 60"), 1)
+    expect_lines(
+        report,
+        f"b0 0-0 0 0 exited with 0{KILLED}",
+        f"b1 1-1 0 0 exited with 4 before its input ended{KILLED}",
+    )
+    assert sorted(read("log")) == [
+        "band b0: its leftovers were killed",
+        "band b1: its leftovers were killed",
+        "band b1: the analysis exited with 4, so the run is stopping",
+    ], read("log")
+
+
+# What a job does, the ways to leave it running, and the ways that the shell can then end.
+QUICK = "sleep 0.2"
+WORKS = [QUICK, "sleep 300", "kill -STOP $$"]
+LEAVINGS = ["{} &", "setsid {} &", "( ({} &) &);", "trap '' TERM HUP; {} &", "{} | cat &"]
+GOOD_ENDING = f"{SINK}; {{}} exit 0"
+ENDINGS = [GOOD_ENDING, f"{SINK}; {{}} exit 4", f"{SINK}; {{}} kill -KILL $$", "{} exit 0"]
+
+
+def a_band_is_blamed_just_when_its_work_was_cut_short(leaving, ending, work, is_signaled):
+    with open("job", "w") as job:
+        job.write(f"echo $$ > left; {work}; touch whole")
+    band = "touch started; " + ending.format(leaving.format("sh job"))
+    reader = f"{READER}; sleep 300" if is_signaled else READER
+    process = begin([SINK, band], "--linger 3s", reader)
+    if is_signaled:
+        wait_until(lambda: os.path.exists("started"))
+        process.terminate()
+    process.wait(60)
+
+    is_cut_short = not os.path.exists("whole")
+    assert is_cut_short == (work != QUICK) and not is_running("left")
+    exit_code = 0 if ending == GOOD_ENDING and not is_cut_short else 1
+    _, report = finish(process, -signal.SIGTERM if is_signaled else exit_code)
+    blamed = ["b1"] if is_cut_short else []
+    assert [line.split()[0] for line in report if line.endswith(KILLED)] == blamed, report
+    said = [line for line in read("log") if "killed" in line and "the analysis" not in line]
+    assert said == [f"band {name}: its leftovers were killed" for name in blamed], said
+
+
 def the_run_goes_on_as_soon_as_they_have_gone(seconds):
     started = time.monotonic()
     process = begin([SINK, f"{SINK}; (sleep {seconds}; echo plotted) &"], "--linger 1m")
@@ -64,12 +109,16 @@ def the_grace_limits_the_wait(leftover):
 
 CASES = [
     (a_plot_that_is_cut_short_fails_the_run,),
+    (each_band_is_named_once_after_how_its_shell_ended,),
     (the_run_goes_on_as_soon_as_they_have_gone, 2),
     (the_run_goes_on_as_soon_as_they_have_gone, 13),
     (a_band_with_none_is_never_blamed, SINK),
     (a_band_with_none_is_never_blamed, f"true & cat | {SINK}; wait"),
     (the_grace_limits_the_wait, "sleep 300"),
     (the_grace_limits_the_wait, "trap '' TERM; setsid sleep 300"),
+    *itertools.product(
+        [a_band_is_blamed_just_when_its_work_was_cut_short], LEAVINGS, ENDINGS, WORKS, [False, True]
+    ),
 ]
 
 
@@ -84,5 +133,5 @@ def run_case(index):
 
 # The cases mostly wait, so they run side by side, each in a folder of its own.
 TOP = os.getcwd()
-with multiprocessing.get_context("fork").Pool(len(CASES)) as pool:
+with multiprocessing.get_context("fork").Pool(24) as pool:
     pool.map(run_case, range(len(CASES)), chunksize=1)
