@@ -47,6 +47,10 @@ None.
 - When a reader's shell exits, whatever it left running is killed.
 - An analysis counts as running until its leftovers have gone. So if its shell dies in mid-run and
   leaves some, they can hold the run for up to `--linger` before it stops.
+- Leftovers that are still running when the grace runs out are stopped with their band, so its line
+  says "was stopped".
+- If a command can't be started, those that had started are killed. The exit code is 1, with no
+  report.
 - A reader that outlasts the bands gets 5 s to exit. SIGKILL always follows SIGTERM by 2 s.
 - Each time the grace runs out, the bands that are holding up a frame are stopped, and the rest get
   the grace again. A second Ctrl-C ends the program at once, with no report.

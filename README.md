@@ -58,9 +58,17 @@ all. `from` and `until` are optional, and limit the run to those ticks, not incl
 
 A slow band slows the readers, and loses nothing. If a band dies, the run stops, and the other bands
 get a proper end. The exit code is 0 for a good run, even with dropouts, 1 if a command failed, a
-stream was broken or a band left frames unread, 2 for a bad plan or option, 3 if the report
-couldn't be written, and 102 if the machine doesn't have `--memory`. After a signal, the program
-reports and then ends by that signal.
+stream was broken, a band left frames unread or its leftovers were killed, 2 for a bad plan or
+option, 3 if the report couldn't be written, and 102 if the machine doesn't have `--memory`. After a
+signal, the program reports and then ends by that signal.
+
+Leftovers that outlast `--linger` are killed. The band's line in the report then ends with
+`, and its leftovers were killed`, and standard error names the band. A band that this program
+stopped just says so. A reader's leftovers are killed at once, and don't fail the run.
+
+Nothing that a command started outlives the program, with two exceptions that are beyond it: a
+process that it has no right to kill, as under sudo, and what a command had started if somebody
+sends SIGKILL to the `stet-exec` process that tracks it.
 
 ## A limit on the whole machine
 
@@ -163,8 +171,11 @@ this frame, or has reached `until` with a row accepted.
 - A pair's `ticks` are those at which both have a row. Its percentage is rounded down, and reads
   100.0% just when neither antenna misses a tick.
 - A run is judged a success just when, by what was recorded, no reader failed, no stream was broken,
-  and every band stayed to the end, read every frame and exited with 0. Every band was then given
-  every accepted row. The exit code for a report is 0 or 1 by that, or 3 if it can't be written.
+  and every band stayed to the end, read every frame, exited with 0 and had no leftovers killed.
+  Every band was then given every accepted row. The exit code for a report is 0 or 1 by that, or 3
+  if it can't be written.
+- When an analysis ends by itself, the system is asked whether its leftovers were killed, and its
+  band is judged by that answer. That the answer is right is only tested.
 
 **Proved of memory:** by the program's own count of its buffers, the frame fits `--memory`, and is
 the longest that does up to `--max-frame-ticks`. No run starts on a machine that says it has less
@@ -178,7 +189,7 @@ than `--memory`.
 - That over a whole run, a row is only lost to an antenna that has rows. The proofs above are about
   each step, and an antenna with no rows can still delay a frame.
 - That each band's pipe leads to its own command, how many frames a band read, how each command
-  ended, and everything else to do with processes and signals.
+  ended, how long its leftovers get, and everything else to do with processes and signals.
 - The report's layout: its first line, the bands' table, the columns of refused rows, and that each
   figure is beside the right name.
 - The real peak memory, since what the allocator adds to a buffer is a measured figure.

@@ -64,6 +64,7 @@ type Exchange {
   inlets: List<Inlet>,
   outlets: List<Outlet>,
   chunk: List<u8>,
+  blamed_bands: Set<Size> = Set(),  // those whose killed leftovers have been logged
 }
   // Every band is given the very frames that the report counts, for as long as it's running. It's
   // told of the end only once it has been given every accepted row.
@@ -88,6 +89,7 @@ pub fn run(plan: Plan, budget: Budget, timing: Timing) -> Outcome {
   tasks.uncanceled(forever, () => {
     if is_canceled { exchange.wind_down(timing.grace) }
     exchange.end_commands()
+    exchange.log_killed_leftovers()
   })
 
   exchange.into_outcome()
@@ -138,6 +140,7 @@ fn Exchange.pump(edit self) {
     checked = now
     for event in events { @handle(event) }
     @log_silences()
+    @log_killed_leftovers()
   }
 }
 
@@ -158,6 +161,14 @@ fn Exchange.log_silences(edit self) {
     if replace(edit inlet.is_logged_silent, is_silent) != is_silent {
       news: LogLine = if is_silent { "silent, so going on without it" } else { "back" }
       Log.line("antenna {@plan.antennas[antenna].name}: {news}")
+    }
+  }
+}
+
+fn Exchange.log_killed_leftovers(edit self) {
+  for band, outlet in @outlets {
+    if outlet.process.were_leftovers_killed and @blamed_bands.add(band) {
+      Log.line("band {@plan.bands[band].name}: its leftovers were killed")
     }
   }
 }

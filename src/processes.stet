@@ -52,6 +52,8 @@ pub fn start_reader(line: Str) -> (Process, net.ConnId) {
 // What its shell leaves running, as in `tee >(plot)`, gets `linger` to finish. The command counts
 // as running until that has gone too.
 pub fn start_analysis(line: Str, input: net.ConnId, linger: Duration) -> Process {
+  claim if succeeds { result.is_analysis and result.is_running() }
+
   child = start(line, exec.Start {
     input: :conn(input),
     output: :inherit,
@@ -89,7 +91,16 @@ pub fn Process.poll(edit self) -> Bool {
 
 // Waits until the command has ended, or the task is canceled.
 pub fn Process.wait(edit self) {
-  if @is_running() { @record(exec.wait_for_end(@child)) }
+  if not @is_running() { return }
+
+  // It's reaped only by a second wait, since after that it's too late to ask about its leftovers.
+  Exec.defer_reaping(@child, true)
+  ending = exec.wait_for_end(@child)
+  Exec.defer_reaping(@child, false)
+  if ending is :timed_out { return }
+
+  @record(ending)
+  _ = tasks.uncanceled(forever, () => exec.wait_for_end(@child))
 }
 
 // Sends SIGTERM without waiting. Call `kill_if_overdue` at its `deadline`.
@@ -121,5 +132,9 @@ fn Process.record(edit self, ending: exec.StopResult) {
     _ if @kill_at is not none => :stopped
     :exited(code) => :exited(code)
     :killed(signal) => :killed(signal)
+  }
+
+  if @is_analysis and @status is :exited(_) | :killed(_) {
+    @were_leftovers_killed = Exec.killed_leftovers(@child)
   }
 }

@@ -36,7 +36,7 @@ pub fn is_success(outcome: Outcome) -> Bool {
   outcome.readers.all(status => status is :exited(0) | :stopped)
     and not outcome.aligner.feeds.any(feed => feed.state is :broken(_))
     and outcome.bands.all(band => band.status is :exited(0) and lost_frames(outcome, band) == 0)
-    and not outcome.bands.any(band => band.has_left_early)
+    and not outcome.bands.any(band => band.has_left_early or band.were_leftovers_killed)
 }
 
 pub fn write<E>(plan: Plan, outcome: Outcome, add: fn([u8]) fails E) {
@@ -97,11 +97,17 @@ fn band_table(plan: Plan, outcome: Outcome) -> Text {
       "{channels.first}-{channels.end - 1}",
       "{band.frames_read}",
       "{lost_frames(outcome, band)}",
-      if band.has_left_early { "{band.status} before its input ended" } else { "{band.status}" },
+      band_ending(band),
     ])
   }
 
   unicode.format_table(rows, [:left, :right, :right, :right])
+}
+
+fn band_ending(band: BandOutcome) -> Text {
+  early = if band.has_left_early { " before its input ended" } else { "" }
+  leftovers = if band.were_leftovers_killed { ", and its leftovers were killed" } else { "" }
+  "{band.status}{early}{leftovers}"
 }
 
 // This table grows with the square of the antennas, so it's written a line at a time.

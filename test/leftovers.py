@@ -28,13 +28,18 @@ def read(path):
         return file.read().splitlines()
 
 
+def log_after_a_kill():
+    """In a development build, Stet's runtime adds a line of its own about the kill."""
+    return [line for line in read("log") if not line.startswith("Exec: a child started with group")]
+
+
 def a_plot_that_is_cut_short_fails_the_run():
     plot = "cat > /dev/null; echo half > plot; sleep 13; echo whole > plot"
     started = time.monotonic()
     _, report = finish(begin([SINK, f"bash -c 'tee >({plot}) > raw.out'"]), 1)
     assert time.monotonic() - started >= 10 and read("plot") == ["half"]
     expect_lines(report, "b0 0-0 2 0 exited with 0", f"b1 1-1 2 0 exited with 0{KILLED}")
-    assert read("log") == ["band b1: its leftovers were killed"], read("log")
+    assert log_after_a_kill() == ["band b1: its leftovers were killed"], read("log")
 
 
 def each_band_is_named_once_after_how_its_shell_ended():
@@ -45,7 +50,7 @@ def each_band_is_named_once_after_how_its_shell_ended():
         f"b0 0-0 0 0 exited with 0{KILLED}",
         f"b1 1-1 0 0 exited with 4 before its input ended{KILLED}",
     )
-    assert sorted(read("log")) == [
+    assert sorted(log_after_a_kill()) == [
         "band b0: its leftovers were killed",
         "band b1: its leftovers were killed",
         "band b1: the analysis exited with 4, so the run is stopping",
@@ -77,7 +82,7 @@ def a_band_is_blamed_just_when_its_work_was_cut_short(leaving, ending, work, is_
     _, report = finish(process, -signal.SIGTERM if is_signaled else exit_code)
     blamed = ["b1"] if is_cut_short else []
     assert [line.split()[0] for line in report if line.endswith(KILLED)] == blamed, report
-    said = [line for line in read("log") if "killed" in line and "the analysis" not in line]
+    said = [line for line in log_after_a_kill() if "leftovers" in line]
     assert said == [f"band {name}: its leftovers were killed" for name in blamed], said
 
 
