@@ -233,6 +233,18 @@ test "after a signal, the bands get all that had been read" with scenarios {
   })
 }
 
+test "SIGINT, SIGTERM and SIGHUP each end a run with its rows and its report" with scenarios {
+  with_tool(() => {
+    write_file("plan", plan_of(["emit 0 0 20; sleep 9000000"]))
+    process = start_command("run plan")
+    _ = tasks.sleep(2s)
+    signal: unix.SignalKind = each(:int, :term, :hup)
+    process.signal(signal)
+    expect process.wait_for_exit(2s) == signal.exit_code() and bands_got(process.stdout(), 20)
+    expect process.stdout().contains("1 frame, with data from tick 0 to 19")
+  })
+}
+
 test "after a signal, a stuck band is stopped when the grace is over" with scenarios {
   with_tool(() => {
     process = interrupted_run("sleep 9000000")

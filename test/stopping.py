@@ -74,6 +74,17 @@ def a_signal_ends_a_busy_run_without_loss():
         assert f" {accepted * width} samples present" in printed, (printed, report)
 
 
+def a_hangup_ends_a_run_as_sigterm_does():
+    # The first frame shows that the rows have been read. The last four wait for the signal.
+    bands = [(1, f"tee before_hangup | {CHECK}"), (1, CHECK)]
+    process = start([f"{emit(0, 2, '--ticks 20')}; sleep 300"], bands, "--max-frame-ticks 16")
+    wait_until(lambda: has_bytes("before_hangup"))
+    process.send_signal(signal.SIGHUP)
+    printed, report = finish(process, -signal.SIGHUP)
+    assert printed == "2 frames: 20 samples present, 12 missing, 0 wrong\n" * 2, printed
+    expect_lines(report, "b0 0-0 2 0 exited with 0", "b1 1-1 2 0 exited with 0")
+
+
 def a_signal_during_the_start_still_gets_a_report():
     process = start(["sleep 300"] * 200, [(1, f"touch starting; {CHECK}")])
     wait_until(lambda: os.path.exists("starting"))
@@ -148,6 +159,7 @@ a_reader_that_ends_badly_fails_the_run()
 what_an_analysis_leaves_running_gets_to_finish()
 a_dead_band_stops_an_endless_run()
 a_signal_ends_a_busy_run_without_loss()
+a_hangup_ends_a_run_as_sigterm_does()
 a_signal_during_the_start_still_gets_a_report()
 stubborn_commands_are_killed_after_the_grace()
 a_stubborn_reader_is_killed_while_the_run_goes_on()
