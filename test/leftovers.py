@@ -112,6 +112,15 @@ def the_grace_limits_the_wait(leftover):
     assert read("log") == ["stopping, once the bands have finished"], read("log")
 
 
+def what_a_reader_leaves_is_killed_at_once(leaving):
+    # The helper holds the reader's output, and --linger is only for the analyses.
+    helper = leaving.format("sh -c 'echo $$ > left; sleep 3; touch survived; sleep 60'")
+    reader = f"{READER}; {helper} until [ -s left ]; do sleep 0.05; done"
+    _, report = finish(begin([SINK, SINK], "--linger 1m", reader), 0)
+    assert not os.path.exists("survived") and not is_running("left")
+    expect_lines(report, "a0 20 0 0 0 0 exited with 0", "b1 1-1 2 0 exited with 0")
+
+
 CASES = [
     (a_plot_that_is_cut_short_fails_the_run,),
     (each_band_is_named_once_after_how_its_shell_ended,),
@@ -121,6 +130,7 @@ CASES = [
     (a_band_with_none_is_never_blamed, f"true & cat | {SINK}; wait"),
     (the_grace_limits_the_wait, "sleep 300"),
     (the_grace_limits_the_wait, "trap '' TERM; setsid sleep 300"),
+    *itertools.product([what_a_reader_leaves_is_killed_at_once], LEAVINGS),
     *itertools.product(
         [a_band_is_blamed_just_when_its_work_was_cut_short], LEAVINGS, ENDINGS, WORKS, [False, True]
     ),
