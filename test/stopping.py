@@ -3,6 +3,7 @@
 import os
 import signal
 import sys
+import time
 
 sys.dont_write_bytecode = True
 from helpers import CHECK, emit, expect_lines, finish, has_bytes, is_running, start, wait_until
@@ -42,6 +43,18 @@ def a_reader_that_ends_badly_fails_the_run():
     ]:
         _, report = finish(start([f"{emit(0, 1, '--ticks 20')}; {ending}"], [(1, CHECK)]), 1)
         expect_lines(report, f"a0 20 0 0 0 0 {status}")
+
+
+def a_reader_that_outlasts_the_bands_gets_five_seconds():
+    closed = f"{emit(0, 1, '--ticks 20')}; exec >&-"
+    _, report = finish(start([f"{closed}; sleep 3.5; exit 3"], [(1, CHECK)]), 1)
+    expect_lines(report, "a0 20 0 0 0 0 exited with 3")
+
+    started = time.monotonic()
+    slower = f"{closed}; until [ -e finished ]; do sleep 0.1; done; sleep 8; exit 3"
+    _, report = finish(start([slower], [(1, f"{CHECK} && touch finished")]), 0)
+    expect_lines(report, "a0 20 0 0 0 0 was stopped")
+    assert time.monotonic() - started >= 5
 
 
 def what_an_analysis_leaves_running_gets_to_finish():
@@ -156,6 +169,7 @@ frames_left_in_the_pipe_count_as_lost()
 a_frame_that_lacks_one_byte_is_lost()
 a_band_that_closes_its_input_counts_as_one_that_hangs()
 a_reader_that_ends_badly_fails_the_run()
+a_reader_that_outlasts_the_bands_gets_five_seconds()
 what_an_analysis_leaves_running_gets_to_finish()
 a_dead_band_stops_an_endless_run()
 a_signal_ends_a_busy_run_without_loss()
