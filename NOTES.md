@@ -9,7 +9,7 @@ None.
 3. All bands agree on which antennas were present in a frame.
 4. A sample that is refused is counted, and a band that lost frames is reported.
 5. The program's peak memory stays within the bound that README.md gives, at every `--memory` and
-   whatever the commands do.
+   whatever the commands do, however much is spooled.
 6. One dead or silent antenna doesn't stop the others.
 7. The coverage table counts just the ticks at which both antennas of a pair were present.
 8. An antenna that never has a row accepted never gets another's rows refused, or another's reader
@@ -18,15 +18,19 @@ None.
 9. A run in which this program killed any part of an analysis is never a success, and its report
    shows which band.
 10. Nothing that a command started is still running when the program has ended.
+11. What an analysis read, followed by its saved file, is its band's stream in order. No frame is
+    repeated or changed, and any that's missing is counted as lost.
 
 ## Other rules
 - Frames start at `from` plus a multiple of the frame's length, and the last one is padded.
 - Each frame flags every antenna at every tick, so a partial frame loses nothing.
-- When an analysis dies, its samples would have nowhere to go, so the run stops.
-- A slow command never costs data. It slows the whole exchange, and only a reader that has gone
-  silent is left behind. So an analysis that hangs holds the run until the operator sends a signal.
+- When a dead analysis's samples have nowhere to go, the run stops. That's at once without
+  `--spool`, and otherwise when its saved file can't take a frame.
+- A slow command never costs data. Unless its spool has room, it slows the whole exchange, and only a
+  reader that has gone silent is left behind. An analysis that hangs keeps the run open until the
+  operator sends a signal.
 - An analysis that closes its input but keeps running counts as one that hangs. Its unread frames
-  are lost, and fail the run.
+  fail the run, whether they're lost or saved.
 - Time stamps are trusted, since a tick has no fixed length. A reader whose clock is far behind
   holds the others up, and one that jumps far ahead loses its later rows. A plan's `from` and
   `until` limit the harm to the other antennas.
@@ -46,14 +50,15 @@ None.
 - A reader that this program stopped doesn't fail the run, unless its stream was broken.
 - When a reader's shell exits, whatever it left running is killed.
 - An analysis counts as running until its leftovers have gone. So if its shell dies in mid-run and
-  leaves some, they can hold the run for up to `--linger` before it stops.
+  leaves some, up to `--linger` passes before the run stops, or its frames start to be saved.
 - Leftovers that are still running when the grace runs out are stopped with their band, so its line
   says "was stopped".
 - If a command can't be started, those that had started are killed. The exit code is 1, with no
   report.
 - A reader that outlasts the bands gets 5 s to exit. SIGKILL always follows SIGTERM by 2 s.
-- Each time the grace runs out, the bands that are holding up a frame are stopped, and the rest get
-  the grace again. A second Ctrl-C ends the program at once, with no report.
+- Each time the grace runs out, the bands that are holding up a frame or still have some spooled
+  are stopped. If a frame was held up, the rest get the grace again. A second Ctrl-C ends the
+  program at once, with no report.
 - `--memory` doesn't count the processes that track the commands.
 - A run compares `--memory` with all of the machine's memory, or its container's limit, and not with
   what's free. Swap doesn't count, and `describe` doesn't compare.
@@ -61,3 +66,21 @@ None.
   name eight times for each command. A plan's white space and escapes count once, beyond 512 bytes
   for each command.
 - Coverage is rounded down, so 100.0% means that nothing is missing.
+
+With `--spool`:
+- A frame goes to the spool only when it would hold up the next frame, or the other bands' `DONE`.
+  `--spool-limit` doesn't count what's in the band's pipe, or the one frame that waits in memory.
+- A band's line says "before its input ended" if any of its frames hadn't reached its pipe.
+- "Its frames are being saved" is said of an analysis that left before its input ended, even if no
+  frame follows, and of any other that left a whole frame unread.
+- "Its spool is full" is said once for a band, even if its spool fills and then its saved file does.
+  A full file that stops the run also gets the line "so the run is stopping".
+- After a failed write, a spool is tried again whenever a frame is waiting, so it recovers if the
+  disk does. A saved file isn't, since it would have a gap.
+- If a spool can't be read back, its analysis is stopped, and the frames from there on are lost.
+- A `NAME.frames` that appears during the run isn't overwritten. That counts as a failed write.
+- A `--report` that names some band's `DIR/NAME.frames` is refused, as is a band's name that is too
+  long for a file. `describe` makes every refusal that doesn't need DIR.
+- After a signal, saving takes as long as it needs, whatever `--grace` is.
+- Saved files aren't synced, so a power cut soon after a run can damage them. If the program is
+  killed, its spools vanish, and a saved file may end in part of a frame.
