@@ -1,0 +1,65 @@
+// The pipe that leads to a band's analysis.
+import exec
+import net
+import ./budget
+
+pub type Pipe {
+  write_end: net.Conn,
+  // Keeping this open shows what the command left unread. A write can't tell, since it succeeds as
+  // soon as the pipe has the bytes.
+  read_end: net.Conn,
+  pub readonly bytes_written: Int = 0,
+  bytes_drained: Int = 0,
+  pub readonly written: ProofOnly<List<u8>> = proof_only([]),  // all that it has taken
+}
+  claim @bytes_written == @written.size
+
+pub fn Pipe.new() -> Pipe {
+  match take Exec.pipe() {
+    :ok(read_end, write_end) => Pipe { write_end, read_end }
+    :failed(cause) => fail cause
+  }
+}
+
+// The end that a command reads.
+pub fn Pipe.output(self) -> net.ConnId { @read_end.id() }
+
+pub fn Pipe.room(self) -> exec.Awaited { :writable(@write_end.id()) }
+
+// Writes as many bytes as there's room for, and returns how many.
+pub fn Pipe.write(edit self, bytes: [u8]) -> Size {
+  claim result <= bytes.size and @written == old @written + bytes[..result]
+  claim Net.write_some.calls.size == 1
+  claim every Net.write_some(_, sent) returned answer {
+    sent == bytes and (answer is not :sent(count) or count == result)
+  }
+
+  :sent(count) = Net.write_some(@write_end, bytes) else {
+    panic("the pipe can't break while this program holds both ends")
+  }
+
+  @written = proof_only(@written + bytes[..count])
+  @bytes_written += count
+  count
+}
+
+pub fn Pipe.close(self) { Net.close(@write_end) }
+
+// Closes the pipe, and passes on what was left in it.
+pub fn Pipe.drain<E>(edit self, handle: fn([u8]) fails E) {
+  @close()
+
+  // The command may have made its pipe larger, so only a piece is held at a time.
+  var piece = List<u8>()
+  while Net.read_some(@read_end, edit piece, budget.read_bytes) is :ok(count) and count > 0 {
+    @bytes_drained += count
+    handle(piece)
+    piece.clear()
+  }
+}
+
+// How many bytes the command read. Call this after it has ended.
+pub fn Pipe.count_bytes_read(edit self) -> Int {
+  @drain(_ => {})
+  @bytes_written - @bytes_drained
+}
