@@ -272,7 +272,7 @@ fn Aligner.is_frame_due(self) -> Bool {
   false
 }
 
-fn Aligner.is_frame_complete(self) -> Bool {
+pub fn Aligner.is_frame_complete(self) -> Bool {
   // A frame never leaves without a reader that can still add to it, unless patience has run out.
   claim if result {
     every feed in @feeds {

@@ -10,6 +10,7 @@ import ./frames { Frame }
 import ./outlets { Outlet }
 import ./plan { Plan }
 import ./processes { Process, Status, stop_time }
+import ./spools { Storage }
 
 // How long the readers get to exit by themselves, once the bands have finished.
 const reader_exit_time = 5s
@@ -58,13 +59,17 @@ type Inlet { process: Process, pipe: net.ConnId?, is_logged_silent: Bool = false
 // Something to wait for, with the position of its antenna or band.
 type Event = input(Size) | reader_exit(Size) | room(Size) | band_exit(Size)
 
+// What is only logged once for each band.
+type News = killed_leftovers | disk_failure | full_spool
+
 type Exchange {
   plan: Plan,
   aligner: Aligner,
   inlets: List<Inlet>,
   outlets: List<Outlet>,
   chunk: List<u8>,
-  blamed_bands: Set<Size> = Set(),  // those whose killed leftovers have been logged
+  has_spools: Bool,
+  logged: Set<(Size, News)> = Set(),
 }
   // Every band is given the very frames that the report counts, for as long as it's running. It's
   // told of the end only once it has been given every accepted row.
@@ -79,23 +84,23 @@ spec fn is_up_to_date(outlet: Outlet, aligner: Aligner) -> Bool {
 
 // Runs the plan until every reader has ended, and every band has finished. If the task is canceled,
 // the readers are stopped, and the bands still get what had been read.
-pub fn run(plan: Plan, budget: Budget, timing: Timing) -> Outcome {
-  claim never uses Net.write except [Outlet.write]
+pub fn run(plan: Plan, budget: Budget, timing: Timing, storage: Storage?) -> Outcome {
+  claim never uses Net.write except [Outlet.write_pending, Outlet.write_spooled]
 
   // A start that was canceled halfway would kill the bands, and leave nothing to report.
-  var exchange = tasks.uncanceled(forever, () => Exchange.start(plan, budget, timing))
+  var exchange = tasks.uncanceled(forever, () => Exchange.start(plan, budget, timing, storage))
   exchange.pump()
   is_canceled = tasks.is_canceled()
   tasks.uncanceled(forever, () => {
     if is_canceled { exchange.wind_down(timing.grace) }
     exchange.end_commands()
-    exchange.log_killed_leftovers()
+    exchange.log_band_news()
   })
 
   exchange.into_outcome()
 }
 
-fn Exchange.start(plan: Plan, chosen: Budget, timing: Timing) -> Exchange {
+fn Exchange.start(plan: Plan, chosen: Budget, timing: Timing, storage: Storage?) -> Exchange {
   // This takes most of the memory, so a machine that lacks it finds out before any command runs.
   aligner = Aligner.new(Shape.of(plan), chosen, feeds.window_of(plan), timing.patience)
 
@@ -104,7 +109,8 @@ fn Exchange.start(plan: Plan, chosen: Budget, timing: Timing) -> Exchange {
     invariant every outlet in outlets { outlet.given == [] and not outlet.is_ended() }
 
     size = frames.frame_bytes(plan.antennas.size, channels.count(), chosen.frame_ticks)
-    outlets.push(Outlet.start(plan.bands[band].command, channels, Int(size), timing.linger))
+    line = plan.bands[band].command
+    outlets.push(Outlet.start(line, channels, Int(size), timing.linger, storage))
   }
 
   for antenna in plan.antennas {
@@ -113,7 +119,7 @@ fn Exchange.start(plan: Plan, chosen: Budget, timing: Timing) -> Exchange {
   }
 
   chunk.reserve(budget.read_bytes)
-  Exchange { plan, aligner, inlets, outlets, chunk }
+  Exchange { plan, aligner, inlets, outlets, chunk, has_spools: storage is not none }
 }
 
 fn Exchange.pump(edit self) {
@@ -127,6 +133,7 @@ fn Exchange.pump(edit self) {
     @send_frames()
     @drop_readers()
     @kill_overdue()
+    @log_band_news()
     if @outlets.all(outlet => not outlet.process.is_running()) { return }
 
     // Patience is waited out in steps. One that takes far too long means that this program was
@@ -140,7 +147,6 @@ fn Exchange.pump(edit self) {
     checked = now
     for event in events { @handle(event) }
     @log_silences()
-    @log_killed_leftovers()
   }
 }
 
@@ -165,18 +171,33 @@ fn Exchange.log_silences(edit self) {
   }
 }
 
-fn Exchange.log_killed_leftovers(edit self) {
+fn Exchange.log_band_news(edit self) {
   for band, outlet in @outlets {
-    if outlet.process.were_leftovers_killed and @blamed_bands.add(band) {
-      Log.line("band {@plan.bands[band].name}: its leftovers were killed")
+    name = @plan.bands[band].name
+    if outlet.process.were_leftovers_killed and @logged.add((band, :killed_leftovers)) {
+      Log.line("band {name}: its leftovers were killed")
+    }
+
+    if outlet.disk_failure() is some(failure) and @logged.add((band, :disk_failure)) {
+      Log.line("band {name}: can't keep its frames on disk: {failure}")
+    }
+
+    if outlet.was_spool_full and @logged.add((band, :full_spool)) {
+      Log.line("band {name}: its spool is full")
     }
   }
 }
 
-// A frame goes out only when every band has taken the one before. That bounds the memory, and
-// passes a slow band's pace back to the readers.
+// A frame goes out only when every band has taken or spooled the one before. That bounds the
+// memory, and passes a slow band's pace back to the readers.
 fn Exchange.send_frames(edit self) {
-  while not @outlets.any(outlet => outlet.is_busy()) {
+  loop {
+    // A band that keeps up with the readers never touches the disk.
+    if @has_spools and (@aligner.is_frame_complete() or @aligner.is_finished()) {
+      for edit outlet in @outlets { outlet.spill() }
+    }
+
+    if @outlets.any(outlet => outlet.is_busy()) { return }
     if pass_frame(edit @aligner, edit @outlets) { continue }
     if @aligner.is_finished() {
       for edit outlet in @outlets { outlet.end() }
@@ -240,7 +261,7 @@ fn Exchange.wait(self) -> List<Event> {
   }
 
   for band, outlet in @outlets {
-    if outlet.is_busy() { events.push((:room(band), outlet.room())) }
+    if outlet.is_behind() { events.push((:room(band), outlet.room())) }
     if outlet.process.is_running() { events.push((:band_exit(band), outlet.process.exit())) }
   }
 
@@ -264,7 +285,7 @@ fn Exchange.handle(edit self, event: Event) {
         Log.line("antenna {@plan.antennas[antenna].name}: the reader {process.status}")
       }
     }
-    :room(band) => @outlets[band].write()
+    :room(band) => @outlets[band].write(edit @chunk)
     :band_exit(band) => if @outlets[band].process.poll() and @outlets[band].has_left_early() {
       // Its samples would have nowhere to go.
       status = @outlets[band].process.status

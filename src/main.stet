@@ -13,6 +13,7 @@ import ./exchange
 import ./frames
 import ./plan { Count, Plan }
 import ./report
+import ./spools { Storage }
 
 // Regroups streams from one command per antenna into streams for one command per band.
 type Action =
@@ -30,13 +31,17 @@ data Options {
   grace: Grace = 30s,             // how long the bands get to finish after a signal
   linger: Linger = 10s,           // how long what an analysis leaves running gets to finish
   report: cli.File?,              // where a run saves its report, in place of printing it
+  spool: cli.File?,               // a folder for the frames of a slow or dead band
+  spool_limit: Text?,             // the most that each band may have there (default: 1G)
 }
 
 type Patience = Duration where it > 0s
 type Grace = Duration where it >= 0s
 type Linger = Duration where it >= 0s
 
-Options is cli.Cli { memory as "--memory SIZE" }
+Options is cli.Cli {
+  memory as "--memory SIZE", spool as "--spool DIR", spool_limit as "--spool-limit SIZE"
+}
 
 // Nothing was started, because of the plan or the options.
 data Unusable { message: Text }
@@ -51,10 +56,10 @@ fn read_plan(file: cli.File, options: Options) -> (Plan, Budget) {
   (plan, chosen)
 }
 
-fn parse_memory(text: Str) -> Size? { Size.of(try settings.SizeBase.binary.parse_size(text)) }
+fn parse_size(text: Str) -> Size? { Size.of(try settings.SizeBase.binary.parse_size(text)) }
 
 fn allowed_memory(options: Options) -> Size {
-  parse_memory(options.memory)
+  parse_size(options.memory)
     else fail Unusable { message: "--memory has to be a size, such as 512K or 2G" }
 }
 
@@ -63,6 +68,14 @@ fn choose_budget(shape: Shape, options: Options) -> Budget {
   budget.choose(shape, memory, options.max_frame_ticks) catch e {
     fail Unusable { message: "this plan needs --memory of at least {e.needed} bytes" }
   }
+}
+
+fn choose_storage(options: Options) -> Storage? {
+  folder = try options.spool
+  limit = parse_size(options.spool_limit else "1G")
+    else fail Unusable { message: "--spool-limit has to be a size, such as 512K or 2G" }
+
+  Storage { folder: folder.path(), limit }
 }
 
 fn is_same_file(a: cli.File, b: cli.File) -> Bool {
@@ -74,10 +87,11 @@ fn run(file: cli.File, options: Options) -> u8 {
   claim before exchange.run {
     last Machine.memory returned answer
       and (answer is not :ok(machine)
-        or (parse_memory(options.memory) is some(memory) and memory <= machine.total))
+        or (parse_size(options.memory) is some(memory) and memory <= machine.total))
   }
 
   (plan, chosen) = read_plan(file, options)
+  storage = choose_storage(options)
   if options.report is some(saved) and is_same_file(saved, file) {
     fail Unusable { message: "--report would overwrite the plan" }
   }
@@ -95,7 +109,7 @@ fn run(file: cli.File, options: Options) -> u8 {
 
   shutdown_time = timing.shutdown_time(plan)
   (exit_code, received) = sockets.until_signal([:int, :term, :hup], shutdown_time, () => {
-    outcome = exchange.run(plan, chosen, timing) catch e {
+    outcome = exchange.run(plan, chosen, timing, storage) catch e {
       return io.report(1, "cornerturn: can't start the commands: {e.reason}")
     }
 

@@ -1,6 +1,8 @@
 // These tests run the real main on a simulated machine.
 import tasks
-import server/scenarios { CommandResult, read_file, run_command, start_command, write_file }
+import server/scenarios {
+  CommandResult, main_host, read_file, run_command, start_command, write_file,
+}
 import ./plan { Antenna, Band, Stamp }
 import ./shell { fake_shell, plan_of }
 
@@ -599,5 +601,59 @@ test "a signal at any moment after a band's start gives it an end, and a report"
     if has_started {
       expect process.stdout().count(" 0 wrong") == 2 and process.stdout().contains("\na1    a2 ")
     }
+  })
+}
+
+// Runs a scene on a machine with an empty folder named `spool`.
+fn with_spool(scene: fn()) {
+  with_tool(() => {
+    main_host().edit_disk(disk => { disk.folders["spool"] = true })
+    scene()
+  })
+}
+
+// Starts a run of 15,000 rows, whose high band is sent about four times what its pipe holds.
+fn spooled_run(high: Str, options: Str = "", frame_ticks: Int = 500) -> scenarios.HostProcess {
+  write_file("plan", plan_of(["emit 0 0 15000"], high: high))
+  start_command("run plan --max-frame-ticks {frame_ticks} --spool spool --report out {options}")
+}
+
+test "a stalled band with room in its spool holds nobody up, and catches up" with scenarios {
+  with_spool(() => {
+    process = spooled_run("sleep 20000; check", frame_ticks: each(50, 5000, 15_000))
+    expect process.wait_for_exit(5s) is none
+    expect process.stdout() == "band got 15000 samples, 0 wrong\n"
+    expect process.wait_for_exit(1m) == 0 and bands_got(process.stdout(), 15_000)
+    expect process.stderr() == ""
+  })
+}
+
+test "a full spool holds the others up, says so once, and loses nothing" with scenarios {
+  with_spool(() => {
+    process = spooled_run("sleep 20000; check", "--spool-limit {each("8536", "100K")}")
+    expect process.wait_for_exit(5s) is none and process.stdout() == ""
+    expect process.stderr() == "band high: its spool is full\n"
+    expect process.wait_for_exit(1m) == 0 and bands_got(process.stdout(), 15_000)
+    expect process.stderr() == "band high: its spool is full\n"
+  })
+}
+
+// The lines that are about a band. A test's runtime adds others for a failed write.
+fn band_news(process: scenarios.HostProcess) -> List<Text> {
+  process.stderr().lines().filter(line => line.starts_with("band ")).map(line => "{line}")
+}
+
+test "a full disk is named once, and costs a running analysis nothing" with scenarios {
+  with_spool(() => {
+    free_bytes = each(0, 50_000)
+    main_host().edit_disk(disk => { disk.free_bytes = free_bytes })
+    process = spooled_run("sleep 20000; check")
+    expect process.wait_for_exit(5s) is none and process.stdout() == ""
+    main_host().edit_disk(disk => { disk.free_bytes += 1000 })  // for the report
+    expect process.wait_for_exit(1m) == 0 and bands_got(process.stdout(), 15_000)
+    expect band_news(process) == [
+      "band high: can't keep its frames on disk: \"spool\": the disk is full",
+      "band high: its spool is full",
+    ]
   })
 }

@@ -22,6 +22,7 @@ pub type Spool {
   segments: List<Segment> = [],
   start: Size = 0,  // how much of the first segment has been removed
   pub readonly size: Size = 0,
+  pub readonly failure: io.Error? = none,  // the latest
   pub readonly contents: ProofOnly<List<u8>> = proof_only([]),
 }
   claim @size == @contents.size and @size <= @storage.limit
@@ -37,18 +38,24 @@ pub fn Spool.new(storage: Storage) -> Spool { Spool { storage } }
 
 pub fn Spool.room(self) -> Size { @storage.limit - @size }
 
-// Adds a piece from the start of `bytes`, and returns its size. That's 0 only if the spool is full.
+// Adds a piece from the start of `bytes`, and returns its size. That's 0 if the spool is full, or
+// can't be written.
 pub fn Spool.add(edit self, bytes: [u8]) -> Size {
-  require not bytes.is_empty()
-  claim if succeeds {
-    result <= bytes.size and @contents == old @contents + bytes[..result]
-  }
-
-  claim if succeeds { (result == 0) == (old @size == @storage.limit) }
-  claim if fails { @contents == old @contents }
+  claim result <= bytes.size and @contents == old @contents + bytes[..result]
+  claim result > 0 or bytes.is_empty() or @size == @storage.limit or @failure is not none
 
   piece = bytes.first_items(min(@room(), read_bytes))
   if piece.is_empty() { return 0 }
+  @store(piece) catch e {
+    @failure = e
+    return 0
+  }
+
+  piece.size
+}
+
+fn Spool.store(edit self, piece: [u8]) {
+  proved require 0 < piece.size <= min(@room(), read_bytes)
 
   if edit @segments.last() is some(last) and last.size + piece.size <= @storage.segment_bytes() {
     last.file.write_at(last.size, piece)
@@ -61,20 +68,28 @@ pub fn Spool.add(edit self, bytes: [u8]) -> Size {
 
   @size += piece.size
   @contents = proof_only(@contents + piece)
-  piece.size
 }
 
-// Replaces `piece` with some of the oldest bytes, which stay in the spool.
-pub fn Spool.peek(self, edit piece: List<u8>) {
+// Replaces `piece` with some of the oldest bytes, which stay in the spool. Returns false if they
+// can't be read.
+pub fn Spool.peek(edit self, edit piece: List<u8>) -> Bool {
   require @size > 0
-  claim if succeeds { 0 < piece.size <= @size }
+  claim if result { 0 < piece.size <= @size }
 
-  first = @segments[0]
-  size = min(first.size - @start, read_bytes)
+  size = min(@segments[0].size - @start, read_bytes)
   piece.truncate(size)
   piece.grow_to(size, 0)
-  count = tasks.uncanceled(forever, () => first.file.read_at(@start, edit piece))
-  if count < size { fail first.file.error(:changed) }
+  @segments[0].read(@start, edit piece) catch e {
+    @failure = e
+    return false
+  }
+
+  true
+}
+
+fn Segment.read(self, at: Size, edit piece: [u8]) {
+  count = tasks.uncanceled(forever, () => @file.read_at(at, edit piece))
+  if count < piece.size { fail @file.error(:changed) }
 }
 
 // Removes the oldest bytes, up to as many as `peek` gave.

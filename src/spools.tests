@@ -12,7 +12,7 @@ fn stream(from: Int, size: Size) -> List<u8> { List.filled_by(size, i => u8((fro
 // Removes up to this many bytes, which have to be the next of the stream.
 fn Spool.expect_next(edit self, edit removed: Int, most: Size) {
   var piece = List<u8>()
-  @peek(edit piece)
+  expect @peek(edit piece)
   expect piece == stream(removed, piece.size)
   @remove(min(piece.size, most))
   removed += min(piece.size, most)
@@ -26,7 +26,7 @@ test "a spool gives back just what it took, whichever writes fail" (limit: Amoun
       :remove(size) => if added > removed { spool.expect_next(edit removed, size) }
       :add_to_full_disk(size) => {
         Fs.free_bytes = size / 3
-        added += spool.add(stream(added, size)) catch io.Error { reason: :full, .. } { 0 }
+        added += spool.add(stream(added, size))
         Fs.free_bytes = 1 << 30
       }
     }
@@ -43,7 +43,11 @@ test "a spool that is never empty gives its room back to the disk" {
   Fs.free_bytes = limit + max(limit / 8, 64 << 10)
   var spool = Spool.new(Storage { folder: ".", limit }), added = 0, removed = 0
   while removed < 3 * limit + 100_000 {
-    while spool.room() > 0 { added += spool.add(stream(added, min(limit, 30_000))) }
+    while spool.room() > 0 {
+      added += spool.add(stream(added, min(limit, 30_000)))
+      expect spool.failure is none
+    }
+
     spool.expect_next(edit removed, limit - 1)
   }
 }
