@@ -70,12 +70,49 @@ fn choose_budget(shape: Shape, options: Options) -> Budget {
   }
 }
 
-fn choose_storage(options: Options) -> Storage? {
-  folder = try options.spool
+// This doesn't look at the folder.
+fn choose_storage(plan: Plan, frame_ticks: Count, options: Options) -> Storage? {
+  folder = options.spool else {
+    if options.spool_limit is not none { fail Unusable { message: "--spool-limit needs --spool" } }
+    return none
+  }
+
   limit = parse_size(options.spool_limit else "1G")
     else fail Unusable { message: "--spool-limit has to be a size, such as 512K or 2G" }
 
+  for band in plan.bands {
+    if band.name.has('/') {
+      fail Unusable { message: "with --spool, band {band.name} can't have a / in its name" }
+    }
+
+    size = frames.frame_bytes(plan.antennas.size, band.channels, frame_ticks)
+    if limit < size {
+      fail Unusable {
+        message: "--spool-limit is less than band {band.name}'s frame of {size} bytes",
+      }
+    }
+  }
+
   Storage { folder: folder.path(), limit }
+}
+
+fn check_folder(plan: Plan, storage: Storage, report_file: cli.File?) {
+  storage.check() catch e {
+    fail Unusable { message: "can't write in --spool {e.unquoted()}" }
+  }
+
+  for band in plan.bands {
+    check_is_free(storage.saved_path(band.name), report_file) catch io.Error(e) {
+      fail Unusable { message: "{e.unquoted()}" }
+    }
+  }
+}
+
+fn check_is_free(path: Path, report_file: cli.File?) {
+  if io.exists(path) { fail Unusable { message: "{path} is already there" } }
+  if report_file is some(file) and io.is_within(file.path(), path) {
+    fail Unusable { message: "--report would overwrite {path}" }
+  }
 }
 
 fn is_same_file(a: cli.File, b: cli.File) -> Bool {
@@ -91,10 +128,12 @@ fn run(file: cli.File, options: Options) -> u8 {
   }
 
   (plan, chosen) = read_plan(file, options)
-  storage = choose_storage(options)
   if options.report is some(saved) and is_same_file(saved, file) {
     fail Unusable { message: "--report would overwrite the plan" }
   }
+
+  storage = choose_storage(plan, chosen.frame_ticks, options)
+  if storage is some(place) { check_folder(plan, place, options.report) }
 
   // Linux grants buffers that it can't fill, so a shortage would only show in mid-observation.
   if Machine.memory() is :ok(machine) and machine.total < allowed_memory(options) {
@@ -137,6 +176,7 @@ fn publish(plan: Plan, outcome: exchange.Outcome, file: Path?) -> u8 {
 
 fn describe(file: cli.File, options: Options) -> u8 {
   (plan, Budget { frame_ticks, read_ahead }) = read_plan(file, options)
+  _ = choose_storage(plan, frame_ticks, options)
   Console.print("antennas: {plan.antennas.size}, each with {read_ahead} bytes of read-ahead")
   Console.print("ticks in a frame: {frame_ticks}")
   for index, channels in plan.band_channels() {

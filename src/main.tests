@@ -657,3 +657,65 @@ test "a full disk is named once, and costs a running analysis nothing" with scen
     ]
   })
 }
+
+fn refusal(message: Str) -> CommandResult {
+  CommandResult { exit_code: 2, stderr: "cornerturn: {message}\n" }
+}
+
+test "a bad --spool-limit or band name is refused, by both run and describe" with scenarios {
+  with_spool(() => {
+    command = "{each("run", "describe")} plan --max-frame-ticks 10"
+    expect run_command("{command} --spool-limit 1G") == refusal("--spool-limit needs --spool")
+    expect run_command("{command} --spool spool --spool-limit lots")
+      == refusal("--spool-limit has to be a size, such as 512K or 2G")
+    expect run_command("{command} --spool spool --spool-limit 375")
+      == refusal("--spool-limit is less than band high's frame of 376 bytes")
+    expect run_command("{command} --spool spool --spool-limit 376").exit_code == 0
+
+    write_file("plan", plan_of(["exit 0"]).replace("high", "../high"))
+    expect run_command("{command} --spool spool")
+      == refusal("with --spool, band ../high can't have a / in its name")
+    expect run_command(command).exit_code == 0
+  })
+}
+
+test "--spool-limit is 1G by default" with scenarios {
+  with_tool(() => {
+    ticks = ((1 << 30) - 36) / 34
+    command = "describe plan --memory 16G --spool spool --max-frame-ticks"
+    expect run_command("{command} {ticks}").exit_code == 0
+    expect run_command("{command} {ticks + 1}").stderr.contains("--spool-limit is less")
+  })
+}
+
+test "describe shows the same frame with --spool, and doesn't look at the folder" with scenarios {
+  with_tool(() => {
+    expect run_command("describe plan --memory 80K --spool nowhere --spool-limit 1M")
+      == run_command("describe plan --memory 80K")
+  })
+}
+
+test "a run needs a folder that it can write in" with scenarios {
+  with_spool(() => {
+    main_host().edit_disk(disk => { disk.denied = ["spool"] })
+    for folder in ["nowhere", "plan", "spool"] {
+      refused = run_command("run plan --spool {folder}")
+      expect refused.exit_code == 2 and refused.stdout == ""
+      expect refused.stderr.contains("cornerturn: can't write in --spool {folder}: ")
+    }
+  })
+}
+
+test "a saved file is never overwritten, by a later run or by the report" with scenarios {
+  with_spool(() => {
+    expect run_command("run plan --spool spool --report ./spool/high.frames")
+      == refusal("--report would overwrite spool/high.frames")
+    for harmless in ["high.frames", "spool/thigh.frames"] {
+      expect run_command("run plan --spool spool --report {harmless}").exit_code == 0
+    }
+
+    write_file("spool/high.frames", "mine")
+    expect run_command("run plan --spool spool") == refusal("spool/high.frames is already there")
+    expect read_file("spool/high.frames") == "mine"
+  })
+}

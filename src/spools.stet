@@ -12,6 +12,13 @@ pub data Storage {
   limit: Size,  // the most bytes of frames that each band may keep there
 }
 
+pub fn saved_name(band: Str) -> Text { "{band}.frames" }
+
+pub fn Storage.saved_path(self, band: Str) -> Path { "{@folder}/{saved_name(band)}" }
+
+// Fails unless files can be made in the folder.
+pub fn Storage.check(self) { _ = file_changes.create_unnamed(@folder) }
+
 fn Storage.segment_bytes(self) -> Size { max(@limit / segments_when_full, read_bytes) }
 
 // Its file has no name, so nothing is left in the folder, however the program ends.
