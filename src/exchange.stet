@@ -35,6 +35,7 @@ pub fn Timing.shutdown_time(self, plan: Plan) -> Duration {
 pub data BandOutcome {
   status: Status,
   frames_read: Int,
+  frames_saved: Size,
   has_left_early: Bool,
   were_leftovers_killed: Bool,
   given: ProofOnly<List<Frame>>,
@@ -44,6 +45,7 @@ pub type Outcome {
   pub readonly aligner: Aligner,
   pub readonly readers: List<Status>,
   pub readonly bands: List<BandOutcome>,
+  pub readonly has_spools: Bool,
 }
   // However a run ends, its report counts every accepted row in a frame.
   claim @aligner.is_finished()
@@ -71,21 +73,25 @@ type Exchange {
   has_spools: Bool,
   logged: Set<(Size, News)> = Set(),
 }
-  // Every band is given the very frames that the report counts, for as long as it's running. It's
-  // told of the end only once it has been given every accepted row.
+  // Every band is given the very frames that the report counts, for as long as it's running or
+  // saving. It's told of the end only once it has been given every accepted row.
   claim every outlet in @outlets { is_up_to_date(outlet, @aligner) }
   claim @outlets.map(outlet => outlet.channels) == @plan.band_channels()
 
 spec fn is_up_to_date(outlet: Outlet, aligner: Aligner) -> Bool {
   outlet.given.is_prefix_of(aligner.ledger.frames)
-    and (outlet.given == aligner.ledger.frames or not outlet.process.is_running())
+    and (outlet.given == aligner.ledger.frames or not outlet.is_open())
     and (not outlet.is_ended() or (outlet.given == aligner.ledger.frames and aligner.is_finished()))
 }
 
 // Runs the plan until every reader has ended, and every band has finished. If the task is canceled,
 // the readers are stopped, and the bands still get what had been read.
 pub fn run(plan: Plan, budget: Budget, timing: Timing, storage: Storage?) -> Outcome {
-  claim never uses Net.write except [Outlet.write_pending, Outlet.write_spooled]
+  claim never uses Net.write except [
+    Outlet.write_pending,
+    Outlet.write_spooled,
+    Outlet.start_saving,
+  ]
 
   // A start that was canceled halfway would kill the bands, and leave nothing to report.
   var exchange = tasks.uncanceled(forever, () => Exchange.start(plan, budget, timing, storage))
@@ -134,7 +140,7 @@ fn Exchange.pump(edit self) {
     @drop_readers()
     @kill_overdue()
     @log_band_news()
-    if @outlets.all(outlet => not outlet.process.is_running()) { return }
+    if @outlets.all(outlet => not outlet.is_open()) { return }
 
     // Patience is waited out in steps. One that takes far too long means that this program was
     // paused or busy, and a reader may have spent that time blocked on a full pipe.
@@ -182,7 +188,7 @@ fn Exchange.log_band_news(edit self) {
       Log.line("band {name}: can't keep its frames on disk: {failure}")
     }
 
-    if outlet.was_spool_full and @logged.add((band, :full_spool)) {
+    if outlet.was_ever_full() and @logged.add((band, :full_spool)) {
       Log.line("band {name}: its spool is full")
     }
   }
@@ -192,11 +198,7 @@ fn Exchange.log_band_news(edit self) {
 // memory, and passes a slow band's pace back to the readers.
 fn Exchange.send_frames(edit self) {
   loop {
-    // A band that keeps up with the readers never touches the disk.
-    if @has_spools and (@aligner.is_frame_complete() or @aligner.is_finished()) {
-      for edit outlet in @outlets { outlet.spill() }
-    }
-
+    if @has_spools { @tend_spools() }
     if @outlets.any(outlet => outlet.is_busy()) { return }
     if pass_frame(edit @aligner, edit @outlets) { continue }
     if @aligner.is_finished() {
@@ -205,6 +207,36 @@ fn Exchange.send_frames(edit self) {
 
     return
   }
+}
+
+fn Exchange.tend_spools(edit self) {
+  @start_saving()
+  if @outlets.find_where(outlet => not outlet.is_open()) is some(band)
+      and @aligner.feeds.any(feed => feed.state is :open) {
+    @log_band_news()
+    @stop_for(band)
+  }
+
+  // A band that keeps up with the readers never touches the disk.
+  if @aligner.is_frame_complete() or @aligner.is_finished() {
+    for edit outlet in @outlets { outlet.spill() }
+  }
+}
+
+fn Exchange.start_saving(edit self) {
+  for band, edit outlet in @outlets {
+    name = @plan.bands[band].name
+    if outlet.start_saving(name) {
+      Log.line("band {name}: the analysis {outlet.process.status}, so its frames are being saved")
+    }
+  }
+}
+
+// Ends the run, because this band's samples would have nowhere to go.
+fn Exchange.stop_for(edit self, band: Size) {
+  status = @outlets[band].process.status
+  Log.line("band {@plan.bands[band].name}: the analysis {status}, so the run is stopping")
+  @aligner.cut_off()
 }
 
 fn pass_frame(edit aligner: Aligner, edit outlets: [Outlet]) -> Bool {
@@ -226,13 +258,14 @@ fn pass_frame(edit aligner: Aligner, edit outlets: [Outlet]) -> Bool {
 }
 
 fn send_to_all(edit outlets: [Outlet], frame: Frame) {
+  proved require every outlet in outlets { not outlet.is_ended() }
   claim every band, outlet in outlets {
     before = (old outlets)[band]
     outlet.channels == before.channels
       and outlet.process.status == before.process.status
       and not outlet.is_ended()
-      and outlet.given
-        == if outlet.process.is_running() { before.given + [frame] } else { before.given }
+      and (before.is_open() or not outlet.is_open())
+      and outlet.given == if before.is_open() { before.given + [frame] } else { before.given }
   }
 
   for edit outlet in outlets { outlet.send(frame) }
@@ -286,11 +319,11 @@ fn Exchange.handle(edit self, event: Event) {
       }
     }
     :room(band) => @outlets[band].write(edit @chunk)
-    :band_exit(band) => if @outlets[band].process.poll() and @outlets[band].has_left_early() {
-      // Its samples would have nowhere to go.
-      status = @outlets[band].process.status
-      Log.line("band {@plan.bands[band].name}: the analysis {status}, so the run is stopping")
-      @aligner.cut_off()
+    :band_exit(band) => {
+      edit outlet = @outlets[band]
+      if outlet.process.poll() and outlet.has_left_early() and not outlet.is_open() {
+        @stop_for(band)
+      }
     }
   }
 }
@@ -378,11 +411,17 @@ fn Exchange.into_outcome(take self) -> Outcome {
     bands.push(BandOutcome {
       status: outlet.process.status,
       frames_read,
+      frames_saved: outlet.frames_saved(),
       has_left_early: outlet.has_left_early(),
       were_leftovers_killed: outlet.process.were_leftovers_killed,
       given: outlet.given,
     })
   }
 
-  Outcome { readers: @inlets.map(inlet => inlet.process.status), bands, aligner: take @aligner }
+  Outcome {
+    readers: @inlets.map(inlet => inlet.process.status),
+    bands,
+    has_spools: @has_spools,
+    aligner: take @aligner,
+  }
 }

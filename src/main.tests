@@ -1,7 +1,7 @@
 // These tests run the real main on a simulated machine.
 import tasks
 import server/scenarios {
-  CommandResult, main_host, read_file, run_command, start_command, write_file,
+  CommandResult, main_host, read_file, read_file_bytes, run_command, start_command, write_file,
 }
 import ./plan { Antenna, Band, Stamp }
 import ./shell { fake_shell, plan_of }
@@ -717,5 +717,45 @@ test "a saved file is never overwritten, by a later run or by the report" with s
     write_file("spool/high.frames", "mine")
     expect run_command("run plan --spool spool") == refusal("spool/high.frames is already there")
     expect read_file("spool/high.frames") == "mine"
+  })
+}
+
+// What `check` makes of the high band's saved file.
+fn check_saved() -> CommandResult {
+  run_command("check", input: read_file_bytes("spool/high.frames") else panic("a file was saved"))
+}
+
+test "a dead band's frames are saved, and the run goes on, even with no band left" with scenarios {
+  with_spool(() => {
+    low = each("check", "exit 0")
+    plan = plan_of(["sleep 500; emit 0 0 20; sleep 60000; emit 0 20 20"], low, high: "exit 3")
+    result = run_plan(plan, "--spool spool --report out")
+    expect result.exit_code == 1
+    expect result.stderr.count(
+      "band high: the analysis exited with 3, so its frames are being saved"
+    ) == 1
+    expect report_lines()[5] == "band channels frames read saved lost analysis"
+    expect report_lines()[7] == "high 1-2 0 5 0 exited with 3 before its input ended"
+    expect check_saved().stdout == "5 frames: 80 samples present, 0 missing, 0 wrong\n"
+  })
+}
+
+test "a saved file that is full stops the run, and gets no end mark" with scenarios {
+  with_spool(() => {
+    plan = plan_of(["sleep 500; emit 0 0 36; sleep 9000000"], high: "exit 3")
+    result = run_plan(plan, "--spool spool --spool-limit {each(3 * 172, 4 * 172 - 1)} --report out")
+    expect result == CommandResult {
+      exit_code: 1,
+      stdout: "band got 36 samples, 0 wrong\n",
+      stderr: """
+        band high: the analysis exited with 3, so its frames are being saved
+        band high: its spool is full
+        band high: the analysis exited with 3, so the run is stopping
+
+        """,
+    }
+
+    expect report_lines()[7] == "high 1-2 0 3 2 exited with 3 before its input ended"
+    expect read_file_bytes("spool/high.frames")?.size == 3 * 172
   })
 }

@@ -1,10 +1,12 @@
 // A band's analysis command, and the frames that are on their way there.
 import exec
 import io
+import system { FsError }
 import ./frames { Frame }
 import ./pipes { Pipe }
 import ./plan { Channels }
 import ./processes { CannotStart, Process }
+import ./saves { SavedFile }
 import ./spools { Spool, Storage }
 
 // An outlet is `ending` while the end mark is on its way, and `closed` once that's in the pipe.
@@ -16,10 +18,11 @@ pub type Outlet {
   frame_bytes: Size,
   pipe: Pipe,
   stage: Stage = :streaming,
+  saved: SavedFile? = none,  // takes the pipe's place once a command with a spool has ended
   spool: Spool?,
   pending: List<u8>,  // the latest frame, which follows what's in the spool
   pending_written: Size = 0,
-  pub readonly was_spool_full: Bool = false,
+  was_spool_full: Bool = false,
   pub readonly given: ProofOnly<List<Frame>> = proof_only([]),
   // Whether the system has only handed back bytes as they were written, which no proof can know.
   is_read_back_intact: ProofOnly<Bool> = proof_only(true),
@@ -27,21 +30,31 @@ pub type Outlet {
   claim @pending_written <= @pending.size
 
   // The pipe gets this band's part of each frame that was given, then the end mark, and no more.
+  // A saved file goes on with those frames from where the command stopped reading.
   claim if @spool is none or @is_read_back_intact {
-    @pipe.written + contents_of(@spool) + @pending[@pending_written..]
+    delivered(@pipe, @saved) + contents_of(@spool) + @pending[@pending_written..]
       == @given.flat_map(frame => frame.bytes_for(@channels))
-        + if @stage is :streaming { [] } else { "DONE".bytes }
+        + if @stage is :streaming or @saved is not none { [] } else { "DONE".bytes }
   }
 
   claim @stage is :streaming or contents_of(@spool) == []
   claim if @stage is :closed { @pending_written == @pending.size }
+  claim if @saved is some(file) {
+    @spool is not none
+      and (file.state is not :ended
+        or (contents_of(@spool) == [] and @pending_written == @pending.size))
+  }
+
+spec fn delivered(pipe: Pipe, saved: SavedFile?) -> [u8] {
+  if saved is some(file) { file.stream } else { pipe.written }
+}
 
 spec fn contents_of(spool: Spool?) -> [u8] {
   if spool is some(used) { used.contents } else { [] }
 }
 
-// Whether the end mark is in the pipe, or on its way there.
-pub spec fn Outlet.is_ended(self) -> Bool { @stage is not :streaming }
+// Whether the end mark has been written, or is on its way.
+pub spec fn Outlet.is_ended(self) -> Bool { @stage is not :streaming or @saved?.state == :ended }
 
 pub fn Outlet.start(
   line: Str,
@@ -70,32 +83,41 @@ pub fn Outlet.start(
 
 fn Outlet.spooled(self) -> Size { @spool?.size else 0 }
 
-pub fn Outlet.disk_failure(self) -> io.Error? { (try @spool).failure }
+pub fn Outlet.disk_failure(self) -> io.Error? { (try @spool).failure else (try @saved).failure }
+
+pub fn Outlet.was_ever_full(self) -> Bool { @was_spool_full or @saved?.state == :full }
+
+pub fn Outlet.is_saving(self) -> Bool { @saved?.state == :open }
+
+// Whether its frames have somewhere to go.
+pub fn Outlet.is_open(self) -> Bool {
+  if @saved is not none { @is_saving() } else { @process.is_running() or @spool is not none }
+}
 
 // Whether it has bytes that are still to be written.
 pub fn Outlet.is_behind(self) -> Bool {
-  @process.is_running() and (@spooled() > 0 or @pending_written < @pending.size)
+  @is_open() and (@spooled() > 0 or @pending_written < @pending.size)
 }
 
 // Whether the other bands have to wait for this one. With a spool, they never wait for its end
 // mark.
 pub fn Outlet.is_busy(self) -> Bool {
-  @process.is_running()
-    and @pending_written < @pending.size
-    and (@stage is :streaming or @spool is none)
+  @is_open() and @pending_written < @pending.size and (@stage is :streaming or @spool is none)
 }
 
 // Whether the command ended while there could still be frames to come.
 pub fn Outlet.has_left_early(self) -> Bool { @stage is :streaming and not @process.is_running() }
 
+// This is always ready while it's saving, since the pipe has been closed.
 pub fn Outlet.room(self) -> exec.Awaited { @pipe.room() }
 
 pub fn Outlet.send(edit self, frame: Frame) {
   require not @is_busy(), @stage is :streaming
-  claim @given == if @process.is_running() { old @given + [frame] } else { old @given }
+  proved require not @is_ended()
+  claim @given == if (old self).is_open() { old @given + [frame] } else { old @given }
   claim not @is_ended()
 
-  if not @process.is_running() { return }
+  if not @is_open() { return }
 
   // allow(slow-guard): checking each lane's size costs far less than copying the lane.
   frame.encode(@channels, edit @pending)
@@ -108,7 +130,9 @@ pub fn Outlet.send(edit self, frame: Frame) {
 pub fn Outlet.end(edit self) {
   require not @is_busy()
 
-  if @stage is not :streaming or not @process.is_running() or @spooled() > 0 { return }
+  if @spooled() > 0 { return }
+  if edit @saved is some(file) { return file.end() }
+  if @stage is not :streaming or not @process.is_running() { return }
   @stage = :ending
   @pending = copy frames.end_mark.bytes
   @pending_written = 0
@@ -119,10 +143,13 @@ pub fn Outlet.end(edit self) {
 pub fn Outlet.spill(edit self) {
   while @is_busy() {
     edit spool = @spool else return
-    count = spool.add(@pending[@pending_written..])
+
+    // What has been saved counts against the limit too, so a band's files stay within twice that.
+    room = max(spool.room() - (@saved?.size else 0), 0)
+    count = spool.add(@pending[@pending_written..].first_items(room))
     @pending_written += count
     if count == 0 {
-      @was_spool_full = true
+      if @saved is none { @was_spool_full = true }
       return
     }
   }
@@ -141,23 +168,76 @@ fn Outlet.write_spooled(edit self, edit piece: List<u8>) {
   edit spool = @spool else panic("bytes are spooled")
   if not spool.peek(edit piece) {
     // Its stream can't go on without a gap.
-    @process.ask_to_stop()
+    if edit @saved is some(file) { file.give_up() } else { @process.ask_to_stop() }
     return
   }
 
   @is_read_back_intact = proof_only(@is_read_back_intact and piece.is_prefix_of(spool.contents))
-  spool.remove(@pipe.write(piece))
+  spool.remove(deliver(edit @pipe, edit @saved, piece))
 }
 
 fn Outlet.write_pending(edit self) {
-  proved require @spooled() == 0
+  proved require @spooled() == 0, @is_open()
 
-  @pending_written += @pipe.write(@pending[@pending_written..])
+  @pending_written += deliver(edit @pipe, edit @saved, @pending[@pending_written..])
   if @stage is :ending and @pending_written == @pending.size {
     @pipe.close()
     @stage = :closed
   }
 }
+
+// Returns how many of the bytes were taken.
+fn deliver(edit pipe: Pipe, edit saved: SavedFile?, bytes: [u8]) -> Size {
+  edit file = saved else return pipe.write(bytes)
+  file.add(bytes)
+  bytes.size
+}
+
+// If it has a spool, and the command has just ended, starts its file with what's left in the pipe.
+// Returns whether there are frames for that, or may yet be.
+pub fn Outlet.start_saving(edit self, name: Str) -> Bool {
+  storage = @spool?.storage else return false
+  if @process.is_running() or @saved is not none { return false }
+
+  // The pipe may hold an end mark, but the file writes its own.
+  frames_end = @pipe.bytes_written - if @stage is :streaming { 0 } else { @pending_written }
+  file = save_unread(edit @pipe, frames_end, storage.saved_path(name), storage.limit, @frame_bytes)
+  if @stage is not :streaming {
+    @pending.clear()
+    @pending_written = 0
+  }
+
+  has_unread_frame = file.first < frames_end
+  @is_read_back_intact =
+    proof_only(@is_read_back_intact and file.stream == @pipe.written[..frames_end])
+  @saved = file
+  has_unread_frame or @has_left_early()
+}
+
+fn save_unread(
+  edit pipe: Pipe,
+  end: Size,
+  path: Path,
+  limit: Size,
+  frame_bytes: Size,
+) -> SavedFile {
+  var failure: FsError? = none
+  var spares = pipe.move_unread() catch cause {
+    failure = cause
+    []
+  }
+
+  start = min(pipe.count_bytes_read(), end)
+  var file = SavedFile.new(path, limit, frame_bytes, start, proof_only(pipe.written[..start]))
+  for edit spare in spares {
+    spare.drain(piece => file.add(piece.first_items(end - file.position)))
+  }
+
+  if failure is not none { file.give_up(failure) }
+  file
+}
+
+pub fn Outlet.frames_saved(self) -> Size { @saved?.frame_count() else 0 }
 
 // How many whole frames the command read. Call this after it has ended.
 pub fn Outlet.count_frames_read(edit self) -> Int { @pipe.count_bytes_read() / @frame_bytes }

@@ -58,6 +58,23 @@ pub fn Pipe.drain<E>(edit self, handle: fn([u8]) fails E) {
   }
 }
 
+// Moves what was left in the pipe to new ones. Where a frame starts in it is only known once it has
+// all been counted, and this way that takes neither memory nor room on the disk.
+pub fn Pipe.move_unread(edit self) -> List<Pipe> {
+  var spares = List<Pipe>()
+  @drain(piece => {
+    var moved = 0
+    while moved < piece.size {
+      var spare = Pipe.new()
+      moved += spare.write(piece[moved..])
+      spare.close()
+      spares.push(spare)
+    }
+  })
+
+  spares
+}
+
 // How many bytes the command read. Call this after it has ended.
 pub fn Pipe.count_bytes_read(edit self) -> Int {
   @drain(_ => {})

@@ -35,7 +35,7 @@ pub fn is_success(outcome: Outcome) -> Bool {
 
   outcome.readers.all(status => status is :exited(0) | :stopped)
     and not outcome.aligner.feeds.any(feed => feed.state is :broken(_))
-    and outcome.bands.all(band => band.status is :exited(0) and lost_frames(outcome, band) == 0)
+    and outcome.bands.all(band => band.status is :exited(0) and unread_frames(outcome, band) == 0)
     and not outcome.bands.any(band => band.has_left_early or band.were_leftovers_killed)
 }
 
@@ -51,7 +51,7 @@ pub fn write<E>(plan: Plan, outcome: Outcome, add: fn([u8]) fails E) {
   write_pairs(plan, outcome, add)
 }
 
-fn lost_frames(outcome: Outcome, band: BandOutcome) -> Int {
+fn unread_frames(outcome: Outcome, band: BandOutcome) -> Int {
   outcome.aligner.ledger.frames_sent - band.frames_read
 }
 
@@ -89,18 +89,25 @@ fn reader_ending(feed: Feed, status: Status) -> Text {
 }
 
 fn band_table(plan: Plan, outcome: Outcome) -> Text {
-  var rows: List<List<Text>> = [["band", "channels", "frames read", "lost", "analysis"]]
+  var rows: List<List<Text>> = [["band", "channels", "frames read", "saved", "lost", "analysis"]]
   for index, channels in plan.band_channels() {
     band = outcome.bands[index]
     rows.push([
       plan.bands[index].name,
       "{channels.first}-{channels.end - 1}",
       "{band.frames_read}",
-      "{lost_frames(outcome, band)}",
+      "{band.frames_saved}",
+      "{unread_frames(outcome, band) - band.frames_saved}",
       band_ending(band),
     ])
   }
 
+  if outcome.has_spools {
+    return unicode.format_table(rows, [:left, :right, :right, :right, :right])
+  }
+
+  // Without spools, there's no column `saved`.
+  for edit row in rows { _ = row.remove(3) }
   unicode.format_table(rows, [:left, :right, :right, :right])
 }
 

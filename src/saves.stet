@@ -1,5 +1,6 @@
 // The file that keeps a band's frames once its analysis has ended.
 import io
+import system { FsError }
 import tasks
 import ./frames
 
@@ -13,7 +14,7 @@ pub type SavedFile {
   pub readonly limit: Size,
   pub readonly frame_bytes: FrameBytes,
   pub readonly first: Size,     // where the file starts in the band's stream
-  position: Size,               // where the next byte that's added is in that stream
+  pub readonly position: Size,  // where the next byte that's added is in that stream
   file: io.File? = none,        // made by the first write
   pub readonly size: Size = 0,  // without the end mark
   pub readonly state: State = :open,
@@ -96,8 +97,9 @@ pub fn SavedFile.end(edit self) {
 }
 
 // Keeps the whole frames that it has, and takes no more.
-pub fn SavedFile.give_up(edit self) {
+pub fn SavedFile.give_up(edit self, cause: FsError? = none) {
   if @state is not :open { return }
+  if cause is some(reason) { @failure = io.error(@path, reason) }
   @size -= @size % @frame_bytes
   @contents = proof_only(@contents[..@size])
   @state = :full
