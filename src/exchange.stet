@@ -28,7 +28,9 @@ pub data Timing {
 }
 
 // The longest that a run goes on after it's canceled, with time to spare for its report.
-pub fn Timing.shutdown_time(self, plan: Plan) -> Duration {
+pub fn Timing.shutdown_time(self, plan: Plan, has_spools: Bool) -> Duration {
+  // Saving takes as long as the disk does.
+  if has_spools { return forever }
   (@grace + stop_time) * (plan.bands.size + 1) + reader_exit_time + 30s
 }
 
@@ -100,7 +102,9 @@ pub fn run(plan: Plan, budget: Budget, timing: Timing, storage: Storage?) -> Out
   tasks.uncanceled(forever, () => {
     if is_canceled { exchange.wind_down(timing.grace) }
     exchange.end_commands()
-    exchange.log_band_news()
+
+    // The bands that have just been stopped may have frames to save.
+    exchange.pump()
   })
 
   exchange.into_outcome()
@@ -350,13 +354,25 @@ fn Exchange.wind_down(edit self, grace: Duration) {
   // A stuck band has kept the rest from their last frames, so they get a turn without it. Another
   // may turn out to be stuck only then, when its pipe fills.
   while @outlets.any(outlet => outlet.is_busy()) {
-    for edit outlet in @outlets {
-      if outlet.is_busy() { outlet.process.ask_to_stop() }
-    }
-
+    @stop_bands_that_are_behind()
     @finish_stopping()
+    @save_spooled()
     tasks.limit_waits(grace, () => @pump())
   }
+
+  @stop_bands_that_are_behind()
+}
+
+fn Exchange.stop_bands_that_are_behind(edit self) {
+  for edit outlet in @outlets {
+    if outlet.is_behind() { outlet.process.ask_to_stop() }
+  }
+}
+
+// Empties the dead bands' spools all at once, so that the time isn't taken from another's grace.
+fn Exchange.save_spooled(edit self) {
+  @start_saving()
+  for edit outlet in @outlets { outlet.save_spooled(edit @chunk) }
 }
 
 fn Exchange.end_commands(edit self) {

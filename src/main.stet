@@ -146,7 +146,7 @@ fn run(file: cli.File, options: Options) -> u8 {
     linger: options.linger,
   }
 
-  shutdown_time = timing.shutdown_time(plan)
+  shutdown_time = timing.shutdown_time(plan, has_spools: storage is not none)
   (exit_code, received) = sockets.until_signal([:int, :term, :hup], shutdown_time, () => {
     outcome = exchange.run(plan, chosen, timing, storage) catch e {
       return io.report(1, "cornerturn: can't start the commands: {e.reason}")

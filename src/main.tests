@@ -759,3 +759,37 @@ test "a saved file that is full stops the run, and gets no end mark" with scenar
     expect read_file_bytes("spool/high.frames")?.size == 3 * 172
   })
 }
+
+test "after a signal, a band has the grace to work through its spool" with scenarios {
+  with_spool(() => {
+    process = spooled_run("sleep 14000; check", "--grace 10s --spool-limit {each("20K", "1G")}")
+    _ = tasks.sleep(5s)
+    process.signal(:term)
+    expect process.wait_for_exit(10s) == 143 and bands_got(process.stdout(), 15_000)
+    expect report_lines()[7] == "high 1-2 30 0 0 exited with 0"
+  })
+}
+
+test "with no grace, rows that were never sent are saved" with scenarios {
+  with_spool(() => {
+    write_file("plan", plan_of(["emit 0 0 50; sleep 9000000", "emit 1 0 3; sleep 9000000"]))
+    process = start_command("run plan --max-frame-ticks 8 --grace 0s --spool spool --report out")
+    _ = tasks.sleep(2s)
+    process.signal(:term)
+    expect process.wait_for_exit(5s) == 143
+    expect report_lines()[8] == "high 1-2 0 7 0 was stopped before its input ended"
+    expect check_saved().stdout == "7 frames: 106 samples present, 118 missing, 0 wrong\n"
+  })
+}
+
+test "after a signal, a stuck band gets one grace, and costs the other nothing" with scenarios {
+  with_spool(() => {
+    process = spooled_run("sleep 9000000", "--grace 10s --spool-limit {each("20K", "1G")}")
+    _ = tasks.sleep(5s)
+    process.signal(:term)
+    expect process.wait_for_exit(9s) is none and process.wait_for_exit(3s) == 143
+    expect report_lines()[6] == "low 0-0 30 0 0 exited with 0"
+    expect band_news(process)
+      .has("band high: the analysis was stopped, so its frames are being saved")
+  })
+}

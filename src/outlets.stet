@@ -87,7 +87,7 @@ pub fn Outlet.disk_failure(self) -> io.Error? { (try @spool).failure else (try @
 
 pub fn Outlet.was_ever_full(self) -> Bool { @was_spool_full or @saved?.state == :full }
 
-pub fn Outlet.is_saving(self) -> Bool { @saved?.state == :open }
+fn Outlet.is_saving(self) -> Bool { @saved?.state == :open }
 
 // Whether its frames have somewhere to go.
 pub fn Outlet.is_open(self) -> Bool {
@@ -235,6 +235,10 @@ fn save_unread(
 
   if failure is not none { file.give_up(failure) }
   file
+}
+
+pub fn Outlet.save_spooled(edit self, edit piece: List<u8>) {
+  while @is_saving() and @is_behind() { @write(edit piece) }
 }
 
 pub fn Outlet.frames_saved(self) -> Size { @saved?.frame_count() else 0 }

@@ -15,7 +15,7 @@ def emit(antenna, channels, options):
     return f"{SELF} emit --antenna {antenna} --channels {channels} {options}"
 
 
-def start(readers, bands, options="", stderr=None, **plan):
+def start(readers, bands, options="", stderr=None, preexec_fn=None, **plan):
     """Starts a run of antennas a0, a1 ... and bands b0, b1 ..., each a width and a command."""
     plan["antennas"] = [{"name": f"a{i}", "command": line} for i, line in enumerate(readers)]
     plan["bands"] = [
@@ -27,7 +27,9 @@ def start(readers, bands, options="", stderr=None, **plan):
     if os.path.exists("report"):
         os.remove("report")
     command = [PROGRAM, "run", "plan.json", "--report", "report", *options.split()]
-    return subprocess.Popen(command, stdout=subprocess.PIPE, stderr=stderr, text=True)
+    return subprocess.Popen(
+        command, stdout=subprocess.PIPE, stderr=stderr, text=True, preexec_fn=preexec_fn
+    )
 
 
 def finish(process, exit_code):
