@@ -11,10 +11,10 @@ SINK = "cat > /dev/null"
 busy = []
 
 
-def expect_idle(reader="sleep 300", band=SINK):
+def expect_idle(reader="sleep 300", band=SINK, options=""):
     """Runs this reader and this band beside a healthy one of each."""
     readers = [emit(0, 2, "--ticks 100000"), f"touch started; {reader}"]
-    process = start(readers, [(1, SINK), (1, band)], "--memory 1M --patience 500ms")
+    process = start(readers, [(1, SINK), (1, band)], f"--memory 1M --patience 500ms {options}")
     wait_until(lambda: os.path.exists("started"))
     before = cpu_seconds(process)
     time.sleep(1.5)
@@ -24,7 +24,7 @@ def expect_idle(reader="sleep 300", band=SINK):
     process.wait()
     os.remove("started")
     if used > 0.25:
-        busy.append(f"{used:.2f} s with the reader `{reader}` and the band `{band}`")
+        busy.append(f"{used:.2f} s with the reader `{reader}` and the band `{band}` {options}")
 
 
 # The ways that a command can do nothing, with its pipe open or closed.
@@ -32,5 +32,10 @@ for stall in ["sleep 300", "kill -STOP $$", "kill -TTIN 0", "sleep 300 &"]:
     for command in [stall, f"exec <&- >&-; {stall}"]:
         expect_idle(reader=command, band="sleep 300")
         expect_idle(band=command)
+
+# A spool with room, a full one, and a band that is being saved.
+expect_idle(band="sleep 300", options="--spool .")
+expect_idle(band="sleep 300", options="--spool . --spool-limit 100K")
+expect_idle(band="sleep 0.8", options="--spool .")
 
 assert not busy, "\n".join(busy)
