@@ -223,7 +223,7 @@ fn Exchange.tend_spools(edit self) {
 
   // A band that keeps up with the readers never touches the disk.
   if @aligner.is_frame_complete() or @aligner.is_finished() {
-    for edit outlet in @outlets { outlet.spill() }
+    for edit outlet in @outlets { outlet.spill(edit @chunk) }
   }
 }
 

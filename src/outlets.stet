@@ -140,19 +140,23 @@ pub fn Outlet.end(edit self) {
 }
 
 // Makes way for the next frame, as far as the spool has room.
-pub fn Outlet.spill(edit self) {
-  while @is_busy() {
-    edit spool = @spool else return
-
-    // What has been saved counts against the limit too, so a band's files stay within twice that.
-    room = max(spool.room() - (@saved?.size else 0), 0)
-    count = spool.add(@pending[@pending_written..].first_items(room))
-    @pending_written += count
-    if count == 0 {
-      if @saved is none { @was_spool_full = true }
-      return
-    }
+pub fn Outlet.spill(edit self, edit piece: List<u8>) {
+  while @is_busy() and @spill_piece() {
+    // With long frames, a write for each turn of the event loop would starve even a quick analysis.
+    if @is_busy() { @write(edit piece) }
   }
+}
+
+// Returns false if the spool takes nothing.
+fn Outlet.spill_piece(edit self) -> Bool {
+  edit spool = @spool else return false
+
+  // What has been saved counts against the limit too, so a band's files stay within twice that.
+  room = max(spool.room() - (@saved?.size else 0), 0)
+  count = spool.add(@pending[@pending_written..].first_items(room))
+  @pending_written += count
+  if count == 0 and @saved is none { @was_spool_full = true }
+  count > 0
 }
 
 // Writes some of the oldest bytes, if there's room for them. `piece` is a buffer to use.
