@@ -215,13 +215,17 @@ fn Exchange.send_frames(edit self) {
 
 fn Exchange.tend_spools(edit self) {
   @start_saving()
+  @spill()
   if @outlets.find_where(outlet => not outlet.is_open()) is some(band)
       and @aligner.feeds.any(feed => feed.state is :open) {
     @log_band_news()
     @stop_for(band)
+    @spill()  // That may have completed the last frame.
   }
+}
 
-  // A band that keeps up with the readers never touches the disk.
+// Only spools what's in the way, so a band that keeps up with the readers never touches the disk.
+fn Exchange.spill(edit self) {
   if @aligner.is_frame_complete() or @aligner.is_finished() {
     for edit outlet in @outlets { outlet.spill(edit @chunk) }
   }

@@ -2,6 +2,7 @@
 import exec
 import io
 import system { FsError }
+import ./budget { read_bytes }
 import ./frames { Frame }
 import ./pipes { Pipe }
 import ./plan { Channels }
@@ -141,9 +142,12 @@ pub fn Outlet.end(edit self) {
 
 // Makes way for the next frame, as far as the spool has room.
 pub fn Outlet.spill(edit self, edit piece: List<u8>) {
-  while @is_busy() and @spill_piece() {
-    // With long frames, a write for each turn of the event loop would starve even a quick analysis.
-    if @is_busy() { @write(edit piece) }
+  while @is_busy() {
+    pieces = @spooled() / read_bytes
+    if not @spill_piece() { return }
+
+    // One turn of the event loop can bring megabytes, so its one write would starve the analysis.
+    if @spooled() / read_bytes > pieces { @write(edit piece) }
   }
 }
 
