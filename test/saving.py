@@ -134,8 +134,27 @@ def a_failed_write_leaves_whole_frames():
     assert news(1)[1:] == [failure, "its spool is full"], news(1)
 
 
+def a_spool_that_cannot_be_read_back_leaves_no_gap():
+    observation = Observation(1, 100, 1000)
+    process = observation.start(["until [ -e cut.done ]; do sleep 0.02; done; cat > b1.read"])
+    wait_until(lambda: os.path.exists("b0.done"))
+    for entry in os.scandir(f"/proc/{process.pid}/fd"):
+        if os.path.realpath(entry).startswith(os.path.realpath("spool") + "/"):
+            os.truncate(entry, 0)
+    open("cut.done", "w").close()
+    report = finish(process, 1)[1]
+    seen, stream = read("b1.read"), observation.streams[1]
+    saved = read("spool/b1.frames") if os.listdir("spool") else b""
+    assert stream.startswith(seen) and len(saved) % observation.frame == 0
+    assert stream.startswith(saved, len(seen) + -len(seen) % observation.frame)
+    whole, kept = len(seen) // observation.frame, len(saved) // observation.frame
+    assert report[7].startswith(f"b1 1-1 {whole} {kept} {1000 - whole - kept} was stopped"), report
+    assert sum(line.startswith("can't keep its frames") for line in news(1)) == 1, news(1)
+
+
 bands_die_anywhere_in_their_streams()
 an_end_mark_in_the_pipe_does_not_count_against_the_limit()
 bands_that_are_stopped_have_their_frames_saved()
 a_failed_write_costs_a_running_analysis_nothing()
 a_failed_write_leaves_whole_frames()
+a_spool_that_cannot_be_read_back_leaves_no_gap()
