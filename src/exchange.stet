@@ -8,6 +8,7 @@ import ./budget { Budget, Shape }
 import ./feeds
 import ./frames { Frame }
 import ./outlets { Outlet }
+import ./pipes
 import ./plan { Plan }
 import ./processes { Process, Status, stop_time }
 import ./spools { Storage }
@@ -83,17 +84,14 @@ type Exchange {
 spec fn is_up_to_date(outlet: Outlet, aligner: Aligner) -> Bool {
   outlet.given.is_prefix_of(aligner.ledger.frames)
     and (outlet.given == aligner.ledger.frames or not outlet.is_open())
+    and outlet.saves_only_after_exit()
     and (not outlet.is_ended() or (outlet.given == aligner.ledger.frames and aligner.is_finished()))
 }
 
 // Runs the plan until every reader has ended, and every band has finished. If the task is canceled,
 // the readers are stopped, and the bands still get what had been read.
 pub fn run(plan: Plan, budget: Budget, timing: Timing, storage: Storage?) -> Outcome {
-  claim never uses Net.write except [
-    Outlet.write_pending,
-    Outlet.write_spooled,
-    Outlet.start_saving,
-  ]
+  claim never uses Net.write except [outlets.deliver, pipes.Pipe.move_unread]
 
   // A start that was canceled halfway would kill the bands, and leave nothing to report.
   var exchange = tasks.uncanceled(forever, () => Exchange.start(plan, budget, timing, storage))
@@ -116,7 +114,10 @@ fn Exchange.start(plan: Plan, chosen: Budget, timing: Timing, storage: Storage?)
 
   var outlets = List<Outlet>(), inlets = List<Inlet>(), chunk = List<u8>()
   for band, channels in plan.band_channels() {
-    invariant every outlet in outlets { outlet.given == [] and not outlet.is_ended() }
+    invariant outlets.map(outlet => outlet.channels) == plan.band_channels()[..band]
+    invariant every outlet in outlets {
+      outlet.given == [] and not outlet.is_ended() and outlet.saves_only_after_exit()
+    }
 
     size = frames.frame_bytes(plan.antennas.size, channels.count(), chosen.frame_ticks)
     line = plan.bands[band].command
@@ -266,13 +267,13 @@ fn pass_frame(edit aligner: Aligner, edit outlets: [Outlet]) -> Bool {
 }
 
 fn send_to_all(edit outlets: [Outlet], frame: Frame) {
-  proved require every outlet in outlets { not outlet.is_ended() }
   claim every band, outlet in outlets {
     before = (old outlets)[band]
     outlet.channels == before.channels
       and outlet.process.status == before.process.status
       and not outlet.is_ended()
       and (before.is_open() or not outlet.is_open())
+      and outlet.saves_only_after_exit() == before.saves_only_after_exit()
       and outlet.given == if before.is_open() { before.given + [frame] } else { before.given }
   }
 

@@ -44,7 +44,10 @@ pub type Outlet {
     @spool is not none
       and (file.state is not :ended
         or (contents_of(@spool) == [] and @pending_written == @pending.size))
+      and (@stage is :streaming or @pending.is_empty())
   }
+
+  claim @stage is :streaming or @saved is not none or @pending == "DONE".bytes
 
 spec fn delivered(pipe: Pipe, saved: SavedFile?) -> [u8] {
   if saved is some(file) { file.stream } else { pipe.written }
@@ -56,6 +59,19 @@ spec fn contents_of(spool: Spool?) -> [u8] {
 
 // Whether the end mark has been written, or is on its way.
 pub spec fn Outlet.is_ended(self) -> Bool { @stage is not :streaming or @saved?.state == :ended }
+
+// Whether it has been given neither a frame nor its end, and hasn't opened again.
+pub spec fn Outlet.has_only_written(self, before: Outlet) -> Bool {
+  @given == before.given
+    and @channels == before.channels
+    and @is_ended() == before.is_ended()
+    and (before.is_open() or not @is_open())
+    and (@saves_only_after_exit() or not before.saves_only_after_exit())
+}
+
+pub spec fn Outlet.saves_only_after_exit(self) -> Bool {
+  @saved is none or not @process.is_running()
+}
 
 pub fn Outlet.start(
   line: Str,
@@ -113,8 +129,7 @@ pub fn Outlet.has_left_early(self) -> Bool { @stage is :streaming and not @proce
 pub fn Outlet.room(self) -> exec.Awaited { @pipe.room() }
 
 pub fn Outlet.send(edit self, frame: Frame) {
-  require not @is_busy(), @stage is :streaming
-  proved require not @is_ended()
+  require not @is_busy(), @stage is :streaming, @saved?.state != :ended
   claim @given == if (old self).is_open() { old @given + [frame] } else { old @given }
   claim not @is_ended()
 
@@ -130,6 +145,9 @@ pub fn Outlet.send(edit self, frame: Frame) {
 // Starts on the end mark, unless frames are still spooled.
 pub fn Outlet.end(edit self) {
   require not @is_busy()
+  claim @is_ended() == (old self).is_ended() or (old self).is_open()
+  claim (old self).is_open() or not @is_open()
+  claim @saves_only_after_exit() == (old self).saves_only_after_exit()
 
   if @spooled() > 0 { return }
   if edit @saved is some(file) { return file.end() }
@@ -142,6 +160,8 @@ pub fn Outlet.end(edit self) {
 
 // Makes way for the next frame, as far as the spool has room.
 pub fn Outlet.spill(edit self, edit piece: List<u8>) {
+  claim @has_only_written(old self)
+
   while @is_busy() {
     pieces = @spooled() / read_bytes
     if not @spill_piece() { return }
@@ -153,6 +173,8 @@ pub fn Outlet.spill(edit self, edit piece: List<u8>) {
 
 // Returns false if the spool takes nothing.
 fn Outlet.spill_piece(edit self) -> Bool {
+  proved require @is_busy()
+
   edit spool = @spool else return false
 
   // What has been saved counts against the limit too, so a band's files stay within twice that.
@@ -165,7 +187,7 @@ fn Outlet.spill_piece(edit self) -> Bool {
 
 // Writes some of the oldest bytes, if there's room for them. `piece` is a buffer to use.
 pub fn Outlet.write(edit self, edit piece: List<u8>) {
-  claim @is_ended() == (old self).is_ended()
+  claim @has_only_written(old self)
   claim if @spool is none { Pipe.write.calls.size == Int((old self).is_busy()) }
 
   if not @is_behind() { return }
@@ -196,6 +218,9 @@ fn Outlet.write_pending(edit self) {
 
 // Returns how many of the bytes were taken.
 fn deliver(edit pipe: Pipe, edit saved: SavedFile?, bytes: [u8]) -> Size {
+  claim result <= bytes.size
+  claim delivered(pipe, saved) == delivered(old pipe, old saved) + bytes[..result]
+
   edit file = saved else return pipe.write(bytes)
   file.add(bytes)
   bytes.size
@@ -204,6 +229,8 @@ fn deliver(edit pipe: Pipe, edit saved: SavedFile?, bytes: [u8]) -> Size {
 // If it has a spool, and the command has just ended, starts its file with what's left in the pipe.
 // Returns whether there are frames for that, or may yet be.
 pub fn Outlet.start_saving(edit self, name: Str) -> Bool {
+  claim @has_only_written(old self)
+
   storage = @spool?.storage else return false
   if @process.is_running() or @saved is not none { return false }
 
@@ -229,13 +256,20 @@ fn save_unread(
   limit: Size,
   frame_bytes: Size,
 ) -> SavedFile {
+  proved require end <= pipe.bytes_written
+  claim result.state is not :ended and result.limit == limit and result.frame_bytes == frame_bytes
+
+  // No byte that the command read is saved, and less than a frame is left out in between.
+  claim last Pipe.count_bytes_read returned count
+    and min(count, end) <= result.first < min(count, end) + frame_bytes
+
   var failure: FsError? = none
   var spares = pipe.move_unread() catch cause {
     failure = cause
     []
   }
 
-  start = min(pipe.count_bytes_read(), end)
+  start: Size = min(pipe.count_bytes_read(), end)
   var file = SavedFile.new(path, limit, frame_bytes, start, proof_only(pipe.written[..start]))
   for edit spare in spares {
     spare.drain(piece => file.add(piece.first_items(end - file.position)))
@@ -246,6 +280,8 @@ fn save_unread(
 }
 
 pub fn Outlet.save_spooled(edit self, edit piece: List<u8>) {
+  claim @has_only_written(old self)
+
   while @is_saving() and @is_behind() { @write(edit piece) }
 }
 

@@ -54,7 +54,7 @@ pub fn SavedFile.frame_count(self) -> Size { @size / @frame_bytes }
 
 // Takes the next bytes of the band's stream, and keeps those of the frames that belong in the file.
 pub fn SavedFile.add(edit self, bytes: [u8]) {
-  proved require @state is not :ended
+  require @state is not :ended
   claim @stream == old @stream + bytes and @state is not :ended
 
   // It only turns a frame away that doesn't fit, or can't be written.
