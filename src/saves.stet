@@ -26,6 +26,7 @@ pub type SavedFile {
 
   // It has the stream from the start of a frame, with no gap. Until it's full, it has all of that.
   claim @first % @frame_bytes == 0
+  claim every pub method { @first == old @first }
   claim @size == 0 or (@first + @size <= @position and @contents == @stream[@first..@first + @size])
   claim @state is :full or @size == max(@position - @first, 0)
 

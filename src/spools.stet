@@ -36,7 +36,7 @@ pub type Spool {
 
   // However much has passed through, its files take at most a segment more than it holds.
   claim @segments.sum(segment => segment.size) == @start + @size
-  claim @start <= @storage.segment_bytes()
+  claim @start <= max(@storage.limit / 8, 64 << 10)
 
   claim every segment in @segments { 0 < segment.size <= @storage.segment_bytes() }
   claim if @segments.first() is some(first) { @start < first.size }
