@@ -82,5 +82,6 @@ With `--spool`:
 - A `--report` that names some band's `DIR/NAME.frames` is refused, as is a band's name that is too
   long for a file. `describe` makes every refusal that doesn't need DIR.
 - After a signal, saving takes as long as it needs, whatever `--grace` is.
-- Saved files aren't synced, so a power cut soon after a run can damage them. If the program is
-  killed, its spools vanish, and a saved file may end in part of a frame.
+- Saved files aren't synced, so a power cut soon after a run can damage them. A failure that a disk
+  only reports when the file is closed is named, but doesn't change the count of saved frames.
+- If the program is killed, its spools vanish, and a saved file may end in part of a frame.

@@ -55,12 +55,16 @@ all. `from` and `until` are optional, and limit the run to those ticks, not incl
 | `--grace` | 30s | After SIGINT, SIGTERM or SIGHUP the readers are stopped, and the bands get this long to finish what had been read. |
 | `--linger` | 10s | How long an analysis's *leftovers* get to finish. They're the processes still running when its shell ends, such as the plot in `tee >(plot)`. The run goes on as soon as they've gone. After a signal, `--grace` limits this wait too. |
 | `--report` | | Saves the report in this file, in place of printing it. |
+| `--spool` | | A folder for the frames of a slow or dead band. See "Spooling". |
+| `--spool-limit` | 1G | The most bytes of frames that each band may have spooled or saved. It has to hold a frame of every band. |
 
-A slow band slows the readers, and loses nothing. If a band dies, the run stops, and the other bands
-get a proper end. The exit code is 0 for a good run, even with dropouts, 1 if a command failed, a
-stream was broken, a band left frames unread or its leftovers were killed, 2 for a bad plan or
-option, 3 if the report couldn't be written, and 102 if the machine doesn't have `--memory`. After a
-signal, the program reports and then ends by that signal.
+Without `--spool`, a slow band slows the readers, and loses nothing. If a band dies, the run stops,
+and the other bands get a proper end.
+
+The exit code is 0 for a good run, even with dropouts, 1 if a command failed, a stream was broken, a
+band left frames unread or its leftovers were killed, 2 for a bad plan or option, 3 if the report
+couldn't be written, and 102 if the machine doesn't have `--memory`. After a signal, the program
+reports and then ends by that signal.
 
 Leftovers that outlast `--linger` are killed. The band's line in the report then ends with
 `, and its leftovers were killed`, and standard error names the band. A band that this program
@@ -69,6 +73,36 @@ stopped just says so. A reader's leftovers are killed at once, and don't fail th
 Nothing that a command started outlives the program, with two exceptions that are beyond it: a
 process that it has no right to kill, as under sudo, and what a command had started if somebody
 sends SIGKILL to the `stet-exec` process that tracks it.
+
+## Spooling
+
+With `--spool DIR`, a slow or dead analysis holds up neither the readers nor the other bands. DIR has
+to be a folder that can be written, with no `NAME.frames` in it for any band, and no band's name may
+have a `/`.
+
+**A slow band's** frames wait on disk, and its analysis gets the same stream as without `--spool`. If
+its spool fills, standard error says so once, and the band slows the exchange but loses nothing.
+
+**When an analysis ends or is stopped,** the frames of which it read no byte, and all later ones, are
+saved in `DIR/NAME.frames`, followed by `DONE`. So `correlate < DIR/high.frames` can finish the job.
+A frame that it read part of is lost, and with no frame to save there's no file. If a frame doesn't
+fit `--spool-limit`, the run stops, the band's remaining frames are lost, and its file gets no `DONE`.
+After a signal, the bands have `--grace` to work through their spools.
+
+    band  channels  frames read  saved  lost  analysis
+    low        0-0           15      0     0  exited with 0
+    high       1-2            2     12     1  exited with 3 before its input ended
+
+The three counts add up to the run's frames. Frames that were left unread fail the run, even if they
+were all saved.
+
+**The disk.** A band's files take at most twice the limit, plus 1M, unless a privileged analysis makes
+its pipe larger than 8M. A spool's files have no names, so `df` shows them and `ls` doesn't, and only
+saved files are ever left behind. If a write fails, standard error gives the reason once, and the
+spool counts as full. Saving copies frames out of the spool, so it needs free room of about an eighth
+of the limit: if the disk is already full when an analysis dies, its spooled frames are lost. The
+exchange waits for each write, so DIR has to be fast enough for the bands that fall behind. In a
+tmpfs, the files take memory that `--memory` doesn't count.
 
 ## A limit on the whole machine
 
@@ -148,8 +182,16 @@ band's pipe. They're about calls that return, so they don't rule out a panic or 
 - The bands' channels cover all the channels, with no gap or overlap.
 - At the places that "The streams" gives, a band's frame has a 1 and that band's channels for each
   row, and a 0 and bytes of 0xff for each tick with no row. So all bands get the same flags.
-- Every band is given every frame for as long as it's running. What's written to its pipe is its
-  part of those frames, in order, and `DONE` comes only after every accepted row.
+- Every band is given every frame for as long as it's running or being saved. What's written to its
+  pipe is its part of those frames, in order, and `DONE` comes only after every accepted row.
+
+**Proved of spooling.** With `--spool`, what's proved of a band's bytes supposes that reading its
+spool, or what was left in its pipe, gives back just what was put there. That is only tested.
+- The bytes that are kept for a saved file are the band's stream, with no gap or change, from the
+  first frame of which the analysis is counted as having read no byte. A file that gets `DONE` has
+  all the rest of the stream, and one that is full keeps a whole number of frames.
+- By the program's own count, neither a spool nor a saved file ever has more than `--spool-limit`,
+  and a spool's files take at most an eighth of that more, or 64K.
 
 **Proved of silent readers.** An antenna is *waiting* if it has a row to go out and nothing more for
 this frame, or has reached `until` with a row accepted.
@@ -190,6 +232,8 @@ than `--memory`.
   each step, and an antenna with no rows can still delay a frame.
 - That each band's pipe leads to its own command, how many frames a band read, how each command
   ended, how long its leftovers get, and everything else to do with processes and signals.
+- That a spool with room holds nobody up, that the files on disk have the bytes that were meant for
+  them, the room that a band's files take together, and the refusals.
 - The report's layout: its first line, the bands' table, the columns of refused rows, and that each
   figure is beside the right name.
 - The real peak memory, since what the allocator adds to a buffer is a measured figure.
@@ -198,7 +242,8 @@ On drawn streams with silences, windows and interruptions, the aligner is compar
 a plain one, src/reference.tests: every sample, count and wait has to be the same. The whole report
 is checked on drawn readers too. The scripts in test/ check the formats with a separate
 implementation, the ways that a run can end, and the real peak memory from 1M to 2G, with up to 900
-antennas or 400 bands.
+antennas or 400 bands. test/saving.py ends many analyses at once, at any byte of their streams, and
+compares what they read and their saved files with a healthy run.
 
 **Checked at run time:** a stored row is never overwritten, no frame is sent with no row in it, a
-band's channels lie within a row, and no reader's buffer outgrows its share.
+band's channels lie within a row, no reader's buffer outgrows its share, and nothing follows `DONE`.
