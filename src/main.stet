@@ -32,7 +32,7 @@ data Options {
   linger: Linger = 10s,           // how long what an analysis leaves running gets to finish
   report: cli.File?,              // where a run saves its report, in place of printing it
   spool: cli.File?,               // a folder for the frames of a slow or dead band
-  spool_limit: Text?,             // the most that each band may have there (default: 1G)
+  spool_limit: Text?,             // the most that each band may have there (1G by default)
 }
 
 type Patience = Duration where it > 0s
