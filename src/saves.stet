@@ -77,10 +77,7 @@ fn SavedFile.add_within_frame(edit self, piece: [u8]) {
   proved require 0 < piece.size <= @frame_bytes - @position % @frame_bytes
 
   // The file starts at a frame, so no piece lies on both sides of that.
-  prove if @position < @first { @position + piece.size <= @first } by {
-    prove @position / @frame_bytes + 1 <= @first / @frame_bytes
-    prove (@position / @frame_bytes + 1) * @frame_bytes <= @first
-  }
+  prove if @position < @first { @position + piece.size <= @first }
 
   if @state is :open and @position >= @first {
     if @size < @limit - @limit % @frame_bytes and @write(piece) {
