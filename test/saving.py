@@ -136,7 +136,9 @@ def a_failed_write_leaves_whole_frames():
 
 def a_spool_that_cannot_be_read_back_leaves_no_gap():
     observation = Observation(1, 100, 1000)
-    process = observation.start(["until [ -e cut.done ]; do sleep 0.02; done; cat > b1.read"])
+    # It ignores SIGTERM, so that it gets to record all that it read.
+    slow = "trap '' TERM; until [ -e cut.done ]; do sleep 0.02; done; cat > b1.read"
+    process = observation.start([slow])
     wait_until(lambda: os.path.exists("b0.done"))
     for entry in os.scandir(f"/proc/{process.pid}/fd"):
         if os.path.realpath(entry).startswith(os.path.realpath("spool") + "/"):

@@ -21,7 +21,7 @@ def disk_used(process):
         for entry in [*os.scandir(folder), *os.scandir(descriptors)]:
             if os.path.realpath(entry).startswith(f"{folder}/"):
                 sizes[entry.stat().st_ino] = entry.stat().st_size
-    except (FileNotFoundError, PermissionError):
+    except (FileNotFoundError, PermissionError, ProcessLookupError):
         pass  # A file has just been closed, or the program has ended.
     return sum(sizes.values())
 
