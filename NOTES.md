@@ -1,7 +1,13 @@
 # Notes
 
 ## Open questions about the spec
-None.
+- What should follow a reader that crashes in the middle of a block? The ticket for `--restarts` says
+  that the new reader "simply carries on" the stream, but its header would then be read as samples,
+  against rules 1 and 2. So the old block ends at its last whole row, any part of a row or a header
+  is dropped, and the new reader starts with a header. That doesn't fail the run.
+- Is "straight away" meant even if rule 5 is at stake? While an antenna's read-ahead is full, what
+  its crashed readers left unread waits in at most 8 pipes. If it needs more, the restart waits
+  until the exchange has caught up.
 
 ## Rules that must always hold
 1. Every accepted sample goes to exactly one band, under its own antenna, time and channel.
@@ -20,6 +26,9 @@ None.
 10. Nothing that a command started is still running when the program has ended.
 11. What an analysis read, followed by its saved file, is its band's stream in order. No frame is
     repeated or changed, and any that's missing is counted as lost.
+12. An antenna never has two readers running at once, and its command is never run more than
+    `--restarts` + 1 times.
+13. Every restart is counted in the report.
 
 ## Other rules
 - Frames start at `from` plus a multiple of the frame's length, and the last one is padded.
@@ -53,8 +62,8 @@ None.
   leaves some, up to `--linger` passes before the run stops, or its frames start to be saved.
 - Leftovers that are still running when the grace runs out are stopped with their band, so its line
   says "was stopped".
-- If a command can't be started, those that had started are killed. The exit code is 1, with no
-  report.
+- If a command can't be started when the run begins, those that had started are killed. The exit
+  code is 1, with no report.
 - A reader that outlasts the bands gets 5 s to exit. SIGKILL always follows SIGTERM by 2 s.
 - Each time the grace runs out, the bands that are holding up a frame or still have some spooled
   are stopped. If a frame was held up, the rest get the grace again. A second Ctrl-C ends the
@@ -66,6 +75,17 @@ None.
   name eight times for each command. A plan's white space and escapes count once, beyond 512 bytes
   for each command.
 - Coverage is rounded down, so 100.0% means that nothing is missing.
+
+With `--restarts`:
+- All that a crashed reader wrote decides whether it reached `until` or sent a bad header, even what
+  is still waiting for a later frame. Less than a header's 20 bytes is never a bad header.
+- A reader that closes its output, and could yet be restarted, counts as silent for up to 2 s, and
+  then as ended. If it crashes later it's still restarted, unless the last frame has gone.
+- A crashed reader is restarted only once its output has closed, since whatever holds that open is
+  still running.
+- The run is stopping after a signal, once a band's samples have nowhere to go, and once the silent
+  readers have been stopped at `until`.
+- A restart that can't be started isn't counted, or tried again.
 
 With `--spool`:
 - A frame goes to the spool only when it would hold up the next frame, or the other bands' `DONE`.
