@@ -11,6 +11,7 @@ pub type Aligner {
   pub readonly ledger: Ledger,
   patience: Duration,
   frame: Frame,  // the one being filled
+  is_cut_off: Bool = false,
 }
   claim @frame.lanes.size == @feeds.size and @ledger.coverage.antennas() == @feeds.size
 
@@ -73,6 +74,18 @@ pub fn Aligner.end_input(edit self, antenna: Size) {
   @feeds[antenna].fill(@frame.span(), edit @frame.lanes[antenna])
 }
 
+// Whether more of this antenna's stream is wanted, even if its input has ended.
+pub fn Aligner.can_restart(self, antenna: Size) -> Bool {
+  @feeds[antenna].can_restart() and not @is_cut_off and not @is_finished()
+}
+
+// What's added for this antenna from now on comes from a new reader.
+pub fn Aligner.restart(edit self, antenna: Size) {
+  require @can_restart(antenna)
+
+  @feeds[antenna].restart()
+}
+
 // Takes no more input. The rows that have already arrived are still sent.
 pub fn Aligner.cut_off(edit self) {
   claim @feeds.size == (old @feeds).size
@@ -80,6 +93,7 @@ pub fn Aligner.cut_off(edit self) {
     feed.state is not :open and feed.has_only_caught_up((old @feeds)[antenna])
   }
 
+  @is_cut_off = true
   for antenna in 0..@feeds.size {
     @feeds[antenna].cut_off()
     @feeds[antenna].fill(@frame.span(), edit @frame.lanes[antenna])

@@ -444,6 +444,15 @@ fn Pair.close(edit self, antenna: Antenna) {
   @reference.close(antenna)
 }
 
+// The reader crashes, and what hasn't arrived is never written.
+fn Pair.restart(edit self, antenna: Antenna) {
+  is_wanted = @reference.restart(antenna)
+  expect @aligner.can_restart(antenna) == is_wanted
+  if not is_wanted { return }
+  @aligner.restart(antenna)
+  @pipes[antenna] = Pipe {}
+}
+
 fn Pair.send(edit self) {
   expect @aligner.send_frame(frame => @received.add(frame)) == @reference.send()
   expect @received.samples == @reference.samples
@@ -461,7 +470,15 @@ fn Pair.compare(self) {
 }
 
 // A reader writes a block, time passes, and the bands have room for some frames.
-data Turn { block: Block, held_back: Small?, exits: Rarely, seconds: Small, sends: Few }
+data Turn {
+  block: Block,
+  held_back: Small?,
+  exits: Rarely,
+  restarts: Antenna?,
+  seconds: Small,
+  sends: Few,
+}
+
 type Few = Int where 0 <= it <= 3
 type Rarely = (Bool, Bool, Bool)  // It happens if all three are true.
 
@@ -475,6 +492,9 @@ fn Pair.play(edit self, serial: Int, turn: Turn) {
 
   expect @aligner.note_wait(1s * turn.seconds) == @reference.wait(1s * turn.seconds)
   for _ in 0..turn.sends { @send() }
+  @compare()
+
+  if turn.restarts is some(crashed) { @restart(crashed) }
   @compare()
 }
 
@@ -503,10 +523,15 @@ test "with silences and a window, every sample, count and wait is the reference'
 ) {
   window = Span { first, end: length.map(ticks => first + ticks + 1) else all_time.end }
   var pair = Pair.new(frame_ticks, window)
-  for serial, turn in turns { pair.play(serial, turn) }
+  has_restarts = each(false, true)
+  for serial, turn in turns {
+    pair.play(serial, if has_restarts { turn } else { Turn { ..turn, restarts: none } })
+  }
+
   if is_interrupted {
     pair.aligner.cut_off()
     pair.reference.close_all()
+    pair.restart(0)
   }
 
   pair.finish()

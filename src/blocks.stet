@@ -162,3 +162,34 @@ pub fn Decoder.skip_rows(edit self, count: Size) {
 
 // Whether the stream could properly end here.
 pub fn Decoder.is_between_blocks(self) -> Bool { @tick == @block_end and @unread().is_empty() }
+
+// Ends the stream at its last whole row, so that another reader's can follow. Otherwise that one's
+// header would be taken for the samples of an unfinished block.
+pub fn Decoder.restart(edit self) {
+  ready = @rows_ready()
+  end = @used + ready * @row_bytes()
+  if @tick + ready < @block_end {
+    @block_end = @tick + ready
+    @buffer.truncate(end)
+  } else {
+    end_last_block(edit @buffer, end, @row_bytes())
+  }
+}
+
+// Shortens the last of the blocks that start at `first` to the whole rows that it has.
+fn end_last_block(edit bytes: List<u8>, first: Size, row_bytes: Size) {
+  var at = first
+  while bytes.size - at >= header_bytes {
+    ticks = Int(bytes.load_le32(at + 16))
+    arrived = (bytes.size - at - header_bytes) / row_bytes
+    if arrived < ticks {
+      bytes.store_le32(at + 16, u32(arrived))
+      bytes.truncate(at + header_bytes + arrived * row_bytes)
+      return
+    }
+
+    at += header_bytes + ticks * row_bytes
+  }
+
+  bytes.truncate(at)
+}

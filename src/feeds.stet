@@ -150,6 +150,17 @@ pub fn Feed.cut_off(edit self) {
   if @state is :open { @state = :cut_off }
 }
 
+// Whether another reader could carry its stream on.
+pub fn Feed.can_restart(self) -> Bool { @state is :open | :draining | :ended | :broken(:cut_short) }
+
+// What's added from now on is another reader's stream.
+pub fn Feed.restart(edit self) {
+  proved require @can_restart()
+
+  @state = :open
+  @decoder.restart()
+}
+
 pub fn Feed.add_silence(edit self, time: Duration) { @silence += time }
 
 // Whether this feed's next rows can go in the lane.

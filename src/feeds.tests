@@ -61,3 +61,22 @@ test "rows from `until` on aren't counted, even if the frames have gone past it"
   (_, feed) = filled(block(2, 20), window: Span { first: 0, end: 8 })
   expect feed.state == :finished and feed.tally == Tally { late: 6 }
 }
+
+test "wherever a reader crashes, its whole rows are kept, and the next one's follow" {
+  stream = block(10, 1) + block(11, 2)
+  size = each(0..=stream.size)
+  frame = Span { first: 10, end: 14 }
+  var feed = Feed.new(1, 1000, Span { first: 0, end: 99 }), lane = Lane.new(8, 4)
+  feed.add(stream[..size])
+  if each(false, true) { feed.end_input() }
+  if each(false, true) { feed.fill(frame, edit lane) }
+
+  feed.restart()
+  feed.add(block(13, 1))
+  feed.end_input()
+  feed.fill(frame, edit lane)
+  expect feed.state == :ended and lane.present == [size >= 28, size >= 56, size >= 64, true]
+  for slot, is_present in lane.present {
+    expect not is_present or lane.rows.load_le64(slot * 8) == u64(10 + slot)
+  }
+}

@@ -21,6 +21,7 @@ pub type Reference {
   patience: Duration,
   frame_start: Int,
   unsent: List<Row> = [],
+  is_stopping: Bool = false,
   pub readonly readers: List<Reader>,
   pub readonly samples: Map<(Int, Int, Int), u64> = Map(),  // sent, by antenna, tick and channel
   pub readonly frames_sent: Int = 0,
@@ -44,7 +45,15 @@ pub fn Reference.hear(edit self, antenna: Size, item: Item) {
 pub fn Reference.close(edit self, antenna: Size) { @readers[antenna].is_closed = true }
 
 pub fn Reference.close_all(edit self) {
+  @is_stopping = true
   for edit reader in @readers { reader.is_closed = true }
+}
+
+// Returns whether the antenna gets a new reader.
+pub fn Reference.restart(edit self, antenna: Size) -> Bool {
+  if @is_stopping or @is_finished() or @readers[antenna].time >= @window.end { return false }
+  @readers[antenna].is_closed = false
+  true
 }
 
 // Returns the antennas that this wait has left behind.
