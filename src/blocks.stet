@@ -26,6 +26,18 @@ pub fn put_header(edit out: List<u8>, channels: u32, first_tick: u64, ticks: u32
   out.put_le32(ticks)
 }
 
+// Returns the block's first tick, and the tick after its last.
+pub fn read_header(header: [u8], channels: Count) -> (Tick, Tick) {
+  require header.size >= header_bytes
+
+  if not header.starts_with(magic) { fail Problem.bad_magic }
+  if header.load_le32(4) != channels { fail Problem.wrong_channels }
+  if header.load_le64(8) > plan.max_stamp { fail Problem.tick_too_large }
+
+  first_tick = Int(header.load_le64(8))
+  (first_tick, first_tick + Int(header.load_le32(16)))
+}
+
 // What comes next in the stream. After a `header`, `Decoder.tick` is its time stamp.
 pub type Next = header | rows(Size) | needs_input
 
@@ -134,12 +146,7 @@ pub fn Decoder.next(edit self) -> Next {
 
   header = @unread()
   if header.size < header_bytes { return :needs_input }
-  if not header.starts_with(magic) { fail Problem.bad_magic }
-  if header.load_le32(4) != @channels { fail Problem.wrong_channels }
-  if header.load_le64(8) > plan.max_stamp { fail Problem.tick_too_large }
-
-  first_tick = Int(header.load_le64(8))
-  (@tick, @block_end) = (first_tick, first_tick + Int(header.load_le32(16)))
+  (@tick, @block_end) = read_header(header, @channels)
   @used += header_bytes
   :header
 }
