@@ -1,12 +1,12 @@
 // The event loop. It moves bytes from the readers' pipes through the aligner to the bands' pipes,
 // and never blocks on any one of them.
 import exec
-import net
 import tasks
 import ./aligner { Aligner }
 import ./budget { Budget, Shape }
 import ./feeds
 import ./frames { Frame }
+import ./inlets { Inlet }
 import ./outlets { Outlet }
 import ./pipes
 import ./plan { Plan }
@@ -57,9 +57,6 @@ pub type Outcome {
   claim every band in @bands {
     band.given == @aligner.ledger.frames or band.has_left_early or band.status is :running
   }
-
-// A reader's command, and its pipe until that has been closed.
-type Inlet { process: Process, pipe: net.ConnId?, is_logged_silent: Bool = false }
 
 // Something to wait for, with the position of its antenna or band.
 type Event = input(Size) | reader_exit(Size) | room(Size) | band_exit(Size)
@@ -124,10 +121,7 @@ fn Exchange.start(plan: Plan, chosen: Budget, timing: Timing, storage: Storage?)
     outlets.push(Outlet.start(line, channels, Int(size), timing.linger, storage))
   }
 
-  for antenna in plan.antennas {
-    (process, pipe) = processes.start_reader(antenna.command)
-    inlets.push(Inlet { process, pipe })
-  }
+  for antenna in plan.antennas { inlets.push(Inlet.start(antenna.command)) }
 
   chunk.reserve(budget.read_bytes)
   Exchange { plan, aligner, inlets, outlets, chunk, has_spools: storage is not none }
@@ -283,11 +277,7 @@ fn send_to_all(edit outlets: [Outlet], frame: Frame) {
 // Stops the readers whose streams are broken or no longer wanted.
 fn Exchange.drop_readers(edit self) {
   for antenna, edit inlet in @inlets {
-    if @aligner.feeds[antenna].state is not :open and inlet.pipe.take() is some(pipe) {
-      // The signal comes first, so that the reader isn't blamed for dying of the closed pipe.
-      inlet.process.ask_to_stop()
-      Net.close(pipe)
-    }
+    if @aligner.feeds[antenna].state is not :open { inlet.abandon() }
   }
 }
 
@@ -295,7 +285,7 @@ fn Exchange.drop_readers(edit self) {
 fn Exchange.wait(self) -> List<Event> {
   var events = List<(Event, exec.Awaited)>()
   for antenna, inlet in @inlets {
-    if inlet.pipe is some(pipe) and @aligner.feeds[antenna].room() > 0 {
+    if inlet.source() is some(pipe) and @aligner.feeds[antenna].room() > 0 {
       events.push((:input(antenna), :readable(pipe)))
     }
 
@@ -338,16 +328,11 @@ fn Exchange.handle(edit self, event: Event) {
 }
 
 fn Exchange.read(edit self, antenna: Size) {
-  pipe = @inlets[antenna].pipe else return
-  @chunk.clear()
-  match Net.read_some(pipe, edit @chunk, min(@aligner.feeds[antenna].room(), budget.read_bytes)) {
-    :ok(_) => @aligner.add(antenna, @chunk)
-    :closed | :broken => {
-      Net.close(pipe)
-      @inlets[antenna].pipe = none
-      @aligner.end_input(antenna)
-    }
-  }
+  edit inlet = @inlets[antenna]
+  if inlet.source() is none { return }
+  inlet.read(edit @chunk, min(@aligner.feeds[antenna].room(), budget.read_bytes))
+  @aligner.add(antenna, @chunk)
+  if inlet.source() is none { @aligner.end_input(antenna) }
 }
 
 fn Exchange.wind_down(edit self, grace: Duration) {
