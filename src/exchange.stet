@@ -6,11 +6,12 @@ import ./aligner { Aligner }
 import ./budget { Budget, Shape }
 import ./feeds
 import ./frames { Frame }
-import ./inlets { Inlet }
+import ./inlets { Inlet, Restarts }
 import ./outlets { Outlet }
 import ./pipes
-import ./plan { Plan }
+import ./plan { Antenna, Plan }
 import ./processes { Process, Status, stop_time }
+import ./skimmers { Skimmer }
 import ./spools { Storage }
 
 // How long the readers get to exit by themselves, once the bands have finished.
@@ -35,6 +36,9 @@ pub fn Timing.shutdown_time(self, plan: Plan, has_spools: Bool) -> Duration {
   (@grace + stop_time) * (plan.bands.size + 1) + reader_exit_time + 30s
 }
 
+// How an antenna's last reader ended, and how many came before it.
+pub data ReaderOutcome { status: Status, restarts: Restarts }
+
 pub data BandOutcome {
   status: Status,
   frames_read: Int,
@@ -46,7 +50,7 @@ pub data BandOutcome {
 
 pub type Outcome {
   pub readonly aligner: Aligner,
-  pub readonly readers: List<Status>,
+  pub readonly readers: List<ReaderOutcome>,
   pub readonly bands: List<BandOutcome>,
   pub readonly has_spools: Bool,
 }
@@ -87,11 +91,19 @@ spec fn is_up_to_date(outlet: Outlet, aligner: Aligner) -> Bool {
 
 // Runs the plan until every reader has ended, and every band has finished. If the task is canceled,
 // the readers are stopped, and the bands still get what had been read.
-pub fn run(plan: Plan, budget: Budget, timing: Timing, storage: Storage?) -> Outcome {
+pub fn run(
+  plan: Plan,
+  budget: Budget,
+  timing: Timing,
+  storage: Storage?,
+  restarts: Restarts,
+) -> Outcome {
   claim never uses Net.write except [outlets.deliver, pipes.Pipe.move_unread]
 
   // A start that was canceled halfway would kill the bands, and leave nothing to report.
-  var exchange = tasks.uncanceled(forever, () => Exchange.start(plan, budget, timing, storage))
+  var exchange =
+    tasks.uncanceled(forever, () => { Exchange.start(plan, budget, timing, storage, restarts) })
+
   exchange.pump()
   is_canceled = tasks.is_canceled()
   tasks.uncanceled(forever, () => {
@@ -105,7 +117,13 @@ pub fn run(plan: Plan, budget: Budget, timing: Timing, storage: Storage?) -> Out
   exchange.into_outcome()
 }
 
-fn Exchange.start(plan: Plan, chosen: Budget, timing: Timing, storage: Storage?) -> Exchange {
+fn Exchange.start(
+  plan: Plan,
+  chosen: Budget,
+  timing: Timing,
+  storage: Storage?,
+  restarts: Restarts,
+) -> Exchange {
   // This takes most of the memory, so a machine that lacks it finds out before any command runs.
   aligner = Aligner.new(Shape.of(plan), chosen, feeds.window_of(plan), timing.patience)
 
@@ -121,7 +139,8 @@ fn Exchange.start(plan: Plan, chosen: Budget, timing: Timing, storage: Storage?)
     outlets.push(Outlet.start(line, channels, Int(size), timing.linger, storage))
   }
 
-  for antenna in plan.antennas { inlets.push(Inlet.start(antenna.command)) }
+  skimmer = Skimmer.new(plan.channels(), feeds.window_of(plan).end)
+  for antenna in plan.antennas { inlets.push(Inlet.start(antenna.command, restarts, skimmer)) }
 
   chunk.reserve(budget.read_bytes)
   Exchange { plan, aligner, inlets, outlets, chunk, has_spools: storage is not none }
@@ -135,6 +154,7 @@ fn Exchange.pump(edit self) {
 
   var checked = Clock.monotonic()
   while not tasks.is_canceled() {
+    @restart_readers()
     @send_frames()
     @drop_readers()
     @kill_overdue()
@@ -274,6 +294,42 @@ fn send_to_all(edit outlets: [Outlet], frame: Frame) {
   for edit outlet in outlets { outlet.send(frame) }
 }
 
+fn Exchange.restart_readers(edit self) {
+  for antenna in 0..@inlets.size {
+    if not @inlets[antenna].has_restarts_left() { continue }
+    if not @inlets[antenna].process.is_running() { @replace_reader(antenna) }
+    if @inlets[antenna].has_ended() { @aligner.end_input(antenna) }
+  }
+}
+
+// Restarts a reader that has ended, or makes it the last, once that can be decided.
+fn Exchange.replace_reader(edit self, antenna: Size) {
+  is_stopping = tasks.is_canceled() or @outlets.any(outlet => not outlet.is_open())
+  is_wanted = not is_stopping and @aligner.can_restart(antenna)
+  Antenna { name, command } = @plan.antennas[antenna]
+  edit inlet = @inlets[antenna]
+  status = inlet.process.status
+  if not status.is_crash() or not is_wanted or inlet.has_said_enough() {
+    inlet.stop_restarting()
+    log_last_reader(name, status)
+    return
+  }
+
+  if not inlet.is_vacant() { return }
+  inlet.restart(command) catch e {
+    inlet.stop_restarting()
+    Log.line("antenna {name}: the reader {status}, and can't be restarted: {e.reason}")
+    return
+  }
+
+  Log.line("antenna {name}: the reader {status}, so it's being restarted")
+  @aligner.restart(antenna)
+}
+
+fn log_last_reader(name: Str, status: Status) {
+  if status.is_crash() { Log.line("antenna {name}: the reader {status}") }
+}
+
 // Stops the readers whose streams are broken or no longer wanted.
 fn Exchange.drop_readers(edit self) {
   for antenna, edit inlet in @inlets {
@@ -312,9 +368,9 @@ fn Exchange.handle(edit self, event: Event) {
   match event {
     :input(antenna) => @read(antenna)
     :reader_exit(antenna) => {
-      edit process = @inlets[antenna].process
-      if process.poll() and process.status is not :exited(0) | :stopped {
-        Log.line("antenna {@plan.antennas[antenna].name}: the reader {process.status}")
+      edit inlet = @inlets[antenna]
+      if inlet.process.poll() and not inlet.has_restarts_left() {
+        log_last_reader(@plan.antennas[antenna].name, inlet.process.status)
       }
     }
     :room(band) => @outlets[band].write(edit @chunk)
@@ -332,7 +388,7 @@ fn Exchange.read(edit self, antenna: Size) {
   if inlet.source() is none { return }
   inlet.read(edit @chunk, min(@aligner.feeds[antenna].room(), budget.read_bytes))
   @aligner.add(antenna, @chunk)
-  if inlet.source() is none { @aligner.end_input(antenna) }
+  if inlet.has_ended() { @aligner.end_input(antenna) }
 }
 
 fn Exchange.wind_down(edit self, grace: Duration) {
@@ -425,7 +481,9 @@ fn Exchange.into_outcome(take self) -> Outcome {
   }
 
   Outcome {
-    readers: @inlets.map(inlet => inlet.process.status),
+    readers: @inlets.map(inlet => {
+      ReaderOutcome { status: inlet.process.status, restarts: inlet.restarts }
+    }),
     bands,
     has_spools: @has_spools,
     aligner: take @aligner,

@@ -11,6 +11,7 @@ import ./budget { Budget, Shape }
 import ./demo
 import ./exchange
 import ./frames
+import ./inlets { Restarts }
 import ./plan { Count, Plan }
 import ./report
 import ./spools { Storage }
@@ -28,6 +29,7 @@ data Options {
   memory: Text = "64M",           // the most that the buffers may take
   max_frame_ticks: Count = 1024,  // the longest frame to use, if memory allows it
   patience: Patience = 5s,        // how long a silent reader may hold the others up
+  restarts: Restarts = 0,         // how often each antenna's reader is run again if it crashes
   grace: Grace = 30s,             // how long the bands get to finish after a signal
   linger: Linger = 10s,           // how long what an analysis leaves running gets to finish
   report: cli.File?,              // where a run saves its report, in place of printing it
@@ -148,7 +150,7 @@ fn run(file: cli.File, options: Options) -> u8 {
 
   shutdown_time = timing.shutdown_time(plan, has_spools: storage is not none)
   (exit_code, received) = sockets.until_signal([:int, :term, :hup], shutdown_time, () => {
-    outcome = exchange.run(plan, chosen, timing, storage) catch e {
+    outcome = exchange.run(plan, chosen, timing, storage, options.restarts) catch e {
       return io.report(1, "cornerturn: can't start the commands: {e.reason}")
     }
 

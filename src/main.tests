@@ -793,3 +793,73 @@ test "after a signal, a stuck band gets one grace, and costs the other nothing" 
       .has("band high: the analysis was stopped, so its frames are being saved")
   })
 }
+
+test "--restarts is a whole number from 0 up, for both run and describe" with scenarios {
+  with_tool(() => {
+    command = "{each("run", "describe")} plan"
+    for count in [0, 3, Int.max_value()] {
+      expect run_command("{command} --restarts {count}") == run_command(command)
+    }
+
+    for count in ["1.5", "-1", "many"] {
+      refused = run_command("{command} --restarts {count}")
+      expect refused.exit_code == 2 and refused.stdout == ""
+      expect refused.stderr.contains("--restarts")
+    }
+  })
+}
+
+test "a crashed reader is run again, and only the last one's crash fails the run" with scenarios {
+  with_tool(() => {
+    crashing = "a1 | emit 1 0 5; exit 3 | exit 4 | sleep 900; emit 1 3 27"
+    (restarts, line) = each(
+      (0, "a1 5 25 0 0 0 exited with 3"),
+      (1, "a1 5 25 0 0 0 exited with 4, after 1 restart"),
+      (2, "a1 30 0 0 0 2 exited with 0, after 2 restarts"),
+      (3, "a1 30 0 0 0 2 exited with 0, after 2 restarts"),
+    )
+
+    result = run_plan(plan_of(["emit 0 0 30", crashing]), "--restarts {restarts} --report out")
+    expect result.exit_code == Int(restarts < 2) and report_lines()[4] == line
+    expect read_file("a1")?.size == min(restarts + 1, 3)
+    first = "antenna a1: the reader exited with 3"
+    second = "{first}, so it's being restarted\nantenna a1: the reader exited with 4"
+    expect result.stderr.trim()
+      == [first, second, "{second}, so it's being restarted"][min(restarts, 2)]
+  })
+}
+
+test "a restart gives a reader no more patience" with scenarios {
+  with_tool(() => {
+    (delay, counts) = each((400, "30 0 0 0"), (600, "0 30 0 30"))
+    plan = plan_of(["emit 0 0 30", "a1 | sleep 1500; exit 3 | sleep {delay}; emit 1 0 30"])
+    expect run_plan(plan, "--restarts 1 --patience 2s --report out").exit_code == 0
+    expect report_lines()[4] == "a1 {counts} 0 exited with 0, after 1 restart"
+  })
+}
+
+test "no restart follows `until` or a bad header, even if the frames are behind" with scenarios {
+  with_tool(() => {
+    (step, ending) = each(
+      ("empty 40", "reached the end"),
+      ("print this-is-not-a-block-header", "sent something that isn't a block"),
+    )
+
+    plan = plan_of(["sleep 1000; emit 0 0 30", "a1 | emit 1 0 30; {step}; exit 3"], until: 40)
+    result = run_plan(plan, "--restarts 1 --report out")
+    expect result.exit_code == 1 and result.stderr == "antenna a1: the reader exited with 3\n"
+    expect report_lines()[4] == "a1 30 0 0 0 0 {ending}, and exited with 3"
+  })
+}
+
+test "a reader that is stopped, by a signal or for a dead band, isn't restarted" with scenarios {
+  with_tool(() => {
+    (low, exit_code) = each(("check", 143), ("sleep 500", 1))
+    write_file("plan", plan_of(["a0 | exit 3 | sleep 9000000"], low))
+    process = start_command("run plan --restarts 5 --report out")
+    _ = tasks.sleep(2s)
+    process.signal(:term)
+    expect process.wait_for_exit(2s) == exit_code and read_file("a0") == "xx"
+    expect report_lines()[3] == "a0 0 0 0 0 0 was stopped, after 1 restart"
+  })
+}

@@ -20,6 +20,8 @@ pub Status is Shown {
   }
 }
 
+pub fn Status.is_crash(self) -> Bool { self is not :running | :exited(0) | :stopped }
+
 pub data CannotStart { reason: LogLine }
 
 // Dropping a Process kills the command, and everything that it started.

@@ -1,17 +1,16 @@
 // What the operator is told after a run.
 import unicode
-import ./exchange { BandOutcome, Outcome }
+import ./exchange { BandOutcome, Outcome, ReaderOutcome }
 import ./feeds { Feed, Tally }
 import ./ledger { Ledger }
 import ./plan { Plan }
-import ./processes { Status }
 
 // Dropouts and refused rows are part of normal observing, so they don't count against a run.
 pub fn is_success(outcome: Outcome) -> Bool {
-  // A run is a success just when no reader failed, no stream was broken, and every band stayed to
-  // the end, read every frame, exited with 0 and had no leftovers killed.
-  spec has_failed_reader = any status in outcome.readers {
-    status != :exited(0) and status != :stopped
+  // A run is a success just when no last reader failed, no stream was broken, and every band stayed
+  // to the end, read every frame, exited with 0 and had no leftovers killed.
+  spec has_failed_reader = any reader in outcome.readers {
+    reader.status != :exited(0) and reader.status != :stopped
   }
 
   spec has_broken_stream = any feed in outcome.aligner.feeds { feed.state is :broken(_) }
@@ -33,7 +32,7 @@ pub fn is_success(outcome: Outcome) -> Bool {
     }
   }
 
-  outcome.readers.all(status => status is :exited(0) | :stopped)
+  outcome.readers.all(reader => reader.status is :exited(0) | :stopped)
     and not outcome.aligner.feeds.any(feed => feed.state is :broken(_))
     and outcome.bands.all(band => band.status is :exited(0) and unread_frames(outcome, band) == 0)
     and not outcome.bands.any(band => band.has_left_early or band.were_leftovers_killed)
@@ -80,11 +79,18 @@ fn antenna_counts(outcome: Outcome, antenna: Size) -> List<Text> {
   ["{accepted}", "{missing}", "{early}", "{late}", "{repeated}"]
 }
 
-fn reader_ending(feed: Feed, status: Status) -> Text {
-  match feed.state {
+fn reader_ending(feed: Feed, reader: ReaderOutcome) -> Text {
+  ReaderOutcome { status, restarts } = reader
+  ending = match feed.state {
     :broken(problem) => "{problem.message}, and {status}"
     :finished => "reached the end, and {status}"
     :open | :draining | :cut_off | :ended => "{status}"
+  }
+
+  match restarts {
+    0 => ending
+    1 => "{ending}, after 1 restart"
+    else => "{ending}, after {restarts} restarts"
   }
 }
 

@@ -29,11 +29,25 @@ pub fn plan_of(
 // Runs a line of these steps, with semicolons between them:
 //   emit ANTENNA FIRST TICKS, empty TICK, print WORD, sleep MILLISECONDS, read BYTES, check,
 //   exit CODE
+// Or it runs the next of several such lines each time, as in `a0 | exit 3 | exit 0`.
 // If the line begins with a name and a colon, the command then stays until it's killed.
 pub fn fake_shell(_program: Str) -> u8 {
   [_, line] = Env.args() else panic("expected -c and a line")
-  (first, rest) = "{line}".cut(':')
+  turn = take_turn("{line}")
+  (first, rest) = turn.cut(':')
   if rest is some(steps) { run_stubbornly(first, steps) } else { run_steps(first) }
+}
+
+// Counts the runs by the size of the file that the line's first word names.
+fn take_turn(line: Str) -> Text {
+  (name, some(turns)) = line.cut('|') else return line
+  path: Path = "./{name.trim()}"
+  earlier = (io.read_text(path) catch io.Error { reason: :missing, .. } { "" }) catch _ {
+    panic("can't read the count")
+  }
+
+  io.save(path, earlier + "x") catch _ { panic("can't save the count") }
+  turns.split('|').get(earlier.size) else panic("run too often")
 }
 
 // Logs how long it outlives SIGTERM.

@@ -15,6 +15,8 @@ pub type Skimmer {
 
 pub fn Skimmer.new(channels: Count, until: Int) -> Skimmer { Skimmer { channels, until } }
 
+pub fn Skimmer.restart(edit self) { self = Skimmer.new(@channels, @until) }
+
 // Whether the stream has reached `until` or has a bad header, so that nothing more will be taken.
 pub fn Skimmer.is_over(self) -> Bool { @tick >= @until or @has_bad_header }
 
