@@ -79,7 +79,7 @@
 With `--restarts`:
 - All that a crashed reader wrote decides whether it reached `until` or sent a bad header, even what
   is still waiting for a later frame. Less than a header's 20 bytes is never a bad header.
-- A reader that closes its output, and could yet be restarted, counts as silent for up to 2 s, and
+- A reader that closes its output, and could yet be restarted, counts as silent for up to 3 s, and
   then as ended. If it crashes later it's still restarted, unless the last frame has gone.
 - A crashed reader is restarted only once its output has closed, since whatever holds that open is
   still running.

@@ -165,7 +165,8 @@ fn Exchange.pump(edit self) {
     // paused or busy, and a reader may have spent that time blocked on a full pipe.
     patience = @aligner.patience_left()
     step = max(patience / 4, last_step)
-    limit = min(min(step, patience), @time_to_next_kill() else forever)
+    next_exit = time_to_first(@inlets.filter_map(inlet => inlet.exit_deadline)) else forever
+    limit = min(min(step, patience), min(next_exit, @time_to_next_kill() else forever))
     events = tasks.limit_waits(limit, () => @wait())
     now = Clock.monotonic()
     @note_wait(min(now - checked, step * 2))
@@ -297,6 +298,7 @@ fn send_to_all(edit outlets: [Outlet], frame: Frame) {
 fn Exchange.restart_readers(edit self) {
   for antenna in 0..@inlets.size {
     if not @inlets[antenna].has_restarts_left() { continue }
+    @inlets[antenna].check_exit()
     if not @inlets[antenna].process.is_running() { @replace_reader(antenna) }
     if @inlets[antenna].has_ended() { @aligner.end_input(antenna) }
   }
@@ -448,6 +450,10 @@ fn Exchange.time_to_next_kill(self) -> Duration? {
   deadlines = @inlets.filter_map(inlet => inlet.process.deadline())
     + @outlets.filter_map(outlet => outlet.process.deadline())
 
+  time_to_first(deadlines)
+}
+
+fn time_to_first(deadlines: [MonotonicTime]) -> Duration? {
   deadlines.min().map(deadline => max(deadline - Clock.monotonic(), 0s))
 }
 

@@ -15,6 +15,12 @@ def emit(antenna, channels, options):
     return f"{SELF} emit --antenna {antenna} --channels {channels} {options}"
 
 
+def in_turn(name, *lines):
+    """A command that runs the next of these each time, and adds a line to NAME.runs."""
+    cases = " ".join(f"{turn + 1}) {line};;" for turn, line in enumerate(lines))
+    return f"echo >> {name}.runs; case $(wc -l < {name}.runs) in {cases} esac"
+
+
 def start(readers, bands, options="", stderr=None, preexec_fn=None, **plan):
     """Starts a run of antennas a0, a1 ... and bands b0, b1 ..., each a width and a command."""
     plan["antennas"] = [{"name": f"a{i}", "command": line} for i, line in enumerate(readers)]
