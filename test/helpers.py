@@ -2,6 +2,7 @@
 import json
 import os
 import shlex
+import struct
 import subprocess
 import time
 
@@ -13,6 +14,12 @@ MEGABYTE = 1 << 20
 
 def emit(antenna, channels, options):
     return f"{SELF} emit --antenna {antenna} --channels {channels} {options}"
+
+
+def block(channels, first, ticks, number):
+    """A command that writes a block, whose samples are lines that count up from `number`."""
+    header = "".join(f"\\{byte:o}" for byte in struct.pack("<IQI", channels, first, ticks))
+    return f"printf 'ANTB{header}'; seq {number} {number + channels * ticks - 1}"
 
 
 def in_turn(name, *lines):

@@ -2,23 +2,16 @@
 """The owner's cases for --spool, with their exact output."""
 import json
 import os
-import struct
 import subprocess
 import sys
 
 sys.dont_write_bytecode = True
-from helpers import PROGRAM
+from helpers import PROGRAM, block
 
 SINK = "cat > /dev/null"
 ANTENNAS = "antenna  accepted  missing  early  late  repeated  reader"
 BANDS = "band  channels  frames read  saved  lost  analysis"
 PAIRS = "pair   with   ticks  coverage"
-
-
-def block(channels, first, ticks, number):
-    """A command that writes a block, whose samples are lines that count up from `number`."""
-    header = "".join(f"\\{byte:o}" for byte in struct.pack("<IQI", channels, first, ticks))
-    return f"printf 'ANTB{header}'; seq {number} {number + channels * ticks - 1}"
 
 
 def run(readers, low, high, options, exit_code, output, error=""):
