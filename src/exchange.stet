@@ -98,7 +98,7 @@ pub fn run(
   storage: Storage?,
   restarts: Restarts,
 ) -> Outcome {
-  claim never uses Net.write except [outlets.deliver, pipes.Pipe.move_unread]
+  claim never uses Net.write except [outlets.deliver, pipes.Pipe.move_unread, Inlet.set_aside]
 
   // A start that was canceled halfway would kill the bands, and leave nothing to report.
   var exchange =
@@ -307,25 +307,26 @@ fn Exchange.restart_readers(edit self) {
 // Restarts a reader that has ended, or makes it the last, once that can be decided.
 fn Exchange.replace_reader(edit self, antenna: Size) {
   is_stopping = tasks.is_canceled() or @outlets.any(outlet => not outlet.is_open())
-  is_wanted = not is_stopping and @aligner.can_restart(antenna)
   Antenna { name, command } = @plan.antennas[antenna]
   edit inlet = @inlets[antenna]
   status = inlet.process.status
-  if not status.is_crash() or not is_wanted or inlet.has_said_enough() {
+  is_wanted = status.is_crash() and not is_stopping and @aligner.can_restart(antenna)
+  if is_wanted and @aligner.feeds[antenna].room() == 0 { inlet.set_aside(edit @chunk) }
+  if not is_wanted or inlet.has_said_enough() {
     inlet.stop_restarting()
     log_last_reader(name, status)
     return
   }
 
   if not inlet.is_vacant() { return }
-  inlet.restart(command) catch e {
+  is_next = inlet.restart(command) catch e {
     inlet.stop_restarting()
     Log.line("antenna {name}: the reader {status}, and can't be restarted: {e.reason}")
     return
   }
 
   Log.line("antenna {name}: the reader {status}, so it's being restarted")
-  @aligner.restart(antenna)
+  if is_next { @aligner.restart(antenna) }
 }
 
 fn log_last_reader(name: Str, status: Status) {
@@ -388,8 +389,9 @@ fn Exchange.handle(edit self, event: Event) {
 fn Exchange.read(edit self, antenna: Size) {
   edit inlet = @inlets[antenna]
   if inlet.source() is none { return }
-  inlet.read(edit @chunk, min(@aligner.feeds[antenna].room(), budget.read_bytes))
+  is_at_restart = inlet.read(edit @chunk, min(@aligner.feeds[antenna].room(), budget.read_bytes))
   @aligner.add(antenna, @chunk)
+  if is_at_restart { @aligner.restart(antenna) }
   if inlet.has_ended() { @aligner.end_input(antenna) }
 }
 

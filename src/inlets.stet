@@ -1,6 +1,7 @@
 // An antenna's readers, one after another, and the pipes that they write to.
 import net
 import tasks
+import ./pipes { Pipe }
 import ./processes { Process }
 import ./skimmers { Skimmer }
 
@@ -8,7 +9,16 @@ import ./skimmers { Skimmer }
 // long, so that the frames don't go on without it.
 const exit_wait = 3s
 
+// This bounds the memory that a reader can take by crashing over and over behind a stalled band.
+const max_spares = 8
+
+// What a pipe holds even if the system is short of room for them.
+const least_pipe_bytes = 4096
+
 pub type Restarts = Int where it >= 0
+
+// Some of what a crashed reader left unread.
+type Spare { pipe: Pipe, is_before_restart: Bool = false }
 
 pub type Inlet {
   pub process: Process,  // the latest reader
@@ -18,6 +28,7 @@ pub type Inlet {
   pipe: net.ConnId?,                                  // until it has been closed
   pub readonly exit_deadline: MonotonicTime? = none,  // set while `exit_wait` runs
   skimmer: Skimmer,
+  spares: List<Spare> = [],  // These are read before `pipe`.
 }
 
 pub fn Inlet.start(line: Str, max_restarts: Restarts, take skimmer: Skimmer) -> Inlet {
@@ -49,7 +60,8 @@ pub fn Inlet.has_said_enough(self) -> Bool { @skimmer.is_over() }
 // Whether all of the latest reader has gone. Whatever holds its pipe open is still a part of it.
 pub fn Inlet.is_vacant(self) -> Bool { not @process.is_running() and @pipe is none }
 
-pub fn Inlet.restart(edit self, line: Str) {
+// Returns whether the new reader's bytes come next. If not, `read` will say when they do.
+pub fn Inlet.restart(edit self, line: Str) -> Bool {
   proved require @has_restarts_left(), @is_vacant()
 
   // A start that was canceled halfway could have run the command, and wouldn't be counted.
@@ -59,16 +71,33 @@ pub fn Inlet.restart(edit self, line: Str) {
   @exit_deadline = none
   @restarts += 1
   @skimmer.restart()
+
+  edit last = @spares.last() else return true
+  last.is_before_restart = true
+  false
 }
 
 // Whether it has all been read, and no other reader is expected.
 pub fn Inlet.has_ended(self) -> Bool { @source() is none and @exit_deadline is none }
 
 // The pipe that the stream's next bytes will come from, unless it has all been read.
-pub fn Inlet.source(self) -> net.ConnId? { @pipe }
+pub fn Inlet.source(self) -> net.ConnId? { @spares.first()?.pipe.output() else @pipe }
 
-// Puts the stream's next bytes in `chunk`, if any have arrived.
-pub fn Inlet.read(edit self, edit chunk: List<u8>, limit: Size) {
+// Puts the stream's next bytes in `chunk`, if any have arrived. Returns whether another reader's
+// follow them.
+pub fn Inlet.read(edit self, edit chunk: List<u8>, limit: Size) -> Bool {
+  if @spares.is_empty() {
+    @read_pipe(edit chunk, limit)
+    return false
+  }
+
+  chunk.clear()
+  @spares[0].pipe.read(edit chunk, limit)
+  if not @spares[0].pipe.is_drained() { return false }
+  @spares.remove(0).is_before_restart
+}
+
+fn Inlet.read_pipe(edit self, edit chunk: List<u8>, limit: Size) {
   chunk.clear()
   pipe = @pipe else return
   if Net.read_some(pipe, edit chunk, limit) is :closed | :broken {
@@ -80,8 +109,32 @@ pub fn Inlet.read(edit self, edit chunk: List<u8>, limit: Size) {
   if @has_restarts_left() { @skimmer.add(chunk) }
 }
 
+// Moves what a crashed reader left in its pipe to spare ones, as far as they can be had. That shows
+// how its stream ends, without waiting for room in the read-ahead.
+pub fn Inlet.set_aside(edit self, edit chunk: List<u8>) {
+  var made = List<Pipe>()
+  loop {
+    // The last is kept empty, so that whatever is read has somewhere to go.
+    if made.last()?.bytes_written != 0 {
+      if @spares.size + made.size >= max_spares { break }
+      made.push(Pipe.new() catch _ { break })
+    }
+
+    @read_pipe(edit chunk, least_pipe_bytes)
+    if chunk.is_empty() { break }
+    var moved = 0
+    for at in max(made.size - 2, 0)..made.size { moved += made[at].write(chunk[moved..]) }
+  }
+
+  for pipe in take made {
+    pipe.close()
+    if not pipe.is_drained() { @spares.push(Spare { pipe }) }
+  }
+}
+
 // Reads no more, and stops the reader unless it had closed its output.
 pub fn Inlet.abandon(edit self) {
+  @spares.clear()
   pipe = @pipe.take() else return
 
   // The signal comes first, so that the reader isn't blamed for dying of the closed pipe.

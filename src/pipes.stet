@@ -1,4 +1,4 @@
-// The pipe that leads to a band's analysis.
+// A pipe that this program writes to. It leads to a band's analysis, or holds bytes for later.
 import exec
 import net
 import ./budget
@@ -44,6 +44,14 @@ pub fn Pipe.write(edit self, bytes: [u8]) -> Size {
 }
 
 pub fn Pipe.close(self) { Net.close(@write_end) }
+
+// Takes back some of what was written.
+pub fn Pipe.read(edit self, edit into: List<u8>, limit: Size) {
+  :ok(count) = Net.read_some(@read_end, edit into, limit) else panic("it has bytes left")
+  @bytes_drained += count
+}
+
+pub fn Pipe.is_drained(self) -> Bool { @bytes_drained == @bytes_written }
 
 // Closes the pipe, and passes on what was left in it.
 pub fn Pipe.drain<E>(edit self, handle: fn([u8]) fails E) {
