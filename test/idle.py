@@ -38,4 +38,8 @@ expect_idle(band="sleep 300", options="--spool .")
 expect_idle(band="sleep 300", options="--spool . --spool-limit 100K")
 expect_idle(band="sleep 0.8", options="--spool .")
 
+# A reader that could yet be restarted, and a restart that has to wait for the band.
+expect_idle(reader="exec >&-; sleep 300", options="--restarts 1")
+expect_idle(f"{emit(1, 2, '--ticks 3000')}; exit 3", "sleep 300", "--restarts 1000")
+
 assert not busy, "\n".join(busy)

@@ -1,13 +1,17 @@
 #!/usr/bin/env python3
 """Readers that crash, with real pipes and processes."""
 import os
+import random
+import shutil
 import signal
 import struct
+import subprocess
 import sys
 import time
 
 sys.dont_write_bytecode = True
-from helpers import CHECK, emit, expect_lines, finish, has_bytes, in_turn, start, wait_until
+from helpers import CHECK, emit, expect_lines, finish, has_bytes, in_turn, peak_memory
+from helpers import promised_memory, start, wait_until
 
 SHORT = "--max-frame-ticks 10"
 
@@ -105,6 +109,79 @@ def a_restart_that_is_waiting_does_not_follow_a_signal():
     assert count_runs("signaled") == 8
 
 
+def many_readers_crash_at_once_at_any_byte(megabytes):
+    rng = random.Random(megabytes)
+    block_bytes, rows = 20 + 3 * 16, [0] * 12
+    for antenna in range(12):
+        turns = []
+        for _ in range(10):
+            size = rng.randrange(rng.choice([40, 2000, 300_000]))
+            stream = emit(antenna, 2, f"--first {rows[antenna]} --ticks 20000 --block-ticks 3")
+            turns.append(f"{stream} | head -c {size}; {rng.choice(['exit 3', 'kill -KILL $$'])}")
+            rows[antenna] += size // block_bytes * 3 + max(size % block_bytes - 20, 0) // 16
+        # A leftover holds the lock, so a new reader only gets it if all of the old one has gone.
+        lock = f"exec 9> {antenna}.lock; flock -n 9 || touch overlap; sleep 300 > /dev/null &"
+        with open(f"reader{antenna}", "w") as file:
+            file.write(f"{lock} {in_turn(f'{megabytes}-{antenna}', *turns)}")
+
+    readers = [f". ./reader{antenna}" for antenna in range(12)]
+    options = f"--memory {megabytes}M --restarts 10 --patience 1m"
+    process = start(readers, [(2, f"sleep 1; {CHECK}")], options, subprocess.DEVNULL)
+    printed, report = finish(process, 0)
+    assert f" {sum(rows) * 2} samples present" in printed and not os.path.exists("overlap")
+    for antenna, count in enumerate(rows):
+        counts = f"{count} {max(rows) - count} 0 0 0"
+        expect_lines(report, f"a{antenna} {counts} exited with 0, after 10 restarts")
+
+
+def endless_crashes_stop_nobody_and_are_all_counted():
+    readers = [emit(0, 1, "--ticks 30")] + [f"echo >> loop{i}.runs; exit 3" for i in range(3)]
+    options = f"{SHORT} --memory 1M --restarts 1000000000000 --patience 500ms"
+    process = start(readers, [(1, f"tee going | {CHECK}")], options, subprocess.DEVNULL)
+    try:
+        wait_until(lambda: has_bytes("going") and count_runs("loop0") > 300)
+        assert peak_memory(process) <= promised_memory(1, 5)
+        assert len(os.listdir(f"/proc/{process.pid}/fd")) < 100
+    finally:
+        process.terminate()
+    _, report = finish(process, -signal.SIGTERM)
+    for i in range(3):
+        line, restarts = report[4 + i], int(report[4 + i].split()[-2])
+        # The last reader may have been stopped before it could note its run.
+        unnoted = restarts + 1 - count_runs(f"loop{i}")
+        assert unnoted == 0 or (unnoted == 1 and "was stopped" in line), line
+
+
+def a_reader_that_outlives_its_tracker_is_not_joined_by_another():
+    survivor = f"sleep 0.5; {emit(0, 1, '--ticks 10')}; echo > gone"
+    second = f"[ -e gone ] && {emit(0, 1, '--first 10 --ticks 10')}"
+    reader = in_turn("orphan", f"({survivor}) & kill -KILL $PPID; wait", second)
+    _, report = finish(start([reader], [(1, CHECK)], "--restarts 1"), 0)
+    expect_lines(report, "a0 20 0 0 0 0 exited with 0, after 1 restart")
+
+
+def a_command_that_cannot_be_started_again_leaves_the_run_going():
+    os.mkdir("path")
+    os.symlink(shutil.which("sh"), "path/sh")
+    usual = os.environ["PATH"]
+    restore = f"PATH='{usual}'"
+    wait = "until grep -q restarted errors; do sleep 0.05; done"
+    readers = [
+        f"{restore}; {wait}; {emit(0, 1, '--ticks 30')}",
+        f"{restore}; {emit(1, 1, '--ticks 5')}; rm path/sh; exit 3",
+    ]
+    with open("errors", "w") as errors:
+        os.environ["PATH"] = os.path.abspath("path")
+        process = start(readers, [(1, CHECK)], "--restarts 5 --patience 1h", errors)
+        os.environ["PATH"] = usual
+    _, report = finish(process, 1)
+    expect_lines(report, "a0 30 0 0 0 0 exited with 0", "a1 5 25 0 0 0 exited with 3")
+    with open("errors") as errors:
+        said = errors.read()
+    reason = "can't be restarted: no such file or folder"
+    assert said == f"antenna a1: the reader exited with 3, and {reason}\n", said
+
+
 the_others_wait_for_a_reader_that_is_slow_to_exit()
 a_reader_that_only_closes_its_output_does_not_keep_the_run_open()
 it_is_still_restarted_after_the_frames_have_gone_on()
@@ -112,3 +189,8 @@ a_full_read_ahead_does_not_delay_a_restart()
 what_is_still_in_the_pipe_can_rule_a_restart_out()
 restarts_wait_once_the_spare_pipes_are_used()
 a_restart_that_is_waiting_does_not_follow_a_signal()
+many_readers_crash_at_once_at_any_byte(megabytes=1)
+many_readers_crash_at_once_at_any_byte(megabytes=64)
+endless_crashes_stop_nobody_and_are_all_counted()
+a_reader_that_outlives_its_tracker_is_not_joined_by_another()
+a_command_that_cannot_be_started_again_leaves_the_run_going()
