@@ -44,7 +44,10 @@ pub fn Aligner.new(shape: Shape, budget: Budget, window: Span, patience: Duratio
   claim result.feeds.size == shape.antennas and result.patience == patience
   claim result.ledger.frames == [] and result.frame.first_tick == window.first
   claim every feed in result.feeds {
-    feed.window == window and feed.row_bytes() == shape.channels * 8 and feed.stream() == []
+    feed.window == window
+      and feed.row_bytes() == shape.channels * 8
+      and feed.stream() == []
+      and feed.earlier_rows() == []
   }
 
   row_bytes = shape.channels * sample_bytes
@@ -62,6 +65,7 @@ pub fn Aligner.new(shape: Shape, budget: Budget, window: Span, patience: Duratio
 pub fn Aligner.add(edit self, antenna: Size, bytes: [u8]) {
   proved require antenna < @feeds.size, bytes.size <= @feeds[antenna].room()
   claim @feeds[antenna].stream() == (old @feeds)[antenna].stream() + bytes
+  claim @feeds[antenna].earlier_rows() == (old @feeds)[antenna].earlier_rows()
   claim identical(@feeds, (old @feeds).with_item_at(antenna, @feeds[antenna]))
   claim @feeds[antenna].has_silence_from((old @feeds)[antenna])
 
@@ -82,6 +86,15 @@ pub fn Aligner.can_restart(self, antenna: Size) -> Bool {
 // What's added for this antenna from now on comes from a new reader.
 pub fn Aligner.restart(edit self, antenna: Size) {
   require @can_restart(antenna)
+  spec before = (old @feeds)[antenna]
+  claim identical(@feeds, (old @feeds).with_item_at(antenna, @feeds[antenna]))
+
+  // Wherever the old reader stopped, its whole rows are kept, and no row has bytes of both.
+  claim @feeds[antenna].stream() == [] and @feeds[antenna].earlier_rows() == before.rows_sent()
+
+  // The counts carry on, and so does the silence.
+  claim @feeds[antenna].tally == before.tally and @feeds[antenna].reached == before.reached
+  claim @feeds[antenna].silence == before.silence and @feeds[antenna].state is :open
 
   @feeds[antenna].restart()
 }

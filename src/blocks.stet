@@ -50,16 +50,20 @@ pub type Decoder {
   used: Size = 0,               // how much of the buffer has been handed out
   pub readonly tick: Tick = 0,  // the time of the next row
   block_end: Tick = 0,
-  pub readonly stream: ProofOnly<List<u8>> = proof_only([]),  // all that has been added
-  pub readonly taken: ProofOnly<List<Row>> = proof_only([]),  // all that `skip_rows` has passed
+  pub readonly earlier: ProofOnly<List<Row>> = proof_only([]),  // the earlier readers' whole rows
+  pub readonly stream: ProofOnly<List<u8>> = proof_only([]),    // all that has been added since
+  pub readonly taken: ProofOnly<List<Row>> = proof_only([]),    // all that `skip_rows` has passed
 } where used <= buffer.size <= capacity and tick <= block_end
   claim @capacity >= min_capacity(@channels, 1)
   claim @position().is_in_step()
 
+// The whole rows of each reader's stream, read by itself from its own first header.
+pub spec fn Decoder.rows_sent(self) -> [Row] { @earlier + stream_rows(@stream, @row_bytes()) }
+
 // However a stream is cut up, the rows taken are its first rows, each at the tick that its block's
 // header gives it. A decoder only asks for more once they're all of its rows.
 pub proof fn takes_the_streams_rows(decoder: Decoder) {
-  spec all = stream_rows(decoder.stream, decoder.row_bytes())
+  spec all = decoder.rows_sent()
   claim decoder.taken.is_prefix_of(all)
   claim if decoder.is_used_up() { decoder.taken == all }
 
@@ -173,20 +177,33 @@ pub fn Decoder.is_between_blocks(self) -> Bool { @tick == @block_end and @unread
 // Ends the stream at its last whole row, so that another reader's can follow. Otherwise that one's
 // header would be taken for the samples of an unfinished block.
 pub fn Decoder.restart(edit self) {
-  ready = @rows_ready()
-  end = @used + ready * @row_bytes()
+  spec before = old self
+  claim @stream == [] and @earlier == before.rows_sent() and @taken == before.taken
+  claim @rows_ready() == before.rows_ready() and (@is_used_up() or not before.is_used_up())
+
+  (ready, row_bytes) = (@rows_ready(), @row_bytes())
+  proof in_step_after_restart(@position(), ready)
+  @earlier = proof_only(before.rows_sent())
+  @stream = proof_only([])
+  end = @used + ready * row_bytes
   if @tick + ready < @block_end {
     @block_end = @tick + ready
     @buffer.truncate(end)
   } else {
-    end_last_block(edit @buffer, end, @row_bytes())
+    end_last_block(edit @buffer, end, row_bytes)
   }
 }
 
 // Shortens the last of the blocks that start at `first` to the whole rows that it has.
 fn end_last_block(edit bytes: List<u8>, first: Size, row_bytes: Size) {
+  require first <= bytes.size, row_bytes > 0
+  spec ended = (old bytes)[..first] + whole_blocks((old bytes)[first..], row_bytes)
+  claim bytes == ended and bytes.size <= (old bytes).size
+
   var at = first
   while bytes.size - at >= header_bytes {
+    invariant at <= bytes.size and bytes[..at] + whole_blocks(bytes[at..], row_bytes) == ended
+
     ticks = Int(bytes.load_le32(at + 16))
     arrived = (bytes.size - at - header_bytes) / row_bytes
     if arrived < ticks {

@@ -100,6 +100,11 @@ pub fn run(
 ) -> Outcome {
   claim never uses Net.write except [outlets.deliver, pipes.Pipe.move_unread, Inlet.set_aside]
 
+  // Readers are only started by inlets, of which there's one for each antenna.
+  claim never uses Exec.spawn except [Outlet.start, Inlet.start, Inlet.restart]
+  claim Inlet.start.calls.size <= plan.antennas.size
+  claim before Inlet.start(_, limit, _) { limit == restarts }
+
   // A start that was canceled halfway would kill the bands, and leave nothing to report.
   var exchange =
     tasks.uncanceled(forever, () => { Exchange.start(plan, budget, timing, storage, restarts) })
@@ -306,6 +311,8 @@ fn Exchange.restart_readers(edit self) {
 
 // Restarts a reader that has ended, or makes it the last, once that can be decided.
 fn Exchange.replace_reader(edit self, antenna: Size) {
+  proved require antenna < @inlets.size, @inlets[antenna].has_restarts_left()
+
   is_stopping = tasks.is_canceled() or @outlets.any(outlet => not outlet.is_open())
   Antenna { name, command } = @plan.antennas[antenna]
   edit inlet = @inlets[antenna]
@@ -391,6 +398,8 @@ fn Exchange.read(edit self, antenna: Size) {
   if inlet.source() is none { return }
   is_at_restart = inlet.read(edit @chunk, min(@aligner.feeds[antenna].room(), budget.read_bytes))
   @aligner.add(antenna, @chunk)
+
+  // allow(slow-guard): it only runs once for a restart
   if is_at_restart { @aligner.restart(antenna) }
   if inlet.has_ended() { @aligner.end_input(antenna) }
 }
@@ -465,6 +474,13 @@ fn Exchange.each_process(edit self, act: fn(edit Process)) {
 }
 
 fn Exchange.into_outcome(take self) -> Outcome {
+  // Each antenna's restarts are its own, and it's judged by its last reader.
+  claim result.readers.size == (old self).inlets.size
+  claim every index, reader in result.readers {
+    reader.status == (old self).inlets[index].process.status
+      and reader.restarts == (old self).inlets[index].restarts
+  }
+
   // Each band is judged by how its own analysis ended.
   claim result.bands.size == (old self).outlets.size
   claim every index, band in result.bands {

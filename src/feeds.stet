@@ -93,15 +93,20 @@ pub type Feed {
     }
   }
 
-// All the bytes that its reader has sent.
+// All the bytes that its latest reader has sent.
 pub spec fn Feed.stream(self) -> [u8] { @decoder.stream }
+
+// The whole rows of the readers before that one.
+pub spec fn Feed.earlier_rows(self) -> [Row] { @decoder.earlier }
+
+pub spec fn Feed.rows_sent(self) -> [Row] { @decoder.rows_sent() }
 
 pub spec fn Feed.row_bytes(self) -> Int { @decoder.row_bytes() }
 
 pub proof fn accounts_for_its_stream(feed: Feed) {
-  spec sent = stream_rows(feed.stream(), feed.row_bytes())
+  spec sent = feed.earlier_rows() + stream_rows(feed.stream(), feed.row_bytes())
 
-  // Each accepted row is one that the reader sent, with that tick and those samples.
+  // Each accepted row is one that a reader sent, with that tick and those samples.
   claim every row in feed.accepted_rows { sent.has(row) }
 
   // No row is counted twice. If the stream was read to its end, every whole row is counted.
@@ -192,6 +197,7 @@ pub spec fn Feed.has_silence_from(self, before: Feed) -> Bool {
 pub spec fn Feed.has_only_caught_up(self, before: Feed) -> Bool {
   @tally.late == before.tally.late
     and @stream() == before.stream()
+    and @earlier_rows() == before.earlier_rows()
     and @has_silence_from(before)
     and (identical(self, before) or not before.is_over())
     and (before.state is :open or @state is not :open)
@@ -210,6 +216,7 @@ pub spec fn Feed.has_filled(
     and lane.stored(first_tick)
       == lane_before.stored(first_tick) + @accepted_rows[before.accepted_rows.size..]
     and @stream() == before.stream()
+    and @earlier_rows() == before.earlier_rows()
     and @has_silence_from(before)
     and (@state == before.state or @is_over())
     and (identical(self, before) or not before.is_over())

@@ -30,8 +30,19 @@ pub type Inlet {
   skimmer: Skimmer,
   spares: List<Spare> = [],  // These are read before `pipe`.
 }
+  claim @restarts <= @max_restarts and @spares.size <= max_spares
+
+  // The limit never grows, and every reader that is started is counted.
+  claim every pub method {
+    @max_restarts <= old @max_restarts
+      and processes.start_reader.calls.size <= 1
+      and @restarts == old @restarts + if processes.start_reader returned _ { 1 } else { 0 }
+  }
 
 pub fn Inlet.start(line: Str, max_restarts: Restarts, take skimmer: Skimmer) -> Inlet {
+  claim processes.start_reader.calls.size == 1
+  claim if succeeds { result.restarts == 0 and result.max_restarts == max_restarts }
+
   (process, pipe) = processes.start_reader(line)
   Inlet { process, max_restarts, pipe, skimmer }
 }
@@ -63,6 +74,7 @@ pub fn Inlet.is_vacant(self) -> Bool { not @process.is_running() and @pipe is no
 // Returns whether the new reader's bytes come next. If not, `read` will say when they do.
 pub fn Inlet.restart(edit self, line: Str) -> Bool {
   proved require @has_restarts_left(), @is_vacant()
+  claim before processes.start_reader { old @process.status is not :running and old @pipe is none }
 
   // A start that was canceled halfway could have run the command, and wouldn't be counted.
   (process, pipe) = tasks.uncanceled(forever, () => processes.start_reader(line))
@@ -101,6 +113,7 @@ fn Inlet.read_pipe(edit self, edit chunk: List<u8>, limit: Size) {
   chunk.clear()
   pipe = @pipe else return
   if Net.read_some(pipe, edit chunk, limit) is :closed | :broken {
+    chunk.clear()  // A failed read promises nothing about it.
     Net.close(pipe)
     @pipe = none
     if @has_restarts_left() { @exit_deadline = Clock.monotonic() + exit_wait }
@@ -114,6 +127,8 @@ fn Inlet.read_pipe(edit self, edit chunk: List<u8>, limit: Size) {
 pub fn Inlet.set_aside(edit self, edit chunk: List<u8>) {
   var made = List<Pipe>()
   loop {
+    invariant @spares.size + made.size <= max_spares
+
     // The last is kept empty, so that whatever is read has somewhere to go.
     if made.last()?.bytes_written != 0 {
       if @spares.size + made.size >= max_spares { break }
@@ -126,7 +141,9 @@ pub fn Inlet.set_aside(edit self, edit chunk: List<u8>) {
     for at in max(made.size - 2, 0)..made.size { moved += made[at].write(chunk[moved..]) }
   }
 
-  for pipe in take made {
+  for at, pipe in take made {
+    invariant @spares.size <= (old @spares).size + at
+
     pipe.close()
     if not pipe.is_drained() { @spares.push(Spare { pipe }) }
   }
