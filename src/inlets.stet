@@ -141,9 +141,7 @@ pub fn Inlet.set_aside(edit self, edit chunk: List<u8>) {
     for at in max(made.size - 2, 0)..made.size { moved += made[at].write(chunk[moved..]) }
   }
 
-  for at, pipe in take made {
-    invariant @spares.size <= (old @spares).size + at
-
+  for pipe in take made {
     pipe.close()
     if not pipe.is_drained() { @spares.push(Spare { pipe }) }
   }

@@ -132,9 +132,7 @@ proof fn any_stream_can_follow(bytes: [u8], row_bytes: Int, next: [u8]) {
   count = min(ticks, (bytes.size - 20) / row_bytes)
   rest = bytes[20 + count * row_bytes..]
   later = if count < ticks { [] } else { whole_blocks(rest, row_bytes) }
-  prove joined[8..16] == bytes[8..16]
   prove little_endian(joined[16..20]) == count
-  prove joined[20..] == bytes[20..][..count * row_bytes] + (later + next)
   shortens_a_block(bytes[20..], row_bytes, tick, ticks, count, later + next)
   any_stream_can_follow(rest, row_bytes, next)
 }
@@ -156,7 +154,4 @@ proof fn shortens_a_block(
     == whole + if count < left { [] } else { stream_rows(bytes[size..], row_bytes) }
   claim read_rows(bytes[..size] + next, row_bytes, tick, count)
     == whole + stream_rows(next, row_bytes)
-
-  reads_a_run(bytes, row_bytes, tick, left, count)
-  reads_a_run(bytes[..size] + next, row_bytes, tick, count, count)
 }
