@@ -52,6 +52,7 @@ all. `from` and `until` are optional, and limit the run to those ticks, not incl
 | `--memory` | 64M | The most that the buffers take, with their rounding to whole pages, and any very long text in the plan. The program's process adds up to 5M, and 12K for each command. For what isn't counted, see "A limit on the whole machine". |
 | `--max-frame-ticks` | 1024 | Frames are this long, or as long as fits. Spare memory lets the readers write ahead. |
 | `--patience` | 5s | How long a silent reader may hold the others up. Frames then go without it until it's back. Keep it above the time between a reader's blocks, and make it long to replay files. |
+| `--restarts` | 0 | How many times each antenna's command may be run again after its reader crashes. See "Restarting readers". |
 | `--grace` | 30s | After SIGINT, SIGTERM or SIGHUP the readers are stopped, and the bands get this long to finish what had been read. |
 | `--linger` | 10s | How long an analysis's *leftovers* get to finish. They're the processes still running when its shell ends, such as the plot in `tee >(plot)`. The run goes on as soon as they've gone. After a signal, `--grace` limits this wait too. |
 | `--report` | | Saves the report in this file, in place of printing it. |
@@ -73,6 +74,28 @@ stopped just says so. A reader's leftovers are killed at once, and don't fail th
 Nothing that a command started outlives the program, with two exceptions that are beyond it: a
 process that it has no right to kill, as under sudo, and what a command had started if somebody
 sends SIGKILL to the `stet-exec` process that tracks it.
+
+## Restarting readers
+
+With `--restarts N`, a reader that exits with a code other than 0, or is killed by a signal, is run
+again straight away, up to N times for each antenna, and standard error says so. It isn't restarted
+if it had reached `until`, sent a bad header or been stopped by this program, or once the run is
+stopping. If its command can't be started again, standard error says why, and the run goes on
+without it.
+
+The new reader starts with a header, and its blocks follow the old one's last whole row, even if the
+crash came in the middle of a block. Ticks that it skips are missing, and those that it sends again
+are repeated. The others wait for it as for any silent reader, with the patience that the antenna had
+left. They also wait up to 3 s for a reader that has closed its output, in case it's about to crash.
+
+    antenna  accepted  missing  early  late  repeated  reader
+    east           36        4      0     0         0  exited with 0, after 1 restart
+
+The counts cover all of an antenna's readers, and only the last one can fail the run.
+
+If the antenna's read-ahead is full, as behind a stalled band, what the old reader left unread is
+moved to a spare pipe, which takes two file descriptors. An antenna has at most 8 of those, and a
+restart that needs more waits until the exchange has caught up.
 
 ## Spooling
 
@@ -115,6 +138,7 @@ limit on the whole machine or a container, add up:
 | The rest of the program's process | 5M, and 12K for each command | 9M |
 | The processes that track the commands | about 250K for each command | 67M |
 | The pipes | 64K for each command, unless it enlarges its own | 17M |
+| Spare pipes, with `--restarts` | 64K for each restart, up to 512K for each antenna | up to 128M |
 | The commands themselves | whatever they need | |
 
 The bound and these figures were measured on x86-64, with 4K pages and 2M transparent huge pages set
@@ -168,7 +192,7 @@ band's pipe. They're about calls that return, so they don't rule out a panic or 
 **Proved of the rows:**
 - However a stream is cut up, each row gets the tick that its block's header gives it. A header is
   refused just when its magic, its channels or its time stamp is wrong. Otherwise a stream is broken
-  just when its reader ends it in the middle of a block.
+  just when its last reader ends it in the middle of a block.
 - A row is accepted just when it's new, within `from` and `until`, and in the frame being filled. A
   refused one is counted as early, late or repeated, whichever it is. If a stream is read to its
   end, its counts add up to its whole rows.
@@ -193,6 +217,15 @@ spool, or what was left in its pipe, gives back just what was put there. That is
 - By the program's own count, neither a spool nor a saved file ever has more than `--spool-limit`,
   and a spool's files take at most an eighth of that more, or 64K.
 
+**Proved of restarts:**
+- At whatever byte the aligner is told of a restart, an antenna's rows are the whole rows of each of
+  its readers in turn, so no row has bytes of two. Its counts and its patience stay as they were.
+  That it's told at the right byte is only tested.
+- An antenna's command is started again only when its reader is recorded as ended, with its output
+  closed. Each such start that succeeds adds one to the count that the report is given, which never
+  passes `--restarts`.
+- An antenna never keeps more than 8 spare pipes.
+
 **Proved of silent readers.** An antenna is *waiting* if it has a row to go out and nothing more for
 this frame, or has reached `until` with a row accepted.
 - A wait is charged, in full, to just those readers that another antenna is waiting for: they're
@@ -212,10 +245,10 @@ this frame, or has reached `until` with a row accepted.
   the frames, and `missing` is the observed ticks at which it has none.
 - A pair's `ticks` are those at which both have a row. Its percentage is rounded down, and reads
   100.0% just when neither antenna misses a tick.
-- A run is judged a success just when, by what was recorded, no reader failed, no stream was broken,
-  and every band stayed to the end, read every frame, exited with 0 and had no leftovers killed.
-  Every band was then given every accepted row. The exit code for a report is 0 or 1 by that, or 3
-  if it can't be written.
+- A run is judged a success just when, by what was recorded, no antenna's last reader failed, no
+  stream was broken, and every band stayed to the end, read every frame, exited with 0 and had no
+  leftovers killed. Every band was then given every accepted row. The exit code for a report is 0 or
+  1 by that, or 3 if it can't be written.
 - When an analysis ends by itself, the system is asked whether its leftovers were killed, and its
   band is judged by that answer. That the answer is right is only tested.
 
@@ -232,18 +265,21 @@ than `--memory`.
   each step, and an antenna with no rows can still delay a frame.
 - That each band's pipe leads to its own command, how many frames a band read, how each command
   ended, how long its leftovers get, and everything else to do with processes and signals.
+- Which readers are restarted and how soon, that what they left unread comes back in order, and the
+  report's words for the restarts.
 - That a spool with room holds nobody up, that the files on disk have the bytes that were meant for
   them, the room that a band's files take together, and the refusals.
 - The report's layout: its first line, the bands' table, the columns of refused rows, and that each
   figure is beside the right name.
 - The real peak memory, since what the allocator adds to a buffer is a measured figure.
 
-On drawn streams with silences, windows and interruptions, the aligner is compared step by step with
-a plain one, src/reference.tests: every sample, count and wait has to be the same. The whole report
-is checked on drawn readers too. The scripts in test/ check the formats with a separate
+On drawn streams with silences, windows, restarts and interruptions, the aligner is compared step by
+step with a plain one, src/reference.tests: every sample, count and wait has to be the same. The
+whole report is checked on drawn readers too. The scripts in test/ check the formats with a separate
 implementation, the ways that a run can end, and the real peak memory from 1M to 2G, with up to 900
 antennas or 400 bands. test/saving.py ends many analyses at once, at any byte of their streams, and
-compares what they read and their saved files with a healthy run.
+compares what they read and their saved files with a healthy run. test/restarts.py crashes many
+readers at once, at any byte, and checks every sample that comes through.
 
 **Checked at run time:** a stored row is never overwritten, no frame is sent with no row in it, a
 band's channels lie within a row, no reader's buffer outgrows its share, and nothing follows `DONE`.
