@@ -186,13 +186,20 @@ skipped. The first frame's `skipped` is 0, however long after `from` it starts.
 
 ## What's proved, and what's tested
 
-The proofs follow a row from the bytes that the aligner is given to the bytes that are written to a
-band's pipe. They're about calls that return, so they don't rule out a panic or a hang.
+The *aligner* is the part of the program that turns the readers' bytes into frames. The proofs follow
+a row from the bytes that it's given to the bytes that are written to a band's pipe. They share two
+gaps:
+- They're about calls that return, so they don't rule out a panic, a hang or a slow run.
+- They hold for the settings that each part of the program is given. It's only tested that those are
+  your options and your plan's `from` and `until`, and that the sizes chosen for frames and buffers
+  are the ones used to fill, count and save them.
 
 **Proved of the rows:**
 - However a stream is cut up, each row gets the tick that its block's header gives it. A header is
-  refused just when its magic, its channels or its time stamp is wrong. Otherwise a stream is broken
-  just when its last reader ends it in the middle of a block.
+  refused just when it doesn't start with `ANTB`, has the wrong number of channels, or has a time
+  stamp above 2^62.
+- With good headers, a stream is broken just when its last reader ends it in the middle of a block.
+  Telling that from a stream that this program cut off is only tested.
 - A row is accepted just when it's new, within `from` and `until`, and in the frame being filled. A
   refused one is counted as early, late or repeated, whichever it is. If a stream is read to its
   end, its counts add up to its whole rows.
@@ -209,60 +216,63 @@ band's pipe. They're about calls that return, so they don't rule out a panic or 
 - Every band is given every frame for as long as it's running or being saved. What's written to its
   pipe is its part of those frames, in order, and `DONE` comes only after every accepted row.
 
-**Proved of spooling.** With `--spool`, what's proved of a band's bytes supposes that reading its
-spool, or what was left in its pipe, gives back just what was put there. That is only tested.
+**Proved of spooling.** With `--spool`, every proof about a band's bytes assumes that they come back
+unchanged and in order from its spool, or from a dead analysis's pipe. That is only tested.
 - The bytes that are kept for a saved file are the band's stream, with no gap or change, from the
   first frame of which the analysis is counted as having read no byte. A file that gets `DONE` has
   all the rest of the stream, and one that is full keeps a whole number of frames.
-- By the program's own count, neither a spool nor a saved file ever has more than `--spool-limit`,
-  and a spool's files take at most an eighth of that more, or 64K.
+- By the program's own count, neither a spool nor a saved file ever has more than `--spool-limit`
+  of frames. A spool's files can take more, by at most an eighth of the limit, or 64K if that's larger.
 
 **Proved of restarts:**
-- At whatever byte the aligner is told of a restart, an antenna's rows are the whole rows of each of
-  its readers in turn, so no row has bytes of two. Its counts and its patience stay as they were.
-  That it's told at the right byte is only tested.
+- An antenna's rows are the whole rows of each of its readers in turn, so no row has bytes of two.
+  Finding the byte at which one reader's output ends and the next one's begins is only tested.
+- A restart leaves the antenna's counts and patience as they were.
 - An antenna's command is started again only when its reader is recorded as ended, with its output
   closed. Each such start that succeeds adds one to the count that the report is given, which never
   passes `--restarts`.
 - An antenna never keeps more than 8 spare pipes.
 
 **Proved of silent readers.** An antenna is *waiting* if it has a row to go out and nothing more for
-this frame, or has reached `until` with a row accepted.
-- A wait is charged, in full, to just those readers that another antenna is waiting for: they're
-  open, haven't passed the frame, have no whole row ready and have patience left. Such a reader has
-  room for more input, and gets one last look when its patience runs out.
-- One turn of the event loop charges at most half of the patience that's left, or 10 ms, however
-  long the program was paused.
-- A reader gets all its patience back when its time moves on to beyond `from`.
-- Asked for a frame, the aligner does nothing if nobody is waiting, or if there's such a reader.
-  Otherwise it sends the frame if that has a row. It never leaves an antenna waiting for any other
-  reason, so a reader that has ended or run out of patience holds nobody up.
-- Moving to the next frame never makes a row late that had already arrived. It cuts readers off
-  only once an antenna with an accepted row has reached `until`.
+this frame, or has reached `until` with a row accepted. Another antenna's reader *holds it up* if
+that reader's stream is open, hasn't passed the frame, has no whole row ready and has patience left.
+- Just the readers that hold an antenna up lose patience, each by the whole of the wait that's
+  counted. They have room for more input, and get one last read when their patience runs out.
+- However long the program was paused, one wait counts for at most half of the patience that's left,
+  or 10 ms if that's more.
+- Once past `from`, a reader gets all its patience back whenever its time moves forward. Repeated
+  rows give it none.
+- Asked for a frame that has a row, the aligner sends it just when an antenna is waiting and nobody
+  holds it up. So it never waits for a reader that it knows has ended, or that has no patience left.
+- Moving to the next frame never makes a row late that the aligner had been given. That leaves out
+  rows still in a pipe. It cuts readers off only once an antenna with an accepted row has reached
+  `until`.
 
 **Proved of the report and the exit code:**
 - The observed ticks run from the first accepted row to the last. `accepted` is an antenna's rows in
   the frames, and `missing` is the observed ticks at which it has none.
 - A pair's `ticks` are those at which both have a row. Its percentage is rounded down, and reads
-  100.0% just when neither antenna misses a tick.
+  100.0% just when neither antenna misses an observed tick.
 - A run is judged a success just when, by what was recorded, no antenna's last reader failed, no
   stream was broken, and every band stayed to the end, read every frame, exited with 0 and had no
-  leftovers killed. Every band was then given every accepted row. The exit code for a report is 0 or
-  1 by that, or 3 if it can't be written.
+  leftovers killed. Every band was then given every accepted row. A reader that this program stopped
+  doesn't count as failed, whatever its exit code.
+- The exit code chosen is 3 if the report can't be written, and otherwise 0 for a success and 1 for
+  any other run. That the program then exits with it is only tested.
 - When an analysis ends by itself, the system is asked whether its leftovers were killed, and its
   band is judged by that answer. That the answer is right is only tested.
 
-**Proved of memory:** by the program's own count of its buffers, the frame fits `--memory`, and is
-the longest that does up to `--max-frame-ticks`. No run starts on a machine that says it has less
-than `--memory`.
+**Proved of memory:** by the program's own count of its buffers, the length that it chooses for
+frames is the longest that fits `--memory`, up to `--max-frame-ticks`. No run starts on a machine
+that says it has less than `--memory`.
 
 **Only tested:**
 - The event loop: that it reads each pipe and passes the bytes on under the right antenna, times the
   waits, keeps asking for frames and writing them, and ends. So it's only tested that a real run
   goes on `--patience` after a reader falls silent, that a slow band or a pause of the program costs
   a healthy reader no rows, and that the program is idle while nothing moves.
-- That over a whole run, a row is only lost to an antenna that has rows. The proofs above are about
-  each step, and an antenna with no rows can still delay a frame.
+- That over a whole run, an antenna with no rows never gets another's rows refused, except by
+  delaying a frame, as "Silent readers and wrong clocks" describes. The proofs are about single steps.
 - That each band's pipe leads to its own command, how many frames a band read, how each command
   ended, how long its leftovers get, and everything else to do with processes and signals.
 - Which readers are restarted and how soon, that what they left unread comes back in order, and the
