@@ -69,3 +69,85 @@ Each of these was seen and could hurt, but is documented, or could fairly be wan
   had 25 of 30 rows late beside it, and 10 without it.
 - **A run can stay open until it gets a signal,** behind an analysis that closed its input, or a
   silent reader when nobody reaches `until`. Standard error says nothing of the analysis.
+
+## 2027-01-08, at 68afe01
+
+The code is the same as in the review above, so its bugs are still open. This one looked elsewhere.
+
+**Tried.** Peak memory, which kept README.md's bound in all 11 runs: `--memory` from 72K to 6G, 2,000
+antennas, 1,500 spooled bands, rows of 16M, 14,000 restarts and 12 million frames. Live readers with
+delays, silences and spools of up to 4G. Signals while a band is slow but not stuck. A real terminal,
+with a hang-up, Ctrl-C, Ctrl-Z and Ctrl-S. Closed or full standard streams, blocked and ignored
+signals, SIGTERM to the whole tree, and what the commands inherit. Every printable character in a
+band's name, odd paths for `--spool` and `--report`, odd JSON and sizes, and `emit` and `check`.
+Not tried: a disk that's really full, a power cut, and a user other than root.
+
+Below, a *live* reader has a block due every 10 ms, and skips any that's overdue by more than its
+*slack* because an earlier write blocked. The machine had 4 cores.
+
+### Bugs, worst first
+
+**1. After a signal, a band that's slow gets a healthy band stopped too, and its frames are lost.**
+- Input: one antenna runs `tmp/main emit --antenna 0 --channels 2 --ticks 1000000000`. Of two bands
+  of 1 channel, `b0` runs `dd bs=4 of=/dev/null`, and `b1` runs `cat > /dev/null`. Run it with
+  `--grace 1s`, and send SIGTERM after 1 s.
+- Right: `b0` is stopped, and `b1` gets all 3,991 frames and `DONE`. NOTES.md says that the bands
+  that hold up a frame are stopped, and "the rest get the grace again". That did happen in 20 runs of
+  20 when `b0` was `sleep 20`, and read nothing.
+- Seen: in 20 runs of 40, both were stopped when the first grace ran out:
+
+      band  channels  frames read  lost  analysis
+      b0         0-0         1931  2060  was stopped before its input ended
+      b1         1-1         1937  2054  was stopped before its input ended
+
+- It was 37 of 40 when `b0` was a Python loop that read a frame and slept for 1 ms. With the default
+  grace of 30 s, `--memory 512M` and `bs=1`, it was 6 of 16.
+
+**2. With `--spool`, giving up on a silent antenna stalls the healthy readers, and live ones lose
+data.** It takes a large read-ahead.
+- Input: eight live readers send 25 ticks of 1,024 channels a block (20 MB/s each) for 16 s, with 1 s
+  of slack. A ninth antenna runs `sleep 16`. Four bands of 256 channels run `cat > /dev/null`. Run it
+  with `--memory 4G --patience 10s --spool sp`.
+- Right: no row is missing, as without `--spool`. Rule 6 says that a silent antenna doesn't stop the
+  others. Neither the read-ahead nor a spool was full, and the peak memory was 1.7G.
+- Seen: in three runs of three, the readers' writes blocked for 2.4 to 3.1 s just as the patience ran
+  out, and they lost 10% to 14% of their rows. The exit code was 0. In three runs without `--spool`,
+  the longest write took about 0.2 s, and nothing was lost. Nor was anything lost with `--spool` when
+  the ninth reader exited at once.
+- With the default patience and `--memory 2G`, the stall was 1.3 to 1.5 s. With one reader of 5 MB/s
+  and the default memory, it was only 0.04 s.
+
+**3. A reader is blocked well short of the read-ahead that `describe` gives.**
+- Input: two live readers send 100 ticks of 64 channels a block (5.12 MB/s) for 15 s, with 0.5 s of
+  slack. Both begin at tick 0, but the second is delayed by 4.5 s. One band runs `cat > /dev/null`,
+  and there are no options.
+- Right: no row is missing. `describe` says that each antenna has 32,390,050 bytes of read-ahead, and
+  the first reader is only 23 MB ahead. The delay is within the patience.
+- Seen: in three runs of three, the first reader's writes blocked for up to 1.3 s, and it lost 9% to
+  11% of its rows. The exit code was 0, and the program printed no warning. Nothing was lost at under
+  half of the stated read-ahead, with a delay of 3 s or with `--memory 96M`. Neither README.md nor
+  NOTES.md says that only a part of it can be counted on.
+
+### For the owner to decide
+
+Each of these was seen and could hurt, but is documented, or could fairly be wanted.
+- **If every reader quits early, the report shows nothing missing.** With `until` at 100000, two
+  readers that exited with 0 at tick 1000 got 0 missing, 100.0% coverage and exit code 0.
+- **A signal drops the rows that a finished reader left in its pipe, without counting them.** Behind
+  a stalled band, a reader that had sent 12,000 rows showed 6,855 accepted, 0 in every other column,
+  and "exited with 0".
+- **A crash early in a shell pipeline goes unseen.** With `reader | filter`, a reader that exited
+  with 3 wasn't restarted. With `correlate | gzip > out`, an analysis that read everything and exited
+  with 3 didn't fail the run. Both runs exited with 0.
+- **A standard error that blocks stops the whole exchange, even with `--spool`.** After Ctrl-S, the
+  line about a silent antenna kept every frame from the band.
+- **A command that uses the terminal is paused.** A reader that read /dev/tty, as ssh does for a
+  password, counted as silent, with exit code 0. Under `stty tostop`, an analysis that printed kept
+  the run open. The one warning names no command, and its advice is for a programmer.
+- **Ctrl-Z uses up `--grace`.** After a pause of 4 s with `--grace 3s`, a band that was ready to read
+  was stopped, and lost 8 of 15 frames.
+- **`--report log > log` destroys what the analyses printed,** with no warning.
+- **With `--spool`, a `--report` that's a named pipe with no reader keeps the program waiting,** even
+  after two SIGTERMs.
+- **`check` doesn't compare one frame with the next.** It exits with 0 if a frame is repeated or left
+  out, or if a second stream follows `DONE`.
