@@ -1,4 +1,5 @@
 // These tests run the real main on a simulated machine.
+import file_details
 import tasks
 import server/scenarios {
   CommandResult, main_host, read_file, read_file_bytes, run_command, start_command, write_file,
@@ -737,6 +738,66 @@ test "a dead band's frames are saved, and the run goes on, even with no band lef
     expect report_lines()[5] == "band channels frames read saved lost analysis"
     expect report_lines()[7] == "high 1-2 0 5 0 exited with 3 before its input ended"
     expect check_saved().stdout == "5 frames: 80 samples present, 0 missing, 0 wrong\n"
+  })
+}
+
+table Folder | path: Str | to_top: Str {
+  top        | "."       | "."
+  spool      | "spool"   | ".."
+  logs       | "logs"    | ".."
+  linked     | "alias"   | ".."
+}
+
+data Link { folder: Folder, is_absolute: Bool }
+type Chain = List<Link> where 1 <= it.size <= 4
+
+fn make_link(target: Str, at: Str) {
+  main_host().edit_disk(disk => {
+    with Fs, Disk, FileInfo, FileControl = edit disk {
+      file_details.make_symlink(system.any_path(target), system.any_path(at)) catch e {
+        panic("can't make a link: {e}")
+      }
+    }
+  })
+}
+
+// The link at this place in the chain, or after the last one, the file that they lead to.
+fn chain_path(chain: Chain, index: Size, end: Str) -> Text {
+  if chain.get(index) is some(link) { "{link.folder.path}/link{index}" } else { end }
+}
+
+fn make_chain(chain: Chain, end: Str) {
+  for index, link in chain {
+    top = if link.is_absolute { "/here" } else { link.folder.to_top }
+    make_link("{top}/{chain_path(chain, index + 1, end)}", chain_path(chain, index, end))
+  }
+}
+
+test "no chain of links takes the report to saved frames, whenever it's made" (chain: Chain)
+    with scenarios {
+  is_saved_file = each(true, false)
+  is_made_in_mid_run = each(false, true)
+  end = if is_saved_file { "spool/high.frames" } else { "spool/other" }
+  with_spool(() => {
+    main_host().edit_disk(disk => { disk.folders["logs"] = true })
+    make_link("spool", "alias")
+    write_file("plan", plan_of(["sleep 2000; emit 0 0 20"], high: "exit 3"))
+    if not is_made_in_mid_run { make_chain(chain, end) }
+    process = start_command("run plan --spool spool --report {chain_path(chain, 0, end)}")
+    _ = tasks.sleep(1s)
+    if is_made_in_mid_run { make_chain(chain, end) }
+    exit_code = process.wait_for_exit(1m)
+
+    if is_saved_file and not is_made_in_mid_run {
+      expect exit_code == 2 and process.stdout() == ""
+      expect process.stderr() == "cornerturn: --report would overwrite spool/high.frames\n"
+      return
+    }
+
+    expect check_saved().stdout == "1 frames: 40 samples present, 2008 missing, 0 wrong\n"
+    report_text = if is_saved_file { process.stderr() } else { read_file(end) else "" }
+    expect report_text.contains("1 frame, with data from tick 0 to 19\n")
+    expect exit_code == if is_saved_file { 3 } else { 1 }
   })
 }
 
