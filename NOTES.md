@@ -29,6 +29,7 @@
 12. An antenna never has two readers running at once, and its command is never run more than
     `--restarts` + 1 times.
 13. Every restart is counted in the report.
+14. The report never overwrites a band's saved frames.
 
 ## Other rules
 - Frames start at `from` plus a multiple of the frame's length, and the last one is padded.
@@ -99,8 +100,10 @@ With `--spool`:
   disk does. A saved file isn't, since it would have a gap.
 - If a spool can't be read back, its analysis is stopped, and the frames from there on are lost.
 - A `NAME.frames` that appears during the run isn't overwritten. That counts as a failed write.
-- A `--report` that names some band's `DIR/NAME.frames` is refused, as is a band's name that is too
-  long for a file. `describe` makes every refusal that doesn't need DIR.
+- A band's name that is too long for a file is refused. `describe` makes every refusal that doesn't
+  need DIR.
+- A `--report` whose links a save wouldn't follow, as when they pass through /proc or a missing
+  folder, isn't refused at the start. If that's still so at the end, the exit code is 3.
 - After a signal, saving takes as long as it needs, whatever `--grace` is.
 - Saved files aren't synced, so a power cut soon after a run can damage them. A failure that a disk
   only reports when the file is closed is named, but doesn't change the count of saved frames.

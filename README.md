@@ -101,7 +101,8 @@ restart that needs more waits until the exchange has caught up.
 
 With `--spool DIR`, a slow or dead analysis holds up neither the readers nor the other bands. DIR has
 to be a folder that can be written, with no `NAME.frames` in it for any band, and no band's name may
-have a `/`.
+have a `/`. A `--report` that leads to one of those files, through any chain of links, is refused. If
+a link made during the run leads it to saved frames, it goes to standard error, with exit code 3.
 
 **A slow band's** frames wait on disk, and its analysis gets the same stream as without `--spool`. If
 its spool fills, standard error says so once, and the band slows the exchange but loses nothing.
@@ -223,6 +224,8 @@ unchanged and in order from its spool, or from a dead analysis's pipe. That is o
   all the rest of the stream, and one that is full keeps a whole number of frames.
 - By the program's own count, neither a spool nor a saved file ever has more than `--spool-limit`
   of frames. A spool's files can take more, by at most an eighth of the limit, or 64K if that's larger.
+- The report is only written once the system has said that its file is none of the saved ones. That
+  it's asked about the right files is only tested.
 
 **Proved of restarts:**
 - An antenna's rows are the whole rows of each of its readers in turn, so no row has bytes of two.

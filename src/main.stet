@@ -1,5 +1,6 @@
 // cornerturn regroups one stream for each antenna into one stream for each frequency band.
 import cli
+import file_details
 import io
 import json
 import settings
@@ -112,9 +113,15 @@ fn check_folder(plan: Plan, storage: Storage, report_file: cli.File?) {
 
 fn check_is_free(path: Path, report_file: cli.File?) {
   if io.exists(path) { fail Unusable { message: "{path} is already there" } }
-  if report_file is some(file) and io.is_within(file.path(), path) {
+  if report_file is some(file) and io.is_within(destination(file), path) {
     fail Unusable { message: "--report would overwrite {path}" }
   }
+}
+
+// The file that a save would replace or make. A link that is denied here isn't followed by a save
+// either, unless it leads to a standard stream.
+fn destination(file: cli.File) -> Path {
+  file_details.resolve_link(file.path()) catch io.Error { reason: :denied, .. } { file.path() }
 }
 
 fn is_same_file(a: cli.File, b: cli.File) -> Bool {
@@ -154,20 +161,61 @@ fn run(file: cli.File, options: Options) -> u8 {
       return io.report(1, "cornerturn: can't start the commands: {e.reason}")
     }
 
-    tasks.uncanceled(forever, () => publish(plan, outcome, options.report?.path()))
+    saved = saved_files(plan, outcome, storage)
+    tasks.uncanceled(forever, () => publish(plan, outcome, options.report?.path(), saved))
   })
 
   if received is some(signal) { Signals.exit_with_signal(signal) }
   exit_code
 }
 
-// Writes the report, and returns the exit code.
-fn publish(plan: Plan, outcome: exchange.Outcome, file: Path?) -> u8 {
-  claim io.save_or_print called
-  claim result
-    == if io.save_or_print failed _ { 3 } else if report.is_success(outcome) { 0 } else { 1 }
+fn saved_files(plan: Plan, outcome: exchange.Outcome, storage: Storage?) -> List<Path> {
+  place = storage else return []
+  var paths = List<Path>()
+  for index, band in outcome.bands {
+    if band.frames_saved > 0 { paths.push(place.saved_path(plan.bands[index].name)) }
+  }
 
-  io.save_or_print(file, add => report.write(plan, outcome, add)) catch e {
+  paths
+}
+
+data WouldOverwrite { path: Path }
+
+WouldOverwrite is Shown {
+  fn text(self) -> LogLine { "it would overwrite {@path}" }
+}
+
+// A link can be made or changed while the run goes on.
+fn check_is_not_saved(file: Path?, saved: [Path]) {
+  target = file else return
+  for path in saved {
+    if io.is_same_file(target, path) { fail WouldOverwrite { path } }
+  }
+}
+
+// Writes the report, and returns the exit code.
+fn publish(plan: Plan, outcome: exchange.Outcome, file: Path?, saved: [Path]) -> u8 {
+  claim io.save_or_print called or check_is_not_saved failed _
+  claim result
+    == if io.save_or_print failed _ or check_is_not_saved failed _ {
+      3
+    } else if report.is_success(outcome) {
+      0
+    } else {
+      1
+    }
+
+  // The report never goes to a file that the system says is one of the saved ones.
+  claim before io.save_or_print(out, _) {
+    if out is some(target) {
+      every path in saved { io.is_same_file(target, path) returned false }
+    }
+  }
+
+  {
+    check_is_not_saved(file, saved)
+    io.save_or_print(file, add => report.write(plan, outcome, add))
+  } catch e {
     // An observation can't be repeated, so its report is worth a second try.
     report.write(plan, outcome, piece => io.print_error(piece.utf8_lossy().trim_suffix("\n")))
     return io.report(3, "cornerturn: can't write the report: {e}")
