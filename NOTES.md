@@ -1,13 +1,7 @@
 # Notes
 
 ## Open questions about the spec
-- What should follow a reader that crashes in the middle of a block? The ticket for `--restarts` says
-  that the new reader "simply carries on" the stream, but its header would then be read as samples,
-  against rules 1 and 2. So the old block ends at its last whole row, any part of a row or a header
-  is dropped, and the new reader starts with a header. That doesn't fail the run.
-- Is "straight away" meant even if rule 5 is at stake? While an antenna's read-ahead is full, what
-  its crashed readers left unread waits in at most 8 pipes. If it needs more, the restart waits
-  until the exchange has caught up.
+None.
 
 ## Rules that must always hold
 1. Every accepted sample goes to exactly one band, under its own antenna, time and channel.
@@ -78,6 +72,11 @@
 - Coverage is rounded down, so 100.0% means that nothing is missing.
 
 With `--restarts`:
+- After a crash in the middle of a block, that block ends at its last whole row, and any part of a
+  row or a header is dropped. The new reader starts with a header. That doesn't fail the run.
+- Rule 5 outranks a prompt restart. While an antenna's read-ahead is full, what its crashed readers
+  left unread waits in at most 8 pipes. If that takes all 8, the restart waits until the exchange has
+  caught up.
 - All that a crashed reader wrote decides whether it reached `until` or sent a bad header, even what
   is still waiting for a later frame. Less than a header's 20 bytes is never a bad header.
 - A reader that closes its output, and could yet be restarted, counts as silent for up to 3 s, and

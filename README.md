@@ -95,7 +95,7 @@ The counts cover all of an antenna's readers, and only the last one can fail the
 
 If the antenna's read-ahead is full, as behind a stalled band, what the old reader left unread is
 moved to a spare pipe, which takes two file descriptors. An antenna has at most 8 of those, and a
-restart that needs more waits until the exchange has caught up.
+restart that needs the last of them waits until the exchange has caught up.
 
 ## Spooling
 
