@@ -10,9 +10,10 @@ sys.dont_write_bytecode = True
 from helpers import emit, finish, start
 
 
-def start_with_limit(open_files, reader, bands, options):
+def start_with_limit(open_files, reader, bands, options, file_bytes=resource.RLIM_INFINITY):
     def limit_files():
         resource.setrlimit(resource.RLIMIT_NOFILE, (open_files, open_files))
+        resource.setrlimit(resource.RLIMIT_FSIZE, (file_bytes, file_bytes))
 
     shutil.rmtree("spool", ignore_errors=True)
     os.mkdir("spool")
@@ -25,4 +26,26 @@ def slow_bands_use_up_the_files():
     assert os.listdir("spool") == ["b3.frames"], len(os.listdir("spool"))
 
 
+def at_every_limit_a_file_is_left_just_if_it_has_saved_frames():
+    """The frames of 90,036 bytes fit in a file, or not even one does. The dead band reads a byte of
+    the first, so that its file is only made once the spools have had their chance."""
+    bands = [(1, "sleep 0.3; cat > /dev/null")] * 2
+    bands += [(1, "sleep 0.1; dd bs=1 count=1 of=/dev/null")]
+    options = "--max-frame-ticks 10000 --spool-limit 1M"
+    reports = 0
+    for open_files in range(8, 72):
+        for file_bytes in [resource.RLIM_INFINITY, 70_000]:
+            reader = emit(0, 3, "--ticks 100000")
+            process = start_with_limit(open_files, reader, bands, options, file_bytes)
+            process.communicate(timeout=60)
+            saved = 0
+            if os.path.exists("report"):
+                reports += 1
+                saved = int(finish(process, 1)[1][8].split()[3])
+            left = os.listdir("spool")
+            assert left == (["b2.frames"] if saved else []), (open_files, file_bytes, left[:3])
+    assert reports > 40, reports
+
+
 slow_bands_use_up_the_files()
+at_every_limit_a_file_is_left_just_if_it_has_saved_frames()
