@@ -122,11 +122,11 @@ were all saved.
 
 **The disk.** A band's files take at most twice the limit, plus 1M, unless a privileged analysis makes
 its pipe larger than 8M. A spool's files have no names, so `df` shows them and `ls` doesn't, and only
-saved files are ever left behind. If a write fails, standard error gives the reason once, and the
-spool counts as full. Saving copies frames out of the spool, so it needs free room of about an eighth
-of the limit: if the disk is already full when an analysis dies, its spooled frames are lost. The
-exchange waits for each write, so DIR has to be fast enough for the bands that fall behind. In a
-tmpfs, the files take memory that `--memory` doesn't count.
+saved files are ever left behind. If a write fails, or open files run out, standard error gives the
+reason once, and the spool counts as full. Saving copies frames out of the spool, so it needs free
+room of about an eighth of the limit: if the disk is already full when an analysis dies, its spooled
+frames are lost. The exchange waits for each write, so DIR has to be fast enough for the bands that
+fall behind. In a tmpfs, the files take memory that `--memory` doesn't count.
 
 ## A limit on the whole machine
 

@@ -126,14 +126,19 @@ fn SavedFile.write(edit self, bytes: [u8]) -> Bool {
 }
 
 fn SavedFile.close(edit self) {
+  // A removal takes a descriptor, and the file's may be the only one to be had.
+  claim before io.remove { io.File.close called }
+
   file = @file.take() else return
-  tasks.uncanceled(forever, () => {
-    if @size == 0 { return io.remove(@path, durable: false) }
-    if @state is :full { file.resize(@size) }
-  }) catch e {
-    @failure = @failure else e
+  if @state is :full and @size > 0 {
+    tasks.uncanceled(forever, () => file.resize(@size)) catch e { @failure = @failure else e }
   }
 
   // Some network disks only report a failed write now.
   file.close() catch e { @failure = @failure else e }
+  if @size == 0 {
+    tasks.uncanceled(forever, () => io.remove(@path, durable: false)) catch e {
+      @failure = @failure else e
+    }
+  }
 }

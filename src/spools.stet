@@ -1,7 +1,7 @@
 // A queue on disk, for the part of a band's stream that its analysis isn't ready for.
-import file_changes
 import io
 import tasks
+import uuid
 import ./budget { read_bytes }
 
 // A full spool is in about this many files, so the disk gets its room back in as many steps.
@@ -17,7 +17,22 @@ pub fn saved_name(band: Str) -> Text { "{band}.frames" }
 pub fn Storage.saved_path(self, band: Str) -> Path { "{@folder}/{saved_name(band)}" }
 
 // Fails unless files can be made in the folder.
-pub fn Storage.check(self) { _ = file_changes.create_unnamed(@folder) }
+pub fn Storage.check(self) {
+  _ = @create_unnamed() catch e { fail @blame(e) }
+}
+
+// A spool's file has no name for the operator to look for, so a failure names the folder.
+fn Storage.blame(self, failure: io.Error) -> io.Error { io.error(@folder, failure.reason) }
+
+// The folder is opened first, so that removing the name takes no descriptor. With only one left,
+// `file_changes.create_unnamed` makes a file that it can't remove.
+fn Storage.create_unnamed(self) -> io.File {
+  folder = io.Folder.open_to_edit(@folder)
+  name = "tmp-{uuid.v4(Random.bytes(16))}"
+  file = folder.create_new(name, none, mode: 0o600)
+  folder.remove(name, durable: false)
+  file
+}
 
 fn Storage.segment_bytes(self) -> Size { max(@limit / segments_when_full, read_bytes) }
 
@@ -54,7 +69,7 @@ pub fn Spool.add(edit self, bytes: [u8]) -> Size {
   piece = bytes.first_items(min(@room(), read_bytes))
   if piece.is_empty() { return 0 }
   @store(piece) catch e {
-    @failure = e
+    @failure = @storage.blame(e)
     return 0
   }
 
@@ -68,7 +83,7 @@ fn Spool.store(edit self, piece: [u8]) {
     last.file.write_at(last.size, piece)
     last.size += piece.size
   } else {
-    file = tasks.uncanceled(forever, () => file_changes.create_unnamed(@storage.folder))
+    file = tasks.uncanceled(forever, () => @storage.create_unnamed())
     file.write_at(0, piece)
     @segments.push(Segment { file, size: piece.size })
   }
@@ -87,7 +102,7 @@ pub fn Spool.peek(edit self, edit piece: List<u8>) -> Bool {
   piece.truncate(size)
   piece.grow_to(size, 0)
   @segments[0].read(@start, edit piece) catch e {
-    @failure = e
+    @failure = @storage.blame(e)
     return false
   }
 
