@@ -16,10 +16,15 @@ def emit(antenna, channels, options):
     return f"{SELF} emit --antenna {antenna} --channels {channels} {options}"
 
 
+def header(channels, first, ticks):
+    """A command that writes a block's header."""
+    fields = "".join(f"\\{byte:o}" for byte in struct.pack("<IQI", channels, first, ticks))
+    return f"printf 'ANTB{fields}'"
+
+
 def block(channels, first, ticks, number):
     """A command that writes a block, whose samples are lines that count up from `number`."""
-    header = "".join(f"\\{byte:o}" for byte in struct.pack("<IQI", channels, first, ticks))
-    return f"printf 'ANTB{header}'; seq {number} {number + channels * ticks - 1}"
+    return f"{header(channels, first, ticks)}; seq {number} {number + channels * ticks - 1}"
 
 
 def in_turn(name, *lines):

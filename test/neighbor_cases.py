@@ -6,7 +6,7 @@ import subprocess
 import sys
 
 sys.dont_write_bytecode = True
-from helpers import PROGRAM, block
+from helpers import PROGRAM, block, header
 
 
 def run(antennas, bands, options, exit_code, output, error=""):
@@ -20,6 +20,35 @@ def run(antennas, bands, options, exit_code, output, error=""):
     result = subprocess.run(command, capture_output=True, text=True, timeout=50)
     assert (result.returncode, result.stdout) == (exit_code, output), result
     assert error in result.stderr, result
+
+
+def zeros(channels, first, ticks):
+    return f"{header(channels, first, ticks)}; head -c {channels * ticks * 8} /dev/zero"
+
+
+def after(path):
+    return f"until [ -e {path} ]; do sleep 0.05; done"
+
+
+def a_reader_stays_far_ahead():
+    north = [zeros(64, 0, 44000), "touch n1", after("e1")]
+    north += [zeros(64, 44000, 19000), "touch n2", after("e2"), zeros(64, 63000, 11000), "touch n3"]
+    east = [after("n1"), zeros(64, 0, 19000), "sleep 0.3; touch e1", after("n2")]
+    east += [zeros(64, 19000, 11000), "sleep 0.3; touch e2", after("n3"), zeros(64, 30000, 44000)]
+    output = """76698184
+73 frames, with data from tick 0 to 73999
+
+antenna  accepted  missing  early  late  repeated  reader
+north       74000        0      0     0         0  exited with 0
+east        74000        0      0     0         0  exited with 0
+
+band  channels  frames read  lost  analysis
+all       0-63           73     0  exited with 0
+
+pair   with   ticks  coverage
+north  east   74000    100.0%
+"""
+    run({"north": "; ".join(north), "east": "; ".join(east)}, [("all", 64, "wc -c")], "", 0, output)
 
 
 def a_report_that_is_a_link():
@@ -43,4 +72,5 @@ def a_report_that_is_a_link():
         assert report.readline() == "5 frames, with data from tick 0 to 49\n"
 
 
+a_reader_stays_far_ahead()
 a_report_that_is_a_link()
