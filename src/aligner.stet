@@ -46,6 +46,7 @@ pub fn Aligner.new(shape: Shape, budget: Budget, window: Span, patience: Duratio
   claim every feed in result.feeds {
     feed.window == window
       and feed.row_bytes() == shape.channels * 8
+      and feed.read_ahead() == budget.read_ahead
       and feed.stream() == []
       and feed.earlier_rows() == []
   }

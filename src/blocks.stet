@@ -45,7 +45,7 @@ pub type Next = header | rows(Size) | needs_input
 // the buffer.
 pub type Decoder {
   channels: Count,
-  capacity: Size,
+  pub readonly capacity: Size,
   buffer: List<u8>,
   used: Size = 0,               // how much of the buffer has been handed out
   pub readonly tick: Tick = 0,  // the time of the next row
@@ -89,6 +89,8 @@ pub fn Decoder.row_bytes(self) -> Int { @channels * sample_bytes }
 
 fn Decoder.unread(self) -> [u8] { @buffer[@used..] }
 
+pub spec fn Decoder.bytes_waiting(self) -> Int { @unread().size }
+
 // Moving the unread bytes to the front waits until it frees as many, so that its cost is bounded.
 fn Decoder.is_worth_compacting(self) -> Bool { @used >= @unread().size }
 
@@ -99,6 +101,9 @@ pub spec fn Decoder.is_used_up(self) -> Bool {
 
 // How many bytes `add` can take.
 pub fn Decoder.room(self) -> Size {
+  // Whatever went before, only the bytes that are still to be handed out take up room.
+  claim result == @capacity - @bytes_waiting()
+
   // It never needs bytes that it has no room for.
   claim if @is_used_up() { result > 0 }
 

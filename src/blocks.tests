@@ -47,6 +47,31 @@ test "rows keep their times and bytes, however the stream is cut up" (
   expect decode(stream, Int(piece) + 1) == expected
 }
 
+type Step = add(u8) | take_rows(u8)
+
+test "all that isn't waiting is room, whatever went before" (steps: List<Step>, spare: u8) {
+  capacity = Int(min_capacity(2, 1)) + spare
+  var decoder = Decoder.new(2, capacity), waiting = 0
+  decoder.add(header(2, 0, 1 << 30))
+  expect decoder.next() == :header
+  for step in steps {
+    match step {
+      :add(most) => {
+        size = min(Int(most), decoder.room())
+        decoder.add(List.filled(size, u8(0)))
+        waiting += size
+      }
+      :take_rows(most) => {
+        count = min(Int(most) % 4, decoder.rows_ready())
+        decoder.skip_rows(count)
+        waiting -= count * 16
+      }
+    }
+
+    expect decoder.room() == capacity - waiting
+  }
+}
+
 test "a header is laid out as documented" {
   expect header(2, 0x0103, 5)
     == concat(["ANTB", [2, 0, 0, 0], [3, 1, 0, 0, 0, 0, 0, 0], [5, 0, 0, 0]])

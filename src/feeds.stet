@@ -84,6 +84,8 @@ pub type Feed {
   claim every row in @accepted_rows { @decoder.taken.has(row) and @window.has(row.tick) }
   claim if @state is :ended | :broken(:cut_short) { @decoder.is_used_up() }
 
+  claim every pub method { @read_ahead() == (old self).read_ahead() }
+
   // A good stream is never called broken.
   claim if @state is :broken(problem) {
     if problem is :cut_short {
@@ -102,6 +104,8 @@ pub spec fn Feed.earlier_rows(self) -> [Row] { @decoder.earlier }
 pub spec fn Feed.rows_sent(self) -> [Row] { @decoder.rows_sent() }
 
 pub spec fn Feed.row_bytes(self) -> Int { @decoder.row_bytes() }
+
+pub spec fn Feed.read_ahead(self) -> Int { @decoder.capacity }
 
 pub proof fn accounts_for_its_stream(feed: Feed) {
   spec sent = feed.earlier_rows() + stream_rows(feed.stream(), feed.row_bytes())
@@ -135,6 +139,7 @@ pub fn Feed.has_observed_to_end(self) -> Bool { @state is :finished and @tally.a
 
 // How many bytes `add` can take.
 pub fn Feed.room(self) -> Size {
+  claim if @state is :open { result == @read_ahead() - @decoder.bytes_waiting() }
   claim if @state is :open and @needs_input() { result > 0 }
 
   if @state is :open { @decoder.room() } else { 0 }
