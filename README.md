@@ -59,6 +59,9 @@ all. `from` and `until` are optional, and limit the run to those ticks, not incl
 | `--spool` | | A folder for the frames of a slow or dead band. See "Spooling". |
 | `--spool-limit` | 1G | The most bytes of frames that each band may have spooled or saved. It has to hold a frame of every band. |
 
+A reader's *read-ahead* holds the bytes that it has sent for later frames, headers included. It can
+always fill all that `describe` gives.
+
 Without `--spool`, a slow band slows the readers, and loses nothing. If a band dies, the run stops,
 and the other bands get a proper end.
 
@@ -267,7 +270,8 @@ that reader's stream is open, hasn't passed the frame, has no whole row ready an
 
 **Proved of memory:** by the program's own count of its buffers, the length that it chooses for
 frames is the longest that fits `--memory`, up to `--max-frame-ticks`. No run starts on a machine
-that says it has less than `--memory`.
+that says it has less than `--memory`. An open stream always has room for its whole read-ahead, less
+the bytes that are still waiting in it.
 
 **Only tested:**
 - The event loop: that it reads each pipe and passes the bytes on under the right antenna, times the

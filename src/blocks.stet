@@ -1,6 +1,7 @@
 // The stream that a reader writes. It's a series of blocks, each a header and then one row of
 // samples for each tick. README.md gives the layout.
 import ./plan { Count }
+import ./rings { Ring }
 import ./rows { Row, cut_rows, read_rows, stream_rows }
 
 part proofs/blocks
@@ -45,16 +46,14 @@ pub type Next = header | rows(Size) | needs_input
 // the buffer.
 pub type Decoder {
   channels: Count,
-  pub readonly capacity: Size,
-  buffer: List<u8>,
-  used: Size = 0,               // how much of the buffer has been handed out
+  waiting: Ring,                // the bytes that haven't been handed out
   pub readonly tick: Tick = 0,  // the time of the next row
   block_end: Tick = 0,
   pub readonly earlier: ProofOnly<List<Row>> = proof_only([]),  // the earlier readers' whole rows
   pub readonly stream: ProofOnly<List<u8>> = proof_only([]),    // all that has been added since
   pub readonly taken: ProofOnly<List<Row>> = proof_only([]),    // all that `skip_rows` has passed
-} where used <= buffer.size <= capacity and tick <= block_end
-  claim @capacity >= min_capacity(@channels, 1)
+} where tick <= block_end
+  claim @capacity() >= min_capacity(@channels, 1)
   claim @position().is_in_step()
 
 // The whole rows of each reader's stream, read by itself from its own first header.
@@ -71,8 +70,7 @@ pub proof fn takes_the_streams_rows(decoder: Decoder) {
   in_step_with(decoder.position(), [])
 }
 
-// The least that a Decoder needs, to be sure of holding `ticks` rows. Up to half of its buffer can
-// be taken by bytes that it has already handed out.
+// The least that a Decoder is given for frames of this length, which is two blocks of it.
 pub fn min_capacity(channels: Count, ticks: Count) -> i128 {
   2 * (i128(channels) * sample_bytes * ticks + header_bytes)
 }
@@ -80,19 +78,16 @@ pub fn min_capacity(channels: Count, ticks: Count) -> i128 {
 pub fn Decoder.new(channels: Count, capacity: Size) -> Decoder {
   require capacity >= min_capacity(channels, 1)
 
-  var buffer = List<u8>()
-  buffer.reserve(capacity)
-  Decoder { channels, capacity, buffer }
+  Decoder { channels, waiting: Ring.new(capacity) }
 }
 
 pub fn Decoder.row_bytes(self) -> Int { @channels * sample_bytes }
 
-fn Decoder.unread(self) -> [u8] { @buffer[@used..] }
+pub spec fn Decoder.capacity(self) -> Int { @waiting.capacity }
+
+spec fn Decoder.unread(self) -> [u8] { @waiting.contents() }
 
 pub spec fn Decoder.bytes_waiting(self) -> Int { @unread().size }
-
-// Moving the unread bytes to the front waits until it frees as many, so that its cost is bounded.
-fn Decoder.is_worth_compacting(self) -> Bool { @used >= @unread().size }
 
 // Whether what's left is less than the row or the header that comes next.
 pub spec fn Decoder.is_used_up(self) -> Bool {
@@ -102,12 +97,12 @@ pub spec fn Decoder.is_used_up(self) -> Bool {
 // How many bytes `add` can take.
 pub fn Decoder.room(self) -> Size {
   // Whatever went before, only the bytes that are still to be handed out take up room.
-  claim result == @capacity - @bytes_waiting()
+  claim result == @capacity() - @bytes_waiting()
 
   // It never needs bytes that it has no room for.
   claim if @is_used_up() { result > 0 }
 
-  @capacity - if @is_worth_compacting() { @unread().size } else { @buffer.size }
+  @waiting.room()
 }
 
 pub fn Decoder.add(edit self, bytes: [u8]) {
@@ -116,17 +111,12 @@ pub fn Decoder.add(edit self, bytes: [u8]) {
   claim @stream == old @stream + bytes and @taken == old @taken
 
   proof in_step_after_input(@position(), bytes)
-  if @is_worth_compacting() {
-    used = replace(edit @used, 0)
-    @buffer.remove_range(0, used)
-  }
-
-  @buffer.extend(bytes)
+  @waiting.add(bytes)
   @stream = proof_only(@stream + bytes)
 }
 
 // How many whole rows of the current block have arrived, and haven't been handed out.
-pub fn Decoder.rows_ready(self) -> Size { min(@block_end - @tick, @unread().size / @row_bytes()) }
+pub fn Decoder.rows_ready(self) -> Size { min(@block_end - @tick, @waiting.size() / @row_bytes()) }
 
 pub spec fn Decoder.is_at_bad_header(self) -> Bool {
   bytes = @unread()
@@ -153,15 +143,32 @@ pub fn Decoder.next(edit self) -> Next {
     return if count == 0 { :needs_input } else { :rows(count) }
   }
 
-  header = @unread()
-  if header.size < header_bytes { return :needs_input }
-  (@tick, @block_end) = read_header(header, @channels)
-  @used += header_bytes
+  if @waiting.size() < header_bytes { return :needs_input }
+  (@tick, @block_end) = read_header(header_at(@waiting, 0), @channels)
+  @waiting.remove_first(header_bytes)
   :header
 }
 
+fn header_at(bytes: Ring, at: Size) -> [u8; header_bytes] {
+  require at + header_bytes <= bytes.size()
+  claim result[..] == bytes.contents()[at..at + header_bytes]
+
+  (first, second) = bytes.parts(at, at + header_bytes)
+  var header: [u8; header_bytes] = [0; header_bytes]
+  header[..first.size].copy_from(first)
+  header[first.size..].copy_from(second)
+  header
+}
+
 // The first `count` of the rows that `next` reported.
-pub fn Decoder.rows(self, count: Size) -> [u8] { @unread()[..count * @row_bytes()] }
+pub spec fn Decoder.rows(self, count: Size) -> [u8] { @unread()[..count * @row_bytes()] }
+
+// The same bytes in two parts, which may split a row.
+pub fn Decoder.row_parts(self, count: Size) -> ([u8], [u8]) {
+  claim result.0 + result.1 == @rows(count)
+
+  @waiting.parts(0, count * @row_bytes())
+}
 
 pub fn Decoder.skip_rows(edit self, count: Size) {
   proved require count <= @rows_ready()
@@ -171,13 +178,13 @@ pub fn Decoder.skip_rows(edit self, count: Size) {
   claim @taken == old @taken + passed and @stream == old @stream
 
   proof in_step_after_rows(@position(), count)
-  @used += count * @row_bytes()
+  @waiting.remove_first(count * @row_bytes())
   @tick += count
   @taken = proof_only(@taken + passed)
 }
 
 // Whether the stream could properly end here.
-pub fn Decoder.is_between_blocks(self) -> Bool { @tick == @block_end and @unread().is_empty() }
+pub fn Decoder.is_between_blocks(self) -> Bool { @tick == @block_end and @waiting.size() == 0 }
 
 // Ends the stream at its last whole row, so that another reader's can follow. Otherwise that one's
 // header would be taken for the samples of an unfinished block.
@@ -190,29 +197,30 @@ pub fn Decoder.restart(edit self) {
   proof in_step_after_restart(@position(), ready)
   @earlier = proof_only(before.rows_sent())
   @stream = proof_only([])
-  end = @used + ready * row_bytes
+  end = ready * row_bytes
   if @tick + ready < @block_end {
     @block_end = @tick + ready
-    @buffer.truncate(end)
+    @waiting.truncate(end)
   } else {
-    end_last_block(edit @buffer, end, row_bytes)
+    end_last_block(edit @waiting, end, row_bytes)
   }
 }
 
 // Shortens the last of the blocks that start at `first` to the whole rows that it has.
-fn end_last_block(edit bytes: List<u8>, first: Size, row_bytes: Size) {
-  require first <= bytes.size, row_bytes > 0
-  spec ended = (old bytes)[..first] + whole_blocks((old bytes)[first..], row_bytes)
-  claim bytes == ended and bytes.size <= (old bytes).size
+fn end_last_block(edit bytes: Ring, first: Size, row_bytes: Size) {
+  require first <= bytes.size(), row_bytes > 0
+  spec before = (old bytes).contents()
+  spec ended = before[..first] + whole_blocks(before[first..], row_bytes)
+  claim bytes.contents() == ended
 
   var at = first
-  while bytes.size - at >= header_bytes {
-    invariant at <= bytes.size and bytes[..at] + whole_blocks(bytes[at..], row_bytes) == ended
+  while bytes.size() - at >= header_bytes {
+    invariant at <= before.size and before[..at] + whole_blocks(before[at..], row_bytes) == ended
 
-    ticks = Int(bytes.load_le32(at + 16))
-    arrived = (bytes.size - at - header_bytes) / row_bytes
+    ticks = Int(header_at(bytes, at).load_le32(16))
+    arrived = (bytes.size() - at - header_bytes) / row_bytes
     if arrived < ticks {
-      bytes.store_le32(at + 16, u32(arrived))
+      bytes.overwrite(at + 16, u32(arrived).le_bytes())
       bytes.truncate(at + header_bytes + arrived * row_bytes)
       return
     }

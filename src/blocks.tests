@@ -14,7 +14,8 @@ fn decode(stream: [u8], piece: Int = 100) -> List<TimedRow> {
     match decoder.next() {
       :header => {}
       :rows(_) => {
-        rows.push((decoder.tick, copy decoder.rows(1)))
+        (start, rest) = decoder.row_parts(1)
+        rows.push((decoder.tick, start + rest))
         decoder.skip_rows(1)
       }
       :needs_input => {

@@ -105,7 +105,7 @@ pub spec fn Feed.rows_sent(self) -> [Row] { @decoder.rows_sent() }
 
 pub spec fn Feed.row_bytes(self) -> Int { @decoder.row_bytes() }
 
-pub spec fn Feed.read_ahead(self) -> Int { @decoder.capacity }
+pub spec fn Feed.read_ahead(self) -> Int { @decoder.capacity() }
 
 pub proof fn accounts_for_its_stream(feed: Feed) {
   spec sent = feed.earlier_rows() + stream_rows(feed.stream(), feed.row_bytes())
@@ -307,7 +307,8 @@ fn Feed.take_rows(edit self, available: Size, frame: Span, edit lane: Lane) -> B
   count = min(available, run.end - tick)
   match run.verdict {
     :accepted => {
-      lane.store(tick - frame.first, count, @decoder.rows(count))
+      (start, rest) = @decoder.row_parts(count)
+      lane.store(tick - frame.first, count, start, rest)
       @tally.accepted += count
       spec added = cut_rows(@decoder.rows(count), lane.row_bytes, tick, count)
       @accepted_rows = proof_only(@accepted_rows + added)

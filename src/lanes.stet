@@ -76,9 +76,10 @@ pub fn Lane.pad_to(edit self, end: Size) {
   @rows.grow_by(missing * @row_bytes, filler)
 }
 
-// Stores `count` rows in the slots from `first` on.
-pub fn Lane.store(edit self, first: Size, count: Size, rows: [u8]) {
-  require first >= @present.size, rows.size == count * @row_bytes
+// Stores `count` rows in the slots from `first` on. Their bytes may come in two parts.
+pub fn Lane.store(edit self, first: Size, count: Size, bytes: [u8], more_bytes: [u8] = []) {
+  require first >= @present.size, bytes.size + more_bytes.size == count * @row_bytes
+  spec rows = bytes + more_bytes
   spec gap = first - (old @present).size
   claim @present == old @present + List.filled(gap, false) + List.filled(count, true)
   claim @rows == old @rows + List.filled(gap * @row_bytes, filler) + rows
@@ -92,7 +93,8 @@ pub fn Lane.store(edit self, first: Size, count: Size, rows: [u8]) {
 
   @pad_to(first)
   @present.grow_by(count, true)
-  @rows.extend(rows)
+  @rows.extend(bytes)
+  @rows.extend(more_bytes)
 }
 
 pub fn Lane.clear(edit self) {

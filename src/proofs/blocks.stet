@@ -18,7 +18,7 @@ spec fn Decoder.position(self) -> Position {
     earlier: @earlier,
     stream: @stream,
     taken: @taken,
-    unread: @buffer[@used..],
+    unread: @waiting.contents(),
     row_bytes: @channels * 8,
     tick: @tick,
     left: @block_end - @tick,
