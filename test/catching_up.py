@@ -2,6 +2,7 @@
 """A healthy reader is still read while the frames that a silent one held up go out.
 
 Time is measured in the bytes that the program has written, so a busy machine changes nothing."""
+import itertools
 import os
 import shutil
 import subprocess
@@ -13,6 +14,7 @@ from helpers import MEGABYTE, finish, has_bytes, start, wait_until
 ANTENNAS, CHANNELS, TICKS = 8, 256, 16384
 BACKLOG = ANTENNAS * CHANNELS * TICKS * 8
 SINK = "cat > /dev/null"
+starved = []
 
 # It gets ahead, and waits for the frames to move. It then notes how much the program has written by
 # the time that it has read 2M more.
@@ -66,14 +68,28 @@ def expect_to_be_read(other, bands, options, exit_code=0):
     finish(process, exit_code)
     with open("written") as file:
         share = int(file.read()) / BACKLOG
-    assert share < 0.75, (f"{share:.0%} of the backlog went first", other, set(bands), options)
+    if share > 0.75:
+        starved.append(f"{share:.0%} went first: {len(bands)} of `{bands[0]}`, {options}")
 
 
 def patience_runs_out_with_a_spool():
     expect_to_be_read("python3 silent.py", [SINK] * 4, "--patience 3s --spool spool")
 
 
+def wherever_the_frames_go():
+    ends = "until [ -e ahead ]; do sleep 0.05; done"
+    stalled = f"until [ -e written ]; do sleep 0.2; done; {SINK}"
+    spool = "--spool spool"
+    ways = [(SINK, "", 0), (SINK, spool, 0), (stalled, spool, 0), ("exit 3", spool, 1)]
+    for way, count, frame_ticks in itertools.product(ways, [1, 32], [4, 1024]):
+        band, options, exit_code = way
+        options = f"{options} --max-frame-ticks {frame_ticks} --patience 1h"
+        expect_to_be_read(ends, [band] * count, options, exit_code)
+
+
 for name, program in [("healthy.py", HEALTHY), ("silent.py", SILENT)]:
     with open(name, "w") as file:
         file.write(program)
 patience_runs_out_with_a_spool()
+wherever_the_frames_go()
+assert not starved, "\n".join(starved)
