@@ -24,6 +24,7 @@ None.
     `--restarts` + 1 times.
 13. Every restart is counted in the report.
 14. The report never overwrites a band's saved frames.
+15. While its read-ahead has room, a healthy reader keeps being read, whatever the other readers do.
 
 ## Other rules
 - Frames start at `from` plus a multiple of the frame's length, and the last one is padded.
@@ -42,6 +43,8 @@ None.
   ended. A header or part of a row isn't a row.
 - Frames skip a gap only while a row is waiting beyond it, or an antenna with an accepted row has
   reached `until`.
+- While held-up frames go out, the readers are read between the writes. The longest that they wait is
+  for one frame to be put together in memory, or for one write of 64K.
 - Time spent waiting for a slow band is never held against a reader that has data ready.
 - A pause of this program, as by Ctrl-Z, costs a reader at most half of the patience that it had
   left, or its last 10 ms.

@@ -20,6 +20,11 @@ const reader_exit_time = 5s
 // How often to try every pipe, if the system can't say which are ready.
 const poll_interval = 1ms
 
+// How long the bands are worked for before the readers are read again, and how much longer for each
+// command, since each makes that dearer. A pipe lasts a reader of 20 MB/s for about 3 ms.
+const sending_time = 250us
+const sending_time_per_command = 2us
+
 // The last of a reader's patience is waited out in steps of this length.
 const last_step = 5ms
 
@@ -75,6 +80,7 @@ type Exchange {
   outlets: List<Outlet>,
   chunk: List<u8>,
   has_spools: Bool,
+  next_band: Size = 0,  // to be written to
   logged: Set<(Size, News)> = Set(),
 }
   // Every band is given the very frames that the report counts, for as long as it's running or
@@ -160,11 +166,11 @@ fn Exchange.pump(edit self) {
   var checked = Clock.monotonic()
   while not tasks.is_canceled() {
     @restart_readers()
-    @send_frames()
+    has_more = @send_frames()
     @drop_readers()
     @kill_overdue()
     @log_band_news()
-    if @outlets.all(outlet => not outlet.is_open()) { return }
+    if not has_more and @outlets.all(outlet => not outlet.is_open()) { return }
 
     // Patience is waited out in steps. One that takes far too long means that this program was
     // paused or busy, and a reader may have spent that time blocked on a full pipe.
@@ -172,7 +178,7 @@ fn Exchange.pump(edit self) {
     step = max(patience / 4, last_step)
     next_exit = time_to_first(@inlets.filter_map(inlet => inlet.exit_deadline)) else forever
     limit = min(min(step, patience), min(next_exit, @time_to_next_kill() else forever))
-    events = tasks.limit_waits(limit, () => @wait())
+    events = if has_more { @glance() } else { tasks.limit_waits(limit, () => @wait()) }
     now = Clock.monotonic()
     @note_wait(min(now - checked, step * 2))
     checked = now
@@ -219,36 +225,45 @@ fn Exchange.log_band_news(edit self) {
   }
 }
 
-// A frame goes out only when every band has taken or spooled the one before. That bounds the
-// memory, and passes a slow band's pace back to the readers.
-fn Exchange.send_frames(edit self) {
+// Works for each band in turn, until there's nothing to do or it's time to read again. Returns
+// whether there may be more to do.
+fn Exchange.send_frames(edit self) -> Bool {
+  end = Clock.monotonic() + sending_time + sending_time_per_command * (@inlets.size + @outlets.size)
   loop {
     if @has_spools { @tend_spools() }
-    if @outlets.any(outlet => outlet.is_busy()) { return }
-    if pass_frame(edit @aligner, edit @outlets) { continue }
-    if @aligner.is_finished() {
-      for edit outlet in @outlets { outlet.end() }
+    var has_moved = @send_next()
+
+    // Only what's in the way is spooled, so a band that keeps up never touches the disk.
+    is_in_the_way = @has_spools and (@aligner.is_frame_complete() or @aligner.is_finished())
+    for _ in 0..@outlets.size {
+      band = replace(edit @next_band, (@next_band + 1) % @outlets.size)
+      if not @outlets[band].advance(is_in_the_way, edit @chunk) { continue }
+      if Clock.monotonic() >= end { return true }
+      has_moved = true
     }
 
-    return
+    if not has_moved { return false }
   }
+}
+
+// A frame goes out only when every band has taken or spooled the one before. That bounds the
+// memory, and passes a slow band's pace back to the readers. Returns whether one went out.
+fn Exchange.send_next(edit self) -> Bool {
+  if @outlets.any(outlet => outlet.is_busy()) { return false }
+  if pass_frame(edit @aligner, edit @outlets) { return true }
+  if @aligner.is_finished() {
+    for edit outlet in @outlets { outlet.end() }
+  }
+
+  false
 }
 
 fn Exchange.tend_spools(edit self) {
   @start_saving()
-  @spill()
   if @outlets.find_where(outlet => not outlet.is_open()) is some(band)
       and @aligner.feeds.any(feed => feed.state is :open) {
     @log_band_news()
     @stop_for(band)
-    @spill()  // That may have completed the last frame.
-  }
-}
-
-// Only spools what's in the way, so a band that keeps up with the readers never touches the disk.
-fn Exchange.spill(edit self) {
-  if @aligner.is_frame_complete() or @aligner.is_finished() {
-    for edit outlet in @outlets { outlet.spill(edit @chunk) }
   }
 }
 
@@ -347,8 +362,7 @@ fn Exchange.drop_readers(edit self) {
   }
 }
 
-// Returns the events that may have happened.
-fn Exchange.wait(self) -> List<Event> {
+fn Exchange.awaited(self) -> List<(Event, exec.Awaited)> {
   var events = List<(Event, exec.Awaited)>()
   for antenna, inlet in @inlets {
     if inlet.source() is some(pipe) and @aligner.feeds[antenna].room() > 0 {
@@ -359,19 +373,32 @@ fn Exchange.wait(self) -> List<Event> {
   }
 
   for band, outlet in @outlets {
-    if outlet.is_behind() { events.push((:room(band), outlet.room())) }
+    if outlet.is_blocked() { events.push((:room(band), outlet.room())) }
     if outlet.process.is_running() { events.push((:band_exit(band), outlet.process.exit())) }
   }
 
+  events
+}
+
+// Returns the events that may have happened.
+fn Exchange.wait(self) -> List<Event> {
+  events = @awaited()
   match Exec.wait_for_any(events.map(event => event.1)) {
     :ready(positions) => positions.map(position => events[position].0)
     :timed_out | :canceled => []
     :unknown | :malformed => {
       _ = tasks.sleep(poll_interval)
-      events.retain(event => event.1 is not :child(child) or Exec.has_ended(child))
-      events.map(event => event.0)
+      @glance()
     }
   }
+}
+
+// The same without waiting, which the system can't do, so every pipe is worth a try.
+fn Exchange.glance(self) -> List<Event> {
+  _ = tasks.yield_now()  // This lets a signal arrive.
+  var events = @awaited()
+  events.retain(event => event.1 is not :child(child) or Exec.has_ended(child))
+  events.map(event => event.0)
 }
 
 fn Exchange.handle(edit self, event: Event) {
@@ -383,7 +410,7 @@ fn Exchange.handle(edit self, event: Event) {
         log_last_reader(@plan.antennas[antenna].name, inlet.process.status)
       }
     }
-    :room(band) => @outlets[band].write(edit @chunk)
+    :room(band) => @outlets[band].note_room()
     :band_exit(band) => {
       edit outlet = @outlets[band]
       if outlet.process.poll() and outlet.has_left_early() and not outlet.is_open() {

@@ -23,6 +23,7 @@ pub type Outlet {
   spool: Spool?,
   pending: List<u8>,  // the latest frame, which follows what's in the spool
   pending_written: Size = 0,
+  is_pipe_full: Bool = false,  // since the last write, as far as is known
   was_spool_full: Bool = false,
   pub readonly given: ProofOnly<List<Frame>> = proof_only([]),
   // Whether the system has only handed back bytes as they were written, which no proof can know.
@@ -116,6 +117,11 @@ pub fn Outlet.is_behind(self) -> Bool {
   @is_open() and (@spooled() > 0 or @pending_written < @pending.size)
 }
 
+// Whether it has bytes that have to wait until the analysis reads. Call `note_room` if it may have.
+pub fn Outlet.is_blocked(self) -> Bool { @is_behind() and @is_pipe_full and @saved is none }
+
+pub fn Outlet.note_room(edit self) { @is_pipe_full = false }
+
 // Whether the other bands have to wait for this one. With a spool, they never wait for its end
 // mark.
 pub fn Outlet.is_busy(self) -> Bool {
@@ -125,13 +131,14 @@ pub fn Outlet.is_busy(self) -> Bool {
 // Whether the command ended while there could still be frames to come.
 pub fn Outlet.has_left_early(self) -> Bool { @stage is :streaming and not @process.is_running() }
 
-// This is always ready while it's saving, since the pipe has been closed.
 pub fn Outlet.room(self) -> exec.Awaited { @pipe.room() }
 
+// Takes the next frame, for `advance` to pass on.
 pub fn Outlet.send(edit self, frame: Frame) {
   require not @is_busy(), @stage is :streaming, @saved?.state != :ended
   claim @given == if (old self).is_open() { old @given + [frame] } else { old @given }
   claim not @is_ended()
+  claim deliver never called and Spool.add never called
 
   if not @is_open() { return }
 
@@ -139,7 +146,6 @@ pub fn Outlet.send(edit self, frame: Frame) {
   frame.encode(@channels, edit @pending)
   @given = proof_only(@given + [frame])
   @pending_written = 0
-  if @spooled() == 0 { @write_pending() }
 }
 
 // Starts on the end mark, unless frames are still spooled.
@@ -158,17 +164,21 @@ pub fn Outlet.end(edit self) {
   @write_pending()
 }
 
-// Makes way for the next frame, as far as the spool has room.
-pub fn Outlet.spill(edit self, edit piece: List<u8>) {
+// Writes a piece of its stream, and spools another if the frame is in the next one's way. Returns
+// false if it can do neither. `piece` is a buffer to use.
+pub fn Outlet.advance(edit self, is_in_the_way: Bool, edit piece: List<u8>) -> Bool {
   claim @has_only_written(old self)
+  spec can_write = (old self).is_behind() and not (old self).is_blocked()
+  claim if @spool is none { Pipe.write.calls.size == Int(can_write) }
 
-  while @is_busy() {
-    pieces = @spooled() / read_bytes
-    if not @spill_piece() { return }
+  // However long the frame is, this only takes a moment.
+  claim deliver.calls.size <= 1 and Spool.add.calls.size <= 1
+  claim before deliver(_, _, bytes) { bytes.size <= read_bytes }
 
-    // One turn of the event loop can bring megabytes, so its one write would starve the analysis.
-    if @spooled() / read_bytes > pieces { @write(edit piece) }
-  }
+  has_written = @is_behind() and not @is_blocked()
+  if has_written { @write(edit piece) }
+  needs_spool = is_in_the_way and @is_busy() and (@spooled() > 0 or @is_blocked())
+  (needs_spool and @spill_piece()) or has_written
 }
 
 // Returns false if the spool takes nothing.
@@ -185,12 +195,10 @@ fn Outlet.spill_piece(edit self) -> Bool {
   count > 0
 }
 
-// Writes some of the oldest bytes, if there's room for them. `piece` is a buffer to use.
-pub fn Outlet.write(edit self, edit piece: List<u8>) {
-  claim @has_only_written(old self)
-  claim if @spool is none { Pipe.write.calls.size == Int((old self).is_busy()) }
+// Writes some of the oldest bytes, if there's room for them.
+fn Outlet.write(edit self, edit piece: List<u8>) {
+  proved require @is_behind()
 
-  if not @is_behind() { return }
   if @spooled() > 0 { @write_spooled(edit piece) } else { @write_pending() }
 }
 
@@ -203,13 +211,18 @@ fn Outlet.write_spooled(edit self, edit piece: List<u8>) {
   }
 
   @is_read_back_intact = proof_only(@is_read_back_intact and piece.is_prefix_of(spool.contents))
-  spool.remove(deliver(edit @pipe, edit @saved, piece))
+  count = deliver(edit @pipe, edit @saved, piece)
+  spool.remove(count)
+  @is_pipe_full = count < piece.size
 }
 
 fn Outlet.write_pending(edit self) {
   proved require @spooled() == 0, @is_open()
 
-  @pending_written += deliver(edit @pipe, edit @saved, @pending[@pending_written..])
+  piece = @pending[@pending_written..].first_items(read_bytes)
+  count = deliver(edit @pipe, edit @saved, piece)
+  @is_pipe_full = count < piece.size
+  @pending_written += count
   if @stage is :ending and @pending_written == @pending.size {
     @pipe.close()
     @stage = :closed
