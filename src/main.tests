@@ -590,6 +590,30 @@ test "after a signal, a healthy band gets every row, wherever the others get stu
   })
 }
 
+// Sends SIGTERM to a run in which each of these bands has about 270,000 bytes to read, and 100 s of
+// grace. Returns each band's line of the report.
+fn interrupt_bands(commands: [Text], options: Str) -> List<Text> {
+  bands = List.filled_by(3, i => Band { name: "b{i}", channels: 1, command: commands[i] })
+  antenna = Antenna { name: "a0", command: "emit 0 0 30000; sleep 9000000" }
+  write_file("plan", json.encode(Plan { antennas: [antenna], bands }))
+  process = start_command("run plan --memory 8M --grace 100s --report out {options}")
+  _ = tasks.sleep(5s)
+  process.signal(:term)
+  expect process.wait_for_exit(310s) == 143
+  report_lines()[6..9]
+}
+
+test "after a signal, a slow band doesn't use up the others' grace" with scenarios {
+  with_tool(() => {
+    lines = interrupt_bands(
+      ["sleep 1000; sip 536", "sip 0", "sip 0; sleep 60000"],
+      "--max-frame-ticks 1000",
+    )
+    expect lines[0].contains("was stopped")
+    expect lines[1..] == ["b1 1-1 30 0 exited with 0", "b2 2-2 30 0 exited with 0"]
+  })
+}
+
 test "a signal at any moment after a band's start gives it an end, and a report" with scenarios {
   with_tool(() => {
     readers: List<Str> = ["emit 0 0 20", "sleep 10; emit 1 0 20", "emit 2 5 20"]

@@ -28,7 +28,7 @@ pub fn plan_of(
 
 // Runs a line of these steps, with semicolons between them:
 //   emit ANTENNA FIRST TICKS, empty TICK, print WORD, sleep MILLISECONDS, read BYTES, check,
-//   exit CODE
+//   sip MILLISECONDS (for each 1,000 bytes), exit CODE
 // Or it runs the next of several such lines each time, as in `a0 | exit 3 | exit 0`.
 // If the line begins with a name and a colon, the command then stays until it's killed.
 pub fn fake_shell(_program: Str) -> u8 {
@@ -98,6 +98,9 @@ fn run_step(words: [Str]) -> u8? {
     ["check"] => {
       summary = demo.check()
       Console.print("band got {summary.present} samples, {summary.wrong} wrong")
+    }
+    ["sip", time] => while io.read_stdin_chunk() is some(chunk) {
+      if tasks.sleep(1us * (number(time) * chunk.size)) is not :woke { return 1 }
     }
     ["exit", code] => return u8(number(code))
     else => panic("unknown step")
