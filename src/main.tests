@@ -614,6 +614,34 @@ test "after a signal, a slow band doesn't use up the others' grace" with scenari
   })
 }
 
+// An analysis that pauses before and after its input, and takes `pace` ms for each 250 bytes.
+data Analysis { before: Small, pace: u8, after: Small }
+
+fn Analysis.command(self) -> Text {
+  "sleep {@before * 1000}; sip {4 * Int(@pace)}; sleep {@after * 1000}"
+}
+
+fn Analysis.time_alone(self) -> Duration { 1s * (@before + @after) + 1090ms * @pace }
+
+test "after a signal, a band that could finish by itself does, however slow the others are" (
+  analyses: [Analysis; 3],
+  is_frame_long: Bool,
+  has_spool: Bool,
+) with scenarios {
+  set_time_limit(120s)
+  (frame_ticks, frame_count) = if is_frame_long { (10_000, 3) } else { (1000, 30) }
+  (spool, unread) = if has_spool { ("--spool spool", "0 0") } else { ("", "0") }
+  with_spool(() => {
+    commands = analyses.map(analysis => analysis.command())
+    lines = interrupt_bands(commands, "--max-frame-ticks {frame_ticks} {spool}")
+    for band, analysis in analyses {
+      if analysis.time_alone() < 100s {
+        expect lines[band] == "b{band} {band}-{band} {frame_count} {unread} exited with 0"
+      }
+    }
+  })
+}
+
 test "a signal at any moment after a band's start gives it an end, and a report" with scenarios {
   with_tool(() => {
     readers: List<Str> = ["emit 0 0 20", "sleep 10; emit 1 0 20", "emit 2 5 20"]
