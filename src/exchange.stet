@@ -23,7 +23,7 @@ const poll_interval = 1ms
 // How long the bands are worked for before the readers are read again, and how much longer for each
 // command, since each makes that dearer. A pipe lasts a reader of 20 MB/s for about 3 ms.
 const sending_time = 250us
-const sending_time_per_command = 2us
+const sending_time_per_command = 4us
 
 // The last of a reader's patience is waited out in steps of this length.
 const last_step = 5ms
@@ -388,14 +388,20 @@ fn Exchange.wait(self) -> List<Event> {
     :timed_out | :canceled => []
     :unknown | :malformed => {
       _ = tasks.sleep(poll_interval)
-      @glance()
+      @possible_events()
     }
   }
 }
 
-// The same without waiting, which the system can't do, so every pipe is worth a try.
+// The same without waiting, which the system can't do, so the pipes have to be tried.
 fn Exchange.glance(self) -> List<Event> {
   _ = tasks.yield_now()  // This lets a signal arrive.
+
+  // A try would read a piece of a spool, which is too dear when many bands are stalled.
+  @possible_events().filter(event => event is not :room(band) or @outlets[band].spooled() == 0)
+}
+
+fn Exchange.possible_events(self) -> List<Event> {
   var events = @awaited()
   events.retain(event => event.1 is not :child(child) or Exec.has_ended(child))
   events.map(event => event.0)

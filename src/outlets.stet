@@ -99,7 +99,7 @@ pub fn Outlet.start(
   }
 }
 
-fn Outlet.spooled(self) -> Size { @spool?.size else 0 }
+pub fn Outlet.spooled(self) -> Size { @spool?.size else 0 }
 
 pub fn Outlet.disk_failure(self) -> io.Error? { (try @spool).failure else (try @saved).failure }
 
@@ -175,8 +175,7 @@ pub fn Outlet.advance(edit self, is_in_the_way: Bool, edit piece: List<u8>) -> B
   claim deliver.calls.size <= 1 and Spool.add.calls.size <= 1
   claim before deliver(_, _, bytes) { bytes.size <= read_bytes }
 
-  has_written = @is_behind() and not @is_blocked()
-  if has_written { @write(edit piece) }
+  has_written = @is_behind() and not @is_blocked() and @write(edit piece)
   needs_spool = is_in_the_way and @is_busy() and (@spooled() > 0 or @is_blocked())
   (needs_spool and @spill_piece()) or has_written
 }
@@ -189,17 +188,23 @@ fn Outlet.spill_piece(edit self) -> Bool {
 
   // What has been saved counts against the limit too, so a band's files stay within twice that.
   room = max(spool.room() - (@saved?.size else 0), 0)
+  pieces = spool.size / read_bytes
   count = spool.add(@pending[@pending_written..].first_items(room))
+
+  // The loop may be too busy to wait for room, so the analysis is offered a piece for each new one.
+  if spool.size / read_bytes > pieces { @is_pipe_full = false }
   @pending_written += count
   if count == 0 and @saved is none { @was_spool_full = true }
   count > 0
 }
 
-// Writes some of the oldest bytes, if there's room for them.
-fn Outlet.write(edit self, edit piece: List<u8>) {
+// Writes some of the oldest bytes, if there's room for them. Returns false if there was none.
+fn Outlet.write(edit self, edit piece: List<u8>) -> Bool {
   proved require @is_behind()
 
+  before = @pipe.bytes_written
   if @spooled() > 0 { @write_spooled(edit piece) } else { @write_pending() }
+  @pipe.bytes_written > before or not @is_blocked()
 }
 
 fn Outlet.write_spooled(edit self, edit piece: List<u8>) {
@@ -295,7 +300,7 @@ fn save_unread(
 pub fn Outlet.save_spooled(edit self, edit piece: List<u8>) {
   claim @has_only_written(old self)
 
-  while @is_saving() and @is_behind() { @write(edit piece) }
+  while @is_saving() and @is_behind() { _ = @write(edit piece) }
 }
 
 pub fn Outlet.frames_saved(self) -> Size { @saved?.frame_count() else 0 }

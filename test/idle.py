@@ -11,10 +11,11 @@ SINK = "cat > /dev/null"
 busy = []
 
 
-def expect_idle(reader="sleep 300", band=SINK, options=""):
+def expect_idle(reader="sleep 300", band=SINK, options="", copies=1):
     """Runs this reader and this band beside a healthy one of each."""
-    readers = [emit(0, 2, "--ticks 100000"), f"touch started; {reader}"]
-    process = start(readers, [(1, SINK), (1, band)], f"--memory 1M --patience 500ms {options}")
+    readers = [emit(0, 1 + copies, "--ticks 100000"), f"touch started; {reader}"]
+    bands = [(1, SINK)] + [(1, band)] * copies
+    process = start(readers, bands, f"--memory {copies}M --patience 500ms {options}")
     wait_until(lambda: os.path.exists("started"))
     before = cpu_seconds(process)
     time.sleep(1.5)
@@ -36,6 +37,7 @@ for stall in ["sleep 300", "kill -STOP $$", "kill -TTIN 0", "sleep 300 &"]:
 # A spool with room, a full one, and a band that is being saved.
 expect_idle(band="sleep 300", options="--spool .")
 expect_idle(band="sleep 300", options="--spool . --spool-limit 100K")
+expect_idle(band="sleep 300", options="--spool . --spool-limit 100K", copies=100)
 expect_idle(band="sleep 0.8", options="--spool .")
 
 # A reader that could yet be restarted, and a restart that has to wait for the band.
