@@ -25,6 +25,7 @@ None.
 13. Every restart is counted in the report.
 14. The report never overwrites a band's saved frames.
 15. While its read-ahead has room, a healthy reader keeps being read, whatever the other readers do.
+16. After a signal, a band that keeps up gets every frame and `DONE`, whatever the other bands do.
 
 ## Other rules
 - Frames start at `from` plus a multiple of the frame's length, and the last one is padded.
@@ -58,14 +59,16 @@ None.
 - When a reader's shell exits, whatever it left running is killed.
 - An analysis counts as running until its leftovers have gone. So if its shell dies in mid-run and
   leaves some, up to `--linger` passes before the run stops, or its frames start to be saved.
-- Leftovers that are still running when the grace runs out are stopped with their band, so its line
+- Leftovers that are still running when their band's grace runs out are stopped with it, so its line
   says "was stopped".
 - If a command can't be started when the run begins, those that had started are killed. The exit
   code is 1, with no report.
 - A reader that outlasts the bands gets 5 s to exit. SIGKILL always follows SIGTERM by 2 s.
-- Each time the grace runs out, the bands that are holding up a frame or still have some spooled
-  are stopped. If a frame was held up, the rest get the grace again. A second Ctrl-C ends the
-  program at once, with no report.
+- A band *keeps up* after a signal if it could read what's left, and exit, within `--grace`.
+- No band is sent anything while one that is out of grace is being stopped.
+- Without `--spool`, any bands that are left are stopped after `--grace` plus 2 s, times one more than
+  the number of bands. Only this program's own work on a huge backlog can take that long.
+- A second Ctrl-C ends the program at once, with no report.
 - `--memory` doesn't count the processes that track the commands.
 - A run compares `--memory` with all of the machine's memory, or its container's limit, and not with
   what's free. Swap doesn't count, and `describe` doesn't compare.

@@ -53,7 +53,7 @@ all. `from` and `until` are optional, and limit the run to those ticks, not incl
 | `--max-frame-ticks` | 1024 | Frames are this long, or as long as fits. Spare memory lets the readers write ahead. |
 | `--patience` | 5s | How long a silent reader may hold the others up. Frames then go without it until it's back. Keep it above the time between a reader's blocks, and make it long to replay files. |
 | `--restarts` | 0 | How many times each antenna's command may be run again after its reader crashes. See "Restarting readers". |
-| `--grace` | 30s | After SIGINT, SIGTERM or SIGHUP the readers are stopped, and the bands get this long to finish what had been read. |
+| `--grace` | 30s | After SIGINT, SIGTERM or SIGHUP the readers are stopped, and each band gets this long to finish what had been read, or is stopped. Its grace only runs while the program is waiting for it to read or to exit, so a slow band uses up nobody else's. |
 | `--linger` | 10s | How long an analysis's *leftovers* get to finish. They're the processes still running when its shell ends, such as the plot in `tee >(plot)`. The run goes on as soon as they've gone. After a signal, `--grace` limits this wait too. |
 | `--report` | | Saves the report in this file, in place of printing it. |
 | `--spool` | | A folder for the frames of a slow or dead band. See "Spooling". |
@@ -114,7 +114,7 @@ its spool fills, standard error says so once, and the band slows the exchange bu
 saved in `DIR/NAME.frames`, followed by `DONE`. So `correlate < DIR/high.frames` can finish the job.
 A frame that it read part of is lost, and with no frame to save there's no file. If a frame doesn't
 fit `--spool-limit`, the run stops, the band's remaining frames are lost, and its file gets no `DONE`.
-After a signal, the bands have `--grace` to work through their spools.
+After a signal, each band has `--grace` to work through its spool.
 
     band  channels  frames read  saved  lost  analysis
     low        0-0           15      0     0  exited with 0

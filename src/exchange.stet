@@ -30,15 +30,19 @@ const last_step = 5ms
 
 pub data Timing {
   patience: Duration,  // for a silent reader
-  grace: Duration,     // for the bands to finish, once the run has been canceled
+  grace: Duration,     // for each band to finish, once the run has been canceled
   linger: Duration,    // for what an analysis's shell leaves running
+}
+
+// The longest that the bands take once the run is canceled. Each may need its grace in turn.
+fn Timing.wind_down_time(self, plan: Plan, has_spools: Bool) -> Duration {
+  // Saving takes as long as the disk does.
+  if has_spools { forever } else { (@grace + stop_time) * (plan.bands.size + 1) }
 }
 
 // The longest that a run goes on after it's canceled, with time to spare for its report.
 pub fn Timing.shutdown_time(self, plan: Plan, has_spools: Bool) -> Duration {
-  // Saving takes as long as the disk does.
-  if has_spools { return forever }
-  (@grace + stop_time) * (plan.bands.size + 1) + reader_exit_time + 30s
+  @wind_down_time(plan, has_spools) + reader_exit_time + 30s
 }
 
 // How an antenna's last reader ended, and how many came before it.
@@ -80,7 +84,8 @@ type Exchange {
   outlets: List<Outlet>,
   chunk: List<u8>,
   has_spools: Bool,
-  next_band: Size = 0,  // to be written to
+  moved_at: MonotonicTime,  // when bytes last moved
+  next_band: Size = 0,      // to be written to
   logged: Set<(Size, News)> = Set(),
 }
   // Every band is given the very frames that the report counts, for as long as it's running or
@@ -118,7 +123,7 @@ pub fn run(
   exchange.pump()
   is_canceled = tasks.is_canceled()
   tasks.uncanceled(forever, () => {
-    if is_canceled { exchange.wind_down(timing.grace) }
+    if is_canceled { exchange.wind_down(timing) }
     exchange.end_commands()
 
     // The bands that have just been stopped may have frames to save.
@@ -154,7 +159,15 @@ fn Exchange.start(
   for antenna in plan.antennas { inlets.push(Inlet.start(antenna.command, restarts, skimmer)) }
 
   chunk.reserve(budget.read_bytes)
-  Exchange { plan, aligner, inlets, outlets, chunk, has_spools: storage is not none }
+  Exchange {
+    plan,
+    aligner,
+    inlets,
+    outlets,
+    chunk,
+    has_spools: storage is not none,
+    moved_at: Clock.monotonic(),
+  }
 }
 
 fn Exchange.pump(edit self) {
@@ -166,9 +179,10 @@ fn Exchange.pump(edit self) {
   var checked = Clock.monotonic()
   while not tasks.is_canceled() {
     @restart_readers()
-    has_more = @send_frames()
-    @drop_readers()
     @kill_overdue()
+    is_paused = @stop_bands_out_of_grace()
+    has_more = not is_paused and @send_frames()
+    @drop_readers()
     @log_band_news()
     if not has_more and @outlets.all(outlet => not outlet.is_open()) { return }
 
@@ -176,15 +190,25 @@ fn Exchange.pump(edit self) {
     // paused or busy, and a reader may have spent that time blocked on a full pipe.
     patience = @aligner.patience_left()
     step = max(patience / 4, last_step)
-    next_exit = time_to_first(@inlets.filter_map(inlet => inlet.exit_deadline)) else forever
-    limit = min(min(step, patience), min(next_exit, @time_to_next_kill() else forever))
+    limit = min(min(step, patience), @time_to_next_deadline())
     events = if has_more { @glance() } else { tasks.limit_waits(limit, () => @wait()) }
     now = Clock.monotonic()
+    if not has_more {
+      for edit outlet in @outlets { outlet.note_wait(now - max(checked, @moved_at)) }
+    }
+
     @note_wait(min(now - checked, step * 2))
     checked = now
     for event in events { @handle(event) }
     @log_silences()
   }
+}
+
+// How long it is until something is due that no event announces, apart from a reader's patience.
+fn Exchange.time_to_next_deadline(self) -> Duration {
+  next_exit = time_to_first(@inlets.filter_map(inlet => inlet.exit_deadline)) else forever
+  grace = @outlets.filter_map(outlet => outlet.grace_at_stake()).min() else forever
+  min(min(next_exit, grace), @time_to_next_kill() else forever)
 }
 
 fn Exchange.note_wait(edit self, time: Duration) {
@@ -238,7 +262,8 @@ fn Exchange.send_frames(edit self) -> Bool {
     for _ in 0..@outlets.size {
       band = replace(edit @next_band, (@next_band + 1) % @outlets.size)
       if not @outlets[band].advance(is_in_the_way, edit @chunk) { continue }
-      if Clock.monotonic() >= end { return true }
+      @moved_at = Clock.monotonic()
+      if @moved_at >= end { return true }
       has_moved = true
     }
 
@@ -419,9 +444,8 @@ fn Exchange.handle(edit self, event: Event) {
     :room(band) => @outlets[band].note_room()
     :band_exit(band) => {
       edit outlet = @outlets[band]
-      if outlet.process.poll() and outlet.has_left_early() and not outlet.is_open() {
-        @stop_for(band)
-      }
+      has_died = outlet.process.poll() and outlet.process.status is not :stopped
+      if has_died and outlet.has_left_early() and not outlet.is_open() { @stop_for(band) }
     }
   }
 }
@@ -437,34 +461,21 @@ fn Exchange.read(edit self, antenna: Size) {
   if inlet.has_ended() { @aligner.end_input(antenna) }
 }
 
-fn Exchange.wind_down(edit self, grace: Duration) {
+fn Exchange.wind_down(edit self, timing: Timing) {
   Log.line("stopping, once the bands have finished")
   @aligner.cut_off()
   @drop_readers()
-  tasks.limit_waits(grace, () => @pump())
-
-  // A stuck band has kept the rest from their last frames, so they get a turn without it. Another
-  // may turn out to be stuck only then, when its pipe fills.
-  while @outlets.any(outlet => outlet.is_busy()) {
-    @stop_bands_that_are_behind()
-    @finish_stopping()
-    @save_spooled()
-    tasks.limit_waits(grace, () => @pump())
-  }
-
-  @stop_bands_that_are_behind()
+  for edit outlet in @outlets { outlet.start_grace(timing.grace) }
+  tasks.limit_waits(timing.wind_down_time(@plan, @has_spools), () => @pump())
 }
 
-fn Exchange.stop_bands_that_are_behind(edit self) {
+// Returns whether any of them has yet to end. It mustn't be sent more, or an end mark, meanwhile.
+fn Exchange.stop_bands_out_of_grace(edit self) -> Bool {
   for edit outlet in @outlets {
-    if outlet.is_behind() { outlet.process.ask_to_stop() }
+    if outlet.is_out_of_grace() { outlet.process.ask_to_stop() }
   }
-}
 
-// Empties the dead bands' spools all at once, so that the time isn't taken from another's grace.
-fn Exchange.save_spooled(edit self) {
-  @start_saving()
-  for edit outlet in @outlets { outlet.save_spooled(edit @chunk) }
+  @outlets.any(outlet => outlet.is_out_of_grace())
 }
 
 fn Exchange.end_commands(edit self) {

@@ -31,7 +31,7 @@ data Options {
   max_frame_ticks: Count = 1024,  // the longest frame to use, if memory allows it
   patience: Patience = 5s,        // how long a silent reader may hold the others up
   restarts: Restarts = 0,         // how often each antenna's reader is run again if it crashes
-  grace: Grace = 30s,             // how long the bands get to finish after a signal
+  grace: Grace = 30s,             // how long each band gets to finish after a signal
   linger: Linger = 10s,           // how long what an analysis leaves running gets to finish
   report: cli.File?,              // where a run saves its report, in place of printing it
   spool: cli.File?,               // a folder for the frames of a slow or dead band

@@ -25,6 +25,7 @@ pub type Outlet {
   pending_written: Size = 0,
   is_pipe_full: Bool = false,  // since the last write, as far as is known
   was_spool_full: Bool = false,
+  pub readonly grace: Duration? = none,  // what's left of it, once the run has been canceled
   pub readonly given: ProofOnly<List<Frame>> = proof_only([]),
   // Whether the system has only handed back bytes as they were written, which no proof can know.
   is_read_back_intact: ProofOnly<Bool> = proof_only(true),
@@ -113,7 +114,7 @@ pub fn Outlet.is_open(self) -> Bool {
 }
 
 // Whether it has bytes that are still to be written.
-pub fn Outlet.is_behind(self) -> Bool {
+fn Outlet.is_behind(self) -> Bool {
   @is_open() and (@spooled() > 0 or @pending_written < @pending.size)
 }
 
@@ -121,6 +122,34 @@ pub fn Outlet.is_behind(self) -> Bool {
 pub fn Outlet.is_blocked(self) -> Bool { @is_behind() and @is_pipe_full and @saved is none }
 
 pub fn Outlet.note_room(edit self) { @is_pipe_full = false }
+
+// Whether it's the analysis's turn, to read what's in its pipe or to finish.
+fn Outlet.is_awaited(self) -> Bool {
+  @process.is_running() and (@is_blocked() or @stage is :closed)
+}
+
+pub fn Outlet.start_grace(edit self, grace: Duration) { @grace = grace }
+
+// The grace that a wait would use up.
+pub fn Outlet.grace_at_stake(self) -> Duration? {
+  if @is_awaited() and not @is_out_of_grace() { @grace } else { none }
+}
+
+// Call this when nothing has moved for this long. The time that other bands take costs it no grace.
+pub fn Outlet.note_wait(edit self, time: Duration) {
+  // A band that has been written all there is for it, and waits for more, loses no grace.
+  claim if @stage is :streaming
+      and @pipe.written == @given.flat_map(frame => frame.bytes_for(@channels))
+      and @spool is none {
+    @grace == old @grace
+  }
+
+  if @grace_at_stake() is some(left) { @grace = left - time }
+}
+
+pub fn Outlet.is_out_of_grace(self) -> Bool {
+  @process.is_running() and @grace is some(left) and left <= 0s
+}
 
 // Whether the other bands have to wait for this one. With a spool, they never wait for its end
 // mark.
@@ -295,12 +324,6 @@ fn save_unread(
 
   if failure is not none { file.give_up(failure) }
   file
-}
-
-pub fn Outlet.save_spooled(edit self, edit piece: List<u8>) {
-  claim @has_only_written(old self)
-
-  while @is_saving() and @is_behind() { _ = @write(edit piece) }
 }
 
 pub fn Outlet.frames_saved(self) -> Size { @saved?.frame_count() else 0 }
