@@ -30,6 +30,34 @@ def after(path):
     return f"until [ -e {path} ]; do sleep 0.05; done"
 
 
+def crashing_readers_do_not_starve_a_healthy_one():
+    north = f"{header(64, 0, 240000)}; timeout 7 head -c 122880000 /dev/zero; touch sent"
+    antennas = {"north": north} | {f"dead{i}": "[ -e sent ] || exit 3" for i in range(1, 5)}
+    options = "--max-frame-ticks 1000 --patience 100ms --restarts 1000000 --report report.txt"
+    error = "antenna dead4: the reader exited with 3, so it's being restarted"
+    run(antennas, [("all", 64, "wc -c")], options, 0, "615608644\n", error)
+
+
+def restarts_stay_prompt():
+    crash = "echo >> east.runs; [ $(wc -l < east.runs) -gt 100 ] || exit 3"
+    antennas = {"north": block(1, 0, 30, 1000000), "east": f"{crash}; {block(1, 0, 30, 2000000)}"}
+    output = """1934318574 652
+3 frames, with data from tick 0 to 29
+
+antenna  accepted  missing  early  late  repeated  reader
+north          30        0      0     0         0  exited with 0
+east           30        0      0     0         0  exited with 0, after 100 restarts
+
+band  channels  frames read  lost  analysis
+all        0-0            3     0  exited with 0
+
+pair   with   ticks  coverage
+north  east      30    100.0%
+"""
+    options = "--max-frame-ticks 10 --patience 1m --restarts 1000"
+    run(antennas, [("all", 1, "cksum")], options, 0, output)
+
+
 def a_reader_stays_far_ahead():
     north = [zeros(64, 0, 44000), "touch n1", after("e1")]
     north += [zeros(64, 44000, 19000), "touch n2", after("e2"), zeros(64, 63000, 11000), "touch n3"]
@@ -72,5 +100,7 @@ def a_report_that_is_a_link():
         assert report.readline() == "5 frames, with data from tick 0 to 49\n"
 
 
+crashing_readers_do_not_starve_a_healthy_one()
+restarts_stay_prompt()
 a_reader_stays_far_ahead()
 a_report_that_is_a_link()
