@@ -976,3 +976,33 @@ test "a reader that is stopped, by a signal or for a dead band, isn't restarted"
     expect report_lines()[3] == "a0 0 0 0 0 0 was stopped, after 1 restart"
   })
 }
+
+// How long it takes to get a healthy reader's 20,000 rows, beside these others.
+fn time_beside(others: [Str]) -> Duration {
+  healthy: Str = "emit 0 0 20000; sleep 9000000"
+  write_file("plan", plan_of([healthy] + others, until: 20_000))
+  start = Clock.monotonic()
+  _ = run_command("run plan --patience 10ms --restarts 1000000 --report out")
+  expect report_lines()[3].starts_with("a0 20000 0 0 0 0 ")
+  Clock.monotonic() - start
+}
+
+table Crash       | command: Str {
+  at_once         | "exit 3"
+  after_a_while   | "sleep 20; exit 3"
+  in_a_header     | "print ANTB; exit 3"
+  after_some_rows | "emit 1 0 5; exit 3"
+}
+
+type Crashes = List<Crash> where it.size <= 8
+
+test "however the other readers crash, a healthy one is read about as fast as beside silent ones" (
+  crashes: Crashes,
+) with scenarios {
+  set_time_limit(120s)
+  crashing = crashes.flat_map(crash => [crash.command; 4])
+  with_tool(() => {
+    undisturbed = time_beside(crashing.map(_ => "sleep 9000000"))
+    expect time_beside(crashing) <= undisturbed * 5 / 4
+  })
+}
