@@ -81,9 +81,10 @@ sends SIGKILL to the `stet-exec` process that tracks it.
 ## Restarting readers
 
 With `--restarts N`, a reader that exits with a code other than 0, or is killed by a signal, is run
-again straight away, up to N times for each antenna, and standard error says so. It isn't restarted
-if it had reached `until`, sent a bad header or been stopped by this program, or once the run is
-stopping. If its command can't be started again, standard error says why, and the run goes on
+again, up to N times for each antenna, and standard error says so. That's straight away, except that
+while samples are flowing, restarts take turns and get about a tenth of the time. A reader isn't
+restarted if it had reached `until`, sent a bad header or been stopped by this program, or once the
+run is stopping. If its command can't be started again, standard error says why, and the run goes on
 without it.
 
 The new reader starts with a header, and its blocks follow the old one's last whole row, even if the

@@ -8,6 +8,7 @@ import ./feeds
 import ./frames { Frame }
 import ./inlets { Inlet, Restarts }
 import ./outlets { Outlet }
+import ./pacers { Pacer }
 import ./pipes
 import ./plan { Antenna, Plan }
 import ./processes { Process, Status, stop_time }
@@ -84,6 +85,7 @@ type Exchange {
   outlets: List<Outlet>,
   chunk: List<u8>,
   has_spools: Bool,
+  pacer: Pacer,
   moved_at: MonotonicTime,  // when bytes last moved
   next_band: Size = 0,      // to be written to
   logged: Set<(Size, News)> = Set(),
@@ -166,6 +168,7 @@ fn Exchange.start(
     outlets,
     chunk,
     has_spools: storage is not none,
+    pacer: Pacer.new(Clock.monotonic()),
     moved_at: Clock.monotonic(),
   }
 }
@@ -191,7 +194,7 @@ fn Exchange.pump(edit self) {
     patience = @aligner.patience_left()
     step = max(patience / 4, last_step)
     limit = min(min(step, patience), @time_to_next_deadline())
-    events = if has_more { @glance() } else { tasks.limit_waits(limit, () => @wait()) }
+    events = if has_more { @glance() } else { @wait(limit) }
     now = Clock.monotonic()
     if not has_more {
       for edit outlet in @outlets { outlet.note_wait(now - max(checked, @moved_at)) }
@@ -206,9 +209,10 @@ fn Exchange.pump(edit self) {
 
 // How long it is until something is due that no event announces, apart from a reader's patience.
 fn Exchange.time_to_next_deadline(self) -> Duration {
-  next_exit = time_to_first(@inlets.filter_map(inlet => inlet.exit_deadline)) else forever
+  var deadlines = @inlets.filter_map(inlet => inlet.exit_deadline)
+  if @inlets.any(inlet => inlet.awaits_restart()) { deadlines.push(@pacer.next_turn(@moved_at)) }
   grace = @outlets.filter_map(outlet => outlet.grace_at_stake()).min() else forever
-  min(min(next_exit, grace), @time_to_next_kill() else forever)
+  min(min(time_to_first(deadlines) else forever, grace), @time_to_next_kill() else forever)
 }
 
 fn Exchange.note_wait(edit self, time: Duration) {
@@ -341,17 +345,34 @@ fn send_to_all(edit outlets: [Outlet], frame: Frame) {
 }
 
 fn Exchange.restart_readers(edit self) {
+  // The other readers are read between any two restarts.
+  claim Inlet.restart.calls.size <= 1
+
+  next = @next_to_restart()
   for antenna in 0..@inlets.size {
+    invariant Inlet.restart.calls.size <= Int(next is some(chosen) and chosen < antenna)
+
     if not @inlets[antenna].has_restarts_left() { continue }
     @inlets[antenna].check_exit()
-    if not @inlets[antenna].process.is_running() { @replace_reader(antenna) }
+    if not @inlets[antenna].process.is_running() {
+      @replace_reader(antenna, has_turn: next == antenna)
+    }
+
     if @inlets[antenna].has_ended() { @aligner.end_input(antenna) }
   }
 }
 
+// The reader that was started longest ago goes first, so one that seldom crashes isn't kept behind
+// those that always do.
+fn Exchange.next_to_restart(self) -> Int? {
+  antenna = try @inlets.find_min_by(inlet => (not inlet.awaits_restart(), inlet.started_at))
+  if Clock.monotonic() >= @pacer.next_turn(@moved_at) { antenna } else { none }
+}
+
 // Restarts a reader that has ended, or makes it the last, once that can be decided.
-fn Exchange.replace_reader(edit self, antenna: Size) {
+fn Exchange.replace_reader(edit self, antenna: Size, has_turn: Bool) {
   proved require antenna < @inlets.size, @inlets[antenna].has_restarts_left()
+  claim Inlet.restart.calls.size <= Int(has_turn)
 
   is_stopping = tasks.is_canceled() or @outlets.any(outlet => not outlet.is_open())
   Antenna { name, command } = @plan.antennas[antenna]
@@ -365,7 +386,8 @@ fn Exchange.replace_reader(edit self, antenna: Size) {
     return
   }
 
-  if not inlet.is_vacant() { return }
+  if not has_turn or not inlet.is_vacant() { return }
+  start = Clock.monotonic()
   is_next = inlet.restart(command) catch e {
     inlet.stop_restarting()
     Log.line("antenna {name}: the reader {status}, and can't be restarted: {e.reason}")
@@ -374,6 +396,7 @@ fn Exchange.replace_reader(edit self, antenna: Size) {
 
   Log.line("antenna {name}: the reader {status}, so it's being restarted")
   if is_next { @aligner.restart(antenna) }
+  @pacer.note_restart(start, Clock.monotonic())
 }
 
 fn log_last_reader(name: Str, status: Status) {
@@ -406,30 +429,31 @@ fn Exchange.awaited(self) -> List<(Event, exec.Awaited)> {
 }
 
 // Returns the events that may have happened.
-fn Exchange.wait(self) -> List<Event> {
+fn Exchange.wait(self, limit: Duration) -> List<Event> {
+  if limit <= 0s { return @possible_events() }
   events = @awaited()
-  match Exec.wait_for_any(events.map(event => event.1)) {
+  match tasks.limit_waits(limit, () => Exec.wait_for_any(events.map(event => event.1))) {
     :ready(positions) => positions.map(position => events[position].0)
     :timed_out | :canceled => []
     :unknown | :malformed => {
-      _ = tasks.sleep(poll_interval)
+      _ = tasks.sleep(min(poll_interval, limit))
       @possible_events()
     }
   }
 }
 
-// The same without waiting, which the system can't do, so the pipes have to be tried.
-fn Exchange.glance(self) -> List<Event> {
-  _ = tasks.yield_now()  // This lets a signal arrive.
-
-  // A try would read a piece of a spool, which is too dear when many bands are stalled.
-  @possible_events().filter(event => event is not :room(band) or @outlets[band].spooled() == 0)
-}
-
+// The system can't say which pipes are ready without a wait, so then they all have to be tried.
 fn Exchange.possible_events(self) -> List<Event> {
+  _ = tasks.yield_now()  // This lets a signal arrive.
   var events = @awaited()
   events.retain(event => event.1 is not :child(child) or Exec.has_ended(child))
   events.map(event => event.0)
+}
+
+// The events to try in the middle of sending. A try of a spooled band would read a piece of its
+// spool, which is too dear when many are stalled.
+fn Exchange.glance(self) -> List<Event> {
+  @possible_events().filter(event => event is not :room(band) or @outlets[band].spooled() == 0)
 }
 
 fn Exchange.handle(edit self, event: Event) {
@@ -455,6 +479,7 @@ fn Exchange.read(edit self, antenna: Size) {
   if inlet.source() is none { return }
   is_at_restart = inlet.read(edit @chunk, min(@aligner.feeds[antenna].room(), budget.read_bytes))
   @aligner.add(antenna, @chunk)
+  if not @chunk.is_empty() { @moved_at = Clock.monotonic() }
 
   // allow(slow-guard): it only runs once for a restart
   if is_at_restart { @aligner.restart(antenna) }

@@ -22,6 +22,7 @@ type Spare { pipe: Pipe, is_before_restart: Bool = false }
 
 pub type Inlet {
   pub process: Process,  // the latest reader
+  pub readonly started_at: MonotonicTime,
   pub is_logged_silent: Bool = false,
   pub readonly restarts: Restarts = 0,
   max_restarts: Restarts,
@@ -44,7 +45,7 @@ pub fn Inlet.start(line: Str, max_restarts: Restarts, take skimmer: Skimmer) -> 
   claim if succeeds { result.restarts == 0 and result.max_restarts == max_restarts }
 
   (process, pipe) = processes.start_reader(line)
-  Inlet { process, max_restarts, pipe, skimmer }
+  Inlet { process, started_at: Clock.monotonic(), max_restarts, pipe, skimmer }
 }
 
 pub fn Inlet.has_restarts_left(self) -> Bool { @restarts < @max_restarts }
@@ -71,6 +72,9 @@ pub fn Inlet.has_said_enough(self) -> Bool { @skimmer.is_over() }
 // Whether all of the latest reader has gone. Whatever holds its pipe open is still a part of it.
 pub fn Inlet.is_vacant(self) -> Bool { not @process.is_running() and @pipe is none }
 
+// Whether it's waiting for `restart` or `stop_restarting`.
+pub fn Inlet.awaits_restart(self) -> Bool { @has_restarts_left() and @is_vacant() }
+
 // Returns whether the new reader's bytes come next. If not, `read` will say when they do.
 pub fn Inlet.restart(edit self, line: Str) -> Bool {
   proved require @has_restarts_left(), @is_vacant()
@@ -79,6 +83,7 @@ pub fn Inlet.restart(edit self, line: Str) -> Bool {
   // A start that was canceled halfway could have run the command, and wouldn't be counted.
   (process, pipe) = tasks.uncanceled(forever, () => processes.start_reader(line))
   @process = process
+  @started_at = Clock.monotonic()
   @pipe = pipe
   @exit_deadline = none
   @restarts += 1
@@ -90,7 +95,9 @@ pub fn Inlet.restart(edit self, line: Str) -> Bool {
 }
 
 // Whether it has all been read, and no other reader is expected.
-pub fn Inlet.has_ended(self) -> Bool { @source() is none and @exit_deadline is none }
+pub fn Inlet.has_ended(self) -> Bool {
+  @source() is none and @exit_deadline is none and not @awaits_restart()
+}
 
 // The pipe that the stream's next bytes will come from, unless it has all been read.
 pub fn Inlet.source(self) -> net.ConnId? { @spares.first()?.pipe.output() else @pipe }
@@ -125,6 +132,7 @@ fn Inlet.read_pipe(edit self, edit chunk: List<u8>, limit: Size) {
 // Moves what a crashed reader left in its pipe to spare ones, as far as they can be had. That shows
 // how its stream ends, without waiting for room in the read-ahead.
 pub fn Inlet.set_aside(edit self, edit chunk: List<u8>) {
+  if @pipe is none { return }
   var made = List<Pipe>()
   loop {
     invariant @spares.size + made.size <= max_spares

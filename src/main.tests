@@ -1006,3 +1006,13 @@ test "however the other readers crash, a healthy one is read about as fast as be
     expect time_beside(crashing) <= undisturbed * 5 / 4
   })
 }
+
+test "a reader that crashes once loses no row to those that crash all the time" with scenarios {
+  with_tool(() => {
+    once: Str = "a21 | emit 21 0 70000; exit 3 | emit 21 70000 30000"
+    readers: List<Str> = ["emit 0 0 100000"] + List.filled(20, "exit 3") + [once]
+    write_file("plan", plan_of(readers))
+    _ = run_command("run plan --patience 200ms --restarts 5 --report out")
+    expect report_lines()[24] == "a21 100000 0 0 0 0 exited with 0, after 1 restart"
+  })
+}

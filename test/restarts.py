@@ -10,8 +10,8 @@ import sys
 import time
 
 sys.dont_write_bytecode = True
-from helpers import CHECK, emit, expect_lines, finish, has_bytes, in_turn, peak_memory
-from helpers import promised_memory, start, wait_until
+from helpers import CHECK, emit, expect_lines, finish, has_bytes, header, in_turn
+from helpers import peak_memory, promised_memory, start, wait_until
 
 SHORT = "--max-frame-ticks 10"
 
@@ -152,6 +152,39 @@ def endless_crashes_stop_nobody_and_are_all_counted():
         assert unnoted == 0 or (unnoted == 1 and "was stopped" in line), line
 
 
+def endless_crashes_do_not_keep_a_band_from_its_spool():
+    readers = [f"{emit(0, 1, '--ticks 6000')}; sleep 300"] + ["exit 3"] * 30
+    band = "sleep 1; head -c 1000000 > /dev/null; echo > fed; cat > /dev/null"
+    options = "--restarts 1000000000 --patience 100ms --spool ."
+    process = start(readers, [(1, band)], options, subprocess.DEVNULL)
+    try:
+        wait_until(lambda: has_bytes("fed"))
+    finally:
+        process.terminate()
+    finish(process, -signal.SIGTERM)
+
+
+def a_stream_stays_open_however_long_its_restart_has_to_wait():
+    # Its one row waits for the others, and its repeated ones keep the exchange busy.
+    repeat = f"{header(1, 0, 10**7)}; head -c 80000000 /dev/zero"
+    busy = f"{emit(0, 1, '--ticks 1')}; {header(1, 10**7, 0)}; until [ -s all ]; do {repeat}; done"
+    again = [f"echo >> again.runs; {emit(i, 1, '--ticks 1')}" for i in range(1, 41)]
+    crashing = [in_turn(f"turn{i}", f"{after('go')}; exit 3", line) for i, line in enumerate(again)]
+    options = "--restarts 1 --patience 1h"
+    process = start([busy, *crashing], [(1, CHECK)], options, subprocess.DEVNULL)
+    wait_until(lambda: count_runs("turn39") == 1)
+    os.system("echo > go")
+    wait_until(lambda: count_runs("again") >= 10)
+    process.send_signal(signal.SIGSTOP)
+    time.sleep(3.5)
+    process.send_signal(signal.SIGCONT)
+    try:
+        wait_until(lambda: count_runs("again") == 40)
+    finally:
+        os.system("echo > all")
+    assert " 41 samples present" in finish(process, 0)[0]
+
+
 def a_reader_that_outlives_its_tracker_is_not_joined_by_another():
     survivor = f"sleep 0.5; {emit(0, 1, '--ticks 10')}; echo > gone"
     second = f"[ -e gone ] && {emit(0, 1, '--first 10 --ticks 10')}"
@@ -192,5 +225,7 @@ a_restart_that_is_waiting_does_not_follow_a_signal()
 many_readers_crash_at_once_at_any_byte(megabytes=1)
 many_readers_crash_at_once_at_any_byte(megabytes=64)
 endless_crashes_stop_nobody_and_are_all_counted()
+endless_crashes_do_not_keep_a_band_from_its_spool()
+a_stream_stays_open_however_long_its_restart_has_to_wait()
 a_reader_that_outlives_its_tracker_is_not_joined_by_another()
 a_command_that_cannot_be_started_again_leaves_the_run_going()
