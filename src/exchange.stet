@@ -181,19 +181,20 @@ fn Exchange.pump(edit self) {
 
   var checked = Clock.monotonic()
   while not tasks.is_canceled() {
-    @restart_readers()
+    @check_readers()
     @kill_overdue()
     is_paused = @stop_bands_out_of_grace()
     has_more = not is_paused and @send_frames()
     @drop_readers()
     @log_band_news()
     if not has_more and @outlets.all(outlet => not outlet.is_open()) { return }
+    has_restarted = @restart_next(checked)
 
     // Patience is waited out in steps. One that takes far too long means that this program was
     // paused or busy, and a reader may have spent that time blocked on a full pipe.
     patience = @aligner.patience_left()
     step = max(patience / 4, last_step)
-    limit = min(min(step, patience), @time_to_next_deadline())
+    limit = if has_restarted { 0s } else { min(min(step, patience), @time_to_next_deadline()) }
     events = if has_more { @glance() } else { @wait(limit) }
     now = Clock.monotonic()
     if not has_more {
@@ -344,50 +345,55 @@ fn send_to_all(edit outlets: [Outlet], frame: Frame) {
   for edit outlet in outlets { outlet.send(frame) }
 }
 
-fn Exchange.restart_readers(edit self) {
-  // The other readers are read between any two restarts.
-  claim Inlet.restart.calls.size <= 1
-
-  next = @next_to_restart()
+fn Exchange.check_readers(edit self) {
   for antenna in 0..@inlets.size {
-    invariant Inlet.restart.calls.size <= Int(next is some(chosen) and chosen < antenna)
-
     if not @inlets[antenna].has_restarts_left() { continue }
     @inlets[antenna].check_exit()
-    if not @inlets[antenna].process.is_running() {
-      @replace_reader(antenna, has_turn: next == antenna)
-    }
-
+    if not @inlets[antenna].process.is_running() { @judge_reader(antenna) }
     if @inlets[antenna].has_ended() { @aligner.end_input(antenna) }
   }
 }
 
-// The reader that was started longest ago goes first, so one that seldom crashes isn't kept behind
-// those that always do.
-fn Exchange.next_to_restart(self) -> Int? {
-  antenna = try @inlets.find_min_by(inlet => (not inlet.awaits_restart(), inlet.started_at))
-  if Clock.monotonic() >= @pacer.next_turn(@moved_at) { antenna } else { none }
-}
-
-// Restarts a reader that has ended, or makes it the last, once that can be decided.
-fn Exchange.replace_reader(edit self, antenna: Size, has_turn: Bool) {
-  proved require antenna < @inlets.size, @inlets[antenna].has_restarts_left()
-  claim Inlet.restart.calls.size <= Int(has_turn)
-
+// Makes a reader that has ended the last, unless another is wanted.
+fn Exchange.judge_reader(edit self, antenna: Size) {
   is_stopping = tasks.is_canceled() or @outlets.any(outlet => not outlet.is_open())
-  Antenna { name, command } = @plan.antennas[antenna]
   edit inlet = @inlets[antenna]
   status = inlet.process.status
   is_wanted = status.is_crash() and not is_stopping and @aligner.can_restart(antenna)
   if is_wanted and @aligner.feeds[antenna].room() == 0 { inlet.set_aside(edit @chunk) }
   if not is_wanted or inlet.has_said_enough() {
     inlet.stop_restarting()
-    log_last_reader(name, status)
-    return
+    log_last_reader(@plan.antennas[antenna].name, status)
   }
+}
 
-  if not has_turn or not inlet.is_vacant() { return }
+// Gives one crashed reader its turn, if the pacer allowed that when the pipes were last looked at.
+// Returns whether it did.
+fn Exchange.restart_next(edit self, checked: MonotonicTime) -> Bool {
+  claim Inlet.restart.calls.size <= 1
+
+  if checked < @pacer.next_turn(@moved_at) { return false }
+
+  // The one that was started longest ago goes first, so a rare crash isn't kept behind endless
+  // ones.
+  first = @inlets.find_min_by(inlet => (not inlet.awaits_restart(), inlet.started_at))
+  antenna = first else panic("a plan has an antenna")
+  if not @inlets[antenna].awaits_restart() { return false }
+
   start = Clock.monotonic()
+  @judge_reader(antenna)  // The run may have begun to stop in this turn.
+  if @inlets[antenna].awaits_restart() { @restart(antenna) }
+  if @inlets[antenna].has_ended() { @aligner.end_input(antenna) }
+  @pacer.note_restart(start, Clock.monotonic())
+  true
+}
+
+fn Exchange.restart(edit self, antenna: Size) {
+  proved require antenna < @inlets.size, @inlets[antenna].awaits_restart()
+
+  Antenna { name, command } = @plan.antennas[antenna]
+  edit inlet = @inlets[antenna]
+  status = inlet.process.status
   is_next = inlet.restart(command) catch e {
     inlet.stop_restarting()
     Log.line("antenna {name}: the reader {status}, and can't be restarted: {e.reason}")
@@ -396,7 +402,6 @@ fn Exchange.replace_reader(edit self, antenna: Size, has_turn: Bool) {
 
   Log.line("antenna {name}: the reader {status}, so it's being restarted")
   if is_next { @aligner.restart(antenna) }
-  @pacer.note_restart(start, Clock.monotonic())
 }
 
 fn log_last_reader(name: Str, status: Status) {
@@ -460,10 +465,13 @@ fn Exchange.handle(edit self, event: Event) {
   match event {
     :input(antenna) => @read(antenna)
     :reader_exit(antenna) => {
+      start = Clock.monotonic()
       edit inlet = @inlets[antenna]
       if inlet.process.poll() and not inlet.has_restarts_left() {
         log_last_reader(@plan.antennas[antenna].name, inlet.process.status)
       }
+
+      @pacer.note_exit(Clock.monotonic() - start)
     }
     :room(band) => @outlets[band].note_room()
     :band_exit(band) => {

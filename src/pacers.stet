@@ -8,7 +8,7 @@ const longest_cost = 50ms
 
 pub type Pacer {
   end: MonotonicTime,   // of the latest restart
-  cost: Duration = 0s,  // how long that took
+  cost: Duration = 0s,  // how long that took, with the exits since
 }
   claim @cost <= longest_cost
 
@@ -18,6 +18,9 @@ pub fn Pacer.note_restart(edit self, start: MonotonicTime, end: MonotonicTime) {
   @end = end
   @cost = min(end - start, longest_cost)
 }
+
+// Seeing to a reader's exit holds the bytes up too.
+pub fn Pacer.note_exit(edit self, time: Duration) { @cost = min(@cost + time, longest_cost) }
 
 // When the next restart may be. It needn't wait for the bytes' share once they have stopped moving.
 pub fn Pacer.next_turn(self, moved_at: MonotonicTime) -> MonotonicTime {
