@@ -571,6 +571,7 @@ test "for whatever reason a reader is stopped, SIGKILL follows SIGTERM by 2 s" (
 }
 
 test "after a signal, a healthy band gets every row, wherever the others get stuck" with scenarios {
+  set_time_limit(120s)
   var bands = List<Band>()
   for band in 0..3 {
     command = each("check", "sleep 9000000", "read 100000; sleep 9000000")
