@@ -91,9 +91,9 @@ With `--restarts`:
   still running.
 - The run is stopping after a signal, once a band's samples have nowhere to go, and once the silent
   readers have been stopped at `until`.
-- Readers are restarted one at a time, and the one that was started longest ago goes first. A restart
-  that is waiting its turn keeps the stream open, and uses up patience as any silence does. If the run
-  stops first, the crashed reader is the last, and fails the run.
+- Readers are restarted one at a time, and each gets its turn. One that ran for a while goes ahead of
+  those that crashed at once. A restart that is waiting keeps the stream open, and uses up patience as
+  any silence does. If the run stops first, the crashed reader is the last, and fails the run.
 - A restart that can't be started isn't counted, or tried again.
 
 With `--spool`:

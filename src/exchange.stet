@@ -374,9 +374,7 @@ fn Exchange.restart_next(edit self, checked: MonotonicTime) -> Bool {
 
   if checked < @pacer.next_turn(@moved_at) { return false }
 
-  // The one that was started longest ago goes first, so a rare crash isn't kept behind endless
-  // ones.
-  first = @inlets.find_min_by(inlet => (not inlet.awaits_restart(), inlet.started_at))
+  first = @inlets.find_min_by(inlet => (not inlet.awaits_restart(), inlet.place_in_line()))
   antenna = first else panic("a plan has an antenna")
   if not @inlets[antenna].awaits_restart() { return false }
 

@@ -22,7 +22,8 @@ type Spare { pipe: Pipe, is_before_restart: Bool = false }
 
 pub type Inlet {
   pub process: Process,  // the latest reader
-  pub readonly started_at: MonotonicTime,
+  started_at: MonotonicTime,
+  run_time: Duration = 0s,  // until its output closed
   pub is_logged_silent: Bool = false,
   pub readonly restarts: Restarts = 0,
   max_restarts: Restarts,
@@ -75,6 +76,10 @@ pub fn Inlet.is_vacant(self) -> Bool { not @process.is_running() and @pipe is no
 // Whether it's waiting for `restart` or `stop_restarting`.
 pub fn Inlet.awaits_restart(self) -> Bool { @has_restarts_left() and @is_vacant() }
 
+// The earliest is restarted first. So each gets its turn, but one that ran for a while goes ahead
+// of those that crash at once.
+pub fn Inlet.place_in_line(self) -> MonotonicTime { @started_at - @run_time }
+
 // Returns whether the new reader's bytes come next. If not, `read` will say when they do.
 pub fn Inlet.restart(edit self, line: Str) -> Bool {
   proved require @has_restarts_left(), @is_vacant()
@@ -123,6 +128,7 @@ fn Inlet.read_pipe(edit self, edit chunk: List<u8>, limit: Size) {
     chunk.clear()  // A failed read promises nothing about it.
     Net.close(pipe)
     @pipe = none
+    @run_time = Clock.monotonic() - @started_at
     if @has_restarts_left() { @exit_deadline = Clock.monotonic() + exit_wait }
   }
 
