@@ -212,6 +212,7 @@ pub fn Outlet.advance(edit self, is_in_the_way: Bool, edit piece: List<u8>) -> B
 // Returns false if the spool takes nothing.
 fn Outlet.spill_piece(edit self) -> Bool {
   proved require @is_busy()
+  claim @has_only_written(old self)
 
   edit spool = @spool else return false
 
@@ -230,6 +231,10 @@ fn Outlet.spill_piece(edit self) -> Bool {
 // Writes some of the oldest bytes, if there's room for them. Returns false if there was none.
 fn Outlet.write(edit self, edit piece: List<u8>) -> Bool {
   proved require @is_behind()
+  claim @has_only_written(old self)
+  claim if @spool is none { Pipe.write.calls.size == 1 }
+  claim deliver.calls.size <= 1 and Spool.add never called
+  claim before deliver(_, _, bytes) { bytes.size <= read_bytes }
 
   before = @pipe.bytes_written
   if @spooled() > 0 { @write_spooled(edit piece) } else { @write_pending() }
