@@ -399,6 +399,8 @@ fn Exchange.restart(edit self, antenna: Size) {
   }
 
   Log.line("antenna {name}: the reader {status}, so it's being restarted")
+
+  // allow(slow-guard): it only runs once for a restart
   if is_next { @aligner.restart(antenna) }
 }
 
