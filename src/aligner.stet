@@ -202,6 +202,8 @@ pub fn Aligner.note_wait(edit self, time: Duration) -> List<Int> {
 
   var expired = List<Int>()
   if not @is_frame_due() { return expired }
+
+  // Once the frame is due, the readers that are awaited are just those that hold another up.
   prove every antenna, feed in @feeds { @holds_up_another(antenna) == @is_awaited(feed) }
   for antenna in 0..@feeds.size {
     invariant every index, feed in old @feeds {
