@@ -279,6 +279,10 @@ the bytes that are still waiting in it.
   waits, keeps asking for frames and writing them, and ends. So it's only tested that a real run
   goes on `--patience` after a reader falls silent, that a slow band or a pause of the program costs
   a healthy reader no rows, and that the program is idle while nothing moves.
+- That a healthy reader keeps being read while others are restarted, or held-up frames go out. It's
+  proved that one step starts at most one reader, or writes at most 64K to a band, but not that the
+  readers are read between the steps.
+- That after a signal, a band that keeps up gets every frame and `DONE`, and that the run ends.
 - That over a whole run, an antenna with no rows never gets another's rows refused, except by
   delaying a frame, as "Silent readers and wrong clocks" describes. The proofs are about single steps.
 - That each band's pipe leads to its own command, how many frames a band read, how each command
@@ -286,7 +290,7 @@ the bytes that are still waiting in it.
 - Which readers are restarted and how soon, that what they left unread comes back in order, and the
   report's words for the restarts.
 - That a spool with room holds nobody up, that the files on disk have the bytes that were meant for
-  them, the room that a band's files take together, and the refusals.
+  them, the room that a band's files take together, that no other file is left, and the refusals.
 - The report's layout: its first line, the bands' table, the columns of refused rows, and that each
   figure is beside the right name.
 - The real peak memory, since what the allocator adds to a buffer is a measured figure.
@@ -297,7 +301,8 @@ whole report is checked on drawn readers too. The scripts in test/ check the for
 implementation, the ways that a run can end, and the real peak memory from 1M to 2G, with up to 900
 antennas or 400 bands. test/saving.py ends many analyses at once, at any byte of their streams, and
 compares what they read and their saved files with a healthy run. test/restarts.py crashes many
-readers at once, at any byte, and checks every sample that comes through.
+readers at once, at any byte, and checks every sample that comes through. The runs with live readers
+need four idle cores, so they're in slow/quiet_machine.py, which `stet test` doesn't run.
 
 **Checked at run time:** a stored row is never overwritten, no frame is sent with no row in it, a
 band's channels lie within a row, no reader's buffer outgrows its share, and nothing follows `DONE`.
