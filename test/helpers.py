@@ -9,6 +9,7 @@ import time
 PROGRAM = os.environ["PROGRAM"]
 SELF = shlex.quote(PROGRAM)
 CHECK = f"{SELF} check"
+SINK = "cat > /dev/null"
 MEGABYTE = 1 << 20
 
 
@@ -27,21 +28,69 @@ def block(channels, first, ticks, number):
     return f"{header(channels, first, ticks)}; seq {number} {number + channels * ticks - 1}"
 
 
+def zeros(channels, first, ticks):
+    """A command that writes a block of zeros, however large."""
+    return f"{header(channels, first, ticks)}; head -c {channels * ticks * 8} /dev/zero"
+
+
+def once(condition, every=0.05):
+    """A command that waits until this other one succeeds, and tries it every so many seconds."""
+    return f"until {condition}; do sleep {every}; done"
+
+
+def after(path, every=0.05):
+    """A command that waits until this file exists."""
+    return once(f"[ -e {path} ]", every)
+
+
 def in_turn(name, *lines):
     """A command that runs the next of these each time, and adds a line to NAME.runs."""
     cases = " ".join(f"{turn + 1}) {line};;" for turn, line in enumerate(lines))
     return f"echo >> {name}.runs; case $(wc -l < {name}.runs) in {cases} esac"
 
 
-def start(readers, bands, options="", stderr=None, preexec_fn=None, **plan):
-    """Starts a run of antennas a0, a1 ... and bands b0, b1 ..., each a width and a command."""
-    plan["antennas"] = [{"name": f"a{i}", "command": line} for i, line in enumerate(readers)]
-    plan["bands"] = [
-        {"name": f"b{i}", "channels": width, "command": line}
-        for i, (width, line) in enumerate(bands)
-    ]
+def write_plan(antennas, bands, indent=None, **window):
+    """Writes plan.json, given each antenna's command and each band's width and command, by name."""
+    plan = {
+        "antennas": [{"name": name, "command": line} for name, line in antennas.items()],
+        "bands": [
+            {"name": name, "channels": width, "command": line}
+            for name, (width, line) in bands.items()
+        ],
+    }
     with open("plan.json", "w") as file:
-        json.dump(plan, file)
+        json.dump(plan | window, file, indent=indent)
+
+
+def expect_command(arguments, exit_code, output, error="", stdin=""):
+    """Runs the program, which has to print just `output`, with `error` in its standard error."""
+    command = [PROGRAM, *arguments.split()]
+    result = subprocess.run(command, input=stdin, capture_output=True, text=True, timeout=50)
+    assert (result.returncode, result.stdout) == (exit_code, output), result
+    assert error in result.stderr, result
+
+
+def expect_run(options, exit_code, output, error=""):
+    """Runs the plan that `write_plan` wrote."""
+    expect_command(f"run plan.json {options}", exit_code, output, error)
+
+
+def run_cases(*cases):
+    """Calls each function in an empty folder of its own."""
+    for case in cases:
+        os.mkdir(case.__name__)
+        os.chdir(case.__name__)
+        case()
+        os.chdir("..")
+
+
+def start(readers, bands, options="", stderr=None, preexec_fn=None, **window):
+    """Starts a run of antennas a0, a1 ... and bands b0, b1 ..., each a width and a command."""
+    write_plan(
+        {f"a{i}": line for i, line in enumerate(readers)},
+        {f"b{i}": band for i, band in enumerate(bands)},
+        **window,
+    )
     if os.path.exists("report"):
         os.remove("report")
     command = [PROGRAM, "run", "plan.json", "--report", "report", *options.split()]

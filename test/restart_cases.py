@@ -1,13 +1,11 @@
 #!/usr/bin/env python3
 """The owner's cases for --restarts, with their exact output."""
-import glob
-import json
-import os
-import subprocess
 import sys
 
 sys.dont_write_bytecode = True
-from helpers import PROGRAM, block, in_turn
+from helpers import after, block, expect_run, header, in_turn, run_cases, write_plan
+
+SHORT = "--max-frame-ticks 10"
 
 
 def report(checksum, frames, north, east, pair):
@@ -26,20 +24,9 @@ north  east      {pair}
 """
 
 
-def run(north, east, options, exit_code, output, error="", band="cksum", **plan):
-    plan["antennas"] = [
-        {"name": "north", "command": north},
-        {"name": "east", "command": in_turn("east", *east)},
-    ]
-    plan["bands"] = [{"name": "all", "channels": 2, "command": band}]
-    with open("plan.json", "w") as file:
-        json.dump(plan, file)
-    for path in glob.glob("*.runs"):
-        os.remove(path)
-    command = [PROGRAM, "run", "plan.json", "--max-frame-ticks", "10", *options.split()]
-    result = subprocess.run(command, capture_output=True, text=True, timeout=50)
-    assert (result.returncode, result.stdout) == (exit_code, output), result
-    assert error in result.stderr, result
+def plan(north, east, band="cksum", **window):
+    """East's reader runs the next of its commands each time that it's started."""
+    write_plan({"north": north, "east": in_turn("east", *east)}, {"all": (2, band)}, **window)
 
 
 def skipped_ticks_are_missing():
@@ -57,8 +44,9 @@ def skipped_ticks_are_missing():
         "36     90.0%",
     )
     error = "antenna east: the reader exited with 3, so it's being restarted"
-    run(north, east, "--restarts 3", 0, output, error)
-    run(north, east, "--restarts 1.5", 2, "", "--restarts")
+    plan(north, east)
+    expect_run(f"{SHORT} --restarts 3", 0, output, error)
+    expect_run(f"{SHORT} --restarts 1.5", 2, "", "--restarts")
 
 
 def ticks_that_are_sent_again_are_repeated():
@@ -71,7 +59,8 @@ def ticks_that_are_sent_again_are_repeated():
         "40    100.0%",
     )
     error = "antenna east: the reader was killed by signal 9, so it's being restarted"
-    run(block(2, 0, 40, 1070000), east, "--restarts 1", 0, output, error)
+    plan(block(2, 0, 40, 1070000), east)
+    expect_run(f"{SHORT} --restarts 1", 0, output, error)
 
 
 def the_last_readers_crash_fails_the_run():
@@ -85,7 +74,8 @@ def the_last_readers_crash_fails_the_run():
         "15     37.5%",
     )
     error = "antenna east: the reader exited with 4, so it's being restarted"
-    run(block(2, 0, 40, 1110000), east, "--restarts 2", 1, output, error)
+    plan(block(2, 0, 40, 1110000), east)
+    expect_run(f"{SHORT} --restarts 2", 1, output, error)
 
 
 def each_antenna_has_its_own_restarts():
@@ -98,14 +88,15 @@ def each_antenna_has_its_own_restarts():
         "30        0      0     0         0  exited with 0, after 1 restart",
         "30    100.0%",
     )
-    run(north, east, "--restarts 2", 0, output)
+    plan(north, east)
+    expect_run(f"{SHORT} --restarts 2", 0, output)
 
 
 def a_new_reader_that_is_silent_is_left_behind():
-    north = f"until [ -e back ]; do sleep 0.1; done; {block(2, 0, 30, 1160000)}"
+    north = f"{after('back')}; {block(2, 0, 30, 1160000)}"
     east = [
         f"{block(2, 0, 10, 1170000)}; exit 3",
-        f"touch back; until [ -e got ]; do sleep 0.1; done; {block(2, 10, 30, 1180000)}",
+        f"touch back; {after('got')}; {block(2, 10, 30, 1180000)}",
     ]
     band = "dd bs=1 count=1128 of=/dev/null 2> /dev/null; touch got; cksum"
     output = report(
@@ -116,7 +107,8 @@ def a_new_reader_that_is_silent_is_left_behind():
         "10     25.0%",
     )
     error = "antenna east: silent, so going on without it"
-    run(north, east, "--patience 500ms --restarts 1", 0, output, error, band)
+    plan(north, east, band)
+    expect_run(f"{SHORT} --patience 500ms --restarts 1", 0, output, error)
 
 
 def a_reader_that_reaches_until_is_the_last():
@@ -128,7 +120,8 @@ def a_reader_that_reaches_until_is_the_last():
         "20       10      0     0         0  reached the end, and was stopped, after 1 restart",
         "20     66.6%",
     )
-    run(f"{block(2, 0, 30, 1190000)}; exec sleep 60", east, "--restarts 3", 0, output, until=30)
+    plan(f"{block(2, 0, 30, 1190000)}; exec sleep 60", east, until=30)
+    expect_run(f"{SHORT} --restarts 3", 0, output)
 
 
 def a_reader_that_sends_a_bad_header_is_the_last():
@@ -141,13 +134,47 @@ def a_reader_that_sends_a_bad_header_is_the_last():
         "10       20      0     0         0  sent something that isn't a block, and was stopped",
         "10     33.3%",
     )
-    run(block(2, 0, 30, 1230000), east, "--restarts 3", 1, output)
+    plan(block(2, 0, 30, 1230000), east)
+    expect_run(f"{SHORT} --restarts 3", 1, output)
 
 
-skipped_ticks_are_missing()
-ticks_that_are_sent_again_are_repeated()
-the_last_readers_crash_fails_the_run()
-each_antenna_has_its_own_restarts()
-a_new_reader_that_is_silent_is_left_behind()
-a_reader_that_reaches_until_is_the_last()
-a_reader_that_sends_a_bad_header_is_the_last()
+def crashing_readers_do_not_starve_a_healthy_one():
+    north = f"{header(64, 0, 240000)}; timeout 7 head -c 122880000 /dev/zero; touch sent"
+    antennas = {"north": north} | {f"dead{i}": "[ -e sent ] || exit 3" for i in range(1, 5)}
+    options = "--max-frame-ticks 1000 --patience 100ms --restarts 1000000 --report report.txt"
+    error = "antenna dead4: the reader exited with 3, so it's being restarted"
+    write_plan(antennas, {"all": (64, "wc -c")})
+    expect_run(options, 0, "615608644\n", error)
+
+
+def restarts_stay_prompt():
+    crash = "echo >> east.runs; [ $(wc -l < east.runs) -gt 100 ] || exit 3"
+    antennas = {"north": block(1, 0, 30, 1000000), "east": f"{crash}; {block(1, 0, 30, 2000000)}"}
+    output = """1934318574 652
+3 frames, with data from tick 0 to 29
+
+antenna  accepted  missing  early  late  repeated  reader
+north          30        0      0     0         0  exited with 0
+east           30        0      0     0         0  exited with 0, after 100 restarts
+
+band  channels  frames read  lost  analysis
+all        0-0            3     0  exited with 0
+
+pair   with   ticks  coverage
+north  east      30    100.0%
+"""
+    write_plan(antennas, {"all": (1, "cksum")})
+    expect_run(f"{SHORT} --patience 1m --restarts 1000", 0, output)
+
+
+run_cases(
+    skipped_ticks_are_missing,
+    ticks_that_are_sent_again_are_repeated,
+    the_last_readers_crash_fails_the_run,
+    each_antenna_has_its_own_restarts,
+    a_new_reader_that_is_silent_is_left_behind,
+    a_reader_that_reaches_until_is_the_last,
+    a_reader_that_sends_a_bad_header_is_the_last,
+    crashing_readers_do_not_starve_a_healthy_one,
+    restarts_stay_prompt,
+)
