@@ -28,4 +28,10 @@ def a_report_that_is_a_link():
         assert report.readline() == "5 frames, with data from tick 0 to 49\n"
 
 
-run_cases(a_report_that_is_a_link)
+def a_report_that_cannot_be_written_goes_to_standard_error():
+    write_plan({"north": block(1, 0, 25, 1000000)}, {"all": (1, "cksum")})
+    options = "--max-frame-ticks 10 --report nowhere/report.txt"
+    expect_run(options, 3, "2144078153 382\n", "3 frames, with data from tick 0 to 24")
+
+
+run_cases(a_report_that_is_a_link, a_report_that_cannot_be_written_goes_to_standard_error)

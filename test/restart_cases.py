@@ -63,6 +63,23 @@ def ticks_that_are_sent_again_are_repeated():
     expect_run(f"{SHORT} --restarts 1", 0, output, error)
 
 
+def crashes_in_a_row_and_in_a_header_keep_the_whole_rows():
+    east = [
+        f"{header(2, 0, 30)}; seq 2000000 2000024; exit 3",
+        f"{block(2, 15, 5, 3000000)}; printf ANTB; exit 3",
+        block(2, 18, 12, 4000000),
+    ]
+    output = report(
+        "779802057 1132",
+        3,
+        "30        0      0     0         0  exited with 0",
+        "27        3      0     0         2  exited with 0, after 2 restarts",
+        "27     90.0%",
+    )
+    plan(block(2, 0, 30, 1000000), east)
+    expect_run(f"{SHORT} --restarts 2", 0, output)
+
+
 def the_last_readers_crash_fails_the_run():
     east = [f"{block(2, 10 * i, 5, 1080000 + 10000 * i)}; exit {3 + i}" for i in range(3)]
     east.append(block(2, 30, 5, 1120000))
@@ -170,6 +187,7 @@ north  east      30    100.0%
 run_cases(
     skipped_ticks_are_missing,
     ticks_that_are_sent_again_are_repeated,
+    crashes_in_a_row_and_in_a_header_keep_the_whole_rows,
     the_last_readers_crash_fails_the_run,
     each_antenna_has_its_own_restarts,
     a_new_reader_that_is_silent_is_left_behind,

@@ -1,5 +1,5 @@
 #!/usr/bin/env python3
-"""The owner's cases for --spool, with their exact output."""
+"""The owner's cases for slow and dead bands and --spool, with their exact output."""
 import os
 import subprocess
 import sys
@@ -24,6 +24,25 @@ def expect_saved(*names):
     """Checks that these are all that the run left, and returns what cksum says of each."""
     assert sorted(os.listdir("spool")) == [*names, "notes"]
     return [subprocess.getoutput(f"cksum < spool/{name}") for name in names]
+
+
+def a_dead_band_with_no_spool_stops_the_run():
+    high = (1, "dd bs=1 count=200 of=/dev/null 2> /dev/null; sleep 1; exit 3")
+    plan([f"{block(2, 0, 35, 1000000)}; exec sleep 60"], "cksum", high)
+    output = f"""3140824675 508
+4 frames, with data from tick 0 to 34
+
+{ANTENNAS}
+north          35        0      0     0         0  was stopped
+
+band  channels  frames read  lost  analysis
+low        0-0            4     0  exited with 0
+high       1-1            1     3  exited with 3 before its input ended
+
+{PAIRS}
+"""
+    stopping = "band high: the analysis exited with 3, so the run is stopping"
+    expect_run("--max-frame-ticks 10", 1, output, stopping)
 
 
 def a_slow_band():
@@ -118,6 +137,7 @@ def a_limit_below_one_frame():
 
 
 run_cases(
+    a_dead_band_with_no_spool_stops_the_run,
     a_slow_band,
     a_band_that_dies_in_mid_frame,
     a_saved_file_that_fills,
