@@ -1,5 +1,7 @@
 // The event loop. It moves bytes from the readers' pipes through the aligner to the bands' pipes,
 // and never blocks on any one of them.
+part exchange/outcome, exchange/stopping
+
 import exec
 import tasks
 import ./aligner { Aligner }
@@ -14,9 +16,6 @@ import ./plan { Antenna, Plan }
 import ./processes { Process, Status, stop_time }
 import ./skimmers { Skimmer }
 import ./spools { Storage }
-
-// How long the readers get to exit by themselves, once the bands have finished.
-const reader_exit_time = 5s
 
 // How often to try every pipe, if the system can't say which are ready.
 const poll_interval = 1ms
@@ -34,43 +33,6 @@ pub data Timing {
   grace: Duration,     // for each band to finish, once the run has been canceled
   linger: Duration,    // for what an analysis's shell leaves running
 }
-
-// The longest that the bands take once the run is canceled. Each may need its grace in turn.
-fn Timing.wind_down_time(self, plan: Plan, has_spools: Bool) -> Duration {
-  // Saving takes as long as the disk does.
-  if has_spools { forever } else { (@grace + stop_time) * (plan.bands.size + 1) }
-}
-
-// The longest that a run goes on after it's canceled, with time to spare for its report.
-pub fn Timing.shutdown_time(self, plan: Plan, has_spools: Bool) -> Duration {
-  @wind_down_time(plan, has_spools) + reader_exit_time + 30s
-}
-
-// How an antenna's last reader ended, and how many came before it.
-pub data ReaderOutcome { status: Status, restarts: Restarts }
-
-pub data BandOutcome {
-  status: Status,
-  frames_read: Int,
-  frames_saved: Size,
-  has_left_early: Bool,
-  were_leftovers_killed: Bool,
-  given: ProofOnly<List<Frame>>,
-}
-
-pub type Outcome {
-  pub readonly aligner: Aligner,
-  pub readonly readers: List<ReaderOutcome>,
-  pub readonly bands: List<BandOutcome>,
-  pub readonly has_spools: Bool,
-}
-  // However a run ends, its report counts every accepted row in a frame.
-  claim @aligner.is_finished()
-
-  // A band that has ended without being given every frame is marked as having left early.
-  claim every band in @bands {
-    band.given == @aligner.ledger.frames or band.has_left_early or band.status is :running
-  }
 
 // Something to wait for, with the position of its antenna or band.
 type Event = input(Size) | reader_exit(Size) | room(Size) | band_exit(Size)
@@ -306,13 +268,6 @@ fn Exchange.start_saving(edit self) {
   }
 }
 
-// Ends the run, because this band's samples would have nowhere to go.
-fn Exchange.stop_for(edit self, band: Size) {
-  status = @outlets[band].process.status
-  Log.line("band {@plan.bands[band].name}: the analysis {status}, so the run is stopping")
-  @aligner.cut_off()
-}
-
 fn pass_frame(edit aligner: Aligner, edit outlets: [Outlet]) -> Bool {
   proved require every outlet in outlets { is_up_to_date(outlet, aligner) }
   claim every outlet in outlets { is_up_to_date(outlet, aligner) }
@@ -492,101 +447,4 @@ fn Exchange.read(edit self, antenna: Size) {
   // allow(slow-guard): it only runs once for a restart
   if is_at_restart { @aligner.restart(antenna) }
   if inlet.has_ended() { @aligner.end_input(antenna) }
-}
-
-fn Exchange.wind_down(edit self, timing: Timing) {
-  Log.line("stopping, once the bands have finished")
-  @aligner.cut_off()
-  @drop_readers()
-  for edit outlet in @outlets { outlet.start_grace(timing.grace) }
-  tasks.limit_waits(timing.wind_down_time(@plan, @has_spools), () => @pump())
-}
-
-// Returns whether any of them has yet to end. It mustn't be sent more, or an end mark, meanwhile.
-fn Exchange.stop_bands_out_of_grace(edit self) -> Bool {
-  for edit outlet in @outlets {
-    if outlet.is_out_of_grace() { outlet.process.ask_to_stop() }
-  }
-
-  @outlets.any(outlet => outlet.is_out_of_grace())
-}
-
-fn Exchange.end_commands(edit self) {
-  tasks.limit_waits(reader_exit_time, () => {
-    @finish_stopping()
-    for edit inlet in @inlets { inlet.process.wait() }
-  })
-
-  @each_process(process => process.ask_to_stop())
-  @finish_stopping()
-}
-
-// Waits until every command that was asked to stop has ended, or has been killed.
-fn Exchange.finish_stopping(edit self) {
-  while @time_to_next_kill() is some(time) {
-    tasks.limit_waits(time, () => @each_process(process => {
-      if process.deadline() is not none { process.wait() }
-    }))
-
-    @kill_overdue()
-  }
-}
-
-fn Exchange.kill_overdue(edit self) { @each_process(process => process.kill_if_overdue()) }
-
-fn Exchange.time_to_next_kill(self) -> Duration? {
-  deadlines = @inlets.filter_map(inlet => inlet.process.deadline())
-    + @outlets.filter_map(outlet => outlet.process.deadline())
-
-  time_to_first(deadlines)
-}
-
-fn time_to_first(deadlines: [MonotonicTime]) -> Duration? {
-  deadlines.min().map(deadline => max(deadline - Clock.monotonic(), 0s))
-}
-
-fn Exchange.each_process(edit self, act: fn(edit Process)) {
-  for edit inlet in @inlets { act(edit inlet.process) }
-  for edit outlet in @outlets { act(edit outlet.process) }
-}
-
-fn Exchange.into_outcome(take self) -> Outcome {
-  // Each antenna's restarts are its own, and it's judged by its last reader.
-  claim result.readers.size == (old self).inlets.size
-  claim every index, reader in result.readers {
-    reader.status == (old self).inlets[index].process.status
-      and reader.restarts == (old self).inlets[index].restarts
-  }
-
-  // Each band is judged by how its own analysis ended.
-  claim result.bands.size == (old self).outlets.size
-  claim every index, band in result.bands {
-    band.status == (old self).outlets[index].process.status
-      and band.were_leftovers_killed == (old self).outlets[index].process.were_leftovers_killed
-  }
-
-  // Rows that no band stayed for still make frames, so that the report counts those as lost.
-  @aligner.finish()
-
-  var bands = List<BandOutcome>()
-  for edit outlet in @outlets {
-    frames_read = outlet.count_frames_read()
-    bands.push(BandOutcome {
-      status: outlet.process.status,
-      frames_read,
-      frames_saved: outlet.frames_saved(),
-      has_left_early: outlet.has_left_early(),
-      were_leftovers_killed: outlet.process.were_leftovers_killed,
-      given: outlet.given,
-    })
-  }
-
-  Outcome {
-    readers: @inlets.map(inlet => {
-      ReaderOutcome { status: inlet.process.status, restarts: inlet.restarts }
-    }),
-    bands,
-    has_spools: @has_spools,
-    aligner: take @aligner,
-  }
 }
