@@ -302,7 +302,7 @@ fn send_to_all(edit outlets: [Outlet], frame: Frame) {
 
 fn Exchange.check_readers(edit self) {
   for antenna in 0..@inlets.size {
-    if not @inlets[antenna].has_restarts_left() { continue }
+    if not @inlets[antenna].may_restart() { continue }
     @inlets[antenna].check_exit()
     if not @inlets[antenna].process.is_running() { @judge_reader(antenna) }
     if @inlets[antenna].has_ended() { @aligner.end_input(antenna) }
@@ -317,7 +317,7 @@ fn Exchange.judge_reader(edit self, antenna: Size) {
   is_wanted = status.is_crash() and not is_stopping and @aligner.can_restart(antenna)
   if is_wanted and @aligner.feeds[antenna].room() == 0 { inlet.set_aside(edit @chunk) }
   if not is_wanted or inlet.has_said_enough() {
-    inlet.stop_restarting()
+    inlet.retire()
     log_last_reader(@plan.antennas[antenna].name, status)
   }
 }
@@ -348,7 +348,7 @@ fn Exchange.restart(edit self, antenna: Size) {
   edit inlet = @inlets[antenna]
   status = inlet.process.status
   is_next = inlet.restart(command) catch e {
-    inlet.stop_restarting()
+    inlet.retire()
     Log.line("antenna {name}: the reader {status}, and can't be restarted: {e.reason}")
     return
   }
@@ -422,7 +422,7 @@ fn Exchange.handle(edit self, event: Event) {
     :reader_exit(antenna) => {
       start = Clock.monotonic()
       edit inlet = @inlets[antenna]
-      if inlet.process.poll() and not inlet.has_restarts_left() {
+      if inlet.process.poll() and not inlet.may_restart() {
         log_last_reader(@plan.antennas[antenna].name, inlet.process.status)
       }
 

@@ -26,17 +26,19 @@ pub type Inlet {
   run_time: Duration = 0s,  // until its output closed
   pub is_logged_silent: Bool = false,
   pub readonly restarts: Restarts = 0,
-  max_restarts: Restarts,
-  pipe: net.ConnId?,                                  // until it has been closed
+  max_restarts: Restarts,  // the operator's limit
+  is_retired: Bool = false,  // whether the latest reader has been made the last
+  pipe: net.ConnId?,  // until it has been closed
   pub readonly exit_deadline: MonotonicTime? = none,  // set while `exit_wait` runs
   skimmer: Skimmer,
   spares: List<Spare> = [],  // These are read before `pipe`.
 }
   claim @restarts <= @max_restarts and @spares.size <= max_spares
 
-  // The limit never grows, and every reader that is started is counted.
+  // The limit never changes, no reader follows the last, and every one that is started is counted.
   claim every pub method {
-    @max_restarts <= old @max_restarts
+    @max_restarts == old @max_restarts
+      and (not old @is_retired or (@is_retired and @restarts == old @restarts))
       and processes.start_reader.calls.size <= 1
       and @restarts == old @restarts + if processes.start_reader returned _ { 1 } else { 0 }
   }
@@ -49,11 +51,11 @@ pub fn Inlet.start(line: Str, max_restarts: Restarts, take skimmer: Skimmer) -> 
   Inlet { process, started_at: Clock.monotonic(), max_restarts, pipe, skimmer }
 }
 
-pub fn Inlet.has_restarts_left(self) -> Bool { @restarts < @max_restarts }
+pub fn Inlet.may_restart(self) -> Bool { not @is_retired and @restarts < @max_restarts }
 
 // Makes the latest reader the last.
-pub fn Inlet.stop_restarting(edit self) {
-  @max_restarts = @restarts
+pub fn Inlet.retire(edit self) {
+  @is_retired = true
   @exit_deadline = none
 }
 
@@ -67,14 +69,14 @@ pub fn Inlet.check_exit(edit self) {
   _ = @process.poll()
 }
 
-// Whether a reader with restarts left has reached `until`, or sent a bad header.
+// Whether a reader that may be restarted has reached `until`, or sent a bad header.
 pub fn Inlet.has_said_enough(self) -> Bool { @skimmer.is_over() }
 
 // Whether all of the latest reader has gone. Whatever holds its pipe open is still a part of it.
 pub fn Inlet.is_vacant(self) -> Bool { not @process.is_running() and @pipe is none }
 
-// Whether it's waiting for `restart` or `stop_restarting`.
-pub fn Inlet.awaits_restart(self) -> Bool { @has_restarts_left() and @is_vacant() }
+// Whether it's waiting for `restart` or `retire`.
+pub fn Inlet.awaits_restart(self) -> Bool { @may_restart() and @is_vacant() }
 
 // The earliest is restarted first. So each gets its turn, but one that ran for a while goes ahead
 // of those that crash at once.
@@ -82,7 +84,7 @@ pub fn Inlet.place_in_line(self) -> MonotonicTime { @started_at - @run_time }
 
 // Returns whether the new reader's bytes come next. If not, `read` will say when they do.
 pub fn Inlet.restart(edit self, line: Str) -> Bool {
-  proved require @has_restarts_left(), @is_vacant()
+  proved require @may_restart(), @is_vacant()
   claim before processes.start_reader { old @process.status is not :running and old @pipe is none }
 
   // A start that was canceled halfway could have run the command, and wouldn't be counted.
@@ -129,10 +131,10 @@ fn Inlet.read_pipe(edit self, edit chunk: List<u8>, limit: Size) {
     Net.close(pipe)
     @pipe = none
     @run_time = Clock.monotonic() - @started_at
-    if @has_restarts_left() { @exit_deadline = Clock.monotonic() + exit_wait }
+    if @may_restart() { @exit_deadline = Clock.monotonic() + exit_wait }
   }
 
-  if @has_restarts_left() { @skimmer.add(chunk) }
+  if @may_restart() { @skimmer.add(chunk) }
 }
 
 // Moves what a crashed reader left in its pipe to spare ones, as far as they can be had. That shows
