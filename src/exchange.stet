@@ -1,6 +1,6 @@
 // The event loop. It moves bytes from the readers' pipes through the aligner to the bands' pipes,
 // and never blocks on any one of them.
-part exchange/outcome, exchange/stopping
+part exchange/outcome, exchange/readers, exchange/stopping
 
 import exec
 import tasks
@@ -137,13 +137,13 @@ fn Exchange.start(
 
 fn Exchange.pump(edit self) {
   // However long this program is held up, a reader keeps half of the patience that it had left.
-  claim before Exchange.note_wait(_, time) {
+  claim before Exchange.spend_patience(_, time) {
     last Aligner.patience_left returned left and time <= max(left / 2, 10ms)
   }
 
   var checked = Clock.monotonic()
   while not tasks.is_canceled() {
-    @check_readers()
+    @review_restartable_readers()
     @kill_overdue()
     is_paused = @stop_bands_out_of_grace()
     has_more = not is_paused and @send_frames()
@@ -163,7 +163,7 @@ fn Exchange.pump(edit self) {
       for edit outlet in @outlets { outlet.note_wait(now - max(checked, @moved_at)) }
     }
 
-    @note_wait(min(now - checked, step * 2))
+    @spend_patience(min(now - checked, step * 2))
     checked = now
     for event in events { @handle(event) }
     @log_silences()
@@ -176,17 +176,6 @@ fn Exchange.time_to_next_deadline(self) -> Duration {
   if @inlets.any(inlet => inlet.awaits_restart()) { deadlines.push(@pacer.next_turn(@moved_at)) }
   grace = @outlets.filter_map(outlet => outlet.grace_at_stake()).min() else forever
   min(min(time_to_first(deadlines) else forever, grace), @time_to_next_kill() else forever)
-}
-
-fn Exchange.note_wait(edit self, time: Duration) {
-  claim Aligner.note_wait(time: time) called and Aligner.note_wait.calls.size <= 1
-
-  // A reader gets one last look, in case it was this program that was paused.
-  claim after Aligner.note_wait returned expired {
-    every silent in expired { Exchange.read(antenna: silent) called }
-  }
-
-  for antenna in @aligner.note_wait(time) { @read(antenna) }
 }
 
 fn Exchange.log_silences(edit self) {
@@ -300,76 +289,6 @@ fn send_to_all(edit outlets: [Outlet], frame: Frame) {
   for edit outlet in outlets { outlet.send(frame) }
 }
 
-fn Exchange.check_readers(edit self) {
-  for antenna in 0..@inlets.size {
-    if not @inlets[antenna].may_restart() { continue }
-    @inlets[antenna].check_exit()
-    if not @inlets[antenna].process.is_running() { @judge_reader(antenna) }
-    if @inlets[antenna].has_ended() { @aligner.end_input(antenna) }
-  }
-}
-
-// Makes a reader that has ended the last, unless another is wanted.
-fn Exchange.judge_reader(edit self, antenna: Size) {
-  is_stopping = tasks.is_canceled() or @outlets.any(outlet => not outlet.is_open())
-  edit inlet = @inlets[antenna]
-  status = inlet.process.status
-  is_wanted = status.is_crash() and not is_stopping and @aligner.can_restart(antenna)
-  if is_wanted and @aligner.feeds[antenna].room() == 0 { inlet.set_aside(edit @chunk) }
-  if not is_wanted or inlet.has_said_enough() {
-    inlet.retire()
-    log_last_reader(@plan.antennas[antenna].name, status)
-  }
-}
-
-// Gives one crashed reader its turn, if the pacer allowed that when the pipes were last looked at.
-// Returns whether it did.
-fn Exchange.restart_next(edit self, checked: MonotonicTime) -> Bool {
-  claim Inlet.restart.calls.size <= 1
-
-  if checked < @pacer.next_turn(@moved_at) { return false }
-
-  first = @inlets.find_min_by(inlet => (not inlet.awaits_restart(), inlet.place_in_line()))
-  antenna = first else panic("a plan has an antenna")
-  if not @inlets[antenna].awaits_restart() { return false }
-
-  start = Clock.monotonic()
-  @judge_reader(antenna)  // The run may have begun to stop in this turn.
-  if @inlets[antenna].awaits_restart() { @restart(antenna) }
-  if @inlets[antenna].has_ended() { @aligner.end_input(antenna) }
-  @pacer.note_restart(start, Clock.monotonic())
-  true
-}
-
-fn Exchange.restart(edit self, antenna: Size) {
-  proved require antenna < @inlets.size, @inlets[antenna].awaits_restart()
-
-  Antenna { name, command } = @plan.antennas[antenna]
-  edit inlet = @inlets[antenna]
-  status = inlet.process.status
-  is_next = inlet.restart(command) catch e {
-    inlet.retire()
-    Log.line("antenna {name}: the reader {status}, and can't be restarted: {e.reason}")
-    return
-  }
-
-  Log.line("antenna {name}: the reader {status}, so it's being restarted")
-
-  // allow(slow-guard): it only runs once for a restart
-  if is_next { @aligner.restart(antenna) }
-}
-
-fn log_last_reader(name: Str, status: Status) {
-  if status.is_crash() { Log.line("antenna {name}: the reader {status}") }
-}
-
-// Stops the readers whose streams are broken or no longer wanted.
-fn Exchange.drop_readers(edit self) {
-  for antenna, edit inlet in @inlets {
-    if @aligner.feeds[antenna].state is not :open { inlet.abandon() }
-  }
-}
-
 fn Exchange.awaited(self) -> List<(Event, exec.Awaited)> {
   var events = List<(Event, exec.Awaited)>()
   for antenna, inlet in @inlets {
@@ -419,15 +338,7 @@ fn Exchange.glance(self) -> List<Event> {
 fn Exchange.handle(edit self, event: Event) {
   match event {
     :input(antenna) => @read(antenna)
-    :reader_exit(antenna) => {
-      start = Clock.monotonic()
-      edit inlet = @inlets[antenna]
-      if inlet.process.poll() and not inlet.may_restart() {
-        log_last_reader(@plan.antennas[antenna].name, inlet.process.status)
-      }
-
-      @pacer.note_exit(Clock.monotonic() - start)
-    }
+    :reader_exit(antenna) => @note_reader_exit(antenna)
     :room(band) => @outlets[band].note_room()
     :band_exit(band) => {
       edit outlet = @outlets[band]
@@ -435,16 +346,4 @@ fn Exchange.handle(edit self, event: Event) {
       if has_died and outlet.has_left_early() and not outlet.is_open() { @stop_for(band) }
     }
   }
-}
-
-fn Exchange.read(edit self, antenna: Size) {
-  edit inlet = @inlets[antenna]
-  if inlet.source() is none { return }
-  is_at_restart = inlet.read(edit @chunk, min(@aligner.feeds[antenna].room(), budget.read_bytes))
-  @aligner.add(antenna, @chunk)
-  if not @chunk.is_empty() { @moved_at = Clock.monotonic() }
-
-  // allow(slow-guard): it only runs once for a restart
-  if is_at_restart { @aligner.restart(antenna) }
-  if inlet.has_ended() { @aligner.end_input(antenna) }
 }

@@ -53,6 +53,9 @@ pub fn Inlet.start(line: Str, max_restarts: Restarts, take skimmer: Skimmer) -> 
 
 pub fn Inlet.may_restart(self) -> Bool { not @is_retired and @restarts < @max_restarts }
 
+// Whether the latest reader has ended, and has been neither replaced nor made the last.
+pub fn Inlet.is_down(self) -> Bool { not @is_retired and not @process.is_running() }
+
 // Makes the latest reader the last.
 pub fn Inlet.retire(edit self) {
   @is_retired = true

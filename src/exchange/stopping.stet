@@ -15,6 +15,10 @@ pub fn Timing.shutdown_time(self, plan: Plan, has_spools: Bool) -> Duration {
   @wind_down_time(plan, has_spools) + reader_exit_time + 30s
 }
 
+fn Exchange.is_stopping(self) -> Bool {
+  tasks.is_canceled() or @outlets.any(outlet => not outlet.is_open())
+}
+
 // Ends the run, because this band's samples would have nowhere to go.
 fn Exchange.stop_for(edit self, band: Size) {
   status = @outlets[band].process.status
