@@ -1,6 +1,6 @@
 // The event loop. It moves bytes from the readers' pipes through the aligner to the bands' pipes,
 // and never blocks on any one of them.
-part exchange/outcome, exchange/readers, exchange/stopping
+part exchange/news, exchange/outcome, exchange/readers, exchange/stopping
 
 import exec
 import tasks
@@ -37,9 +37,6 @@ pub data Timing {
 // Something to wait for, with the position of its antenna or band.
 type Event = input(Size) | reader_exit(Size) | room(Size) | band_exit(Size)
 
-// What is only logged once for each band.
-type News = killed_leftovers | disk_failure | full_spool
-
 type Exchange {
   plan: Plan,
   aligner: Aligner,
@@ -50,7 +47,7 @@ type Exchange {
   pacer: Pacer,
   moved_at: MonotonicTime,  // when bytes last moved
   next_band: Size = 0,      // to be written to
-  logged: Set<(Size, News)> = Set(),
+  logged: Set<News> = Set(),
 }
   // Every band is given the very frames that the report counts, for as long as it's running or
   // saving. It's told of the end only once it has been given every accepted row.
@@ -176,33 +173,6 @@ fn Exchange.time_to_next_deadline(self) -> Duration {
   if @inlets.any(inlet => inlet.awaits_restart()) { deadlines.push(@pacer.next_turn(@moved_at)) }
   grace = @outlets.filter_map(outlet => outlet.grace_at_stake()).min() else forever
   min(min(time_to_first(deadlines) else forever, grace), @time_to_next_kill() else forever)
-}
-
-fn Exchange.log_silences(edit self) {
-  for antenna, edit inlet in @inlets {
-    is_silent = @aligner.is_given_up(@aligner.feeds[antenna])
-    if replace(edit inlet.is_logged_silent, is_silent) != is_silent {
-      news: LogLine = if is_silent { "silent, so going on without it" } else { "back" }
-      Log.line("antenna {@plan.antennas[antenna].name}: {news}")
-    }
-  }
-}
-
-fn Exchange.log_band_news(edit self) {
-  for band, outlet in @outlets {
-    name = @plan.bands[band].name
-    if outlet.process.were_leftovers_killed and @logged.add((band, :killed_leftovers)) {
-      Log.line("band {name}: its leftovers were killed")
-    }
-
-    if outlet.disk_failure() is some(failure) and @logged.add((band, :disk_failure)) {
-      Log.line("band {name}: can't keep its frames on disk: {failure}")
-    }
-
-    if outlet.was_ever_full() and @logged.add((band, :full_spool)) {
-      Log.line("band {name}: its spool is full")
-    }
-  }
 }
 
 // Works for each band in turn, until there's nothing to do or it's time to read again. Returns

@@ -24,7 +24,6 @@ pub type Inlet {
   pub process: Process,  // the latest reader
   started_at: MonotonicTime,
   run_time: Duration = 0s,  // until its output closed
-  pub is_logged_silent: Bool = false,
   pub readonly restarts: Restarts = 0,
   max_restarts: Restarts,  // the operator's limit
   is_retired: Bool = false,  // whether the latest reader has been made the last
