@@ -1,6 +1,6 @@
 // The event loop. It moves bytes from the readers' pipes through the aligner to the bands' pipes,
 // and never blocks on any one of them.
-part exchange/news, exchange/outcome, exchange/readers, exchange/stopping
+part exchange/bands, exchange/news, exchange/outcome, exchange/readers, exchange/stopping
 
 import exec
 import tasks
@@ -19,11 +19,6 @@ import ./spools { Storage }
 
 // How often to try every pipe, if the system can't say which are ready.
 const poll_interval = 1ms
-
-// How long the bands are worked for before the readers are read again, and how much longer for each
-// command, since each makes that dearer. A pipe lasts a reader of 20 MB/s for about 3 ms.
-const sending_time = 250us
-const sending_time_per_command = 4us
 
 // The last of a reader's patience is waited out in steps of this length.
 const last_step = 5ms
@@ -175,90 +170,6 @@ fn Exchange.time_to_next_deadline(self) -> Duration {
   min(min(time_to_first(deadlines) else forever, grace), @time_to_next_kill() else forever)
 }
 
-// Works for each band in turn, until there's nothing to do or it's time to read again. Returns
-// whether there may be more to do.
-fn Exchange.send_frames(edit self) -> Bool {
-  end = Clock.monotonic() + sending_time + sending_time_per_command * (@inlets.size + @outlets.size)
-  loop {
-    if @has_spools { @tend_spools() }
-    var has_moved = @send_next()
-
-    // Only what's in the way is spooled, so a band that keeps up never touches the disk.
-    is_in_the_way = @has_spools and (@aligner.is_frame_complete() or @aligner.is_finished())
-    for _ in 0..@outlets.size {
-      band = replace(edit @next_band, (@next_band + 1) % @outlets.size)
-      if not @outlets[band].advance(is_in_the_way, edit @chunk) { continue }
-      @moved_at = Clock.monotonic()
-      if @moved_at >= end { return true }
-      has_moved = true
-    }
-
-    if not has_moved { return false }
-  }
-}
-
-// A frame goes out only when every band has taken or spooled the one before. That bounds the
-// memory, and passes a slow band's pace back to the readers. Returns whether one went out.
-fn Exchange.send_next(edit self) -> Bool {
-  if @outlets.any(outlet => outlet.is_busy()) { return false }
-  if pass_frame(edit @aligner, edit @outlets) { return true }
-  if @aligner.is_finished() {
-    for edit outlet in @outlets { outlet.end() }
-  }
-
-  false
-}
-
-fn Exchange.tend_spools(edit self) {
-  @start_saving()
-  if @outlets.find_where(outlet => not outlet.is_open()) is some(band)
-      and @aligner.feeds.any(feed => feed.state is :open) {
-    @log_band_news()
-    @stop_for(band)
-  }
-}
-
-fn Exchange.start_saving(edit self) {
-  for band, edit outlet in @outlets {
-    name = @plan.bands[band].name
-    if outlet.start_saving(name) {
-      Log.line("band {name}: the analysis {outlet.process.status}, so its frames are being saved")
-    }
-  }
-}
-
-fn pass_frame(edit aligner: Aligner, edit outlets: [Outlet]) -> Bool {
-  proved require every outlet in outlets { is_up_to_date(outlet, aligner) }
-  claim every outlet in outlets { is_up_to_date(outlet, aligner) }
-  claim every band, outlet in outlets { outlet.channels == (old outlets)[band].channels }
-
-  spec var passed = List<Frame>()
-  is_sent = aligner.send_frame(frame => {
-    send_to_all(edit outlets, frame)
-    spec passed = passed + [frame]
-  })
-
-  // The ledger records just the frame that the bands were given.
-  prove passed.size == Int(is_sent)
-    and aligner.ledger.frames == (old aligner).ledger.frames + passed
-  prove is_sent or identical(outlets, old outlets)
-  is_sent
-}
-
-fn send_to_all(edit outlets: [Outlet], frame: Frame) {
-  claim every band, outlet in outlets {
-    before = (old outlets)[band]
-    outlet.channels == before.channels
-      and outlet.process.status == before.process.status
-      and not outlet.is_ended()
-      and (before.is_open() or not outlet.is_open())
-      and outlet.saves_only_after_exit() == before.saves_only_after_exit()
-      and outlet.given == if before.is_open() { before.given + [frame] } else { before.given }
-  }
-
-  for edit outlet in outlets { outlet.send(frame) }
-}
-
 fn Exchange.awaited(self) -> List<(Event, exec.Awaited)> {
   var events = List<(Event, exec.Awaited)>()
   for antenna, inlet in @inlets {
@@ -310,10 +221,6 @@ fn Exchange.handle(edit self, event: Event) {
     :input(antenna) => @read(antenna)
     :reader_exit(antenna) => @note_reader_exit(antenna)
     :room(band) => @outlets[band].note_room()
-    :band_exit(band) => {
-      edit outlet = @outlets[band]
-      has_died = outlet.process.poll() and outlet.process.status is not :stopped
-      if has_died and outlet.has_left_early() and not outlet.is_open() { @stop_for(band) }
-    }
+    :band_exit(band) => @note_band_exit(band)
   }
 }
