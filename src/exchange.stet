@@ -1,7 +1,5 @@
 // The event loop. It moves bytes from the readers' pipes through the aligner to the bands' pipes,
-// and never blocks on any one of them.
-part exchange/bands, exchange/news, exchange/outcome, exchange/readers, exchange/stopping
-
+// and never blocks on any one of them. The parts in exchange/ have the work that it calls on.
 import exec
 import tasks
 import ./aligner { Aligner }
@@ -16,6 +14,9 @@ import ./plan { Antenna, Plan }
 import ./processes { Process, Status, stop_time }
 import ./skimmers { Skimmer }
 import ./spools { Storage }
+import ./stopwatches { Stopwatch }
+
+part exchange/bands, exchange/news, exchange/outcome, exchange/readers, exchange/stopping
 
 // How often to try every pipe, if the system can't say which are ready.
 const poll_interval = 1ms
@@ -32,16 +33,22 @@ pub data Timing {
 // Something to wait for, with the position of its antenna or band.
 type Event = input(Size) | reader_exit(Size) | room(Size) | band_exit(Size)
 
+// How the loop goes on after a turn's work.
+type Pace =
+  | sending    // There may be more to write, so it only glances at the pipes.
+  | restarted  // That may have made more work, so it tries the pipes without waiting.
+  | idle       // It waits for an event or a deadline.
+
 type Exchange {
   plan: Plan,
   aligner: Aligner,
   inlets: List<Inlet>,
   outlets: List<Outlet>,
-  chunk: List<u8>,
+  chunk: List<u8>,  // for the bytes that are being moved, in or out
   has_spools: Bool,
   pacer: Pacer,
-  moved_at: MonotonicTime,  // when bytes last moved
-  next_band: Size = 0,      // to be written to
+  stopwatch: Stopwatch,
+  next_band: Size = 0,  // to be written to
   logged: Set<News> = Set(),
 }
   // Every band is given the very frames that the report counts, for as long as it's running or
@@ -123,51 +130,61 @@ fn Exchange.start(
     chunk,
     has_spools: storage is not none,
     pacer: Pacer.new(Clock.monotonic()),
-    moved_at: Clock.monotonic(),
+    stopwatch: Stopwatch.new(Clock.monotonic()),
   }
 }
 
+// Works and waits in turns, until no band's frames have anywhere to go, or the task is canceled.
 fn Exchange.pump(edit self) {
   // However long this program is held up, a reader keeps half of the patience that it had left.
   claim before Exchange.spend_patience(_, time) {
     last Aligner.patience_left returned left and time <= max(left / 2, 10ms)
   }
 
-  var checked = Clock.monotonic()
+  _ = @stopwatch.lap(Clock.monotonic())  // The time before this counts against nobody.
   while not tasks.is_canceled() {
-    @review_restartable_readers()
-    @kill_overdue()
-    is_paused = @stop_bands_out_of_grace()
-    has_more = not is_paused and @send_frames()
-    @drop_readers()
-    @log_band_news()
-    if not has_more and @outlets.all(outlet => not outlet.is_open()) { return }
-    has_restarted = @restart_next(checked)
-
-    // Patience is waited out in steps. One that takes far too long means that this program was
-    // paused or busy, and a reader may have spent that time blocked on a full pipe.
-    patience = @aligner.patience_left()
-    step = max(patience / 4, last_step)
-    limit = if has_restarted { 0s } else { min(min(step, patience), @time_to_next_deadline()) }
-    events = if has_more { @glance() } else { @wait(limit) }
-    now = Clock.monotonic()
-    if not has_more {
-      for edit outlet in @outlets { outlet.note_wait(now - max(checked, @moved_at)) }
-    }
-
-    @spend_patience(min(now - checked, step * 2))
-    checked = now
-    for event in events { @handle(event) }
+    pace = @work() else return
+    for event in @next_events(pace) { @handle(event) }
     @log_silences()
   }
 }
 
+// Does a turn's share of all that needs no event. Returns none once every band is done.
+fn Exchange.work(edit self) -> Pace? {
+  @review_restartable_readers()
+  @kill_overdue()
+  @stop_bands_out_of_grace()
+  is_sending = @send_frames()
+  @drop_readers()
+  @log_band_news()
+  if not is_sending and @outlets.all(outlet => not outlet.is_open()) { return none }
+
+  has_restarted = @restart_next()
+  if is_sending { :sending } else if has_restarted { :restarted } else { :idle }
+}
+
+// Returns the events that may have happened, and charges the time to those who were waited for.
+fn Exchange.next_events(edit self, pace: Pace) -> List<Event> {
+  // Patience is waited out in steps. One that takes far too long means that this program was
+  // paused or busy, and a reader may have spent that time blocked on a full pipe.
+  patience = @aligner.patience_left()
+  step = max(patience / 4, last_step)
+  events = match pace {
+    :sending => @glance()
+    :restarted => @possible_events()
+    :idle => @wait(min(min(step, patience), @time_to_next_deadline()))
+  }
+
+  lap = @stopwatch.lap(Clock.monotonic())
+  if pace is not :sending { @spend_grace(lap.idle_time) }
+  @spend_patience(min(lap.time, step * 2))
+  events
+}
+
 // How long it is until something is due that no event announces, apart from a reader's patience.
 fn Exchange.time_to_next_deadline(self) -> Duration {
-  var deadlines = @inlets.filter_map(inlet => inlet.exit_deadline)
-  if @inlets.any(inlet => inlet.awaits_restart()) { deadlines.push(@pacer.next_turn(@moved_at)) }
-  grace = @outlets.filter_map(outlet => outlet.grace_at_stake()).min() else forever
-  min(min(time_to_first(deadlines) else forever, grace), @time_to_next_kill() else forever)
+  times = [@time_to_next_review(), @least_grace_at_stake(), @time_to_next_kill()]
+  times.filter_map(time => time).min() else forever
 }
 
 fn Exchange.awaited(self) -> List<(Event, exec.Awaited)> {

@@ -136,7 +136,7 @@ pub fn Outlet.grace_at_stake(self) -> Duration? {
 }
 
 // Call this when nothing has moved for this long. The time that other bands take costs it no grace.
-pub fn Outlet.note_wait(edit self, time: Duration) {
+pub fn Outlet.spend_grace(edit self, time: Duration) {
   // A band that has been written all there is for it, and waits for more, loses no grace.
   claim if @stage is :streaming
       and @pipe.written == @given.flat_map(frame => frame.bytes_for(@channels))

@@ -1,5 +1,4 @@
-// The bands' side of the exchange: passing frames to the outlets, and on to pipes, spools and
-// files.
+// The bands' side of the exchange: their frames, their spools and their saved files.
 part of exchange
 
 // How long the bands are worked for before the readers are read again, and how much longer for each
@@ -10,6 +9,9 @@ const sending_time_per_command = 4us
 // Works for each band in turn, until there's nothing to do or it's time to read again. Returns
 // whether there may be more to do.
 fn Exchange.send_frames(edit self) -> Bool {
+  // A band that is being stopped mustn't be sent more, or an end mark.
+  if @outlets.any(outlet => outlet.is_out_of_grace()) { return false }
+
   end = Clock.monotonic() + sending_time + sending_time_per_command * (@inlets.size + @outlets.size)
   loop {
     if @has_spools { @tend_spools() }
@@ -20,8 +22,9 @@ fn Exchange.send_frames(edit self) -> Bool {
     for _ in 0..@outlets.size {
       band = replace(edit @next_band, (@next_band + 1) % @outlets.size)
       if not @outlets[band].advance(is_in_the_way, edit @chunk) { continue }
-      @moved_at = Clock.monotonic()
-      if @moved_at >= end { return true }
+      now = Clock.monotonic()
+      @stopwatch.note_movement(now)
+      if now >= end { return true }
       has_moved = true
     }
 

@@ -9,7 +9,7 @@ fn Exchange.read(edit self, antenna: Size) {
   if inlet.source() is none { return }
   is_at_restart = inlet.read(edit @chunk, min(@aligner.feeds[antenna].room(), budget.read_bytes))
   @aligner.add(antenna, @chunk)
-  if not @chunk.is_empty() { @moved_at = Clock.monotonic() }
+  if not @chunk.is_empty() { @stopwatch.note_movement(Clock.monotonic()) }
 
   // allow(slow-guard): it only runs once for a restart
   if is_at_restart { @aligner.restart(antenna) }
@@ -80,12 +80,21 @@ fn Exchange.wants_restart(self, antenna: Size) -> Bool {
     and @aligner.can_restart(antenna)
 }
 
+fn Exchange.next_restart_time(self) -> MonotonicTime { @pacer.next_turn(@stopwatch.moved_at) }
+
+// How long it is until a restart's turn comes, or the wait for a reader's crash is over.
+fn Exchange.time_to_next_review(self) -> Duration? {
+  var deadlines = @inlets.filter_map(inlet => inlet.exit_deadline)
+  if @inlets.any(inlet => inlet.awaits_restart()) { deadlines.push(@next_restart_time()) }
+  time_to_first(deadlines)
+}
+
 // Gives one crashed reader its turn, if the pacer allowed that when the pipes were last looked at.
 // Returns whether it did.
-fn Exchange.restart_next(edit self, checked: MonotonicTime) -> Bool {
+fn Exchange.restart_next(edit self) -> Bool {
   claim Inlet.restart.calls.size <= 1
 
-  if checked < @pacer.next_turn(@moved_at) { return false }
+  if @stopwatch.looked_at < @next_restart_time() { return false }
 
   first = @inlets.find_min_by(inlet => (not inlet.awaits_restart(), inlet.place_in_line()))
   antenna = first else panic("a plan has an antenna")

@@ -26,6 +26,7 @@ fn Exchange.stop_for(edit self, band: Size) {
   @aligner.cut_off()
 }
 
+// After a signal, stops the readers, and gives each band its grace to finish what had been read.
 fn Exchange.wind_down(edit self, timing: Timing) {
   Log.line("stopping, once the bands have finished")
   @aligner.cut_off()
@@ -34,15 +35,22 @@ fn Exchange.wind_down(edit self, timing: Timing) {
   tasks.limit_waits(timing.wind_down_time(@plan, @has_spools), () => @pump())
 }
 
-// Returns whether any of them has yet to end. It mustn't be sent more, or an end mark, meanwhile.
-fn Exchange.stop_bands_out_of_grace(edit self) -> Bool {
+// Charges a time in which nothing moved to the bands that were waited for.
+fn Exchange.spend_grace(edit self, time: Duration) {
+  for edit outlet in @outlets { outlet.spend_grace(time) }
+}
+
+fn Exchange.least_grace_at_stake(self) -> Duration? {
+  @outlets.filter_map(outlet => outlet.grace_at_stake()).min()
+}
+
+fn Exchange.stop_bands_out_of_grace(edit self) {
   for edit outlet in @outlets {
     if outlet.is_out_of_grace() { outlet.process.ask_to_stop() }
   }
-
-  @outlets.any(outlet => outlet.is_out_of_grace())
 }
 
+// Gives the readers a while to exit by themselves, and then stops every command that's left.
 fn Exchange.end_commands(edit self) {
   tasks.limit_waits(reader_exit_time, () => {
     @finish_stopping()
