@@ -4,8 +4,9 @@ import ./coverage
 import ./frames
 import ./plan { Count, Plan }
 
-// How much is read from a pipe at a time. It's what Linux lets a pipe hold by default.
-pub const read_bytes = 64 << 10
+// A *piece* is the most that is read or written at a time, for a pipe or a file. It's what Linux
+// lets a pipe hold by default, and so little that no reader has to wait long for it.
+pub const piece_bytes = 64 << 10
 
 const small_buffer = 8 << 10
 const huge_page = 2 << 20
@@ -88,7 +89,7 @@ fn Shape.lane_bytes(self, ticks: Count) -> i128 {
 fn Shape.working_bytes(self, ticks: Count) -> i128 {
   filling = @antennas * @lane_bytes(ticks)
   sending = @band_widths.sum(width => footprint(frames.frame_bytes(@antennas, width, ticks)))
-  filling + sending + coverage.memory_needed(@antennas) + read_bytes + @text_memory
+  filling + sending + coverage.memory_needed(@antennas) + piece_bytes + @text_memory
 }
 
 // The least memory in which frames can have this many ticks, with a frame of read-ahead.

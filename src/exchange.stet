@@ -121,7 +121,7 @@ fn Exchange.start(
   skimmer = Skimmer.new(plan.channels(), feeds.window_of(plan).end)
   for antenna in plan.antennas { inlets.push(Inlet.start(antenna.command, restarts, skimmer)) }
 
-  chunk.reserve(budget.read_bytes)
+  chunk.reserve(budget.piece_bytes)
   Exchange {
     plan,
     aligner,
@@ -198,7 +198,7 @@ fn Exchange.awaited(self) -> List<(Event, exec.Awaited)> {
   }
 
   for band, outlet in @outlets {
-    if outlet.is_blocked() { events.push((:room(band), outlet.room())) }
+    if outlet.needs_room() { events.push((:room(band), outlet.room())) }
     if outlet.process.is_running() { events.push((:band_exit(band), outlet.process.exit())) }
   }
 

@@ -2,7 +2,7 @@
 import exec
 import io
 import system { FsError }
-import ./budget { read_bytes }
+import ./budget { piece_bytes }
 import ./frames { Frame }
 import ./pipes { Pipe }
 import ./plan { Channels }
@@ -113,26 +113,34 @@ pub fn Outlet.is_open(self) -> Bool {
   if @saved is not none { @is_saving() } else { @process.is_running() or @spool is not none }
 }
 
-// Whether it has bytes that are still to be written.
-fn Outlet.is_behind(self) -> Bool {
+// Whether any of its stream is still in the spool or in `pending`.
+fn Outlet.has_bytes_to_write(self) -> Bool {
   @is_open() and (@spooled() > 0 or @pending_written < @pending.size)
 }
 
-// Whether it has bytes that have to wait until the analysis reads. Call `note_room` if it may have.
-pub fn Outlet.is_blocked(self) -> Bool { @is_behind() and @is_pipe_full and @saved is none }
+// Whether those bytes have to wait until the analysis reads. Call `note_room` if it may have.
+pub fn Outlet.needs_room(self) -> Bool {
+  @has_bytes_to_write() and @is_pipe_full and @saved is none
+}
 
 pub fn Outlet.note_room(edit self) { @is_pipe_full = false }
 
+// Whether `pending` is still in use, so that no band can be given its next frame or its end.
+// Spooled bytes hold nobody up, and with a spool, nor does the end mark.
+pub fn Outlet.holds_others_up(self) -> Bool {
+  @is_open() and @pending_written < @pending.size and (@stage is :streaming or @spool is none)
+}
+
 // Whether it's the analysis's turn, to read what's in its pipe or to finish.
-fn Outlet.is_awaited(self) -> Bool {
-  @process.is_running() and (@is_blocked() or @stage is :closed)
+fn Outlet.waits_for_analysis(self) -> Bool {
+  @process.is_running() and (@needs_room() or @stage is :closed)
 }
 
 pub fn Outlet.start_grace(edit self, grace: Duration) { @grace = grace }
 
 // The grace that a wait would use up.
 pub fn Outlet.grace_at_stake(self) -> Duration? {
-  if @is_awaited() and not @is_out_of_grace() { @grace } else { none }
+  if @waits_for_analysis() and not @is_out_of_grace() { @grace } else { none }
 }
 
 // Call this when nothing has moved for this long. The time that other bands take costs it no grace.
@@ -151,12 +159,6 @@ pub fn Outlet.is_out_of_grace(self) -> Bool {
   @process.is_running() and @grace is some(left) and left <= 0s
 }
 
-// Whether the other bands have to wait for this one. With a spool, they never wait for its end
-// mark.
-pub fn Outlet.is_busy(self) -> Bool {
-  @is_open() and @pending_written < @pending.size and (@stage is :streaming or @spool is none)
-}
-
 // Whether the command ended while there could still be frames to come.
 pub fn Outlet.has_left_early(self) -> Bool { @stage is :streaming and not @process.is_running() }
 
@@ -164,7 +166,7 @@ pub fn Outlet.room(self) -> exec.Awaited { @pipe.room() }
 
 // Takes the next frame, for `advance` to pass on.
 pub fn Outlet.send(edit self, frame: Frame) {
-  require not @is_busy(), @stage is :streaming, @saved?.state != :ended
+  require not @holds_others_up(), @stage is :streaming, @saved?.state != :ended
   claim @given == if (old self).is_open() { old @given + [frame] } else { old @given }
   claim not @is_ended()
   claim deliver never called and Spool.add never called
@@ -179,7 +181,7 @@ pub fn Outlet.send(edit self, frame: Frame) {
 
 // Starts on the end mark, unless frames are still spooled.
 pub fn Outlet.end(edit self) {
-  require not @is_busy()
+  require not @holds_others_up()
   claim @is_ended() == (old self).is_ended() or (old self).is_open()
   claim (old self).is_open() or not @is_open()
   claim @saves_only_after_exit() == (old self).saves_only_after_exit()
@@ -197,32 +199,32 @@ pub fn Outlet.end(edit self) {
 // false if it can do neither. `piece` is a buffer to use.
 pub fn Outlet.advance(edit self, is_in_the_way: Bool, edit piece: List<u8>) -> Bool {
   claim @has_only_written(old self)
-  spec can_write = (old self).is_behind() and not (old self).is_blocked()
+  spec can_write = (old self).has_bytes_to_write() and not (old self).needs_room()
   claim if @spool is none { Pipe.write.calls.size == Int(can_write) }
 
   // However long the frame is, this only takes a moment.
   claim deliver.calls.size <= 1 and Spool.add.calls.size <= 1
-  claim before deliver(_, _, bytes) { bytes.size <= read_bytes }
+  claim before deliver(_, _, bytes) { bytes.size <= piece_bytes }
 
-  has_written = @is_behind() and not @is_blocked() and @write(edit piece)
-  needs_spool = is_in_the_way and @is_busy() and (@spooled() > 0 or @is_blocked())
+  has_written = @has_bytes_to_write() and not @needs_room() and @write(edit piece)
+  needs_spool = is_in_the_way and @holds_others_up() and (@spooled() > 0 or @needs_room())
   (needs_spool and @spill_piece()) or has_written
 }
 
 // Returns false if the spool takes nothing.
 fn Outlet.spill_piece(edit self) -> Bool {
-  proved require @is_busy()
+  proved require @holds_others_up()
   claim @has_only_written(old self)
 
   edit spool = @spool else return false
 
   // What has been saved counts against the limit too, so a band's files stay within twice that.
   room = max(spool.room() - (@saved?.size else 0), 0)
-  pieces = spool.size / read_bytes
+  pieces = spool.size / piece_bytes
   count = spool.add(@pending[@pending_written..].first_items(room))
 
   // The loop may be too busy to wait for room, so the analysis is offered a piece for each new one.
-  if spool.size / read_bytes > pieces { @is_pipe_full = false }
+  if spool.size / piece_bytes > pieces { @is_pipe_full = false }
   @pending_written += count
   if count == 0 and @saved is none { @was_spool_full = true }
   count > 0
@@ -230,15 +232,15 @@ fn Outlet.spill_piece(edit self) -> Bool {
 
 // Writes some of the oldest bytes, if there's room for them. Returns false if there was none.
 fn Outlet.write(edit self, edit piece: List<u8>) -> Bool {
-  proved require @is_behind()
+  proved require @has_bytes_to_write()
   claim @has_only_written(old self)
   claim if @spool is none { Pipe.write.calls.size == 1 }
   claim deliver.calls.size <= 1 and Spool.add never called
-  claim before deliver(_, _, bytes) { bytes.size <= read_bytes }
+  claim before deliver(_, _, bytes) { bytes.size <= piece_bytes }
 
   before = @pipe.bytes_written
   if @spooled() > 0 { @write_spooled(edit piece) } else { @write_pending() }
-  @pipe.bytes_written > before or not @is_blocked()
+  @pipe.bytes_written > before or not @needs_room()
 }
 
 fn Outlet.write_spooled(edit self, edit piece: List<u8>) {
@@ -258,7 +260,7 @@ fn Outlet.write_spooled(edit self, edit piece: List<u8>) {
 fn Outlet.write_pending(edit self) {
   proved require @spooled() == 0, @is_open()
 
-  piece = @pending[@pending_written..].first_items(read_bytes)
+  piece = @pending[@pending_written..].first_items(piece_bytes)
   count = deliver(edit @pipe, edit @saved, piece)
   @is_pipe_full = count < piece.size
   @pending_written += count

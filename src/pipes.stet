@@ -59,7 +59,7 @@ pub fn Pipe.drain<E>(edit self, handle: fn([u8]) fails E) {
 
   // The command may have made its pipe larger, so only a piece is held at a time.
   var piece = List<u8>()
-  while Net.read_some(@read_end, edit piece, budget.read_bytes) is :ok(count) and count > 0 {
+  while Net.read_some(@read_end, edit piece, budget.piece_bytes) is :ok(count) and count > 0 {
     @bytes_drained += count
     handle(piece)
     piece.clear()

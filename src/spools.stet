@@ -2,7 +2,7 @@
 import io
 import tasks
 import uuid
-import ./budget { read_bytes }
+import ./budget { piece_bytes }
 
 // A full spool is in about this many files, so the disk gets its room back in as many steps.
 const segments_when_full = 8
@@ -34,7 +34,7 @@ fn Storage.create_unnamed(self) -> io.File {
   file
 }
 
-fn Storage.segment_bytes(self) -> Size { max(@limit / segments_when_full, read_bytes) }
+fn Storage.segment_bytes(self) -> Size { max(@limit / segments_when_full, piece_bytes) }
 
 // Its file has no name, so nothing is left in the folder, however the program ends.
 type Segment { file: io.File, size: Size }
@@ -66,7 +66,7 @@ pub fn Spool.add(edit self, bytes: [u8]) -> Size {
   claim result <= bytes.size and @contents == old @contents + bytes[..result]
   claim result > 0 or bytes.is_empty() or @size == @storage.limit or @failure is not none
 
-  piece = bytes.first_items(min(@room(), read_bytes))
+  piece = bytes.first_items(min(@room(), piece_bytes))
   if piece.is_empty() { return 0 }
   @store(piece) catch e {
     @failure = @storage.blame(e)
@@ -77,7 +77,7 @@ pub fn Spool.add(edit self, bytes: [u8]) -> Size {
 }
 
 fn Spool.store(edit self, piece: [u8]) {
-  proved require 0 < piece.size <= min(@room(), read_bytes)
+  proved require 0 < piece.size <= min(@room(), piece_bytes)
 
   if edit @segments.last() is some(last) and last.size + piece.size <= @storage.segment_bytes() {
     last.file.write_at(last.size, piece)
@@ -98,7 +98,7 @@ pub fn Spool.peek(edit self, edit piece: List<u8>) -> Bool {
   require @size > 0
   claim if result { 0 < piece.size <= @size }
 
-  size = min(@segments[0].size - @start, read_bytes)
+  size = min(@segments[0].size - @start, piece_bytes)
   piece.truncate(size)
   piece.grow_to(size, 0)
   @segments[0].read(@start, edit piece) catch e {

@@ -35,7 +35,7 @@ fn Exchange.send_frames(edit self) -> Bool {
 // A frame goes out only when every band has taken or spooled the one before. That bounds the
 // memory, and passes a slow band's pace back to the readers. Returns whether one went out.
 fn Exchange.send_next(edit self) -> Bool {
-  if @outlets.any(outlet => outlet.is_busy()) { return false }
+  if @outlets.any(outlet => outlet.holds_others_up()) { return false }
   if pass_frame(edit @aligner, edit @outlets) { return true }
   if @aligner.is_finished() {
     for edit outlet in @outlets { outlet.end() }

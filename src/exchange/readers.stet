@@ -7,7 +7,7 @@ part of exchange
 fn Exchange.read(edit self, antenna: Size) {
   edit inlet = @inlets[antenna]
   if inlet.source() is none { return }
-  is_at_restart = inlet.read(edit @chunk, min(@aligner.feeds[antenna].room(), budget.read_bytes))
+  is_at_restart = inlet.read(edit @chunk, min(@aligner.feeds[antenna].room(), budget.piece_bytes))
   @aligner.add(antenna, @chunk)
   if not @chunk.is_empty() { @stopwatch.note_movement(Clock.monotonic()) }
 
