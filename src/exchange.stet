@@ -227,10 +227,9 @@ fn Exchange.possible_events(self) -> List<Event> {
   events.map(event => event.0)
 }
 
-// The events to try in the middle of sending. A try of a spooled band would read a piece of its
-// spool, which is too dear when many are stalled.
+// The events to try in the middle of sending.
 fn Exchange.glance(self) -> List<Event> {
-  @possible_events().filter(event => event is not :room(band) or @outlets[band].spooled() == 0)
+  @possible_events().filter(event => event is not :room(band) or @outlets[band].is_cheap_to_retry())
 }
 
 fn Exchange.handle(edit self, event: Event) {

@@ -13,6 +13,9 @@ import ./spools { Spool, Storage }
 // An outlet is `ending` while the end mark is on its way, and `closed` once that's in the pipe.
 type Stage = streaming | ending | closed
 
+// What's known of the room in the pipe. If a write used it up, this has the spool's size then.
+type PipeRoom = likely | used_up(spooled_pieces: Size)
+
 pub type Outlet {
   pub process: Process,
   pub readonly channels: Channels,
@@ -23,7 +26,7 @@ pub type Outlet {
   spool: Spool?,
   pending: List<u8>,  // the latest frame, which follows what's in the spool
   pending_written: Size = 0,
-  is_pipe_full: Bool = false,  // since the last write, as far as is known
+  pipe_room: PipeRoom = :likely,
   was_spool_full: Bool = false,
   pub readonly grace: Duration? = none,  // what's left of it, once the run has been canceled
   pub readonly given: ProofOnly<List<Frame>> = proof_only([]),
@@ -100,7 +103,7 @@ pub fn Outlet.start(
   }
 }
 
-pub fn Outlet.spooled(self) -> Size { @spool?.size else 0 }
+fn Outlet.spooled(self) -> Size { @spool?.size else 0 }
 
 pub fn Outlet.disk_failure(self) -> io.Error? { (try @spool).failure else (try @saved).failure }
 
@@ -120,10 +123,8 @@ fn Outlet.has_bytes_to_write(self) -> Bool {
 
 // Whether those bytes have to wait until the analysis reads. Call `note_room` if it may have.
 pub fn Outlet.needs_room(self) -> Bool {
-  @has_bytes_to_write() and @is_pipe_full and @saved is none
+  @has_bytes_to_write() and @saved is none and not @is_write_worth_trying()
 }
-
-pub fn Outlet.note_room(edit self) { @is_pipe_full = false }
 
 // Whether `pending` is still in use, so that no band can be given its next frame or its end.
 // Spooled bytes hold nobody up, and with a spool, nor does the end mark.
@@ -163,6 +164,22 @@ pub fn Outlet.is_out_of_grace(self) -> Bool {
 pub fn Outlet.has_left_early(self) -> Bool { @stage is :streaming and not @process.is_running() }
 
 pub fn Outlet.room(self) -> exec.Awaited { @pipe.room() }
+
+pub fn Outlet.note_room(edit self) { @pipe_room = :likely }
+
+// While the loop is too busy to wait for room, it can only find some by trying a full pipe again.
+// That's cheap if the bytes are in memory, and then it may call `note_room` at every glance.
+pub fn Outlet.is_cheap_to_retry(self) -> Bool { @spooled() == 0 }
+
+// Spooled bytes would have to be read back for each try, which is too dear when many bands are
+// stalled. So their pipe is tried again just once for each piece that the spool gains.
+fn Outlet.is_write_worth_trying(self) -> Bool {
+  @pipe_room is not :used_up(pieces) or @spooled() / piece_bytes > pieces
+}
+
+fn Outlet.note_write(edit self, count: Size, offered: Size) {
+  @pipe_room = if count < offered { :used_up(@spooled() / piece_bytes) } else { :likely }
+}
 
 // Takes the next frame, for `advance` to pass on.
 pub fn Outlet.send(edit self, frame: Frame) {
@@ -220,11 +237,7 @@ fn Outlet.spill_piece(edit self) -> Bool {
 
   // What has been saved counts against the limit too, so a band's files stay within twice that.
   room = max(spool.room() - (@saved?.size else 0), 0)
-  pieces = spool.size / piece_bytes
   count = spool.add(@pending[@pending_written..].first_items(room))
-
-  // The loop may be too busy to wait for room, so the analysis is offered a piece for each new one.
-  if spool.size / piece_bytes > pieces { @is_pipe_full = false }
   @pending_written += count
   if count == 0 and @saved is none { @was_spool_full = true }
   count > 0
@@ -254,7 +267,7 @@ fn Outlet.write_spooled(edit self, edit piece: List<u8>) {
   @is_read_back_intact = proof_only(@is_read_back_intact and piece.is_prefix_of(spool.contents))
   count = deliver(edit @pipe, edit @saved, piece)
   spool.remove(count)
-  @is_pipe_full = count < piece.size
+  @note_write(count, piece.size)
 }
 
 fn Outlet.write_pending(edit self) {
@@ -262,8 +275,8 @@ fn Outlet.write_pending(edit self) {
 
   piece = @pending[@pending_written..].first_items(piece_bytes)
   count = deliver(edit @pipe, edit @saved, piece)
-  @is_pipe_full = count < piece.size
   @pending_written += count
+  @note_write(count, piece.size)
   if @stage is :ending and @pending_written == @pending.size {
     @pipe.close()
     @stage = :closed
