@@ -1,4 +1,8 @@
 // A band's analysis command, and the frames that are on their way there.
+//
+// Each frame is put in `pending`, and goes on from there a piece at a time. It joins the spool, if
+// there is one, when it can't be delivered and is in the next frame's way. The stage says where the
+// bytes are delivered, oldest first.
 import exec
 import io
 import system { FsError }
@@ -10,8 +14,15 @@ import ./processes { CannotStart, Process }
 import ./saves { SavedFile }
 import ./spools { Spool, Storage }
 
-// An outlet is `ending` while the end mark is on its way, and `closed` once that's in the pipe.
-type Stage = streaming | ending | closed
+type Stage =
+  | streaming  // Frames go to the pipe.
+  | ending     // They all have, and the end mark is in `pending`.
+  | closed     // The pipe has the end mark too.
+  // With a spool, a file takes the pipe's place once the analysis has ended.
+  | saving(file: SavedFile, was_streaming: Bool)
+
+// False once the pipe has had the band's last frame.
+fn Stage.expects_frames(self) -> Bool { self is :streaming | :saving(_, true) }
 
 // What's known of the room in the pipe. If a write used it up, this has the spool's size then.
 type PipeRoom = likely | used_up(spooled_pieces: Size)
@@ -20,14 +31,13 @@ pub type Outlet {
   pub process: Process,
   pub readonly channels: Channels,
   frame_bytes: Size,
-  pipe: Pipe,
   stage: Stage = :streaming,
-  saved: SavedFile? = none,  // takes the pipe's place once a command with a spool has ended
-  spool: Spool?,
-  pending: List<u8>,  // the latest frame, which follows what's in the spool
-  pending_written: Size = 0,
+  pipe: Pipe,
   pipe_room: PipeRoom = :likely,
-  was_spool_full: Bool = false,
+  spool: Spool?,
+  was_spool_full: Bool = false,  // ever, which only matters for the log
+  pending: List<u8>,             // the latest frame, which follows what's in the spool
+  pending_written: Size = 0,
   pub readonly grace: Duration? = none,  // what's left of it, once the run has been canceled
   pub readonly given: ProofOnly<List<Frame>> = proof_only([]),
   // Whether the system has only handed back bytes as they were written, which no proof can know.
@@ -38,24 +48,23 @@ pub type Outlet {
   // The pipe gets this band's part of each frame that was given, then the end mark, and no more.
   // A saved file goes on with those frames from where the command stopped reading.
   claim if @spool is none or @is_read_back_intact {
-    delivered(@pipe, @saved) + contents_of(@spool) + @pending[@pending_written..]
+    delivered(@pipe, @stage) + contents_of(@spool) + @pending[@pending_written..]
       == @given.flat_map(frame => frame.bytes_for(@channels))
-        + if @stage is :streaming or @saved is not none { [] } else { "DONE".bytes }
+        + if @stage is :ending | :closed { "DONE".bytes } else { [] }
   }
 
-  claim @stage is :streaming or contents_of(@spool) == []
+  claim @stage.expects_frames() or contents_of(@spool) == []
+  claim if @stage is :ending | :closed { @pending == "DONE".bytes }
   claim if @stage is :closed { @pending_written == @pending.size }
-  claim if @saved is some(file) {
+  claim if @stage is :saving(file, was_streaming) {
     @spool is not none
       and (file.state is not :ended
         or (contents_of(@spool) == [] and @pending_written == @pending.size))
-      and (@stage is :streaming or @pending.is_empty())
+      and (was_streaming or @pending.is_empty())
   }
 
-  claim @stage is :streaming or @saved is not none or @pending == "DONE".bytes
-
-spec fn delivered(pipe: Pipe, saved: SavedFile?) -> [u8] {
-  if saved is some(file) { file.stream } else { pipe.written }
+spec fn delivered(pipe: Pipe, stage: Stage) -> [u8] {
+  if stage is :saving(file, _) { file.stream } else { pipe.written }
 }
 
 spec fn contents_of(spool: Spool?) -> [u8] {
@@ -63,7 +72,9 @@ spec fn contents_of(spool: Spool?) -> [u8] {
 }
 
 // Whether the end mark has been written, or is on its way.
-pub spec fn Outlet.is_ended(self) -> Bool { @stage is not :streaming or @saved?.state == :ended }
+pub spec fn Outlet.is_ended(self) -> Bool {
+  not @stage.expects_frames() or @saved()?.state == :ended
+}
 
 // Whether it has been given neither a frame nor its end, and hasn't opened again.
 pub spec fn Outlet.has_only_written(self, before: Outlet) -> Bool {
@@ -75,7 +86,7 @@ pub spec fn Outlet.has_only_written(self, before: Outlet) -> Bool {
 }
 
 pub spec fn Outlet.saves_only_after_exit(self) -> Bool {
-  @saved is none or not @process.is_running()
+  @stage is not :saving(_, _) or not @process.is_running()
 }
 
 pub fn Outlet.start(
@@ -105,15 +116,18 @@ pub fn Outlet.start(
 
 fn Outlet.spooled(self) -> Size { @spool?.size else 0 }
 
-pub fn Outlet.disk_failure(self) -> io.Error? { (try @spool).failure else (try @saved).failure }
+fn Outlet.saved(self) -> read SavedFile? {
+  if @stage is :saving(file, _) { file } else { none }
+}
 
-pub fn Outlet.was_ever_full(self) -> Bool { @was_spool_full or @saved?.state == :full }
+pub fn Outlet.disk_failure(self) -> io.Error? { (try @spool).failure else (try @saved()).failure }
 
-fn Outlet.is_saving(self) -> Bool { @saved?.state == :open }
+pub fn Outlet.was_ever_full(self) -> Bool { @was_spool_full or @saved()?.state == :full }
 
 // Whether its frames have somewhere to go.
 pub fn Outlet.is_open(self) -> Bool {
-  if @saved is not none { @is_saving() } else { @process.is_running() or @spool is not none }
+  if @stage is :saving(file, _) { return file.state is :open }
+  @process.is_running() or @spool is not none
 }
 
 // Whether any of its stream is still in the spool or in `pending`.
@@ -123,13 +137,13 @@ fn Outlet.has_bytes_to_write(self) -> Bool {
 
 // Whether those bytes have to wait until the analysis reads. Call `note_room` if it may have.
 pub fn Outlet.needs_room(self) -> Bool {
-  @has_bytes_to_write() and @saved is none and not @is_write_worth_trying()
+  @has_bytes_to_write() and @stage is not :saving(_, _) and not @is_write_worth_trying()
 }
 
 // Whether `pending` is still in use, so that no band can be given its next frame or its end.
 // Spooled bytes hold nobody up, and with a spool, nor does the end mark.
 pub fn Outlet.holds_others_up(self) -> Bool {
-  @is_open() and @pending_written < @pending.size and (@stage is :streaming or @spool is none)
+  @is_open() and @pending_written < @pending.size and (@stage is not :ending or @spool is none)
 }
 
 // Whether it's the analysis's turn, to read what's in its pipe or to finish.
@@ -161,7 +175,7 @@ pub fn Outlet.is_out_of_grace(self) -> Bool {
 }
 
 // Whether the command ended while there could still be frames to come.
-pub fn Outlet.has_left_early(self) -> Bool { @stage is :streaming and not @process.is_running() }
+pub fn Outlet.has_left_early(self) -> Bool { @stage.expects_frames() and not @process.is_running() }
 
 pub fn Outlet.room(self) -> exec.Awaited { @pipe.room() }
 
@@ -183,7 +197,7 @@ fn Outlet.note_write(edit self, count: Size, offered: Size) {
 
 // Takes the next frame, for `advance` to pass on.
 pub fn Outlet.send(edit self, frame: Frame) {
-  require not @holds_others_up(), @stage is :streaming, @saved?.state != :ended
+  require not @holds_others_up(), @stage.expects_frames(), @saved()?.state != :ended
   claim @given == if (old self).is_open() { old @given + [frame] } else { old @given }
   claim not @is_ended()
   claim deliver never called and Spool.add never called
@@ -204,7 +218,7 @@ pub fn Outlet.end(edit self) {
   claim @saves_only_after_exit() == (old self).saves_only_after_exit()
 
   if @spooled() > 0 { return }
-  if edit @saved is some(file) { return file.end() }
+  if edit @stage is :saving(file, _) { return file.end() }
   if @stage is not :streaming or not @process.is_running() { return }
   @stage = :ending
   @pending = copy frames.end_mark.bytes
@@ -232,14 +246,16 @@ pub fn Outlet.advance(edit self, is_in_the_way: Bool, edit piece: List<u8>) -> B
 fn Outlet.spill_piece(edit self) -> Bool {
   proved require @holds_others_up()
   claim @has_only_written(old self)
+  claim Pipe.write never called and deliver never called and Spool.add.calls.size <= 1
 
+  saved_bytes = @saved()?.size else 0
   edit spool = @spool else return false
 
   // What has been saved counts against the limit too, so a band's files stay within twice that.
-  room = max(spool.room() - (@saved?.size else 0), 0)
+  room = max(spool.room() - saved_bytes, 0)
   count = spool.add(@pending[@pending_written..].first_items(room))
   @pending_written += count
-  if count == 0 and @saved is none { @was_spool_full = true }
+  if count == 0 and @stage is :streaming { @was_spool_full = true }
   count > 0
 }
 
@@ -260,12 +276,12 @@ fn Outlet.write_spooled(edit self, edit piece: List<u8>) {
   edit spool = @spool else panic("bytes are spooled")
   if not spool.peek(edit piece) {
     // Its stream can't go on without a gap.
-    if edit @saved is some(file) { file.give_up() } else { @process.ask_to_stop() }
+    if edit @stage is :saving(file, _) { file.give_up() } else { @process.ask_to_stop() }
     return
   }
 
   @is_read_back_intact = proof_only(@is_read_back_intact and piece.is_prefix_of(spool.contents))
-  count = deliver(edit @pipe, edit @saved, piece)
+  count = deliver(edit @pipe, edit @stage, piece)
   spool.remove(count)
   @note_write(count, piece.size)
 }
@@ -274,7 +290,7 @@ fn Outlet.write_pending(edit self) {
   proved require @spooled() == 0, @is_open()
 
   piece = @pending[@pending_written..].first_items(piece_bytes)
-  count = deliver(edit @pipe, edit @saved, piece)
+  count = deliver(edit @pipe, edit @stage, piece)
   @pending_written += count
   @note_write(count, piece.size)
   if @stage is :ending and @pending_written == @pending.size {
@@ -284,11 +300,11 @@ fn Outlet.write_pending(edit self) {
 }
 
 // Returns how many of the bytes were taken.
-fn deliver(edit pipe: Pipe, edit saved: SavedFile?, bytes: [u8]) -> Size {
+fn deliver(edit pipe: Pipe, edit stage: Stage, bytes: [u8]) -> Size {
   claim result <= bytes.size
-  claim delivered(pipe, saved) == delivered(old pipe, old saved) + bytes[..result]
+  claim delivered(pipe, stage) == delivered(old pipe, old stage) + bytes[..result]
 
-  edit file = saved else return pipe.write(bytes)
+  :saving(file, _) = edit stage else return pipe.write(bytes)
   file.add(bytes)
   bytes.size
 }
@@ -299,12 +315,13 @@ pub fn Outlet.start_saving(edit self, name: Str) -> Bool {
   claim @has_only_written(old self)
 
   storage = @spool?.storage else return false
-  if @process.is_running() or @saved is not none { return false }
+  if @process.is_running() or @stage is :saving(_, _) { return false }
 
   // The pipe may hold an end mark, but the file writes its own.
-  frames_end = @pipe.bytes_written - if @stage is :streaming { 0 } else { @pending_written }
+  was_streaming = @stage is :streaming
+  frames_end = @pipe.bytes_written - if was_streaming { 0 } else { @pending_written }
   file = save_unread(edit @pipe, frames_end, storage.saved_path(name), storage.limit, @frame_bytes)
-  if @stage is not :streaming {
+  if not was_streaming {
     @pending.clear()
     @pending_written = 0
   }
@@ -312,8 +329,8 @@ pub fn Outlet.start_saving(edit self, name: Str) -> Bool {
   has_unread_frame = file.first < frames_end
   @is_read_back_intact =
     proof_only(@is_read_back_intact and file.stream == @pipe.written[..frames_end])
-  @saved = file
-  has_unread_frame or @has_left_early()
+  @stage = :saving(file, was_streaming)
+  has_unread_frame or was_streaming
 }
 
 fn save_unread(
@@ -346,7 +363,7 @@ fn save_unread(
   file
 }
 
-pub fn Outlet.frames_saved(self) -> Size { @saved?.frame_count() else 0 }
+pub fn Outlet.frames_saved(self) -> Size { @saved()?.frame_count() else 0 }
 
 // How many whole frames the command read. Call this after it has ended.
 pub fn Outlet.count_frames_read(edit self) -> Int { @pipe.count_bytes_read() / @frame_bytes }
