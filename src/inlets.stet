@@ -141,27 +141,37 @@ fn Inlet.read_pipe(edit self, edit chunk: List<u8>, limit: Size) {
 
 // Moves what a crashed reader left in its pipe to spare ones, as far as they can be had. That shows
 // how its stream ends, without waiting for room in the read-ahead.
+//
+// `Pipe.move_unread` reads a piece first and then makes pipes for it, since it has no limit on them
+// and may lose bytes if that fails. Here no byte may be lost, and what has been read can't be put
+// back. So an empty pipe is made first, and no read is larger than that is sure to hold.
 pub fn Inlet.set_aside(edit self, edit chunk: List<u8>) {
   if @pipe is none { return }
-  var made = List<Pipe>()
-  loop {
-    invariant @spares.size + made.size <= max_spares
+  var filled = List<Pipe>()
+  while @spares.size + filled.size < max_spares {
+    invariant @spares.size + filled.size <= max_spares
 
-    // The last is kept empty, so that whatever is read has somewhere to go.
-    if made.last()?.bytes_written != 0 {
-      if @spares.size + made.size >= max_spares { break }
-      made.push(Pipe.new() catch _ { break })
-    }
-
+    var empty = Pipe.new() catch _ { break }
     @read_pipe(edit chunk, least_pipe_bytes)
+    if edit filled.last() is some(latest) { @top_up(edit latest, edit chunk) }
     if chunk.is_empty() { break }
-    var moved = 0
-    for at in max(made.size - 2, 0)..made.size { moved += made[at].write(chunk[moved..]) }
+    _ = empty.write(chunk)
+    filled.push(empty)
   }
 
-  for pipe in take made {
+  for pipe in take filled {
     pipe.close()
-    if not pipe.is_drained() { @spares.push(Spare { pipe }) }
+    @spares.push(Spare { pipe })
+  }
+}
+
+// Writes `chunk` to a spare pipe, and then more of the reader's output, so that few are needed.
+// Leaves in `chunk` what has been read and didn't fit.
+fn Inlet.top_up(edit self, edit spare: Pipe, edit chunk: List<u8>) {
+  while not chunk.is_empty() {
+    count = spare.write(chunk)
+    if count < chunk.size { return chunk.remove_range(0, count) }
+    @read_pipe(edit chunk, least_pipe_bytes)
   }
 }
 
