@@ -1,6 +1,8 @@
 // These tests run the real main on a simulated machine.
 import file_details
+import json
 import tasks
+import unix
 import server/scenarios {
   CommandResult, main_host, read_file, read_file_bytes, run_command, start_command, write_file,
 }
