@@ -30,6 +30,28 @@ fn bands_got(stdout: Str, rows: Int) -> Bool {
   [rows, 2 * rows].all(samples => stdout.contains("band got {samples} samples, 0 wrong"))
 }
 
+// A table of the report, with single spaces between its columns.
+data Table { heading: Text, rows: List<Text> }
+
+fn Table.of(section: Str) -> Table {
+  lines = section.lines().map(line => line.words().list().join(" "))
+  Table { heading: lines[0], rows: lines[1..] }
+}
+
+// The row of the antenna or band with this name.
+fn Table.row(self, name: Str) -> Text {
+  @rows.first_where(row => row.starts_with("{name} ")) else panic("the table has no such row")
+}
+
+data Report { summary: Text, antennas: Table, bands: Table, pairs: Table }
+
+// The report of a run that had `--report out`.
+fn saved_report() -> Report {
+  saved = read_file("out") else panic("the report was saved")
+  [summary, antennas, bands, pairs] = saved.split_text("\n\n") else panic("it has four parts")
+  Report { summary, antennas: Table.of(antennas), bands: Table.of(bands), pairs: Table.of(pairs) }
+}
+
 test "describe shows each band's channels, and the frame that fits" with scenarios {
   with_tool(() => {
     shown = run_command("describe plan --memory 80K")
@@ -290,12 +312,6 @@ test "the report can't overwrite the plan" with scenarios {
   })
 }
 
-// The lines of the report that was saved as `out`, with single spaces.
-fn report_lines() -> List<Text> {
-  saved = read_file("out") else panic("the report was saved")
-  saved.lines().map(line => line.words().list().join(" "))
-}
-
 // Runs these readers in frames of 10 ticks. Returns the report's first line and then a line for
 // each antenna, with single spaces: its accepted, missing, early, late and repeated rows.
 fn observe(
@@ -307,8 +323,8 @@ fn observe(
   write_file("plan", plan_of(readers, from: from, until: until))
   result = run_command("run plan --max-frame-ticks 10 --patience {patience} --report out")
   expect result.exit_code == 0
-  lines = report_lines()
-  lines[..1] + lines[3..3 + readers.size]
+  saved = saved_report()
+  [saved.summary] + saved.antennas.rows
 }
 
 // A healthy reader for ticks 100 to 119, which was started a little before them.
@@ -482,8 +498,8 @@ test "every figure in the report follows from what the readers sent" (
     result = run_plan(plan, "--report out")
     expect result.exit_code == 0 and bands_got(result.stdout, ticks.size)
 
-    lines = report_lines()
-    expect lines[0]
+    saved = saved_report()
+    expect saved.summary
       == if ticks.is_empty() {
         "no samples were accepted"
       } else {
@@ -492,12 +508,12 @@ test "every figure in the report follows from what the readers sent" (
 
     for a, rows in expected {
       counts = "{rows.ticks.size} {observed - rows.ticks.size} {rows.early} 0 {rows.repeated}"
-      expect lines[3 + a].starts_with("a{a} {counts} ")
+      expect saved.antennas.rows[a].starts_with("a{a} {counts} ")
     }
 
-    expect lines[8..10]
+    expect saved.bands.rows
       == ["low 0-0 {frame_count} 0 exited with 0", "high 1-2 {frame_count} 0 exited with 0"]
-    expect lines[12..] == [(0, 1), (0, 2), (1, 2)].map(((a, b)) => {
+    expect saved.pairs.rows == [(0, 1), (0, 2), (1, 2)].map(((a, b)) => {
       shared = expected[a].ticks.count(tick => expected[b].ticks.has(tick))
       if observed == 0 { return "a{a} a{b} 0 -" }
       "a{a} a{b} {shared} {(F64(shared * 1000 / observed) / 10.0).to_fixed(1)}%"
@@ -527,7 +543,7 @@ test "a pause of this program changes nothing in the report" (
   with_tool(() => {
     write_file("plan", plan_of(["emit 0 10000 40", slower], from: 10_000))
     expect run_command(command).exit_code == 0
-    undisturbed = report_lines()
+    undisturbed = saved_report()
 
     process = start_command(command)
     _ = tasks.sleep(45ms * pause_start)
@@ -535,7 +551,7 @@ test "a pause of this program changes nothing in the report" (
     _ = tasks.sleep(100ms * pause_length)
     process.signal(:cont)
     expect process.wait_for_exit(5s) == 0 and bands_got(process.stdout(), 80)
-    expect report_lines() == undisturbed
+    expect saved_report() == undisturbed
   })
 }
 
@@ -594,8 +610,8 @@ test "after a signal, a healthy band gets every row, wherever the others get stu
 }
 
 // Sends SIGTERM to a run in which each of these bands has about 270,000 bytes to read, and 100 s of
-// grace. Returns each band's line of the report.
-fn interrupt_bands(commands: [Text], options: Str) -> List<Text> {
+// grace. Returns the report's table of bands.
+fn interrupt_bands(commands: [Text], options: Str) -> Table {
   bands = List.filled_by(3, i => Band { name: "b{i}", channels: 1, command: commands[i] })
   antenna = Antenna { name: "a0", command: "emit 0 0 30000; sleep 9000000" }
   write_file("plan", json.encode(Plan { antennas: [antenna], bands }))
@@ -603,17 +619,18 @@ fn interrupt_bands(commands: [Text], options: Str) -> List<Text> {
   _ = tasks.sleep(5s)
   process.signal(:term)
   expect process.wait_for_exit(310s) == 143
-  report_lines()[6..9]
+  saved_report().bands
 }
 
 test "after a signal, a slow band doesn't use up the others' grace" with scenarios {
   with_tool(() => {
-    lines = interrupt_bands(
+    bands = interrupt_bands(
       ["sleep 1000; sip 536", "sip 0", "sip 0; sleep 60000"],
       "--max-frame-ticks 1000",
     )
-    expect lines[0].contains("was stopped")
-    expect lines[1..] == ["b1 1-1 30 0 exited with 0", "b2 2-2 30 0 exited with 0"]
+    expect bands.row("b0").contains("was stopped")
+    expect bands.row("b1") == "b1 1-1 30 0 exited with 0"
+    expect bands.row("b2") == "b2 2-2 30 0 exited with 0"
   })
 }
 
@@ -636,10 +653,10 @@ test "after a signal, a band that could finish by itself does, however slow the 
   (spool, unread) = if has_spool { ("--spool spool", "0 0") } else { ("", "0") }
   with_spool(() => {
     commands = analyses.map(analysis => analysis.command())
-    lines = interrupt_bands(commands, "--max-frame-ticks {frame_ticks} {spool}")
+    bands = interrupt_bands(commands, "--max-frame-ticks {frame_ticks} {spool}")
     for band, analysis in analyses {
       if analysis.time_alone() < 100s {
-        expect lines[band] == "b{band} {band}-{band} {frame_count} {unread} exited with 0"
+        expect bands.rows[band] == "b{band} {band}-{band} {frame_count} {unread} exited with 0"
       }
     }
   })
@@ -790,8 +807,8 @@ test "a dead band's frames are saved, and the run goes on, even with no band lef
     expect result.stderr.count(
       "band high: the analysis exited with 3, so its frames are being saved"
     ) == 1
-    expect report_lines()[5] == "band channels frames read saved lost analysis"
-    expect report_lines()[7] == "high 1-2 0 5 0 exited with 3 before its input ended"
+    expect saved_report().bands.heading == "band channels frames read saved lost analysis"
+    expect saved_report().bands.row("high") == "high 1-2 0 5 0 exited with 3 before its input ended"
     expect check_saved().stdout == "5 frames: 80 samples present, 0 missing, 0 wrong\n"
   })
 }
@@ -871,7 +888,7 @@ test "a saved file that is full stops the run, and gets no end mark" with scenar
         """,
     }
 
-    expect report_lines()[7] == "high 1-2 0 3 2 exited with 3 before its input ended"
+    expect saved_report().bands.row("high") == "high 1-2 0 3 2 exited with 3 before its input ended"
     expect read_file_bytes("spool/high.frames")?.size == 3 * 172
   })
 }
@@ -882,7 +899,7 @@ test "after a signal, a band has the grace to work through its spool" with scena
     _ = tasks.sleep(5s)
     process.signal(:term)
     expect process.wait_for_exit(10s) == 143 and bands_got(process.stdout(), 15_000)
-    expect report_lines()[7] == "high 1-2 30 0 0 exited with 0"
+    expect saved_report().bands.row("high") == "high 1-2 30 0 0 exited with 0"
   })
 }
 
@@ -893,7 +910,7 @@ test "with no grace, rows that were never sent are saved" with scenarios {
     _ = tasks.sleep(2s)
     process.signal(:term)
     expect process.wait_for_exit(5s) == 143
-    expect report_lines()[8] == "high 1-2 0 7 0 was stopped before its input ended"
+    expect saved_report().bands.row("high") == "high 1-2 0 7 0 was stopped before its input ended"
     expect check_saved().stdout == "7 frames: 106 samples present, 118 missing, 0 wrong\n"
   })
 }
@@ -904,7 +921,7 @@ test "after a signal, a stuck band gets one grace, and costs the other nothing" 
     _ = tasks.sleep(5s)
     process.signal(:term)
     expect process.wait_for_exit(9s) is none and process.wait_for_exit(3s) == 143
-    expect report_lines()[6] == "low 0-0 30 0 0 exited with 0"
+    expect saved_report().bands.row("low") == "low 0-0 30 0 0 exited with 0"
     expect band_news(process)
       .has("band high: the analysis was stopped, so its frames are being saved")
   })
@@ -936,7 +953,7 @@ test "a crashed reader is run again, and only the last one's crash fails the run
     )
 
     result = run_plan(plan_of(["emit 0 0 30", crashing]), "--restarts {restarts} --report out")
-    expect result.exit_code == Int(restarts < 2) and report_lines()[4] == line
+    expect result.exit_code == Int(restarts < 2) and saved_report().antennas.row("a1") == line
     expect read_file("a1")?.size == min(restarts + 1, 3)
     first = "antenna a1: the reader exited with 3"
     second = "{first}, so it's being restarted\nantenna a1: the reader exited with 4"
@@ -950,7 +967,7 @@ test "a restart gives a reader no more patience" with scenarios {
     (delay, counts) = each((400, "30 0 0 0"), (600, "0 30 0 30"))
     plan = plan_of(["emit 0 0 30", "a1 | sleep 1500; exit 3 | sleep {delay}; emit 1 0 30"])
     expect run_plan(plan, "--restarts 1 --patience 2s --report out").exit_code == 0
-    expect report_lines()[4] == "a1 {counts} 0 exited with 0, after 1 restart"
+    expect saved_report().antennas.row("a1") == "a1 {counts} 0 exited with 0, after 1 restart"
   })
 }
 
@@ -964,7 +981,7 @@ test "no restart follows `until` or a bad header, even if the frames are behind"
     plan = plan_of(["sleep 1000; emit 0 0 30", "a1 | emit 1 0 30; {step}; exit 3"], until: 40)
     result = run_plan(plan, "--restarts 1 --report out")
     expect result.exit_code == 1 and result.stderr == "antenna a1: the reader exited with 3\n"
-    expect report_lines()[4] == "a1 30 0 0 0 0 {ending}, and exited with 3"
+    expect saved_report().antennas.row("a1") == "a1 30 0 0 0 0 {ending}, and exited with 3"
   })
 }
 
@@ -976,7 +993,7 @@ test "a reader that is stopped, by a signal or for a dead band, isn't restarted"
     _ = tasks.sleep(2s)
     process.signal(:term)
     expect process.wait_for_exit(2s) == exit_code and read_file("a0") == "xx"
-    expect report_lines()[3] == "a0 0 0 0 0 0 was stopped, after 1 restart"
+    expect saved_report().antennas.row("a0") == "a0 0 0 0 0 0 was stopped, after 1 restart"
   })
 }
 
@@ -986,7 +1003,7 @@ fn time_beside(others: [Str]) -> Duration {
   write_file("plan", plan_of([healthy] + others, until: 20_000))
   start = Clock.monotonic()
   _ = run_command("run plan --patience 10ms --restarts 1000000 --report out")
-  expect report_lines()[3].starts_with("a0 20000 0 0 0 0 ")
+  expect saved_report().antennas.row("a0").starts_with("a0 20000 0 0 0 0 ")
   Clock.monotonic() - start
 }
 
@@ -1016,6 +1033,6 @@ test "a reader that crashes once loses no row to those that crash all the time" 
     readers: List<Str> = ["emit 0 0 100000"] + List.filled(20, "exit 3") + [once]
     write_file("plan", plan_of(readers))
     _ = run_command("run plan --patience 200ms --restarts 5 --report out")
-    expect report_lines()[24] == "a21 100000 0 0 0 0 exited with 0, after 1 restart"
+    expect saved_report().antennas.row("a21") == "a21 100000 0 0 0 0 exited with 0, after 1 restart"
   })
 }
