@@ -4,7 +4,8 @@ import json
 import tasks
 import unix
 import server/scenarios {
-  CommandResult, main_host, read_file, read_file_bytes, run_command, start_command, write_file,
+  CommandResult, HostProcess, main_host, read_file, read_file_bytes, run_command, start_command,
+  write_file,
 }
 import ./plan { Antenna, Band, Stamp }
 import ./shell { fake_shell, plan_of }
@@ -23,6 +24,16 @@ fn with_tool(scene: fn()) {
 fn run_plan(plan: Str, options: Str = "") -> CommandResult {
   write_file("plan", plan)
   run_command("run plan --max-frame-ticks 8 {options}")
+}
+
+fn start_plan(plan: Str, options: Str = "") -> HostProcess {
+  write_file("plan", plan)
+  start_command("run plan {options}")
+}
+
+fn signal_after(process: HostProcess, delay: Duration, signal: unix.SignalKind = :term) {
+  _ = tasks.sleep(delay)
+  process.signal(signal)
 }
 
 // Whether both bands got every channel of this many rows, each with the right value.
@@ -243,18 +254,17 @@ test "a band that dies stops the run, and the other band's stream ends properly"
   })
 }
 
-// Starts a run whose readers never end, and sends it SIGTERM.
-fn interrupted_run(low: Str, grace: Duration = 10s) -> scenarios.HostProcess {
-  write_file("plan", plan_of(["emit 0 0 50; sleep 9000000", "emit 1 0 3; sleep 9000000"], low))
-  process = start_command("run plan --max-frame-ticks 8 --grace {grace}")
-  _ = tasks.sleep(2s)
-  process.signal(:term)
+// Starts a run whose readers never end, with 53 rows for 7 frames, and sends it SIGTERM.
+fn interrupted_run(low: Str = "check", options: Str = "--grace 10s") -> HostProcess {
+  plan = plan_of(["emit 0 0 50; sleep 9000000", "emit 1 0 3; sleep 9000000"], low)
+  process = start_plan(plan, "--max-frame-ticks 8 {options}")
+  signal_after(process, 2s)
   process
 }
 
 test "after a signal, the bands get all that had been read" with scenarios {
   with_tool(() => {
-    process = interrupted_run("check")
+    process = interrupted_run()
     expect process.wait_for_exit(2s) == 143 and bands_got(process.stdout(), 53)
     expect process.stdout().contains("a0    a1        3      6.0%")
   })
@@ -262,11 +272,9 @@ test "after a signal, the bands get all that had been read" with scenarios {
 
 test "SIGINT, SIGTERM and SIGHUP each end a run with its rows and its report" with scenarios {
   with_tool(() => {
-    write_file("plan", plan_of(["emit 0 0 20; sleep 9000000"]))
-    process = start_command("run plan")
-    _ = tasks.sleep(2s)
+    process = start_plan(plan_of(["emit 0 0 20; sleep 9000000"]))
     signal: unix.SignalKind = each(:int, :term, :hup)
-    process.signal(signal)
+    signal_after(process, 2s, signal)
     expect process.wait_for_exit(2s) == signal.exit_code() and bands_got(process.stdout(), 20)
     expect process.stdout().contains("1 frame, with data from tick 0 to 19")
   })
@@ -274,7 +282,7 @@ test "SIGINT, SIGTERM and SIGHUP each end a run with its rows and its report" wi
 
 test "after a signal, a stuck band is stopped when the grace is over" with scenarios {
   with_tool(() => {
-    process = interrupted_run("sleep 9000000")
+    process = interrupted_run(low: "sleep 9000000")
     expect process.wait_for_exit(9s) is none and process.wait_for_exit(5s) == 143
     expect process.stdout().contains("was stopped\nhigh       1-2            7     0  exited")
   })
@@ -298,7 +306,7 @@ test "an observation has to have some length" with scenarios {
 
 test "with no grace, rows that were never sent count as lost frames" with scenarios {
   with_tool(() => {
-    process = interrupted_run("check", grace: 0s)
+    process = interrupted_run(options: "--grace 0s")
     expect process.wait_for_exit(5s) == 143
     expect process.stdout().contains("7 frames, with data from tick 0 to 49")
     expect process.stdout().contains("low        0-0            0     7  was stopped")
@@ -546,10 +554,8 @@ test "a pause of this program changes nothing in the report" (
     undisturbed = saved_report()
 
     process = start_command(command)
-    _ = tasks.sleep(45ms * pause_start)
-    process.signal(:stop)
-    _ = tasks.sleep(100ms * pause_length)
-    process.signal(:cont)
+    signal_after(process, 45ms * pause_start, :stop)
+    signal_after(process, 100ms * pause_length, :cont)
     expect process.wait_for_exit(5s) == 0 and bands_got(process.stdout(), 80)
     expect saved_report() == undisturbed
   })
@@ -576,10 +582,8 @@ test "for whatever reason a reader is stopped, SIGKILL follows SIGTERM by 2 s" (
   end_ms = 2100 + run_length * 100
   band = if is_signaled { "check" } else { "sleep {end_ms}" }
   with_tool(() => {
-    write_file("plan", plan_of(commands.map(command => command[..]), band, until: 100))
-    process = start_command("run plan")
-    _ = tasks.sleep(Duration.from_ms(end_ms))
-    if is_signaled { process.signal(:term) }
+    process = start_plan(plan_of(commands.map(command => command[..]), band, until: 100))
+    if is_signaled { signal_after(process, Duration.from_ms(end_ms)) }
     expect process.wait_for_exit(1m) is not none
     for antenna in 0..3 {
       expect process.stderr().contains("a{antenna} lasted 1.9s")
@@ -590,41 +594,39 @@ test "for whatever reason a reader is stopped, SIGKILL follows SIGTERM by 2 s" (
 
 test "after a signal, a healthy band gets every row, wherever the others get stuck" with scenarios {
   set_time_limit(120s)
-  var bands = List<Band>()
-  for band in 0..3 {
-    command = each("check", "sleep 9000000", "read 100000; sleep 9000000")
-    bands.push(Band { name: "b{band}", channels: 1, command })
+  var commands = List<Text>()
+  for _ in 0..3 {
+    commands.push(each("check", "sleep 9000000", "read 100000; sleep 9000000"))
   }
 
-  antenna = Antenna { name: "a0", command: "emit 0 0 30000; sleep 9000000" }
   with_tool(() => {
-    write_file("plan", json.encode(Plan { antennas: [antenna], bands }))
-    process = start_command("run plan --memory 4M --grace 1m")
-    _ = tasks.sleep(5s)
-    process.signal(:term)
+    process = interrupt_bands(commands, "--memory 4M --grace 1m")
     expect process.wait_for_exit(4m) == 143
     expect process.stdout().contains("30 frames, with data from tick 0 to 29999")
     expect process.stdout().count("band got 30000 samples, 0 wrong")
-      == bands.count(band => band.command == "check")
+      == commands.count(command => command == "check")
   })
 }
 
-// Sends SIGTERM to a run in which each of these bands has about 270,000 bytes to read, and 100 s of
-// grace. Returns the report's table of bands.
-fn interrupt_bands(commands: [Text], options: Str) -> Table {
+// Starts a run in which each of these bands has about 270,000 bytes to read, and sends it SIGTERM.
+fn interrupt_bands(commands: [Text], options: Str) -> HostProcess {
   bands = List.filled_by(3, i => Band { name: "b{i}", channels: 1, command: commands[i] })
   antenna = Antenna { name: "a0", command: "emit 0 0 30000; sleep 9000000" }
-  write_file("plan", json.encode(Plan { antennas: [antenna], bands }))
-  process = start_command("run plan --memory 8M --grace 100s --report out {options}")
-  _ = tasks.sleep(5s)
-  process.signal(:term)
+  process = start_plan(json.encode(Plan { antennas: [antenna], bands }), options)
+  signal_after(process, 5s)
+  process
+}
+
+// The report's table for these bands, when each has had 100 s of grace.
+fn bands_after_grace(commands: [Text], options: Str) -> Table {
+  process = interrupt_bands(commands, "--memory 8M --grace 100s --report out {options}")
   expect process.wait_for_exit(310s) == 143
   saved_report().bands
 }
 
 test "after a signal, a slow band doesn't use up the others' grace" with scenarios {
   with_tool(() => {
-    bands = interrupt_bands(
+    bands = bands_after_grace(
       ["sleep 1000; sip 536", "sip 0", "sip 0; sleep 60000"],
       "--max-frame-ticks 1000",
     )
@@ -653,7 +655,7 @@ test "after a signal, a band that could finish by itself does, however slow the 
   (spool, unread) = if has_spool { ("--spool spool", "0 0") } else { ("", "0") }
   with_spool(() => {
     commands = analyses.map(analysis => analysis.command())
-    bands = interrupt_bands(commands, "--max-frame-ticks {frame_ticks} {spool}")
+    bands = bands_after_grace(commands, "--max-frame-ticks {frame_ticks} {spool}")
     for band, analysis in analyses {
       if analysis.time_alone() < 100s {
         expect bands.rows[band] == "b{band} {band}-{band} {frame_count} {unread} exited with 0"
@@ -665,8 +667,7 @@ test "after a signal, a band that could finish by itself does, however slow the 
 test "a signal at any moment after a band's start gives it an end, and a report" with scenarios {
   with_tool(() => {
     readers: List<Str> = ["emit 0 0 20", "sleep 10; emit 1 0 20", "emit 2 5 20"]
-    write_file("plan", plan_of(readers, low: "print started; check"))
-    process = start_command("run plan --max-frame-ticks 8")
+    process = start_plan(plan_of(readers, low: "print started; check"), "--max-frame-ticks 8")
     _ = tasks.sleep(1ms * each(0..60))
     has_started = process.stdout().contains("started")
     process.signal(:term)
@@ -686,9 +687,9 @@ fn with_spool(scene: fn()) {
 }
 
 // Starts a run of 15,000 rows, whose high band is sent about four times what its pipe holds.
-fn spooled_run(high: Str, options: Str = "", frame_ticks: Int = 500) -> scenarios.HostProcess {
-  write_file("plan", plan_of(["emit 0 0 15000"], high: high))
-  start_command("run plan --max-frame-ticks {frame_ticks} --spool spool --report out {options}")
+fn spooled_run(high: Str, options: Str = "", frame_ticks: Int = 500) -> HostProcess {
+  plan = plan_of(["emit 0 0 15000"], high: high)
+  start_plan(plan, "--max-frame-ticks {frame_ticks} --spool spool --report out {options}")
 }
 
 test "a stalled band with room in its spool holds nobody up, and catches up" with scenarios {
@@ -712,7 +713,7 @@ test "a full spool holds the others up, says so once, and loses nothing" with sc
 }
 
 // The lines that are about a band. A test's runtime adds others for a failed write.
-fn band_news(process: scenarios.HostProcess) -> List<Text> {
+fn band_news(process: HostProcess) -> List<Text> {
   process.stderr().lines().filter(line => line.starts_with("band ")).map(line => "{line}")
 }
 
@@ -896,8 +897,7 @@ test "a saved file that is full stops the run, and gets no end mark" with scenar
 test "after a signal, a band has the grace to work through its spool" with scenarios {
   with_spool(() => {
     process = spooled_run("sleep 14000; check", "--grace 10s --spool-limit {each("20K", "1G")}")
-    _ = tasks.sleep(5s)
-    process.signal(:term)
+    signal_after(process, 5s)
     expect process.wait_for_exit(10s) == 143 and bands_got(process.stdout(), 15_000)
     expect saved_report().bands.row("high") == "high 1-2 30 0 0 exited with 0"
   })
@@ -905,10 +905,7 @@ test "after a signal, a band has the grace to work through its spool" with scena
 
 test "with no grace, rows that were never sent are saved" with scenarios {
   with_spool(() => {
-    write_file("plan", plan_of(["emit 0 0 50; sleep 9000000", "emit 1 0 3; sleep 9000000"]))
-    process = start_command("run plan --max-frame-ticks 8 --grace 0s --spool spool --report out")
-    _ = tasks.sleep(2s)
-    process.signal(:term)
+    process = interrupted_run(options: "--grace 0s --spool spool --report out")
     expect process.wait_for_exit(5s) == 143
     expect saved_report().bands.row("high") == "high 1-2 0 7 0 was stopped before its input ended"
     expect check_saved().stdout == "7 frames: 106 samples present, 118 missing, 0 wrong\n"
@@ -918,8 +915,7 @@ test "with no grace, rows that were never sent are saved" with scenarios {
 test "after a signal, a stuck band gets one grace, and costs the other nothing" with scenarios {
   with_spool(() => {
     process = spooled_run("sleep 9000000", "--grace 10s --spool-limit {each("20K", "1G")}")
-    _ = tasks.sleep(5s)
-    process.signal(:term)
+    signal_after(process, 5s)
     expect process.wait_for_exit(9s) is none and process.wait_for_exit(3s) == 143
     expect saved_report().bands.row("low") == "low 0-0 30 0 0 exited with 0"
     expect band_news(process)
@@ -988,10 +984,8 @@ test "no restart follows `until` or a bad header, even if the frames are behind"
 test "a reader that is stopped, by a signal or for a dead band, isn't restarted" with scenarios {
   with_tool(() => {
     (low, exit_code) = each(("check", 143), ("sleep 500", 1))
-    write_file("plan", plan_of(["a0 | exit 3 | sleep 9000000"], low))
-    process = start_command("run plan --restarts 5 --report out")
-    _ = tasks.sleep(2s)
-    process.signal(:term)
+    process = start_plan(plan_of(["a0 | exit 3 | sleep 9000000"], low), "--restarts 5 --report out")
+    signal_after(process, 2s)
     expect process.wait_for_exit(2s) == exit_code and read_file("a0") == "xx"
     expect saved_report().antennas.row("a0") == "a0 0 0 0 0 0 was stopped, after 1 restart"
   })
