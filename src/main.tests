@@ -1,16 +1,15 @@
-// These tests run the real main on a simulated machine.
+// What the tests in runs/ share. They run the real main on a simulated machine.
 import file_details
-import json
 import tasks
 import unix
 import server/scenarios {
   CommandResult, HostProcess, main_host, read_file, read_file_bytes, run_command, start_command,
   write_file,
 }
-import ./plan { Antenna, Band, Stamp }
+import ./plan { Stamp }
 import ./shell { fake_shell, plan_of }
 
-fn with_tool(scene: fn()) {
+pub fn with_tool(scene: fn()) {
   plan = plan_of(["exit 0", "exit 0"])
   scenarios.run(
     main,
@@ -21,28 +20,58 @@ fn with_tool(scene: fn()) {
   )
 }
 
-fn run_plan(plan: Str, options: Str = "") -> CommandResult {
+// Runs a scene on a machine with an empty folder named `spool`.
+pub fn with_spool(scene: fn()) {
+  with_tool(() => {
+    main_host().edit_disk(disk => { disk.folders["spool"] = true })
+    scene()
+  })
+}
+
+pub fn run_plan(plan: Str, options: Str = "") -> CommandResult {
   write_file("plan", plan)
   run_command("run plan --max-frame-ticks 8 {options}")
 }
 
-fn start_plan(plan: Str, options: Str = "") -> HostProcess {
+pub fn start_plan(plan: Str, options: Str = "") -> HostProcess {
   write_file("plan", plan)
   start_command("run plan {options}")
 }
 
-fn signal_after(process: HostProcess, delay: Duration, signal: unix.SignalKind = :term) {
+pub fn signal_after(process: HostProcess, delay: Duration, signal: unix.SignalKind = :term) {
   _ = tasks.sleep(delay)
   process.signal(signal)
 }
 
+// Starts a run of 15,000 rows, whose high band is sent about four times what its pipe holds.
+pub fn spooled_run(high: Str, options: Str = "", frame_ticks: Int = 500) -> HostProcess {
+  plan = plan_of(["emit 0 0 15000"], high: high)
+  start_plan(plan, "--max-frame-ticks {frame_ticks} --spool spool --report out {options}")
+}
+
 // Whether both bands got every channel of this many rows, each with the right value.
-fn bands_got(stdout: Str, rows: Int) -> Bool {
+pub fn bands_got(stdout: Str, rows: Int) -> Bool {
   [rows, 2 * rows].all(samples => stdout.contains("band got {samples} samples, 0 wrong"))
 }
 
+pub fn refusal(message: Str) -> CommandResult {
+  CommandResult { exit_code: 2, stderr: "cornerturn: {message}\n" }
+}
+
+// The lines that are about a band. A test's runtime adds others for a failed write.
+pub fn band_news(process: HostProcess) -> List<Text> {
+  process.stderr().lines().filter(line => line.starts_with("band ")).map(line => "{line}")
+}
+
+// What `check` makes of the high band's saved file.
+pub fn check_saved() -> CommandResult {
+  run_command("check", input: read_file_bytes("spool/high.frames") else panic("a file was saved"))
+}
+
+pub type Small = Int where 0 <= it <= 40
+
 // A table of the report, with single spaces between its columns.
-data Table { heading: Text, rows: List<Text> }
+pub data Table { heading: Text, rows: List<Text> }
 
 fn Table.of(section: Str) -> Table {
   lines = section.lines().map(line => line.words().list().join(" "))
@@ -50,18 +79,21 @@ fn Table.of(section: Str) -> Table {
 }
 
 // The row of the antenna or band with this name.
-fn Table.row(self, name: Str) -> Text {
+pub fn Table.row(self, name: Str) -> Text {
   @rows.first_where(row => row.starts_with("{name} ")) else panic("the table has no such row")
 }
 
-data Report { summary: Text, antennas: Table, bands: Table, pairs: Table }
+pub data Report { summary: Text, antennas: Table, bands: Table, pairs: Table }
 
 // The report of a run that had `--report out`.
-fn saved_report() -> Report {
+pub fn saved_report() -> Report {
   saved = read_file("out") else panic("the report was saved")
   [summary, antennas, bands, pairs] = saved.split_text("\n\n") else panic("it has four parts")
   Report { summary, antennas: Table.of(antennas), bands: Table.of(bands), pairs: Table.of(pairs) }
 }
+
+data Burst { first: Small, ticks: Small, delay_ms: Small }
+type Bursts = List<Burst> where it.size <= 3
 
 test "describe shows each band's channels, and the frame that fits" with scenarios {
   with_tool(() => {
@@ -254,40 +286,6 @@ test "a band that dies stops the run, and the other band's stream ends properly"
   })
 }
 
-// Starts a run whose readers never end, with 53 rows for 7 frames, and sends it SIGTERM.
-fn interrupted_run(low: Str = "check", options: Str = "--grace 10s") -> HostProcess {
-  plan = plan_of(["emit 0 0 50; sleep 9000000", "emit 1 0 3; sleep 9000000"], low)
-  process = start_plan(plan, "--max-frame-ticks 8 {options}")
-  signal_after(process, 2s)
-  process
-}
-
-test "after a signal, the bands get all that had been read" with scenarios {
-  with_tool(() => {
-    process = interrupted_run()
-    expect process.wait_for_exit(2s) == 143 and bands_got(process.stdout(), 53)
-    expect process.stdout().contains("a0    a1        3      6.0%")
-  })
-}
-
-test "SIGINT, SIGTERM and SIGHUP each end a run with its rows and its report" with scenarios {
-  with_tool(() => {
-    process = start_plan(plan_of(["emit 0 0 20; sleep 9000000"]))
-    signal: unix.SignalKind = each(:int, :term, :hup)
-    signal_after(process, 2s, signal)
-    expect process.wait_for_exit(2s) == signal.exit_code() and bands_got(process.stdout(), 20)
-    expect process.stdout().contains("1 frame, with data from tick 0 to 19")
-  })
-}
-
-test "after a signal, a stuck band is stopped when the grace is over" with scenarios {
-  with_tool(() => {
-    process = interrupted_run(low: "sleep 9000000")
-    expect process.wait_for_exit(9s) is none and process.wait_for_exit(5s) == 143
-    expect process.stdout().contains("was stopped\nhigh       1-2            7     0  exited")
-  })
-}
-
 test "a run with `until` ends by itself, even if a reader is silent" with scenarios {
   with_tool(() => {
     readers: List<Str> = ["emit 0 0 900; sleep 9000000", "emit 1 25 10; sleep 9000000"]
@@ -301,15 +299,6 @@ test "an observation has to have some length" with scenarios {
   with_tool(() => {
     result = run_plan(plan_of(["exit 0"], from: 30, until: 61).replace("61", "30"))
     expect result.exit_code == 2 and result.stderr.contains("`from` to be before `until`")
-  })
-}
-
-test "with no grace, rows that were never sent count as lost frames" with scenarios {
-  with_tool(() => {
-    process = interrupted_run(options: "--grace 0s")
-    expect process.wait_for_exit(5s) == 143
-    expect process.stdout().contains("7 frames, with data from tick 0 to 49")
-    expect process.stdout().contains("low        0-0            0     7  was stopped")
   })
 }
 
@@ -457,10 +446,6 @@ test "a band that stalls for longer than the patience costs no reader a row" wit
   })
 }
 
-type Small = Int where 0 <= it <= 40
-data Burst { first: Small, ticks: Small, delay_ms: Small }
-type Bursts = List<Burst> where it.size <= 3
-
 // The ticks that are accepted from a reader, and how many of its rows are refused.
 data Expected { ticks: Set<Int> = Set(), early: Int = 0, repeated: Int = 0 }
 
@@ -529,169 +514,6 @@ test "every figure in the report follows from what the readers sent" (
   })
 }
 
-// What a reader sends before the rows that are wanted. It may be more than its pipe holds.
-type Backlog = nothing | early(Small) | repeated(Small)
-
-fn Backlog.command(self) -> Text {
-  match self {
-    :nothing => "sleep 0"
-    :early(size) => "emit 1 0 {size * 250}"
-    :repeated(size) => "empty 10000; emit 1 0 {size * 250}"
-  }
-}
-
-test "a pause of this program changes nothing in the report" (
-  backlog: Backlog,
-  reader_delay: Small,
-  pause_start: Small,
-  pause_length: Small,
-) with scenarios {
-  slower = "sleep {reader_delay * 45}; {backlog.command()}; emit 1 10000 40"
-  command = "run plan --max-frame-ticks 8 --patience 2s --report out"
-  with_tool(() => {
-    write_file("plan", plan_of(["emit 0 10000 40", slower], from: 10_000))
-    expect run_command(command).exit_code == 0
-    undisturbed = saved_report()
-
-    process = start_command(command)
-    signal_after(process, 45ms * pause_start, :stop)
-    signal_after(process, 100ms * pause_length, :cont)
-    expect process.wait_for_exit(5s) == 0 and bands_got(process.stdout(), 80)
-    expect saved_report() == undisturbed
-  })
-}
-
-type StopReason = bad_header | reached_until | run_ended
-data Stubborn { reason: StopReason, delay: Small }
-
-test "for whatever reason a reader is stopped, SIGKILL follows SIGTERM by 2 s" (
-  readers: [Stubborn; 3],
-  run_length: Small,
-  is_signaled: Bool,
-) with scenarios {
-  commands = List.filled_by(3, antenna => {
-    step = match readers[antenna].reason {
-      :bad_header => "print this-is-not-a-block-header"
-      :reached_until => "empty 100"
-      :run_ended => "sleep 0"
-    }
-
-    "a{antenna}: sleep {readers[antenna].delay * 50}; {step}"
-  })
-
-  end_ms = 2100 + run_length * 100
-  band = if is_signaled { "check" } else { "sleep {end_ms}" }
-  with_tool(() => {
-    process = start_plan(plan_of(commands.map(command => command[..]), band, until: 100))
-    if is_signaled { signal_after(process, Duration.from_ms(end_ms)) }
-    expect process.wait_for_exit(1m) is not none
-    for antenna in 0..3 {
-      expect process.stderr().contains("a{antenna} lasted 1.9s")
-        and not process.stderr().contains("a{antenna} lasted 2.1s")
-    }
-  })
-}
-
-test "after a signal, a healthy band gets every row, wherever the others get stuck" with scenarios {
-  set_time_limit(120s)
-  var commands = List<Text>()
-  for _ in 0..3 {
-    commands.push(each("check", "sleep 9000000", "read 100000; sleep 9000000"))
-  }
-
-  with_tool(() => {
-    process = interrupt_bands(commands, "--memory 4M --grace 1m")
-    expect process.wait_for_exit(4m) == 143
-    expect process.stdout().contains("30 frames, with data from tick 0 to 29999")
-    expect process.stdout().count("band got 30000 samples, 0 wrong")
-      == commands.count(command => command == "check")
-  })
-}
-
-// Starts a run in which each of these bands has about 270,000 bytes to read, and sends it SIGTERM.
-fn interrupt_bands(commands: [Text], options: Str) -> HostProcess {
-  bands = List.filled_by(3, i => Band { name: "b{i}", channels: 1, command: commands[i] })
-  antenna = Antenna { name: "a0", command: "emit 0 0 30000; sleep 9000000" }
-  process = start_plan(json.encode(Plan { antennas: [antenna], bands }), options)
-  signal_after(process, 5s)
-  process
-}
-
-// The report's table for these bands, when each has had 100 s of grace.
-fn bands_after_grace(commands: [Text], options: Str) -> Table {
-  process = interrupt_bands(commands, "--memory 8M --grace 100s --report out {options}")
-  expect process.wait_for_exit(310s) == 143
-  saved_report().bands
-}
-
-test "after a signal, a slow band doesn't use up the others' grace" with scenarios {
-  with_tool(() => {
-    bands = bands_after_grace(
-      ["sleep 1000; sip 536", "sip 0", "sip 0; sleep 60000"],
-      "--max-frame-ticks 1000",
-    )
-    expect bands.row("b0").contains("was stopped")
-    expect bands.row("b1") == "b1 1-1 30 0 exited with 0"
-    expect bands.row("b2") == "b2 2-2 30 0 exited with 0"
-  })
-}
-
-// An analysis that pauses before and after its input, and takes `pace` ms for each 250 bytes.
-data Analysis { before: Small, pace: u8, after: Small }
-
-fn Analysis.command(self) -> Text {
-  "sleep {@before * 1000}; sip {4 * Int(@pace)}; sleep {@after * 1000}"
-}
-
-fn Analysis.time_alone(self) -> Duration { 1s * (@before + @after) + 1090ms * @pace }
-
-test "after a signal, a band that could finish by itself does, however slow the others are" (
-  analyses: [Analysis; 3],
-  is_frame_long: Bool,
-  has_spool: Bool,
-) with scenarios {
-  set_time_limit(120s)
-  (frame_ticks, frame_count) = if is_frame_long { (10_000, 3) } else { (1000, 30) }
-  (spool, unread) = if has_spool { ("--spool spool", "0 0") } else { ("", "0") }
-  with_spool(() => {
-    commands = analyses.map(analysis => analysis.command())
-    bands = bands_after_grace(commands, "--max-frame-ticks {frame_ticks} {spool}")
-    for band, analysis in analyses {
-      if analysis.time_alone() < 100s {
-        expect bands.rows[band] == "b{band} {band}-{band} {frame_count} {unread} exited with 0"
-      }
-    }
-  })
-}
-
-test "a signal at any moment after a band's start gives it an end, and a report" with scenarios {
-  with_tool(() => {
-    readers: List<Str> = ["emit 0 0 20", "sleep 10; emit 1 0 20", "emit 2 5 20"]
-    process = start_plan(plan_of(readers, low: "print started; check"), "--max-frame-ticks 8")
-    _ = tasks.sleep(1ms * each(0..60))
-    has_started = process.stdout().contains("started")
-    process.signal(:term)
-    expect process.wait_for_exit(1s) is not none
-    if has_started {
-      expect process.stdout().count(" 0 wrong") == 2 and process.stdout().contains("\na1    a2 ")
-    }
-  })
-}
-
-// Runs a scene on a machine with an empty folder named `spool`.
-fn with_spool(scene: fn()) {
-  with_tool(() => {
-    main_host().edit_disk(disk => { disk.folders["spool"] = true })
-    scene()
-  })
-}
-
-// Starts a run of 15,000 rows, whose high band is sent about four times what its pipe holds.
-fn spooled_run(high: Str, options: Str = "", frame_ticks: Int = 500) -> HostProcess {
-  plan = plan_of(["emit 0 0 15000"], high: high)
-  start_plan(plan, "--max-frame-ticks {frame_ticks} --spool spool --report out {options}")
-}
-
 test "a stalled band with room in its spool holds nobody up, and catches up" with scenarios {
   with_spool(() => {
     process = spooled_run("sleep 20000; check", frame_ticks: each(50, 5000, 15_000))
@@ -712,11 +534,6 @@ test "a full spool holds the others up, says so once, and loses nothing" with sc
   })
 }
 
-// The lines that are about a band. A test's runtime adds others for a failed write.
-fn band_news(process: HostProcess) -> List<Text> {
-  process.stderr().lines().filter(line => line.starts_with("band ")).map(line => "{line}")
-}
-
 test "a full disk is named once, and costs a running analysis nothing" with scenarios {
   with_spool(() => {
     free_bytes = each(0, 50_000)
@@ -730,10 +547,6 @@ test "a full disk is named once, and costs a running analysis nothing" with scen
       "band high: its spool is full",
     ]
   })
-}
-
-fn refusal(message: Str) -> CommandResult {
-  CommandResult { exit_code: 2, stderr: "cornerturn: {message}\n" }
 }
 
 test "a bad --spool-limit or band name is refused, by both run and describe" with scenarios {
@@ -792,11 +605,6 @@ test "a saved file is never overwritten, by a later run or by the report" with s
     expect run_command("run plan --spool spool") == refusal("spool/high.frames is already there")
     expect read_file("spool/high.frames") == "mine"
   })
-}
-
-// What `check` makes of the high band's saved file.
-fn check_saved() -> CommandResult {
-  run_command("check", input: read_file_bytes("spool/high.frames") else panic("a file was saved"))
 }
 
 test "a dead band's frames are saved, and the run goes on, even with no band left" with scenarios {
@@ -894,35 +702,6 @@ test "a saved file that is full stops the run, and gets no end mark" with scenar
   })
 }
 
-test "after a signal, a band has the grace to work through its spool" with scenarios {
-  with_spool(() => {
-    process = spooled_run("sleep 14000; check", "--grace 10s --spool-limit {each("20K", "1G")}")
-    signal_after(process, 5s)
-    expect process.wait_for_exit(10s) == 143 and bands_got(process.stdout(), 15_000)
-    expect saved_report().bands.row("high") == "high 1-2 30 0 0 exited with 0"
-  })
-}
-
-test "with no grace, rows that were never sent are saved" with scenarios {
-  with_spool(() => {
-    process = interrupted_run(options: "--grace 0s --spool spool --report out")
-    expect process.wait_for_exit(5s) == 143
-    expect saved_report().bands.row("high") == "high 1-2 0 7 0 was stopped before its input ended"
-    expect check_saved().stdout == "7 frames: 106 samples present, 118 missing, 0 wrong\n"
-  })
-}
-
-test "after a signal, a stuck band gets one grace, and costs the other nothing" with scenarios {
-  with_spool(() => {
-    process = spooled_run("sleep 9000000", "--grace 10s --spool-limit {each("20K", "1G")}")
-    signal_after(process, 5s)
-    expect process.wait_for_exit(9s) is none and process.wait_for_exit(3s) == 143
-    expect saved_report().bands.row("low") == "low 0-0 30 0 0 exited with 0"
-    expect band_news(process)
-      .has("band high: the analysis was stopped, so its frames are being saved")
-  })
-}
-
 test "--restarts is a whole number from 0 up, for both run and describe" with scenarios {
   with_tool(() => {
     command = "{each("run", "describe")} plan"
@@ -978,16 +757,6 @@ test "no restart follows `until` or a bad header, even if the frames are behind"
     result = run_plan(plan, "--restarts 1 --report out")
     expect result.exit_code == 1 and result.stderr == "antenna a1: the reader exited with 3\n"
     expect saved_report().antennas.row("a1") == "a1 30 0 0 0 0 {ending}, and exited with 3"
-  })
-}
-
-test "a reader that is stopped, by a signal or for a dead band, isn't restarted" with scenarios {
-  with_tool(() => {
-    (low, exit_code) = each(("check", 143), ("sleep 500", 1))
-    process = start_plan(plan_of(["a0 | exit 3 | sleep 9000000"], low), "--restarts 5 --report out")
-    signal_after(process, 2s)
-    expect process.wait_for_exit(2s) == exit_code and read_file("a0") == "xx"
-    expect saved_report().antennas.row("a0") == "a0 0 0 0 0 0 was stopped, after 1 restart"
   })
 }
 
