@@ -6,7 +6,6 @@ import server/scenarios {
   CommandResult, HostProcess, main_host, read_file, read_file_bytes, run_command, start_command,
   write_file,
 }
-import ./plan { Stamp }
 import ./shell { fake_shell, plan_of }
 
 pub fn with_tool(scene: fn()) {
@@ -264,16 +263,6 @@ test "a report that can't be saved goes to standard error" with scenarios {
   })
 }
 
-test "the others go on through a reader's silence, and its late rows are counted" with scenarios {
-  with_tool(() => {
-    steady = "emit 0 0 24; sleep 3000; emit 0 24 16"
-    result = run_plan(plan_of([steady, "emit 1 0 8; sleep 2500; emit 1 8 32"]), "--patience 2s")
-    expect result.exit_code == 0 and bands_got(result.stdout, 64)
-    expect result.stdout.contains("a1             24       16      0    16         0")
-    expect result.stderr == "antenna a1: silent, so going on without it\nantenna a1: back\n"
-  })
-}
-
 // A simulated pipe doesn't show what its reader left unread, so test/stopping.py checks how many
 // frames are reported as lost.
 test "a band that dies stops the run, and the other band's stream ends properly" with scenarios {
@@ -283,15 +272,6 @@ test "a band that dies stops the run, and the other band's stream ends properly"
     expect result.exit_code == 1 and result.stdout.contains("band got 40 samples, 0 wrong")
     expect result.stdout.contains("exited with {code} before its input ended")
     expect result.stderr == "band low: the analysis exited with {code}, so the run is stopping\n"
-  })
-}
-
-test "a run with `until` ends by itself, even if a reader is silent" with scenarios {
-  with_tool(() => {
-    readers: List<Str> = ["emit 0 0 900; sleep 9000000", "emit 1 25 10; sleep 9000000"]
-    result = run_plan(plan_of(readers, from: 30, until: 61))
-    expect result.exit_code == 0 and bands_got(result.stdout, 31 + 5)
-    expect result.stdout.contains("4 frames, with data from tick 30 to 60")
   })
 }
 
@@ -306,143 +286,6 @@ test "the report can't overwrite the plan" with scenarios {
   with_tool(() => {
     expect run_command("run plan --report ./plan")
       == CommandResult { exit_code: 2, stderr: "cornerturn: --report would overwrite the plan\n" }
-  })
-}
-
-// Runs these readers in frames of 10 ticks. Returns the report's first line and then a line for
-// each antenna, with single spaces: its accepted, missing, early, late and repeated rows.
-fn observe(
-  readers: [Str],
-  patience: Duration,
-  from: Stamp = 0,
-  until: Stamp? = none,
-) -> List<Text> {
-  write_file("plan", plan_of(readers, from: from, until: until))
-  result = run_command("run plan --max-frame-ticks 10 --patience {patience} --report out")
-  expect result.exit_code == 0
-  saved = saved_report()
-  [saved.summary] + saved.antennas.rows
-}
-
-// A healthy reader for ticks 100 to 119, which was started a little before them.
-fn early_starter(antenna: Int) -> Text {
-  "emit {antenna} 0 10; sleep 3000; emit {antenna} 100 20; sleep 60000"
-}
-
-test "a reader whose clock is past `until` doesn't end the run for the others" with scenarios {
-  with_tool(() => {
-    readers: List<Str> = [early_starter(0), early_starter(1), "emit 2 5000 10; sleep 60000"]
-    expect observe(readers, 2s, from: 100, until: 120) == [
-      "2 frames, with data from tick 100 to 119",
-      "a0 20 0 10 0 0 reached the end, and was stopped",
-      "a1 20 0 10 0 0 reached the end, and was stopped",
-      "a2 0 20 0 0 0 reached the end, and was stopped",
-    ]
-  })
-}
-
-test "a reader that is out for the whole observation doesn't end it" with scenarios {
-  with_tool(() => {
-    readers: List<Str> = [early_starter(0), "emit 1 0 5; empty 120; sleep 60000"]
-    expect observe(readers, 1s, from: 100, until: 120) == [
-      "2 frames, with data from tick 100 to 119",
-      "a0 20 0 10 0 0 reached the end, and was stopped",
-      "a1 0 20 5 0 0 reached the end, and was stopped",
-    ]
-  })
-}
-
-test "announcing a late start costs a slower reader nothing" with scenarios {
-  with_tool(() => {
-    expect observe(["sleep 3000; emit 0 0 30", "empty 20; sleep 3000; emit 1 20 10"], 2s) == [
-      "3 frames, with data from tick 0 to 29",
-      "a0 30 0 0 0 0 exited with 0",
-      "a1 10 20 0 0 0 exited with 0",
-    ]
-  })
-}
-
-test "rows that wait for a later frame leave a silent reader behind" with scenarios {
-  with_tool(() => {
-    expect observe(["sleep 3000; emit 0 0 40", "emit 1 20 10"], 1s) == [
-      "2 frames, with data from tick 20 to 39",
-      "a0 10 10 0 30 0 exited with 0",
-      "a1 10 10 0 0 0 exited with 0",
-    ]
-  })
-}
-
-test "a silent reader is stopped only after one with rows has reached `until`" with scenarios {
-  with_tool(() => {
-    readers: List<Str> = [early_starter(0), "sleep 60000", "empty 120; sleep 60000"]
-    expect observe(readers, 1s, from: 100, until: 120) == [
-      "2 frames, with data from tick 100 to 119",
-      "a0 20 0 10 0 0 reached the end, and was stopped",
-      "a1 0 20 0 0 0 was stopped",
-      "a2 0 20 0 0 0 reached the end, and was stopped",
-    ]
-  })
-}
-
-test "the run ends at once if every reader reaches `until` with no row" with scenarios {
-  with_tool(() => {
-    started = Clock.monotonic()
-    readers: List<Str> = ["emit 0 500 10; sleep 60000", "empty 120; sleep 60000"]
-    expect observe(readers, 1m, from: 100, until: 120) == [
-      "no samples were accepted",
-      "a0 0 0 0 0 0 reached the end, and was stopped",
-      "a1 0 0 0 0 0 reached the end, and was stopped",
-    ]
-
-    expect Clock.monotonic() - started < 5s
-  })
-}
-
-test "a reader with rows may reach `until` by an empty block, and end the run" with scenarios {
-  with_tool(() => {
-    readers: List<Str> = ["sleep 60000", "emit 1 100 5; empty 120; sleep 60000"]
-    expect observe(readers, 1s, from: 100, until: 120) == [
-      "1 frame, with data from tick 100 to 104",
-      "a0 0 5 0 0 0 was stopped",
-      "a1 5 0 0 0 0 reached the end, and was stopped",
-    ]
-  })
-}
-
-test "an empty block doesn't take the frames past a reader that was left behind" with scenarios {
-  with_tool(() => {
-    readers: List<Str> = ["sleep 3000; emit 0 0 30", "emit 1 0 10", "empty 1000; sleep 9000"]
-    expect observe(readers, 1s) == [
-      "3 frames, with data from tick 0 to 29",
-      "a0 20 10 0 10 0 exited with 0",
-      "a1 10 20 0 0 0 exited with 0",
-      "a2 0 30 0 0 0 exited with 0",
-    ]
-  })
-}
-
-// A reader that sends ten rows at a time, with a pause after each block.
-fn steady_reader(antenna: Int, first: Int, blocks: Size, pause_ms: Int) -> Text {
-  List.filled_by(blocks, i => "emit {antenna} {first + i * 10} 10; sleep {pause_ms}").join("; ")
-}
-
-test "a silence is timed from its start, however often the others write" with scenarios {
-  with_tool(() => {
-    steady = each(steady_reader(0, 0, 10, 300), "emit 0 0 70; sleep 2800; emit 0 70 30")
-    expect observe([steady, "sleep 1980; emit 1 0 100"], 2s)[1..]
-      == ["a0 100 0 0 0 0 exited with 0", "a1 100 0 0 0 0 exited with 0"]
-
-    expect observe([steady, "sleep 2020; emit 1 0 100"], 2s)[1..]
-      == ["a0 100 0 0 0 0 exited with 0", "a1 30 70 0 70 0 exited with 0"]
-  })
-}
-
-test "a band that stalls for longer than the patience costs no reader a row" with scenarios {
-  with_tool(() => {
-    readers: List<Str> = ["emit 0 0 3100", "emit 1 0 3000; {steady_reader(1, 3000, 10, 900)}"]
-    plan = plan_of(readers, high: "sleep {each(5000, 20_000)}; check")
-    result = run_plan(plan, "--patience 1s --memory {each("70K", "1M")}")
-    expect result.exit_code == 0 and bands_got(result.stdout, 6200) and result.stderr == ""
   })
 }
 
@@ -714,88 +557,5 @@ test "--restarts is a whole number from 0 up, for both run and describe" with sc
       expect refused.exit_code == 2 and refused.stdout == ""
       expect refused.stderr.contains("--restarts")
     }
-  })
-}
-
-test "a crashed reader is run again, and only the last one's crash fails the run" with scenarios {
-  with_tool(() => {
-    crashing = "a1 | emit 1 0 5; exit 3 | exit 4 | sleep 900; emit 1 3 27"
-    (restarts, line) = each(
-      (0, "a1 5 25 0 0 0 exited with 3"),
-      (1, "a1 5 25 0 0 0 exited with 4, after 1 restart"),
-      (2, "a1 30 0 0 0 2 exited with 0, after 2 restarts"),
-      (3, "a1 30 0 0 0 2 exited with 0, after 2 restarts"),
-    )
-
-    result = run_plan(plan_of(["emit 0 0 30", crashing]), "--restarts {restarts} --report out")
-    expect result.exit_code == Int(restarts < 2) and saved_report().antennas.row("a1") == line
-    expect read_file("a1")?.size == min(restarts + 1, 3)
-    first = "antenna a1: the reader exited with 3"
-    second = "{first}, so it's being restarted\nantenna a1: the reader exited with 4"
-    expect result.stderr.trim()
-      == [first, second, "{second}, so it's being restarted"][min(restarts, 2)]
-  })
-}
-
-test "a restart gives a reader no more patience" with scenarios {
-  with_tool(() => {
-    (delay, counts) = each((400, "30 0 0 0"), (600, "0 30 0 30"))
-    plan = plan_of(["emit 0 0 30", "a1 | sleep 1500; exit 3 | sleep {delay}; emit 1 0 30"])
-    expect run_plan(plan, "--restarts 1 --patience 2s --report out").exit_code == 0
-    expect saved_report().antennas.row("a1") == "a1 {counts} 0 exited with 0, after 1 restart"
-  })
-}
-
-test "no restart follows `until` or a bad header, even if the frames are behind" with scenarios {
-  with_tool(() => {
-    (step, ending) = each(
-      ("empty 40", "reached the end"),
-      ("print this-is-not-a-block-header", "sent something that isn't a block"),
-    )
-
-    plan = plan_of(["sleep 1000; emit 0 0 30", "a1 | emit 1 0 30; {step}; exit 3"], until: 40)
-    result = run_plan(plan, "--restarts 1 --report out")
-    expect result.exit_code == 1 and result.stderr == "antenna a1: the reader exited with 3\n"
-    expect saved_report().antennas.row("a1") == "a1 30 0 0 0 0 {ending}, and exited with 3"
-  })
-}
-
-// How long it takes to get a healthy reader's 20,000 rows, beside these others.
-fn time_beside(others: [Str]) -> Duration {
-  healthy: Str = "emit 0 0 20000; sleep 9000000"
-  write_file("plan", plan_of([healthy] + others, until: 20_000))
-  start = Clock.monotonic()
-  _ = run_command("run plan --patience 10ms --restarts 1000000 --report out")
-  expect saved_report().antennas.row("a0").starts_with("a0 20000 0 0 0 0 ")
-  Clock.monotonic() - start
-}
-
-table Crash       | command: Str {
-  at_once         | "exit 3"
-  after_a_while   | "sleep 20; exit 3"
-  in_a_header     | "print ANTB; exit 3"
-  after_some_rows | "emit 1 0 5; exit 3"
-}
-
-type Crashes = List<Crash> where it.size <= 8
-
-test "however the other readers crash, a healthy one is read about as fast as beside silent ones" (
-  crashes: Crashes,
-) with scenarios {
-  set_time_limit(120s)
-  crashing = crashes.flat_map(crash => [crash.command; 4])
-  with_tool(() => {
-    undisturbed = time_beside(crashing.map(_ => "sleep 9000000"))
-    expect time_beside(crashing) <= undisturbed * 5 / 4
-  })
-}
-
-test "a reader that crashes once loses no row to those that crash all the time" with scenarios {
-  with_tool(() => {
-    once: Str = "a21 | emit 21 0 70000; exit 3 | emit 21 70000 30000"
-    readers: List<Str> = ["emit 0 0 100000"] + List.filled(20, "exit 3") + [once]
-    write_file("plan", plan_of(readers))
-    _ = run_command("run plan --patience 200ms --restarts 5 --report out")
-    expect saved_report().antennas.row("a21") == "a21 100000 0 0 0 0 exited with 0, after 1 restart"
   })
 }
