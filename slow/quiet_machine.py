@@ -10,9 +10,7 @@ import time
 
 sys.dont_write_bytecode = True
 sys.path.insert(0, os.path.join(os.path.dirname(os.path.abspath(__file__)), "..", "test"))
-from helpers import emit, expect_lines, finish, start
-
-SINK = "cat > /dev/null"
+from helpers import SINK, emit, expect_lines, finish, start
 
 # It has a block due every 10 ms, and drops any that is overdue by more than its slack.
 LIVE = """

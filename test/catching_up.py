@@ -4,16 +4,15 @@
 Time is measured in the bytes that the program has written, so a busy machine changes nothing."""
 import itertools
 import os
-import shutil
 import subprocess
 import sys
 
 sys.dont_write_bytecode = True
-from helpers import MEGABYTE, finish, has_bytes, start, wait_until
+from helpers import MEGABYTE, SINK, after, finish, has_bytes, make_empty_folder, save_pid, start
+from helpers import wait_until
 
 ANTENNAS, CHANNELS, TICKS = 8, 256, 16384
 BACKLOG = ANTENNAS * CHANNELS * TICKS * 8
-SINK = "cat > /dev/null"
 starved = []
 
 # It gets ahead, and waits for the frames to move. It then notes how much the program has written by
@@ -54,16 +53,13 @@ while not os.path.exists("written"):
 
 
 def expect_to_be_read(other, bands, options, exit_code=0):
-    shutil.rmtree("spool", ignore_errors=True)
-    os.mkdir("spool")
+    make_empty_folder("spool")
     for name in {"ahead", "pid", "written"} & set(os.listdir()):
         os.remove(name)
     readers = ["python3 healthy.py", other] + ["true"] * (ANTENNAS - 2)
     widths = [(CHANNELS // len(bands), line) for line in bands]
     process = start(readers, widths, f"--memory 512M {options}", subprocess.DEVNULL)
-    with open("new", "w") as file:
-        file.write(str(process.pid))
-    os.rename("new", "pid")
+    save_pid(process)
     wait_until(lambda: has_bytes("written"))
     finish(process, exit_code)
     with open("written") as file:
@@ -77,8 +73,8 @@ def patience_runs_out_with_a_spool():
 
 
 def wherever_the_frames_go():
-    ends = "until [ -e ahead ]; do sleep 0.05; done"
-    stalled = f"until [ -e written ]; do sleep 0.2; done; {SINK}"
+    ends = after("ahead")
+    stalled = f"{after('written', every=0.2)}; {SINK}"
     spool = "--spool spool"
     ways = [(SINK, "", 0), (SINK, spool, 0), (stalled, spool, 0), ("exit 3", spool, 1)]
     for way, count, frame_ticks in itertools.product(ways, [1, 32], [4, 1024]):

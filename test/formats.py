@@ -6,7 +6,7 @@ import struct
 import sys
 
 sys.dont_write_bytecode = True
-from helpers import CHECK, emit, expect_lines, finish, start
+from helpers import CHECK, after, emit, expect_lines, finish, save_pid, start
 
 ANTENNAS = 5
 WIDTHS = [1, 7, 4]
@@ -71,7 +71,7 @@ def every_sample_arrives(sent, memory):
 
 def a_hung_reader_is_left_behind():
     # The second reader wakes only once the band has seen the first one's last frame.
-    wake = "until [ -e woken ]; do sleep 0.05; done"
+    wake = after("woken")
     readers = [emit(0, 1, "--ticks 80"), f"{wake}; {emit(1, 1, '--ticks 100')}"]
     ten_frames = "dd bs=180 count=10 iflag=fullblock status=none"
     band = f"({ten_frames}; touch woken; cat) | {CHECK}"
@@ -82,14 +82,12 @@ def a_hung_reader_is_left_behind():
 
 def a_pause_of_the_program_costs_no_rows(channels):
     # The second reader stops the program while it's being waited for, and writes in the meantime.
-    wake = "until [ -e pid ]; do sleep 0.05; done"
+    wake = after("pid")
     first, second = (emit(antenna, channels, "--ticks 80") for antenna in range(2))
     paused = f"kill -STOP $(cat pid); {second} & sleep 6; kill -CONT $(cat pid); wait"
     readers = [f"{wake}; {first}", f"{wake}; sleep 0.3; {paused}"]
     process = start(readers, [(channels, CHECK)], "--max-frame-ticks 8 --patience 5s")
-    with open("new-pid", "w") as file:
-        file.write(str(process.pid))
-    os.rename("new-pid", "pid")
+    save_pid(process)
     printed, _ = finish(process, 0)
     os.remove("pid")
     assert printed == f"10 frames: {160 * channels} samples present, 0 missing, 0 wrong\n", printed

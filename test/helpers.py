@@ -2,6 +2,7 @@
 import json
 import os
 import shlex
+import shutil
 import struct
 import subprocess
 import time
@@ -102,8 +103,7 @@ def start(readers, bands, options="", stderr=None, preexec_fn=None, **window):
 def finish(process, exit_code):
     """Returns what the bands printed, and the report's lines with single spaces."""
     printed, _ = process.communicate(timeout=120)
-    with open("report") as file:
-        report = [" ".join(line.split()) for line in file]
+    report = [" ".join(line.split()) for line in read_lines("report")]
     assert process.returncode == exit_code, (process.returncode, report)
     return printed, report
 
@@ -125,6 +125,27 @@ def is_running(pid_file):
         return os.path.exists(f"/proc/{int(file.read())}/exe")
 
 
+def read_bytes(path):
+    with open(path, "rb") as file:
+        return file.read()
+
+
+def read_lines(path):
+    return read_bytes(path).decode().splitlines()
+
+
+def make_empty_folder(path):
+    shutil.rmtree(path, ignore_errors=True)
+    os.mkdir(path)
+
+
+def save_pid(process):
+    """Tells the commands the program's id, in a file `pid` that is never seen half written."""
+    with open("new-pid", "w") as file:
+        file.write(str(process.pid))
+    os.rename("new-pid", "pid")
+
+
 def has_bytes(path):
     return os.path.exists(path) and os.path.getsize(path) > 0
 
@@ -138,6 +159,15 @@ def peak_memory(process):
     """The most that the program has had resident so far, or 0 once it has exited."""
     with open(f"/proc/{process.pid}/status") as status:
         return sum(int(line.split()[1]) << 10 for line in status if line.startswith("VmHWM"))
+
+
+def watch_until_exit(process, *gauges, every=0.005):
+    """Returns the most that each gauge, such as `peak_memory`, showed while the program ran."""
+    peaks = [0] * len(gauges)
+    while process.poll() is None:
+        peaks = [max(peak, gauge(process)) for peak, gauge in zip(peaks, gauges)]
+        time.sleep(every)
+    return peaks
 
 
 def cpu_seconds(process):

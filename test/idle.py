@@ -5,9 +5,8 @@ import sys
 import time
 
 sys.dont_write_bytecode = True
-from helpers import cpu_seconds, emit, start, wait_until
+from helpers import SINK, cpu_seconds, emit, start, wait_until
 
-SINK = "cat > /dev/null"
 busy = []
 
 

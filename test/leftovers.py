@@ -9,10 +9,10 @@ import tempfile
 import time
 
 sys.dont_write_bytecode = True
-from helpers import emit, expect_lines, finish, has_bytes, is_running, start, wait_until
+from helpers import SINK, emit, expect_lines, finish, has_bytes, is_running, once, read_lines, start
+from helpers import wait_until
 
 READER = emit(0, 2, "--ticks 20")
-SINK = "cat > /dev/null"
 KILLED = ", and its leftovers were killed"
 
 
@@ -23,23 +23,19 @@ def begin(commands, options="", reader=READER):
         return start([reader], bands, f"--max-frame-ticks 10 {options}", log)
 
 
-def read(path):
-    with open(path) as file:
-        return file.read().splitlines()
-
-
 def log_after_a_kill():
     """In a development build, Stet's runtime adds a line of its own about the kill."""
-    return [line for line in read("log") if not line.startswith("Exec: a child started with group")]
+    lines = read_lines("log")
+    return [line for line in lines if not line.startswith("Exec: a child started with group")]
 
 
 def a_plot_that_is_cut_short_fails_the_run():
-    plot = "cat > /dev/null; echo half > plot; sleep 13; echo whole > plot"
+    plot = f"{SINK}; echo half > plot; sleep 13; echo whole > plot"
     started = time.monotonic()
     _, report = finish(begin([SINK, f"bash -c 'tee >({plot}) > raw.out'"]), 1)
-    assert time.monotonic() - started >= 10 and read("plot") == ["half"]
+    assert time.monotonic() - started >= 10 and read_lines("plot") == ["half"]
     expect_lines(report, "b0 0-0 2 0 exited with 0", f"b1 1-1 2 0 exited with 0{KILLED}")
-    assert log_after_a_kill() == ["band b1: its leftovers were killed"], read("log")
+    assert log_after_a_kill() == ["band b1: its leftovers were killed"], read_lines("log")
 
 
 def each_band_is_named_once_after_how_its_shell_ended():
@@ -54,7 +50,7 @@ def each_band_is_named_once_after_how_its_shell_ended():
         "band b0: its leftovers were killed",
         "band b1: its leftovers were killed",
         "band b1: the analysis exited with 4, so the run is stopping",
-    ], read("log")
+    ], read_lines("log")
 
 
 # What a job does, the ways to leave it running, and the ways that the shell can then end.
@@ -90,7 +86,7 @@ def the_run_goes_on_as_soon_as_they_have_gone(seconds):
     started = time.monotonic()
     process = begin([SINK, f"{SINK}; (sleep {seconds}; echo plotted) &"], "--linger 1m")
     printed, report = finish(process, 0)
-    assert printed == "plotted\n" and read("log") == [] and time.monotonic() - started < 40
+    assert printed == "plotted\n" and read_lines("log") == [] and time.monotonic() - started < 40
     expect_lines(report, "b0 0-0 2 0 exited with 0", "b1 1-1 2 0 exited with 0")
 
 
@@ -98,7 +94,7 @@ def a_band_with_none_is_never_blamed(band):
     for _ in range(20):
         _, report = finish(begin([SINK, band], "--linger 0s"), 0)
         expect_lines(report, "b0 0-0 2 0 exited with 0", "b1 1-1 2 0 exited with 0")
-        assert read("log") == [], read("log")
+        assert read_lines("log") == [], read_lines("log")
 
 
 def the_grace_limits_the_wait(leftover):
@@ -109,13 +105,13 @@ def the_grace_limits_the_wait(leftover):
     _, report = finish(process, -signal.SIGTERM)
     assert 3 <= time.monotonic() - signaled < 30 and not is_running("left")
     expect_lines(report, "b0 0-0 2 0 exited with 0", "b1 1-1 2 0 was stopped")
-    assert read("log") == ["stopping, once the bands have finished"], read("log")
+    assert read_lines("log") == ["stopping, once the bands have finished"], read_lines("log")
 
 
 def what_a_reader_leaves_is_killed_at_once(leaving):
     # The helper holds the reader's output, and --linger is only for the analyses.
     helper = leaving.format("sh -c 'echo $$ > left; sleep 3; touch survived; sleep 60'")
-    reader = f"{READER}; {helper} until [ -s left ]; do sleep 0.05; done"
+    reader = f"{READER}; {helper} {once('[ -s left ]')}"
     _, report = finish(begin([SINK, SINK], "--linger 1m", reader), 0)
     assert not os.path.exists("survived") and not is_running("left")
     expect_lines(report, "a0 20 0 0 0 0 exited with 0", "b1 1-1 2 0 exited with 0")

@@ -1,21 +1,18 @@
 #!/usr/bin/env python3
 """Large runs, in which the program has to stay within its memory."""
 import os
-import struct
 import sys
 import time
 
 sys.dont_write_bytecode = True
-from helpers import CHECK, MEGABYTE, emit, expect_lines, finish, peak_memory, promised_memory, start
-from helpers import wait_until
+from helpers import CHECK, MEGABYTE, SINK, after, emit, expect_lines, finish, peak_memory
+from helpers import promised_memory, start, wait_until, watch_until_exit, zeros
 
 
 def run(readers, bands, megabytes):
     process = start(readers, bands, f"--memory {megabytes}M --patience 2m")
-    started, peak = time.monotonic(), 0
-    while process.poll() is None:
-        peak = max(peak, peak_memory(process))
-        time.sleep(0.01)
+    started = time.monotonic()
+    [peak] = watch_until_exit(process, peak_memory)
     print(f"{time.monotonic() - started:.1f} s, peak {peak / MEGABYTE:.1f}M of {megabytes}M")
     assert peak <= promised_memory(megabytes, len(readers) + len(bands))
     return finish(process, 0)
@@ -32,7 +29,7 @@ def a_slow_band_and_a_late_reader():
 def a_reader_writes_ahead_of_a_stalled_band():
     """It gets 4M ahead, which fits in its memory, but not the 20M that doesn't."""
     first, rest = emit(0, 1, "--ticks 500000"), emit(0, 1, "--first 500000 --ticks 2000000")
-    band = f"until [ -e resumed ]; do sleep 0.05; done; {CHECK}"
+    band = f"{after('resumed')}; {CHECK}"
     process = start([f"{first}; touch ahead; {rest}; touch ended"], [(1, band)], "--memory 8M")
     try:
         wait_until(lambda: os.path.exists("ahead"))
@@ -51,17 +48,14 @@ def many_pipes():
 
 
 def a_block_far_larger_than_memory():
-    with open("header", "wb") as file:
-        file.write(struct.pack("<4sIQI", b"ANTB", 128, 0, 500_000))
-    reader = f"cat header; head -c {500_000 * 128 * 8} /dev/zero"
-    _, report = run([reader], [(128, "cat > /dev/null")], 1)
+    _, report = run([zeros(128, 0, 500_000)], [(128, SINK)], 1)
     expect_lines(report, "a0 500000 0 0 0 0 exited with 0")
 
 
 def gigabytes_of_buffers():
     for antennas, ticks, megabytes in [(64, 8000, 512), (64, 8000, 1024), (256, 3000, 2048)]:
         readers = [emit(i, 1024, f"--ticks {ticks}") for i in range(antennas)]
-        _, report = run(readers, [(64, "cat > /dev/null")] * 16, megabytes)
+        _, report = run(readers, [(64, SINK)] * 16, megabytes)
         expect_lines(report, f"a0 a{antennas - 1} {ticks} 100.0%")
 
 

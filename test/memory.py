@@ -1,12 +1,12 @@
 #!/usr/bin/env python3
 """Fills every buffer, at many sizes, and compares the real peak with the promise."""
 import os
-import struct
 import sys
 import time
 
 sys.dont_write_bytecode = True
-from helpers import MEGABYTE, expect_lines, finish, peak_memory, promised_memory, start, wait_until
+from helpers import MEGABYTE, SINK, after, expect_lines, finish, peak_memory, promised_memory, start
+from helpers import wait_until, watch_until_exit, zeros
 
 broken = []
 
@@ -21,11 +21,9 @@ def fill(antennas, widths, megabytes, comment_bytes=0):
     """The first band reads nothing until the buffers are full, and --memory alone limits them."""
     channels = sum(widths)
     ticks = int(1.1 * megabytes * MEGABYTE) // (antennas * channels * 8)
-    with open("header", "wb") as file:
-        file.write(struct.pack("<4sIQI", b"ANTB", channels, 0, ticks))
-    reader = f"cat header; exec head -c {ticks * channels * 8} /dev/zero #{'x' * comment_bytes}"
-    bands = [(width, "exec cat > /dev/null") for width in widths]
-    bands[0] = (widths[0], "until [ -e full ]; do sleep 0.05; done; exec cat > /dev/null")
+    reader = f"{zeros(channels, 0, ticks)} #{'x' * comment_bytes}"
+    bands = [(width, f"exec {SINK}") for width in widths]
+    bands[0] = (widths[0], f"{after('full')}; exec {SINK}")
     options = f"--memory {megabytes}M --max-frame-ticks {2**32 - 1} --patience 2m"
     process = start([reader] * antennas, bands, options)
 
@@ -34,9 +32,7 @@ def fill(antennas, widths, megabytes, comment_bytes=0):
     wait_until(lambda: has_stopped_growing(process))
     peak = peak_memory(process)
     open("full", "w").close()
-    while process.poll() is None:
-        peak = max(peak, peak_memory(process))
-        time.sleep(0.005)
+    peak = max(peak, *watch_until_exit(process, peak_memory))
     os.remove("full")
     expect_lines(finish(process, 0)[1], f"a0 {ticks} 0 0 0 0 exited with 0")
 

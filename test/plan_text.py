@@ -1,13 +1,11 @@
 #!/usr/bin/env python3
 """However much text a plan has, a run with the least --memory that it allows keeps the promise."""
-import json
 import re
 import subprocess
 import sys
-import time
 
 sys.dont_write_bytecode = True
-from helpers import MEGABYTE, PROGRAM, peak_memory, promised_memory
+from helpers import MEGABYTE, PROGRAM, peak_memory, promised_memory, watch_until_exit, write_plan
 
 broken = []
 
@@ -19,12 +17,8 @@ def least_memory():
 
 
 def run(case, antennas, bands, comment="", indent=None):
-    plan = {
-        "antennas": [{"name": name, "command": f"true #{comment}"} for name in antennas],
-        "bands": [{"name": name, "channels": 1, "command": "cat"} for name in bands],
-    }
-    with open("plan.json", "w") as file:
-        json.dump(plan, file, indent=indent)
+    readers = dict.fromkeys(antennas, f"true #{comment}")
+    write_plan(readers, dict.fromkeys(bands, (1, "cat")), indent)
     memory = least_memory()
     promised = promised_memory(memory / MEGABYTE, len(antennas) + len(bands))
 
@@ -32,10 +26,7 @@ def run(case, antennas, bands, comment="", indent=None):
     for options, exit_code in [([], 0), (["--report", "report"], 0), (["--report", "no/file"], 3)]:
         command = [PROGRAM, "run", "plan.json", "--memory", str(memory), *options]
         process = subprocess.Popen(command, stdout=subprocess.DEVNULL, stderr=subprocess.DEVNULL)
-        peak = 0
-        while process.poll() is None:
-            peak = max(peak, peak_memory(process))
-            time.sleep(0.001)
+        [peak] = watch_until_exit(process, peak_memory, every=0.001)
         assert process.returncode == exit_code, (case, options, process.returncode)
         if peak > promised:
             broken.append(f"{case} {options}: {(peak - promised) / MEGABYTE:.1f}M too much")

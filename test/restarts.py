@@ -10,17 +10,13 @@ import sys
 import time
 
 sys.dont_write_bytecode = True
-from helpers import CHECK, emit, expect_lines, finish, has_bytes, header, in_turn
-from helpers import peak_memory, promised_memory, start, wait_until
+from helpers import CHECK, SINK, after, emit, expect_lines, finish, has_bytes, header, in_turn, once
+from helpers import peak_memory, promised_memory, read_bytes, start, wait_until, zeros
 
 SHORT = "--max-frame-ticks 10"
 
 # A stalled band's pipe and the read-ahead then take about 5,500 rows of one channel.
 TIGHT = f"{SHORT} --memory 70K"
-
-
-def after(path):
-    return f"until [ -s {path} ]; do sleep 0.05; done"
 
 
 def the_others_wait_for_a_reader_that_is_slow_to_exit():
@@ -38,7 +34,7 @@ def a_reader_that_only_closes_its_output_does_not_keep_the_run_open():
 
 def it_is_still_restarted_after_the_frames_have_gone_on():
     steady = f"{emit(0, 1, '--ticks 10')}; {after('back')}"
-    first = f"{emit(1, 1, '--ticks 5')}; printf ANTB; exec >&-; {after('seen')}; exit 3"
+    first = f"{emit(1, 1, '--ticks 5')}; printf ANTB; exec >&-; {once('[ -s seen ]')}; exit 3"
     closing = in_turn("closing", first, f"echo > back; {emit(1, 1, '--first 5 --ticks 25')}")
     options = f"{SHORT} --restarts 1 --patience 1h"
     _, report = finish(start([steady, closing], [(1, f"tee seen | {CHECK}")], options), 0)
@@ -154,7 +150,7 @@ def endless_crashes_stop_nobody_and_are_all_counted():
 
 def endless_crashes_do_not_keep_a_band_from_its_spool():
     readers = [f"{emit(0, 1, '--ticks 6000')}; sleep 300"] + ["exit 3"] * 30
-    band = "sleep 1; head -c 1000000 > /dev/null; echo > fed; cat > /dev/null"
+    band = f"sleep 1; head -c 1000000 > /dev/null; echo > fed; {SINK}"
     options = "--restarts 1000000000 --patience 100ms --spool ."
     process = start(readers, [(1, band)], options, subprocess.DEVNULL)
     try:
@@ -166,7 +162,7 @@ def endless_crashes_do_not_keep_a_band_from_its_spool():
 
 def a_stream_stays_open_however_long_its_restart_has_to_wait():
     # Its one row waits for the others, and its repeated ones keep the exchange busy.
-    repeat = f"{header(1, 0, 10**7)}; head -c 80000000 /dev/zero"
+    repeat = zeros(1, 0, 10**7)
     busy = f"{emit(0, 1, '--ticks 1')}; {header(1, 10**7, 0)}; until [ -s all ]; do {repeat}; done"
     again = [f"echo >> again.runs; {emit(i, 1, '--ticks 1')}" for i in range(1, 41)]
     crashing = [in_turn(f"turn{i}", f"{after('go')}; exit 3", line) for i, line in enumerate(again)]
@@ -198,7 +194,7 @@ def a_command_that_cannot_be_started_again_leaves_the_run_going():
     os.symlink(shutil.which("sh"), "path/sh")
     usual = os.environ["PATH"]
     restore = f"PATH='{usual}'"
-    wait = "until grep -q restarted errors; do sleep 0.05; done"
+    wait = once("grep -q restarted errors")
     readers = [
         f"{restore}; {wait}; {emit(0, 1, '--ticks 30')}",
         f"{restore}; {emit(1, 1, '--ticks 5')}; rm path/sh; exit 3",
@@ -209,8 +205,7 @@ def a_command_that_cannot_be_started_again_leaves_the_run_going():
         os.environ["PATH"] = usual
     _, report = finish(process, 1)
     expect_lines(report, "a0 30 0 0 0 0 exited with 0", "a1 5 25 0 0 0 exited with 3")
-    with open("errors") as errors:
-        said = errors.read()
+    said = read_bytes("errors").decode()
     reason = "can't be restarted: no such file or folder"
     assert said == f"antenna a1: the reader exited with 3, and {reason}\n", said
 

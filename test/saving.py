@@ -3,19 +3,18 @@
 import os
 import random
 import resource
-import shutil
 import signal
 import sys
 
 sys.dont_write_bytecode = True
-from helpers import MEGABYTE, emit, finish, start, wait_until
+from helpers import MEGABYTE, after, emit, finish, make_empty_folder, once, read_bytes, read_lines
+from helpers import start, wait_until
 
 ENLARGE_PIPE = "python3 -c 'import fcntl; fcntl.fcntl(0, fcntl.F_SETPIPE_SZ, 1 << 20)'"
-AFTER_B0 = "until [ -e b0.done ]; do sleep 0.02; done"
 
 
 class Observation:
-    """Band b0 is healthy. Each of the others has one channel too, and reads a part of its stream."""
+    """Band b0 is healthy. Each of the others has one channel too, and reads part of its stream."""
 
     def __init__(self, others, frame_ticks, frames):
         self.frame, self.frames = 36 + 9 * frame_ticks, frames
@@ -23,14 +22,13 @@ class Observation:
         self.options = f"--max-frame-ticks {frame_ticks} --memory 256M"
         bands = [(1, f"cat > b{band}.read") for band in range(others + 1)]
         finish(start([self.reader], bands, self.options), 0)
-        self.streams = [read(f"b{band}.read") for band in range(others + 1)]
+        self.streams = [read_bytes(f"b{band}.read") for band in range(others + 1)]
 
     def start(self, commands, options="", reader_end="", file_limit=resource.RLIM_INFINITY):
         def limit_files():
             resource.setrlimit(resource.RLIMIT_FSIZE, (file_limit, resource.RLIM_INFINITY))
 
-        shutil.rmtree("spool", ignore_errors=True)
-        os.mkdir("spool")
+        make_empty_folder("spool")
         for name in os.listdir():
             if name.endswith((".read", ".done")):
                 os.remove(name)
@@ -44,7 +42,7 @@ class Observation:
         """Each file has to hold the earliest untouched frames that fit in `room` bytes."""
         report, files = finish(process, exit_code)[1], {}
         for band, stream in enumerate(self.streams):
-            seen = read(f"b{band}.read")
+            seen = read_bytes(f"b{band}.read")
             assert stream.startswith(seen), band
             whole = len(seen) // self.frame
             first = min(-(-len(seen) // self.frame), self.frames)
@@ -54,14 +52,9 @@ class Observation:
             if saved:
                 end = b"DONE" if first + saved == self.frames else b""
                 files[f"b{band}.frames"] = stream[first * self.frame :][: saved * self.frame] + end
-        assert read("b0.read") == self.streams[0]
-        assert {name: read(f"spool/{name}") for name in os.listdir("spool")} == files
+        assert read_bytes("b0.read") == self.streams[0]
+        assert {name: read_bytes(f"spool/{name}") for name in os.listdir("spool")} == files
         return report
-
-
-def read(path):
-    with open(path, "rb") as file:
-        return file.read()
 
 
 def take(band, size):
@@ -70,7 +63,7 @@ def take(band, size):
 
 def news(band):
     prefix = f"band b{band}: "
-    lines = read("errors").decode().splitlines()
+    lines = read_lines("errors")
     return [line.removeprefix(prefix) for line in lines if line.startswith(prefix)]
 
 
@@ -82,7 +75,7 @@ def bands_die_anywhere_in_their_streams():
         frame, end = observation.frame, observation.frame * frames
         sizes = [0, 1, frame - 1, frame, end - frame, end - frame + 1, end, end + 1, end + 4]
         sizes += [draw.randrange(end) for _ in range(15)]
-        waits = ["true", AFTER_B0, f"{ENLARGE_PIPE}; {AFTER_B0}"]
+        waits = ["true", after("b0.done"), f"{ENLARGE_PIPE}; {after('b0.done')}"]
         commands = [
             f"{draw.choice(waits)}; {take(band, size)}; sleep {draw.choice([0, 0.2])}; exit 3"
             for band, size in enumerate(sizes, 1)
@@ -98,7 +91,8 @@ def bands_die_anywhere_in_their_streams():
 def an_end_mark_in_the_pipe_does_not_count_against_the_limit():
     observation = Observation(1, 10, 5)
     for limit in [4 * observation.frame, 4 * observation.frame - 1]:
-        process = observation.start([f"{AFTER_B0}; {take(1, 1)}"], f"--spool-limit {limit}")
+        band = f"{after('b0.done')}; {take(1, 1)}"
+        process = observation.start([band], f"--spool-limit {limit}")
         assert observation.check(process, 1, limit)[7].endswith(" exited with 0")
         assert ("its spool is full" in news(1)) == (limit < 4 * observation.frame)
 
@@ -120,7 +114,7 @@ def bands_that_are_stopped_have_their_frames_saved():
 
 def a_failed_write_costs_a_running_analysis_nothing():
     observation = Observation(1, 100, 1000)
-    slow = "until grep -q 'spool is full' errors; do sleep 0.02; done; cat > b1.read"
+    slow = once("grep -q 'spool is full' errors") + "; cat > b1.read"
     observation.check(observation.start([slow], file_limit=10_000), 0)
     failure = "can't keep its frames on disk: \"spool\": it's too large"
     assert news(1) == [failure, "its spool is full"], news(1)
@@ -128,7 +122,7 @@ def a_failed_write_costs_a_running_analysis_nothing():
 
 def a_failed_write_leaves_whole_frames():
     observation = Observation(1, 100, 50)
-    process = observation.start([f"{AFTER_B0}; {take(1, 1000)}"], file_limit=10_000)
+    process = observation.start([f"{after('b0.done')}; {take(1, 1000)}"], file_limit=10_000)
     observation.check(process, 1, room=10_000)
     failure = "can't keep its frames on disk: \"spool/b1.frames\": it's too large"
     assert news(1)[1:] == [failure, "its spool is full"], news(1)
@@ -137,7 +131,7 @@ def a_failed_write_leaves_whole_frames():
 def a_spool_that_cannot_be_read_back_leaves_no_gap():
     observation = Observation(1, 100, 1000)
     # It ignores SIGTERM, so that it gets to record all that it read.
-    slow = "trap '' TERM; until [ -e cut.done ]; do sleep 0.02; done; cat > b1.read"
+    slow = f"trap '' TERM; {after('cut.done')}; cat > b1.read"
     process = observation.start([slow])
     wait_until(lambda: os.path.exists("b0.done"))
     for entry in os.scandir(f"/proc/{process.pid}/fd"):
@@ -145,8 +139,8 @@ def a_spool_that_cannot_be_read_back_leaves_no_gap():
             os.truncate(entry, 0)
     open("cut.done", "w").close()
     report = finish(process, 1)[1]
-    seen, stream = read("b1.read"), observation.streams[1]
-    saved = read("spool/b1.frames") if os.listdir("spool") else b""
+    seen, stream = read_bytes("b1.read"), observation.streams[1]
+    saved = read_bytes("spool/b1.frames") if os.listdir("spool") else b""
     assert stream.startswith(seen) and len(saved) % observation.frame == 0
     assert stream.startswith(saved, len(seen) + -len(seen) % observation.frame)
     whole, kept = len(seen) // observation.frame, len(saved) // observation.frame

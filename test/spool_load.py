@@ -2,14 +2,11 @@
 """However much is spooled, the program stays within its memory, and a band within its disk."""
 import os
 import shutil
-import struct
 import sys
-import time
 
 sys.dont_write_bytecode = True
-from helpers import CHECK, MEGABYTE, emit, expect_lines, finish, peak_memory, promised_memory, start
-
-AFTER_B0 = "until [ -e b0.done ]; do sleep 0.2; done"
+from helpers import CHECK, MEGABYTE, SINK, after, emit, expect_lines, finish, once, peak_memory
+from helpers import promised_memory, start, watch_until_exit, zeros
 
 
 def disk_used(process):
@@ -32,10 +29,7 @@ def run(reader, bands, megabytes, limit_megabytes, exit_code):
     options = f"--memory {megabytes}M --spool spool --spool-limit {limit_megabytes}M"
     with open("errors", "w") as errors:
         process = start([reader], bands, f"{options} --max-frame-ticks {2**32 - 1}", errors)
-    memory = disk = 0
-    while process.poll() is None:
-        memory, disk = max(memory, peak_memory(process)), max(disk, disk_used(process))
-        time.sleep(0.005)
+    memory, disk = watch_until_exit(process, peak_memory, disk_used)
     assert memory <= promised_memory(megabytes, 1 + len(bands)), memory
     shutil.rmtree("spool")
     if os.path.exists("b0.done"):
@@ -43,17 +37,12 @@ def run(reader, bands, megabytes, limit_megabytes, exit_code):
     return *finish(process, exit_code), disk
 
 
-def zeros(channels, ticks):
-    with open("header", "wb") as file:
-        file.write(struct.pack("<4sIQI", b"ANTB", channels, 0, ticks))
-    return f"cat header; exec head -c {ticks * channels * 8} /dev/zero"
-
-
 def whole_streams_are_spooled_and_then_read_or_saved():
+    wait = after("b0.done", every=0.2)  # Up to 200 bands do this at once.
     for pairs, ticks, megabytes in [(1, 16_000_000, 1), (1, 16_000_000, 64), (100, 100_000, 4)]:
-        bands = [(1, "cat > /dev/null; touch b0.done")]
-        bands += [(1, f"{AFTER_B0}; cat > /dev/null"), (1, f"{AFTER_B0}; exit 3")] * pairs
-        _, report, _ = run(zeros(len(bands), ticks), bands, megabytes, 1024, 1)
+        bands = [(1, f"{SINK}; touch b0.done")]
+        bands += [(1, f"{wait}; {SINK}"), (1, f"{wait}; exit 3")] * pairs
+        _, report, _ = run(zeros(len(bands), 0, ticks), bands, megabytes, 1024, 1)
         frames = report[0].split()[0]
         expect_lines(
             report,
@@ -70,8 +59,8 @@ def a_long_run_goes_through_a_spool_that_is_never_empty():
 
 
 def a_band_dies_with_a_full_spool():
-    band = "until grep -q 'spool is full' errors; do sleep 0.1; done; sleep 0.5; exit 3"
-    _, _, disk = run(zeros(1, 4_000_000_000), [(1, band)], 64, 32, 1)
+    band = once("grep -q 'spool is full' errors") + "; sleep 0.5; exit 3"
+    _, _, disk = run(zeros(1, 0, 4_000_000_000), [(1, band)], 64, 32, 1)
     assert 32 * MEGABYTE <= disk <= 65 * MEGABYTE, disk
 
 

@@ -6,7 +6,8 @@ import sys
 import time
 
 sys.dont_write_bytecode = True
-from helpers import CHECK, emit, expect_lines, finish, has_bytes, is_running, start, wait_until
+from helpers import CHECK, after, emit, expect_lines, finish, has_bytes, is_running, start
+from helpers import wait_until
 
 # With 8 ticks, a frame of one antenna and one channel has 108 bytes.
 SHORT = "--max-frame-ticks 8"
@@ -15,7 +16,7 @@ ENDLESS = "--ticks 1000000000000"
 
 def frames_left_in_the_pipe_count_as_lost():
     # The second band waits for the first to see the end, so every write to it has succeeded.
-    partial = "until [ -e ended ]; do sleep 0.1; done; dd bs=200 count=1 of=/dev/null status=none"
+    partial = f"{after('ended')}; dd bs=200 count=1 of=/dev/null status=none"
     bands = [(1, f"{CHECK} && touch ended"), (1, partial)]
     _, report = finish(start([emit(0, 2, "--ticks 20")], bands, SHORT), 1)
     expect_lines(report, "b0 0-0 3 0 exited with 0", "b1 1-1 1 2 exited with 0")
@@ -24,7 +25,7 @@ def frames_left_in_the_pipe_count_as_lost():
 def a_frame_that_lacks_one_byte_is_lost():
     for size, exit_code, counts in [(3 * 108 - 1, 1, "2 1"), (3 * 108, 0, "3 0")]:
         read = f"dd bs={size} count=1 of=/dev/null status=none"
-        partial = f"until [ -e ended{size} ]; do sleep 0.1; done; {read}"
+        partial = after(f"ended{size}") + f"; {read}"
         bands = [(1, partial), (1, f"{CHECK} && touch ended{size}")]
         _, report = finish(start([emit(0, 2, "--ticks 20")], bands, SHORT), exit_code)
         expect_lines(report, f"b0 0-0 {counts} exited with 0")
@@ -51,7 +52,7 @@ def a_reader_that_outlasts_the_bands_gets_five_seconds():
     expect_lines(report, "a0 20 0 0 0 0 exited with 3")
 
     started = time.monotonic()
-    slower = f"{closed}; until [ -e finished ]; do sleep 0.1; done; sleep 8; exit 3"
+    slower = f"{closed}; {after('finished')}; sleep 8; exit 3"
     _, report = finish(start([slower], [(1, f"{CHECK} && touch finished")]), 0)
     expect_lines(report, "a0 20 0 0 0 0 was stopped")
     assert time.monotonic() - started >= 5
@@ -121,7 +122,7 @@ def stubborn_commands_are_killed_after_the_grace():
 
 def a_stubborn_reader_is_killed_while_the_run_goes_on():
     broken = "trap '' TERM; echo $$ > broken; echo this-is-not-a-block-header; exec sleep 300"
-    process = start(["until [ -e killed ]; do sleep 0.1; done", broken], [(1, CHECK)])
+    process = start([after("killed"), broken], [(1, CHECK)])
     try:
         wait_until(lambda: has_bytes("broken") and not is_running("broken"))
     finally:
