@@ -25,6 +25,7 @@ None.
     - what a command had started, if somebody sends SIGKILL to the process that tracks it.
 11. What an analysis read, followed by its saved file, is its band's stream in order. No frame is
     repeated or changed, and any that's missing is counted as lost.
+    - This doesn't cover a saved file that somebody removes or changes during the run.
 12. An antenna never has two readers running at once, and its command is never run more than
     `--restarts` + 1 times.
     - A process that escapes rule 10, under sudo or a killed tracker, can still be running when the

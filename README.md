@@ -1,16 +1,26 @@
 # cornerturn
 
-Regroups streams from one command per antenna into streams for one command per frequency band. It
-lines the antennas up in time, flags what's missing, stays within a memory limit, and ends with a
-coverage table for each pair of antennas. It runs on Linux.
+A radio observatory gets its data one antenna at a time, but analyzes it one frequency band at a
+time. cornerturn does the regrouping in between. It runs a *reader* command for each antenna, which
+writes all of that antenna's frequencies, and an *analysis* command for each band, which reads that
+band from all the antennas.
+
+On the way, it lines the antennas up in time, flags whatever is missing, and stays within a memory
+limit. It ends with a report of how much of the observation each pair of antennas covered. It runs
+on Linux.
+
+## A first run
+
+The demo needs no telescope. Its three readers are `tmp/main emit`, which makes up samples, and its
+two analyses are `tmp/main check`, which verifies each one. Run this from the project's top:
 
     stet build
-    tmp/main describe demo/plan.json --memory 1M   # shows the frame that fits, and runs nothing
     tmp/main run demo/plan.json
 
-The demo's readers are `tmp/main emit`, which makes up samples, and its analyses are
-`tmp/main check`, which verifies each one. After a line from each analysis, it prints:
+Each analysis prints a line, in either order, and then comes the report:
 
+    11 frames: 392000 samples present, 148672 missing, 0 wrong
+    11 frames: 1176000 samples present, 446016 missing, 0 wrong
     11 frames, with data from tick 1000 to 10999
 
     antenna  accepted  missing  early  late  repeated  reader
@@ -27,12 +37,19 @@ The demo's readers are `tmp/main emit`, which makes up samples, and its analyses
     north  south   7000     70.0%
     east   south   4500     45.0%
 
-The counts are in ticks. A *tick* is one step of the clock that all readers share, and a *row* is an
-antenna's samples for one tick. A row is refused as `early` if it's before the plan's `from`, `late`
-if its frame has gone, and `repeated` if its reader's time had already passed it. `missing` and
-`coverage` are out of all the ticks from the first accepted row to the last.
+A *tick* is one step of the clock that all readers share, and a *row* is an antenna's samples for
+one tick. A *frame* holds every antenna's rows for a stretch of ticks, and each analysis gets its own
+band's part of it.
 
-## The plan
+In the demo, east starts late, and south has a dropout and ends early, so both have missing ticks.
+`missing` and `coverage` are out of all the ticks from the first accepted row to the last. A row is
+refused as `early` if it's before the plan's `from`, `late` if its frame has gone, and `repeated` if
+its reader's time had already passed it.
+
+## Running your own commands
+
+A plan is a JSON file that names the antennas and the bands, and gives each a command for `sh -c`.
+"The streams" says what those commands have to write and read.
 
     {
       "antennas": [{"name": "north", "command": "read-antenna 1"}],
@@ -44,39 +61,67 @@ if its frame has gone, and `repeated` if its reader's time had already passed it
       "until": 9000
     }
 
-Commands are run by `sh -c`. Bands take consecutive channels from 0, and every reader sends them
-all. `from` and `until` are optional, and limit the run to those ticks, not including `until`.
+Bands take consecutive channels from 0, and every reader sends them all. `from` and `until` are
+optional, and limit the run to those ticks, not including `until`.
+
+`describe` checks a plan, and shows what a run would do without starting anything:
+
+    $ tmp/main describe demo/plan.json --memory 1M
+    antennas: 3, each with 156115 bytes of read-ahead
+    ticks in a frame: 151
+    band low: channels 0 to 15, 58473 bytes a frame
+    band high: channels 16 to 63, 174441 bytes a frame
+
+A reader's *read-ahead* holds the bytes that it has sent for later frames, headers included. It takes
+the memory that the frames leave, and the reader can always fill all that `describe` gives.
+
+`run` and `describe` take the same options:
 
 | Option | Default | Meaning |
 |-|-|-|
-| `--memory` | 64M | The most that the buffers take, with their rounding to whole pages, and any very long text in the plan. The program's process adds up to 5M, and 12K for each command. For what isn't counted, see "A limit on the whole machine". |
-| `--max-frame-ticks` | 1024 | Frames are this long, or as long as fits. Spare memory lets the readers write ahead. |
-| `--patience` | 5s | How long a silent reader may hold the others up. Frames then go without it until it's back. Keep it above the time between a reader's blocks, and make it long to replay files. |
+| `--memory` | 64M | The most that the buffers take, with their rounding to whole pages, and any very long text in the plan. The program's process adds up to 5M, and 12K for each command. For what isn't counted, see "Limits". |
+| `--max-frame-ticks` | 1024 | Frames are this long, or as long as fits in `--memory`. |
+| `--patience` | 5s | How long a silent reader may hold the others up. See "Silent readers". |
 | `--restarts` | 0 | How many times each antenna's command may be run again after its reader crashes. See "Restarting readers". |
-| `--grace` | 30s | After SIGINT, SIGTERM or SIGHUP the readers are stopped, and each band gets this long to finish what had been read, or is stopped. Its grace only runs while the program is waiting for it to read or to exit, so a slow band uses up nobody else's. |
-| `--linger` | 10s | How long an analysis's *leftovers* get to finish. They're the processes still running when its shell ends, such as the plot in `tee >(plot)`. The run goes on as soon as they've gone. After a signal, `--grace` limits this wait too. |
-| `--report` | | Saves the report in this file, in place of printing it. |
+| `--grace` | 30s | How long each band gets to finish after a signal. See "How a run ends". |
+| `--linger` | 10s | How long the processes that an analysis leaves running get to finish. See "How a run ends". |
+| `--report` | | A file to save the report in, in place of printing it. |
 | `--spool` | | A folder for the frames of a slow or dead band. See "Spooling". |
 | `--spool-limit` | 1G | The most bytes of frames that each band may have spooled or saved. It has to hold a frame of every band. |
 
-A reader's *read-ahead* holds the bytes that it has sent for later frames, headers included. It can
-always fill all that `describe` gives.
+## How a run ends
 
-Without `--spool`, a slow band slows the readers, and loses nothing. If a band dies, the run stops,
-and the other bands get a proper end.
+A run ends once every reader has ended or reached `until`, and the analyses have finished. Without
+`--spool`, a slow band slows the readers and loses nothing, and a band that dies stops the run. The
+other bands then get a proper end.
 
-The exit code is 0 for a good run, even with dropouts, 1 if a command failed, a stream was broken, a
-band left frames unread or its leftovers were killed, 2 for a bad plan or option, 3 if the report
-couldn't be written, and 102 if the machine doesn't have `--memory`. After a signal, the program
-reports and then ends by that signal.
+After SIGINT, SIGTERM or SIGHUP, the readers are stopped, and each band has `--grace` to finish what
+had been read, or is stopped. Its grace only runs while the program is waiting for it to read or to
+exit, so a slow band uses up nobody else's. The program then reports, and ends by that signal.
 
-Leftovers that outlast `--linger` are killed. The band's line in the report then ends with
-`, and its leftovers were killed`, and standard error names the band. A band that this program
-stopped just says so. A reader's leftovers are killed at once, and don't fail the run.
+An analysis's *leftovers* are the processes still running when its shell ends, such as the plot in
+`tee >(plot)`. The run goes on as soon as they've gone, and kills those that outlast `--linger`. The
+band's line in the report then ends with `, and its leftovers were killed`, and standard error names
+the band. After a signal, `--grace` limits this wait too, and a band that this program stopped just
+says so. A reader's leftovers are killed at once, and don't fail the run.
 
-Nothing that a command started outlives the program, with two exceptions that are beyond it: a
-process that it has no right to kill, as under sudo, and what a command had started if somebody
-sends SIGKILL to the `stet-exec` process that tracks it.
+| Exit code | Meaning |
+|-|-|
+| 0 | The run was good, even if it had dropouts, or this program stopped some readers. |
+| 1 | A command failed, a stream was broken, a band left frames unread, or its leftovers were killed. |
+| 2 | The plan or an option was refused, and nothing was started. |
+| 3 | The report couldn't be written, so it went to standard error. |
+| 102 | The machine has less memory than `--memory`. |
+
+## Silent readers
+
+A silent reader may hold the others up for `--patience`. Frames then go without it until it's back.
+Keep that above the time between a reader's blocks, and make it long to replay files.
+
+An antenna makes the others use up patience only if it has a row of its own waiting to go out, or
+has reached `until` with at least one row accepted. In the second case the run ends, even if some
+readers are silent. A reader that reaches `until` with no row accepted is stopped, and counts as one
+that has ended.
 
 ## Restarting readers
 
@@ -96,10 +141,6 @@ left. They also wait up to 3 s for a reader that has closed its output, in case 
     east           36        4      0     0         0  exited with 0, after 1 restart
 
 The counts cover all of an antenna's readers, and only the last one can fail the run.
-
-If the antenna's read-ahead is full, as behind a stalled band, what the old reader left unread is
-moved to a spare pipe, which takes two file descriptors. An antenna has at most 8 of those, and a
-restart that needs the last of them waits until the exchange has caught up.
 
 ## Spooling
 
@@ -124,51 +165,14 @@ After a signal, each band has `--grace` to work through its spool.
 The three counts add up to the run's frames. Frames that were left unread fail the run, even if they
 were all saved.
 
-**The disk.** A band's files take at most twice the limit, plus 1M, unless a privileged analysis makes
-its pipe larger than 8M. A spool's files have no names, so `df` shows them and `ls` doesn't, and only
-saved files are ever left behind. If a write fails, or open files run out, standard error gives the
-reason once, and the spool counts as full. Saving copies frames out of the spool, so it needs free
-room of about an eighth of the limit: if the disk is already full when an analysis dies, its spooled
-frames are lost. The exchange waits for each write, so DIR has to be fast enough for the bands that
-fall behind. In a tmpfs, the files take memory that `--memory` doesn't count.
-
-## A limit on the whole machine
-
-`--memory` doesn't count the commands, the processes that track them, or the kernel's pipes. For a
-limit on the whole machine or a container, add up:
-
-| Part | Takes | For 256 antennas and 16 bands |
-|-|-|-|
-| The buffers | `--memory` | 64M by default |
-| The rest of the program's process | 5M, and 12K for each command | 9M |
-| The processes that track the commands | about 250K for each command | 67M |
-| The pipes | 64K for each command, unless it enlarges its own | 17M |
-| Spare pipes, with `--restarts` | 64K for each restart, up to 512K for each antenna | up to 128M |
-| The commands themselves | whatever they need | |
-
-The bound and these figures were measured on x86-64, with 4K pages and 2M transparent huge pages set
-to `madvise`. They may not hold with other settings, so run test/memory.py there, by
-`stet test --scripts --only memory`.
-
-## Silent readers and wrong clocks
-
-An antenna makes the others use up patience only if it has a row of its own waiting to go out, or
-has reached `until` with at least one row accepted. In the second case the run ends, even if some
-readers are silent. A reader that reaches `until` with no row accepted is stopped, and counts as one
-that has ended. Once every reader has ended or reached `until`, the run ends at once.
-
-The stamps can't always tell whose clock is right, so this rule has limits:
-- A wrong clock that lands inside the observation is believed. Its rows are accepted, and can get
-  the others' rows refused as late, or their readers stopped.
-- If nobody with an accepted row reaches `until`, a silent reader keeps the run open.
-- Empty blocks that move forward restore patience, so an antenna with no rows can delay a frame
-  while another antenna's rows are waiting. A reader that is silent for `--patience` during that
-  delay can lose the frames that queued up behind it, which it might otherwise have made.
+If a write to the disk fails, or open files run out, standard error gives the reason once, and the
+spool counts as full. A spool's files have no names, so `df` shows them and `ls` doesn't, and only
+saved files are ever left behind.
 
 ## The streams
 
-Numbers are little-endian, with no padding. A sample is 8 bytes: two 32-bit floats, real and
-imaginary.
+Your own readers and analyses have to follow these formats. Numbers are little-endian, with no
+padding. A sample is 8 bytes, which are two 32-bit floats, the real part and then the imaginary.
 
 **A reader writes blocks** of any length to its standard output. A gap between blocks is a dropout.
 A block of 0 ticks says that nothing earlier will come, so the others needn't wait. It has no row, so
@@ -185,11 +189,85 @@ by itself it never starts anybody's patience.
     u8 present[antennas][ticks]
     samples[antennas][ticks][channels]
 
-Antennas are in the plan's order. Where `present` is 0 and not 1, the samples' bytes are all 0xff,
-which is NaN. A frame with no antenna at all isn't sent, and the next one counts its ticks as
-skipped. The first frame's `skipped` is 0, however long after `from` it starts.
+Frames start at `from` plus a multiple of their length, and antennas are in the plan's order. Where
+`present` is 0 and not 1, the samples' bytes are all 0xff, which is NaN. A frame with no antenna at
+all isn't sent, and the next one counts its ticks as skipped. The first frame's `skipped` is 0,
+however long after `from` it starts.
 
-## What's proved, and what's tested
+## Limits
+
+**Silence and clocks**
+- Live readers can lose rows if `--patience` outlasts their read-ahead, since they then have to wait.
+  In one run, a 6 s dropout cost the healthy antennas 31% of their rows, and nothing with
+  `--patience 500ms`.
+- The stamps can't always tell whose clock is right. A wrong clock that lands inside the observation
+  is believed. Its rows are accepted, and can get the others' rows refused as late, or their readers
+  stopped.
+- If nobody with an accepted row reaches `until`, a silent reader keeps the run open.
+- Empty blocks that move forward restore patience, so an antenna with no rows can delay a frame
+  while another antenna's rows are waiting. A reader that is silent for `--patience` during that
+  delay can lose the frames that queued up behind it, which it might otherwise have made.
+
+**The report**
+- If every reader quits early, the report shows nothing missing, even with `until`.
+- Rows that are still in a reader's pipe at a signal aren't counted.
+- A saved file that's removed during the run still counts as saved.
+- `--report` replaces its file, even one that the analyses print to. If that's a named pipe, the
+  program waits for its reader.
+
+**Commands**
+- Only a pipeline's last command is judged. So in `reader | filter`, a crash of the reader goes
+  unseen.
+- Commands can't use the terminal. One that tries, as ssh does for a password, is paused.
+- Nothing that a command started outlives the program, with two exceptions that are beyond it. One
+  is a process that it has no right to kill, as under sudo. The other is what a command had started,
+  if somebody sends SIGKILL to the `stet-exec` process that tracks it.
+- If standard error blocks, as after Ctrl-S, the next line that is logged holds up the whole run.
+- A pause of the program, as by Ctrl-Z, or a backlog of many gigabytes can use up a band's `--grace`.
+- `check` doesn't compare one frame with the next, so it passes one that's repeated or left out.
+
+**Restarts**
+- A restarted reader that starts over can be left behind, since repeated rows don't restore its
+  patience. Its new rows are then late.
+- Error text that a reader prints to its standard output in mid-block is taken for samples.
+- If an antenna's read-ahead is full, as behind a stalled band, what its old reader left unread is
+  moved to spare pipes, each of which takes two file descriptors. An antenna has at most 8 of those,
+  and a restart that needs the last of them waits until the exchange has caught up. So a reader that
+  enlarged its pipe can have even its first restart wait.
+
+**The disk**
+- A band's files take at most twice `--spool-limit`, plus 1M, unless a privileged analysis makes its
+  pipe larger than 8M.
+- Saving copies frames out of the spool, so it needs free room of about an eighth of that limit. If
+  the disk is already full when an analysis dies, its spooled frames are lost.
+- The exchange waits for each write, so the `--spool` folder has to be fast enough for the bands that
+  fall behind.
+
+**Memory**
+
+`--memory` doesn't count the commands, the processes that track them, the kernel's pipes, or a spool
+in a tmpfs. For a limit on the whole machine or a container, add up these parts:
+
+| Part | Takes | For 256 antennas and 16 bands |
+|-|-|-|
+| The buffers | `--memory` | 64M by default |
+| The rest of the program's process | 5M, and 12K for each command | 9M |
+| The processes that track the commands | about 250K for each command | 67M |
+| The pipes | 64K for each command, unless it enlarges its own | 17M |
+| Spare pipes, with `--restarts` | 64K for each restart, up to 512K for each antenna | up to 128M |
+| The commands themselves | whatever they need | |
+
+The bound and these figures were measured on x86-64, with 4K pages and 2M transparent huge pages set
+to `madvise`. They may not hold with other settings, so run test/memory.py there, by
+`stet test --scripts --only memory`.
+
+## What's proved, and what's only tested
+
+In short, it's proved that each accepted row is in just one frame, unchanged and at its own tick,
+that every band is given its own channels of those frames with the same flags for what's missing,
+and that the report's coverage follows from the frames. How real pipes, processes, signals and disks
+behave is only tested, and so are timing and peak memory. `stet prove` checks the proofs, and
+`stet test --scripts` runs the tests.
 
 The *aligner* is the part of the program that turns the readers' bytes into frames. The proofs follow
 a row from the bytes that it's given to the bytes that are written to a band's pipe. They share two
@@ -284,7 +362,7 @@ the bytes that are still waiting in it.
   readers are read between the steps.
 - That after a signal, a band that keeps up gets every frame and `DONE`, and that the run ends.
 - That over a whole run, an antenna with no rows never gets another's rows refused, except by
-  delaying a frame, as "Silent readers and wrong clocks" describes. The proofs are about single steps.
+  delaying a frame, as "Limits" describes. The proofs are about single steps.
 - That each band's pipe leads to its own command, how many frames a band read, how each command
   ended, how long its leftovers get, and everything else to do with processes and signals.
 - Which readers are restarted and how soon, that what they left unread comes back in order, and the
@@ -306,3 +384,16 @@ need four idle cores, so they're in slow/quiet_machine.py, which `stet test` doe
 
 **Checked at run time:** a stored row is never overwritten, no frame is sent with no row in it, a
 band's channels lie within a row, no reader's buffer outgrows its share, and nothing follows `DONE`.
+
+## For programmers
+
+NOTES.md has the rules that must always hold, and the finer ones that this page leaves out.
+
+| Where | What's there |
+|-|-|
+| src/main.stet, setup.stet and overwrites.stet | The commands, and the plans, options and report files that they refuse. |
+| src/exchange.stet and exchange/ | The event loop, and its work for the readers, the bands, the log and the run's end. |
+| src/inlets.stet and outlets.stet | One antenna's readers and their pipes, and one band's analysis, spool and saved file. |
+| src/aligner.stet | The code that turns the readers' bytes into frames, and never calls the system. |
+| src/runs/ | Tests of whole runs on a simulated machine, by subject. Their helpers are in src/main.tests. |
+| test/ and slow/ | Scripts that try the built program. Their helpers are in test/helpers.py. |
