@@ -149,8 +149,6 @@ pub fn Inlet.set_aside(edit self, edit chunk: List<u8>) {
   if @pipe is none { return }
   var filled = List<Pipe>()
   while @spares.size + filled.size < max_spares {
-    invariant @spares.size + filled.size <= max_spares
-
     var empty = Pipe.new() catch _ { break }
     @read_pipe(edit chunk, least_pipe_bytes)
     if edit filled.last() is some(latest) { @top_up(edit latest, edit chunk) }
