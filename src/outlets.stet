@@ -76,10 +76,11 @@ pub spec fn Outlet.is_ended(self) -> Bool {
   not @stage.expects_frames() or @saved()?.state == :ended
 }
 
-// Whether it has been given neither a frame nor its end, and hasn't opened again.
+// Whether it has been given neither a frame nor its end, hasn't opened again, and keeps its spool.
 pub spec fn Outlet.has_only_written(self, before: Outlet) -> Bool {
   @given == before.given
     and @channels == before.channels
+    and (@spool is none) == (before.spool is none)
     and @is_ended() == before.is_ended()
     and (before.is_open() or not @is_open())
     and (@saves_only_after_exit() or not before.saves_only_after_exit())
